@@ -1,0 +1,13 @@
+# Notes
+
+## Open questions
+- **Can an edit change the graph's shape?** SPEC.md speaks only of delays changing. Here an edit sets a delay, a release time or a deadline. To add or remove a node or an edge, make a new schedule.
+- **Can a node in the middle have a release time or a deadline?** SPEC.md puts them at starts and ends, so they're refused anywhere else. Every start and every end has to have one, and none is assumed.
+
+## Rules that must always hold
+1. After any series of edits, every earliest time, latest time and slack is what a fresh calculation would give.
+2. A node's slack is exactly the delay that it can absorb before a deadline is missed.
+3. A change report names every node whose times differ, once, and names no other.
+4. Paths are listed from least slack to most, and every path through the chosen node is listed exactly once.
+5. An edit revisits only the nodes that it affects, and the first few paths come without working out the rest.
+6. A graph or an edit that makes no sense is refused, and a refused edit changes nothing.

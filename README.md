@@ -1,0 +1,2 @@
+# critpath
+A Stet package that keeps earliest times, latest times and slack current in an acyclic graph as its delays change, and lists the tightest paths in order.
