@@ -1,0 +1,69 @@
+// The graph as its user describes it, and the reasons why one may be refused.
+
+// A start is a node that no edge leads to, and it has a release time. An end is a node that no edge
+// leaves, and it has a deadline. A node with no edges is both.
+pub data Node { release: Int? = none, deadline: Int? = none }
+
+// `to` happens at least `delay` after `from`. A delay may be negative.
+pub data Edge { from: Int, to: Int, delay: Int }
+
+// Nodes and edges are known by their positions in these lists.
+pub data Plan { nodes: List<Node> = [], edges: List<Edge> = [] }
+
+// Each case holds the number of the node or the edge that's at fault.
+pub type Problem =
+  | no_such_node(Int)
+  | missing_release(Int)
+  | missing_deadline(Int)
+  | not_a_start(Int)
+  | not_an_end(Int)
+  | time_out_of_range(Int)
+  | delay_out_of_range(Int)
+  | cycle(List<Int>)  // Each of these nodes leads to the next, and the last leads to the first.
+  | too_large
+
+Problem is Shown {
+  fn text(self) -> Text {
+    match self {
+      :no_such_node(node) => "there's no node {node}"
+      :missing_release(node) => "node {node} is a start, so it needs a release time"
+      :missing_deadline(node) => "node {node} is an end, so it needs a deadline"
+      :not_a_start(node) => "node {node} isn't a start, so it can't have a release time"
+      :not_an_end(node) => "node {node} isn't an end, so it can't have a deadline"
+      :time_out_of_range(node) => "node {node} has a release time or a deadline beyond 2^61"
+      :delay_out_of_range(edge) => "edge {edge} has a delay beyond 2^62 over the number of nodes"
+      :cycle(nodes) => "the nodes {nodes} form a loop"
+      :too_large => "a plan can have at most 2^30 nodes and 2^30 edges"
+    }
+  }
+}
+
+// Adds a node, and returns its number.
+pub fn Plan.add_node(edit self, release: Int? = none, deadline: Int? = none) -> ignorable Int {
+  @nodes.push(Node { release, deadline })
+  @nodes.size - 1
+}
+
+// Adds an edge, and returns its number.
+pub fn Plan.add_edge(edit self, from: Int, to: Int, delay: Int) -> ignorable Int {
+  @edges.push(Edge { from, to, delay })
+  @edges.size - 1
+}
+
+// A path's slack is a deadline, less a release time and fewer delays than there are nodes. These
+// two limits keep that in an Int, and every other sum too.
+pub const max_time = 1 << 61
+
+pub fn Plan.max_delay(self) -> Int { (1 << 62) / max(@nodes.size, 1) }
+
+pub fn Plan.check_node(self, node: Int) {
+  if not 0 <= node < @nodes.size { fail Problem.no_such_node(node) }
+}
+
+pub fn Plan.check_delay(self, edge: Int, delay: Int) {
+  if not -@max_delay() <= delay <= @max_delay() { fail Problem.delay_out_of_range(edge) }
+}
+
+pub fn check_time(node: Int, time: Int) {
+  if not -max_time <= time <= max_time { fail Problem.time_out_of_range(node) }
+}
