@@ -2,3 +2,44 @@
 // and lists the tightest paths in order.
 
 pub module
+
+import ./engine/network { Network }
+import ./engine/plan as plans
+import ./engine/sweep { Sweep }
+
+pub type Node = plans.Node
+pub type Edge = plans.Edge
+pub type Plan = plans.Plan
+pub type Problem = plans.Problem
+
+// `earliest` is the soonest that a node can happen, and `latest` is the last time at which it can
+// happen without making an end miss its deadline.
+pub data Times { earliest: Int, latest: Int }
+
+// The delay that the node can absorb. If it's negative, a deadline is already missed by that much.
+pub fn Times.slack(self) -> Int { @latest - @earliest }
+
+// A plan, with the times of all of its nodes.
+pub type Schedule { network: Network, forward: Sweep, backward: Sweep }
+
+// Checks a plan and calculates its times.
+pub fn Schedule.new(take plan: Plan) -> Schedule fails Problem {
+  network = Network.new(plan)
+  forward = Sweep.new(network, :forward)
+  backward = Sweep.new(network, :backward)
+  Schedule { network, forward, backward }
+}
+
+pub fn Schedule.plan(self) -> read Plan { @network.plan }
+
+pub fn Schedule.times(self, node: Int) -> Times {
+  require 0 <= node < @plan().nodes.size
+
+  Times { earliest: @forward.lengths[node], latest: -@backward.lengths[node] }
+}
+
+pub fn Schedule.slack(self, node: Int) -> Int {
+  require 0 <= node < @plan().nodes.size
+
+  @times(node).slack()
+}

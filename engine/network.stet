@@ -2,7 +2,10 @@
 
 import graph
 import ./groups { Groups }
-import ./plan { Node, Plan, Problem, check_time }
+import ./plan { Node, Plan, Problem, check_delay, check_node, check_time }
+
+// Forward runs from the starts to the ends. Backward runs against the edges, from the ends.
+pub type Direction = forward | backward
 
 pub type Network {
   pub readonly plan: Plan,
@@ -14,9 +17,9 @@ pub type Network {
 
 pub fn Network.new(take plan: Plan) -> Network {
   for number, edge in plan.edges {
-    plan.check_node(edge.from)
-    plan.check_node(edge.to)
-    plan.check_delay(number, edge.delay)
+    check_node(plan, edge.from)
+    check_node(plan, edge.to)
+    check_delay(plan, number, edge.delay)
   }
 
   order = dependency_order(plan)
@@ -61,5 +64,38 @@ fn check_limits(number: Int, node: Node, is_start: Bool, is_end: Bool) {
     check_time(number, time)
   } else if is_end {
     fail Problem.missing_deadline(number)
+  }
+}
+
+// The edges by which a walk in this direction can reach the node.
+pub fn Network.inputs(self, direction: Direction, node: Int) -> [Int] {
+  match direction {
+    :forward => @incoming.members(node)
+    :backward => @outgoing.members(node)
+  }
+}
+
+// The node from which a walk in this direction enters the edge.
+pub fn Network.source(self, direction: Direction, edge: Int) -> Int {
+  match direction {
+    :forward => @plan.edges[edge].from
+    :backward => @plan.edges[edge].to
+  }
+}
+
+// The length that a route has already when it begins at this node, or none if no route begins
+// there. A deadline is negated, so that in both directions the longest route is the tightest.
+pub fn Network.initial_length(self, direction: Direction, node: Int) -> Int? {
+  match direction {
+    :forward => @plan.nodes[node].release
+    :backward => @plan.nodes[node].deadline.map(deadline => -deadline)
+  }
+}
+
+// The node that has this position, in an order where each edge's source comes first.
+pub fn Network.node_at(self, direction: Direction, position: Int) -> Int {
+  match direction {
+    :forward => @order[position]
+    :backward => @order[@order.size - 1 - position]
   }
 }

@@ -56,12 +56,12 @@ pub const max_time = 1 << 61
 
 pub fn Plan.max_delay(self) -> Int { (1 << 62) / max(@nodes.size, 1) }
 
-pub fn Plan.check_node(self, node: Int) {
-  if not 0 <= node < @nodes.size { fail Problem.no_such_node(node) }
+pub fn check_node(plan: Plan, node: Int) {
+  if not 0 <= node < plan.nodes.size { fail Problem.no_such_node(node) }
 }
 
-pub fn Plan.check_delay(self, edge: Int, delay: Int) {
-  if not -@max_delay() <= delay <= @max_delay() { fail Problem.delay_out_of_range(edge) }
+pub fn check_delay(plan: Plan, edge: Int, delay: Int) {
+  if not -plan.max_delay() <= delay <= plan.max_delay() { fail Problem.delay_out_of_range(edge) }
 }
 
 pub fn check_time(node: Int, time: Int) {

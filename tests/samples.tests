@@ -1,0 +1,64 @@
+// Plans for the tests to use.
+
+import critpath { Node, Plan, Schedule, Times }
+import random
+
+// Two routes lead from node 0 to node 3: edges 0 and 2 take 7, and edges 1 and 3 take 4.
+pub fn diamond() -> Plan {
+  var plan = Plan { nodes: [Node { release: 0 }, Node {}, Node {}, Node { deadline: 10 }] }
+  plan.add_edge(0, 1, 3)
+  plan.add_edge(0, 2, 2)
+  plan.add_edge(1, 3, 4)
+  plan.add_edge(2, 3, 2)
+  plan
+}
+
+// Numbers are drawn from -spread to spread. A small spread makes many ties.
+pub type Spread = Int where 0 <= it <= 20
+
+pub fn draw(edit rng: random.Rng, spread: Spread) -> Int { rng.below(2 * spread + 1) - spread }
+
+// A small plan whose nodes are numbered in no particular order. It may have parallel edges, several
+// starts and ends, and nodes with no edges.
+pub fn random_plan(edit rng: random.Rng, spread: Spread) -> Plan {
+  size = 1 + rng.below(9)
+  var order = List.filled_by(size, node => node)
+  rng.shuffle(edit order)
+
+  var plan = Plan { nodes: List.filled(size, Node {}) }
+  for _ in 0..rng.below(22) {
+    a = rng.below(size)
+    b = rng.below(size)
+    if a != b {
+      plan.add_edge(order[min(a, b)], order[max(a, b)], draw(edit rng, spread))
+    }
+  }
+
+  for node in 0..size {
+    if not plan.edges.any(edge => edge.to == node) {
+      plan.nodes[node].release = draw(edit rng, spread)
+    }
+
+    if not plan.edges.any(edge => edge.from == node) {
+      plan.nodes[node].deadline = draw(edit rng, spread)
+    }
+  }
+
+  plan
+}
+
+// A row of nodes from 0 to `steps`, with an edge of each of these delays from each to the next.
+pub fn ladder(steps: Size, delays: [Int], release: Int, deadline: Int) -> Plan {
+  var plan = Plan { nodes: List.filled(steps + 1, Node {}) }
+  plan.nodes[0].release = release
+  plan.nodes[steps].deadline = deadline
+  for node in 0..steps {
+    for delay in delays { plan.add_edge(node, node + 1, delay) }
+  }
+
+  plan
+}
+
+pub fn times_of(schedule: Schedule) -> List<Times> {
+  List.filled_by(schedule.plan().nodes.size, node => schedule.times(node))
+}
