@@ -10,6 +10,7 @@ import ./engine/sweep { Sweep }
 pub type Node = plans.Node
 pub type Edge = plans.Edge
 pub type Plan = plans.Plan
+pub type Edit = plans.Edit
 pub type Problem = plans.Problem
 
 // `earliest` is the soonest that a node can happen, and `latest` is the last time at which it can
@@ -30,6 +31,7 @@ pub fn Schedule.new(take plan: Plan) -> Schedule fails Problem {
   Schedule { network, forward, backward }
 }
 
+// The plan, with the edits that have been made so far.
 pub fn Schedule.plan(self) -> read Plan { @network.plan }
 
 pub fn Schedule.times(self, node: Int) -> Times {
@@ -42,4 +44,30 @@ pub fn Schedule.slack(self, node: Int) -> Int {
   require 0 <= node < @plan().nodes.size
 
   @times(node).slack()
+}
+
+// Makes the edits in order, and then updates the nodes that they affect. If any edit is refused,
+// none is made.
+pub fn Schedule.apply(edit self, edits: [Edit]) fails Problem {
+  for change in edits { plans.check_edit(@network.plan, change) }
+  for change in edits {
+    @forward.prepare(@network, change)
+    @backward.prepare(@network, change)
+    @network.apply(change)
+  }
+
+  @forward.settle(@network)
+  @backward.settle(@network)
+}
+
+pub fn Schedule.set_delay(edit self, edge: Int, delay: Int) fails Problem {
+  @apply([:delay(edge, delay)])
+}
+
+pub fn Schedule.set_release(edit self, start: Int, time: Int) fails Problem {
+  @apply([:release(start, time)])
+}
+
+pub fn Schedule.set_deadline(edit self, end: Int, time: Int) fails Problem {
+  @apply([:deadline(end, time)])
 }

@@ -2,7 +2,7 @@
 
 import graph
 import ./groups { Groups }
-import ./plan { Node, Plan, Problem, check_delay, check_node, check_time }
+import ./plan { Edit, Node, Plan, Problem, check_delay, check_node, check_time }
 
 // Forward runs from the starts to the ends. Backward runs against the edges, from the ends.
 pub type Direction = forward | backward
@@ -67,6 +67,15 @@ fn check_limits(number: Int, node: Node, is_start: Bool, is_end: Bool) {
   }
 }
 
+// Makes an edit that `check_edit` has passed.
+pub fn Network.apply(edit self, change: Edit) {
+  match change {
+    :delay(edge, delay) => @plan.edges[edge].delay = delay
+    :release(node, time) => @plan.nodes[node].release = time
+    :deadline(node, time) => @plan.nodes[node].deadline = time
+  }
+}
+
 // The edges by which a walk in this direction can reach the node.
 pub fn Network.inputs(self, direction: Direction, node: Int) -> [Int] {
   match direction {
@@ -75,11 +84,27 @@ pub fn Network.inputs(self, direction: Direction, node: Int) -> [Int] {
   }
 }
 
+// The edges by which it can leave the node.
+pub fn Network.outputs(self, direction: Direction, node: Int) -> [Int] {
+  match direction {
+    :forward => @outgoing.members(node)
+    :backward => @incoming.members(node)
+  }
+}
+
 // The node from which a walk in this direction enters the edge.
 pub fn Network.source(self, direction: Direction, edge: Int) -> Int {
   match direction {
     :forward => @plan.edges[edge].from
     :backward => @plan.edges[edge].to
+  }
+}
+
+// The node at which it leaves the edge.
+pub fn Network.target(self, direction: Direction, edge: Int) -> Int {
+  match direction {
+    :forward => @plan.edges[edge].to
+    :backward => @plan.edges[edge].from
   }
 }
 
@@ -92,7 +117,14 @@ pub fn Network.initial_length(self, direction: Direction, node: Int) -> Int? {
   }
 }
 
-// The node that has this position, in an order where each edge's source comes first.
+// A node's position in an order where each edge's source comes before its target.
+pub fn Network.position(self, direction: Direction, node: Int) -> Int {
+  match direction {
+    :forward => @positions[node]
+    :backward => @order.size - 1 - @positions[node]
+  }
+}
+
 pub fn Network.node_at(self, direction: Direction, position: Int) -> Int {
   match direction {
     :forward => @order[position]

@@ -10,9 +10,13 @@ pub data Edge { from: Int, to: Int, delay: Int }
 // Nodes and edges are known by their positions in these lists.
 pub data Plan { nodes: List<Node> = [], edges: List<Edge> = [] }
 
+// Each case holds the number of an edge or a node, and then its new value.
+pub type Edit = delay(Int, Int) | release(Int, Int) | deadline(Int, Int)
+
 // Each case holds the number of the node or the edge that's at fault.
 pub type Problem =
   | no_such_node(Int)
+  | no_such_edge(Int)
   | missing_release(Int)
   | missing_deadline(Int)
   | not_a_start(Int)
@@ -26,6 +30,7 @@ Problem is Shown {
   fn text(self) -> Text {
     match self {
       :no_such_node(node) => "there's no node {node}"
+      :no_such_edge(edge) => "there's no edge {edge}"
       :missing_release(node) => "node {node} is a start, so it needs a release time"
       :missing_deadline(node) => "node {node} is an end, so it needs a deadline"
       :not_a_start(node) => "node {node} isn't a start, so it can't have a release time"
@@ -66,4 +71,24 @@ pub fn check_delay(plan: Plan, edge: Int, delay: Int) {
 
 pub fn check_time(node: Int, time: Int) {
   if not -max_time <= time <= max_time { fail Problem.time_out_of_range(node) }
+}
+
+// Edits don't change a plan's shape, so one that passes is still valid after any others.
+pub fn check_edit(plan: Plan, change: Edit) {
+  match change {
+    :delay(edge, delay) => {
+      if not 0 <= edge < plan.edges.size { fail Problem.no_such_edge(edge) }
+      check_delay(plan, edge, delay)
+    }
+    :release(node, time) => {
+      check_node(plan, node)
+      if plan.nodes[node].release is none { fail Problem.not_a_start(node) }
+      check_time(node, time)
+    }
+    :deadline(node, time) => {
+      check_node(plan, node)
+      if plan.nodes[node].deadline is none { fail Problem.not_an_end(node) }
+      check_time(node, time)
+    }
+  }
 }

@@ -1,7 +1,7 @@
 // A slow, plain model of SPEC.md, which works everything out by listing every path. It uses the
 // package's data types and none of its code.
 
-import critpath { Plan, Times }
+import critpath { Edit, Plan, Times }
 
 // A path from a start to an end.
 pub data Walk { nodes: List<Int>, edges: List<Int> }
@@ -47,4 +47,14 @@ pub fn all_times(plan: Plan) -> List<Times> {
   }
 
   times
+}
+
+pub fn apply(edit plan: Plan, edits: [Edit]) {
+  for change in edits {
+    match change {
+      :delay(edge, delay) => plan.edges[edge].delay = delay
+      :release(node, time) => plan.nodes[node].release = time
+      :deadline(node, time) => plan.nodes[node].deadline = time
+    }
+  }
 }

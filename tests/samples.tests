@@ -1,6 +1,6 @@
 // Plans for the tests to use.
 
-import critpath { Node, Plan, Schedule, Times }
+import critpath { Edit, Node, Plan, Schedule, Times }
 import random
 
 // Two routes lead from node 0 to node 3: edges 0 and 2 take 7, and edges 1 and 3 take 4.
@@ -45,6 +45,23 @@ pub fn random_plan(edit rng: random.Rng, spread: Spread) -> Plan {
   }
 
   plan
+}
+
+// Up to four valid edits. Some may set the same value twice, or leave it as it was.
+pub fn random_edits(edit rng: random.Rng, plan: Plan, spread: Spread) -> List<Edit> {
+  var edits = List<Edit>()
+  for _ in 0..rng.below(5) {
+    value = draw(edit rng, spread)
+    var choices = List.filled_by(plan.edges.size, edge => Edit.delay(edge, value))
+    for number, node in plan.nodes {
+      if node.release is not none { choices.push(:release(number, value)) }
+      if node.deadline is not none { choices.push(:deadline(number, value)) }
+    }
+
+    edits.push(choices[rng.below(choices.size)])
+  }
+
+  edits
 }
 
 // A row of nodes from 0 to `steps`, with an edge of each of these delays from each to the next.
