@@ -5,6 +5,7 @@ pub module
 
 import ./engine/network { Network }
 import ./engine/plan as plans
+import ./engine/report
 import ./engine/sweep { Sweep }
 
 pub type Node = plans.Node
@@ -12,13 +13,8 @@ pub type Edge = plans.Edge
 pub type Plan = plans.Plan
 pub type Edit = plans.Edit
 pub type Problem = plans.Problem
-
-// `earliest` is the soonest that a node can happen, and `latest` is the last time at which it can
-// happen without making an end miss its deadline.
-pub data Times { earliest: Int, latest: Int }
-
-// The delay that the node can absorb. If it's negative, a deadline is already missed by that much.
-pub fn Times.slack(self) -> Int { @latest - @earliest }
+pub type Times = report.Times
+pub type Change = report.Change
 
 // A plan, with the times of all of its nodes.
 pub type Schedule { network: Network, forward: Sweep, backward: Sweep }
@@ -37,7 +33,7 @@ pub fn Schedule.plan(self) -> read Plan { @network.plan }
 pub fn Schedule.times(self, node: Int) -> Times {
   require 0 <= node < @plan().nodes.size
 
-  Times { earliest: @forward.lengths[node], latest: -@backward.lengths[node] }
+  report.times_at(@forward, @backward, node)
 }
 
 pub fn Schedule.slack(self, node: Int) -> Int {
@@ -48,7 +44,10 @@ pub fn Schedule.slack(self, node: Int) -> Int {
 
 // Makes the edits in order, and then updates the nodes that they affect. If any edit is refused,
 // none is made.
-pub fn Schedule.apply(edit self, edits: [Edit]) fails Problem {
+//
+// It returns a change for each node whose times differ from what they were before the call. A node
+// is listed after any that lead to it.
+pub fn Schedule.apply(edit self, edits: [Edit]) -> ignorable List<Change> fails Problem {
   for change in edits { plans.check_edit(@network.plan, change) }
   for change in edits {
     @forward.prepare(@network, change)
@@ -56,18 +55,22 @@ pub fn Schedule.apply(edit self, edits: [Edit]) fails Problem {
     @network.apply(change)
   }
 
-  @forward.settle(@network)
-  @backward.settle(@network)
+  forward_moves = @forward.settle(@network)
+  backward_moves = @backward.settle(@network)
+  report.list_changes(@network, @forward, @backward, forward_moves, backward_moves)
 }
 
-pub fn Schedule.set_delay(edit self, edge: Int, delay: Int) fails Problem {
+pub fn Schedule.set_delay(edit self, edge: Int, delay: Int) -> ignorable List<Change>
+    fails Problem {
   @apply([:delay(edge, delay)])
 }
 
-pub fn Schedule.set_release(edit self, start: Int, time: Int) fails Problem {
+pub fn Schedule.set_release(edit self, start: Int, time: Int) -> ignorable List<Change>
+    fails Problem {
   @apply([:release(start, time)])
 }
 
-pub fn Schedule.set_deadline(edit self, end: Int, time: Int) fails Problem {
+pub fn Schedule.set_deadline(edit self, end: Int, time: Int) -> ignorable List<Change>
+    fails Problem {
   @apply([:deadline(end, time)])
 }

@@ -14,6 +14,9 @@ pub type Sweep {
   stale: Worklist = Worklist.new(),  // The positions of the nodes whose lengths may be wrong.
 }
 
+// A node whose length has changed, and the length that it had.
+pub data Move { node: Int, before: Int }
+
 pub fn Sweep.new(network: Network, direction: Direction) -> Sweep {
   var sweep = Sweep { direction, lengths: List.filled(network.plan.nodes.size, 0) }
   for position in 0..network.plan.nodes.size {
@@ -64,9 +67,10 @@ fn Sweep.note_input(edit self, network: Network, edge: Int, before: Int, after: 
   }
 }
 
-// Brings every length up to date. Nodes are taken in order, so each is recalculated at most once,
-// when the lengths that it depends on are final.
-pub fn Sweep.settle(edit self, network: Network) {
+// Brings every length up to date, and returns those that changed. Nodes are taken in order, so each
+// is recalculated at most once, when the lengths that it depends on are final.
+pub fn Sweep.settle(edit self, network: Network) -> List<Move> {
+  var moves = List<Move>()
   while @stale.take_first() is some(position) {
     node = network.node_at(@direction, position)
     before = @lengths[node]
@@ -74,9 +78,12 @@ pub fn Sweep.settle(edit self, network: Network) {
     if after == before { continue }
 
     @lengths[node] = after
+    moves.push(Move { node, before })
     for edge in network.outputs(@direction, node) {
       delay = network.plan.edges[edge].delay
       @note_input(network, edge, before + delay, after + delay)
     }
   }
+
+  moves
 }

@@ -20,7 +20,7 @@ fn revisited(change: Edit) -> List<Int> {
     network.apply(change)
     spoiled = sweep.lengths[node] + 1
     sweep.lengths[node] = spoiled
-    sweep.settle(network)
+    _ = sweep.settle(network)
     sweep.lengths[node] != spoiled
   })
 }

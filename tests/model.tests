@@ -1,7 +1,7 @@
 // A slow, plain model of SPEC.md, which works everything out by listing every path. It uses the
 // package's data types and none of its code.
 
-import critpath { Edit, Plan, Times }
+import critpath { Change, Edit, Plan, Times }
 
 // A path from a start to an end.
 pub data Walk { nodes: List<Int>, edges: List<Int> }
@@ -57,4 +57,13 @@ pub fn apply(edit plan: Plan, edits: [Edit]) {
       :deadline(node, time) => plan.nodes[node].deadline = time
     }
   }
+}
+
+// The nodes whose times differ between two plans, in the order of their numbers.
+pub fn changes(before: Plan, after: Plan) -> List<Change> {
+  was = all_times(before)
+  now = all_times(after)
+  List
+    .filled_by(now.size, node => Change { node, before: was[node], after: now[node] })
+    .filter(change => change.before != change.after)
 }
