@@ -4,6 +4,7 @@
 pub module
 
 import ./engine/network { Network }
+import ./engine/paths as listing
 import ./engine/plan as plans
 import ./engine/report
 import ./engine/sweep { Sweep }
@@ -15,6 +16,8 @@ pub type Edit = plans.Edit
 pub type Problem = plans.Problem
 pub type Times = report.Times
 pub type Change = report.Change
+pub type Path = listing.Path
+pub type Paths = listing.Paths
 
 // A plan, with the times of all of its nodes.
 pub type Schedule { network: Network, forward: Sweep, backward: Sweep }
@@ -40,6 +43,18 @@ pub fn Schedule.slack(self, node: Int) -> Int {
   require 0 <= node < @plan().nodes.size
 
   @times(node).slack()
+}
+
+// Lists every path from a start to an end that passes through the node, from least slack to most.
+pub fn Schedule.paths_through(self, node: Int) -> Paths {
+  require 0 <= node < @plan().nodes.size
+
+  listing.through(@network, @forward, @backward, [node])
+}
+
+// Lists every path from a start to an end, from least slack to most. The first is a critical path.
+pub fn Schedule.paths(self) -> Paths {
+  listing.through(@network, @forward, @backward, @network.ends)
 }
 
 // Makes the edits in order, and then updates the nodes that they affect. If any edit is refused,

@@ -9,6 +9,7 @@ pub type Direction = forward | backward
 
 pub type Network {
   pub readonly plan: Plan,
+  pub readonly ends: List<Int>,
   incoming: Groups,
   outgoing: Groups,
   order: List<Int>,      // Each node comes after all those that lead to it.
@@ -37,7 +38,12 @@ pub fn Network.new(take plan: Plan) -> Network {
     )
   }
 
-  Network { plan, incoming, outgoing, order, positions }
+  var ends = List<Int>()
+  for number, node in plan.nodes {
+    if node.deadline is not none { ends.push(number) }
+  }
+
+  Network { plan, ends, incoming, outgoing, order, positions }
 }
 
 fn dependency_order(plan: Plan) -> List<Int> {

@@ -1,7 +1,7 @@
 // A slow, plain model of SPEC.md, which works everything out by listing every path. It uses the
 // package's data types and none of its code.
 
-import critpath { Change, Edit, Plan, Times }
+import critpath { Change, Edit, Path, Plan, Times }
 
 // A path from a start to an end.
 pub data Walk { nodes: List<Int>, edges: List<Int> }
@@ -47,6 +47,13 @@ pub fn all_times(plan: Plan) -> List<Times> {
   }
 
   times
+}
+
+pub fn all_paths(plan: Plan) -> List<Path> {
+  all_walks(plan).map(walk => {
+    start = times_along(plan, walk, 0)
+    Path { slack: start.latest - start.earliest, nodes: walk.nodes, edges: walk.edges }
+  })
 }
 
 pub fn apply(edit plan: Plan, edits: [Edit]) {
