@@ -62,3 +62,11 @@ An edit takes time for the nodes that it revisits and their edges. A node is rev
 | 100 layers | 3 million | 300 ms | 14 µs, changing 54 nodes | 100,000 in 0.6 s |
 | All between one start and one end | 2 million | 240 ms | 2 µs | 100,000 in 0.2 s |
 | One chain | 1 million | 110 ms | 48 ms, changing every node | 5 in 0.7 s |
+
+## What's proved, and what's tested
+These are proved for every plan and every series of edits:
+- Every time equals that of a new schedule of the edited plan. A node's earliest time is its release time, or else the last arrival over its edges, and its latest time likewise follows from the deadlines (proved.stet).
+- The report that `apply` returns names each node whose times differ, once and with its true times before and after, and names no other.
+- `apply` accepts a batch exactly when each edit in it is valid, and then changes just those values in the plan. A refused batch changes nothing.
+
+The path lists are only tested, against a model that walks every path.

@@ -7,7 +7,7 @@ import ./engine/network { Network }
 import ./engine/paths as listing
 import ./engine/plan as plans
 import ./engine/report
-import ./engine/sweep { Sweep }
+import ./engine/sweep { Sweep, current_lengths_agree }
 
 pub type Node = plans.Node
 pub type Edge = plans.Edge
@@ -21,9 +21,13 @@ pub type Paths = listing.Paths
 
 // A plan, with the times of all of its nodes.
 pub type Schedule { network: Network, forward: Sweep, backward: Sweep }
+  claim @forward.direction is :forward and @forward.is_current(@network.plan)
+  claim @backward.direction is :backward and @backward.is_current(@network.plan)
 
 // Checks a plan and calculates its times.
 pub fn Schedule.new(take plan: Plan) -> Schedule fails Problem {
+  claim if succeeds { result.plan() == old plan }
+
   network = Network.new(plan)
   forward = Sweep.new(network, :forward)
   backward = Sweep.new(network, :backward)
@@ -63,16 +67,29 @@ pub fn Schedule.paths(self) -> Paths {
 // It returns a change for each node whose times differ from what they were before the call. A node
 // is listed after any that lead to it.
 pub fn Schedule.apply(edit self, edits: [Edit]) -> ignorable List<Change> fails Problem {
+  claim succeeds == every change in edits { plans.is_valid_edit((old self).plan(), change) }
+  claim if fails { identical(self, old self) }
+  claim if succeeds { @plan() == plans.edited_by_all((old self).plan(), edits) }
+  claim if succeeds { is_exact_report(result, old self, self) }
+
   for change in edits { plans.check_edit(@network.plan, change) }
-  for change in edits {
+  for at, change in edits {
+    invariant @forward.direction is :forward and @forward.covers(@network, @network.plan)
+    invariant @backward.direction is :backward and @backward.covers(@network, @network.plan)
+    invariant @forward.lengths == old @forward.lengths
+      and @backward.lengths == old @backward.lengths
+    invariant every each in edits { plans.is_valid_edit(@network.plan, each) }
+    invariant @network.plan == plans.edited_by_all(old @network.plan, edits[..at])
+
     @forward.prepare(@network, change)
     @backward.prepare(@network, change)
     @network.apply(change)
   }
 
+  spec was = report.Lengths { forward: @forward.lengths, backward: @backward.lengths }
   forward_moves = @forward.settle(@network)
   backward_moves = @backward.settle(@network)
-  report.list_changes(@network, @forward, @backward, forward_moves, backward_moves)
+  report.list_changes(@network, @forward, @backward, forward_moves, backward_moves, proof_only(was))
 }
 
 pub fn Schedule.set_delay(edit self, edge: Int, delay: Int) -> ignorable List<Change>
@@ -88,4 +105,29 @@ pub fn Schedule.set_release(edit self, start: Int, time: Int) -> ignorable List<
 pub fn Schedule.set_deadline(edit self, end: Int, time: Int) -> ignorable List<Change>
     fails Problem {
   @apply([:deadline(end, time)])
+}
+
+// Whether a report has each node whose times differ, once and with the right times, and no other.
+pub spec fn is_exact_report(changes: [Change], before: Schedule, after: Schedule) -> Bool {
+  size = after.plan().nodes.size
+  before.plan().nodes.size == size
+    and changes.all_distinct(change => change.node)
+    and (every change in changes {
+      0 <= change.node < size
+        and change.before == before.times(change.node)
+        and change.after == after.times(change.node)
+        and change.before != change.after
+    })
+    and every node in 0..size {
+      before.times(node) == after.times(node) or any change in changes { change.node == node }
+    }
+}
+
+// Times depend on the plan alone, and not on the edits that led to it.
+pub proof fn same_plan_same_times(a: Schedule, b: Schedule, node: Int) {
+  require a.plan() == b.plan() and 0 <= node < a.plan().nodes.size
+  claim a.times(node) == b.times(node)
+
+  current_lengths_agree(a.network, a.forward, b.forward, node)
+  current_lengths_agree(a.network, a.backward, b.backward, node)
 }

@@ -2,7 +2,10 @@
 
 import graph
 import ./groups { Groups }
-import ./plan { Edit, Node, Plan, Problem, check_delay, check_node, check_time }
+import ./plan {
+  Edge, Edit, Node, Plan, Problem, check_delay, check_node, check_time, edited, is_valid_edit,
+  is_well_formed, has_limits,
+}
 
 // Forward runs from the starts to the ends. Backward runs against the edges, from the ends.
 pub type Direction = forward | backward
@@ -15,8 +18,24 @@ pub type Network {
   order: List<Int>,      // Each node comes after all those that lead to it.
   positions: List<Int>,  // Where each node is in that order.
 }
+  claim is_well_formed(@plan)
+  claim @incoming.count == @plan.nodes.size and @incoming.keys.size == @plan.edges.size
+  claim @outgoing.count == @plan.nodes.size and @outgoing.keys.size == @plan.edges.size
+  claim every number, edge in @plan.edges {
+    @incoming.keys[number] == edge.to and @outgoing.keys[number] == edge.from
+  }
+  claim @order.size == @plan.nodes.size and are_inverses(@order, @positions)
+  claim every edge in @plan.edges { @positions[edge.from] < @positions[edge.to] }
+
+spec fn are_inverses(order: [Int], positions: [Int]) -> Bool {
+  order.size == positions.size
+    and (every position, node in order { 0 <= node < order.size and positions[node] == position })
+    and every node, position in positions { 0 <= position < order.size and order[position] == node }
+}
 
 pub fn Network.new(take plan: Plan) -> Network {
+  claim if succeeds { result.plan == old plan }
+
   for number, edge in plan.edges {
     check_node(plan, edge.from)
     check_node(plan, edge.to)
@@ -24,18 +43,31 @@ pub fn Network.new(take plan: Plan) -> Network {
   }
 
   order = dependency_order(plan)
-  var positions = List.filled(order.size, 0)
-  for position, node in order { positions[node] = position }
+  positions = invert(order)
 
   incoming = Groups.new(plan.edges.map(edge => edge.to), plan.nodes.size)
   outgoing = Groups.new(plan.edges.map(edge => edge.from), plan.nodes.size)
+  prove every number, edge in plan.edges {
+    incoming.keys[number] == edge.to and outgoing.keys[number] == edge.from
+  }
+
   for number, node in plan.nodes {
+    invariant every done in 0..number {
+      (plan.nodes[done].release is none) == incoming.keys.has(done)
+        and (plan.nodes[done].deadline is none) == outgoing.keys.has(done)
+    }
+
     check_limits(
       number,
       node,
       incoming.members(number).is_empty(),
       outgoing.members(number).is_empty(),
     )
+  }
+
+  prove every node in 0..plan.nodes.size { has_limits(plan, node) } by {
+    prove incoming.keys.has(node) == any edge in plan.edges { edge.to == node }
+    prove outgoing.keys.has(node) == any edge in plan.edges { edge.from == node }
   }
 
   var ends = List<Int>()
@@ -46,7 +78,46 @@ pub fn Network.new(take plan: Plan) -> Network {
   Network { plan, ends, incoming, outgoing, order, positions }
 }
 
+fn invert(order: [Int]) -> List<Int> {
+  proved require every node in order { 0 <= node < order.size }
+  proved require every node in 0..order.size { order.has(node) }
+  claim are_inverses(order, result)
+
+  var positions = List.filled(order.size, 0)
+  for position, node in order {
+    invariant positions.size == order.size
+    invariant every done in order[..position] {
+      0 <= positions[done] < order.size and order[positions[done]] == done
+    }
+
+    positions[node] = position
+  }
+
+  prove every node, position in positions { 0 <= position < order.size and order[position] == node }
+  proof pigeonhole_in_range(positions, position => position, 0, order.size)
+  positions
+}
+
 fn dependency_order(plan: Plan) -> List<Int> {
+  claim if succeeds { result.size == plan.nodes.size }
+  claim if succeeds {
+    every node in result { 0 <= node < result.size }
+  }
+
+  claim if succeeds {
+    every node in 0..result.size { result.has(node) }
+  }
+
+  claim if succeeds {
+    every edge in plan.edges {
+      every position, node in result {
+        if node == edge.to {
+          any earlier in 0..position { result[earlier] == edge.from }
+        }
+      }
+    }
+  }
+
   // The library puts a node after those that it points to, so it's given the edges in reverse.
   reversed = plan.edges.map(edge => (edge.to, edge.from))
   dependencies = graph.Graph.from_edges(plan.nodes.size, reversed) else fail Problem.too_large
@@ -75,6 +146,9 @@ fn check_limits(number: Int, node: Node, is_start: Bool, is_end: Bool) {
 
 // Makes an edit that `check_edit` has passed.
 pub fn Network.apply(edit self, change: Edit) {
+  proved require is_valid_edit(@plan, change)
+  claim self == Network { ..old self, plan: @plan } and @plan == edited(old @plan, change)
+
   match change {
     :delay(edge, delay) => @plan.edges[edge].delay = delay
     :release(node, time) => @plan.nodes[node].release = time
@@ -84,6 +158,17 @@ pub fn Network.apply(edit self, change: Edit) {
 
 // The edges by which a walk in this direction can reach the node.
 pub fn Network.inputs(self, direction: Direction, node: Int) -> [Int] {
+  require 0 <= node < @plan.nodes.size
+  claim every edge in result {
+    0 <= edge < @plan.edges.size and target_of(@plan.edges[edge], direction) == node
+  }
+
+  claim every edge in 0..@plan.edges.size {
+    if target_of(@plan.edges[edge], direction) == node { result.has(edge) }
+  }
+
+  claim result.is_empty() == is_origin(@plan.nodes[node], direction)
+
   match direction {
     :forward => @incoming.members(node)
     :backward => @outgoing.members(node)
@@ -92,6 +177,15 @@ pub fn Network.inputs(self, direction: Direction, node: Int) -> [Int] {
 
 // The edges by which it can leave the node.
 pub fn Network.outputs(self, direction: Direction, node: Int) -> [Int] {
+  require 0 <= node < @plan.nodes.size
+  claim every edge in result {
+    0 <= edge < @plan.edges.size and source_of(@plan.edges[edge], direction) == node
+  }
+
+  claim every edge in 0..@plan.edges.size {
+    if source_of(@plan.edges[edge], direction) == node { result.has(edge) }
+  }
+
   match direction {
     :forward => @outgoing.members(node)
     :backward => @incoming.members(node)
@@ -136,4 +230,27 @@ pub fn Network.node_at(self, direction: Direction, position: Int) -> Int {
     :forward => @order[position]
     :backward => @order[@order.size - 1 - position]
   }
+}
+
+// The claims' own words for those methods.
+
+pub spec fn source_of(edge: Edge, direction: Direction) -> Int {
+  if direction is :forward { edge.from } else { edge.to }
+}
+
+pub spec fn target_of(edge: Edge, direction: Direction) -> Int {
+  if direction is :forward { edge.to } else { edge.from }
+}
+
+pub spec fn is_origin(node: Node, direction: Direction) -> Bool {
+  if direction is :forward { node.release is not none } else { node.deadline is not none }
+}
+
+pub spec fn initial_length_of(node: Node, direction: Direction) -> Int {
+  if direction is :forward { node.release else 0 } else { -(node.deadline else 0) }
+}
+
+pub spec fn Network.position_of(self, direction: Direction, node: Int) -> Int {
+  position = @positions.get(node) else 0
+  if direction is :forward { position } else { @order.size - 1 - position }
 }

@@ -75,6 +75,8 @@ pub fn check_time(node: Int, time: Int) {
 
 // Edits don't change a plan's shape, so one that passes is still valid after any others.
 pub fn check_edit(plan: Plan, change: Edit) {
+  claim succeeds == is_valid_edit(plan, change)
+
   match change {
     :delay(edge, delay) => {
       if not 0 <= edge < plan.edges.size { fail Problem.no_such_edge(edge) }
@@ -91,4 +93,46 @@ pub fn check_edit(plan: Plan, change: Edit) {
       check_time(node, time)
     }
   }
+}
+
+pub spec fn is_well_formed(plan: Plan) -> Bool {
+  (every edge in plan.edges {
+    0 <= edge.from < plan.nodes.size and 0 <= edge.to < plan.nodes.size
+  }) and every node in 0..plan.nodes.size { has_limits(plan, node) }
+}
+
+// Whether a node has a release time just if it's a start, and a deadline just if it's an end.
+pub spec fn has_limits(plan: Plan, node: Int) -> Bool {
+  0 <= node < plan.nodes.size
+    and (plan.nodes[node].release is none) == (any edge in plan.edges { edge.to == node })
+    and (plan.nodes[node].deadline is none) == (any edge in plan.edges { edge.from == node })
+}
+
+pub spec fn is_valid_edit(plan: Plan, change: Edit) -> Bool {
+  match change {
+    :delay(edge, delay) =>
+      0 <= edge < plan.edges.size and delay.abs() * max(plan.nodes.size, 1) <= 1 << 62
+    :release(node, time) =>
+      0 <= node < plan.nodes.size and plan.nodes[node].release is not none and time.abs() <= 1 << 61
+    :deadline(node, time) => 0 <= node < plan.nodes.size
+      and plan.nodes[node].deadline is not none
+      and time.abs() <= 1 << 61
+  }
+}
+
+// The plan as it is after an edit.
+pub spec fn edited(plan: Plan, change: Edit) -> Plan {
+  var next = plan
+  match change {
+    :delay(edge, delay) => if 0 <= edge < next.edges.size { next.edges[edge].delay = delay }
+    :release(node, time) => if 0 <= node < next.nodes.size { next.nodes[node].release = time }
+    :deadline(node, time) => if 0 <= node < next.nodes.size { next.nodes[node].deadline = time }
+  }
+
+  next
+}
+
+pub spec fn edited_by_all(plan: Plan, edits: [Edit]) -> Plan {
+  last = edits.last() else return plan
+  edited(edited_by_all(plan, edits[..edits.size - 1]), last)
 }
