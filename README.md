@@ -66,7 +66,9 @@ An edit takes time for the nodes that it revisits and their edges. A node is rev
 ## What's proved, and what's tested
 These are proved for every plan and every series of edits:
 - Every time equals that of a new schedule of the edited plan. A node's earliest time is its release time, or else the last arrival over its edges, and its latest time likewise follows from the deadlines (proved.stet).
-- The report that `apply` returns names each node whose times differ, once and with its true times before and after, and names no other.
+- The report that an edit returns names each node whose times differ, once and with its true times before and after, and names no other.
 - `apply` accepts a batch exactly when each edit in it is valid, and then changes just those values in the plan. A refused batch changes nothing.
+
+- No edit overflows, panics or runs forever, and `times` and `slack` never panic on a node that exists.
 
 The path lists are only tested, against a model that walks every path.

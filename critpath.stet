@@ -3,7 +3,7 @@
 
 pub module
 
-import ./engine/network { Network }
+import ./engine/network { Network, limits_add_up }
 import ./engine/paths as listing
 import ./engine/plan as plans
 import ./engine/report
@@ -23,6 +23,7 @@ pub type Paths = listing.Paths
 pub type Schedule { network: Network, forward: Sweep, backward: Sweep }
   claim @forward.direction is :forward and @forward.is_current(@network.plan)
   claim @backward.direction is :backward and @backward.is_current(@network.plan)
+  claim @forward.is_bounded(@network) and @backward.is_bounded(@network)
 
 // Checks a plan and calculates its times.
 pub fn Schedule.new(take plan: Plan) -> Schedule fails Problem {
@@ -39,13 +40,17 @@ pub fn Schedule.plan(self) -> read Plan { @network.plan }
 
 pub fn Schedule.times(self, node: Int) -> Times {
   require 0 <= node < @plan().nodes.size
+  claim never panics
 
   report.times_at(@forward, @backward, node)
 }
 
 pub fn Schedule.slack(self, node: Int) -> Int {
   require 0 <= node < @plan().nodes.size
+  claim never panics
+  claim result == @times(node).latest - @times(node).earliest
 
+  proof limits_add_up(@network, node)
   @times(node).slack()
 }
 
@@ -68,9 +73,14 @@ pub fn Schedule.paths(self) -> Paths {
 // is listed after any that lead to it.
 pub fn Schedule.apply(edit self, edits: [Edit]) -> ignorable List<Change> fails Problem {
   claim succeeds == every change in edits { plans.is_valid_edit((old self).plan(), change) }
-  claim if fails { identical(self, old self) }
-  claim if succeeds { @plan() == plans.edited_by_all((old self).plan(), edits) }
-  claim if succeeds { is_exact_report(result, old self, self) }
+  claim if succeeds {
+    is_result_of(old self, edits, self, result)
+  } else {
+    identical(self, old self)
+  }
+
+  claim never panics
+  claim terminates
 
   for change in edits { plans.check_edit(@network.plan, change) }
   for at, change in edits {
@@ -78,6 +88,7 @@ pub fn Schedule.apply(edit self, edits: [Edit]) -> ignorable List<Change> fails 
     invariant @backward.direction is :backward and @backward.covers(@network, @network.plan)
     invariant @forward.lengths == old @forward.lengths
       and @backward.lengths == old @backward.lengths
+    invariant @forward.is_bounded(@network) and @backward.is_bounded(@network)
     invariant every each in edits { plans.is_valid_edit(@network.plan, each) }
     invariant @network.plan == plans.edited_by_all(old @network.plan, edits[..at])
 
@@ -94,17 +105,49 @@ pub fn Schedule.apply(edit self, edits: [Edit]) -> ignorable List<Change> fails 
 
 pub fn Schedule.set_delay(edit self, edge: Int, delay: Int) -> ignorable List<Change>
     fails Problem {
+  claim succeeds == plans.is_valid_edit((old self).plan(), :delay(edge, delay))
+  claim if succeeds {
+    is_result_of(old self, [:delay(edge, delay)], self, result)
+  } else {
+    identical(self, old self)
+  }
+
   @apply([:delay(edge, delay)])
 }
 
 pub fn Schedule.set_release(edit self, start: Int, time: Int) -> ignorable List<Change>
     fails Problem {
+  claim succeeds == plans.is_valid_edit((old self).plan(), :release(start, time))
+  claim if succeeds {
+    is_result_of(old self, [:release(start, time)], self, result)
+  } else {
+    identical(self, old self)
+  }
+
   @apply([:release(start, time)])
 }
 
 pub fn Schedule.set_deadline(edit self, end: Int, time: Int) -> ignorable List<Change>
     fails Problem {
+  claim succeeds == plans.is_valid_edit((old self).plan(), :deadline(end, time))
+  claim if succeeds {
+    is_result_of(old self, [:deadline(end, time)], self, result)
+  } else {
+    identical(self, old self)
+  }
+
   @apply([:deadline(end, time)])
+}
+
+// Whether the plan has had these edits and no others, and the report is exact.
+pub spec fn is_result_of(
+  before: Schedule,
+  edits: [Edit],
+  after: Schedule,
+  changes: [Change],
+) -> Bool {
+  after.plan() == plans.edited_by_all(before.plan(), edits)
+    and is_exact_report(changes, before, after)
 }
 
 // Whether a report has each node whose times differ, once and with the right times, and no other.

@@ -4,7 +4,8 @@ import graph
 import ./groups { Groups }
 import ./plan {
   Edge, Edit, Node, Plan, Problem, check_delay, check_node, check_time, edited, is_valid_edit,
-  is_well_formed, has_limits,
+  has_limits, is_in_range, is_well_formed, delay_limit, length_limit, length_limit_grows,
+  length_limits_add_up,
 }
 
 // Forward runs from the starts to the ends. Backward runs against the edges, from the ends.
@@ -18,7 +19,7 @@ pub type Network {
   order: List<Int>,      // Each node comes after all those that lead to it.
   positions: List<Int>,  // Where each node is in that order.
 }
-  claim is_well_formed(@plan)
+  claim is_well_formed(@plan) and is_in_range(@plan)
   claim @incoming.count == @plan.nodes.size and @incoming.keys.size == @plan.edges.size
   claim @outgoing.count == @plan.nodes.size and @outgoing.keys.size == @plan.edges.size
   claim every number, edge in @plan.edges {
@@ -253,4 +254,35 @@ pub spec fn initial_length_of(node: Node, direction: Direction) -> Int {
 pub spec fn Network.position_of(self, direction: Direction, node: Int) -> Int {
   position = @positions.get(node) else 0
   if direction is :forward { position } else { @order.size - 1 - position }
+}
+
+// No route to the node can be longer than this, or shorter than its negation.
+pub spec fn Network.limit_of(self, direction: Direction, node: Int) -> Int {
+  length_limit(@plan.nodes.size, @position_of(direction, node))
+}
+
+// A route can take any edge with any delay that's allowed, and stay within the limits.
+pub proof fn limits_allow_each_edge(network: Network, direction: Direction) {
+  spec size = network.plan.nodes.size
+  claim every edge in network.plan.edges {
+    network.limit_of(direction, source_of(edge, direction)) + delay_limit(size)
+      <= network.limit_of(direction, target_of(edge, direction))
+  } by {
+    length_limit_grows(
+      size,
+      network.position_of(direction, source_of(edge, direction)),
+      network.position_of(direction, target_of(edge, direction)),
+    )
+  }
+}
+
+pub proof fn limits_add_up(network: Network, node: Int) {
+  require 0 <= node < network.plan.nodes.size
+  claim network.limit_of(:forward, node) + network.limit_of(:backward, node) < 1 << 63
+
+  length_limits_add_up(
+    network.plan.nodes.size,
+    network.position_of(:forward, node),
+    network.position_of(:backward, node),
+  )
 }

@@ -108,10 +108,41 @@ pub spec fn has_limits(plan: Plan, node: Int) -> Bool {
     and (plan.nodes[node].deadline is none) == (any edge in plan.edges { edge.from == node })
 }
 
+pub spec fn is_in_range(plan: Plan) -> Bool {
+  (every edge in plan.edges { edge.delay.abs() <= delay_limit(plan.nodes.size) })
+    and every node in plan.nodes {
+      (node.release else 0).abs() <= 1 << 61 and (node.deadline else 0).abs() <= 1 << 61
+    }
+}
+
+pub spec fn delay_limit(node_count: Int) -> Int { (1 << 62) / max(node_count, 1) }
+
+// The most that a release time or a deadline can come to with this many delays.
+pub spec fn length_limit(node_count: Int, delays: Int) -> Int {
+  opaque
+
+  claim if delays == 0 { result == 1 << 61 }
+  claim if 0 <= delays < node_count { 1 << 61 <= result < 3 << 61 }
+
+  (1 << 61) + delays * delay_limit(node_count)
+}
+
+pub proof fn length_limit_grows(node_count: Int, fewer: Int, more: Int) {
+  claim if fewer < more {
+    length_limit(node_count, fewer) + delay_limit(node_count) <= length_limit(node_count, more)
+  }
+}
+
+// The limits on the two halves of a path leave room for their sum.
+pub proof fn length_limits_add_up(node_count: Int, before: Int, after: Int) {
+  require 0 <= before and 0 <= after and before + after < node_count
+  claim length_limit(node_count, before) + length_limit(node_count, after) < 1 << 63
+}
+
 pub spec fn is_valid_edit(plan: Plan, change: Edit) -> Bool {
   match change {
     :delay(edge, delay) =>
-      0 <= edge < plan.edges.size and delay.abs() * max(plan.nodes.size, 1) <= 1 << 62
+      0 <= edge < plan.edges.size and delay.abs() <= delay_limit(plan.nodes.size)
     :release(node, time) =>
       0 <= node < plan.nodes.size and plan.nodes[node].release is not none and time.abs() <= 1 << 61
     :deadline(node, time) => 0 <= node < plan.nodes.size

@@ -30,6 +30,9 @@ pub fn list_changes(
     and backward.lengths.size == network.plan.nodes.size
   proved require lists_moves(network, :forward, forward_moves, was.forward, forward.lengths)
   proved require lists_moves(network, :backward, backward_moves, was.backward, backward.lengths)
+  proved require forward.direction is :forward and backward.direction is :backward
+  proved require forward.is_bounded(network) and backward.is_bounded(network)
+  proved require every length in was.backward { length > Int.min_value() }
   spec now = Lengths { forward: forward.lengths, backward: backward.lengths }
   claim every change in result { is_true_change(change, was, now) }
   claim every node in 0..network.plan.nodes.size {
@@ -39,6 +42,7 @@ pub fn list_changes(
   }
 
   claim is_in_order(network, result)
+  claim never panics
 
   var changes = List<Change>(), next = 0, left = backward_moves.size
   spec var reached = 0

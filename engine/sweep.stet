@@ -4,7 +4,9 @@
 // longest gives the node's earliest time. Backward, it comes from an end, and its length is its
 // delays less the deadline, so the longest gives the node's latest time, negated.
 
-import ./network { Direction, Network, initial_length_of, is_origin, source_of, target_of }
+import ./network {
+  Direction, Network, initial_length_of, is_origin, limits_allow_each_edge, source_of, target_of,
+}
 import ./plan { Edge, Edit, Plan, edited, is_valid_edit }
 import ./worklist { Worklist }
 
@@ -19,10 +21,13 @@ pub data Move { node: Int, before: Int }
 
 pub fn Sweep.new(network: Network, direction: Direction) -> Sweep {
   claim result.direction == direction and result.is_current(network.plan)
+  claim result.is_bounded(network)
+  claim never panics
 
   var sweep = Sweep { direction, lengths: List.filled(network.plan.nodes.size, 0) }
   for position in 0..network.plan.nodes.size {
     invariant sweep.direction == direction and sweep.lengths.size == network.plan.nodes.size
+    invariant sweep.is_bounded(network)
     invariant every number: Int { not sweep.stale.has(number) }
     invariant every done in 0..network.plan.nodes.size {
       if network.position_of(direction, done) < position {
@@ -39,14 +44,18 @@ pub fn Sweep.new(network: Network, direction: Direction) -> Sweep {
 
 // The length of the longest route that ends with this edge.
 pub fn Sweep.length_via(self, network: Network, edge: Int) -> Int {
+  proof limits_allow_each_edge(network, @direction)
   @lengths[network.source(@direction, edge)] + network.plan.edges[edge].delay
 }
 
 // Works out a node's length from those of the nodes just before it.
 fn Sweep.recalculate(self, network: Network, node: Int) -> Int {
-  proved require @lengths.size == network.plan.nodes.size
+  proved require @is_bounded(network) and 0 <= node < @lengths.size
   claim is_longest(network.plan, @direction, @lengths, node, result)
+  claim result.abs() <= network.limit_of(@direction, node)
+  claim never panics
 
+  proof limits_allow_each_edge(network, @direction)
   inputs = network.inputs(@direction, node)
   if inputs.is_empty() {
     return network.initial_length(@direction, node) else panic("each start and end has a time")
@@ -59,9 +68,11 @@ fn Sweep.recalculate(self, network: Network, node: Int) -> Int {
 
 // Notes the node that an edit may affect first. The network hasn't had the edit yet.
 pub fn Sweep.prepare(edit self, network: Network, change: Edit) {
-  proved require @covers(network, network.plan) and is_valid_edit(network.plan, change)
+  proved require @covers(network, network.plan) and @is_bounded(network)
+  proved require is_valid_edit(network.plan, change)
   claim @direction == old @direction and @lengths == old @lengths
   claim @covers(network, edited(network.plan, change))
+  claim never panics
 
   match change {
     :delay(edge, delay) => {
@@ -87,14 +98,17 @@ fn Sweep.note_input(edit self, network: Network, edge: Int, before: Int, after: 
 // Brings every length up to date, and returns those that changed. Nodes are taken in order, so each
 // is recalculated at most once, when the lengths that it depends on are final.
 pub fn Sweep.settle(edit self, network: Network) -> List<Move> {
-  proved require @covers(network, network.plan)
-  claim @direction == old @direction and @is_current(network.plan)
+  proved require @covers(network, network.plan) and @is_bounded(network)
+  claim @direction == old @direction and @is_current(network.plan) and @is_bounded(network)
   claim lists_moves(network, @direction, result, old @lengths, @lengths)
+  claim never panics
 
+  proof limits_allow_each_edge(network, @direction)
   var moves = List<Move>()
   spec var reached = 0
   loop {
     invariant @direction == old @direction and @covers(network, network.plan)
+    invariant @is_bounded(network)
     invariant lists_moves(network, @direction, moves, old @lengths, @lengths)
     invariant every move in moves { network.position_of(@direction, move.node) < reached }
     invariant every number: Int {
@@ -185,6 +199,11 @@ pub spec fn Sweep.is_current(self, plan: Plan) -> Bool {
   @lengths.size == plan.nodes.size
     and (every number: Int { not @stale.has(number) })
     and every node in 0..@lengths.size { is_settled(plan, @direction, @lengths, node) }
+}
+
+pub spec fn Sweep.is_bounded(self, network: Network) -> Bool {
+  @lengths.size == network.plan.nodes.size
+    and every node, length in @lengths { length.abs() <= network.limit_of(@direction, node) }
 }
 
 // Whether each node that isn't settled for this plan is waiting to be recalculated.
