@@ -25,6 +25,11 @@ pub type Network {
   claim every number, edge in @plan.edges {
     @incoming.keys[number] == edge.to and @outgoing.keys[number] == edge.from
   }
+  claim @ends.all_distinct(end => end)
+  claim every end in @ends {
+    0 <= end < @plan.nodes.size and @plan.nodes[end].deadline is not none
+  }
+  claim every number, node in @plan.nodes { node.deadline is none or @ends.has(number) }
   claim @order.size == @plan.nodes.size and are_inverses(@order, @positions)
   claim every edge in @plan.edges { @positions[edge.from] < @positions[edge.to] }
 
@@ -73,6 +78,8 @@ pub fn Network.new(take plan: Plan) -> Network {
 
   var ends = List<Int>()
   for number, node in plan.nodes {
+    invariant ends.all_distinct(end => end) and every end in ends { end < number }
+
     if node.deadline is not none { ends.push(number) }
   }
 
@@ -168,6 +175,7 @@ pub fn Network.inputs(self, direction: Direction, node: Int) -> [Int] {
     if target_of(@plan.edges[edge], direction) == node { result.has(edge) }
   }
 
+  claim result.all_distinct(edge => edge)
   claim result.is_empty() == is_origin(@plan.nodes[node], direction)
 
   match direction {

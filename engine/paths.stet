@@ -12,61 +12,56 @@ import ./sweep { Sweep }
 // the end's deadline, less the start's release time and the edges' delays.
 pub data Path { slack: Int, nodes: List<Int>, edges: List<Int> }
 
-data Half { rank: Int, length: Int }
-data Candidate { node: Int, head: Half, tail: Half }
+// A path through a node, by the ranks of its forward and backward routes.
+data Cell { node: Int, head: Int, tail: Int, slack: Int }
 
 // An iterator, which works out each path when it's asked for it. It borrows its schedule.
-pub type Paths { network: read Network, heads: Routes, tails: Routes, candidates: Heap<Candidate> }
+pub type Paths { heads: Routes, tails: Routes, candidates: Heap<Cell> }
+  claim every cell in @candidates.items() {
+    @heads.knows(cell.node, cell.head) and @tails.knows(cell.node, cell.tail)
+  }
 
 // Lists the paths through any of these nodes. No path may pass through two of them.
 pub fn through(network: Network, forward: Sweep, backward: Sweep, nodes: [Int]) -> Paths {
   from network, forward, backward
+  proved require forward.is_current(network.plan) and forward.is_bounded(network)
+  proved require backward.is_current(network.plan) and backward.is_bounded(network)
+  proved require every node in nodes { 0 <= node < network.plan.nodes.size }
 
-  tightest = nodes.map(node => Candidate {
-    node,
-    head: Half { rank: 0, length: forward.lengths[node] },
-    tail: Half { rank: 0, length: backward.lengths[node] },
-  })
-
-  Paths {
-    network,
-    heads: Routes.new(network, forward),
-    tails: Routes.new(network, backward),
-    candidates: Heap.of(tightest, is_tighter),
-  }
+  heads = Routes.new(network, forward)
+  tails = Routes.new(network, backward)
+  candidates = Heap.of(nodes.map(node => cell_at(heads, tails, node, 0, 0)), is_tighter)
+  Paths { heads, tails, candidates }
 }
 
 pub Paths is Iterator {
   // Returns the tightest path that hasn't been listed, or none if they all have.
   fn next(edit self) -> Path? {
-    chosen = try @candidates.pop(is_tighter)
-    Candidate { node, head, tail } = chosen
+    Cell { node, head, tail, slack } = try @candidates.pop(is_tighter)
 
-    // Each path has one predecessor: the one before it in its row, or else the first of the row
-    // above.
-    if @tails.length_after(node, tail.rank) is some(length) {
-      @candidates.push(
-        Candidate { ..chosen, tail: Half { rank: tail.rank + 1, length } },
-        is_tighter,
-      )
+    // A cell is offered once, after the one before it in its row, or else the one above it.
+    if @tails.find_after(node, tail) {
+      @candidates.push(cell_at(@heads, @tails, node, head, tail + 1), is_tighter)
     }
 
-    if tail.rank == 0 and @heads.length_after(node, head.rank) is some(length) {
-      @candidates.push(
-        Candidate { ..chosen, head: Half { rank: head.rank + 1, length } },
-        is_tighter,
-      )
+    if tail == 0 and @heads.find_after(node, head) {
+      @candidates.push(cell_at(@heads, @tails, node, head + 1, 0), is_tighter)
     }
 
-    head_edges = @heads.edges(node, head.rank).reversed()
-    tail_edges = @tails.edges(node, tail.rank)
-    nodes = head_edges.map(edge => @network.plan.edges[edge].from)
+    head_edges = @heads.edges(node, head).reversed()
+    tail_edges = @tails.edges(node, tail)
+    plan = @heads.network.plan
+    nodes = head_edges.map(edge => plan.edges[edge].from)
       + [node]
-      + tail_edges.map(edge => @network.plan.edges[edge].to)
-    Path { slack: slack_of(chosen), nodes, edges: head_edges + tail_edges }
+      + tail_edges.map(edge => plan.edges[edge].to)
+    Path { slack, nodes, edges: head_edges + tail_edges }
   }
 }
 
-fn slack_of(candidate: Candidate) -> Int { -(candidate.head.length + candidate.tail.length) }
+fn cell_at(heads: Routes, tails: Routes, node: Int, head: Int, tail: Int) -> Cell {
+  proved require heads.knows(node, head) and tails.knows(node, tail)
 
-fn is_tighter(a: Candidate, b: Candidate) -> Bool { slack_of(a) < slack_of(b) }
+  Cell { node, head, tail, slack: -(heads.length(node, head) + tails.length(node, tail)) }
+}
+
+fn is_tighter(a: Cell, b: Cell) -> Bool { a.slack < b.slack }
