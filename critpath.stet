@@ -3,6 +3,7 @@
 
 pub module
 
+import ./engine/grid { Grid }
 import ./engine/network { Network, limits_add_up }
 import ./engine/paths as listing
 import ./engine/plan as plans
@@ -58,12 +59,12 @@ pub fn Schedule.slack(self, node: Int) -> Int {
 pub fn Schedule.paths_through(self, node: Int) -> Paths {
   require 0 <= node < @plan().nodes.size
 
-  listing.through(@network, @forward, @backward, [node])
+  listing.of_grid(Grid.new(@network, @forward, @backward, [node]))
 }
 
 // Lists every path from a start to an end, from least slack to most. The first is a critical path.
 pub fn Schedule.paths(self) -> Paths {
-  listing.through(@network, @forward, @backward, @network.ends)
+  listing.of_grid(Grid.new(@network, @forward, @backward, @network.ends))
 }
 
 // Makes the edits in order, and then updates the nodes that they affect. If any edit is refused,
