@@ -70,5 +70,5 @@ These are proved for every plan and every series of edits:
 - `apply` accepts a batch exactly when each edit in it is valid, and then changes just those values in the plan. A refused batch changes nothing.
 
 - No edit overflows, panics or runs forever, and `times` and `slack` never panic on a node that exists.
-
-The path lists are only tested, against a model that walks every path.
+- `paths_through` and `paths` list from least slack to most, and list each of the paths that they should exactly once, with its true slack, and nothing else.
+- A node's slack is that of the tightest path through it.

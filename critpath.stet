@@ -58,12 +58,17 @@ pub fn Schedule.slack(self, node: Int) -> Int {
 // Lists every path from a start to an end that passes through the node, from least slack to most.
 pub fn Schedule.paths_through(self, node: Int) -> Paths {
   require 0 <= node < @plan().nodes.size
+  claim result.plan() == @plan() and result.chosen() == [node] and result.listed == []
+  claim result.slack_at(node) == @slack(node)
 
   listing.of_grid(Grid.new(@network, @forward, @backward, [node]))
 }
 
 // Lists every path from a start to an end, from least slack to most. The first is a critical path.
 pub fn Schedule.paths(self) -> Paths {
+  claim result.plan() == @plan() and result.listed == []
+  claim every number, node in @plan().nodes { node.deadline is none or result.chosen().has(number) }
+
   listing.of_grid(Grid.new(@network, @forward, @backward, @network.ends))
 }
 

@@ -42,6 +42,8 @@ pub fn Grid.new(network: Network, forward: Sweep, backward: Sweep, nodes: [Int])
     and every node in nodes { 0 <= node < network.plan.nodes.size }
   claim identical(result.heads.network, network) and result.chosen == nodes and result.taken == []
 
+  claim identical(result.heads.sweep, forward) and identical(result.tails.sweep, backward)
+
   heads = Routes.new(network, forward)
   tails = Routes.new(network, backward)
   cells = nodes.map(node => cell_at(heads, tails, node, 0, 0))
@@ -69,6 +71,10 @@ pub fn Grid.take_next(edit self) -> Cell? {
       and every earlier in old @taken { earlier.slack <= cell.slack }
   } else {
     @taken == old @taken and @is_exhausted()
+  }
+
+  claim if (old @taken).is_empty() and not @chosen.is_empty() {
+    result is some(cell) and cell.slack == (old self).slack_at(cell.node)
   }
 
   cell = try take_tightest(edit @candidates)

@@ -1,28 +1,134 @@
 // Lists paths from least slack to most. A path through a node is a forward route to it joined to a
 // backward one, and its slack is the negated sum of their lengths.
 
-import ./grid { Grid }
+part proofs/paths
+
+import ./grid { Cell, Grid, all_routes_are_known, cell_was_taken, has_cell }
+import ./network { Network }
+import ./plan { Plan }
+import ./routes {
+  enters, is_route, route_has_rank, route_length, stop_at, total_delay, trail_is_route, trail_stays,
+  trails_differ,
+}
 
 // A path from a start to an end. `edges[i]` leads from `nodes[i]` to `nodes[i + 1]`. The slack is
 // the end's deadline, less the start's release time and the edges' delays.
 pub data Path { slack: Int, nodes: List<Int>, edges: List<Int> }
 
 // An iterator, which works out each path when it's asked for it. It borrows its schedule.
-pub type Paths { grid: Grid }
+pub type Paths { grid: Grid, pub readonly listed: ProofOnly<List<Path>> = proof_only([]) }
+  claim are_apart(@plan(), @grid.chosen) and @listed.size == @grid.taken.size
+  claim every at, path in @listed { stands_for(@grid, @grid.taken[at], path) }
 
 // Lists the paths through any of the grid's nodes. No path may pass through two of them.
-pub fn of_grid(take grid: Grid) -> Paths { Paths { grid } }
+pub fn of_grid(take grid: Grid) -> Paths {
+  proved require grid.taken == [] and are_apart(grid.heads.network.plan, grid.chosen)
+  claim result.plan() == old grid.heads.network.plan
+    and result.chosen() == old grid.chosen
+    and result.listed == []
+  claim every node: Int { result.slack_at(node) == (old grid).slack_at(node) }
+
+  Paths { grid }
+}
 
 pub Paths is Iterator {
   // Returns the tightest path that hasn't been listed, or none if they all have.
   fn next(edit self) -> Path? {
-    cell = try @grid.take_next()
+    claim @plan() == (old self).plan() and @chosen() == (old self).chosen()
+    claim if result is some(path) {
+      @listed == old @listed + [path]
+        and @is_wanted(path)
+        and every earlier in old @listed { earlier != path and earlier.slack <= path.slack }
+    } else {
+      @listed == old @listed and every path: Path {
+        if @is_wanted(path) { @listed.has(path) }
+      }
+    }
+
+    claim if (old @listed).is_empty() and @chosen().size == 1 {
+      result is some(path) and path.slack == (old self).slack_at(@chosen()[0])
+    }
+
+    cell = @grid.take_next() else {
+      proof listed_paths_stay(old self, @grid)
+      prove every path: Path {
+        if @is_wanted(path) { @listed.has(path) }
+      } by {
+        path_was_listed(self, path)
+      }
+
+      return none
+    }
+
+    prove @grid.taken[@listed.size] == cell
+    spec between = @grid
     (head, tail) = @grid.halves(cell)
-    plan = @grid.heads.network.plan
-    head_edges = head.reversed()
-    nodes = head_edges.map(edge => plan.edges[edge].from)
-      + [cell.node]
-      + tail.map(edge => plan.edges[edge].to)
-    Path { slack: cell.slack, nodes, edges: head_edges + tail }
+    proof extends_twice(old @grid, between, @grid)
+    proof listed_paths_stay(old self, @grid)
+    proof trail_is_route(@grid.heads, cell.node, cell.head)
+    proof trail_is_route(@grid.tails, cell.node, cell.tail)
+    path = join(@grid.heads.network.plan, cell, head, tail)
+    prove stands_for(@grid, cell, path)
+    prove every at, earlier in @listed { earlier != path and earlier.slack <= path.slack } by {
+      paths_differ(@grid, (old @grid).taken[at], earlier, cell, path)
+    }
+
+    @listed = proof_only(@listed + [path])
+    path
   }
+}
+
+fn join(plan: Plan, cell: Cell, head: [Int], tail: [Int]) -> Path {
+  proved require is_route(plan, :forward, cell.node, head)
+    and is_route(plan, :backward, cell.node, tail)
+  proved require cell.slack
+    == -(
+      route_length(plan, :forward, cell.node, head) + route_length(plan, :backward, cell.node, tail)
+    )
+  claim is_path(plan, result)
+    and result.slack == cell.slack
+    and splits(result, cell.node, head, tail)
+
+  head_edges = head.reversed()
+  nodes = head_edges.map(edge => plan.edges[edge].from)
+    + [cell.node]
+    + tail.map(edge => plan.edges[edge].to)
+  path = Path { slack: cell.slack, nodes, edges: head_edges + tail }
+  prove every at in 0..=head.size {
+    path.nodes[at] == stop_at(plan, :forward, cell.node, head, head.size - at)
+  }
+
+  prove every at in head.size..path.nodes.size {
+    path.nodes[at] == stop_at(plan, :backward, cell.node, tail, at - head.size)
+  }
+
+  prove splits(path, cell.node, head, tail)
+  proof halves_make_a_path(plan, path, cell.node, head, tail)
+  path
+}
+
+// Whether this is a path of the plan from a start to an end, with the slack that it says it has.
+pub spec fn is_path(plan: Plan, path: Path) -> Bool {
+  if path.nodes.size != path.edges.size + 1 { return false }
+  start = plan.nodes.get(path.nodes[0]) else return false
+  end = plan.nodes.get(path.nodes[path.edges.size]) else return false
+  release = start.release else return false
+  deadline = end.deadline else return false
+  path.slack == deadline - release - total_delay(plan, path.edges)
+    and every at, edge in path.edges {
+      0 <= edge < plan.edges.size
+        and plan.edges[edge].from == path.nodes[at]
+        and plan.edges[edge].to == path.nodes[at + 1]
+    }
+}
+
+pub spec fn Paths.plan(self) -> Plan { @grid.heads.network.plan }
+
+pub spec fn Paths.chosen(self) -> [Int] { @grid.chosen }
+
+pub spec fn Paths.slack_at(self, node: Int) -> Int { @grid.slack_at(node) }
+
+// Whether this is one of the paths that are to be listed.
+pub spec fn Paths.is_wanted(self, path: Path) -> Bool {
+  is_path(@plan(), path) and any node in path.nodes { @chosen().has(node) }
 }

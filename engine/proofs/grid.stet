@@ -66,6 +66,10 @@ pub spec fn Grid.extends(self, earlier: Grid) -> Bool {
   @heads.extends(earlier.heads) and @tails.extends(earlier.tails) and @chosen == earlier.chosen
 }
 
+pub spec fn Grid.slack_at(self, node: Int) -> Int {
+  -((@heads.sweep.lengths.get(node) else 0) + (@tails.sweep.lengths.get(node) else 0))
+}
+
 pub spec fn Grid.is_exhausted(self) -> Bool { @candidates.items().is_empty() }
 
 // Finding more routes changes nothing about the cells that a grid has.

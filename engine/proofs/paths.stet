@@ -1,0 +1,201 @@
+// The definitions and lemmas behind the claims in paths.stet.
+
+part of paths
+
+// No path passes through two of these nodes, since there's only one or they're all ends.
+pub spec fn are_apart(plan: Plan, nodes: [Int]) -> Bool {
+  nodes.size == 1 or every node in nodes {
+    0 <= node < plan.nodes.size and plan.nodes[node].deadline is not none
+  }
+}
+
+// Whether the path is these two routes, each of which is written from the node outward.
+spec fn splits(path: Path, node: Int, head: [Int], tail: [Int]) -> Bool {
+  path.edges == head.reversed() + tail and path.nodes.get(head.size) == node
+}
+
+spec fn stands_for(grid: Grid, cell: Cell, path: Path) -> Bool {
+  is_path(grid.heads.network.plan, path)
+    and path.slack == cell.slack
+    and splits(
+      path,
+      cell.node,
+      grid.heads.trail(cell.node, cell.head),
+      grid.tails.trail(cell.node, cell.tail),
+    )
+}
+
+proof fn extends_twice(first: Grid, second: Grid, third: Grid) {
+  require second.extends(first) and third.extends(second)
+  claim third.extends(first)
+}
+
+proof fn listed_paths_stay(paths: Paths, grid: Grid) {
+  require grid.extends(paths.grid)
+  claim every at, path in paths.listed { stands_for(grid, paths.grid.taken[at], path) } by {
+    cell = paths.grid.taken[at]
+    prove stands_for(paths.grid, cell, path)
+    trail_stays(paths.grid.heads, grid.heads, cell.node, cell.head)
+    trail_stays(paths.grid.tails, grid.tails, cell.node, cell.tail)
+  }
+}
+
+proof fn delays_add_up(plan: Plan, head: [Int], tail: [Int]) {
+  claim total_delay(plan, head.reversed() + tail)
+    == total_delay(plan, head) + total_delay(plan, tail)
+}
+
+proof fn halves_make_a_path(plan: Plan, path: Path, node: Int, head: [Int], tail: [Int]) {
+  require is_route(plan, :forward, node, head) and is_route(plan, :backward, node, tail)
+  require splits(path, node, head, tail) and path.nodes.size == path.edges.size + 1
+  require path.slack
+    == -(route_length(plan, :forward, node, head) + route_length(plan, :backward, node, tail))
+  require every at in 0..=head.size {
+    path.nodes[at] == stop_at(plan, :forward, node, head, head.size - at)
+  }
+
+  require every at in head.size..path.nodes.size {
+    path.nodes[at] == stop_at(plan, :backward, node, tail, at - head.size)
+  }
+
+  claim is_path(plan, path)
+
+  delays_add_up(plan, head, tail)
+  prove every at, edge in path.edges {
+    0 <= edge < plan.edges.size
+      and plan.edges[edge].from == path.nodes[at]
+      and plan.edges[edge].to == path.nodes[at + 1]
+  } by {
+    if at < head.size {
+      prove edge == head[head.size - 1 - at]
+    } else {
+      prove edge == tail[at - head.size]
+    }
+  }
+}
+
+// A path can be cut at any of its nodes into a route in each direction.
+proof fn path_has_halves(plan: Plan, path: Path, cut: Int) {
+  require is_path(plan, path) and 0 <= cut < path.nodes.size
+
+  spec node = path.nodes[cut]
+  spec head = path.edges[..cut].reversed()
+  spec tail = path.edges[cut..]
+  claim is_route(plan, :forward, node, head) and is_route(plan, :backward, node, tail)
+  claim splits(path, node, head, tail)
+
+  prove every at in 0..cut { head[at] == path.edges[cut - 1 - at] }
+  prove every at in 0..tail.size { tail[at] == path.edges[cut + at] }
+  prove every at in 0..=cut {
+    stop_at(plan, :forward, node, head, at) == path.nodes[cut - at]
+  }
+
+  prove every at in 0..=tail.size {
+    stop_at(plan, :backward, node, tail, at) == path.nodes[cut + at]
+  }
+}
+
+// A path follows the order of the nodes, so it has none of them twice.
+proof fn path_moves_on(network: Network, path: Path, earlier: Int, later: Int) {
+  require is_path(network.plan, path) and 0 <= earlier < later < path.nodes.size
+  decreases later
+  claim network.position_of(:forward, path.nodes[earlier])
+    < network.position_of(:forward, path.nodes[later])
+  claim network.plan.nodes.get(path.nodes[earlier]) is some(node) and node.deadline is none
+
+  prove network.plan.edges[path.edges[later - 1]].to == path.nodes[later]
+  prove network.plan.edges[path.edges[earlier]].from == path.nodes[earlier]
+
+  if earlier + 1 < later { path_moves_on(network, path, earlier, later - 1) }
+}
+
+proof fn halves_are_unique(a_head: [Int], a_tail: [Int], b_head: [Int], b_tail: [Int]) {
+  require a_head.size == b_head.size and a_head.reversed() + a_tail == b_head.reversed() + b_tail
+  claim a_head == b_head and a_tail == b_tail
+
+  prove (a_head.reversed() + a_tail)[..a_head.size] == a_head.reversed()
+  prove (b_head.reversed() + b_tail)[..a_head.size] == b_head.reversed()
+  prove (a_head.reversed() + a_tail)[a_head.size..] == a_tail
+  prove a_head.reversed().reversed() == a_head
+}
+
+// Different cells stand for different paths.
+proof fn paths_differ(grid: Grid, a: Cell, a_path: Path, b: Cell, b_path: Path) {
+  require are_apart(grid.heads.network.plan, grid.chosen)
+    and grid.taken.has(a)
+    and grid.taken.has(b)
+  require stands_for(grid, a, a_path) and stands_for(grid, b, b_path)
+  claim if a_path == b_path { a.node == b.node and a.head == b.head and a.tail == b.tail }
+
+  if a_path != b_path { return }
+  a_head = grid.heads.trail(a.node, a.head)
+  b_head = grid.heads.trail(b.node, b.head)
+  prove grid.chosen.has(a.node) and grid.chosen.has(b.node)
+  if a_head.size != b_head.size {
+    path_moves_on(
+      grid.heads.network,
+      a_path,
+      min(a_head.size, b_head.size),
+      max(a_head.size, b_head.size),
+    )
+  }
+
+  prove a_head.size == b_head.size and a.node == b.node
+  halves_are_unique(
+    a_head,
+    grid.tails.trail(a.node, a.tail),
+    b_head,
+    grid.tails.trail(b.node, b.tail),
+  )
+  if a.head != b.head {
+    trails_differ(grid.heads, a.node, min(a.head, b.head), max(a.head, b.head))
+  }
+
+  if a.tail != b.tail {
+    trails_differ(grid.tails, a.node, min(a.tail, b.tail), max(a.tail, b.tail))
+  }
+}
+
+proof fn same_edges_same_path(plan: Plan, a: Path, b: Path, cut: Int) {
+  require is_path(plan, a) and is_path(plan, b) and a.edges == b.edges
+  require 0 <= cut < a.nodes.size and a.nodes[cut] == b.nodes[cut]
+  claim a == b
+
+  prove every at in 0..a.nodes.size { a.nodes[at] == b.nodes[at] } by {
+    if at < a.edges.size { prove plan.edges[a.edges[at]].from == a.nodes[at] }
+    if at > 0 { prove plan.edges[a.edges[at - 1]].to == a.nodes[at] }
+  }
+
+  prove a.nodes == b.nodes
+}
+
+// When the grid has no cells left, each path that's wanted has been listed.
+proof fn path_was_listed(paths: Paths, path: Path) {
+  require paths.grid.is_exhausted() and paths.is_wanted(path)
+  claim paths.listed.has(path)
+
+  grid = paths.grid
+  cut = path.nodes.find_where(each => grid.chosen.has(each)) else return
+  node = path.nodes[cut]
+  head = path.edges[..cut].reversed()
+  tail = path.edges[cut..]
+  path_has_halves(paths.plan(), path, cut)
+  all_routes_are_known(grid, node)
+  route_has_rank(grid.heads, node, head)
+  route_has_rank(grid.tails, node, tail)
+  prove every head_rank in 0..grid.heads.count(node) {
+    every tail_rank in 0..grid.tails.count(node) {
+      if grid.heads.trail(node, head_rank) == head and grid.tails.trail(node, tail_rank) == tail {
+        paths.listed.has(path)
+      }
+    }
+  } by {
+    cell_was_taken(grid, node, head_rank, tail_rank)
+    if grid.taken.find_where(
+      cell => cell.node == node and cell.head == head_rank and cell.tail == tail_rank
+    ) is some(at) {
+      prove stands_for(grid, grid.taken[at], paths.listed[at])
+      same_edges_same_path(paths.plan(), path, paths.listed[at], cut)
+    }
+  }
+}
