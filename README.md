@@ -69,6 +69,6 @@ These are proved for every plan and every series of edits:
 - The report that an edit returns names each node whose times differ, once and with its true times before and after, and names no other.
 - `apply` accepts a batch exactly when each edit in it is valid, and then changes just those values in the plan. A refused batch changes nothing.
 
-- No edit overflows, panics or runs forever, and `times` and `slack` never panic on a node that exists.
+- No edit overflows, panics or runs forever, and nor does fetching a path. `times`, `slack` and `paths_through` never panic on a node that exists.
 - `paths_through` and `paths` list from least slack to most, and list each of the paths that they should exactly once, with its true slack, and nothing else.
 - A node's slack is that of the tightest path through it.

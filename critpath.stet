@@ -58,6 +58,7 @@ pub fn Schedule.slack(self, node: Int) -> Int {
 // Lists every path from a start to an end that passes through the node, from least slack to most.
 pub fn Schedule.paths_through(self, node: Int) -> Paths {
   require 0 <= node < @plan().nodes.size
+  claim never panics
   claim result.plan() == @plan() and result.chosen() == [node] and result.listed == []
   claim result.slack_at(node) == @slack(node)
 
@@ -66,6 +67,7 @@ pub fn Schedule.paths_through(self, node: Int) -> Paths {
 
 // Lists every path from a start to an end, from least slack to most. The first is a critical path.
 pub fn Schedule.paths(self) -> Paths {
+  claim never panics
   claim result.plan() == @plan() and result.listed == []
   claim every number, node in @plan().nodes { node.deadline is none or result.chosen().has(number) }
 

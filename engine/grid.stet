@@ -5,8 +5,8 @@
 
 part proofs/grid
 
-import ./network { Network }
-import ./routes { Routes, trail_stays, trails_differ }
+import ./network { Network, limits_add_up }
+import ./routes { Routes, length_is_bounded, trail_stays, trails_differ }
 import ./sweep { Sweep }
 
 // A path through a node, by the ranks of its forward and backward routes.
@@ -40,6 +40,7 @@ pub fn Grid.new(network: Network, forward: Sweep, backward: Sweep, nodes: [Int])
   proved require backward.is_current(network.plan) and backward.is_bounded(network)
   proved require nodes.all_distinct(node => node)
     and every node in nodes { 0 <= node < network.plan.nodes.size }
+  claim never panics
   claim identical(result.heads.network, network) and result.chosen == nodes and result.taken == []
 
   claim identical(result.heads.sweep, forward) and identical(result.tails.sweep, backward)
@@ -64,6 +65,7 @@ pub fn Grid.new(network: Network, forward: Sweep, backward: Sweep, nodes: [Int])
 
 // Returns the tightest cell that hasn't been taken, or none if they all have.
 pub fn Grid.take_next(edit self) -> Cell? {
+  claim never panics
   claim @extends(old self)
   claim if result is some(cell) {
     @taken == old @taken + [cell]
@@ -117,6 +119,7 @@ pub fn Grid.take_next(edit self) -> Cell? {
 // The edges of a cell's two routes, each from the node outward.
 pub fn Grid.halves(edit self, cell: Cell) -> (List<Int>, List<Int>) {
   proved require @taken.has(cell)
+  claim never panics
   claim @extends(old self) and @taken == old @taken
   claim result.0 == @heads.trail(cell.node, cell.head)
     and result.1 == @tails.trail(cell.node, cell.tail)
@@ -130,8 +133,14 @@ pub fn Grid.halves(edit self, cell: Cell) -> (List<Int>, List<Int>) {
 
 fn cell_at(heads: Routes, tails: Routes, node: Int, head: Int, tail: Int) -> Cell {
   proved require heads.knows(node, head) and tails.knows(node, tail)
+  proved require identical(heads.network, tails.network)
+  proved require heads.sweep.direction is :forward and tails.sweep.direction is :backward
+  claim never panics
   claim place_of(result) == (node, head, tail) and is_true_cell(heads, tails, result)
 
+  proof length_is_bounded(heads, node, head)
+  proof length_is_bounded(tails, node, tail)
+  proof limits_add_up(heads.network, node)
   Cell { node, head, tail, slack: -(heads.length(node, head) + tails.length(node, tail)) }
 }
 

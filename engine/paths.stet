@@ -34,6 +34,8 @@ pub fn of_grid(take grid: Grid) -> Paths {
 pub Paths is Iterator {
   // Returns the tightest path that hasn't been listed, or none if they all have.
   fn next(edit self) -> Path? {
+    claim never panics
+    claim terminates
     claim @plan() == (old self).plan() and @chosen() == (old self).chosen()
     claim if result is some(path) {
       @listed == old @listed + [path]
@@ -85,6 +87,7 @@ fn join(plan: Plan, cell: Cell, head: [Int], tail: [Int]) -> Path {
     == -(
       route_length(plan, :forward, cell.node, head) + route_length(plan, :backward, cell.node, tail)
     )
+  claim never panics
   claim is_path(plan, result)
     and result.slack == cell.slack
     and splits(result, cell.node, head, tail)

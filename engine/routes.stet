@@ -46,6 +46,7 @@ pub fn Routes.length(self, node: Int, rank: Int) -> Int {
 // Looks for the route after one that's known, and says whether there is one.
 pub fn Routes.find_after(edit self, node: Int, rank: Int) -> Bool {
   proved require @knows(node, rank)
+  claim never panics
   claim @extends(old self)
   claim result == @knows(node, rank + 1)
   claim result or @knows_all(node)
@@ -77,6 +78,7 @@ pub fn Routes.find_after(edit self, node: Int, rank: Int) -> Bool {
 // them needs a search, which has to wait for the search at the next.
 fn Routes.list_waiting(edit self, node: Int, rank: Int) -> List<Int> {
   proved require @knows(node, rank)
+  claim never panics
   claim @extends(old self) and result.all_distinct(each => each)
   claim every at in 1..result.size { @waits_for(result[at - 1], result[at]) }
   claim if result.last() is some(last) {
@@ -121,6 +123,7 @@ fn Routes.list_waiting(edit self, node: Int, rank: Int) -> List<Int> {
 // The edges of a route that's known, from the node back to where the route begins.
 pub fn Routes.edges(edit self, node: Int, rank: Int) -> List<Int> {
   proved require @knows(node, rank)
+  claim never panics
   claim @extends(old self) and result == (old self).trail(node, rank)
 
   var edges = List<Int>(), current = node, current_rank = rank
@@ -158,6 +161,7 @@ fn Routes.has_after(self, node: Int, rank: Int) -> Bool {
 
 fn Routes.route(edit self, node: Int, rank: Int) -> Route {
   proved require @knows(node, rank) and not @is_origin(node)
+  claim never panics
   claim @extends(old self) and @keeps_others(old self, node)
   claim @count(node) == (old self).count(node) and @knows_all(node) == (old self).knows_all(node)
   claim @rankings.get(node) is some(ranking) and ranking.found.get(rank) == result
@@ -179,6 +183,7 @@ fn first_ranking(network: Network, sweep: Sweep, node: Int) -> Ranking {
   proved require sweep.is_current(network.plan) and sweep.is_bounded(network)
   proved require 0 <= node < network.plan.nodes.size
     and not is_origin(network.plan.nodes[node], sweep.direction)
+  claim never panics
   claim begins_well(network.plan, sweep, node, result)
     and result.found.size == 1
     and not result.is_complete
@@ -207,6 +212,7 @@ fn first_ranking(network: Network, sweep: Sweep, node: Int) -> Ranking {
 // route has to have been done.
 fn Routes.advance(edit self, node: Int) {
   proved require @is_ready(node)
+  claim never panics
   claim @extends(old self) and @keeps_others(old self, node)
   claim @is_resolved(node, (old self).count(node) - 1)
 
@@ -214,6 +220,8 @@ fn Routes.advance(edit self, node: Int) {
   prove @rankings[node].holds(last)
   source = @network.source(@sweep.direction, last.edge)
   following: Route? = if @has_after(source, last.rank) {
+    proof length_is_bounded(self, source, last.rank + 1)
+    proof limits_allow_each_edge(@network, @sweep.direction)
     length = @length(source, last.rank + 1) + @network.plan.edges[last.edge].delay
     Route { edge: last.edge, rank: last.rank + 1, length }
   } else {

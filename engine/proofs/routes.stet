@@ -348,6 +348,20 @@ pub proof fn trail_is_route(routes: Routes, node: Int, rank: Int) {
   }
 }
 
+// No route's length can overflow, alone or added to one from the other direction.
+pub proof fn length_is_bounded(routes: Routes, node: Int, rank: Int) {
+  require routes.knows(node, rank)
+  decreases routes.position_of(node)
+  claim routes.length_of(node, rank).abs() <= routes.network.limit_of(routes.sweep.direction, node)
+
+  if not routes.is_origin(node) {
+    edge = edge_at(routes.network.plan, routes.sweep, routes.rankings, node, rank)
+    step_is_real(routes, node, rank)
+    length_is_bounded(routes, routes.source_by(edge), rank_at(routes.rankings, node, rank))
+    limits_allow_each_edge(routes.network, routes.sweep.direction)
+  }
+}
+
 // A later rank is another route, and is no longer.
 pub proof fn trails_differ(routes: Routes, node: Int, earlier: Int, later: Int) {
   require routes.knows(node, earlier) and routes.knows(node, later) and earlier < later
