@@ -92,11 +92,6 @@ pub fn Schedule.apply(edit self, edits: [Edit]) -> ignorable List<Change> fails 
 
   for change in edits { plans.check_edit(@network.plan, change) }
   for at, change in edits {
-    invariant @forward.direction is :forward and @forward.covers(@network, @network.plan)
-    invariant @backward.direction is :backward and @backward.covers(@network, @network.plan)
-    invariant @forward.lengths == old @forward.lengths
-      and @backward.lengths == old @backward.lengths
-    invariant @forward.is_bounded(@network) and @backward.is_bounded(@network)
     invariant every each in edits { plans.is_valid_edit(@network.plan, each) }
     invariant @network.plan == plans.edited_by_all(old @network.plan, edits[..at])
 

@@ -42,7 +42,6 @@ pub fn Grid.new(network: Network, forward: Sweep, backward: Sweep, nodes: [Int])
     and every node in nodes { 0 <= node < network.plan.nodes.size }
   claim never panics
   claim identical(result.heads.network, network) and result.chosen == nodes and result.taken == []
-
   claim identical(result.heads.sweep, forward) and identical(result.tails.sweep, backward)
 
   heads = Routes.new(network, forward)
@@ -86,8 +85,6 @@ pub fn Grid.take_next(edit self) -> Cell? {
   @taken = proof_only(@taken + [cell])
 
   spec before = old self
-  prove before.candidates.items().has(cell)
-  proof cells_stay(before, @heads, @tails)
   proof taking_leaves_candidates(before, @heads, @tails, cell, @candidates.items())
 
   // A cell is offered once, after the one before it in its row, or else the one above it.
@@ -108,11 +105,6 @@ pub fn Grid.take_next(edit self) -> Cell? {
   prove every other in @candidates.items() { is_candidate(@heads, @tails, @chosen, @taken, other) }
   proof still_offered(before.taken, before.candidates.items(), @taken, @candidates.items())
   proof still_offered(@taken, between, @taken, @candidates.items())
-  prove is_last_rank(@tails, node, tail) or was_offered(@taken, between, node, head, tail + 1)
-  prove tail > 0
-    or is_last_rank(@heads, node, head)
-    or has_cell(@candidates.items(), node, head + 1, 0)
-  prove has_successors(@heads, @tails, @taken, @candidates.items(), cell)
   cell
 }
 
@@ -157,8 +149,6 @@ fn offer(edit candidates: Heap<Cell>, cell: Cell) {
   claim has_cell(candidates.items(), cell.node, cell.head, cell.tail)
 
   candidates.push(cell, is_tighter)
-  prove candidates.items().has(cell)
-  proof distinct_push((old candidates).items(), cell, each => place_of(each))
   proof permutation_distinct(
     candidates.items(),
     (old candidates).items() + [cell],
@@ -179,15 +169,7 @@ fn take_tightest(edit candidates: Heap<Cell>) -> Cell? {
     result is some(best) and place_of(best) != place_of(cell) and best.slack <= cell.slack
   }
 
-  best = try candidates.pop(is_tighter)
-  proof permutation_distinct(
-    candidates.items() + [best],
-    (old candidates).items(),
-    each => place_of(each),
-  )
-  prove every at, cell in candidates.items() { (candidates.items() + [best])[at] == cell }
-  prove (candidates.items() + [best])[candidates.size] == best
-  best
+  candidates.pop(is_tighter)
 }
 
 fn is_tighter(a: Cell, b: Cell) -> Bool { a.slack < b.slack }

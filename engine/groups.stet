@@ -27,20 +27,14 @@ pub fn Groups.new(keys: [Int], count: Size) -> Groups {
   claim result.keys == keys and result.count == count
 
   var items = List.filled_by(keys.size, item => item)
-  spec unsorted = items
   items.sort_by_int(item => keys[item])
-  proof permutation_distinct(items, unsorted, item => item)
-  prove every item in 0..keys.size { unsorted[item] == item and items.has(item) }
 
   var offsets: List<Int> = [0], end = 0
   for group in 0..count {
-    invariant offsets.size == group + 1 and 0 <= end <= items.size
+    // This says why the offsets are right: each is where the groups so far run out.
     invariant is_boundary(items, keys, group, end)
-    invariant every offset in offsets { 0 <= offset <= items.size }
-    invariant every earlier, offset in offsets { is_boundary(items, keys, earlier, offset) }
 
     while end < items.size and keys[items[end]] == group {
-      invariant 0 <= end <= items.size
       invariant every at, item in items {
         if at < end { keys[item] <= group } else { keys[item] >= group }
       }

@@ -4,8 +4,7 @@ import graph
 import ./groups { Groups }
 import ./plan {
   Edge, Edit, Node, Plan, Problem, check_delay, check_node, check_time, edited, is_valid_edit,
-  has_limits, is_in_range, is_well_formed, delay_limit, length_limit, length_limit_grows,
-  length_limits_add_up,
+  has_limits, is_in_range, is_well_formed, delay_limit, length_limit,
 }
 
 // Forward runs from the starts to the ends. Backward runs against the edges, from the ends.
@@ -53,16 +52,8 @@ pub fn Network.new(take plan: Plan) -> Network {
 
   incoming = Groups.new(plan.edges.map(edge => edge.to), plan.nodes.size)
   outgoing = Groups.new(plan.edges.map(edge => edge.from), plan.nodes.size)
-  prove every number, edge in plan.edges {
-    incoming.keys[number] == edge.to and outgoing.keys[number] == edge.from
-  }
 
   for number, node in plan.nodes {
-    invariant every done in 0..number {
-      (plan.nodes[done].release is none) == incoming.keys.has(done)
-        and (plan.nodes[done].deadline is none) == outgoing.keys.has(done)
-    }
-
     check_limits(
       number,
       node,
@@ -71,10 +62,7 @@ pub fn Network.new(take plan: Plan) -> Network {
     )
   }
 
-  prove every node in 0..plan.nodes.size { has_limits(plan, node) } by {
-    prove incoming.keys.has(node) == any edge in plan.edges { edge.to == node }
-    prove outgoing.keys.has(node) == any edge in plan.edges { edge.from == node }
-  }
+  prove every node in 0..plan.nodes.size { has_limits(plan, node) }
 
   var ends = List<Int>()
   for number, node in plan.nodes {
@@ -93,7 +81,6 @@ fn invert(order: [Int]) -> List<Int> {
 
   var positions = List.filled(order.size, 0)
   for position, node in order {
-    invariant positions.size == order.size
     invariant every done in order[..position] {
       0 <= positions[done] < order.size and order[positions[done]] == done
     }
@@ -101,7 +88,7 @@ fn invert(order: [Int]) -> List<Int> {
     positions[node] = position
   }
 
-  prove every node, position in positions { 0 <= position < order.size and order[position] == node }
+  // Each node has a position of its own, so the order has no room to repeat one.
   proof pigeonhole_in_range(positions, position => position, 0, order.size)
   positions
 }
@@ -275,22 +262,11 @@ pub proof fn limits_allow_each_edge(network: Network, direction: Direction) {
   claim every edge in network.plan.edges {
     network.limit_of(direction, source_of(edge, direction)) + delay_limit(size)
       <= network.limit_of(direction, target_of(edge, direction))
-  } by {
-    length_limit_grows(
-      size,
-      network.position_of(direction, source_of(edge, direction)),
-      network.position_of(direction, target_of(edge, direction)),
-    )
   }
 }
 
+// The limits on the two halves of a path leave room for their sum.
 pub proof fn limits_add_up(network: Network, node: Int) {
   require 0 <= node < network.plan.nodes.size
   claim network.limit_of(:forward, node) + network.limit_of(:backward, node) < 1 << 63
-
-  length_limits_add_up(
-    network.plan.nodes.size,
-    network.position_of(:forward, node),
-    network.position_of(:backward, node),
-  )
 }

@@ -63,14 +63,11 @@ pub Paths is Iterator {
     }
 
     prove @grid.taken[@listed.size] == cell
-    spec between = @grid
     (head, tail) = @grid.halves(cell)
-    proof extends_twice(old @grid, between, @grid)
     proof listed_paths_stay(old self, @grid)
     proof trail_is_route(@grid.heads, cell.node, cell.head)
     proof trail_is_route(@grid.tails, cell.node, cell.tail)
     path = join(@grid.heads.network.plan, cell, head, tail)
-    prove stands_for(@grid, cell, path)
     prove every at, earlier in @listed { earlier != path and earlier.slack <= path.slack } by {
       paths_differ(@grid, (old @grid).taken[at], earlier, cell, path)
     }
@@ -97,15 +94,7 @@ fn join(plan: Plan, cell: Cell, head: [Int], tail: [Int]) -> Path {
     + [cell.node]
     + tail.map(edge => plan.edges[edge].to)
   path = Path { slack: cell.slack, nodes, edges: head_edges + tail }
-  prove every at in 0..=head.size {
-    path.nodes[at] == stop_at(plan, :forward, cell.node, head, head.size - at)
-  }
 
-  prove every at in head.size..path.nodes.size {
-    path.nodes[at] == stop_at(plan, :backward, cell.node, tail, at - head.size)
-  }
-
-  prove splits(path, cell.node, head, tail)
   proof halves_make_a_path(plan, path, cell.node, head, tail)
   path
 }

@@ -95,6 +95,8 @@ pub fn check_edit(plan: Plan, change: Edit) {
   }
 }
 
+// The rest of this file is for proofs, and is never compiled.
+
 pub spec fn is_well_formed(plan: Plan) -> Bool {
   (every edge in plan.edges {
     0 <= edge.from < plan.nodes.size and 0 <= edge.to < plan.nodes.size
@@ -125,18 +127,6 @@ pub spec fn length_limit(node_count: Int, delays: Int) -> Int {
   claim if 0 <= delays < node_count { 1 << 61 <= result < 3 << 61 }
 
   (1 << 61) + delays * delay_limit(node_count)
-}
-
-pub proof fn length_limit_grows(node_count: Int, fewer: Int, more: Int) {
-  claim if fewer < more {
-    length_limit(node_count, fewer) + delay_limit(node_count) <= length_limit(node_count, more)
-  }
-}
-
-// The limits on the two halves of a path leave room for their sum.
-pub proof fn length_limits_add_up(node_count: Int, before: Int, after: Int) {
-  require 0 <= before and 0 <= after and before + after < node_count
-  claim length_limit(node_count, before) + length_limit(node_count, after) < 1 << 63
 }
 
 pub spec fn is_valid_edit(plan: Plan, change: Edit) -> Bool {

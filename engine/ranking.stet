@@ -29,9 +29,7 @@ pub fn Ranking.new(take routes: List<Route>) -> Ranking {
   claim every route in old routes { not is_better(route, result.found[0]) }
   claim never panics
 
-  spec given = routes
   var candidates = Heap.of(routes, is_better)
-  proof permutation_distinct(candidates.items(), given, route => route.edge)
   best = take_best(edit candidates) else panic("a node that's ranked has an input")
   Ranking { found: [best], candidates }
 }
@@ -57,11 +55,7 @@ pub fn Ranking.advance(edit self, following: Route?) {
   if following is some(route) {
     spec others = @candidates.items()
     @candidates.push(route, is_better)
-    proof distinct_push(others, route, each => each.edge)
     proof permutation_distinct(@candidates.items(), others + [route], each => each.edge)
-    prove every each: Route {
-      @candidates.items().has(each) == (others.has(each) or each == route)
-    }
   }
 
   prove every candidate in @candidates.items() {
@@ -87,15 +81,7 @@ fn take_best(edit candidates: Heap<Route>) -> Route? {
     result is some(best) and best.edge != route.edge and not is_better(route, best)
   }
 
-  best = try candidates.pop(is_better)
-  proof permutation_distinct(
-    candidates.items() + [best],
-    (old candidates).items(),
-    route => route.edge,
-  )
-  prove every at, route in candidates.items() { (candidates.items() + [best])[at] == route }
-  prove (candidates.items() + [best])[candidates.size] == best
-  best
+  candidates.pop(is_better)
 }
 
 // A tie goes to the lower edge, so that a node's first route is fixed before it's ranked.

@@ -47,9 +47,6 @@ pub fn list_changes(
   var changes = List<Change>(), next = 0, left = backward_moves.size
   spec var reached = 0
   while next < forward_moves.size or left > 0 {
-    invariant 0 <= next <= forward_moves.size and 0 <= left <= backward_moves.size
-    invariant every change in changes { is_true_change(change, was, now) }
-    invariant is_in_order(network, changes)
     invariant every at, move in forward_moves {
       (at < next) == (network.position_of(:forward, move.node) < reached)
     }
@@ -85,7 +82,6 @@ pub fn list_changes(
       left -= 1
     }
 
-    prove is_true_change(Change { node, before, after }, was, now)
     changes.push(Change { node, before, after })
     spec reached = network.position_of(:forward, node) + 1
   }

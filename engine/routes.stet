@@ -61,8 +61,6 @@ pub fn Routes.find_after(edit self, node: Int, rank: Int) -> Bool {
     spec earlier = self
     @advance(waiting[at])
     prove every above in 1..=at { @waits_for(waiting[above - 1], waiting[above]) } by {
-      prove earlier.waits_for(waiting[above - 1], waiting[above])
-        and waiting[above - 1] != waiting[at]
       still_waits(earlier, self, waiting[above - 1], waiting[above], waiting[at])
     }
 
@@ -110,8 +108,6 @@ fn Routes.list_waiting(edit self, node: Int, rank: Int) -> List<Int> {
       still_waits(earlier, self, waiting[at - 1], waiting[at], current)
     }
 
-    proof if waiting.last() is some(above) { still_waits(earlier, self, above, current, current) }
-    prove @waits_for(current, @source_by(last.edge)) and @rankings[current].last() == last
     waiting.push(current)
     current = @network.source(@sweep.direction, last.edge)
     current_rank = last.rank

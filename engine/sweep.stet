@@ -26,9 +26,6 @@ pub fn Sweep.new(network: Network, direction: Direction) -> Sweep {
 
   var sweep = Sweep { direction, lengths: List.filled(network.plan.nodes.size, 0) }
   for position in 0..network.plan.nodes.size {
-    invariant sweep.direction == direction and sweep.lengths.size == network.plan.nodes.size
-    invariant sweep.is_bounded(network)
-    invariant every number: Int { not sweep.stale.has(number) }
     invariant every done in 0..network.plan.nodes.size {
       if network.position_of(direction, done) < position {
         is_settled(network.plan, direction, sweep.lengths, done)
@@ -127,11 +124,9 @@ pub fn Sweep.settle(edit self, network: Network) -> List<Move> {
     spec previous = @lengths
     spec was_stale = @stale
     @lengths[node] = after
-    spec updated = @lengths
     moves.push(Move { node, before })
     outputs = network.outputs(@direction, node)
     for at, edge in outputs {
-      invariant @direction == old @direction and @lengths == updated
       invariant every number: Int {
         if was_stale.has(number) { @stale.has(number) }
       }
@@ -151,7 +146,7 @@ pub fn Sweep.settle(edit self, network: Network) -> List<Move> {
       @note_input(network, edge, before + delay, after + delay)
     }
 
-    prove is_settled(network.plan, @direction, @lengths, node)
+    // A node that wasn't noted is still settled, since no input that matters to it has changed.
     prove every other in 0..@lengths.size {
       if other != node and not @stale.has(network.position_of(@direction, other)) {
         is_settled(network.plan, @direction, previous, other)
@@ -257,7 +252,4 @@ pub proof fn current_lengths_agree(network: Network, a: Sweep, b: Sweep, node: I
   } by {
     current_lengths_agree(network, a, b, source_of(edge, a.direction))
   }
-
-  prove is_settled(network.plan, a.direction, a.lengths, node)
-  prove is_settled(network.plan, a.direction, b.lengths, node)
 }

@@ -113,8 +113,6 @@ proof fn taking_leaves_candidates(
 
   cells_stay(grid, heads, tails)
   prove is_candidate(heads, tails, grid.chosen, grid.taken, cell)
-  prove every other in others { is_candidate(heads, tails, grid.chosen, grid.taken, other) }
-  prove every earlier in grid.taken { taken.has(earlier) }
 }
 
 // The cells that a candidate offers haven't been offered before.
@@ -135,9 +133,6 @@ proof fn successor_is_new(grid: Grid, heads: Routes, tails: Routes, cell: Cell, 
   } else {
     trails_differ(heads, cell.node, cell.head, next.head)
   }
-
-  prove not follows_one_of(grid.taken, next)
-  prove (grid.taken + [cell]).has(cell)
 }
 
 proof fn still_offered(

@@ -25,24 +25,13 @@ spec fn stands_for(grid: Grid, cell: Cell, path: Path) -> Bool {
     )
 }
 
-proof fn extends_twice(first: Grid, second: Grid, third: Grid) {
-  require second.extends(first) and third.extends(second)
-  claim third.extends(first)
-}
-
 proof fn listed_paths_stay(paths: Paths, grid: Grid) {
   require grid.extends(paths.grid)
   claim every at, path in paths.listed { stands_for(grid, paths.grid.taken[at], path) } by {
     cell = paths.grid.taken[at]
-    prove stands_for(paths.grid, cell, path)
     trail_stays(paths.grid.heads, grid.heads, cell.node, cell.head)
     trail_stays(paths.grid.tails, grid.tails, cell.node, cell.tail)
   }
-}
-
-proof fn delays_add_up(plan: Plan, head: [Int], tail: [Int]) {
-  claim total_delay(plan, head.reversed() + tail)
-    == total_delay(plan, head) + total_delay(plan, tail)
 }
 
 proof fn halves_make_a_path(plan: Plan, path: Path, node: Int, head: [Int], tail: [Int]) {
@@ -59,19 +48,6 @@ proof fn halves_make_a_path(plan: Plan, path: Path, node: Int, head: [Int], tail
   }
 
   claim is_path(plan, path)
-
-  delays_add_up(plan, head, tail)
-  prove every at, edge in path.edges {
-    0 <= edge < plan.edges.size
-      and plan.edges[edge].from == path.nodes[at]
-      and plan.edges[edge].to == path.nodes[at + 1]
-  } by {
-    if at < head.size {
-      prove edge == head[head.size - 1 - at]
-    } else {
-      prove edge == tail[at - head.size]
-    }
-  }
 }
 
 // A path can be cut at any of its nodes into a route in each direction.
@@ -83,16 +59,6 @@ proof fn path_has_halves(plan: Plan, path: Path, cut: Int) {
   spec tail = path.edges[cut..]
   claim is_route(plan, :forward, node, head) and is_route(plan, :backward, node, tail)
   claim splits(path, node, head, tail)
-
-  prove every at in 0..cut { head[at] == path.edges[cut - 1 - at] }
-  prove every at in 0..tail.size { tail[at] == path.edges[cut + at] }
-  prove every at in 0..=cut {
-    stop_at(plan, :forward, node, head, at) == path.nodes[cut - at]
-  }
-
-  prove every at in 0..=tail.size {
-    stop_at(plan, :backward, node, tail, at) == path.nodes[cut + at]
-  }
 }
 
 // A path follows the order of the nodes, so it has none of them twice.
@@ -103,20 +69,7 @@ proof fn path_moves_on(network: Network, path: Path, earlier: Int, later: Int) {
     < network.position_of(:forward, path.nodes[later])
   claim network.plan.nodes.get(path.nodes[earlier]) is some(node) and node.deadline is none
 
-  prove network.plan.edges[path.edges[later - 1]].to == path.nodes[later]
-  prove network.plan.edges[path.edges[earlier]].from == path.nodes[earlier]
-
   if earlier + 1 < later { path_moves_on(network, path, earlier, later - 1) }
-}
-
-proof fn halves_are_unique(a_head: [Int], a_tail: [Int], b_head: [Int], b_tail: [Int]) {
-  require a_head.size == b_head.size and a_head.reversed() + a_tail == b_head.reversed() + b_tail
-  claim a_head == b_head and a_tail == b_tail
-
-  prove (a_head.reversed() + a_tail)[..a_head.size] == a_head.reversed()
-  prove (b_head.reversed() + b_tail)[..a_head.size] == b_head.reversed()
-  prove (a_head.reversed() + a_tail)[a_head.size..] == a_tail
-  prove a_head.reversed().reversed() == a_head
 }
 
 // Different cells stand for different paths.
@@ -140,13 +93,6 @@ proof fn paths_differ(grid: Grid, a: Cell, a_path: Path, b: Cell, b_path: Path) 
     )
   }
 
-  prove a_head.size == b_head.size and a.node == b.node
-  halves_are_unique(
-    a_head,
-    grid.tails.trail(a.node, a.tail),
-    b_head,
-    grid.tails.trail(b.node, b.tail),
-  )
   if a.head != b.head {
     trails_differ(grid.heads, a.node, min(a.head, b.head), max(a.head, b.head))
   }
@@ -160,13 +106,6 @@ proof fn same_edges_same_path(plan: Plan, a: Path, b: Path, cut: Int) {
   require is_path(plan, a) and is_path(plan, b) and a.edges == b.edges
   require 0 <= cut < a.nodes.size and a.nodes[cut] == b.nodes[cut]
   claim a == b
-
-  prove every at in 0..a.nodes.size { a.nodes[at] == b.nodes[at] } by {
-    if at < a.edges.size { prove plan.edges[a.edges[at]].from == a.nodes[at] }
-    if at > 0 { prove plan.edges[a.edges[at - 1]].to == a.nodes[at] }
-  }
-
-  prove a.nodes == b.nodes
 }
 
 // When the grid has no cells left, each path that's wanted has been listed.

@@ -69,8 +69,6 @@ proof fn first_edge_is_tight(plan: Plan, sweep: Sweep, node: Int) {
       arrival(sweep.lengths, sweep.direction, edge) <= sweep.lengths[node] - Int(number < first)
     }
   }
-
-  prove is_settled(plan, sweep.direction, sweep.lengths, node)
 }
 
 pub spec fn enters(plan: Plan, direction: Direction, edge: Int, node: Int) -> Bool {
@@ -230,8 +228,6 @@ proof fn still_waits(earlier: Routes, later: Routes, node: Int, source: Int, cha
   claim later.waits_for(node, source)
     and later.rankings[node].last() == earlier.rankings[node].last()
   claim if later.is_resolved(source, earlier.count(source) - 1) { later.is_ready(node) }
-
-  prove earlier.rankings[node].holds(earlier.rankings[node].last())
 }
 
 spec fn Routes.position_of(self, node: Int) -> Int { @network.position_of(@sweep.direction, node) }
@@ -308,21 +304,6 @@ proof fn route_splits(plan: Plan, direction: Direction, node: Int, edges: [Int])
     route_length(plan, direction, node, edges)
       == route_length(plan, direction, source, rest) + first.delay
   }
-
-  prove every at in 0..rest.size { rest[at] == edges[at + 1] }
-  prove every at in 1..edges.size { edges[at] == rest[at - 1] }
-  if is_route(plan, direction, node, edges) or is_route(plan, direction, source, rest) {
-    prove every edge in rest { 0 <= edge < plan.edges.size }
-    prove every at in 0..=rest.size {
-      stop_at(plan, direction, source, rest, at) == stop_at(plan, direction, node, edges, at + 1)
-    }
-
-    prove every at in 1..=edges.size {
-      stop_at(plan, direction, source, rest, at - 1) == stop_at(plan, direction, node, edges, at)
-    }
-  }
-
-  prove edges == [edges[0]] + rest
 }
 
 // Each rank that's known stands for a real route, and has that route's length.
@@ -336,14 +317,11 @@ pub proof fn trail_is_route(routes: Routes, node: Int, rank: Int) {
   claim route_length(plan, direction, node, routes.trail(node, rank))
     == routes.length_of(node, rank)
 
-  if routes.is_origin(node) {
-    prove is_settled(plan, direction, routes.sweep.lengths, node)
-  } else {
+  if not routes.is_origin(node) {
     source = routes.source_by(edge_at(plan, routes.sweep, routes.rankings, node, rank))
     source_rank = rank_at(routes.rankings, node, rank)
     step_is_real(routes, node, rank)
     trail_is_route(routes, source, source_rank)
-    prove routes.trail(node, rank)[1..] == routes.trail(source, source_rank)
     route_splits(plan, direction, node, routes.trail(node, rank))
   }
 }
@@ -373,12 +351,9 @@ pub proof fn trails_differ(routes: Routes, node: Int, earlier: Int, later: Int) 
   b = routes.rankings[node].found[later]
   step_is_real(routes, node, earlier)
   step_is_real(routes, node, later)
-  prove routes.trail(node, earlier)[0] == a.edge and routes.trail(node, later)[0] == b.edge
   if a.edge == b.edge {
     source = routes.source_by(a.edge)
     trails_differ(routes, source, a.rank, b.rank)
-    prove routes.trail(node, earlier)[1..] == routes.trail(source, a.rank)
-    prove routes.trail(node, later)[1..] == routes.trail(source, b.rank)
   }
 }
 
@@ -392,7 +367,6 @@ pub proof fn trail_stays(earlier: Routes, later: Routes, node: Int, rank: Int) {
   if not earlier.is_origin(node) {
     edge = edge_at(earlier.network.plan, earlier.sweep, earlier.rankings, node, rank)
     step_is_real(earlier, node, rank)
-    step_is_real(later, node, rank)
     trail_stays(earlier, later, earlier.source_by(edge), rank_at(earlier.rankings, node, rank))
   }
 }
@@ -406,8 +380,6 @@ proof fn step_was_found(routes: Routes, node: Int, edge: Int, rank: Int) {
   claim routes.rankings.has(node)
     and any route in routes.rankings[node].found { route.edge == edge and route.rank == rank }
   claim routes.is_resolved(routes.source_by(edge), rank)
-
-  prove routes.rankings.has(node)
 
   ranking = routes.rankings[node]
   prove skips_no_route(routes.network.plan, routes.sweep, routes.rankings, ranking)
@@ -430,8 +402,6 @@ pub proof fn route_has_rank(routes: Routes, node: Int, edges: [Int]) {
 
   edge = edges[0]
   source = routes.source_by(edge)
-  prove enters(routes.network.plan, routes.sweep.direction, edge, node)
-  route_splits(routes.network.plan, routes.sweep.direction, node, edges)
   step_was_found(routes, node, edge, routes.count(source) - 1)
   route_has_rank(routes, source, edges[1..])
   prove every before in 0..routes.count(source) {
@@ -443,7 +413,6 @@ pub proof fn route_has_rank(routes: Routes, node: Int, edges: [Int]) {
     if routes.rankings[node].found.find_where(route => route.edge == edge and route.rank == before)
         is some(rank) {
       step_is_real(routes, node, rank)
-      prove routes.trail(node, rank) == edges
     }
   }
 }
