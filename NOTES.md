@@ -11,3 +11,12 @@
 4. Paths are listed from least slack to most, and every path through the chosen node is listed exactly once.
 5. An edit revisits only the nodes that it affects, and the first few paths come without working out the rest.
 6. A graph or an edit that makes no sense is refused, and a refused edit changes nothing.
+
+## Other rules
+- A node is reported if its earliest or its latest time differs, even if both moved together and its slack is the same.
+- In a report, a node comes after any that lead to it.
+- If a batch sets the same value twice, the later edit wins, but both have to be valid.
+- Two edges may join the same nodes. Paths that differ only in which of those they take are different paths.
+- A node with no edges is a start and an end, and is a path by itself. A plan with no nodes is accepted, and has no paths.
+- Paths with equal slack come in no promised order.
+- If a plan has several faults, the `Problem` names just one of them.

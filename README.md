@@ -57,18 +57,22 @@ demo/main.stet is a longer example, which plans the opening of a café.
 ## Speed
 An edit takes time for the nodes that it revisits and their edges. A node is revisited only if the edit sets its release time or deadline, or if the route that decided its time has changed or been overtaken. A path takes time for its length, and for the edges of any node that the list meets for the first time. `paths()` also looks at every end once. test/large.stet measured these, on plans of a million nodes:
 
-| Shape | Edges | `Schedule.new` | A random edit | Paths |
-|-|-|-|-|-|
-| 100 layers | 3 million | 300 ms | 14 µs, changing 54 nodes | 100,000 in 0.6 s |
-| All between one start and one end | 2 million | 240 ms | 2 µs | 100,000 in 0.2 s |
-| One chain | 1 million | 110 ms | 48 ms, changing every node | 5 in 0.7 s |
+| Shape | Edges | `Schedule.new` | A random edit | Finding a critical path and editing it | Paths through a node |
+|-|-|-|-|-|-|
+| 100 layers | 3 million | 0.4 s | 15 µs, changing 40 nodes | 4 ms | 100,000 in 0.5 s |
+| All between one start and one end | 2 million | 0.3 s | 2 µs | 60 ms | 100,000 in 0.3 s |
+| One chain | 1 million | 0.1 s | 50 ms, changing every node | 0.5 s | 5 in 1 s |
+
+An iterator remembers the routes that it has ranked, so its memory grows with the paths that you take from it.
 
 ## What's proved, and what's tested
 These are proved for every plan and every series of edits:
 - Every time equals that of a new schedule of the edited plan. A node's earliest time is its release time, or else the last arrival over its edges, and its latest time likewise follows from the deadlines (proved.stet).
 - The report that an edit returns names each node whose times differ, once and with its true times before and after, and names no other.
-- `apply` accepts a batch exactly when each edit in it is valid, and then changes just those values in the plan. A refused batch changes nothing.
+- An edit or a batch is accepted exactly when it keeps to the rules above, and then changes just those values in the plan. One that's refused changes nothing.
 
 - No edit overflows, panics or runs forever, and nor does fetching a path. `times`, `slack` and `paths_through` never panic on a node that exists.
 - `paths_through` and `paths` list from least slack to most, and list each of the paths that they should exactly once, with its true slack, and nothing else.
 - A node's slack is that of the tightest path through it.
+
+These are only tested: that `Schedule.new` accepts every valid plan without panicking, which `Problem` a refusal gives, the order of a report, that an edit revisits only the nodes that it affects, and that paths are worked out lazily. The tests also compare times, reports and paths with a model that walks every path.

@@ -55,6 +55,21 @@ fn fan(edit rng: random.Rng) -> Plan {
   plan
 }
 
+// A tuner's loop: it asks what's holding up the finish, and shortens an edge of that path.
+fn try_tuning(edit schedule: Schedule, edit rng: random.Rng, count: Int) {
+  var worst = Int.min_value()
+  start = Clock.monotonic()
+  for _ in 0..count {
+    path = schedule.paths().first() else fail Mismatch { what: "a critical path" }
+    confirm(path.slack >= worst and path.slack == schedule.slack(path.nodes[0]), "the worst slack")
+    worst = path.slack
+    edge = path.edges[rng.below(path.edges.size)]
+    schedule.set_delay(edge, schedule.plan().edges[edge].delay - 10)
+  }
+
+  Console.print("  finding and editing a critical path: {(Clock.monotonic() - start) / count}")
+}
+
 fn try_edits(edit schedule: Schedule, edit rng: random.Rng, count: Int) {
   // A caller who follows the reports should always know the times.
   var known = List.filled_by(node_count, node => schedule.times(node)), reported = 0
@@ -107,6 +122,7 @@ fn try_plan(name: Str, take plan: Plan, edits: Int, node: Int, paths: Int) {
   start = Clock.monotonic()
   var schedule = Schedule.new(plan), rng = random.new(2)
   Console.print("  a new schedule: {Clock.monotonic() - start}")
+  try_tuning(edit schedule, edit rng, 5)
   try_edits(edit schedule, edit rng, edits)
   try_paths(schedule, node, paths)
 }
