@@ -70,7 +70,6 @@ These are proved for every plan and every series of edits:
 - Every time equals that of a new schedule of the edited plan. A node's earliest time is its release time, or else the last arrival over its edges, and its latest time likewise follows from the deadlines (proved.stet).
 - The report that an edit returns names each node whose times differ, once and with its true times before and after, and names no other.
 - An edit or a batch is accepted exactly when it keeps to the rules above, and then changes just those values in the plan. One that's refused changes nothing.
-
 - No edit overflows, panics or runs forever, and nor does fetching a path. `times`, `slack` and `paths_through` never panic on a node that exists.
 - `paths_through` and `paths` list from least slack to most, and list each of the paths that they should exactly once, with its true slack, and nothing else.
 - A node's slack is that of the tightest path through it.
