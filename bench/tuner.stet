@@ -1,0 +1,158 @@
+// Times a tuner's work on two large plans, as TICKET.md describes it. Build it with `stet build`.
+// Its arguments are the number of rounds, and optionally "circuit" or "pipeline" to run just one.
+//
+// The times go to standard error. Standard output gets a checksum of the answers, so that
+// `stet profile` can compare two builds.
+
+import critpath { Change, Edit, Node, Paths, Plan, Schedule }
+import random { Rng }
+
+fn any_delay(edit rng: Rng) -> Int { 1000 + rng.below(99_000) }
+
+// 40 layers of 25,000 nodes, numbered in no particular order. Each node is fed by three of those
+// nearby in the layer before.
+fn circuit(edit rng: Rng) -> Plan {
+  (layers, width) = (40, 25_000)
+  var numbers = List.filled_by(layers * width, node => u32(node))
+  rng.shuffle(edit numbers)
+
+  var plan = Plan { nodes: List.filled(numbers.size, Node {}) }
+  for place, node in numbers {
+    (layer, column) = (place / width, place % width)
+    if layer == layers - 1 { plan.nodes[node].deadline = 3_500_000 + any_delay(edit rng) }
+    if layer == 0 {
+      plan.nodes[node].release = any_delay(edit rng)
+      continue
+    }
+
+    for offset in [0, rng.below(101) - 50, rng.below(101) - 50] {
+      nearby = (column + offset).floor_mod(width)
+      plan.add_edge(numbers[(layer - 1) * width + nearby], node, any_delay(edit rng))
+    }
+  }
+
+  plan
+}
+
+// 100 stages, each of 2,000 parallel jobs between two milestones.
+fn pipeline(edit rng: Rng) -> Plan {
+  var plan = Plan {}
+  var milestone = plan.add_node(release: 0)
+  for _ in 0..100 {
+    next = plan.add_node()
+    for _ in 0..2000 {
+      job = plan.add_node()
+      plan.add_edge(milestone, job, any_delay(edit rng))
+      plan.add_edge(job, next, any_delay(edit rng))
+    }
+
+    milestone = next
+  }
+
+  plan.nodes[milestone].deadline = 20_000_000
+  plan
+}
+
+type Tuner { schedule: Schedule, rng: Rng, checksum: Int = 0, reported: Int = 0 }
+
+fn Tuner.read_report(edit self, changes: [Change]) {
+  var sum = 0
+  for change in changes {
+    sum += change.node + change.after.slack() - change.before.slack()
+  }
+
+  @checksum = @checksum *% 31 +% sum
+  @reported += changes.size
+}
+
+fn read_paths(take paths: Paths, count: Int) -> Int {
+  var sum = 0
+  for _ in 0..count {
+    path = paths.next() else break
+    sum += path.slack + path.nodes.size + path.edges.size
+  }
+
+  sum
+}
+
+fn Tuner.shorten_critical_path(edit self) {
+  path = @schedule.paths().first() else panic("the plan has a path")
+  edge = path.edges[@rng.below(path.edges.size)]
+  delay = @schedule.plan().edges[edge].delay
+  @read_report(@schedule.set_delay(edge, delay - delay / 4))
+}
+
+fn Tuner.edit_one(edit self) {
+  edge = @rng.below(@schedule.plan().edges.size)
+  @read_report(@schedule.set_delay(edge, any_delay(edit @rng)))
+}
+
+// Of the 100 edits, two set release times and two move deadlines.
+fn Tuner.edit_batch(edit self, starts: [Int], ends: [Int]) {
+  var edits = List<Edit>()
+  for _ in 0..2 {
+    for _ in 0..48 {
+      edits.push(:delay(@rng.below(@schedule.plan().edges.size), any_delay(edit @rng)))
+    }
+
+    edits.push(:release(starts[@rng.below(starts.size)], any_delay(edit @rng)))
+    end = ends[@rng.below(ends.size)]
+    edits.push(:deadline(end, @schedule.times(end).latest + any_delay(edit @rng) - 50_000))
+  }
+
+  @read_report(@schedule.apply(edits))
+}
+
+fn nodes_where(plan: Plan, is_wanted: fn(Node) -> Bool) -> List<Int> {
+  var found = List<Int>()
+  for number, node in plan.nodes {
+    if is_wanted(node) { found.push(number) }
+  }
+
+  found
+}
+
+fn tune(name: Str, take plan: Plan, seed: u64) {
+  starts = nodes_where(plan, node => node.release is not none)
+  ends = nodes_where(plan, node => node.deadline is not none)
+
+  began = Clock.monotonic()
+  var tuner = Tuner { schedule: Schedule.new(plan), rng: random.new(seed) }
+  made = Clock.monotonic()
+  for _ in 0..if name == "circuit" { 1000 } else { 200 } { tuner.shorten_critical_path() }
+  shortened = Clock.monotonic()
+
+  var singles = 0s, batches = 0s, through = 0s
+  for step in 0..1000 {
+    start = Clock.monotonic()
+    for _ in 0..20 { tuner.edit_one() }
+    edited = Clock.monotonic()
+    if step % 20 == 0 { tuner.edit_batch(starts, ends) }
+    batched = Clock.monotonic()
+    node = tuner.rng.below(tuner.schedule.plan().nodes.size)
+    tuner.checksum +%= read_paths(tuner.schedule.paths_through(node), 10)
+
+    singles += edited - start
+    batches += batched - edited
+    through += Clock.monotonic() - batched
+  }
+
+  listing = Clock.monotonic()
+  tuner.checksum +%= read_paths(tuner.schedule.paths(), 100_000)
+  ended = Clock.monotonic()
+
+  Console.print("{name}: {tuner.reported} changes, checksum {tuner.checksum}")
+  Log.line("{name} {ended - began}: new {made - began}, critical {shortened - made}")
+  Log.line("  singles {singles}, batches {batches}, through {through}, list {ended - listing}")
+}
+
+fn main() {
+  args = Env.args()
+  rounds = args.first()?.to_u64() else 5
+  for seed in 0..rounds {
+    var rng = random.new(seed)
+    if not args.any(arg => arg == "pipeline") { tune("circuit", circuit(edit rng), seed) }
+    rng = random.new(seed)
+    if not args.any(arg => arg == "circuit") { tune("pipeline", pipeline(edit rng), seed) }
+  }
+}
