@@ -3,21 +3,22 @@
 
 pub module
 
-import ./engine/grid { Grid }
-import ./engine/network { Network, limits_add_up }
-import ./engine/paths as listing
+import ./engine/answers
 import ./engine/plan as plans
-import ./engine/report
-import ./engine/sweep { Sweep, current_lengths_agree }
+import ./tests/plain/grid { Grid }
+import ./tests/plain/network { Network, limits_add_up }
+import ./tests/plain/paths as listing
+import ./tests/plain/report
+import ./tests/plain/sweep { Sweep, current_lengths_agree }
 
 pub type Node = plans.Node
 pub type Edge = plans.Edge
 pub type Plan = plans.Plan
 pub type Edit = plans.Edit
 pub type Problem = plans.Problem
-pub type Times = report.Times
-pub type Change = report.Change
-pub type Path = listing.Path
+pub type Times = answers.Times
+pub type Change = answers.Change
+pub type Path = answers.Path
 pub type Paths = listing.Paths
 
 // A plan, with the times of all of its nodes.

@@ -2,7 +2,7 @@
 // "pub module" line, so users can't import it.
 
 import ./critpath { Path, Paths, Schedule, same_plan_same_times }
-import ./engine/paths { is_path }
+import ./engine/answers { is_path }
 
 // Whatever edits a schedule has had, its times are those of a new schedule of its plan.
 pub proof fn equals_a_fresh_calculation(schedule: Schedule, node: Int) {

@@ -1,4 +1,4 @@
-import ./plan { Edge, max_time }
+import /engine/plan { Edge, max_time }
 
 // Node 2 leads to node 0, which leads to node 1.
 fn chain() -> Plan {

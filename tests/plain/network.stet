@@ -2,7 +2,7 @@
 
 import graph
 import ./groups { Groups }
-import ./plan {
+import /engine/plan {
   Edge, Edit, Node, Plan, Problem, check_delay, check_node, check_time, edited, is_valid_edit,
   has_limits, is_in_range, is_well_formed, delay_limit, length_limit,
 }

@@ -1,16 +1,8 @@
 // A node's times, and the report of those that an edit changed.
 
+import /engine/answers { Change, Times }
 import ./network { Network }
 import ./sweep { Move, Sweep, lists_moves }
-
-// `earliest` is the soonest that a node can happen, and `latest` is the last time at which it can
-// happen without making an end miss its deadline.
-pub data Times { earliest: Int, latest: Int }
-
-// The delay that the node can absorb. If it's negative, a deadline is already missed by that much.
-pub fn Times.slack(self) -> Int { @latest - @earliest }
-
-pub data Change { node: Int, before: Times, after: Times }
 
 pub fn times_at(forward: Sweep, backward: Sweep, node: Int) -> Times {
   Times { earliest: forward.lengths[node], latest: -backward.lengths[node] }

@@ -1,4 +1,4 @@
-import ./plan { Node, Plan }
+import /engine/plan { Node, Plan }
 
 // Edges 0 and 1 lead through node 1 to node 3, and take 20. Edges 2 and 3 lead there through node
 // 2, and take 2. Edge 4 goes on to node 4.

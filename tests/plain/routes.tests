@@ -1,4 +1,4 @@
-import ./plan { Node }
+import /engine/plan { Node }
 
 // Edges 0 and 1 lead from node 0 to node 1, and edges 2 and 3 go on to node 2. Edge 4 leads there
 // from a second start.

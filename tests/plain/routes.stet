@@ -6,10 +6,11 @@
 
 part proofs/routes
 
+import /engine/answers { total_delay }
 import ./network {
   Direction, Network, initial_length_of, is_origin, limits_allow_each_edge, source_of, target_of,
 }
-import ./plan { Plan }
+import /engine/plan { Plan }
 import ./ranking { Ranking, Route }
 import ./sweep { Sweep, arrival, is_settled }
 

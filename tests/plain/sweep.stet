@@ -7,7 +7,7 @@
 import ./network {
   Direction, Network, initial_length_of, is_origin, limits_allow_each_edge, source_of, target_of,
 }
-import ./plan { Edge, Edit, Plan, edited, is_valid_edit }
+import /engine/plan { Edge, Edit, Plan, edited, is_valid_edit }
 import ./worklist { Worklist }
 
 pub type Sweep {

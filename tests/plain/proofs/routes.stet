@@ -279,10 +279,6 @@ pub spec fn stop_at(plan: Plan, direction: Direction, node: Int, edges: [Int], c
   }
 }
 
-pub spec fn total_delay(plan: Plan, edges: [Int]) -> Int {
-  edges.sum(edge => plan.edges.get(edge)?.delay else 0)
-}
-
 pub spec fn route_length(plan: Plan, direction: Direction, node: Int, edges: [Int]) -> Int {
   origin = plan.nodes.get(stop_at(plan, direction, node, edges, edges.size)) else return 0
   initial_length_of(origin, direction) + total_delay(plan, edges)

@@ -3,17 +3,14 @@
 
 part proofs/paths
 
+import /engine/answers { Path, is_path, total_delay }
 import ./grid { Cell, Grid, all_routes_are_known, cell_was_taken, has_cell }
 import ./network { Network }
-import ./plan { Plan }
+import /engine/plan { Plan }
 import ./routes {
-  enters, is_route, route_has_rank, route_length, stop_at, total_delay, trail_is_route, trail_stays,
+  enters, is_route, route_has_rank, route_length, stop_at, trail_is_route, trail_stays,
   trails_differ,
 }
-
-// A path from a start to an end. `edges[i]` leads from `nodes[i]` to `nodes[i + 1]`. The slack is
-// the end's deadline, less the start's release time and the edges' delays.
-pub data Path { slack: Int, nodes: List<Int>, edges: List<Int> }
 
 // An iterator, which works out each path when it's asked for it. It borrows its schedule.
 pub type Paths { grid: Grid, pub readonly listed: ProofOnly<List<Path>> = proof_only([]) }
@@ -97,21 +94,6 @@ fn join(plan: Plan, cell: Cell, head: [Int], tail: [Int]) -> Path {
 
   proof halves_make_a_path(plan, path, cell.node, head, tail)
   path
-}
-
-// Whether this is a path of the plan from a start to an end, with the slack that it says it has.
-pub spec fn is_path(plan: Plan, path: Path) -> Bool {
-  if path.nodes.size != path.edges.size + 1 { return false }
-  start = plan.nodes.get(path.nodes[0]) else return false
-  end = plan.nodes.get(path.nodes[path.edges.size]) else return false
-  release = start.release else return false
-  deadline = end.deadline else return false
-  path.slack == deadline - release - total_delay(plan, path.edges)
-    and every at, edge in path.edges {
-      0 <= edge < plan.edges.size
-        and plan.edges[edge].from == path.nodes[at]
-        and plan.edges[edge].to == path.nodes[at + 1]
-    }
 }
 
 pub spec fn Paths.plan(self) -> Plan { @grid.heads.network.plan }

@@ -1,0 +1,35 @@
+// What a schedule tells its user.
+
+import ./plan { Plan }
+
+// `earliest` is the soonest that a node can happen, and `latest` is the last time at which it can
+// happen without making an end miss its deadline.
+pub data Times { earliest: Int, latest: Int }
+
+// The delay that the node can absorb. If it's negative, a deadline is already missed by that much.
+pub fn Times.slack(self) -> Int { @latest - @earliest }
+
+pub data Change { node: Int, before: Times, after: Times }
+
+// A path from a start to an end. `edges[i]` leads from `nodes[i]` to `nodes[i + 1]`. The slack is
+// the end's deadline, less the start's release time and the edges' delays.
+pub data Path { slack: Int, nodes: List<Int>, edges: List<Int> }
+
+// Whether this is a path of the plan from a start to an end, with the slack that it says it has.
+pub spec fn is_path(plan: Plan, path: Path) -> Bool {
+  if path.nodes.size != path.edges.size + 1 { return false }
+  start = plan.nodes.get(path.nodes[0]) else return false
+  end = plan.nodes.get(path.nodes[path.edges.size]) else return false
+  release = start.release else return false
+  deadline = end.deadline else return false
+  path.slack == deadline - release - total_delay(plan, path.edges)
+    and every at, edge in path.edges {
+      0 <= edge < plan.edges.size
+        and plan.edges[edge].from == path.nodes[at]
+        and plan.edges[edge].to == path.nodes[at + 1]
+    }
+}
+
+pub spec fn total_delay(plan: Plan, edges: [Int]) -> Int {
+  edges.sum(edge => plan.edges.get(edge)?.delay else 0)
+}
