@@ -6,52 +6,7 @@
 
 import critpath { Change, Edit, Node, Paths, Plan, Schedule }
 import random { Rng }
-
-fn any_delay(edit rng: Rng) -> Int { 1000 + rng.below(99_000) }
-
-// 40 layers of 25,000 nodes, numbered in no particular order. Each node is fed by three of those
-// nearby in the layer before.
-fn circuit(edit rng: Rng) -> Plan {
-  (layers, width) = (40, 25_000)
-  var numbers = List.filled_by(layers * width, node => u32(node))
-  rng.shuffle(edit numbers)
-
-  var plan = Plan { nodes: List.filled(numbers.size, Node {}) }
-  for place, node in numbers {
-    (layer, column) = (place / width, place % width)
-    if layer == layers - 1 { plan.nodes[node].deadline = 3_500_000 + any_delay(edit rng) }
-    if layer == 0 {
-      plan.nodes[node].release = any_delay(edit rng)
-      continue
-    }
-
-    for offset in [0, rng.below(101) - 50, rng.below(101) - 50] {
-      nearby = (column + offset).floor_mod(width)
-      plan.add_edge(numbers[(layer - 1) * width + nearby], node, any_delay(edit rng))
-    }
-  }
-
-  plan
-}
-
-// 100 stages, each of 2,000 parallel jobs between two milestones.
-fn pipeline(edit rng: Rng) -> Plan {
-  var plan = Plan {}
-  var milestone = plan.add_node(release: 0)
-  for _ in 0..100 {
-    next = plan.add_node()
-    for _ in 0..2000 {
-      job = plan.add_node()
-      plan.add_edge(milestone, job, any_delay(edit rng))
-      plan.add_edge(job, next, any_delay(edit rng))
-    }
-
-    milestone = next
-  }
-
-  plan.nodes[milestone].deadline = 20_000_000
-  plan
-}
+import ./plans { any_delay, circuit, pipeline }
 
 type Tuner { schedule: Schedule, rng: Rng, checksum: Int = 0, reported: Int = 0 }
 
@@ -151,8 +106,13 @@ fn main() {
   rounds = args.first()?.to_u64() else 5
   for seed in 0..rounds {
     var rng = random.new(seed)
-    if not args.any(arg => arg == "pipeline") { tune("circuit", circuit(edit rng), seed) }
+    if not args.any(arg => arg == "pipeline") {
+      tune("circuit", circuit(edit rng, 40, 25_000), seed)
+    }
+
     rng = random.new(seed)
-    if not args.any(arg => arg == "circuit") { tune("pipeline", pipeline(edit rng), seed) }
+    if not args.any(arg => arg == "circuit") {
+      tune("pipeline", pipeline(edit rng, 100, 2000), seed)
+    }
   }
 }

@@ -34,7 +34,12 @@ pub fn random_plan(edit rng: random.Rng, spread: Spread) -> Plan {
     }
   }
 
-  for node in 0..size {
+  with_limits(edit rng, plan, spread)
+}
+
+// Gives each start a release time and each end a deadline.
+fn with_limits(edit rng: random.Rng, take plan: Plan, spread: Spread) -> Plan {
+  for node in 0..plan.nodes.size {
     if not plan.edges.any(edge => edge.to == node) {
       plan.nodes[node].release = draw(edit rng, spread)
     }
@@ -45,6 +50,37 @@ pub fn random_plan(edit rng: random.Rng, spread: Spread) -> Plan {
   }
 
   plan
+}
+
+// A larger plan, in which some pairs of nodes have many parallel edges, or many parallel jobs
+// between them. Its nodes may be numbered in dependency order or not, and so may its edges.
+pub fn crowded_plan(edit rng: random.Rng, spread: Spread) -> Plan {
+  var plan = Plan {}, hubs: List<Int> = [plan.add_node()]
+  for _ in 0..rng.below(12) {
+    var sources = List<Int>()
+    for _ in 0..[0, 1, 1, 2, 2, 3, 3, 20][rng.below(8)] {
+      source = hubs[rng.below(hubs.size)]
+      has_jobs = rng.below(2) == 0
+      for _ in 0..if rng.below(4) == 0 { 14 + rng.below(8) } else { 1 } {
+        last = if has_jobs { plan.add_node() } else { source }
+        if has_jobs { plan.add_edge(source, last, draw(edit rng, spread)) }
+        sources.push(last)
+      }
+    }
+
+    hub = plan.add_node()
+    for source in sources { plan.add_edge(source, hub, draw(edit rng, spread)) }
+    hubs.push(hub)
+  }
+
+  var numbers = List.filled_by(plan.nodes.size, node => node)
+  if rng.below(3) > 0 { rng.shuffle(edit numbers) }
+  for edit edge in plan.edges {
+    (edge.from, edge.to) = (numbers[edge.from], numbers[edge.to])
+  }
+
+  if rng.below(2) == 0 { rng.shuffle(edit plan.edges) }
+  with_limits(edit rng, plan, spread)
 }
 
 // Up to four valid edits. Some may set the same value twice, or leave it as it was.

@@ -1,0 +1,59 @@
+import critpath { Problem }
+import random { Rng }
+import ./samples { Spread, crowded_plan, random_edits }
+
+// Half of the time, this swaps a delay for one that's near the end of a 32-bit range or of its own.
+fn perhaps_huge(edit rng: Rng, limit: Int, delay: Int) -> Int {
+  if rng.below(2) == 0 { return delay }
+  [1, -1][rng.below(2)] * ([(1 << 31) + 1, limit][rng.below(2)] - rng.below(3))
+}
+
+fn expect_dependency_order(plan: Plan, changes: [Change]) {
+  var places = Map<Int, Int>()
+  for place, change in changes { places[change.node] = place }
+  for edge in plan.edges {
+    if places.has(edge.from) and places.has(edge.to) { expect places[edge.from] < places[edge.to] }
+  }
+}
+
+test "the package agrees with its plain version" (seed: u64, spread: Spread, is_huge: Bool) {
+  var rng = random.new(seed), plan = crowded_plan(edit rng, spread)
+  limit = plan.max_delay()
+  if is_huge and rng.below(2) == 0 {
+    for edit edge in plan.edges { edge.delay = perhaps_huge(edit rng, limit, edge.delay) }
+  }
+
+  var pair = Pair.new(plan)
+  for _ in 0..6 {
+    // A random edit seldom falls on a route that decides anything, so one is aimed at such a route.
+    var edits = random_edits(edit rng, plan, spread)
+    path = try pair.fast.paths_through(rng.below(plan.nodes.size)).first()
+    if rng.choice(path.edges) is some(edge) {
+      edits.push(:delay(edge, if is_huge { perhaps_huge(edit rng, limit, 0) } else { -spread }))
+    }
+
+    expect_dependency_order(plan, pair.apply(edits))
+    pair.compare_times()
+    pair.compare_paths(none, 30)
+    pair.compare_paths(rng.below(plan.nodes.size), 30)
+  }
+}
+
+test "a faulty plan gets the same problem from both" (seed: u64) {
+  var rng = random.new(seed), plan = crowded_plan(edit rng, 5)
+  for _ in 0..=rng.below(3) {
+    node = rng.below(plan.nodes.size)
+    times: List<Int?> = [none, 0, Int.min_value(), Int.max_value()]
+    match rng.below(6) {
+      0 => plan.nodes[node].release = times[rng.below(4)]
+      1 => plan.nodes[node].deadline = times[rng.below(4)]
+      2 => plan.add_edge(node - 1, node + 1, times[rng.below(4)] else 0)
+      else => plan.add_edge(node, rng.below(plan.nodes.size), 0)
+    }
+  }
+
+  var found: Problem? = none, wanted: Problem? = none
+  _ = Schedule.new(plan) catch problem { found = problem }
+  _ = plain.Schedule.new(plan) catch problem { wanted = problem }
+  expect found == wanted
+}
