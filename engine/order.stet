@@ -1,0 +1,101 @@
+// Puts a plan's nodes in an order where each comes after all those that lead to it.
+//
+// Any such order would do, but an edit is faster if neighbors are close together in it. The order
+// in which the user wrote the nodes or the edges usually has that virtue, so those are tried first.
+
+import graph
+import ./plan { Plan, Problem }
+
+// How many edges lead to each node, and how many leave it.
+pub data Degrees { inputs: List<u32>, outputs: List<u32> }
+
+// How many items ahead a loop asks for memory that it will read at random.
+pub const lookahead = 32
+
+// Returns the nodes that aren't ends in order, if the numbers of the nodes or of the edges give
+// one.
+pub fn given_order(plan: Plan) -> List<u32>? {
+  var has_left = List.filled(plan.nodes.size.ceil_div(64), u64(0)), order = List<u32>()
+  order.reserve(plan.nodes.size)
+  if plan.edges.all(edge => edge.from < edge.to) {
+    for edge in plan.edges { has_left[edge.from >> 6] |= bit(edge.from) }
+    for node in 0..plan.nodes.size {
+      if has_left[node >> 6] & bit(node) != 0 { order.push(u32(node)) }
+    }
+
+    return order
+  }
+
+  for edge in plan.edges {
+    if has_left[edge.from >> 6] & bit(edge.from) == 0 { order.push(u32(edge.from)) }
+    has_left[edge.from >> 6] |= bit(edge.from)
+    if has_left[edge.to >> 6] & bit(edge.to) != 0 { return none }
+  }
+
+  order
+}
+
+fn bit(node: Int) -> u64 { u64(1) << (node & 63) }
+
+// Returns the nodes that aren't ends in order, by Kahn's algorithm, or fails if there's a loop.
+pub fn sorted_order(plan: Plan, degrees: Degrees) -> List<u32> {
+  (offsets, targets) = list_targets(plan, degrees.outputs)
+  var waiting = copy degrees.inputs, order = List.filled(plan.nodes.size + 1, u32(0)), count = 0
+  for node, inputs in waiting {
+    order[count] = u32(node)
+    count += Int(inputs == 0)
+  }
+
+  var at = 0
+  while at < count {
+    if at + lookahead < count {
+      offsets.prefetch(order[at + lookahead])
+      targets.prefetch(offsets[order[at + lookahead / 2]])
+      soon = order[at + lookahead / 4]
+      for target in targets[offsets[soon]..offsets[soon + 1]] { waiting.prefetch(target) }
+    }
+
+    node = order[at]
+    for target in targets[offsets[node]..offsets[node + 1]] {
+      waiting[target] -= 1
+      order[count] = target
+      count += Int(waiting[target] == 0)
+    }
+
+    at += 1
+  }
+
+  if count < plan.nodes.size { fail Problem.cycle(find_cycle(plan)) }
+  order.truncate(count)
+  order.retain(node => degrees.outputs[node] > 0)
+  order
+}
+
+// A node's edges lead to `targets[offsets[node]..offsets[node + 1]]`.
+fn list_targets(plan: Plan, outputs: [u32]) -> (List<u32>, List<u32>) {
+  var offsets = List.filled(outputs.size + 1, u32(0))
+  for node in 1..outputs.size { offsets[node + 1] = offsets[node] + outputs[node - 1] }
+
+  var targets = List.filled(plan.edges.size, u32(0))
+  for number, edge in plan.edges {
+    if number + lookahead < plan.edges.size {
+      offsets.prefetch(plan.edges[number + lookahead].from + 1)
+      targets.prefetch(offsets[plan.edges[number + lookahead / 2].from + 1])
+    }
+
+    targets[offsets[edge.from + 1]] = u32(edge.to)
+    offsets[edge.from + 1] += 1
+  }
+
+  (offsets, targets)
+}
+
+fn find_cycle(plan: Plan) -> List<Int> {
+  reversed = plan.edges.map(edge => (edge.to, edge.from))
+  dependencies = graph.Graph.from_edges(plan.nodes.size, reversed) else panic("its size is checked")
+  _ = dependencies.reverse_toposort() catch cycle {
+    return cycle.nodes.reversed().map(node => Int(node))
+  }
+
+  panic("a plan that has no order has a loop")
+}
