@@ -55,6 +55,9 @@ pub fn Plan.add_edge(edit self, from: Int, to: Int, delay: Int) -> ignorable Int
   @edges.size - 1
 }
 
+// The most nodes that a plan can have, and the most edges.
+pub const max_count = 1 << 30
+
 // A path's slack is a deadline, less a release time and fewer delays than there are nodes. These
 // two limits keep that in an Int, and every other sum too.
 pub const max_time = 1 << 61
@@ -71,6 +74,29 @@ pub fn check_delay(plan: Plan, edge: Int, delay: Int) {
 
 pub fn check_time(node: Int, time: Int) {
   if not -max_time <= time <= max_time { fail Problem.time_out_of_range(node) }
+}
+
+pub fn check_edge(plan: Plan, number: Int) {
+  edge = plan.edges[number]
+  check_node(plan, edge.from)
+  check_node(plan, edge.to)
+  check_delay(plan, number, edge.delay)
+}
+
+pub fn check_limits(number: Int, node: Node, is_start: Bool, is_end: Bool) {
+  if node.release is some(time) {
+    if not is_start { fail Problem.not_a_start(number) }
+    check_time(number, time)
+  } else if is_start {
+    fail Problem.missing_release(number)
+  }
+
+  if node.deadline is some(time) {
+    if not is_end { fail Problem.not_an_end(number) }
+    check_time(number, time)
+  } else if is_end {
+    fail Problem.missing_deadline(number)
+  }
 }
 
 // Edits don't change a plan's shape, so one that passes is still valid after any others.

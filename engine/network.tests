@@ -1,0 +1,64 @@
+import ./plan { Node, max_time }
+
+// Node 2 leads to node 0, which leads to node 1.
+fn chain() -> Plan {
+  Plan {
+    nodes: [Node {}, Node { deadline: 9 }, Node { release: 0 }],
+    edges: [Edge { from: 0, to: 1, delay: 3 }, Edge { from: 2, to: 0, delay: 4 }],
+  }
+}
+
+test "nodes can be numbered in any order" {
+  network = Network.new(chain())
+  expect network.nodes == [2, 0, 1] and network.positions == [1, 2, 0]
+}
+
+test "an empty plan is accepted" { expect Network.new(Plan {}).nodes == [] }
+
+test "an edge has to join two nodes" {
+  missing = each(-1, 3, Int.max_value())
+  var plan = chain()
+  if each(true, false) { plan.add_edge(0, missing, 1) } else { plan.add_edge(missing, 0, 1) }
+  expect Network.new(plan) fails Problem.no_such_node(missing)
+}
+
+test "a loop is refused, and its nodes are named in the direction of its edges" {
+  var plan = chain()
+  plan.add_edge(1, 2, 0)
+  expect Network.new(plan) fails Problem.cycle([2, 0, 1] | [0, 1, 2] | [1, 2, 0])
+}
+
+test "an edge from a node to itself is a loop" {
+  var plan = chain()
+  plan.add_edge(0, 0, 0)
+  expect Network.new(plan) fails Problem.cycle([0])
+}
+
+fn chain_with(number: Int, node: Node) -> Plan {
+  var plan = chain()
+  plan.nodes[number] = node
+  plan
+}
+
+test "release times are at starts and deadlines are at ends, and nowhere else" {
+  expect Network.new(chain_with(2, Node {})) fails Problem.missing_release(2)
+  expect Network.new(chain_with(1, Node {})) fails Problem.missing_deadline(1)
+  expect Network.new(chain_with(0, Node { release: 1 })) fails Problem.not_a_start(0)
+  expect Network.new(chain_with(0, Node { deadline: 1 })) fails Problem.not_an_end(0)
+}
+
+test "a node with no edges needs both" {
+  expect Network.new(Plan { nodes: [Node { release: 0 }] }) fails Problem.missing_deadline(0)
+  expect Network.new(Plan { nodes: [Node { deadline: 0 }] }) fails Problem.missing_release(0)
+}
+
+test "a number that could overflow a sum is refused" {
+  sign = each(1, -1)
+  time = sign * (max_time + 1)
+  expect Network.new(chain_with(2, Node { release: time })) fails Problem.time_out_of_range(2)
+  expect Network.new(chain_with(1, Node { deadline: time })) fails Problem.time_out_of_range(1)
+
+  var plan = chain()
+  plan.edges[1].delay = sign * ((1 << 62) / 3 + 1)
+  expect Network.new(plan) fails Problem.delay_out_of_range(1)
+}
