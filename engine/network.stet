@@ -24,11 +24,10 @@ pub type Network {
 const block_size = 1 << 17
 
 pub fn Network.new(take plan: Plan) -> Network {
-  is_large = plan.edges.size >= block_size
   check_edges(plan)
   if max(plan.nodes.size, plan.edges.size) > max_count { fail Problem.too_large }
 
-  (degrees, given) = both(is_large, () => count_degrees(plan), () => given_order(plan))
+  (degrees, given) = both(plan, () => count_degrees(plan), () => given_order(plan))
   var nodes = given else sorted_order(plan, degrees)
   first_end = nodes.size
   for number, node in plan.nodes {
@@ -40,7 +39,7 @@ pub fn Network.new(take plan: Plan) -> Network {
   for position, node in nodes { positions[node] = u32(position) }
 
   (incoming, outgoing) = both(
-    is_large,
+    plan,
     () => Arcs.new(nodes.map(node => degrees.inputs[node])),
     () => Arcs.new(nodes.map(node => degrees.outputs[node])),
   )
@@ -49,13 +48,14 @@ pub fn Network.new(take plan: Plan) -> Network {
   network
 }
 
-// Runs two jobs, on two threads if they're large enough to gain by that.
+// Runs two jobs on a plan, on two threads if it's large enough to gain by that.
 pub inline fn both<A: Owned, B: Owned>(
-  is_large: Bool,
+  plan: Plan,
   first: pure fn() -> A,
   second: pure fn() -> B,
 ) -> (A, B) {
-  if is_large { parallel.both_complete(first, second) } else { (first(), second()) }
+  if plan.edges.size < block_size { return (first(), second()) }
+  parallel.both_complete(first, second)
 }
 
 fn check_edges(plan: Plan) {
@@ -67,11 +67,8 @@ fn check_edges(plan: Plan) {
 }
 
 fn count_degrees(plan: Plan) -> Degrees {
-  (inputs, outputs) = both(
-    plan.edges.size >= block_size,
-    () => count_edges(plan, edge => edge.to),
-    () => count_edges(plan, edge => edge.from),
-  )
+  (inputs, outputs) =
+    both(plan, () => count_edges(plan, edge => edge.to), () => count_edges(plan, edge => edge.from))
   Degrees { inputs, outputs }
 }
 

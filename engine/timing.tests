@@ -1,0 +1,14 @@
+import random
+import /tests/model
+import /tests/samples { Spread, random_edits, random_plan }
+
+test "reports and the tightest end agree with the model" (seed: u64, spread: Spread) {
+  var rng = random.new(seed), plan = random_plan(edit rng, spread), timing = Timing.new(plan)
+  for _ in 0..6 {
+    edits = random_edits(edit rng, plan, spread)
+    before = plan
+    model.apply(edit plan, edits)
+    expect timing.apply(edits).sorted_by(change => change.node) == model.changes(before, plan)
+    expect timing.ends.best()?.length == model.all_paths(plan).map(path => -path.slack).max()
+  }
+}
