@@ -22,6 +22,8 @@ pub fn Ranking.new(count: Int, length_of: fn(Int) -> Int) -> Ranking {
 
 pub fn Ranking.best(self) -> Entry? { @entries.first() }
 
+pub fn Ranking.entry(self, item: Int) -> Entry { @entries[@places[item]] }
+
 pub fn Ranking.set(edit self, item: Int, length: Int) {
   entry = Entry { length, item: u32(item) }
   var place = Int(@places[item])

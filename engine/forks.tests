@@ -1,0 +1,26 @@
+import ./plan { Node, Plan }
+import /tests/samples { ladder }
+
+fn all_lengths(plan: Plan, fork: Fork) -> List<Int> {
+  timing = Timing.new(plan)
+  var forks = Forks.new(timing), pair = forks.best_two(fork), lengths: List<Int> = [pair.0.length]
+  while pair.1 != no_choice {
+    pair = forks.advance(fork, pair.1.item)
+    lengths.push(pair.0.length)
+  }
+
+  lengths
+}
+
+test "a fork gives each of its choices, longest first" {
+  lengths = List.filled_by(each(1, 2, 3, 15, 16, 17, 40), at => at * 7 % 11)
+  wanted = lengths.sorted_by(length => -length)
+  expect all_lengths(ladder(1, lengths, 0, 0), :inputs(:backward, 0)) == wanted
+
+  var joined = Plan { nodes: lengths.map(release => Node { release }) + [Node { deadline: 0 }] }
+  for start in 0..lengths.size { joined.add_edge(start, lengths.size, 0) }
+  expect all_lengths(joined, :inputs(:forward, u32(lengths.size))) == wanted
+
+  apart = Plan { nodes: lengths.map(release => Node { release, deadline: 0 }) }
+  expect all_lengths(apart, :ends) == wanted
+}
