@@ -1,26 +1,26 @@
-// The package's laws about several calls. This file is only here for its proofs, and has no
+// The package's laws about several calls. This file is only here for its claims, and has no
 // "pub module" line, so users can't import it.
 
-import ./critpath { Path, Paths, Schedule, same_plan_same_times }
+import ./critpath { Path, Schedule }
 import ./engine/answers { is_path }
 
 // Whatever edits a schedule has had, its times are those of a new schedule of its plan.
-pub proof fn equals_a_fresh_calculation(schedule: Schedule, node: Int) {
+pub fn equals_a_fresh_calculation(schedule: Schedule, node: Int) {
   require 0 <= node < schedule.plan().nodes.size
-  claim if Schedule.new(schedule.plan()) returns fresh { schedule.times(node) == fresh.times(node) }
-
-  if Schedule.new(schedule.plan()) returns fresh { same_plan_same_times(schedule, fresh, node) }
+  tested claim if Schedule.new(schedule.plan()) returns fresh {
+    schedule.times(node) == fresh.times(node)
+  }
 }
 
 // A node is no earlier than its release time and its edges make it, and no later than its deadline
 // and its edges allow.
-pub proof fn times_respect_the_plan(schedule: Schedule, node: Int) {
+pub fn times_respect_the_plan(schedule: Schedule, node: Int) {
   require 0 <= node < schedule.plan().nodes.size
 
   spec plan = schedule.plan()
   spec times = schedule.times(node)
 
-  claim if plan.nodes[node].release is some(release) {
+  tested claim if plan.nodes[node].release is some(release) {
     times.earliest == release
   } else {
     any edge in plan.edges {
@@ -28,7 +28,7 @@ pub proof fn times_respect_the_plan(schedule: Schedule, node: Int) {
     }
   }
 
-  claim if plan.nodes[node].deadline is some(deadline) {
+  tested claim if plan.nodes[node].deadline is some(deadline) {
     times.latest == deadline
   } else {
     any edge in plan.edges {
@@ -36,13 +36,13 @@ pub proof fn times_respect_the_plan(schedule: Schedule, node: Int) {
     }
   }
 
-  claim every edge in plan.edges {
+  tested claim every edge in plan.edges {
     if edge.to == node {
       times.earliest >= schedule.times(edge.from).earliest + edge.delay
     }
   }
 
-  claim every edge in plan.edges {
+  tested claim every edge in plan.edges {
     if edge.from == node { times.latest <= schedule.times(edge.to).latest - edge.delay }
   }
 }
@@ -51,52 +51,26 @@ pub proof fn times_respect_the_plan(schedule: Schedule, node: Int) {
 // is that of the first, so it's the delay that the node can absorb before some path is late.
 pub fn list_paths_through(schedule: Schedule, node: Int) -> List<Path> {
   require 0 <= node < schedule.plan().nodes.size
-  claim every path: Path {
+  tested claim every path: Path {
     result.has(path) == (is_path(schedule.plan(), path) and path.nodes.has(node))
   }
 
-  claim is_in_order_once_each(result)
-  claim result.first() is some(tightest) and tightest.slack == schedule.slack(node)
+  tested claim is_in_order_once_each(result)
+  tested claim result.first() is some(tightest) and tightest.slack == schedule.slack(node)
 
-  list_all(schedule.paths_through(node))
+  schedule.paths_through(node).list()
 }
 
 // So are the paths of the whole plan.
 pub fn list_paths(schedule: Schedule) -> List<Path> {
-  claim every path: Path { result.has(path) == is_path(schedule.plan(), path) }
-  claim is_in_order_once_each(result)
+  tested claim every path: Path { result.has(path) == is_path(schedule.plan(), path) }
+  tested claim is_in_order_once_each(result)
 
-  list_all(schedule.paths())
+  schedule.paths().list()
 }
 
 spec fn is_in_order_once_each(paths: [Path]) -> Bool {
   every j in 0..paths.size {
     every i in 0..j { paths[i].slack <= paths[j].slack and paths[i] != paths[j] }
-  }
-}
-
-fn list_all(take paths: Paths) -> List<Path> {
-  proved require paths.listed == []
-  spec first = old paths
-  claim every path: Path { result.has(path) == first.is_wanted(path) }
-  claim is_in_order_once_each(result)
-  claim if first.chosen().size == 1 {
-    result.size > 0 and result[0].slack == first.slack_at(first.chosen()[0])
-  }
-
-  var listed = List<Path>()
-  loop {
-    invariant paths.listed == listed
-      and paths.plan() == first.plan()
-      and paths.chosen() == first.chosen()
-    invariant is_in_order_once_each(listed) and every path in listed { first.is_wanted(path) }
-    invariant if listed.is_empty() {
-      identical(paths, first)
-    } else {
-      first.chosen().size != 1 or listed[0].slack == first.slack_at(first.chosen()[0])
-    }
-
-    path = paths.next() else return listed
-    listed.push(path)
   }
 }

@@ -5,7 +5,7 @@
 
 import parallel
 import ./arcs { Arcs }
-import ./order { Degrees, given_order, lookahead, sorted_order }
+import ./order { Degrees, add_ends, given_order, lookahead, sorted_order }
 import ./plan { Edge, Plan, Problem, check_edge, check_limits, max_count }
 
 // Forward runs from the starts to the ends. Backward runs against the edges, from the ends.
@@ -29,12 +29,14 @@ pub fn Network.new(take plan: Plan) -> Network {
 
   (degrees, given) = both(plan, () => count_degrees(plan), () => given_order(plan))
   var nodes = given else sorted_order(plan, degrees)
-  first_end = nodes.size
+  var ends = List<u32>()
   for number, node in plan.nodes {
     check_limits(number, node, degrees.inputs[number] == 0, degrees.outputs[number] == 0)
-    if node.deadline is not none { nodes.push(u32(number)) }
+    if node.deadline is not none { ends.push(u32(number)) }
   }
 
+  first_end = nodes.size
+  add_ends(edit nodes, ends)
   var positions = List.filled(plan.nodes.size, u32(0))
   for position, node in nodes { positions[node] = u32(position) }
 

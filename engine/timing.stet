@@ -5,7 +5,7 @@ import ./network { Direction, Network, both }
 import ./plan { Edit, Plan }
 import ./ranking { Ranking }
 import ./report
-import ./sweep { Sweep }
+import ./sweep { Move, Sweep }
 
 pub type Timing {
   pub readonly network: Network,
@@ -13,6 +13,7 @@ pub type Timing {
   pub readonly backward: Sweep,
   pub readonly ends: Ranking,  // These are numbered from the first, and ranked by negated slack.
 }
+  tested claim @is_current()
 
 pub fn Timing.new(take plan: Plan) -> Timing {
   network = Network.new(plan)
@@ -37,42 +38,47 @@ pub inline fn Timing.times_at(self, position: Int) -> Times {
 
 // Makes edits that `check_edit` has passed, and reports their effect.
 pub fn Timing.apply(edit self, edits: [Edit]) -> List<Change> {
-  for change in edits { @prepare(change) }
+  for change in edits {
+    match change {
+      :delay(edge, delay) => {
+        arc = @network.set_delay(edge, delay)
+        @forward.note_arc(arc)
+        @backward.note_arc(arc)
+      }
+      :release(node, time) => {
+        @network.set_release(node, time)
+        @forward.note(@network.positions[node])
+      }
+      :deadline(node, time) => {
+        @network.set_deadline(node, time)
+        @backward.note(@network.positions[node])
+      }
+    }
+  }
+
   forward_moves = @forward.settle(@network)
   backward_moves = @backward.settle(@network)
 
-  for move in reverse forward_moves {
-    if move.position < @network.first_end { break }
-    @rank_end(move.position)
-  }
-
-  for move in backward_moves {
-    if move.position < @network.first_end { break }
-    @rank_end(move.position)
+  // The ends come last in the forward order, and so first in the backward one.
+  first_end = @network.first_end
+  arrivals = forward_moves[forward_moves.partition_point(move => move.position < first_end)..]
+  deadlines = backward_moves[..backward_moves.partition_point(move => move.position >= first_end)]
+  for moves in [arrivals, deadlines] {
+    for Move { position, .. } in moves {
+      @ends.set(position - first_end, @forward.lengths[position] + @backward.lengths[position])
+    }
   }
 
   report.list_changes(self, forward_moves, backward_moves)
 }
 
-// Makes an edit in the network, and notes the positions that it may affect first.
-fn Timing.prepare(edit self, change: Edit) {
-  match change {
-    :delay(edge, delay) => {
-      arc = @network.set_delay(edge, delay)
-      @forward.note_arc(arc)
-      @backward.note_arc(arc)
-    }
-    :release(node, time) => {
-      @network.set_release(node, time)
-      @forward.note(@network.positions[node])
-    }
-    :deadline(node, time) => {
-      @network.set_deadline(node, time)
-      @backward.note(@network.positions[node])
-    }
-  }
-}
-
-fn Timing.rank_end(edit self, position: Int) {
-  @ends.set(position - @network.first_end, -@times_at(position).slack())
+// Whether the order, the lengths and the tightest end are those that the plan would get afresh.
+spec fn Timing.is_current(self) -> Bool {
+  Timing.new(@network.plan) returns fresh
+    and @network.nodes == fresh.network.nodes
+    and @network.positions == fresh.network.positions
+    and @network.first_end == fresh.network.first_end
+    and @forward == fresh.forward
+    and @backward == fresh.backward
+    and @ends.best() == fresh.ends.best()
 }

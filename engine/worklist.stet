@@ -1,10 +1,10 @@
 // A set of numbers that are taken out smallest first.
 
 pub type Worklist {
-  words: List<u64>,    // A bit for each number.
-  summary: List<u64>,  // A bit for each of those words that isn't 0.
-  low: Int,            // No member is below this.
-  last: Int = -1,      // The largest member, or -1 if there's none.
+  words: List<u64>,            // A bit for each number.
+  summary: List<u64>,          // A bit for each of those words that isn't 0.
+  low: Int = Int.max_value(),  // No member is below this.
+  last: Int = -1,              // The largest member, or -1 if there's none.
 }
 
 // Makes an empty set, for numbers below the limit.
@@ -12,7 +12,6 @@ pub fn Worklist.new(limit: Size) -> Worklist {
   Worklist {
     words: List.filled(limit.ceil_div(64), u64(0)),
     summary: List.filled(limit.ceil_div(64 * 64), u64(0)),
-    low: limit,
   }
 }
 
@@ -46,6 +45,6 @@ pub inline fn Worklist.take_first(edit self) -> Int? {
   @words[word] ^= u64(1) << (first & 63)
   @summary[word >> 6] ^= u64(Int(@words[word] == 0)) << (word & 63)
   @low = first + 1
-  if first == @last { (@low, @last) = (@words.size * 64, -1) }
+  if first == @last { (@low, @last) = (Int.max_value(), -1) }
   first
 }
