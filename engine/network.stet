@@ -68,7 +68,7 @@ fn check_edges(plan: Plan) {
   })
 }
 
-fn count_degrees(plan: Plan) -> Degrees {
+pub fn count_degrees(plan: Plan) -> Degrees {
   (inputs, outputs) =
     both(plan, () => count_edges(plan, edge => edge.to), () => count_edges(plan, edge => edge.from))
   Degrees { inputs, outputs }
