@@ -4,6 +4,7 @@
 // Only a bundle's longest strand can affect the rest of the plan, and a job's times follow from
 // those of the two nodes. So the sweeps see one stand-in node in place of all the strands.
 
+import ./answers { Times }
 import ./order { Degrees }
 import ./plan { Plan }
 import ./ranking { Ranking }
@@ -16,6 +17,12 @@ pub data Strand { first_edge: u32, last_edge: u32 }
 
 // `lead` is the delay of the edge into the job, and `trail` is that of the edge out.
 pub data Job { node: Int, lead: Int, trail: Int }
+
+// A bundle's span is the earliest time of the node that it comes from, and the latest time of the
+// node that it goes to.
+pub inline fn Job.times(self, span: Times) -> Times {
+  Times { earliest: span.earliest + @lead, latest: span.latest - @trail }
+}
 
 // Either every strand has a job, or none does.
 pub type Bundle {

@@ -6,8 +6,8 @@ import ./ranking { Entry, Ranking, is_better }
 import ./timing { Timing }
 
 // A place where a path has to choose. The choice's item is the number of an end, or the slot of one
-// of the arcs that reach the position in that direction.
-pub type Fork = ends | inputs(Direction, u32)
+// of the arcs that reach a position in that direction, or the number of one of a bundle's strands.
+pub type Fork = ends | inputs(Direction, u32) | strands(Direction, u32)
 
 // This is worse than any real choice.
 pub const no_choice = Entry { length: Int.min_value(), item: 0 }
@@ -24,7 +24,7 @@ pub fn Forks.new(timing: Timing) -> Forks { Forks { timing, untried: Map() } }
 
 // A fork's best choice and its second best.
 pub inline fn Forks.best_two(self, fork: Fork) -> (Entry, Entry) {
-  :inputs(direction, position) = fork else return best_two_of(@timing.ends)
+  :inputs(direction, position) = fork else return best_two_of(ranking_at(@timing, fork))
   inputs = @timing.network.inputs(direction)
   sweep = @timing.sweep(direction)
   var best = no_choice, second = no_choice
@@ -35,6 +35,11 @@ pub inline fn Forks.best_two(self, fork: Fork) -> (Entry, Entry) {
   }
 
   (best, second)
+}
+
+// The schedule keeps the ends ranked, and each bundle's strands.
+fn ranking_at(timing: Timing, fork: Fork) -> read Ranking {
+  if fork is :strands(_, bundle) { timing.network.bundles[bundle].ranking } else { timing.ends }
 }
 
 fn best_two_of(ranking: Ranking) -> (Entry, Entry) {
@@ -50,7 +55,7 @@ fn best_two_of(ranking: Ranking) -> (Entry, Entry) {
 // The choice with this item, and the one after it. For each fork, this has to be called with the
 // second best item, then with the third best, and so on.
 pub fn Forks.advance(edit self, fork: Fork, item: u32) -> (Entry, Entry) {
-  :inputs(direction, position) = fork else return @advance_in(@timing.ends, fork, item)
+  :inputs(direction, position) = fork else return @advance_ranked(fork, item)
   inputs = @timing.network.inputs(direction)
   sweep = @timing.sweep(direction)
   (start, end) = (inputs.start(position), inputs.end(position))
@@ -77,7 +82,8 @@ pub fn Forks.advance(edit self, fork: Fork, item: u32) -> (Entry, Entry) {
   (taken, untried.pop(is_better) else no_choice)
 }
 
-fn Forks.advance_in(edit self, ranking: Ranking, fork: Fork, item: u32) -> (Entry, Entry) {
+fn Forks.advance_ranked(edit self, fork: Fork, item: u32) -> (Entry, Entry) {
+  ranking = ranking_at(@timing, fork)
   edit untried = @untried.get_or_insert_by(fork, () => {
     best = ranking.best() else panic("a fork with a second choice has a first")
     Heap.of(ranking.below(best.item).filter(choice => choice.item != item), is_better)

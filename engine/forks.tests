@@ -1,3 +1,4 @@
+import ./bundles { min_strands }
 import ./plan { Node, Plan }
 import /tests/samples { ladder }
 
@@ -15,7 +16,13 @@ fn all_lengths(plan: Plan, fork: Fork) -> List<Int> {
 test "a fork gives each of its choices, longest first" {
   lengths = List.filled_by(each(1, 2, 3, 15, 16, 17, 40), at => at * 7 % 11)
   wanted = lengths.sorted_by(length => -length)
-  expect all_lengths(ladder(1, lengths, 0, 0), :inputs(:backward, 0)) == wanted
+  rungs: Fork = if lengths.size < min_strands {
+    :inputs(:backward, 0)
+  } else {
+    :strands(:backward, 0)
+  }
+
+  expect all_lengths(ladder(1, lengths, 0, 0), rungs) == wanted
 
   var joined = Plan { nodes: lengths.map(release => Node { release }) + [Node { deadline: 0 }] }
   for start in 0..lengths.size { joined.add_edge(start, lengths.size, 0) }

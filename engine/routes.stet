@@ -54,6 +54,12 @@ pub fn Routes.trace_from_ends(edit self) -> u32 { @trace_best(:ends) }
 
 // Traces the tightest path through a node, and returns its first step.
 pub fn Routes.trace_through(edit self, node: Int) -> u32 {
+  if @timing.network.seat_of_node(node) is some(seat) {
+    only = (@timing.network.bundles[seat.bundle].ranking.entry(seat.strand), no_choice)
+    @tail = @trace(:strands(:backward, seat.bundle), only, is_from_job: true)
+    return @trace(:strands(:forward, seat.bundle), only, is_from_job: true)
+  }
+
   position = @timing.network.positions[node]
   @tail = @trace_best(:inputs(:backward, position))
   @trace_best(:inputs(:forward, position))
@@ -72,8 +78,14 @@ pub fn Routes.alternative(edit self, step: u32) -> u32 {
 }
 
 // Makes the first of these choices at a fork, and then the best ones, until the route ends or joins
-// one that's known. Returns the route's first step.
-fn Routes.trace(edit self, first_fork: Fork, first_choices: (Entry, Entry)) -> u32 {
+// one that's known. Returns the route's first step. A route from a job begins halfway along its
+// strand.
+fn Routes.trace(
+  edit self,
+  first_fork: Fork,
+  first_choices: (Entry, Entry),
+  is_from_job: Bool = false,
+) -> u32 {
   first = @steps.size
   var fork = first_fork, choices = first_choices
   var after_run = if is_in_tail(fork) { finish } else { @tail }
@@ -84,14 +96,18 @@ fn Routes.trace(edit self, first_fork: Fork, first_choices: (Entry, Entry)) -> u
       if next == no_choice { no_alternative } else { u64(i128(taken.length) - next.length) }
     )
 
-    (direction, position) = @follow(fork, taken.item)
+    (direction, position) = @follow(fork, taken.item, is_from_job and @steps.size == first + 1)
     best = @best_steps.get_or_insert(u32(position), u32(@steps.size))
     if best != @steps.size {
       after_run = best
       break
     }
 
-    fork = :inputs(direction, u32(position))
+    fork = match @timing.network.bundle_at(position) {
+      some(bundle) => :strands(direction, bundle)
+      none => :inputs(direction, u32(position))
+    }
+
     choices = @forks.best_two(fork)
     if choices.0 == no_choice { @best_steps[u32(position)] = after_run }
   }
@@ -105,15 +121,38 @@ fn Routes.trace(edit self, first_fork: Fork, first_choices: (Entry, Entry)) -> u
   if first == run_end { after_run } else { u32(first) }
 }
 
-pub fn is_in_tail(fork: Fork) -> Bool { fork is :inputs(:backward, _) }
+pub fn is_in_tail(fork: Fork) -> Bool { fork is :inputs(:backward, _) | :strands(:backward, _) }
 
 // Adds the hops of a choice, and says where the trace goes on.
-inline fn Routes.follow(edit self, fork: Fork, item: Int) -> (Direction, Int) {
+inline fn Routes.follow(edit self, fork: Fork, item: Int, is_from_job: Bool) -> (Direction, Int) {
   network = @timing.network
-  :inputs(direction, _) = fork else return (:forward, network.first_end + item)
-  inputs = network.inputs(direction)
-  @hops.push(Hop { edge: u32(inputs.edge(item)), node: network.nodes[inputs.other(item)] })
-  (direction, inputs.other(item))
+  match fork {
+    :ends => (:forward, network.first_end + item)
+    :inputs(direction, _) => {
+      inputs = network.inputs(direction)
+      other = inputs.other(item)
+      if network.bundle_at(other) is none {
+        @hops.push(Hop { edge: u32(inputs.edge(item)), node: network.nodes[other] })
+      }
+
+      (direction, other)
+    }
+    :strands(direction, number) => {
+      bundle = network.bundles[number]
+      strand = bundle.strands[item]
+      (near, far, node) = match direction {
+        :forward => (strand.last_edge, strand.first_edge, bundle.from)
+        :backward => (strand.first_edge, strand.last_edge, bundle.to)
+      }
+
+      if not is_from_job and bundle.jobs.get(item) is some(job) {
+        @hops.push(Hop { edge: near, node: u32(job.node) })
+      }
+
+      @hops.push(Hop { edge: far, node: u32(node) })
+      (direction, network.positions[node])
+    }
+  }
 }
 
 // Calls `visit` with the first `count` hops of the route from a step, a run at a time.

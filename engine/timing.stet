@@ -1,6 +1,7 @@
 // A network with both of its sweeps, which it keeps current through edits.
 
 import ./answers { Change, Times }
+import ./bundles { Bundle }
 import ./network { Direction, Network, both }
 import ./plan { Edit, Plan }
 import ./ranking { Ranking }
@@ -30,7 +31,18 @@ pub inline fn Timing.sweep(self, direction: Direction) -> read Sweep {
   if direction is :forward { @forward } else { @backward }
 }
 
-pub fn Timing.times(self, node: Int) -> Times { @times_at(@network.positions[node]) }
+pub fn Timing.times(self, node: Int) -> Times {
+  seat = @network.seat_of_node(node) else return @times_at(@network.positions[node])
+  bundle = @network.bundles[seat.bundle]
+  bundle.jobs[seat.strand].times(@span(bundle))
+}
+
+pub fn Timing.span(self, bundle: Bundle) -> Times {
+  Times {
+    earliest: @times_at(@network.positions[bundle.from]).earliest,
+    latest: @times_at(@network.positions[bundle.to]).latest,
+  }
+}
 
 pub inline fn Timing.times_at(self, position: Int) -> Times {
   Times { earliest: @forward.lengths[position], latest: -@backward.lengths[position] }
@@ -38,6 +50,7 @@ pub inline fn Timing.times_at(self, position: Int) -> Times {
 
 // Makes edits that `check_edit` has passed, and reports their effect.
 pub fn Timing.apply(edit self, edits: [Edit]) -> List<Change> {
+  jobs = edits.filter_map(change => report.job_before_edit(self, change))
   for change in edits {
     match change {
       :delay(edge, delay) => {
@@ -69,7 +82,7 @@ pub fn Timing.apply(edit self, edits: [Edit]) -> List<Change> {
     }
   }
 
-  report.list_changes(self, forward_moves, backward_moves)
+  report.list_changes(self, forward_moves, backward_moves, jobs)
 }
 
 // Whether the order, the lengths and the tightest end are those that the plan would get afresh.

@@ -1,5 +1,6 @@
 import critpath { Problem }
 import random { Rng }
+import /bench/plans { pipeline }
 import ./samples { Spread, crowded_plan, random_edits }
 
 // Half of the time, this swaps a delay for one that's near the end of a 32-bit range or of its own.
@@ -56,4 +57,14 @@ test "a faulty plan gets the same problem from both" (seed: u64) {
   _ = Schedule.new(plan) catch problem { found = problem }
   _ = plain.Schedule.new(plan) catch problem { wanted = problem }
   expect found == wanted
+}
+
+test "a stage's jobs are reported when a longer job makes up for a later deadline" {
+  var rng = random.new(1), pair = Pair.new(pipeline(edit rng, 2, 20))
+  path = try pair.fast.paths().first()
+  (edge, end) = (path.edges[each(2, 3)], path.nodes[4])
+  delay = pair.fast.plan().edges[edge].delay
+  deadline = pair.fast.times(end).latest
+  expect pair.apply([:delay(edge, 0), :delay(edge, delay)]) == []
+  expect pair.apply([:delay(edge, delay + 5), :deadline(end, deadline + 5)]).size >= 20
 }
