@@ -1,5 +1,5 @@
-// Times a tuner's work on two large plans, as TICKET.md describes it. Build it with `stet build`.
-// Its arguments are the number of rounds, and optionally "circuit" or "pipeline" to run just one.
+// Times a tuner's work on two large plans. Build it with `stet build`.
+// Its arguments are the number of rounds, and optionally the names of the loads to run.
 //
 // The times go to standard error. Standard output gets a checksum of the answers, so that
 // `stet profile` can compare two builds.
@@ -7,6 +7,9 @@
 import critpath { Change, Edit, Node, Paths, Plan, Schedule }
 import random { Rng }
 import ./plans { any_delay, circuit, pipeline }
+
+// The last two check that other plans don't suffer. `shuffled` has its edges in no order either.
+type Load = circuit | pipeline | shuffled | tiny
 
 type Tuner { schedule: Schedule, rng: Rng, checksum: Int = 0, reported: Int = 0 }
 
@@ -67,14 +70,15 @@ fn nodes_where(plan: Plan, is_wanted: fn(Node) -> Bool) -> List<Int> {
   found
 }
 
-fn tune(name: Str, take plan: Plan, seed: u64) {
+fn tune(load: Load, seed: u64) {
+  plan = plan_for(load, seed)
   starts = nodes_where(plan, node => node.release is not none)
   ends = nodes_where(plan, node => node.deadline is not none)
 
   began = Clock.monotonic()
   var tuner = Tuner { schedule: Schedule.new(plan), rng: random.new(seed) }
   made = Clock.monotonic()
-  for _ in 0..if name == "circuit" { 1000 } else { 200 } { tuner.shorten_critical_path() }
+  for _ in 0..if load is :pipeline { 200 } else { 1000 } { tuner.shorten_critical_path() }
   shortened = Clock.monotonic()
 
   var singles = 0s, batches = 0s, through = 0s
@@ -96,23 +100,30 @@ fn tune(name: Str, take plan: Plan, seed: u64) {
   tuner.checksum +%= read_paths(tuner.schedule.paths(), 100_000)
   ended = Clock.monotonic()
 
-  Console.print("{name}: {tuner.reported} changes, checksum {tuner.checksum}")
-  Log.line("{name} {ended - began}: new {made - began}, critical {shortened - made}")
+  Console.print("{load}: {tuner.reported} changes, checksum {tuner.checksum}")
+  Log.line("{load} {ended - began}: new {made - began}, critical {shortened - made}")
   Log.line("  singles {singles}, batches {batches}, through {through}, list {ended - listing}")
+}
+
+fn plan_for(load: Load, seed: u64) -> Plan {
+  var rng = random.new(seed)
+  match load {
+    :circuit => circuit(edit rng, 40, 25_000)
+    :pipeline => pipeline(edit rng, 100, 2000)
+    :tiny => circuit(edit rng, 4, 3)
+    :shuffled => {
+      var plan = circuit(edit rng, 40, 25_000)
+      rng.shuffle(edit plan.edges)
+      plan
+    }
+  }
 }
 
 fn main() {
   args = Env.args()
-  rounds = args.first()?.to_u64() else 5
-  for seed in 0..rounds {
-    var rng = random.new(seed)
-    if not args.any(arg => arg == "pipeline") {
-      tune("circuit", circuit(edit rng, 40, 25_000), seed)
-    }
-
-    rng = random.new(seed)
-    if not args.any(arg => arg == "circuit") {
-      tune("pipeline", pipeline(edit rng, 100, 2000), seed)
-    }
+  var loads = Load.all.filter(load => args.any(arg => arg == load.name))
+  if loads.is_empty() { loads = [:circuit, :pipeline] }
+  for seed in 0..(args.first()?.to_u64() else 5) {
+    for load in loads { tune(load, seed) }
   }
 }
