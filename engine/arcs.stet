@@ -10,6 +10,7 @@ const too_long = i32.min_value()
 // An arc is known by its slot, which is its index in these lists.
 pub type Arcs {
   offsets: List<u32>,
+  landmarks: List<u32>,  // Every 32nd offset. These are few enough to stay in the cache.
   arcs: List<Arc>,
   edges: List<u32>,             // These rise along each row.
   long_delays: List<Int> = [],  // This is empty until some delay needs it.
@@ -21,6 +22,7 @@ pub fn Arcs.new(take sizes: List<u32>) -> Arcs {
   var total: u32 = 0
   for edit size in sizes { total += replace(edit size, total) }
   Arcs {
+    landmarks: List.filled_by(sizes.size / 32 + 2, at => sizes.get(at * 32) else total),
     offsets: [u32(0)] + sizes,
     arcs: List.filled(total, Arc { other: 0, short_delay: 0 }),
     edges: List.filled(total, u32(0)),
@@ -61,4 +63,23 @@ pub inline fn Arcs.set_delay(edit self, slot: Int, delay: Int) {
 // The slot of an edge that's in this position's row.
 pub fn Arcs.find(self, position: Int, edge: Int) -> Int {
   @start(position) + @edges[@start(position)..@end(position)].partition_point(each => each < edge)
+}
+
+// The rest only ask for memory that will be read soon.
+
+pub inline fn Arcs.prefetch_start(self, position: Int) { @offsets.prefetch(position) }
+
+pub inline fn Arcs.prefetch_row(self, position: Int) {
+  @arcs.prefetch(@start(position))
+  @arcs.prefetch(@end(position) - 1)
+}
+
+// This doesn't wait for the row's offset, but estimates it from the landmarks.
+pub inline fn Arcs.prefetch_by_guess(self, position: Int) {
+  (low, high) = (Int(@landmarks[position >> 5]), Int(@landmarks[(position >> 5) + 1]))
+  start = low + (((high - low) * (position & 31)) >> 5)
+  @offsets.prefetch(position)
+  @arcs.prefetch(start)
+  @arcs.prefetch(start + 2)
+  @edges.prefetch(start + 1)
 }

@@ -15,6 +15,8 @@ pub const no_choice = Entry { length: Int.min_value(), item: 0 }
 // A row that's longer than this is put in a heap, instead of being scanned for each choice.
 const max_scanned = 16
 
+const max_prefetched = 5
+
 pub type Forks {
   timing: read Timing,
   untried: Map<Fork, Heap<Entry>>,  // The candidates for each large fork's next choice.
@@ -27,8 +29,18 @@ pub inline fn Forks.best_two(self, fork: Fork) -> (Entry, Entry) {
   :inputs(direction, position) = fork else return best_two_of(ranking_at(@timing, fork))
   inputs = @timing.network.inputs(direction)
   sweep = @timing.sweep(direction)
+  (start, end) = (inputs.start(position), inputs.end(position))
+
+  // The trace will go on to one of the inputs, so the first few are fetched before it knows which.
+  for slot in start..min(end, start + max_prefetched) {
+    other = inputs.other(slot)
+    sweep.lengths.prefetch(other)
+    inputs.prefetch_by_guess(other)
+    @timing.network.nodes.prefetch(other)
+  }
+
   var best = no_choice, second = no_choice
-  for slot in inputs.start(position)..inputs.end(position) {
+  for slot in start..end {
     choice = Entry { length: sweep.length_via(inputs, slot), item: u32(slot) }
     if choice.length > second.length { second = choice }
     if choice.length > best.length { (best, second) = (choice, best) }

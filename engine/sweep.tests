@@ -20,7 +20,7 @@ fn revisited(edge: Int, delay: Int) -> List<Int> {
     position = network.positions[node]
     spoiled = sweep.lengths[position] + 1
     sweep.lengths[position] = spoiled
-    _ = sweep.settle(network)
+    _ = sweep.settle(network, [])
     sweep.lengths[position] != spoiled
   })
 }

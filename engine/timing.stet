@@ -54,6 +54,8 @@ pub fn Timing.apply(edit self, edits: [Edit]) -> List<Change> {
   for change in edits {
     match change {
       :delay(edge, delay) => {
+        @forward.prefetch_edge(@network, edge)
+        @backward.prefetch_edge(@network, edge)
         arc = @network.set_delay(edge, delay)
         @forward.note_arc(arc)
         @backward.note_arc(arc)
@@ -69,8 +71,8 @@ pub fn Timing.apply(edit self, edits: [Edit]) -> List<Change> {
     }
   }
 
-  forward_moves = @forward.settle(@network)
-  backward_moves = @backward.settle(@network)
+  forward_moves = @forward.settle(@network, @backward.lengths)
+  backward_moves = @backward.settle(@network, @forward.lengths)
 
   // The ends come last in the forward order, and so first in the backward one.
   first_end = @network.first_end

@@ -22,8 +22,8 @@ pub inline fn Worklist.add(edit self, number: Int) {
   @last = max(@last, number)
 }
 
-// The smallest member that's at least `low`.
-pub inline fn Worklist.first_from(self, low: Int) -> Int? {
+pub inline fn Worklist.first(self) -> Int? {
+  low = @low
   if low > @last { return none }
   near = @words[low >> 6] >> (low & 63)
   if near != 0 { return low + near.trailing_zeros() }
@@ -39,12 +39,20 @@ pub inline fn Worklist.first_from(self, low: Int) -> Int? {
   word * 64 + @words[word].trailing_zeros()
 }
 
-pub inline fn Worklist.take_first(edit self) -> Int? {
-  first = try @first_from(@low)
-  word = first >> 6
-  @words[word] ^= u64(1) << (first & 63)
+pub inline fn Worklist.remove_first(edit self, first: Int) {
+  @remove_lowest(first >> 6, u64(1) << (first & 63))
+}
+
+// Removes the members that are in the same word of 64 as the first, and returns a bit for each.
+pub inline fn Worklist.take_word(edit self, first: Int) -> u64 {
+  bits = @words[first >> 6]
+  @remove_lowest(first >> 6, bits)
+  bits
+}
+
+inline fn Worklist.remove_lowest(edit self, word: Int, bits: u64) {
+  @words[word] ^= bits
   @summary[word >> 6] ^= u64(Int(@words[word] == 0)) << (word & 63)
-  @low = first + 1
-  if first == @last { (@low, @last) = (Int.max_value(), -1) }
-  first
+  @low = word * 64 + bits.bit_width()
+  if @low > @last { (@low, @last) = (Int.max_value(), -1) }
 }

@@ -6,8 +6,19 @@ test "numbers come out in order, once each" (steps: List<u16?>) {
       model.push(number)
     } else {
       first = model.min()
-      expect worklist.take_first() == first
-      model.retain(number => first != number)
+      expect worklist.first() == first
+      lowest = first else continue
+      if lowest % 3 > 0 {
+        worklist.remove_first(lowest)
+        model.retain(number => number != lowest)
+      } else {
+        bits = worklist.take_word(lowest)
+        for bit in 0..64 {
+          expect ((bits >> bit) & 1 == 1) == model.has(lowest / 64 * 64 + bit)
+        }
+
+        model.retain(number => number / 64 != lowest / 64)
+      }
     }
   }
 }

@@ -1,6 +1,6 @@
 import critpath { Problem }
 import random { Rng }
-import /bench/plans { pipeline }
+import /bench/plans { circuit, pipeline }
 import ./samples { Spread, crowded_plan, random_edits }
 
 // Half of the time, this swaps a delay for one that's near the end of a 32-bit range or of its own.
@@ -67,4 +67,19 @@ test "a stage's jobs are reported when a longer job makes up for a later deadlin
   deadline = pair.fast.times(end).latest
   expect pair.apply([:delay(edge, 0), :delay(edge, delay)]) == []
   expect pair.apply([:delay(edge, delay + 5), :deadline(end, deadline + 5)]).size >= 20
+}
+
+test "they agree on a circuit that's wide enough to be settled in batches" {
+  var rng = random.new(each(1, 2, 3)), plan = circuit(edit rng, 4, 200)
+  spread = each(2, 1 << 33)
+  for edit edge in plan.edges { edge.delay = rng.below(spread) }
+
+  var pair = Pair.new(plan)
+  for count in [3, 30, 600] {
+    edits = List.filled_by(count, _ => Edit.delay(rng.below(plan.edges.size), rng.below(spread)))
+    expect_dependency_order(plan, pair.apply(edits))
+  }
+
+  pair.compare_times()
+  pair.compare_paths(none, 300)
 }
