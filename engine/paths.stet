@@ -6,6 +6,7 @@
 
 import ./answers { Path, is_path }
 import ./plan { Plan }
+import ./queue { Candidate, Queue }
 import ./routes { Hop, Routes, finish, is_in_tail }
 import ./timing { Timing }
 
@@ -13,16 +14,13 @@ import ./timing { Timing }
 // from `step`.
 data Trail { earlier: Int, shared: u32, step: u32, node: u32, head_size: u32 }
 
-// The path that leaves its parent's trail at this step.
-data Candidate { slack: Int, parent: Int, step: u32 }
-
 // An iterator, which works out each path when it's asked for it. It borrows its schedule.
 pub type Paths {
   timing: read Timing,
   through: Int?,
   routes: Routes,
   trails: List<Trail> = [],
-  candidates: Heap<Candidate>,
+  candidates: Queue,
   latest: Candidate? = none,
   pub readonly listed: ProofOnly<List<Path>> = proof_only([]),
 }
@@ -32,7 +30,7 @@ pub type Paths {
 
 // Lists the paths through a node, or if there's none, all of the plan's.
 pub fn of_timing(timing: Timing, through: Int?) -> Paths {
-  Paths { timing, through, routes: Routes.new(timing), candidates: Heap() }
+  Paths { timing, through, routes: Routes.new(timing), candidates: Queue.new() }
 }
 
 pub Paths is Iterator {
@@ -62,13 +60,8 @@ pub Paths is Iterator {
 // Offers the parent's next child, after the one that left it at `previous` and has this slack.
 fn Paths.offer(edit self, parent: Int, previous: u32, slack: Int) {
   detour = @routes.next_detour(@trails[parent].step, previous) else return
-  @candidates.push(
-    Candidate { slack: Int(i128(slack) + detour.loss), parent, step: detour.step },
-    is_tighter,
-  )
+  @candidates.push(Candidate { slack: Int(i128(slack) + detour.loss), parent, step: detour.step })
 }
-
-fn is_tighter(a: Candidate, b: Candidate) -> Bool { a.slack < b.slack }
 
 fn Paths.take_tightest(edit self) -> Candidate? {
   node = @through else @end_node((try @timing.ends.best()).item)
@@ -78,7 +71,12 @@ fn Paths.take_tightest(edit self) -> Candidate? {
 }
 
 fn Paths.take_candidate(edit self) -> Candidate? {
-  candidate = try @candidates.pop(is_tighter)
+  candidate = try @candidates.pop()
+  if @candidates.likely_next() is some(next) {
+    @routes.steps.prefetch(next.step)
+    @trails.prefetch(next.parent)
+  }
+
   left = @routes.steps[candidate.step]
   var trail = @trails[candidate.parent]
 
@@ -92,6 +90,12 @@ fn Paths.take_candidate(edit self) -> Candidate? {
   if left.fork is :ends { trail.node = u32(@end_node(left.next_item)) }
   if not is_in_tail(left.fork) { trail.head_size = trail.shared + @head_depth(trail.step) }
   @trails.push(trail)
+  if @candidates.likely_next() is some(next) {
+    @routes.prefetch_alternative(next.step)
+    @routes.steps.prefetch(@trails[next.parent].step)
+    @trails.prefetch(@trails[next.parent].earlier)
+  }
+
   candidate
 }
 

@@ -77,6 +77,15 @@ pub fn Routes.alternative(edit self, step: u32) -> u32 {
   traced
 }
 
+// Asks for the memory that `alternative` will read first.
+pub fn Routes.prefetch_alternative(self, step: u32) {
+  Step { fork, alternative, .. } = @steps[step]
+  if alternative != finish { return @steps.prefetch(alternative) }
+  if fork is :inputs(direction, position) {
+    @timing.network.inputs(direction).prefetch_by_guess(position)
+  }
+}
+
 // Makes the first of these choices at a fork, and then the best ones, until the route ends or joins
 // one that's known. Returns the route's first step. A route from a job begins halfway along its
 // strand.
@@ -157,12 +166,14 @@ inline fn Routes.follow(edit self, fork: Fork, item: Int, is_from_job: Bool) -> 
 
 // Calls `visit` with the first `count` hops of the route from a step, a run at a time.
 pub inline fn Routes.each_run(self, first: u32, count: Int, visit: fn([Hop])) {
-  var step = @steps[first], left = count
+  var run = first, left = count
   while left > 0 {
-    next = @steps[step.after_run]
-    size = min(left, step.depth - next.depth)
+    step = @steps[run]
+    @hops.prefetch(step.first_hop)
+    @losses.prefetch(run)  // The search for the next path reads these.
+    size = min(left, step.depth - @steps[step.after_run].depth)
     visit(@hops[step.first_hop..step.first_hop + size])
-    (step, left) = (next, left - size)
+    (run, left) = (step.after_run, left - size)
   }
 }
 
