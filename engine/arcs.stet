@@ -69,6 +69,13 @@ pub fn Arcs.find(self, position: Int, edge: Int) -> Int {
 
 pub inline fn Arcs.prefetch_start(self, position: Int) { @offsets.prefetch(position) }
 
+// This is for a later `add`, and ignores a position that has no row.
+pub inline fn Arcs.prefetch_room(self, position: Int) {
+  slot = @offsets.get(position + 1) else return
+  @arcs.prefetch(slot)
+  @edges.prefetch(slot)
+}
+
 pub inline fn Arcs.prefetch_row(self, position: Int) {
   @arcs.prefetch(@start(position))
   @arcs.prefetch(@end(position) - 1)

@@ -92,7 +92,12 @@ pub fn count_degrees(plan: Plan) -> Degrees {
 
 fn count_edges(plan: Plan, node_of: fn(Edge) -> Int) -> List<u32> {
   var counts = List.filled(plan.nodes.size, u32(0))
-  for edge in plan.edges { counts[node_of(edge)] += 1 }
+  for number, edge in plan.edges {
+    if plan.edges.get(number + lookahead) is some(later) { counts.prefetch(node_of(later)) }
+    plan.edges.prefetch(number + 8 * lookahead)
+    counts[node_of(edge)] += 1
+  }
+
   counts
 }
 
@@ -111,6 +116,14 @@ fn Network.seat_strands(edit self) {
 
 // An edge between two positions.
 data Link { from: u32, to: u32, delay: Int }
+
+fn Link.source(self, direction: Direction) -> u32 {
+  if direction is :forward { @from } else { @to }
+}
+
+fn Link.target(self, direction: Direction) -> u32 {
+  if direction is :forward { @to } else { @from }
+}
 
 fn link_of(edge: Edge, positions: [u32]) -> Link {
   Link { from: positions[edge.from], to: positions[edge.to], delay: edge.delay }
@@ -142,14 +155,14 @@ inline fn add_inputs(
   seats: [Seat],
 ) {
   for at, link in links {
-    if seat_in(seats, first_edge + at) is not none { continue }
-    (source, target) = if direction is :forward {
-      (link.from, link.to)
-    } else {
-      (link.to, link.from)
+    if at + lookahead < links.size {
+      arcs.prefetch_start(links[at + lookahead].target(direction))
+      arcs.prefetch_room(links[at + lookahead / 2].target(direction))
     }
 
-    arcs.add(target, source, first_edge + at, link.delay)
+    if seat_in(seats, first_edge + at) is none {
+      arcs.add(link.target(direction), link.source(direction), first_edge + at, link.delay)
+    }
   }
 }
 

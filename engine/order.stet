@@ -12,26 +12,38 @@ pub data Degrees { inputs: List<u32>, outputs: List<u32> }
 // How many items ahead a loop asks for memory that it will read at random.
 pub const lookahead = 32
 
-// Returns the nodes that aren't ends in order, if the numbers of the nodes or of the edges give
-// one.
+// Returns the nodes that aren't ends in order, if the nodes' or the edges' numbers give one.
 pub fn given_order(plan: Plan) -> List<u32>? {
-  var has_left = List.filled(plan.nodes.size.ceil_div(64), u64(0)), order = List<u32>()
-  order.reserve(plan.nodes.size)
   if plan.edges.all(edge => edge.from < edge.to) {
-    for edge in plan.edges { has_left[edge.from >> 6] |= bit(edge.from) }
-    for node in 0..plan.nodes.size {
-      if has_left[node >> 6] & bit(node) != 0 { order.push(u32(node)) }
-    }
+    order_by_nodes(plan)
+  } else {
+    order_by_edges(plan)
+  }
+}
 
-    return order
+fn order_by_nodes(plan: Plan) -> List<u32> {
+  var has_output = List.filled(plan.nodes.size, false), order = List<u32>()
+  for edge in plan.edges { has_output[edge.from] = true }
+  for node in 0..plan.nodes.size {
+    if has_output[node] { order.push(u32(node)) }
   }
 
-  for edge in plan.edges {
-    if has_left[edge.from >> 6] & bit(edge.from) == 0 { order.push(u32(edge.from)) }
-    has_left[edge.from >> 6] |= bit(edge.from)
-    if has_left[edge.to >> 6] & bit(edge.to) != 0 { return none }
+  order
+}
+
+// Lists each node when an edge first leaves it, unless a later edge leads to it.
+fn order_by_edges(plan: Plan) -> List<u32>? {
+  var was_left = List.filled(plan.nodes.size.ceil_div(64), u64(0))
+  var order = List.filled(plan.nodes.size + 1, u32(0)), count = 0
+  for number, edge in plan.edges {
+    plan.edges.prefetch(number + 8 * lookahead)
+    order[count] = u32(edge.from)
+    count += Int(was_left[edge.from >> 6] & bit(edge.from) == 0)
+    was_left[edge.from >> 6] |= bit(edge.from)
+    if was_left[edge.to >> 6] & bit(edge.to) != 0 { return none }
   }
 
+  order.truncate(count)
   order
 }
 

@@ -32,19 +32,20 @@ pub fn Sweep.new(network: Network, direction: Direction) -> Sweep {
     direction,
     lengths: List.filled(size, 0),
     stale: Worklist.new(size),
-    last_inputs: List.filled(size.ceil_div(64), i32(-1)),
+    last_inputs: [],
   }
 
   inputs = network.inputs(direction)
-  for turn in 0..size {
-    position = sweep.flip(turn)
-    sweep.lengths[position] = sweep.recalculate(network, inputs, position)
-    var last = Int(sweep.last_inputs[turn >> 6])
-    for slot in inputs.start(position)..inputs.end(position) {
-      last = max(last, sweep.flip(inputs.other(slot)))
+  for word in 0..size by 64 {
+    var last = -1
+    for turn in word..min(word + 64, size) {
+      position = sweep.flip(turn)
+      sweep.lengths[position] = sweep.recalculate(network, inputs, position, input => {
+        last = max(last, sweep.flip(input))
+      })
     }
 
-    sweep.last_inputs[turn >> 6] = i32(last)
+    sweep.last_inputs.push(i32(last))
   }
 
   sweep
@@ -60,15 +61,23 @@ pub inline fn Sweep.length_via(self, inputs: Arcs, slot: Int) -> Int {
   @lengths[inputs.other(slot)] + inputs.delay(slot)
 }
 
-// Works out a position's length from those just before it.
-inline fn Sweep.recalculate(self, network: Network, inputs: Arcs, position: Int) -> Int {
+// Works out a position's length from those just before it, and calls `visit` with each of those.
+inline fn Sweep.recalculate(
+  self,
+  network: Network,
+  inputs: Arcs,
+  position: Int,
+  visit: fn(Int),
+) -> Int {
   (start, end) = (inputs.start(position), inputs.end(position))
   if start == end { return network.initial_length(@direction, position) }
 
   var longest = Int.min_value()
   for first in start..end by stride {
     for k in 0..stride {
-      longest = max(longest, @length_via(inputs, min(first + k, end - 1)))
+      slot = min(first + k, end - 1)
+      longest = max(longest, @length_via(inputs, slot))
+      visit(inputs.other(slot))
     }
   }
 
@@ -124,7 +133,7 @@ inline fn Sweep.settle_alone(edit self, network: Network, first: Int, edit moves
   @stale.remove_first(first)
   position = @flip(first)
   before = @lengths[position]
-  after = @recalculate(network, network.inputs(@direction), position)
+  after = @recalculate(network, network.inputs(@direction), position, _ => {})
   if after == before { return }
 
   @lengths[position] = after
@@ -170,7 +179,7 @@ inline fn Sweep.recalculate_batch(edit self, network: Network, edit batch: [Move
   var kept = 0
   for at in 0..batch.size {
     move = batch[at]
-    after = @recalculate(network, inputs, move.position)
+    after = @recalculate(network, inputs, move.position, _ => {})
     @lengths[move.position] = after
     batch[kept] = move
     kept += Int(after != move.before)
