@@ -12,8 +12,11 @@ import ./worklist { Worklist }
 pub type Sweep {
   pub readonly direction: Direction,
   pub readonly lengths: List<Int>,
-  stale: Worklist,         // The turns of the positions whose lengths may be wrong.
-  last_inputs: List<i32>,  // For each word of 64 turns, the last turn that any of them depends on.
+  stale: Worklist,  // The turns of the positions whose lengths may be wrong.
+
+  // For each word of 64 turns, the last turn that it or any earlier word depends on. The earlier
+  // ones count so that a batch never passes over a word that it may make stale.
+  last_inputs: List<i32>,
 }
 
 // Rows are read this many arcs at a time, repeating the last arc if need be. Most rows then take
@@ -36,8 +39,8 @@ pub fn Sweep.new(network: Network, direction: Direction) -> Sweep {
   }
 
   inputs = network.inputs(direction)
+  var last = -1
   for word in 0..size by 64 {
-    var last = -1
     for turn in word..min(word + 64, size) {
       position = sweep.flip(turn)
       sweep.lengths[position] = sweep.recalculate(network, inputs, position, input => {

@@ -1,7 +1,7 @@
-import critpath { Problem }
+import critpath { Node, Problem }
 import random { Rng }
 import /bench/plans { circuit, pipeline }
-import ./samples { Spread, crowded_plan, random_edits }
+import ./samples { Spread, crowded_plan, draw, random_edits, wide_plan }
 
 // Half of the time, this swaps a delay for one that's near the end of a 32-bit range or of its own.
 fn perhaps_huge(edit rng: Rng, limit: Int, delay: Int) -> Int {
@@ -82,4 +82,30 @@ test "they agree on a circuit that's wide enough to be settled in batches" {
 
   pair.compare_times()
   pair.compare_paths(none, 300)
+}
+
+// Nodes are settled in words of 64. Here word 0 has the starts, and each node of a later word is
+// fed by one in some earlier word and leads to an end of its own.
+test "a batch doesn't pass over nodes that it will affect" {
+  var plan = Plan { nodes: List.filled(64, Node { release: 0 }) }
+  for word in [0, each(0..2), each(0..3)] {
+    for source in word * 64..word * 64 + 64 { plan.add_edge(source, plan.add_node(), 1) }
+  }
+
+  for node in 64..256 { plan.add_edge(node, plan.add_node(deadline: 0), 1) }
+
+  var pair = Pair.new(plan)
+  edits = [0, 128, 192, 256, 320].map(edge => Edit.delay(edge, 5))
+  expect_dependency_order(plan, pair.apply(edits))
+  pair.compare_times()
+}
+
+test "they agree on wide plans of any shape" (seed: u64, spread: Spread) {
+  var rng = random.new(seed), plan = wide_plan(edit rng, spread), pair = Pair.new(plan)
+  edits = List.filled_by(
+    rng.below(40),
+    _ => Edit.delay(rng.below(plan.edges.size), draw(edit rng, spread)),
+  )
+  expect_dependency_order(plan, pair.apply(edits))
+  pair.compare_paths(none, 5)
 }

@@ -39,17 +39,41 @@ pub fn random_plan(edit rng: random.Rng, spread: Spread) -> Plan {
 
 // Gives each start a release time and each end a deadline.
 fn with_limits(edit rng: random.Rng, take plan: Plan, spread: Spread) -> Plan {
-  for node in 0..plan.nodes.size {
-    if not plan.edges.any(edge => edge.to == node) {
-      plan.nodes[node].release = draw(edit rng, spread)
-    }
+  for edit node in plan.nodes {
+    node = Node { release: draw(edit rng, spread), deadline: draw(edit rng, spread) }
+  }
 
-    if not plan.edges.any(edge => edge.from == node) {
-      plan.nodes[node].deadline = draw(edit rng, spread)
-    }
+  for edge in plan.edges {
+    plan.nodes[edge.to].release = none
+    plan.nodes[edge.from].deadline = none
   }
 
   plan
+}
+
+// A few groups of nodes, each fed by any of the groups before it, and not only by the last.
+pub fn wide_plan(edit rng: random.Rng, spread: Spread) -> Plan {
+  var plan = Plan { nodes: List.filled(1 + rng.below(100), Node {}) }
+  var bounds: List<Int> = [0, plan.nodes.size]
+  for _ in 0..5 {
+    group = rng.below(bounds.size - 1)
+    for _ in 0..=rng.below(140) {
+      node = plan.add_node()
+      for _ in 0..=rng.below(2) {
+        source = bounds[group] + rng.below(bounds[group + 1] - bounds[group])
+        plan.add_edge(source, node, draw(edit rng, spread))
+      }
+    }
+
+    bounds.push(plan.nodes.size)
+  }
+
+  end = plan.add_node()
+  for node in 0..end {
+    if rng.below(8) > 0 { plan.add_edge(node, end, draw(edit rng, spread)) }
+  }
+
+  with_limits(edit rng, plan, spread)
 }
 
 // A larger plan, in which some pairs of nodes have many parallel edges, or many parallel jobs
