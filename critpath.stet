@@ -23,7 +23,7 @@ pub type Schedule { timing: Timing }
 
 // Checks a plan and calculates its times.
 pub fn Schedule.new(take plan: Plan) -> Schedule fails Problem {
-  tested claim if succeeds { result.plan() == old plan }
+  claim if succeeds { result.plan() == old plan }
 
   Schedule { timing: Timing.new(plan) }
 }
@@ -41,7 +41,7 @@ pub fn Schedule.times(self, node: Int) -> Times {
 pub fn Schedule.slack(self, node: Int) -> Int {
   require 0 <= node < @plan().nodes.size
   tested claim never panics
-  tested claim result == @times(node).latest - @times(node).earliest
+  claim result == @times(node).latest - @times(node).earliest
 
   @times(node).slack()
 }
@@ -51,7 +51,7 @@ pub fn Schedule.paths_through(self, node: Int) -> Paths {
   require 0 <= node < @plan().nodes.size
   tested claim never panics
   tested claim result.plan() == @plan() and result.chosen() == [node]
-  claim result.listed == []
+  tested claim result.listed == []
   tested claim result.slack_at(node) == @slack(node)
 
   listing.of_timing(@timing, node)
@@ -61,7 +61,7 @@ pub fn Schedule.paths_through(self, node: Int) -> Paths {
 pub fn Schedule.paths(self) -> Paths {
   tested claim never panics
   tested claim result.plan() == @plan()
-  claim result.listed == []
+  tested claim result.listed == []
   tested claim every number, node in @plan().nodes {
     node.deadline is none or result.chosen().has(number)
   }

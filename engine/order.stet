@@ -112,10 +112,12 @@ fn find_cycle(plan: Plan) -> List<Int> {
   panic("a plan that has no order has a loop")
 }
 
-// Adds the ends that are in a binary heap at this place or below it, in preorder. If ends tie, the
-// first is taken as the tightest, and this order makes that the one that the plain version takes.
-pub fn add_ends(edit order: List<u32>, ends: [u32], place: Int = 0) {
-  order.push(ends.get(place) else return)
-  add_ends(edit order, ends, 2 * place + 1)
-  add_ends(edit order, ends, 2 * place + 2)
+// Adds the ends in the preorder of a binary heap. If ends tie, the first is taken as the tightest,
+// and this order makes that the one that the plain version takes.
+pub fn add_ends(edit order: List<u32>, ends: [u32]) {
+  var places: List<Int> = [0]
+  while places.pop() is some(place) {
+    order.push(ends.get(place) else continue)
+    places.extend([2 * place + 2, 2 * place + 1])
+  }
 }

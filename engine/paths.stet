@@ -38,7 +38,7 @@ pub Paths is Iterator {
   fn next(edit self) -> Path? {
     tested claim never panics
     tested claim @plan() == (old self).plan() and @chosen() == (old self).chosen()
-    claim @listed == if result is some(path) { old @listed + [path] } else { old @listed }
+    tested claim @listed == if result is some(path) { old @listed + [path] } else { old @listed }
     tested claim if result is some(path) { @is_wanted(path) }
     tested claim if result is some(path) and old @latest is some(last) { last.slack <= path.slack }
     tested claim if (old @trails).is_empty() and @chosen().size == 1 {

@@ -74,3 +74,14 @@ test "after any edits, the model's paths are listed in order, once each" (
     model.apply(edit plan, edits)
   }
 }
+
+test "two paths' slacks can be further apart than an Int can say" {
+  var plan = Plan {}
+  for sign in [1, -1] {
+    start = plan.add_node(release: sign * (1 << 61))
+    plan.add_edge(start, plan.add_node(deadline: -sign * (1 << 61)), sign * (1 << 60))
+  }
+
+  schedule = Schedule.new(plan)
+  expect schedule.paths().map(path => path.slack) == [-(5 << 60), 5 << 60]
+}
