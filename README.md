@@ -55,23 +55,39 @@ demo/main.stet is a longer example, which plans the opening of a café.
 - `times`, `slack` and `paths_through` panic on a node that doesn't exist, as an index into a list does.
 
 ## Speed
-An edit takes time for the nodes that it revisits and their edges. A node is revisited only if the edit sets its release time or deadline, or if the route that decided its time has changed or been overtaken. A path takes time for its length, and for the edges of any node that the list meets for the first time. `paths()` also looks at every end once. test/large.stet measured these, on plans of a million nodes:
+An edit takes time for the nodes that it revisits and their edges, and for its report. A node is revisited only if the edit sets its release time or deadline, or if the route that decided its time has changed or been matched. Where 16 or more parallel edges or jobs lie between two nodes, they're kept ranked and never scanned. A job here is a node with one edge in and one out.
 
-| Shape | Edges | `Schedule.new` | A random edit | Finding a critical path and editing it | Paths through a node |
-|-|-|-|-|-|-|
-| 100 layers | 3 million | 0.4 s | 15 µs, changing 40 nodes | 4 ms | 100,000 in 0.5 s |
-| All between one start and one end | 2 million | 0.3 s | 2 µs | 60 ms | 100,000 in 0.3 s |
-| One chain | 1 million | 0.1 s | 50 ms, changing every node | 0.5 s | 5 in 1 s |
+A path takes time for its length, and for the edges of any node that the list meets for the first time. The ends are kept ranked too, so `paths()` doesn't look at them all. An iterator remembers what it has traced, so its memory grows with the paths that you take from it.
 
-An iterator remembers the routes that it has ranked, so its memory grows with the paths that you take from it.
+bench/tuner.stet times a tuner's work. Build it with `stet build`. On four cores it measured:
+
+| | A circuit of a million nodes and 3 million edges | A pipeline of 100 stages of 2,000 jobs |
+|-|-|-|
+| `Schedule.new` | 120 ms | 25 ms |
+| Finding a critical path, shortening an edge and reading the report | 0.2 ms, changing 2,300 nodes | 2 ms, changing every node |
+| A random edit | 7 µs | 5 µs |
+| The ten tightest paths through a node | 55 µs | 25 µs |
+| The plan's 100,000 tightest paths | 200 ms | 60 ms |
+| Peak memory, with the plan | 213 MB | 42 MB |
+
+The slow case is a plan that's one long chain, where every edit moves every node. With a million nodes, that takes 50 ms.
+
+Making a large schedule and writing a long report use several cores. The answers are the same on any number.
 
 ## What's proved, and what's tested
-These are proved for every plan and every series of edits:
-- Every time equals that of a new schedule of the edited plan. A node's earliest time is its release time, or else the last arrival over its edges, and its latest time likewise follows from the deadlines (proved.stet).
+The engine is tuned for speed, and is mostly tested rather than proved. This much is proved of it:
+- A new schedule holds the plan that it was given.
+- The check that's made of each edit passes exactly when the edit keeps to the rules above.
+- `slack` is the difference of the times that `times` returns.
+
+The rules below are proved, for every plan and every series of edits, only of the slower, plain version in tests/plain. For the engine that you import they're only tested:
+- Every time equals that of a new schedule of the edited plan. A node's earliest time is its release time, or else the last arrival over its edges, and its latest time likewise follows from the deadlines.
 - The report that an edit returns names each node whose times differ, once and with its true times before and after, and names no other.
 - An edit or a batch is accepted exactly when it keeps to the rules above, and then changes just those values in the plan. One that's refused changes nothing.
 - No edit overflows, panics or runs forever, and nor does fetching a path. `times`, `slack` and `paths_through` never panic on a node that exists.
 - `paths_through` and `paths` list from least slack to most, and list each of the paths that they should exactly once, with its true slack, and nothing else.
 - A node's slack is that of the tightest path through it.
 
-These are only tested: that `Schedule.new` accepts every valid plan without panicking, which `Problem` a refusal gives, the order of a report, that an edit revisits only the nodes that it affects, and that paths are worked out lazily. The tests also compare times, reports and paths with a model that walks every path.
+The tests compare the engine's times, reports, paths and refused plans with the plain version's, on generated plans of up to 100,000 nodes. On small plans they also compare it with a model that walks every path.
+
+These are only tested in both versions: that `Schedule.new` accepts every valid plan without panicking, which `Problem` a refusal gives, that an edit revisits only the nodes that it affects, and that paths are worked out lazily. So is the order of the engine's reports.
