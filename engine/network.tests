@@ -62,3 +62,14 @@ test "a number that could overflow a sum is refused" {
   plan.edges[1].delay = sign * ((1 << 62) / 3 + 1)
   expect Network.new(plan) fails Problem.delay_out_of_range(1)
 }
+
+test "a faulty edge is found in any block" {
+  var plan = chain()
+  plan.edges.grow_to(2 * block_size + 2, plan.edges[0])
+  edge = each(0, block_size - 1, block_size, 2 * block_size - 1, 2 * block_size, 2 * block_size + 1)
+  plan.edges[edge].delay = plan.max_delay() + 1
+  expect Network.new(plan) fails Problem.delay_out_of_range(edge)
+
+  plan.edges[edge] = Edge { from: 0, to: 3, delay: 0 }
+  expect Network.new(plan) fails Problem.no_such_node(3)
+}
