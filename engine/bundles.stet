@@ -41,7 +41,7 @@ fn Bundle.new(plan: Plan, take strands: List<Strand>) -> Bundle {
     strands.map(strand => job_of(plan, strand))
   }
 
-  ranking = Ranking.new(strands.size, strand => total_delay(plan, strands[strand]))
+  ranking = Ranking.new(strands.map(strand => total_delay(plan, strand)))
   Bundle { from: plan.edges[first_edge].from, to: plan.edges[last_edge].to, strands, jobs, ranking }
 }
 

@@ -3,7 +3,7 @@ test "after any edits, the items can be listed best first" (
   edits: List<(u8, i8)>,
 ) {
   var lengths = drawn.map(length => Int(length % 8)) + [0]
-  var ranking = Ranking.new(lengths.size, item => lengths[item])
+  var ranking = Ranking.new(lengths)
   for (number, length) in edits {
     item = Int(number) % lengths.size
     lengths[item] = length % 8

@@ -20,9 +20,9 @@ pub fn Timing.new(take plan: Plan) -> Timing {
   network = Network.new(plan)
   (forward, backward) =
     both(network.plan, () => Sweep.new(network, :forward), () => Sweep.new(network, :backward))
-  ends = Ranking.new(network.nodes.size - network.first_end, end => {
+  ends = Ranking.new(List.filled_by(network.nodes.size - network.first_end, end => {
     forward.lengths[network.first_end + end] + backward.lengths[network.first_end + end]
-  })
+  }))
 
   Timing { network, forward, backward, ends }
 }
