@@ -1,9 +1,9 @@
 // The choices that a path has as it's traced outward from a node, from the longest to the shortest.
 // A choice is an `Entry`, with the length of the longest route that takes it.
 
-import ./network { Direction }
 import ./ranking { Entry, Ranking, is_better }
 import ./timing { Timing }
+import ./walks { Direction }
 
 // A place where a path has to choose. The choice's item is the number of an end, or the slot of one
 // of the arcs that reach a position in that direction, or the number of one of a bundle's strands.

@@ -9,9 +9,7 @@ import ./arcs { Arcs }
 import ./bundles { Bundle, add_stand_ins, find_bundles }
 import ./order { Degrees, add_ends, given_order, lookahead, sorted_order }
 import ./plan { Edge, Plan, Problem, check_edge, check_limits, max_count }
-
-// Forward runs from the starts to the ends. Backward runs against the edges, from the ends.
-pub type Direction = forward | backward
+import ./walks { Direction }
 
 pub type Network {
   pub readonly plan: Plan,

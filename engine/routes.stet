@@ -5,9 +5,9 @@
 // step and then the best choice at each fork that follows.
 
 import ./forks { Fork, Forks, no_choice }
-import ./network { Direction }
 import ./ranking { Entry }
 import ./timing { Timing }
+import ./walks { Direction }
 
 // An edge, and the node that the trace reaches by it.
 pub data Hop { edge: u32, node: u32 }

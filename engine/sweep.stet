@@ -5,8 +5,9 @@
 // delays less the deadline, so the longest gives the node's latest time, negated.
 
 import ./arcs { Arcs }
-import ./network { Direction, EditedArc, Network }
+import ./network { EditedArc, Network }
 import ./worklist { Worklist }
+import ./walks { Direction }
 
 // A position's turn is its place in the sweep's own order.
 pub type Sweep {

@@ -2,11 +2,12 @@
 
 import ./answers { Change, Times }
 import ./bundles { Bundle }
-import ./network { Direction, Network, both }
+import ./network { Network, both }
 import ./plan { Edit, Plan }
 import ./ranking { Ranking }
 import ./report
 import ./sweep { Move, Sweep }
+import ./walks { Direction }
 
 pub type Timing {
   pub readonly network: Network,

@@ -6,9 +6,7 @@ import /engine/plan {
   Edge, Edit, Node, Plan, Problem, check_delay, check_node, check_time, edited, is_valid_edit,
   has_limits, is_in_range, is_well_formed, delay_limit, length_limit,
 }
-
-// Forward runs from the starts to the ends. Backward runs against the edges, from the ends.
-pub type Direction = forward | backward
+import /engine/walks { Direction, is_origin, source_of, target_of }
 
 pub type Network {
   pub readonly plan: Plan,
@@ -229,22 +227,6 @@ pub fn Network.node_at(self, direction: Direction, position: Int) -> Int {
 }
 
 // The claims' own words for those methods.
-
-pub spec fn source_of(edge: Edge, direction: Direction) -> Int {
-  if direction is :forward { edge.from } else { edge.to }
-}
-
-pub spec fn target_of(edge: Edge, direction: Direction) -> Int {
-  if direction is :forward { edge.to } else { edge.from }
-}
-
-pub spec fn is_origin(node: Node, direction: Direction) -> Bool {
-  if direction is :forward { node.release is not none } else { node.deadline is not none }
-}
-
-pub spec fn initial_length_of(node: Node, direction: Direction) -> Int {
-  if direction is :forward { node.release else 0 } else { -(node.deadline else 0) }
-}
 
 pub spec fn Network.position_of(self, direction: Direction, node: Int) -> Int {
   position = @positions.get(node) else 0

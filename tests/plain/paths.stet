@@ -7,9 +7,9 @@ import /engine/answers { Path, is_path, total_delay }
 import ./grid { Cell, Grid, all_routes_are_known, cell_was_taken, has_cell }
 import ./network { Network }
 import /engine/plan { Plan }
-import ./routes {
-  enters, is_route, route_has_rank, route_length, stop_at, trail_is_route, trail_stays,
-  trails_differ,
+import ./routes { route_has_rank, trail_is_route, trail_stays, trails_differ }
+import /engine/walks {
+  halves_make_a_path, is_route, path_has_halves, route_length, same_edges_same_path, splits,
 }
 
 // An iterator, which works out each path when it's asked for it. It borrows its schedule.

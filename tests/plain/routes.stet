@@ -6,13 +6,13 @@
 
 part proofs/routes
 
-import /engine/answers { total_delay }
-import ./network {
-  Direction, Network, initial_length_of, is_origin, limits_allow_each_edge, source_of, target_of,
-}
+import ./network { Network, limits_allow_each_edge }
 import /engine/plan { Plan }
 import ./ranking { Ranking, Route }
-import ./sweep { Sweep, arrival, is_settled }
+import ./sweep { Sweep }
+import /engine/walks {
+  Direction, arrival, enters, is_origin, is_route, route_length, route_splits, source_of, target_of,
+}
 
 // A node gets a ranking when it's first needed. A node with no inputs never gets one, since its
 // only route is the empty one.

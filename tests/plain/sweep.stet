@@ -4,9 +4,8 @@
 // longest gives the node's earliest time. Backward, it comes from an end, and its length is its
 // delays less the deadline, so the longest gives the node's latest time, negated.
 
-import ./network {
-  Direction, Network, initial_length_of, is_origin, limits_allow_each_edge, source_of, target_of,
-}
+import ./network { Network, limits_allow_each_edge }
+import /engine/walks { Direction, arrival, is_longest, is_settled, source_of, target_of }
 import /engine/plan { Edge, Edit, Plan, edited, is_valid_edit }
 import ./worklist { Worklist }
 
@@ -159,36 +158,6 @@ pub fn Sweep.settle(edit self, network: Network) -> List<Move> {
 }
 
 // The rest of this file is for proofs, and is never compiled.
-
-// Whether `length` is what the nodes just before this one give it: no input brings a longer route,
-// and one brings a route that long.
-pub spec fn is_longest(
-  plan: Plan,
-  direction: Direction,
-  lengths: [Int],
-  node: Int,
-  length: Int,
-) -> Bool {
-  if not 0 <= node < plan.nodes.size { return false }
-  if is_origin(plan.nodes[node], direction) {
-    return length == initial_length_of(plan.nodes[node], direction)
-  }
-
-  (every edge in plan.edges {
-    if target_of(edge, direction) == node { arrival(lengths, direction, edge) <= length }
-  })
-    and any edge in plan.edges {
-      target_of(edge, direction) == node and arrival(lengths, direction, edge) == length
-    }
-}
-
-pub spec fn arrival(lengths: [Int], direction: Direction, edge: Edge) -> Int {
-  (lengths.get(source_of(edge, direction)) else 0) + edge.delay
-}
-
-pub spec fn is_settled(plan: Plan, direction: Direction, lengths: [Int], node: Int) -> Bool {
-  0 <= node < lengths.size and is_longest(plan, direction, lengths, node, lengths[node])
-}
 
 pub spec fn Sweep.is_current(self, plan: Plan) -> Bool {
   @lengths.size == plan.nodes.size

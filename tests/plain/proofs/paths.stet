@@ -9,11 +9,6 @@ pub spec fn are_apart(plan: Plan, nodes: [Int]) -> Bool {
   }
 }
 
-// Whether the path is these two routes, each of which is written from the node outward.
-spec fn splits(path: Path, node: Int, head: [Int], tail: [Int]) -> Bool {
-  path.edges == head.reversed() + tail and path.nodes.get(head.size) == node
-}
-
 spec fn stands_for(grid: Grid, cell: Cell, path: Path) -> Bool {
   is_path(grid.heads.network.plan, path)
     and path.slack == cell.slack
@@ -32,33 +27,6 @@ proof fn listed_paths_stay(paths: Paths, grid: Grid) {
     trail_stays(paths.grid.heads, grid.heads, cell.node, cell.head)
     trail_stays(paths.grid.tails, grid.tails, cell.node, cell.tail)
   }
-}
-
-proof fn halves_make_a_path(plan: Plan, path: Path, node: Int, head: [Int], tail: [Int]) {
-  require is_route(plan, :forward, node, head) and is_route(plan, :backward, node, tail)
-  require splits(path, node, head, tail) and path.nodes.size == path.edges.size + 1
-  require path.slack
-    == -(route_length(plan, :forward, node, head) + route_length(plan, :backward, node, tail))
-  require every at in 0..=head.size {
-    path.nodes[at] == stop_at(plan, :forward, node, head, head.size - at)
-  }
-
-  require every at in head.size..path.nodes.size {
-    path.nodes[at] == stop_at(plan, :backward, node, tail, at - head.size)
-  }
-
-  claim is_path(plan, path)
-}
-
-// A path can be cut at any of its nodes into a route in each direction.
-proof fn path_has_halves(plan: Plan, path: Path, cut: Int) {
-  require is_path(plan, path) and 0 <= cut < path.nodes.size
-
-  spec node = path.nodes[cut]
-  spec head = path.edges[..cut].reversed()
-  spec tail = path.edges[cut..]
-  claim is_route(plan, :forward, node, head) and is_route(plan, :backward, node, tail)
-  claim splits(path, node, head, tail)
 }
 
 // A path follows the order of the nodes, so it has none of them twice.
@@ -100,12 +68,6 @@ proof fn paths_differ(grid: Grid, a: Cell, a_path: Path, b: Cell, b_path: Path) 
   if a.tail != b.tail {
     trails_differ(grid.tails, a.node, min(a.tail, b.tail), max(a.tail, b.tail))
   }
-}
-
-proof fn same_edges_same_path(plan: Plan, a: Path, b: Path, cut: Int) {
-  require is_path(plan, a) and is_path(plan, b) and a.edges == b.edges
-  require 0 <= cut < a.nodes.size and a.nodes[cut] == b.nodes[cut]
-  claim a == b
 }
 
 // When the grid has no cells left, each path that's wanted has been listed.

@@ -71,10 +71,6 @@ proof fn first_edge_is_tight(plan: Plan, sweep: Sweep, node: Int) {
   }
 }
 
-pub spec fn enters(plan: Plan, direction: Direction, edge: Int, node: Int) -> Bool {
-  0 <= edge < plan.edges.size and target_of(plan.edges[edge], direction) == node
-}
-
 spec fn is_first_by_edge(plan: Plan, sweep: Sweep, node: Int, route: Route) -> Bool {
   enters(plan, sweep.direction, route.edge, node)
     and route.rank == 0
@@ -260,46 +256,8 @@ proof fn step_is_real(routes: Routes, node: Int, rank: Int) {
 
 // What follows is what a ranking means in terms of whole routes, for the proofs in paths.stet.
 
-// Whether the edges lead back from the node to a start, or to an end if the direction is backward.
-pub spec fn is_route(plan: Plan, direction: Direction, node: Int, edges: [Int]) -> Bool {
-  origin = stop_at(plan, direction, node, edges, edges.size)
-  (every at, edge in edges {
-    enters(plan, direction, edge, stop_at(plan, direction, node, edges, at))
-  })
-    and 0 <= origin < plan.nodes.size
-    and is_origin(plan.nodes[origin], direction)
-}
-
-// The node that's reached by going back along the first few of the edges.
-pub spec fn stop_at(plan: Plan, direction: Direction, node: Int, edges: [Int], count: Int) -> Int {
-  if edges.get(count - 1) is some(last) and plan.edges.get(last) is some(edge) {
-    source_of(edge, direction)
-  } else {
-    node
-  }
-}
-
-pub spec fn route_length(plan: Plan, direction: Direction, node: Int, edges: [Int]) -> Int {
-  origin = plan.nodes.get(stop_at(plan, direction, node, edges, edges.size)) else return 0
-  initial_length_of(origin, direction) + total_delay(plan, edges)
-}
-
 pub spec fn Routes.length_of(self, node: Int, rank: Int) -> Int {
   length_at(@sweep, @rankings, node, rank)
-}
-
-// A route is an edge into its node, after a route to that edge's source.
-proof fn route_splits(plan: Plan, direction: Direction, node: Int, edges: [Int]) {
-  require edges.size > 0 and enters(plan, direction, edges[0], node)
-
-  spec first = plan.edges[edges[0]]
-  spec source = source_of(first, direction)
-  spec rest = edges[1..]
-  claim is_route(plan, direction, node, edges) == is_route(plan, direction, source, rest)
-  claim if is_route(plan, direction, source, rest) {
-    route_length(plan, direction, node, edges)
-      == route_length(plan, direction, source, rest) + first.delay
-  }
 }
 
 // Each rank that's known stands for a real route, and has that route's length.
