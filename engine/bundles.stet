@@ -6,7 +6,7 @@
 
 import ./answers { Times }
 import ./order { Degrees }
-import ./plan { Plan }
+import ./plan { Plan, is_in_range }
 import ./ranking { Ranking }
 
 // Fewer strands than this are quicker to scan than to rank.
@@ -32,8 +32,12 @@ pub type Bundle {
   pub readonly jobs: List<Job>,
   pub readonly ranking: Ranking,  // The strands, by their total delays.
 }
+  claim 0 < @strands.size and @strands.size == @ranking.size()
+  claim @jobs.is_empty() or @jobs.size == @strands.size
 
 fn Bundle.new(plan: Plan, take strands: List<Strand>) -> Bundle {
+  claim result.is_current(plan)
+
   Strand { first_edge, last_edge } = strands[0]
   jobs = if first_edge == last_edge {
     List<Job>()
@@ -55,25 +59,64 @@ fn total_delay(plan: Plan, strand: Strand) -> Int {
   lead + plan.edges[strand.last_edge].delay
 }
 
-pub fn Bundle.longest(self) -> Int { (@ranking.best() else panic("a bundle has strands")).length }
+pub fn Bundle.longest(self) -> Int {
+  claim result == @ranking.length(@ranking.top())
+  claim never panics
+
+  (@ranking.best() else panic("a bundle has strands")).length
+}
 
 // Catches up with an edit to a strand's delays in the plan.
 pub fn Bundle.update(edit self, plan: Plan, strand: Int) {
+  proved require 0 <= strand < @strands.size and is_in_range(plan)
+  proved require @strands[strand].first_edge < plan.edges.size
+  proved require @strands[strand].last_edge < plan.edges.size and plan.nodes.size > 1
+  claim @from == old @from and @to == old @to and @strands == old @strands
+  claim @jobs.size == old @jobs.size and @has_delays(plan, strand)
+  claim every other in 0..@strands.size {
+    other == strand
+      or (@jobs.get(other) == (old @jobs).get(other)
+        and @ranking.length(other) == (old @ranking).length(other))
+  }
+
+  claim never panics
+
   if not @jobs.is_empty() { @jobs[strand] = job_of(plan, @strands[strand]) }
   @ranking.set(strand, total_delay(plan, @strands[strand]))
 }
 
+// Whether the bundle is up to date with a strand's edges in the plan.
+pub spec fn Bundle.has_delays(self, plan: Plan, strand: Int) -> Bool {
+  edges = @strands.get(strand) else return false
+  first = plan.edges.get(edges.first_edge) else return false
+  last = plan.edges.get(edges.last_edge) else return false
+  @ranking.length(strand)
+      == last.delay + (if edges.first_edge == edges.last_edge { 0 } else { first.delay })
+    and (@jobs.is_empty()
+      or @jobs.get(strand) == Job { node: first.to, lead: first.delay, trail: last.delay })
+}
+
+pub spec fn Bundle.is_current(self, plan: Plan) -> Bool {
+  opaque
+  every strand in 0..@strands.size { @has_delays(plan, strand) }
+}
+
 // Returns a plan's bundles, in the order of the nodes that they come from.
 pub fn find_bundles(plan: Plan, degrees: Degrees) -> List<Bundle> {
+  claim every bundle in result { bundle.is_current(plan) }
+
   var strands = list_strands(plan, degrees)
   if not strands.is_sorted_by(((key, _)) => key) { strands.sort_by_int(((key, _)) => key) }
-  strands.chunks_by(((key, _)) => key).filter_map(group => {
-    if group.size < min_strands {
-      none
-    } else {
-      Bundle.new(plan, group.map(((_, strand)) => strand))
-    }
-  })
+
+  var bundles = List<Bundle>()
+  for group in strands.chunks_by(((key, _)) => key) {
+    invariant every bundle in bundles { bundle.is_current(plan) }
+
+    if group.size < min_strands { continue }
+    bundles.push(Bundle.new(plan, group.map(((_, strand)) => strand)))
+  }
+
+  bundles
 }
 
 // Lists the strands between nodes that have enough edges for a bundle. Each comes with a key, which

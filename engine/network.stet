@@ -4,12 +4,22 @@
 // and the ends come last. A bundle has one position, for its stand-in, which is reached with no
 // delay and left with that of its longest strand.
 
+part proofs/network
+
 import parallel
-import ./arcs { Arcs }
+import ./arcs { Arcs, Filling, no_link, row_is_exact }
 import ./bundles { Bundle, add_stand_ins, find_bundles }
 import ./order { Degrees, add_ends, given_order, lookahead, sorted_order }
-import ./plan { Edge, Plan, Problem, check_edge, check_limits, max_count }
-import ./walks { Direction }
+import ./plan {
+  Edge, Edit, Node, Plan, Problem, check_edge, check_limits, delay_limit, edited, has_limits,
+  is_in_range, is_valid_edit, is_well_formed, max_count,
+}
+import ./ranking { top_is_best }
+import ./seating {
+  Seat, are_inverses, are_seated, bundled, is_sound, is_sound_bundle, is_sound_node, is_sound_seat,
+  is_sound_strand, place_nodes, seat_in, seat_strands,
+}
+import ./walks { Direction, initial_length_of, is_origin, source_of, target_of }
 
 pub type Network {
   pub readonly plan: Plan,
@@ -17,51 +27,81 @@ pub type Network {
   pub readonly positions: List<u32>,  // Each node's position, or `bundled` plus a job's last edge.
   pub readonly first_end: Int,
   pub readonly bundles: List<Bundle>,
-  seats: List<Seat> = [],  // Each edge's seat. It's empty if there are no bundles.
+  seats: List<Seat>,  // Each edge's seat. It's empty if there are no bundles.
   incoming: Arcs,
   outgoing: Arcs,
+
+  // The plan that the sweeps see, whose nodes are positions. Its edges are called links.
+  pub readonly core: ProofOnly<Plan>,
 }
-
-// Which strand of which bundle an edge or a job belongs to.
-pub data Seat { bundle: u32, strand: u32 }
-
-const no_seat = Seat { bundle: u32.max_value(), strand: 0 }
-
-// This is larger than any position.
-const bundled: u32 = 1 << 31
+  claim is_checked(@plan) and max(@plan.nodes.size, @plan.edges.size) <= max_count
+  claim 0 <= @first_end <= @nodes.size < bundled and @nodes.size - @first_end <= max_count
+  claim @positions.size == @plan.nodes.size + @bundles.size and @bundles.size <= 1 << 26
+  claim are_inverses(@nodes, @positions)
+  claim are_seated(@plan, @positions, @first_end, @bundles, @seats)
+  claim are_current(@bundles, @plan)
+  claim @core.nodes.size == @nodes.size and @core.edges.size == @plan.edges.size + 2 * @bundles.size
+  claim are_limits(@core.nodes, @plan.nodes, @nodes)
+  claim are_links(@core.edges, @plan.edges, @positions, @seats, @plan.edges.size)
+  claim are_stand_ins(@core.edges, @plan.edges.size, @positions, @bundles, @bundles.size)
+  claim @incoming.rows() == @nodes.size and @incoming.holds(@core.edges, :forward)
+  claim @outgoing.rows() == @nodes.size and @outgoing.holds(@core.edges, :backward)
 
 // Long lists are handled in blocks of this many items. A plan with fewer edges stays on one thread.
 const block_size = 1 << 17
 
 pub fn Network.new(take plan: Plan) -> Network {
+  claim if succeeds { result.plan == old plan }
+
   check_edges(plan)
   if max(plan.nodes.size, plan.edges.size) > max_count { fail Problem.too_large }
 
   (counted, given) = both(plan, () => count_degrees(plan), () => given_order(plan))
   var degrees = counted, nodes = given else sorted_order(plan, degrees)
-  var ends = List<u32>()
-  for number, node in plan.nodes {
-    check_limits(number, node, degrees.inputs[number] == 0, degrees.outputs[number] == 0)
-    if node.deadline is not none { ends.push(u32(number)) }
-  }
-
+  ends = check_nodes(plan, degrees)
   bundles = find_bundles(plan, degrees)
   add_stand_ins(bundles, edit degrees, edit nodes)
   first_end = nodes.size
   add_ends(edit nodes, ends)
-  var positions = List.filled(degrees.inputs.size, u32(0))
-  for position, node in nodes { positions[node] = u32(position) }
+  lay_out(plan, degrees, nodes, first_end, bundles)
+}
 
-  (incoming, outgoing) = both(
+fn lay_out(
+  take plan: Plan,
+  degrees: Degrees,
+  take nodes: List<u32>,
+  first_end: Size,
+  take bundles: List<Bundle>,
+) -> Network {
+  require first_end <= nodes.size <= first_end + max_count
+  proved require is_checked(plan) and max(plan.nodes.size, plan.edges.size) <= max_count
+  proved require are_current(bundles, plan)
+  claim result.plan == old plan
+
+  var positions = place_nodes(nodes, degrees.inputs.size)
+  seats = seat_strands(plan, bundles, edit positions)
+  if not is_sound(plan, positions, first_end, bundles, seats) { panic("everything has its place") }
+
+  var (incoming, outgoing) = both(
     plan,
-    () => Arcs.new(nodes.map(node => degrees.inputs[node])),
-    () => Arcs.new(nodes.map(node => degrees.outputs[node])),
+    () => Filling.new(:forward, nodes.map(node => degrees.inputs[node])),
+    () => Filling.new(:backward, nodes.map(node => degrees.outputs[node])),
   )
-  var network = Network { plan, nodes, positions, first_end, bundles, incoming, outgoing }
-  network.seat_strands()
-  network.add_edges()
-  network.link_stand_ins()
-  network
+  add_edges(edit incoming, edit outgoing, plan.edges, positions, seats)
+  link_stand_ins(edit incoming, edit outgoing, plan, positions, bundles)
+  spec limits = nodes.map(node => plan.nodes.get(node) else Node {})
+  spec core = Plan { nodes: limits, edges: incoming.links }
+  Network {
+    plan,
+    nodes,
+    positions,
+    first_end,
+    bundles,
+    seats,
+    incoming: incoming.finish(),
+    outgoing: outgoing.finish(),
+    core: proof_only(core),
+  }
 }
 
 // Runs two jobs on a plan, on two threads if it's large enough to gain by that.
@@ -75,107 +115,213 @@ pub inline fn both<A: Owned, B: Owned>(
 }
 
 fn check_edges(plan: Plan) {
-  parallel.each_index(plan.edges.size.ceil_div(block_size), block => {
-    for edge in block * block_size..min((block + 1) * block_size, plan.edges.size) {
-      check_edge(plan, edge)
+  claim if succeeds {
+    every edge in plan.edges {
+      is_valid_edge(edge, plan.nodes.size, delay_limit(plan.nodes.size))
     }
+  }
+
+  (size, limit) = (plan.nodes.size, plan.max_delay())
+  faults = parallel.filled_by(plan.edges.size.ceil_div(block_size), block => {
+    first_fault(plan.edges, block, size, limit)
   })
+
+  for fault in faults {
+    if fault is some(edge) { check_edge(plan, edge) }
+  }
+
+  prove every number, edge in plan.edges {
+    faults[number / block_size] is none and is_valid_edge(edge, size, limit)
+  }
+}
+
+fn first_fault(edges: [Edge], block: Size, node_count: Int, limit: Int) -> Int? {
+  claim if result is some(number) {
+    0 <= number < edges.size and not is_valid_edge(edges[number], node_count, limit)
+  } else {
+    every number, edge in edges {
+      number / block_size != block or is_valid_edge(edge, node_count, limit)
+    }
+  }
+
+  for number in block * block_size..min((block + 1) * block_size, edges.size) {
+    if not is_valid_edge(edges[number], node_count, limit) { return number }
+  }
+
+  none
+}
+
+inline fn is_valid_edge(edge: Edge, node_count: Int, limit: Int) -> Bool {
+  0 <= edge.from < node_count
+    and 0 <= edge.to < node_count
+    and limit >= 0
+    and -limit <= edge.delay <= limit
+}
+
+// Checks the release times and the deadlines, and returns the ends.
+fn check_nodes(plan: Plan, degrees: Degrees) -> List<u32> {
+  proved require every edge in plan.edges {
+    is_valid_edge(edge, plan.nodes.size, delay_limit(plan.nodes.size))
+  }
+
+  proved require marks_targets(degrees.inputs, plan.edges, :forward)
+  proved require marks_targets(degrees.outputs, plan.edges, :backward)
+  claim if succeeds { is_checked(plan) }
+
+  var ends = List<u32>()
+  for number, node in plan.nodes {
+    invariant every done in 0..number { has_limits(plan, done) }
+    invariant every done in plan.nodes[..number] {
+      (done.release else 0).abs() <= 1 << 61 and (done.deadline else 0).abs() <= 1 << 61
+    }
+
+    check_limits(number, node, degrees.inputs[number] == 0, degrees.outputs[number] == 0)
+    if node.deadline is not none { ends.push(u32(number)) }
+  }
+
+  ends
 }
 
 pub fn count_degrees(plan: Plan) -> Degrees {
+  claim marks_targets(result.inputs, plan.edges, :forward)
+  claim marks_targets(result.outputs, plan.edges, :backward)
+
   (inputs, outputs) =
-    both(plan, () => count_edges(plan, edge => edge.to), () => count_edges(plan, edge => edge.from))
+    both(plan, () => count_inputs(plan, :forward), () => count_inputs(plan, :backward))
   Degrees { inputs, outputs }
 }
 
-fn count_edges(plan: Plan, node_of: fn(Edge) -> Int) -> List<u32> {
+inline fn count_inputs(plan: Plan, direction: Direction) -> List<u32> {
+  claim marks_targets(result, plan.edges, direction)
+
   var counts = List.filled(plan.nodes.size, u32(0))
   for number, edge in plan.edges {
-    if plan.edges.get(number + lookahead) is some(later) { counts.prefetch(node_of(later)) }
+    invariant marks_targets(counts, plan.edges[..number], direction)
+
+    if plan.edges.get(number + lookahead) is some(later) {
+      counts.prefetch(target(later, direction))
+    }
+
     plan.edges.prefetch(number + 8 * lookahead)
-    counts[node_of(edge)] += 1
+    counts[target(edge, direction)] += 1
   }
 
   counts
 }
 
-fn Network.seat_strands(edit self) {
-  if @bundles.is_empty() { return }
-  @seats = List.filled(@plan.edges.size, no_seat)
-  for number, bundle in @bundles {
-    for at, strand in bundle.strands {
-      seat = Seat { bundle: u32(number), strand: u32(at) }
-      @seats[strand.first_edge] = seat
-      @seats[strand.last_edge] = seat
-      if bundle.jobs.get(at) is some(job) { @positions[job.node] = bundled + strand.last_edge }
-    }
-  }
+inline fn target(edge: Edge, direction: Direction) -> Int {
+  if direction is :forward { edge.to } else { edge.from }
 }
 
-// An edge between two positions.
+// An edge between two positions, in less room.
 data Link { from: u32, to: u32, delay: Int }
 
-fn Link.source(self, direction: Direction) -> u32 {
-  if direction is :forward { @from } else { @to }
-}
-
-fn Link.target(self, direction: Direction) -> u32 {
-  if direction is :forward { @to } else { @from }
-}
+inline fn Link.edge(self) -> Edge { Edge { from: @from, to: @to, delay: @delay } }
 
 fn link_of(edge: Edge, positions: [u32]) -> Link {
+  claim is_link_of(result.edge(), edge, positions)
+
   Link { from: positions[edge.from], to: positions[edge.to], delay: edge.delay }
 }
 
-fn Network.add_edges(edit self) {
-  for first in 0..@plan.edges.size by block_size {
-    block = @plan.edges[first..].first_items(block_size)
+fn add_edges(
+  edit incoming: Filling,
+  edit outgoing: Filling,
+  edges: [Edge],
+  positions: [u32],
+  seats: [Seat],
+) {
+  proved require are_in_step(incoming, outgoing) and incoming.links == []
+  claim are_in_step(incoming, outgoing) and incoming.links.size == edges.size
+  claim incoming.arcs.rows() == (old incoming).arcs.rows()
+  claim are_links(incoming.links, edges, positions, seats, edges.size)
+
+  var first = 0
+  while first < edges.size {
+    invariant are_in_step(incoming, outgoing)
+      and incoming.links.size == first
+      and first <= edges.size
+    invariant incoming.arcs.rows() == (old incoming).arcs.rows()
+    invariant are_links(incoming.links, edges, positions, seats, first)
+
+    block = edges[first..].first_items(block_size)
     if block.size < block_size {
-      links = block.map(edge => link_of(edge, @positions))
-      add_inputs(edit @incoming, :forward, links, first, @seats)
-      add_inputs(edit @outgoing, :backward, links, first, @seats)
+      links = block.map(edge => link_of(edge, positions))
+      add_inputs(edit incoming, :forward, links, first, seats)
+      add_inputs(edit outgoing, :backward, links, first, seats)
     } else {
-      links = parallel.map(block, edge => link_of(edge, @positions))
+      links = parallel.map(block, edge => link_of(edge, positions))
       _ = parallel.both_complete(
-        () => add_inputs(edit @incoming, :forward, links, first, @seats),
-        () => add_inputs(edit @outgoing, :backward, links, first, @seats),
+        () => add_inputs(edit incoming, :forward, links, first, seats),
+        () => add_inputs(edit outgoing, :backward, links, first, seats),
       )
     }
+
+    first += block.size
   }
 }
 
 // The links are for the edges from `first_edge` on.
 inline fn add_inputs(
-  edit arcs: Arcs,
+  edit rows: Filling,
   direction: Direction,
   links: [Link],
   first_edge: Int,
   seats: [Seat],
 ) {
+  proved require rows.direction == direction and rows.links.size == first_edge
+  claim rows.direction == direction and rows.arcs.rows() == (old rows).arcs.rows()
+  claim adds_links(old rows.links, rows.links, links, seats)
+
   for at, link in links {
+    invariant rows.direction == direction and rows.arcs.rows() == (old rows).arcs.rows()
+    invariant adds_links(old rows.links, rows.links, links[..at], seats)
+
     if at + lookahead < links.size {
-      arcs.prefetch_start(links[at + lookahead].target(direction))
-      arcs.prefetch_room(links[at + lookahead / 2].target(direction))
+      rows.arcs.prefetch_start(target(links[at + lookahead].edge(), direction))
+      rows.arcs.prefetch_room(target(links[at + lookahead / 2].edge(), direction))
     }
 
     if seat_in(seats, first_edge + at) is none {
-      arcs.add(link.target(direction), link.source(direction), first_edge + at, link.delay)
+      if not link.from < link.to < bundled { panic("each edge leads to a later position") }
+      rows.add(direction, first_edge + at, link.edge())
+    } else {
+      rows.skip()
     }
   }
 }
 
-// A stand-in's two arcs share one edge number, which comes after the plan's own.
-fn Network.link_stand_ins(edit self) {
-  for number, bundle in @bundles {
-    edge = @plan.edges.size + number
-    stand_in = u32(@stand_in(number))
-    for link in [
-      Link { from: @positions[bundle.from], to: stand_in, delay: 0 },
-      Link { from: stand_in, to: @positions[bundle.to], delay: bundle.longest() },
-    ] {
-      @incoming.add(link.to, link.from, edge, link.delay)
-      @outgoing.add(link.from, link.to, edge, link.delay)
-    }
+// A stand-in's two links are numbered after the plan's edges.
+fn link_stand_ins(
+  edit incoming: Filling,
+  edit outgoing: Filling,
+  plan: Plan,
+  positions: [u32],
+  bundles: [Bundle],
+) {
+  proved require are_in_step(incoming, outgoing) and incoming.links.size == plan.edges.size
+  proved require positions.size == plan.nodes.size + bundles.size
+  claim are_in_step(incoming, outgoing)
+    and incoming.links.size == plan.edges.size + 2 * bundles.size
+  claim incoming.arcs.rows() == (old incoming).arcs.rows()
+  claim (old incoming.links).is_prefix_of(incoming.links)
+  claim are_stand_ins(incoming.links, plan.edges.size, positions, bundles, bundles.size)
+
+  for number, bundle in bundles {
+    invariant are_in_step(incoming, outgoing)
+      and incoming.links.size == plan.edges.size + 2 * number
+    invariant incoming.arcs.rows() == (old incoming).arcs.rows()
+    invariant (old incoming.links).is_prefix_of(incoming.links)
+    invariant are_stand_ins(incoming.links, plan.edges.size, positions, bundles, number)
+
+    edge = plan.edges.size + 2 * number
+    stand_in = positions[plan.nodes.size + number]
+    entrance = Edge { from: positions[bundle.from], to: stand_in, delay: 0 }
+    exit = Edge { from: stand_in, to: positions[bundle.to], delay: bundle.longest() }
+    incoming.add(:forward, edge, entrance)
+    incoming.add(:forward, edge + 1, exit)
+    outgoing.add(:backward, edge, entrance)
+    outgoing.add(:backward, edge + 1, exit)
   }
 }
 
@@ -193,10 +339,6 @@ pub fn Network.seat_of_node(self, node: Int) -> Seat? {
   if @positions[node] < bundled { none } else { @seats[@positions[node] - bundled] }
 }
 
-inline fn seat_in(seats: [Seat], edge: Int) -> Seat? {
-  if seats.is_empty() or seats[edge] == no_seat { none } else { seats[edge] }
-}
-
 // The arcs by which a walk in this direction can reach each position.
 pub inline fn Network.inputs(self, direction: Direction) -> read Arcs {
   if direction is :forward { @incoming } else { @outgoing }
@@ -210,6 +352,12 @@ pub inline fn Network.outputs(self, direction: Direction) -> read Arcs {
 // The length that a route has already when it begins at this start or end. A deadline is negated,
 // so that in both directions the longest route is the tightest.
 pub fn Network.initial_length(self, direction: Direction, position: Int) -> Int {
+  proved require 0 <= position < @nodes.size and is_origin(@core.nodes[position], direction)
+  claim result == initial_length_of(@core.nodes[position], direction) and result.abs() <= 1 << 61
+  claim never panics
+
+  proof about_position(self, position)
+
   node = @plan.nodes[@nodes[position]]
   match direction {
     :forward => node.release else panic("each start has a release time")
@@ -217,28 +365,96 @@ pub fn Network.initial_length(self, direction: Direction, position: Int) -> Int 
   }
 }
 
-// An arc between two positions, with its delays before and after an edit.
-pub data EditedArc { from: Int, to: Int, before: Int, after: Int }
+// A link, with its delays before and after an edit.
+pub data EditedArc { link: Int, from: Int, to: Int, before: Int, after: Int }
 
 // This and the next two make an edit that `check_edit` has passed.
 pub fn Network.set_delay(edit self, number: Int, delay: Int) -> EditedArc {
-  edge = @plan.edges[number]
+  proved require is_valid_edit(@plan, :delay(number, delay))
+  claim @plan == edited(old @plan, :delay(number, delay)) and @has_layout_of(old self)
+  claim result.leads(old @core, @core)
+  claim keeps_jobs(old @bundles, @bundles, @seat_of_edge(number))
+  claim never panics
+
+  proof about_edge(self, number)
+  if @seat_of_edge(number) is some(seat) { return @set_strand_delay(number, delay, seat) }
+
+  link = link_of(@plan.edges[number], @positions)
+  arc = EditedArc { link: number, from: link.from, to: link.to, before: link.delay, after: delay }
   @plan.edges[number].delay = delay
-  seat = @seat_of_edge(number) else return @set_arcs(link_of(edge, @positions), number, delay)
+  set_arcs(edit @incoming, edit @outgoing, edit @core, arc)
+  proof edit_keeps_seating(old self, :delay(number, delay), @plan, @bundles)
+  prove every at, bundle in @bundles { bundle.is_current(@plan) } by {
+    other_strands_stay(old self, number, delay, at)
+  }
 
-  stand_in = u32(@stand_in(seat.bundle))
-  edit bundle = @bundles[seat.bundle]
-  link = Link { from: stand_in, to: @positions[bundle.to], delay: bundle.longest() }
-  bundle.update(@plan, seat.strand)
-  @set_arcs(link, @plan.edges.size + seat.bundle, bundle.longest())
+  arc
 }
 
-fn Network.set_arcs(edit self, link: Link, edge: Int, delay: Int) -> EditedArc {
-  @incoming.set_delay(@incoming.find(link.to, edge), delay)
-  @outgoing.set_delay(@outgoing.find(link.from, edge), delay)
-  EditedArc { from: link.from, to: link.to, before: link.delay, after: delay }
+inline fn Network.set_strand_delay(edit self, number: Int, delay: Int, seat: Seat) -> EditedArc {
+  proved require is_valid_edit(@plan, :delay(number, delay)) and @seat_of_edge(number) == seat
+  claim @plan == edited(old @plan, :delay(number, delay)) and @has_layout_of(old self)
+  claim result.leads(old @core, @core)
+  claim keeps_jobs(old @bundles, @bundles, seat)
+  claim never panics
+
+  proof about_edge(self, number)
+  proof about_strand(self, seat.bundle, seat.strand)
+  proof about_bundle(self, seat.bundle)
+  (from, to) = (@stand_in(seat.bundle), @positions[@bundles[seat.bundle].to])
+  before = @bundles[seat.bundle].longest()
+  @plan.edges[number].delay = delay
+  proof edit_keeps_checked(old @plan, :delay(number, delay))
+  @bundles[seat.bundle].update(@plan, seat.strand)
+  link = @plan.edges.size + 2 * Int(seat.bundle) + 1
+  arc = EditedArc { link, from, to, before, after: @bundles[seat.bundle].longest() }
+  set_arcs(edit @incoming, edit @outgoing, edit @core, arc)
+  proof edit_keeps_seating(old self, :delay(number, delay), @plan, @bundles)
+  prove every at, bundle in @bundles { bundle.is_current(@plan) } by {
+    other_strands_stay(old self, number, delay, at)
+  }
+
+  arc
 }
 
-pub fn Network.set_release(edit self, node: Int, time: Int) { @plan.nodes[node].release = time }
+fn set_arcs(edit incoming: Arcs, edit outgoing: Arcs, edit core: ProofOnly<Plan>, arc: EditedArc) {
+  proved require incoming.holds(core.edges, :forward) and outgoing.holds(core.edges, :backward)
+  proved require 0 <= arc.to < incoming.rows() and 0 <= arc.from < outgoing.rows()
+  proved require core.edges.get(arc.link) == Edge { from: arc.from, to: arc.to, delay: arc.before }
+  claim incoming.holds(core.edges, :forward) and outgoing.holds(core.edges, :backward)
+  claim incoming.rows() == (old incoming).rows() and outgoing.rows() == (old outgoing).rows()
+  claim arc.leads(old core, core)
+  claim never panics
 
-pub fn Network.set_deadline(edit self, node: Int, time: Int) { @plan.nodes[node].deadline = time }
+  incoming.set_delay(arc.to, arc.link, arc.after, proof_only(core.edges), :forward)
+  outgoing.set_delay(arc.from, arc.link, arc.after, proof_only(core.edges), :backward)
+  core = proof_only(edited(core, :delay(arc.link, arc.after)))
+}
+
+pub fn Network.set_release(edit self, node: Int, time: Int) {
+  proved require is_valid_edit(@plan, :release(node, time))
+  claim @plan == edited(old @plan, :release(node, time)) and @has_layout_of(old self)
+  claim @positions[node] < @nodes.size and is_origin((old @core).nodes[@positions[node]], :forward)
+  claim @core == edited(old @core, :release(@positions[node], time))
+  claim identical(@bundles, old @bundles)
+  claim never panics
+
+  proof about_node(self, node)
+  @plan.nodes[node].release = time
+  @core = proof_only(edited(@core, :release(@positions[node], time)))
+  proof edit_keeps_seating(old self, :release(node, time), @plan, @bundles)
+}
+
+pub fn Network.set_deadline(edit self, node: Int, time: Int) {
+  proved require is_valid_edit(@plan, :deadline(node, time))
+  claim @plan == edited(old @plan, :deadline(node, time)) and @has_layout_of(old self)
+  claim @positions[node] < @nodes.size and is_origin((old @core).nodes[@positions[node]], :backward)
+  claim @core == edited(old @core, :deadline(@positions[node], time))
+  claim identical(@bundles, old @bundles)
+  claim never panics
+
+  proof about_node(self, node)
+  @plan.nodes[node].deadline = time
+  @core = proof_only(edited(@core, :deadline(@positions[node], time)))
+  proof edit_keeps_seating(old self, :deadline(node, time), @plan, @bundles)
+}

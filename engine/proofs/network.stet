@@ -1,0 +1,622 @@
+// The definitions and lemmas behind the claims in network.stet. Other modules learn about one part
+// of a network at a time, from the lemmas whose names begin with `about`.
+
+part of network
+
+pub spec fn is_checked(plan: Plan) -> Bool {
+  opaque
+  is_well_formed(plan) and is_in_range(plan)
+}
+
+// Whether the counts that aren't 0 are those of the nodes that the edges reach.
+pub spec fn marks_targets(counts: [u32], edges: [Edge], direction: Direction) -> Bool {
+  every node, count in counts {
+    (count > 0) == any edge in edges { target_of(edge, direction) == node }
+  }
+}
+
+spec fn are_current(bundles: [Bundle], plan: Plan) -> Bool {
+  opaque
+  every bundle in bundles { bundle.is_current(plan) }
+}
+
+spec fn are_limits(limits: [Node], nodes: [Node], order: [u32]) -> Bool {
+  opaque
+  limits.size == order.size
+    and every position, node in order { limits[position] == (nodes.get(node) else Node {}) }
+}
+
+pub spec fn is_link_of(link: Edge, edge: Edge, positions: [u32]) -> Bool {
+  0 <= edge.from < positions.size
+    and 0 <= edge.to < positions.size
+    and link.from == positions[edge.from]
+    and link.to == positions[edge.to]
+    and link.delay == edge.delay
+}
+
+// Whether each of the first edges has its link, unless it's in a bundle.
+spec fn are_links(
+  links: [Edge],
+  edges: [Edge],
+  positions: [u32],
+  seats: [Seat],
+  count: Int,
+) -> Bool {
+  opaque
+  count <= links.size and count <= edges.size and every number in 0..count {
+    link = links[number]
+    if seat_in(seats, number) is none {
+      is_link_of(link, edges[number], positions) and link.from < link.to < bundled
+    } else {
+      link == no_link
+    }
+  }
+}
+
+// Whether each of the first bundles has its two links, which begin at `first`.
+spec fn are_stand_ins(
+  links: [Edge],
+  first: Int,
+  positions: [u32],
+  bundles: [Bundle],
+  count: Int,
+) -> Bool {
+  opaque
+  every number in 0..count { has_stand_in(links, first, positions, bundles, number) }
+}
+
+pub spec fn has_stand_in(
+  links: [Edge],
+  first: Int,
+  positions: [u32],
+  bundles: [Bundle],
+  number: Int,
+) -> Bool {
+  bundle = bundles.get(number) else return false
+  stand_in = positions.get(positions.size - bundles.size + number) else return false
+  entrance = links.get(first + 2 * number) else return false
+  exit = links.get(first + 2 * number + 1) else return false
+  entrance.from == (positions.get(bundle.from) else 0)
+    and entrance.to == stand_in
+    and entrance.delay == 0
+    and exit.from == stand_in
+    and exit.to == (positions.get(bundle.to) else 0)
+    and exit.delay == bundle.ranking.length(bundle.ranking.top())
+}
+
+spec fn are_in_step(incoming: Filling, outgoing: Filling) -> Bool {
+  incoming.direction == :forward
+    and outgoing.direction == :backward
+    and incoming.links == outgoing.links
+    and incoming.arcs.rows() == outgoing.arcs.rows()
+}
+
+spec fn adds_links(before: [Edge], after: [Edge], links: [Link], seats: [Seat]) -> Bool {
+  after.size == before.size + links.size
+    and (every number in 0..before.size { after[number] == before[number] })
+    and every number in before.size..after.size {
+      link = links[number - before.size]
+      if seat_in(seats, number) is none {
+        after[number] == link.edge() and link.from < link.to < bundled
+      } else {
+        after[number] == no_link
+      }
+    }
+}
+
+// Whether this edit is all that's different between two cores.
+pub spec fn EditedArc.leads(self, before: Plan, after: Plan) -> Bool {
+  0 <= @link < before.edges.size
+    and @from >= 0
+    and before.edges[@link] == Edge { from: @from, to: @to, delay: @before }
+    and after.edges
+      == before.edges.with_item_at(@link, Edge { from: @from, to: @to, delay: @after })
+    and after.nodes == before.nodes
+}
+
+pub spec fn Network.has_layout_of(self, other: Network) -> Bool {
+  @nodes == other.nodes
+    and @positions == other.positions
+    and @seats == other.seats
+    and @first_end == other.first_end
+    and @plan.nodes.size == other.plan.nodes.size
+    and have_same_shapes(other.bundles, @bundles)
+}
+
+pub spec fn have_same_shapes(before: [Bundle], after: [Bundle]) -> Bool {
+  before.size == after.size and every number, was in before {
+    now = after[number]
+    now.from == was.from
+      and now.to == was.to
+      and now.strands == was.strands
+      and now.jobs.size == was.jobs.size
+      and every at, job in was.jobs { now.jobs[at].node == job.node }
+  }
+}
+
+// Whether all jobs but the one at this seat are as they were.
+pub spec fn keeps_jobs(before: [Bundle], after: [Bundle], changed: Seat?) -> Bool {
+  before.size == after.size and every number, was in before {
+    every at, job in was.jobs {
+      (changed is some(seat) and seat.bundle == number and seat.strand == at)
+        or after[number].jobs.get(at) == job
+    }
+  }
+}
+
+proof fn edit_keeps_checked(plan: Plan, change: Edit) {
+  require is_checked(plan) and is_valid_edit(plan, change)
+  claim is_checked(edited(plan, change)) and is_in_range(edited(plan, change))
+}
+
+proof fn edit_keeps_seating(network: Network, change: Edit, plan: Plan, bundles: [Bundle]) {
+  require is_valid_edit(network.plan, change) and plan == edited(network.plan, change)
+  require have_same_shapes(network.bundles, bundles)
+  claim is_checked(plan)
+  claim are_seated(plan, network.positions, network.first_end, bundles, network.seats)
+
+  edit_keeps_checked(network.plan, change)
+  same_shape_is_seated(network, plan, bundles)
+}
+
+proof fn same_shape_is_seated(network: Network, plan: Plan, bundles: [Bundle]) {
+  require have_same_shapes(network.bundles, bundles)
+  require plan.nodes.size == network.plan.nodes.size and plan.edges.size == network.plan.edges.size
+  require every at, node in plan.nodes {
+    (node.deadline is none) == (network.plan.nodes[at].deadline is none)
+  }
+
+  require every at, edge in plan.edges {
+    edge.from == network.plan.edges[at].from and edge.to == network.plan.edges[at].to
+  }
+
+  claim are_seated(plan, network.positions, network.first_end, bundles, network.seats)
+
+  Network { positions, first_end, seats, .. } = network
+  prove every node in 0..plan.nodes.size {
+    is_sound_node(plan, positions, first_end, bundles, seats, node)
+  } by {
+    prove is_sound_node(network.plan, positions, first_end, network.bundles, seats, node)
+  }
+
+  prove every edge in 0..seats.size { is_sound_seat(bundles, seats, edge) } by {
+    prove is_sound_seat(network.bundles, seats, edge)
+  }
+
+  prove every number, bundle in bundles {
+    is_sound_bundle(plan, positions, first_end, bundle, number)
+  } by {
+    about_bundle(network, number)
+  }
+
+  prove every number, bundle in bundles {
+    every at in 0..bundle.strands.size {
+      is_sound_strand(plan, positions, seats, bundle, number, at)
+    }
+  } by {
+    prove is_sound_strand(network.plan, positions, seats, network.bundles[number], number, at)
+  }
+}
+
+// Whether this is one of the plan's nodes, and has a position of its own.
+pub spec fn Network.is_placed(self, node: Int) -> Bool {
+  0 <= node < @plan.nodes.size
+    and node < @positions.size
+    and @positions[node] < @nodes.size
+    and @nodes[@positions[node]] == node
+}
+
+pub proof fn about_position(network: Network, position: Int) {
+  require 0 <= position < network.nodes.size
+
+  spec node = network.nodes[position]
+  spec limits = network.core.nodes[position]
+  claim node < network.positions.size and network.positions[node] == position
+  claim limits == (network.plan.nodes.get(node) else Node {})
+  claim (limits.release else 0).abs() <= 1 << 61 and (limits.deadline else 0).abs() <= 1 << 61
+  claim (position >= network.first_end) == (limits.deadline is not none)
+
+  Network { plan, positions, first_end, bundles, seats, .. } = network
+  prove node < positions.size and positions[node] == position
+  if node < plan.nodes.size {
+    prove is_sound_node(plan, positions, first_end, bundles, seats, node)
+  } else {
+    about_bundle(network, node - plan.nodes.size)
+  }
+}
+
+pub proof fn about_node(network: Network, node: Int) {
+  require 0 <= node < network.plan.nodes.size
+  claim (network.seat_of_node(node) is none) == (network.positions[node] < bundled)
+  claim if network.seat_of_node(node) is some(seat) {
+    seat.bundle < network.bundles.size
+      and seat.strand < network.bundles[seat.bundle].jobs.size
+      and network.bundles[seat.bundle].jobs[seat.strand].node == node
+      and network.plan.nodes[node] == Node {}
+  } else {
+    network.is_placed(node)
+      and network.core.nodes[network.positions[node]] == network.plan.nodes[node]
+  }
+
+  Network { plan, positions, first_end, bundles, seats, .. } = network
+  prove is_sound_node(plan, positions, first_end, bundles, seats, node)
+  if network.seat_of_node(node) is some(seat) {
+    about_strand(network, seat.bundle, seat.strand)
+    strand = bundles[seat.bundle].strands[seat.strand]
+    about_plan_edge(plan, strand.first_edge)
+    about_plan_edge(plan, strand.last_edge)
+  }
+}
+
+pub proof fn about_plan_edge(plan: Plan, number: Int) {
+  require is_checked(plan) and 0 <= number < plan.edges.size
+
+  spec edge = plan.edges[number]
+  claim 0 <= edge.from < plan.nodes.size and 0 <= edge.to < plan.nodes.size
+  claim plan.nodes[edge.from].deadline is none and plan.nodes[edge.to].release is none
+  claim edge.delay.abs() <= delay_limit(plan.nodes.size)
+}
+
+pub proof fn about_edge(network: Network, number: Int) {
+  require 0 <= number < network.plan.edges.size
+
+  spec edge = network.plan.edges[number]
+  spec link = network.core.edges[number]
+  claim if network.seat_of_edge(number) is some(seat) {
+    link == no_link
+      and seat.bundle < network.bundles.size
+      and network.bundles[seat.bundle].strands.get(seat.strand) is some(strand)
+      and (strand.first_edge == number or strand.last_edge == number)
+  } else {
+    is_link_of(link, edge, network.positions)
+      and link.from < link.to
+      and network.is_placed(edge.from)
+      and network.is_placed(edge.to)
+  }
+
+  about_plan_edge(network.plan, number)
+  prove is_sound_seat(network.bundles, network.seats, number)
+}
+
+pub proof fn about_bundle(network: Network, number: Int) {
+  require 0 <= number < network.bundles.size
+
+  spec bundle = network.bundles[number]
+  claim is_sound_bundle(network.plan, network.positions, network.first_end, bundle, number)
+  claim network.is_placed(bundle.from) and network.is_placed(bundle.to)
+  claim network.nodes[network.stand_in(number)] == network.plan.nodes.size + number
+  claim has_stand_in(
+    network.core.edges, network.plan.edges.size, network.positions, network.bundles, number,
+  )
+}
+
+pub proof fn about_strand(network: Network, number: Int, at: Int) {
+  require 0 <= number < network.bundles.size and 0 <= at < network.bundles[number].strands.size
+
+  spec bundle = network.bundles[number]
+  spec strand = bundle.strands[at]
+  spec first = network.plan.edges[strand.first_edge]
+  spec last = network.plan.edges[strand.last_edge]
+  spec seat = Seat { bundle: u32(number), strand: u32(at) }
+  claim strand.first_edge < network.plan.edges.size and strand.last_edge < network.plan.edges.size
+  claim network.seat_of_edge(strand.first_edge) == seat
+    and network.seat_of_edge(strand.last_edge) == seat
+  claim first.from == bundle.from and last.to == bundle.to
+  claim if bundle.jobs.is_empty() {
+    strand.first_edge == strand.last_edge and bundle.ranking.length(at) == last.delay
+  } else {
+    strand.first_edge != strand.last_edge
+      and bundle.ranking.length(at) == first.delay + last.delay
+      and bundle.jobs[at].node == first.to
+      and bundle.jobs[at].lead == first.delay
+      and bundle.jobs[at].trail == last.delay
+      and first.to == last.from
+      and 0 <= first.to < network.plan.nodes.size
+      and network.positions[first.to] >= bundled
+      and network.seat_of_node(first.to) == seat
+  }
+
+  prove is_sound_strand(network.plan, network.positions, network.seats, bundle, number, at)
+  prove bundle.is_current(network.plan) and bundle.has_delays(network.plan, at)
+  about_plan_edge(network.plan, strand.first_edge)
+}
+
+proof fn other_strands_stay(network: Network, edge: Int, delay: Int, number: Int) {
+  require 0 <= number < network.bundles.size and 0 <= edge < network.plan.edges.size
+  require Int.min_value() <= delay <= Int.max_value()
+
+  spec bundle = network.bundles[number]
+  claim every at in 0..bundle.strands.size {
+    (network.seat_of_edge(edge) is some(seat) and seat.bundle == number and seat.strand == at)
+      or bundle.has_delays(edited(network.plan, :delay(edge, delay)), at)
+  } by {
+    about_strand(network, number, at)
+  }
+}
+
+// What follows shows that no length overflows. A job ranks with its bundle's stand-in, so each edge
+// leads to a higher rank, and a route has no more delays than there are nodes of lower ranks.
+
+pub spec fn Network.rank(self, node: Int) -> Int {
+  rank_of(@positions, @seats, @plan.nodes.size, node)
+}
+
+spec fn rank_of(positions: [u32], seats: [Seat], size: Int, node: Int) -> Int {
+  position = positions.get(node) else return 0
+  if position < bundled { return position }
+  seat = seats.get(position - bundled) else return 0
+  positions.get(size + seat.bundle) else 0
+}
+
+// The most that the delays of a route can come to before this rank.
+pub spec fn Network.reach(self, rank: Int) -> Int {
+  reach_of(@positions, @seats, @plan.nodes.size, rank)
+}
+
+spec fn reach_of(positions: [u32], seats: [Seat], size: Int, rank: Int) -> Int {
+  opaque
+  count_below(positions, seats, size, rank, size) * delay_limit(size)
+}
+
+spec fn count_below(positions: [u32], seats: [Seat], size: Int, rank: Int, nodes: Int) -> Int {
+  decreases max(nodes, 0)
+  claim 0 <= result <= max(nodes, 0)
+
+  if nodes <= 0 { return 0 }
+  count_below(positions, seats, size, rank, nodes - 1)
+    + Int(rank_of(positions, seats, size, nodes - 1) < rank)
+}
+
+proof fn count_grows(positions: [u32], seats: [Seat], size: Int, node: Int, rank: Int, nodes: Int) {
+  spec own = rank_of(positions, seats, size, node)
+
+  require 0 <= node and own < rank
+  decreases max(nodes, 0)
+
+  claim count_below(positions, seats, size, own, nodes) + Int(node < nodes)
+    <= count_below(positions, seats, size, rank, nodes)
+
+  if nodes > 0 { count_grows(positions, seats, size, node, rank, nodes - 1) }
+}
+
+pub proof fn reach_grows(network: Network, node: Int, rank: Int) {
+  spec size = network.plan.nodes.size
+  spec own = network.reach(network.rank(node))
+
+  require 0 <= node < size and network.rank(node) < rank
+
+  claim 0 <= own < own + delay_limit(size) <= network.reach(rank) <= 1 << 62
+
+  count_grows(network.positions, network.seats, size, node, rank, size)
+}
+
+pub proof fn edge_moves_on(network: Network, number: Int) {
+  require 0 <= number < network.plan.edges.size
+
+  spec edge = network.plan.edges[number]
+  spec before = network.reach(network.rank(edge.from))
+  claim network.rank(edge.from) < network.rank(edge.to) < network.nodes.size
+  claim 0 <= before <= before + edge.delay.abs() <= network.reach(network.rank(edge.to)) < 1 << 62
+
+  about_plan_edge(network.plan, number)
+  prove network.rank(edge.from) < network.rank(edge.to) < network.nodes.size by {
+    about_edge(network, number)
+    if network.seat_of_edge(number) is some(seat) {
+      about_bundle(network, seat.bundle)
+      about_strand(network, seat.bundle, seat.strand)
+    }
+  }
+
+  reach_grows(network, edge.from, network.rank(edge.to))
+  reach_grows(network, edge.to, 1 << 32)
+}
+
+// The same for a position. A stand-in is reached with no delay, so it has room for one less.
+pub spec fn Network.height(self, position: Int) -> Int {
+  height_of(@nodes, @positions, @seats, @plan.nodes.size, position)
+}
+
+spec fn height_of(order: [u32], positions: [u32], seats: [Seat], size: Int, position: Int) -> Int {
+  opaque
+  is_stand_in = order.get(position) is some(node) and node >= size
+  reach_of(positions, seats, size, position) - if is_stand_in { delay_limit(size) } else { 0 }
+}
+
+// No route to the position can be longer than this, or shorter than its negation.
+pub spec fn Network.limit(self, direction: Direction, position: Int) -> Int {
+  (1 << 61)
+    + if direction is :forward { @height(position) } else { (1 << 62) - 1 - @height(position) }
+}
+
+pub proof fn height_is_bounded(network: Network, position: Int) {
+  require 0 <= position < network.nodes.size
+  claim 0 <= network.height(position) < 1 << 62
+
+  about_position(network, position)
+  number = network.nodes[position] - network.plan.nodes.size
+  if number >= 0 {
+    about_bundle(network, number)
+    reach_grows(network, network.bundles[number].from, position)
+  } else {
+    reach_grows(network, network.nodes[position], 1 << 32)
+  }
+}
+
+pub spec fn Network.is_sound_link(self, link: Edge) -> Bool {
+  0 <= link.from < link.to < @nodes.size
+    and 0
+      <= @height(link.from)
+      <= @height(link.from) + link.delay.abs()
+      <= @height(link.to)
+      < 1 << 62
+}
+
+proof fn stand_in_is_sound(network: Network, number: Int) {
+  require 0 <= number < network.bundles.size
+  claim network.is_sound_link(network.core.edges[network.plan.edges.size + 2 * number])
+  claim network.is_sound_link(network.core.edges[network.plan.edges.size + 2 * number + 1])
+
+  bundle = network.bundles[number]
+  top = bundle.ranking.top()
+  (from, stand_in, to) =
+    (network.positions[bundle.from], network.stand_in(number), network.positions[bundle.to])
+  step = delay_limit(network.plan.nodes.size)
+  about_bundle(network, number)
+  prove network.height(from) == network.reach(from) and network.height(to) == network.reach(to)
+  prove network.height(stand_in) == network.reach(stand_in) - step
+  prove network.height(stand_in) + bundle.ranking.length(top).abs() <= network.height(to) by {
+    top_is_best(bundle.ranking, 0)
+    about_strand(network, number, top)
+    about_plan_edge(network.plan, bundle.strands[top].first_edge)
+    about_plan_edge(network.plan, bundle.strands[top].last_edge)
+    if bundle.jobs.is_empty() {
+      reach_rises(network, stand_in, to)
+    } else {
+      reach_grows(network, bundle.jobs[top].node, to)
+    }
+  }
+
+  reach_grows(network, bundle.from, stand_in)
+  height_is_bounded(network, to)
+}
+
+proof fn reach_rises(network: Network, low: Int, high: Int) {
+  require low <= high
+  claim network.reach(low) <= network.reach(high)
+
+  size = network.plan.nodes.size
+  prove every nodes in 0..=size {
+    count_below(network.positions, network.seats, size, low, nodes)
+      <= count_below(network.positions, network.seats, size, high, nodes)
+  }
+}
+
+pub proof fn about_link(network: Network, number: Int) {
+  require 0 <= number < network.core.edges.size
+
+  spec link = network.core.edges[number]
+  claim link == no_link
+    or (network.is_sound_link(link)
+      and network.core.nodes[link.from].deadline is none
+      and network.core.nodes[link.to].release is none)
+
+  if link == no_link { return }
+  if number < network.plan.edges.size {
+    about_edge(network, number)
+    about_plan_edge(network.plan, number)
+    prove network.is_sound_link(link) by { edge_moves_on(network, number) }
+  } else {
+    at = (number - network.plan.edges.size) / 2
+    bundle = network.bundles[at]
+    stand_in_is_sound(network, at)
+    about_bundle(network, at)
+    prove network.plan.nodes[bundle.from].deadline is none
+        and network.plan.nodes[bundle.to].release is none by {
+      about_strand(network, at, 0)
+      about_plan_edge(network.plan, bundle.strands[0].first_edge)
+      about_plan_edge(network.plan, bundle.strands[0].last_edge)
+    }
+  }
+
+  about_position(network, link.from)
+  about_position(network, link.to)
+}
+
+// A link reaches each position at which no route begins.
+proof fn has_an_input(network: Network, direction: Direction, position: Int) {
+  require 0 <= position < network.nodes.size
+    and not is_origin(network.core.nodes[position], direction)
+  claim any link in network.core.edges { target_of(link, direction) == position }
+
+  plan = network.plan
+  node = network.nodes[position]
+  about_position(network, position)
+  if node >= plan.nodes.size {
+    about_bundle(network, node - plan.nodes.size)
+    link = plan.edges.size + 2 * (node - plan.nodes.size) + Int(direction is :backward)
+    prove target_of(network.core.edges[link], direction) == position
+    return
+  }
+
+  prove has_limits(plan, node)
+  number = plan.edges.find_where(edge => target_of(edge, direction) == node) else return
+  about_edge(network, number)
+  if network.seat_of_edge(number) is some(seat) {
+    about_bundle(network, seat.bundle)
+    about_strand(network, seat.bundle, seat.strand)
+    link = plan.edges.size + 2 * seat.bundle + Int(direction is :forward)
+    prove target_of(network.core.edges[link], direction) == position
+  } else {
+    prove target_of(network.core.edges[number], direction) == position
+  }
+}
+
+pub proof fn about_row(network: Network, direction: Direction, position: Int) {
+  require 0 <= position < network.nodes.size
+
+  spec inputs = network.inputs(direction)
+  spec start = inputs.start_at(position)
+  claim start <= inputs.end_at(position) <= inputs.slots()
+  claim (start == inputs.end_at(position)) == is_origin(network.core.nodes[position], direction)
+
+  row_is_exact(inputs, network.core.edges, direction, position)
+  if start < inputs.end_at(position) { about_link(network, inputs.edge_at(start)) }
+  if not is_origin(network.core.nodes[position], direction) {
+    has_an_input(network, direction, position)
+  }
+}
+
+pub spec fn Network.is_slot(self, direction: Direction, position: Int, slot: Int) -> Bool {
+  0 <= position < @nodes.size
+    and @inputs(direction).start_at(position) <= slot < @inputs(direction).end_at(position)
+}
+
+pub proof fn about_slot(network: Network, direction: Direction, position: Int, slot: Int) {
+  require network.is_slot(direction, position, slot)
+
+  spec inputs = network.inputs(direction)
+  claim 0 <= slot < inputs.slots() and inputs.is_arc(network.core.edges, direction, position, slot)
+  claim network.is_sound_link(network.core.edges[inputs.edge_at(slot)])
+  claim network.slot_of(direction, inputs.edge_at(slot)) == slot
+
+  row_is_exact(inputs, network.core.edges, direction, position)
+  about_link(network, inputs.edge_at(slot))
+  link_has_a_slot(network, direction, inputs.edge_at(slot))
+}
+
+// Where a link is among its target's inputs.
+pub spec fn Network.slot_of(self, direction: Direction, number: Int) -> Int {
+  opaque
+  link = @core.edges.get(number) else return 0
+  inputs = @inputs(direction)
+  last_slot(inputs, number, inputs.end_at(target_of(link, direction)))
+}
+
+spec fn last_slot(arcs: Arcs, number: Int, end: Int) -> Int {
+  decreases max(end, 0)
+  claim result == -1 or (0 <= result < end and arcs.edge_at(result) == number)
+  claim every slot in result + 1..end { arcs.edge_at(slot) != number }
+
+  if end <= 0 {
+    -1
+  } else if arcs.edge_at(end - 1) == number {
+    end - 1
+  } else {
+    last_slot(arcs, number, end - 1)
+  }
+}
+
+pub proof fn link_has_a_slot(network: Network, direction: Direction, number: Int) {
+  require 0 <= number < network.core.edges.size
+
+  spec position = target_of(network.core.edges[number], direction)
+  spec slot = network.slot_of(direction, number)
+  spec inputs = network.inputs(direction)
+
+  require 0 <= position < network.nodes.size
+
+  claim network.is_slot(direction, position, slot) and inputs.edge_at(slot) == number
+  claim inputs.is_arc(network.core.edges, direction, position, slot)
+
+  row_is_exact(inputs, network.core.edges, direction, position)
+}
