@@ -4,10 +4,16 @@
 // longest gives the node's earliest time. Backward, it comes from an end, and its length is its
 // delays less the deadline, so the longest gives the node's latest time, negated.
 
+part proofs/sweep
+
 import ./arcs { Arcs }
-import ./network { EditedArc, Network }
-import ./worklist { Worklist }
-import ./walks { Direction }
+import ./network {
+  EditedArc, Network, about_edge, about_link, about_row, about_slot, height_is_bounded,
+  link_has_a_slot,
+}
+import ./plan { Edge, Plan }
+import ./walks { Direction, is_longest, is_origin, is_settled, source_of, target_of }
+import ./worklist { Worklist, clearing_lowest_bit, is_set, lowest_bit }
 
 // A position's turn is its place in the sweep's own order.
 pub type Sweep {
@@ -31,25 +37,41 @@ const batch_size = 128
 pub data Move { position: Int, before: Int }
 
 pub fn Sweep.new(network: Network, direction: Direction) -> Sweep {
+  claim result.direction == direction and result.is_current(network)
+
   size = network.nodes.size
   var sweep = Sweep {
     direction,
     lengths: List.filled(size, 0),
     stale: Worklist.new(size),
-    last_inputs: [],
+    last_inputs: List.filled(size.ceil_div(64), i32(0)),
+  }
+
+  prove every position in 0..size { 0 <= network.limit(direction, position) } by {
+    height_is_bounded(network, position)
   }
 
   inputs = network.inputs(direction)
   var last = -1
-  for word in 0..size by 64 {
-    for turn in word..min(word + 64, size) {
-      position = sweep.flip(turn)
-      sweep.lengths[position] = sweep.recalculate(network, inputs, position, input => {
-        last = max(last, sweep.flip(input))
-      })
+  for turn in 0..size {
+    invariant is_bounded(network, direction, sweep.lengths)
+    invariant every done in 0..size {
+      turn_of(network, direction, done) >= turn
+        or is_settled(network.core, direction, sweep.lengths, done)
     }
 
-    sweep.last_inputs.push(i32(last))
+    invariant is_fed_by(network, direction, turn, last)
+    invariant every word, input in sweep.last_inputs {
+      64 * word >= turn or is_fed_by(network, direction, min(64 * word + 64, turn), input)
+    }
+
+    position = sweep.flip(turn)
+    (length, last_input) = sweep.recalculate(network, inputs, position)
+    proof settling_in_order(network, direction, sweep.lengths, position, length)
+    sweep.lengths[position] = length
+    last = max(last, last_input)
+    prove is_fed_by(network, direction, turn + 1, last)
+    sweep.last_inputs[turn >> 6] = i32(last)
   }
 
   sweep
@@ -62,36 +84,91 @@ inline fn Sweep.flip(self, position: Int) -> Int {
 
 // The length of the longest route that ends with this arc.
 pub inline fn Sweep.length_via(self, inputs: Arcs, slot: Int) -> Int {
+  proved require 0 <= slot < inputs.slots() and inputs.other_at(slot) < @lengths.size
+  proved require (@lengths[inputs.other_at(slot)] + inputs.delay_at(slot)).abs() < 3 << 61
+  claim result == @lengths[inputs.other_at(slot)] + inputs.delay_at(slot)
+  claim never panics
+
   @lengths[inputs.other(slot)] + inputs.delay(slot)
 }
 
-// Works out a position's length from those just before it, and calls `visit` with each of those.
-inline fn Sweep.recalculate(
-  self,
-  network: Network,
-  inputs: Arcs,
-  position: Int,
-  visit: fn(Int),
-) -> Int {
-  (start, end) = (inputs.start(position), inputs.end(position))
-  if start == end { return network.initial_length(@direction, position) }
+// Works out a position's length from those just before it, and finds the last of their turns.
+inline fn Sweep.recalculate(self, network: Network, inputs: Arcs, position: Int) -> (Int, Int) {
+  proved require is_bounded(network, @direction, @lengths) and 0 <= position < @lengths.size
+  proved require identical(inputs, network.inputs(@direction))
+  claim is_longest(network.core, @direction, @lengths, position, result.0)
+  claim result.0.abs() <= network.limit(@direction, position)
+  claim every link in network.core.edges {
+    target_of(link, @direction) != position
+      or turn_of(network, @direction, source_of(link, @direction)) <= result.1
+  }
 
-  var longest = Int.min_value()
-  for first in start..end by stride {
+  claim never panics
+
+  proof about_inputs(network, @direction, @lengths, position)
+  (start, end) = (inputs.start(position), inputs.end(position))
+  if start == end { return (network.initial_length(@direction, position), -1) }
+
+  var longest = Int.min_value(), last = -1
+  spec var best = start
+  for group in 0..(end - start + stride - 1) / stride {
+    invariant start <= best < end
+      and longest == if group == 0 { Int.min_value() } else { length_by(@lengths, inputs, best) }
+    invariant every done in start..min(start + group * stride, end) {
+      length_by(@lengths, inputs, done) <= longest
+        and turn_of(network, @direction, inputs.other_at(done)) <= last
+    }
+
     for k in 0..stride {
-      slot = min(first + k, end - 1)
-      longest = max(longest, @length_via(inputs, slot))
-      visit(inputs.other(slot))
+      invariant start <= best < end
+        and longest
+          == if group + k == 0 { Int.min_value() } else { length_by(@lengths, inputs, best) }
+      invariant every done in start..min(start + group * stride + k, end) {
+        length_by(@lengths, inputs, done) <= longest
+          and turn_of(network, @direction, inputs.other_at(done)) <= last
+      }
+
+      slot = min(start + group * stride + k, end - 1)
+      length = @length_via(inputs, slot)
+      spec best = if length > longest { slot } else { best }
+      longest = max(longest, length)
+      last = max(last, @flip(inputs.other(slot)))
     }
   }
 
-  longest
+  proof best_slot_is_longest(network, @direction, @lengths, position, best, last)
+  (longest, last)
 }
 
 // Notes that a position has to be recalculated.
-pub inline fn Sweep.note(edit self, position: Int) { @stale.add(@flip(position)) }
+pub inline fn Sweep.note(edit self, position: Int) {
+  proved require 0 <= position < @lengths.size and @has_room()
+  claim @only_noted_since(old self)
+  claim every each: Int {
+    @is_stale(each) == (each == position or (old self).is_stale(each))
+  }
+
+  claim never panics
+
+  @stale.add(@flip(position))
+}
 
 pub fn Sweep.note_arc(edit self, arc: EditedArc) {
+  proved require @has_room() and 0 <= arc.from < arc.to < @lengths.size
+  spec edited = Edge { from: arc.from, to: arc.to, delay: max(arc.before, arc.after) }
+  spec length = walks.arrival(old @lengths, old @direction, edited)
+  proved require length.abs() < 3 << 61
+  claim @only_noted_since(old self)
+  claim every each: Int {
+    @is_stale(each)
+      == ((old self).is_stale(each)
+        or (each == target_of(edited, @direction)
+          and arc.after != arc.before
+          and length >= @lengths[each]))
+  }
+
+  claim never panics
+
   (source, target) = if @direction is :forward { (arc.from, arc.to) } else { (arc.to, arc.from) }
   arrival = Arrival { target, length: @lengths[source] + max(arc.before, arc.after) }
   if arc.after != arc.before and @matters(arrival) { @note(target) }
@@ -112,21 +189,29 @@ inline fn Sweep.matters(self, arrival: Arrival) -> Bool {
 // can't depend on each other are taken as a batch, and each stage asks for the memory that the next
 // one reads. That includes the opposite sweep's lengths, which the report will need.
 pub simd fn Sweep.settle(edit self, network: Network, opposite: [Int]) -> List<Move> {
+  proved require @fits(network) and @covers(network.core)
+  claim @direction == old @direction and @is_current(network)
+  claim lists_moves(@direction, result, old @lengths, @lengths)
+  claim never panics
+  claim terminates
+
   var moves = List<Move>(), arrivals = List<Arrival>()
+  spec var reached = 0
   while @stale.first() is some(first) {
+    invariant @has_progressed(old self, network, moves, reached)
+    decreases max(@lengths.size - reached, 0)
+
+    spec before = self
+    spec earlier = moves
+    prove @is_stale(turn_of(network, @direction, first))
     if @last_inputs[first >> 6] >= first {
       @settle_alone(network, first, edit moves)
-      continue
-    }
-
-    done = moves.size
-    @take_batch(network, first, edit moves)
-    moves.truncate(done + @recalculate_batch(network, edit moves[done..]))
-    count = @list_arrivals(network, moves[done..], edit arrivals)
-    @note_arrivals(network, edit arrivals[..count])
-    for move in moves[done..] {
-      network.nodes.prefetch(move.position)
-      opposite.prefetch(move.position)
+      proof step_makes_progress(old self, before, self, network, earlier, moves, reached, first + 1)
+      spec reached = first + 1
+    } else {
+      end = @settle_batch(network, first, edit moves, edit arrivals, opposite)
+      proof step_makes_progress(old self, before, self, network, earlier, moves, reached, end)
+      spec reached = end
     }
   }
 
@@ -134,62 +219,213 @@ pub simd fn Sweep.settle(edit self, network: Network, opposite: [Int]) -> List<M
 }
 
 inline fn Sweep.settle_alone(edit self, network: Network, first: Int, edit moves: List<Move>) {
+  proved require @fits(network) and @stale.starts_at(first)
+  claim @has_stepped(old self, network, old moves, moves, first + 1)
+  claim never panics
+
   @stale.remove_first(first)
   position = @flip(first)
   before = @lengths[position]
-  after = @recalculate(network, network.inputs(@direction), position, _ => {})
-  if after == before { return }
+  (after, _) = @recalculate(network, network.inputs(@direction), position)
+  if after != before {
+    @lengths[position] = after
+    moves.push(Move { position, before })
+    @note_outputs(network, position, max(before, after))
+  }
 
-  @lengths[position] = after
-  moves.push(Move { position, before })
+  proof one_position_is_a_step(old self, self, network, old moves, moves, first)
+}
+
+// Notes the positions to which a move matters, given the greater of its two lengths.
+inline fn Sweep.note_outputs(edit self, network: Network, position: Int, longer: Int) {
+  proved require @has_room() and @lengths.size == network.nodes.size
+  proved require 0 <= position < @lengths.size
+    and longer.abs() <= network.limit(@direction, position)
+  claim @only_noted_since(old self)
+  claim every each in 0..@lengths.size {
+    @is_stale(each)
+      == ((old self).is_stale(each)
+        or reaches(network.core, @direction, position, each, @lengths[each] - longer))
+  }
+
+  claim never panics
+
+  proof about_outputs(network, @direction, position, longer)
   outputs = network.outputs(@direction)
   for slot in outputs.start(position)..outputs.end(position) {
-    arrival = Arrival {
-      target: outputs.other(slot),
-      length: max(before, after) + outputs.delay(slot),
+    invariant @only_noted_since(old self)
+    invariant every each in 0..@lengths.size {
+      @is_stale(each)
+        == ((old self).is_stale(each) or any done in outputs.start_at(position)..slot {
+          outputs.other_at(done) == each and longer + outputs.delay_at(done) >= @lengths[each]
+        })
     }
 
+    arrival = Arrival { target: outputs.other(slot), length: longer + outputs.delay(slot) }
     if @matters(arrival) { @note(arrival.target) }
   }
 }
 
-// Takes words of stale turns for as long as they depend only on turns before the first.
-inline fn Sweep.take_batch(edit self, network: Network, first: Int, edit moves: List<Move>) {
+// Returns the turn at which the batch ended.
+inline fn Sweep.settle_batch(
+  edit self,
+  network: Network,
+  first: Int,
+  edit moves: List<Move>,
+  edit arrivals: List<Arrival>,
+  opposite: [Int],
+) -> Int {
+  proved require @fits(network) and @stale.starts_at(first)
+  proved require 0 <= first < 64 * @last_inputs.size and @last_inputs[first >> 6] < first
+  claim first < result and @has_stepped(old self, network, old moves, moves, result)
+  claim never panics
+
+  done = moves.size
+  end = @take_batch(network, first, edit moves)
+  kept = @recalculate_batch(network, edit moves[done..])
+  spec changed = moves[done..][..kept]
+  moves.truncate(done + kept)
+  prove moves[done..] == changed and (old moves).is_prefix_of(moves)
+  count = @list_arrivals(network, moves[done..], edit arrivals)
+  spec listed = arrivals[..count]
+  @note_arrivals(network, edit arrivals[..count])
+  proof arrivals_are_effects(network, @direction, changed, old @lengths, @lengths, listed)
+  prove every position in 0..@lengths.size {
+    if (old self).is_stale(position) and turn_of(network, @direction, position) < end {
+      is_settled(network.core, @direction, @lengths, position)
+    } else {
+      @lengths[position] == (old @lengths)[position]
+    }
+  }
+
+  proof batch_is_a_step(old self, self, network, old moves, moves, first, end)
+  prefetch_for_report(network, moves[done..], opposite)
+  end
+}
+
+inline fn prefetch_for_report(network: Network, moves: [Move], opposite: [Int]) {
+  for move in moves {
+    network.nodes.prefetch(move.position)
+    opposite.prefetch(move.position)
+  }
+}
+
+// Takes words of stale turns for as long as they depend only on turns before the first, and
+// returns the turn after the last word.
+inline fn Sweep.take_batch(edit self, network: Network, first: Int, edit moves: List<Move>) -> Int {
+  proved require @fits(network) and @stale.starts_at(first)
+  proved require 0 <= first < 64 * @last_inputs.size and @last_inputs[first >> 6] < first
+  claim first < result and is_fed_by(network, @direction, result, first - 1)
+  claim @only_noted_since(old self) and (old moves).is_prefix_of(moves)
+  claim every turn: Int {
+    @stale.has(turn) == (turn >= result and (old @stale).has(turn))
+  }
+
+  claim (old self).is_batch(moves[old moves.size..], result)
+  claim never panics
+
   limit = moves.size + batch_size
-  var next = first
+  var next = first, end = first
   while moves.size < limit and @last_inputs[next >> 6] < first {
-    var bits = @stale.take_word(next)
-    while bits != 0 {
-      position = @flip((next & ~63) + bits.trailing_zeros())
-      network.inputs(:forward).prefetch_row(position)
-      network.inputs(:backward).prefetch_row(position)
-      moves.push(Move { position, before: @lengths[position] })
-      bits &= bits - 1
+    invariant @only_noted_since(old self) and (old moves).is_prefix_of(moves)
+    invariant @stale.starts_at(next) and first <= end <= next < @lengths.size
+    invariant if end == first {
+      moves.size < limit and next == first
+    } else {
+      is_fed_by(network, @direction, end, first - 1)
     }
 
-    next = @stale.first() else return
+    invariant every turn: Int { @stale.has(turn) == (turn >= end and (old @stale).has(turn)) }
+    invariant (old self).is_batch(moves[old moves.size..], end)
+    decreases @lengths.size - next
+
+    base = (next >> 6) * 64
+    var bits = @stale.take_word(next)
+    spec var reached = next
+    while bits != 0 {
+      invariant base <= reached <= base + 64 and (old moves).is_prefix_of(moves)
+      invariant every turn in base..base + 64 {
+        is_set(bits, turn - base) == (turn >= reached and (old @stale).has(turn))
+      }
+
+      invariant (old self).is_batch(moves[old moves.size..], reached)
+      decreases bits
+
+      proof lowest_bit(bits)
+      proof clearing_lowest_bit(bits)
+      turn = base + bits.trailing_zeros()
+      prove turn >= reached and (old @stale).has(turn)
+      position = @flip(turn)
+      network.inputs(:forward).prefetch_row(position)
+      network.inputs(:backward).prefetch_row(position)
+      move = Move { position, before: @lengths[position] }
+      spec taken = moves[old moves.size..]
+      proof batch_grows(old self, taken, reached, turn, move)
+      moves.push(move)
+      prove moves[old moves.size..] == taken + [move]
+      bits &= bits - 1
+      spec reached = turn + 1
+    }
+
+    proof lowest_bit(0)
+    end = base + 64
+    next = @stale.first() else break
   }
+
+  end
 }
 
 // Gathers at the front of the batch those whose lengths change, and returns their number.
 inline fn Sweep.recalculate_batch(edit self, network: Network, edit batch: [Move]) -> Int {
+  proved require is_bounded(network, @direction, @lengths) and are_in_order(@direction, batch)
+  proved require every move in batch { @lengths.get(move.position) == move.before }
+
+  claim 0 <= result <= batch.size
+    and lists_moves(@direction, batch[..result], old @lengths, @lengths)
+  claim is_recalculated(network, @direction, old batch, old @lengths, @lengths)
+  claim never panics
+
   inputs = network.inputs(@direction)
-  for move in batch {
-    (start, end) = (inputs.start(move.position), inputs.end(move.position))
-    if start == end { continue }
-    for k in 0..stride { @lengths.prefetch(inputs.other(min(start + k, end - 1))) }
-  }
+  for move in batch { @prefetch_inputs(network, inputs, move.position) }
 
   var kept = 0
   for at in 0..batch.size {
+    invariant 0 <= kept <= at
+      and every later in at..batch.size { batch[later] == (old batch)[later] }
+    invariant lists_moves(@direction, batch[..kept], old @lengths, @lengths)
+    invariant is_recalculated(network, @direction, (old batch)[..at], old @lengths, @lengths)
+
     move = batch[at]
-    after = @recalculate(network, inputs, move.position, _ => {})
+    (after, _) = @recalculate(network, inputs, move.position)
+    spec earlier = batch[..kept]
+    proof recalculating_in_order(
+      network,
+      @direction,
+      old batch,
+      at,
+      earlier,
+      old @lengths,
+      @lengths,
+      after,
+    )
     @lengths[move.position] = after
     batch[kept] = move
     kept += Int(after != move.before)
+    prove batch[..kept] == if after == move.before { earlier } else { earlier + [move] }
   }
 
   kept
+}
+
+inline fn Sweep.prefetch_inputs(self, network: Network, inputs: Arcs, position: Int) {
+  proved require identical(inputs, network.inputs(@direction))
+    and 0 <= position < network.nodes.size
+  claim never panics
+
+  proof about_row(network, @direction, position)
+  (start, end) = (inputs.start(position), inputs.end(position))
+  if start == end { return }
+  for k in 0..stride { @lengths.prefetch(inputs.other(min(start + k, end - 1))) }
 }
 
 // Puts an arrival for each of the moves' outputs at the front of the list, and returns their
@@ -200,39 +436,116 @@ inline fn Sweep.list_arrivals(
   moves: [Move],
   edit arrivals: List<Arrival>,
 ) -> Int {
+  proved require is_bounded(network, @direction, @lengths)
+  proved require every move in moves {
+    0 <= move.position < @lengths.size
+      and move.before.abs() <= network.limit(@direction, move.position)
+  }
+
+  claim 0 <= result <= arrivals.size
+    and are_arrivals(network, @direction, @lengths, moves, arrivals[..result])
+  claim never panics
+
   outputs = network.outputs(@direction)
   var count = 0
-  for move in moves {
+  for at, move in moves {
+    invariant 0 <= count <= arrivals.size
+    invariant are_arrivals(network, @direction, @lengths, moves[..at], arrivals[..count])
+
     longer = max(move.before, @lengths[move.position])
-    (start, end) = (outputs.start(move.position), outputs.end(move.position))
-    for first in start..end by stride {
-      if count + stride > arrivals.size {
-        arrivals.grow_by(count + 8 * stride, Arrival { target: 0, length: 0 })
-      }
-
-      edit room = arrivals[count..count + stride]
-      for k in 0..stride {
-        slot = min(first + k, end - 1)
-        room[k] = Arrival { target: outputs.other(slot), length: longer + outputs.delay(slot) }
-        @lengths.prefetch(outputs.other(slot))
-      }
-
-      count += min(stride, end - first)
-    }
+    proof about_outputs(network, @direction, move.position, longer)
+    spec earlier = arrivals[..count]
+    count = add_arrivals(outputs, move.position, longer, edit arrivals, count, @lengths)
+    proof arrivals_grow(network, @direction, @lengths, moves, at, earlier, arrivals[..count])
   }
 
   count
 }
 
+// Puts one position's arrivals after those that are done, and returns their new number.
+inline fn add_arrivals(
+  outputs: Arcs,
+  position: Int,
+  longer: Int,
+  edit arrivals: List<Arrival>,
+  done: Int,
+  lengths: [Int],
+) -> Int {
+  proved require 0 <= done <= arrivals.size and can_leave(outputs, position, longer)
+  claim done <= result <= arrivals.size
+  claim adds_row(outputs, position, longer, (old arrivals)[..done], arrivals[..result])
+  claim never panics
+
+  (start, end) = (outputs.start(position), outputs.end(position))
+  for group in 0..(end - start + stride - 1) / stride {
+    spec written = done + min(group * stride, end - start)
+
+    invariant written <= arrivals.size
+      and every at in 0..done { arrivals[at] == (old arrivals)[at] }
+    invariant every at in done..written {
+      is_by_slot(arrivals[at], outputs, start + at - done, longer)
+    }
+
+    count = done + group * stride
+    if count + stride > arrivals.size {
+      arrivals.grow_by(count + 8 * stride, Arrival { target: 0, length: 0 })
+    }
+
+    for k in 0..stride {
+      invariant every at in 0..done { arrivals[at] == (old arrivals)[at] }
+      invariant every at in done..min(count + k, done + end - start) {
+        is_by_slot(arrivals[at], outputs, start + at - done, longer)
+      }
+
+      slot = min(start + group * stride + k, end - 1)
+      arrivals[count + k] = Arrival {
+        target: outputs.other(slot),
+        length: longer + outputs.delay(slot),
+      }
+
+      lengths.prefetch(outputs.other(slot))
+    }
+  }
+
+  done + end - start
+}
+
 inline fn Sweep.note_arrivals(edit self, network: Network, edit arrivals: [Arrival]) {
+  proved require @has_room() and every arrival in arrivals { 0 <= arrival.target < @lengths.size }
+  claim @only_noted_since(old self)
+  claim every each in 0..@lengths.size {
+    @is_stale(each)
+      == ((old self).is_stale(each) or has_arrival(old arrivals, each, @lengths[each]))
+  }
+
+  claim never panics
+
   var kept = 0
   for at in 0..arrivals.size {
+    invariant 0 <= kept <= at
+      and every later in at..arrivals.size { arrivals[later] == (old arrivals)[later] }
+    invariant every each in arrivals[..kept] {
+      (old arrivals).has(each)
+        and 0 <= each.target < @lengths.size
+        and each.length >= @lengths[each.target]
+    }
+
+    invariant every each in (old arrivals)[..at] {
+      each.length < @lengths[each.target] or arrivals[..kept].has(each)
+    }
+
     arrival = arrivals[at]
     arrivals[kept] = arrival
     kept += Int(@matters(arrival))
   }
 
-  for arrival in arrivals[..kept] {
+  for at, arrival in arrivals[..kept] {
+    invariant @only_noted_since(old self)
+    invariant every each in 0..@lengths.size {
+      @is_stale(each)
+        == ((old self).is_stale(each) or has_arrival(arrivals[..at], each, @lengths[each]))
+    }
+
     network.inputs(:forward).prefetch_start(arrival.target)
     network.inputs(:backward).prefetch_start(arrival.target)
     @note(arrival.target)
@@ -241,6 +554,11 @@ inline fn Sweep.note_arrivals(edit self, network: Network, edit arrivals: [Arriv
 
 // Asks for the memory that an edit to this edge will read first.
 pub fn Sweep.prefetch_edge(self, network: Network, number: Int) {
+  proved require 0 <= number < network.plan.edges.size
+  claim never panics
+
+  proof about_edge(network, number)
+
   if network.seat_of_edge(number) is not none { return }
   edge = network.plan.edges[number]
   (from, to) = (network.positions[edge.from], network.positions[edge.to])

@@ -204,6 +204,14 @@ pub proof fn lowest_bit(word: u64) {
   claim every k in 0..word.trailing_zeros() { not is_set(word, k) }
 }
 
+pub proof fn clearing_lowest_bit(word: u64) {
+  require word != 0
+  claim word & u64(word - 1) < word
+  claim every k in 0..64 {
+    is_set(word & u64(word - 1), k) == (is_set(word, k) and k != word.trailing_zeros())
+  }
+}
+
 proof fn highest_bit(word: u64) {
   claim word == 0 or is_set(word, word.bit_width() - 1)
   claim every k in word.bit_width()..64 { not is_set(word, k) }
