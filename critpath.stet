@@ -4,9 +4,10 @@
 pub module
 
 import ./engine/answers
+import ./engine/network { about_plan_edge }
 import ./engine/paths as listing
 import ./engine/plan as plans
-import ./engine/timing { Timing }
+import ./engine/timing { Timing, about_times, edge_is_no_longer, length_is_reached, lengths_agree }
 
 pub type Node = plans.Node
 pub type Edge = plans.Edge
@@ -33,16 +34,17 @@ pub fn Schedule.plan(self) -> read Plan { @timing.network.plan }
 
 pub fn Schedule.times(self, node: Int) -> Times {
   require 0 <= node < @plan().nodes.size
-  tested claim never panics
+  claim never panics
 
   @timing.times(node)
 }
 
 pub fn Schedule.slack(self, node: Int) -> Int {
   require 0 <= node < @plan().nodes.size
-  tested claim never panics
+  claim never panics
   claim result == @times(node).latest - @times(node).earliest
 
+  proof about_times(@timing, node)
   @times(node).slack()
 }
 
@@ -75,14 +77,15 @@ pub fn Schedule.paths(self) -> Paths {
 // It returns a change for each node whose times differ from what they were before the call. A node
 // is listed after any that lead to it.
 pub fn Schedule.apply(edit self, edits: [Edit]) -> ignorable List<Change> fails Problem {
-  tested claim succeeds == every change in edits { plans.is_valid_edit((old self).plan(), change) }
-  tested claim if succeeds {
+  claim succeeds == every change in edits { plans.is_valid_edit((old self).plan(), change) }
+  claim if succeeds {
     is_result_of(old self, edits, self, result)
   } else {
     identical(self, old self)
   }
 
-  tested claim never panics
+  claim never panics
+  claim terminates
 
   for change in edits { plans.check_edit(@plan(), change) }
   @timing.apply(edits)
@@ -90,8 +93,8 @@ pub fn Schedule.apply(edit self, edits: [Edit]) -> ignorable List<Change> fails 
 
 pub fn Schedule.set_delay(edit self, edge: Int, delay: Int) -> ignorable List<Change>
     fails Problem {
-  tested claim succeeds == plans.is_valid_edit((old self).plan(), :delay(edge, delay))
-  tested claim if succeeds {
+  claim succeeds == plans.is_valid_edit((old self).plan(), :delay(edge, delay))
+  claim if succeeds {
     is_result_of(old self, [:delay(edge, delay)], self, result)
   } else {
     identical(self, old self)
@@ -102,8 +105,8 @@ pub fn Schedule.set_delay(edit self, edge: Int, delay: Int) -> ignorable List<Ch
 
 pub fn Schedule.set_release(edit self, start: Int, time: Int) -> ignorable List<Change>
     fails Problem {
-  tested claim succeeds == plans.is_valid_edit((old self).plan(), :release(start, time))
-  tested claim if succeeds {
+  claim succeeds == plans.is_valid_edit((old self).plan(), :release(start, time))
+  claim if succeeds {
     is_result_of(old self, [:release(start, time)], self, result)
   } else {
     identical(self, old self)
@@ -114,8 +117,8 @@ pub fn Schedule.set_release(edit self, start: Int, time: Int) -> ignorable List<
 
 pub fn Schedule.set_deadline(edit self, end: Int, time: Int) -> ignorable List<Change>
     fails Problem {
-  tested claim succeeds == plans.is_valid_edit((old self).plan(), :deadline(end, time))
-  tested claim if succeeds {
+  claim succeeds == plans.is_valid_edit((old self).plan(), :deadline(end, time))
+  claim if succeeds {
     is_result_of(old self, [:deadline(end, time)], self, result)
   } else {
     identical(self, old self)
@@ -154,5 +157,56 @@ pub spec fn is_exact_report(changes: [Change], before: Schedule, after: Schedule
 // Times depend on the plan alone, and not on the edits that led to it.
 pub proof fn same_plan_same_times(a: Schedule, b: Schedule, node: Int) {
   require a.plan() == b.plan() and 0 <= node < a.plan().nodes.size
-  tested claim a.times(node) == b.times(node)
+  claim a.times(node) == b.times(node)
+
+  lengths_agree(a.timing, b.timing, :forward, node)
+  lengths_agree(a.timing, b.timing, :backward, node)
+}
+
+// A node is no earlier than its release time and its edges make it, and no later than its deadline
+// and its edges allow.
+pub proof fn times_respect_the_plan(schedule: Schedule, node: Int) {
+  require 0 <= node < schedule.plan().nodes.size
+
+  spec plan = schedule.plan()
+  spec times = schedule.times(node)
+
+  claim if plan.nodes[node].release is some(release) {
+    times.earliest == release
+  } else {
+    any edge in plan.edges {
+      edge.to == node and times.earliest == schedule.times(edge.from).earliest + edge.delay
+    }
+  }
+
+  claim if plan.nodes[node].deadline is some(deadline) {
+    times.latest == deadline
+  } else {
+    any edge in plan.edges {
+      edge.from == node and times.latest == schedule.times(edge.to).latest - edge.delay
+    }
+  }
+
+  claim every edge in plan.edges {
+    if edge.to == node {
+      times.earliest >= schedule.times(edge.from).earliest + edge.delay
+    }
+  }
+
+  claim every edge in plan.edges {
+    if edge.from == node { times.latest <= schedule.times(edge.to).latest - edge.delay }
+  }
+
+  length_is_reached(schedule.timing, :forward, node)
+  length_is_reached(schedule.timing, :backward, node)
+  prove every number, edge in plan.edges {
+    0 <= edge.from < plan.nodes.size
+      and 0 <= edge.to < plan.nodes.size
+      and schedule.times(edge.to).earliest >= schedule.times(edge.from).earliest + edge.delay
+      and schedule.times(edge.from).latest <= schedule.times(edge.to).latest - edge.delay
+  } by {
+    about_plan_edge(plan, number)
+    edge_is_no_longer(schedule.timing, :forward, number)
+    edge_is_no_longer(schedule.timing, :backward, number)
+  }
 }

@@ -6,6 +6,6 @@ test "the laws hold after edits" (seed: u64, spread: Spread) {
   schedule.apply(random_edits(edit rng, schedule.plan(), spread))
   node = rng.below(schedule.plan().nodes.size)
   equals_a_fresh_calculation(schedule, node)
-  times_respect_the_plan(schedule, node)
+  proof critpath.times_respect_the_plan(schedule, node)
   expect 0 < list_paths_through(schedule, node).size <= list_paths(schedule).size
 }

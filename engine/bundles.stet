@@ -24,6 +24,15 @@ pub inline fn Job.times(self, span: Times) -> Times {
   Times { earliest: span.earliest + @lead, latest: span.latest - @trail }
 }
 
+pub spec fn Job.has_times(self, span: Times, times: Times) -> Bool {
+  times.earliest == span.earliest + @lead and times.latest == span.latest - @trail
+}
+
+// Whether its times in this span can be worked out with no overflow.
+pub spec fn Job.fits(self, span: Times) -> Bool {
+  (span.earliest + @lead).abs() < 1 << 63 and (span.latest - @trail).abs() < 1 << 63
+}
+
 // Either every strand has a job, or none does.
 pub type Bundle {
   pub readonly from: Int,

@@ -336,7 +336,7 @@ pub inline fn Network.bundle_at(self, position: Int) -> u32? {
 pub fn Network.seat_of_edge(self, edge: Int) -> Seat? { seat_in(@seats, edge) }
 
 pub fn Network.seat_of_node(self, node: Int) -> Seat? {
-  if @positions[node] < bundled { none } else { @seats[@positions[node] - bundled] }
+  if @positions[node] < bundled { none } else { @seats.get(@positions[node] - bundled) }
 }
 
 // The arcs by which a walk in this direction can reach each position.

@@ -1,70 +1,172 @@
-// Lists the nodes whose times an edit changed.
+// Lists the nodes whose times an edit changed. Only the proofs use `was`, which is the timing
+// before the edit.
 
-import parallel
+part proofs/report
+
 import ./answers { Change, Times }
-import ./bundles { Job }
-import ./plan { Edit }
-import ./sweep { Move }
-import ./timing { Timing }
+import ./bundles { Bundle }
+import ./draft { Draft, adds_jobs }
+import ./network {
+  Network, about_bundle, about_edge, about_node, about_position, about_strand, keeps_jobs,
+}
+import ./plan { Edit, is_valid_edit }
+import ./ranking { top_is_best }
+import ./seating { Seat }
+import ./sweep { Move, has_move, lists_moves }
+import ./timing { Timing, about_job, about_lengths, about_placed, about_stand_in, about_times }
+import ./walks { Direction }
 
 // A job in a bundle that's had a delay edited, and the times that it had until then.
-pub type EditedJob { stand_in: Int, strand: Int, before: Times }
+pub data EditedJob { stand_in: u32, strand: u32, before: Times }
 
-// The bundled job whose delay is about to be edited, if there is one.
-pub fn job_before_edit(timing: Timing, change: Edit) -> EditedJob? {
-  :delay(edge, _) = change else return none
-  seat = try timing.network.seat_of_edge(edge)
-  bundle = timing.network.bundles[seat.bundle]
-  before = (try bundle.jobs.get(seat.strand)).times(timing.span(bundle))
-  EditedJob { stand_in: timing.network.stand_in(seat.bundle), strand: seat.strand, before }
+// A report is in the order of positions, and a bundle's jobs are in the order of their strands.
+inline fn EditedJob.place(self) -> u64 { u64(@stand_in) * strand_limit + @strand }
+
+const strand_limit = 1 << 32
+
+// The bundled jobs whose delays are about to be edited, once each and in order.
+pub fn list_edited_jobs(timing: Timing, edits: [Edit]) -> List<EditedJob> {
+  proved require every change in edits { is_valid_edit(timing.network.plan, change) }
+  claim are_jobs_of(timing, result)
+  claim every change in edits { is_listed(timing.network, change, result) }
+  claim never panics
+
+  var jobs = List<EditedJob>()
+  for at, change in edits {
+    invariant every job in jobs { is_job_of(timing, job) }
+    invariant every done in edits[..at] { is_listed(timing.network, done, jobs) }
+
+    if job_before_edit(timing, change) is some(job) { jobs.push(job) }
+  }
+
+  sort_jobs(edit jobs)
+  jobs
 }
 
-// The edited jobs are in any order, and may be repeated.
+inline fn sort_jobs(edit jobs: List<EditedJob>) {
+  claim are_rising(jobs) and every job in jobs { (old jobs).has(job) }
+  claim every job in old jobs { has_place(jobs, job.place()) }
+  claim never panics
+
+  if jobs.size < 2 { return }
+  jobs.sort_by(job => job.place())
+  proof dedup_keeps_places(jobs)
+  jobs.dedup_by(job => job.place())
+}
+
+fn job_before_edit(timing: Timing, change: Edit) -> EditedJob? {
+  proved require is_valid_edit(timing.network.plan, change)
+  claim if result is some(job) {
+    is_job_of(timing, job) and is_listed(timing.network, change, [job])
+  } else {
+    is_listed(timing.network, change, [])
+  }
+
+  claim never panics
+
+  :delay(edge, _) = change else return none
+  seat = try timing.network.seat_of_edge(edge)
+  proof about_edge(timing.network, edge)
+  proof about_bundle(timing.network, seat.bundle)
+  bundle = timing.network.bundles[seat.bundle]
+  job = try bundle.jobs.get(seat.strand)
+  proof job_fits(timing, seat.bundle, seat.strand)
+  before = job.times(timing.span(bundle))
+  EditedJob { stand_in: u32(timing.network.stand_in(seat.bundle)), strand: seat.strand, before }
+}
+
 pub fn list_changes(
   timing: Timing,
   forward: [Move],
   backward: [Move],
-  take edited: List<EditedJob>,
+  edited: [EditedJob],
+  was: ProofOnly<Timing>,
 ) -> List<Change> {
-  moved = merge_moves(timing, forward, backward)
+  proved require is_edited(was, timing, edited) and are_moves(was, timing, forward, backward)
+  claim is_exact(result, was, timing)
+  claim never panics
+
+  moved = merge_moves(timing, forward, backward, was)
   network = timing.network
   if edited.is_empty()
       and (network.bundles.is_empty()
         or moved.all(change => change.node < network.plan.nodes.size)) {
+    proof moved_nodes_are_all(moved, was, timing, edited)
     return moved
   }
 
-  edited.sort_by(job => (job.stand_in, job.strand))
-  edited.dedup_by(job => (job.stand_in, job.strand))
-
   // An edited bundle's jobs can all move while its stand-in doesn't, so it's added in any case.
-  var draft = Draft { timing, forward, backward, edited }
-  for change in moved {
-    while draft.edited.first() is some(job) and job.stand_in < network.positions[change.node] {
-      draft.add_bundle(job.stand_in)
+  var draft = Draft.new(), next_moved = 0, next_edited = 0
+  spec var reached = 0
+  while next_moved < moved.size or next_edited < edited.size {
+    invariant 0 <= next_moved <= moved.size and 0 <= reached <= network.nodes.size
+    invariant every at, change in moved {
+      (at < next_moved) == (position_of(timing, change) < reached)
     }
 
-    if change.node < network.plan.nodes.size {
-      draft.singles.push(change)
+    invariant splits_at(edited, next_edited, reached * strand_limit)
+    invariant is_exact_until(draft.changes, was, timing, reached * strand_limit)
+    decreases network.nodes.size - reached
+
+    ahead = if next_moved < moved.size {
+      Int(network.positions[moved[next_moved].node])
     } else {
-      draft.add_bundle(network.positions[change.node])
+      Int.max_value()
     }
+
+    position = if next_edited < edited.size {
+      min(ahead, edited[next_edited].stand_in)
+    } else {
+      ahead
+    }
+
+    proof skipping_positions(draft.changes, moved, was, timing, edited, reached, position)
+    if network.nodes[position] < network.plan.nodes.size {
+      proof adding_a_position(draft.changes, moved[next_moved], was, timing, edited)
+      draft.add(moved[next_moved])
+    } else {
+      next_edited =
+        add_bundle(edit draft, timing, position, forward, backward, edited, next_edited, was)
+    }
+
+    next_moved += Int(ahead == position)
+    spec reached = position + 1
   }
 
-  while draft.edited.first() is some(job) { draft.add_bundle(job.stand_in) }
-  if draft.shifts.is_empty() { take draft.singles } else { write_out(draft.singles, draft.shifts) }
+  proof skipping_positions(draft.changes, moved, was, timing, edited, reached, strand_limit)
+  proof report_is_short(draft.changes, was, timing, strand_limit * strand_limit)
+  draft.write_out()
 }
 
 // Merges what the two sweeps have just moved into one list, in the forward order. Each sweep gives
 // its moves in its own order, so the backward ones are read from the end.
-fn merge_moves(timing: Timing, forward: [Move], backward: [Move]) -> List<Change> {
+fn merge_moves(
+  timing: Timing,
+  forward: [Move],
+  backward: [Move],
+  was: ProofOnly<Timing>,
+) -> List<Change> {
+  proved require are_moves(was, timing, forward, backward)
+  claim lists_positions(result, was, timing, timing.network.nodes.size)
+  claim never panics
+
   var changes = List<Change>(), next = 0, left = backward.size
   changes.reserve_exact(forward.size + backward.size)
+  spec var reached = 0
   while next < forward.size or left > 0 {
+    invariant 0 <= next <= forward.size
+      and 0 <= left <= backward.size
+      and reached <= timing.network.nodes.size
+    invariant every at, move in forward { (at < next) == (move.position < reached) }
+    invariant every at, move in backward { (at >= left) == (move.position < reached) }
+    invariant lists_positions(changes, was, timing, reached)
+    decreases forward.size - next + left
+
     ahead = if next < forward.size { forward[next].position } else { Int.max_value() }
     behind = if left > 0 { backward[left - 1].position } else { Int.max_value() }
     position = min(ahead, behind)
 
+    proof about_lengths(was.network, was.forward, was.backward, position)
     after = timing.times_at(position)
     var before = after
     if ahead == position {
@@ -77,101 +179,162 @@ fn merge_moves(timing: Timing, forward: [Move], backward: [Move]) -> List<Change
       left -= 1
     }
 
-    changes.push(Change { node: timing.network.nodes[position], before, after })
+    prove before.earliest == was.forward.lengths[position]
+      and before.latest == -was.backward.lengths[position]
+    change = Change { node: timing.network.nodes[position], before, after }
+    proof listing_a_position(changes, change, was, timing, reached, position)
+    changes.push(change)
+    spec reached = position + 1
   }
 
   changes
 }
 
-// A report in which the jobs that moved together haven't been written out yet.
-type Draft {
-  timing: read Timing,
+// Adds the changes to a bundle's jobs. Its edited jobs begin at `first`, and it returns their end.
+fn add_bundle(
+  edit draft: Draft,
+  timing: Timing,
+  stand_in: Int,
   forward: [Move],
   backward: [Move],
-  edited: [EditedJob],  // Those that are still to be added.
-  singles: List<Change> = [],
-  shifts: List<Shift> = [],
+  edited: [EditedJob],
+  first: Int,
+  was: ProofOnly<Timing>,
+) -> Int {
+  from timing
+  proved require is_edited(was, timing, edited) and are_moves(was, timing, forward, backward)
+  proved require 0 <= stand_in < timing.network.nodes.size
+    and timing.network.nodes[stand_in] >= timing.network.plan.nodes.size
+  proved require splits_at(edited, first, stand_in * strand_limit)
+  proved require is_exact_until(draft.changes, was, timing, stand_in * strand_limit)
+  claim splits_at(edited, result, (stand_in + 1) * strand_limit)
+  claim is_exact_until(draft.changes, was, timing, (stand_in + 1) * strand_limit)
+  claim never panics
+
+  network = timing.network
+  number = network.nodes[stand_in] - network.plan.nodes.size
+  proof about_position(network, stand_in)
+  proof about_bundle(network, number)
+  bundle = network.bundles[number]
+  after = timing.span(bundle)
+  before = span_before(timing, bundle, forward, backward, was)
+
+  var start = 0, next = first
+  while next < edited.size and edited[next].stand_in == stand_in {
+    invariant 0 <= start <= bundle.jobs.size
+      and splits_at(edited, next, stand_in * strand_limit + start)
+    invariant is_exact_until(draft.changes, was, timing, stand_in * strand_limit + start)
+
+    strand = Int(edited[next].strand)
+    proof about_edited_job(was, timing, edited, next, number)
+    add_unedited(edit draft, timing, number, start, strand, before, after, edited, was)
+    job = bundle.jobs[strand]
+    proof job_fits(timing, number, strand)
+    change = Change { node: job.node, before: edited[next].before, after: job.times(after) }
+    proof adding_a_job(draft.changes, change, was, timing, number, strand)
+    if change.before != change.after { draft.add(change) }
+    (start, next) = (strand + 1, next + 1)
+  }
+
+  add_unedited(edit draft, timing, number, start, bundle.jobs.size, before, after, edited, was)
+  proof ending_a_bundle(draft.changes, was, timing, number)
+  next
 }
 
-// Jobs whose span has changed, and how many of the single changes come before them.
-type Shift { jobs: [Job], before: Times, after: Times, singles: Int }
+// Adds the changes to a range of a bundle's jobs that have only moved with its span.
+inline fn add_unedited(
+  edit draft: Draft,
+  timing: Timing,
+  number: Int,
+  start: Int,
+  end: Int,
+  before: Times,
+  after: Times,
+  edited: [EditedJob],
+  was: ProofOnly<Timing>,
+) {
+  from timing
+  proved require is_edited(was, timing, edited) and 0 <= number < timing.network.bundles.size
+  spec bundle = timing.network.bundles[number]
+  spec base = timing.network.stand_in(number) * strand_limit
+  proved require 0 <= start <= end <= bundle.jobs.size
+  proved require was.has_span(bundle, before) and timing.has_span(bundle, after)
+  proved require every job in edited { not base + start <= job.place() < base + end }
+  proved require is_exact_until(draft.changes, was, timing, base + start)
+  claim is_exact_until(draft.changes, was, timing, base + end)
+  claim never panics
 
-// A shift has at most this many jobs, so that threads can share a large bundle.
-const max_shift = 4096
-
-// A shorter report than this is written by one thread.
-const min_shared = 1 << 15
-
-fn Draft.add_bundle(edit self, stand_in: Int) {
-  network = @timing.network
-  bundle = network.bundles[network.bundle_at(stand_in) else panic("it's a stand-in")]
-  after = @timing.span(bundle)
-  (from, to) = (network.positions[bundle.from], network.positions[bundle.to])
-  var before = copy after
-  if @forward.get(@forward.partition_point(each => each.position < from)) is some(move)
-      and move.position == from {
-    before.earliest = move.before
+  jobs = timing.network.bundles[number].jobs[start..end]
+  prove every at, job in jobs { moves_with_span(job, was, timing, before, after) } by {
+    about_unedited_job(was, timing, edited, number, start + at, before, after)
   }
 
-  if @backward.get(@backward.partition_point(each => each.position > to)) is some(move)
-      and move.position == to {
-    before.latest = -move.before
-  }
-
-  var start = 0
-  while @edited.first() is some(edited) and edited.stand_in == stand_in {
-    @add_shifts(bundle.jobs[start..edited.strand], before, after)
-    job = bundle.jobs[edited.strand]
-    change = Change { node: job.node, before: edited.before, after: job.times(after) }
-    if change.before != change.after { @singles.push(change) }
-    start = edited.strand + 1
-    @edited = @edited[1..]
-  }
-
-  @add_shifts(bundle.jobs[start..], before, after)
+  proof report_is_short(draft.changes, was, timing, base + start)
+  if before != after { draft.add_jobs(jobs, before, after) }
+  proof adding_jobs(
+    old draft.changes,
+    draft.changes,
+    was,
+    timing,
+    number,
+    start,
+    end,
+    before,
+    after,
+  )
 }
 
-fn Draft.add_shifts(edit self, jobs: [Job], before: Times, after: Times) {
-  from jobs
+inline fn span_before(
+  timing: Timing,
+  bundle: Bundle,
+  forward: [Move],
+  backward: [Move],
+  was: ProofOnly<Timing>,
+) -> Times {
+  proved require timing.network.positions == was.network.positions
+    and are_moves(was, timing, forward, backward)
+  proved require timing.network.is_placed(bundle.from) and timing.network.is_placed(bundle.to)
+  claim was.has_span(bundle, result)
+  claim never panics
 
-  if before == after { return }
-  for part in jobs.chunks(max_shift) {
-    @shifts.push(Shift { jobs: part, before, after, singles: @singles.size })
+  (from, to) = (timing.network.positions[bundle.from], timing.network.positions[bundle.to])
+  proof about_lengths(was.network, was.forward, was.backward, to)
+  Times {
+    earliest: length_before(
+      :forward,
+      forward,
+      timing.forward.lengths,
+      from,
+      proof_only(was.forward.lengths),
+    ),
+    latest: -length_before(
+      :backward,
+      backward,
+      timing.backward.lengths,
+      to,
+      proof_only(was.backward.lengths),
+    ),
   }
 }
 
-fn write_out(singles: [Change], shifts: [Shift]) -> List<Change> {
-  // Each part of the report is some single changes and then a shift.
-  var bounds: List<Int> = [0], shifted = 0
-  for shift in shifts {
-    shifted += shift.jobs.size
-    bounds.push(shift.singles + shifted)
+inline fn length_before(
+  direction: Direction,
+  moves: [Move],
+  lengths: [Int],
+  position: Int,
+  was: ProofOnly<List<Int>>,
+) -> Int {
+  proved require lists_moves(direction, moves, was, lengths) and 0 <= position < lengths.size
+  claim result == was[position]
+
+  at = match direction {
+    :forward => moves.partition_point(move => move.position < position)
+    :backward => moves.partition_point(move => move.position > position)
   }
 
-  zero = Times { earliest: 0, latest: 0 }
-  var changes = List.filled(singles.size + shifted, Change { node: 0, before: zero, after: zero })
-  if changes.size < min_shared {
-    for at, shift in shifts {
-      write_part(singles, shift, edit changes[bounds[at]..bounds[at + 1]])
-    }
+  if at < moves.size and moves[at].position == position {
+    moves[at].before
   } else {
-    parallel.parts(
-      edit changes,
-      bounds,
-      (at, edit part) => write_part(singles, shifts[at], edit part),
-    )
-  }
-
-  written = bounds[shifts.size]
-  changes[written..].copy_from(singles[written - shifted..])
-  changes
-}
-
-fn write_part(singles: [Change], shift: Shift, edit part: [Change]) {
-  Shift { jobs, before, after, .. } = shift
-  count = part.size - jobs.size
-  part[..count].copy_from(singles[shift.singles - count..shift.singles])
-  for at, job in jobs {
-    part[count + at] = Change { node: job.node, before: job.times(before), after: job.times(after) }
+    lengths[position]
   }
 }

@@ -1,13 +1,18 @@
 // A network with both of its sweeps, which it keeps current through edits.
 
+part proofs/timing
+
 import ./answers { Change, Times }
 import ./bundles { Bundle }
-import ./network { Network, both }
-import ./plan { Edit, Plan }
-import ./ranking { Ranking }
+import ./network {
+  Network, about_bundle, about_edge, about_link, about_node, about_plan_edge, about_position,
+  about_strand, both, edge_moves_on, height_is_bounded, keeps_jobs,
+}
+import ./plan { Edge, Edit, Plan, edited, edited_by_all, is_valid_edit }
+import ./ranking { Ranking, top_is_best }
 import ./report
-import ./sweep { Move, Sweep }
-import ./walks { Direction }
+import ./sweep { Move, Sweep, are_in_order, has_move, is_bounded, lists_moves, still_fits }
+import ./walks { Direction, arrival, is_origin, is_settled, source_of, target_of }
 
 pub type Timing {
   pub readonly network: Network,
@@ -15,9 +20,16 @@ pub type Timing {
   pub readonly backward: Sweep,
   pub readonly ends: Ranking,  // These are numbered from the first, and ranked by negated slack.
 }
-  tested claim @is_current()
+  claim @forward.direction is :forward and @forward.is_current(@network)
+  claim @backward.direction is :backward and @backward.is_current(@network)
+  claim @forward.lengths.size == @network.nodes.size
+    and @backward.lengths.size == @network.nodes.size
+  claim @ends.size() == @network.nodes.size - @network.first_end
+  claim ranks_ends(@ends, @network.first_end, @forward.lengths, @backward.lengths)
 
 pub fn Timing.new(take plan: Plan) -> Timing {
+  claim if succeeds { result.network.plan == old plan }
+
   network = Network.new(plan)
   (forward, backward) =
     both(network.plan, () => Sweep.new(network, :forward), () => Sweep.new(network, :backward))
@@ -33,12 +45,22 @@ pub inline fn Timing.sweep(self, direction: Direction) -> read Sweep {
 }
 
 pub fn Timing.times(self, node: Int) -> Times {
+  proved require 0 <= node < @network.plan.nodes.size
+  claim @has_times(node, result)
+  claim never panics
+
+  proof about_times(self, node)
+
   seat = @network.seat_of_node(node) else return @times_at(@network.positions[node])
   bundle = @network.bundles[seat.bundle]
   bundle.jobs[seat.strand].times(@span(bundle))
 }
 
 pub fn Timing.span(self, bundle: Bundle) -> Times {
+  proved require @network.is_placed(bundle.from) and @network.is_placed(bundle.to)
+  claim @has_span(bundle, result)
+  claim never panics
+
   Times {
     earliest: @times_at(@network.positions[bundle.from]).earliest,
     latest: @times_at(@network.positions[bundle.to]).latest,
@@ -46,55 +68,127 @@ pub fn Timing.span(self, bundle: Bundle) -> Times {
 }
 
 pub inline fn Timing.times_at(self, position: Int) -> Times {
+  proved require 0 <= position < @network.nodes.size
+  claim result.earliest == @forward.lengths[position]
+    and result.latest == -@backward.lengths[position]
+  claim never panics
+
+  proof about_lengths(@network, @forward, @backward, position)
+
   Times { earliest: @forward.lengths[position], latest: -@backward.lengths[position] }
 }
 
 // Makes edits that `check_edit` has passed, and reports their effect.
 pub fn Timing.apply(edit self, edits: [Edit]) -> List<Change> {
-  jobs = edits.filter_map(change => report.job_before_edit(self, change))
-  for change in edits {
-    match change {
-      :delay(edge, delay) => {
-        @forward.prefetch_edge(@network, edge)
-        @backward.prefetch_edge(@network, edge)
-        arc = @network.set_delay(edge, delay)
-        @forward.note_arc(arc)
-        @backward.note_arc(arc)
-      }
-      :release(node, time) => {
-        @network.set_release(node, time)
-        @forward.note(@network.positions[node])
-      }
-      :deadline(node, time) => {
-        @network.set_deadline(node, time)
-        @backward.note(@network.positions[node])
-      }
-    }
+  proved require every change in edits { is_valid_edit(@network.plan, change) }
+  claim @network.plan == edited_by_all(old @network.plan, edits)
+  claim @network.has_layout_of(old @network) and report.is_exact(result, old self, self)
+  claim never panics
+  claim terminates
+
+  jobs = report.list_edited_jobs(self, edits)
+  for at, change in edits {
+    invariant every each in edits { is_valid_edit(@network.plan, each) }
+    invariant @network.plan == edited_by_all(old @network.plan, edits[..at])
+    invariant @network.has_layout_of(old @network)
+    invariant @forward.lengths == old @forward.lengths
+      and @backward.lengths == old @backward.lengths
+    invariant is_pending(@forward, :forward, @network)
+      and is_pending(@backward, :backward, @network)
+    invariant report.keeps_other_jobs(old @network, @network, jobs)
+
+    spec before = @network
+    make_edit(edit @network, edit @forward, edit @backward, change)
+    proof report.edit_keeps_other_jobs(old @network, before, @network, change, jobs)
   }
 
   forward_moves = @forward.settle(@network, @backward.lengths)
   backward_moves = @backward.settle(@network, @forward.lengths)
-
-  // The ends come last in the forward order, and so first in the backward one.
-  first_end = @network.first_end
-  arrivals = forward_moves[forward_moves.partition_point(move => move.position < first_end)..]
-  deadlines = backward_moves[..backward_moves.partition_point(move => move.position >= first_end)]
-  for moves in [arrivals, deadlines] {
-    for Move { position, .. } in moves {
-      @ends.set(position - first_end, @forward.lengths[position] + @backward.lengths[position])
-    }
-  }
-
-  report.list_changes(self, forward_moves, backward_moves, jobs)
+  rank_ends(edit @ends, @network, @forward, @backward, :forward, forward_moves)
+  rank_ends(edit @ends, @network, @forward, @backward, :backward, backward_moves)
+  report.list_changes(self, forward_moves, backward_moves, jobs, proof_only(old self))
 }
 
-// Whether the order, the lengths and the tightest end are those that the plan would get afresh.
-spec fn Timing.is_current(self) -> Bool {
-  Timing.new(@network.plan) returns fresh
-    and @network.nodes == fresh.network.nodes
-    and @network.positions == fresh.network.positions
-    and @network.first_end == fresh.network.first_end
-    and @forward == fresh.forward
-    and @backward == fresh.backward
-    and @ends.best() == fresh.ends.best()
+// Edits the network, and notes where each sweep has to begin.
+inline fn make_edit(
+  edit network: Network,
+  edit forward: Sweep,
+  edit backward: Sweep,
+  change: Edit,
+) {
+  proved require is_valid_edit(network.plan, change)
+  proved require is_pending(forward, :forward, network) and is_pending(backward, :backward, network)
+  claim network.plan == edited(old network.plan, change) and network.has_layout_of(old network)
+  claim is_pending(forward, :forward, network) and is_pending(backward, :backward, network)
+  claim forward.lengths == old forward.lengths and backward.lengths == old backward.lengths
+  claim keeps_jobs(old network.bundles, network.bundles, report.edited_seat(old network, change))
+  claim never panics
+
+  prove forward.fits(network) and backward.fits(network)
+  match change {
+    :delay(edge, delay) => {
+      forward.prefetch_edge(network, edge)
+      backward.prefetch_edge(network, edge)
+      arc = network.set_delay(edge, delay)
+      proof about_link(old network, arc.link)
+      proof about_link(network, arc.link)
+      forward.note_arc(arc)
+      backward.note_arc(arc)
+      proof arc_is_covered(old forward, forward, old network, network, arc)
+      proof arc_is_covered(old backward, backward, old network, network, arc)
+    }
+    :release(node, time) => {
+      network.set_release(node, time)
+      forward.note(network.positions[node])
+      proof limits_are_covered(old forward, forward, old network, network)
+      proof limits_are_covered(old backward, backward, old network, network)
+    }
+    :deadline(node, time) => {
+      network.set_deadline(node, time)
+      backward.note(network.positions[node])
+      proof limits_are_covered(old forward, forward, old network, network)
+      proof limits_are_covered(old backward, backward, old network, network)
+    }
+  }
+}
+
+// Ranks again the ends that a sweep has moved.
+inline fn rank_ends(
+  edit ends: Ranking,
+  network: Network,
+  forward: Sweep,
+  backward: Sweep,
+  direction: Direction,
+  moves: [Move],
+) {
+  proved require forward.direction is :forward and forward.is_current(network)
+  proved require backward.direction is :backward and backward.is_current(network)
+  proved require ends.size() == network.nodes.size - network.first_end
+  proved require are_in_order(direction, moves)
+    and every move in moves { move.position < network.nodes.size }
+  claim ends.size() == (old ends).size()
+  claim ranks_moves(old ends, ends, network.first_end, forward.lengths, backward.lengths, moves)
+  claim never panics
+
+  first_end = network.first_end
+  moved = moves_from(first_end, direction, moves)
+  for at, Move { position, .. } in moved {
+    invariant ends.size() == (old ends).size()
+    invariant ranks_moves(old ends, ends, first_end, forward.lengths, backward.lengths, moved[..at])
+
+    proof about_lengths(network, forward, backward, position)
+    ends.set(position - first_end, forward.lengths[position] + backward.lengths[position])
+  }
+}
+
+// The moves from this position on. They come last in the forward order, and first in the backward.
+inline fn moves_from(first: Int, direction: Direction, moves: [Move]) -> [Move] {
+  proved require are_in_order(direction, moves)
+  claim every move in result { move.position >= first and moves.has(move) }
+  claim every move in moves { move.position < first or result.has(move) }
+
+  match direction {
+    :forward => moves[moves.partition_point(move => move.position < first)..]
+    :backward => moves[..moves.partition_point(move => move.position >= first)]
+  }
 }

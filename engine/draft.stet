@@ -1,0 +1,183 @@
+// A report in which the jobs that moved together haven't been written out yet.
+
+import parallel
+import ./answers { Change, Times }
+import ./bundles { Job }
+
+// Each part of the report is some single changes and then a shift. The last singles follow them.
+pub type Draft {
+  singles: List<Change> = [],
+  shifts: List<Shift> = [],
+  bounds: List<Int> = [0],  // Where each part begins, and then where the last one ends.
+  used: Int = 0,            // How many of the singles are in parts.
+  pub readonly changes: ProofOnly<List<Change>> = proof_only([]),
+}
+  claim @bounds.size == @shifts.size + 1 and @bounds[0] == 0 and 0 <= @used <= @singles.size
+  claim @used == 0 or not @shifts.is_empty()
+  claim every bound in @bounds { 0 <= bound <= @bounds[@shifts.size] }
+  claim @changes.size == @bounds[@shifts.size] + @singles.size - @used
+  claim @changes[@bounds[@shifts.size]..] == @singles[@used..]
+  claim every at, shift in @shifts {
+    @bounds[at] <= @bounds[at + 1]
+      and is_part(@changes[@bounds[at]..@bounds[at + 1]], @singles, shift)
+  }
+
+// Jobs whose span has changed, and the first of the singles in their part.
+type Shift { jobs: [Job], before: Times, after: Times, first_single: Int }
+
+// A shift has at most this many jobs, so that threads can share a large bundle.
+const max_shift = 4096
+
+// A shorter report than this is written by one thread.
+const min_shared = 1 << 15
+
+pub fn Draft.new() -> Draft {
+  claim result.changes == []
+
+  Draft {}
+}
+
+pub fn Draft.add(edit self, change: Change) {
+  claim @changes == old @changes + [change]
+
+  @singles.push(change)
+  @changes = proof_only(@changes + [change])
+  prove every at, shift in @shifts {
+    is_part(@changes[@bounds[at]..@bounds[at + 1]], @singles, shift)
+  } by {
+    prove @changes[@bounds[at]..@bounds[at + 1]] == (old @changes)[@bounds[at]..@bounds[at + 1]]
+  }
+}
+
+// Adds a change for each of the jobs, whose span has gone from `before` to `after`.
+pub fn Draft.add_jobs(edit self, jobs: [Job], before: Times, after: Times) {
+  from jobs
+  proved require @changes.size <= 1 << 62
+  proved require every job in jobs { job.fits(before) and job.fits(after) }
+  claim adds_jobs(old @changes, @changes, jobs, before, after)
+  claim never panics
+
+  var done = 0
+  while done < jobs.size {
+    invariant 0 <= done <= jobs.size
+      and adds_jobs(old @changes, @changes, jobs[..done], before, after)
+
+    end = min(done + max_shift, jobs.size)
+    @add_shift(jobs[done..end], before, after)
+    done = end
+  }
+}
+
+fn Draft.add_shift(edit self, jobs: [Job], before: Times, after: Times) {
+  from jobs
+  proved require @changes.size <= 3 << 61
+  proved require every job in jobs { job.fits(before) and job.fits(after) }
+  claim adds_jobs(old @changes, @changes, jobs, before, after)
+  claim never panics
+
+  @bounds.push(@bounds[@shifts.size] + (@singles.size - @used) + jobs.size)
+  @shifts.push(Shift { jobs, before, after, first_single: @used })
+  @used = @singles.size
+  @changes = proof_only(@changes + jobs.map(job => change_of(job, before, after)))
+  prove every at, shift in @shifts {
+    is_part(@changes[@bounds[at]..@bounds[at + 1]], @singles, shift)
+  } by {
+    if at < old @shifts.size {
+      prove @changes[@bounds[at]..@bounds[at + 1]] == (old @changes)[@bounds[at]..@bounds[at + 1]]
+    }
+  }
+}
+
+pub fn Draft.write_out(take self) -> List<Change> {
+  proved require @changes.size <= 1 << 32
+  claim result == old @changes
+  claim never panics
+
+  if @shifts.is_empty() { return take @singles }
+
+  written = @bounds[@shifts.size]
+  var changes = List.filled(written + @singles.size - @used, blank)
+  if changes.size < min_shared {
+    for at in 0..@shifts.size {
+      invariant every done in 0..@bounds[at] { changes[done] == @changes[done] }
+
+      @write_part(at, edit changes[@bounds[at]..@bounds[at + 1]])
+    }
+  } else {
+    parallel.parts(edit changes, @bounds, (at, edit part) => {
+      invariant every done in 0..@bounds[at] { changes[done] == @changes[done] }
+
+      @write_part(at, edit part)
+    })
+  }
+
+  changes[written..].copy_from(@singles[@used..])
+  changes
+}
+
+const zero = Times { earliest: 0, latest: 0 }
+const blank = Change { node: 0, before: zero, after: zero }
+
+fn Draft.write_part(self, number: Int, edit part: [Change]) {
+  proved require 0 <= number < @shifts.size and part.size == @bounds[number + 1] - @bounds[number]
+  spec wanted = @changes[@bounds[number]..@bounds[number + 1]]
+  claim part == wanted
+  claim never panics
+
+  prove is_part(wanted, @singles, @shifts[number])
+  Shift { jobs, before, after, first_single } = @shifts[number]
+  count = part.size - jobs.size
+  part[..count].copy_from(@singles[first_single..first_single + count])
+  for at, job in jobs {
+    invariant every done in 0..count + at { part[done] == wanted[done] }
+
+    prove is_shifted(wanted[count + at], job, before, after)
+    part[count + at] = Change { node: job.node, before: job.times(before), after: job.times(after) }
+  }
+}
+
+// The rest of this file is for proofs, and is never compiled.
+
+spec fn change_of(job: Job, before: Times, after: Times) -> Change {
+  claim if job.fits(before) and job.fits(after) { is_shifted(result, job, before, after) }
+
+  if not (job.fits(before) and job.fits(after)) { return blank }
+  Change {
+    node: job.node,
+    before: Times { earliest: before.earliest + job.lead, latest: before.latest - job.trail },
+    after: Times { earliest: after.earliest + job.lead, latest: after.latest - job.trail },
+  }
+}
+
+pub spec fn is_shifted(change: Change, job: Job, before: Times, after: Times) -> Bool {
+  change.node == job.node
+    and job.has_times(before, change.before)
+    and job.has_times(after, change.after)
+}
+
+pub spec fn adds_jobs(
+  earlier: [Change],
+  changes: [Change],
+  jobs: [Job],
+  before: Times,
+  after: Times,
+) -> Bool {
+  changes.size == earlier.size + jobs.size
+    and earlier.is_prefix_of(changes)
+    and every at in earlier.size..changes.size {
+      is_shifted(changes[at], jobs[at - earlier.size], before, after)
+    }
+}
+
+spec fn is_part(part: [Change], singles: [Change], shift: Shift) -> Bool {
+  opaque
+  count = part.size - shift.jobs.size
+  0 <= shift.first_single <= shift.first_single + count <= singles.size
+    and every at, change in part {
+      if at < count {
+        change == singles[shift.first_single + at]
+      } else {
+        is_shifted(change, shift.jobs[at - count], shift.before, shift.after)
+      }
+    }
+}
