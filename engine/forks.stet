@@ -1,13 +1,29 @@
 // The choices that a path has as it's traced outward from a node, from the longest to the shortest.
 // A choice is an `Entry`, with the length of the longest route that takes it.
 
-import ./ranking { Entry, Ranking, is_better }
-import ./timing { Timing }
+part proofs/forks
+
+import ./network { about_node }
+import ./ranking { Entry, Ranking, above_is_better, is_better, top_is_best }
+import ./seating { bundled }
+import ./sweep { about_inputs, length_by }
+import ./timing { Timing, about_end }
 import ./walks { Direction }
 
 // A place where a path has to choose. The choice's item is the number of an end, or the slot of one
 // of the arcs that reach a position in that direction, or the number of one of a bundle's strands.
-pub type Fork = ends | inputs(Direction, u32) | strands(Direction, u32)
+// A trace that begins at a bundled job is halfway along a strand, and its only choice is 0.
+pub type Fork = ends | inputs(Direction, u32) | strands(Direction, u32) | job(Direction, u32)
+
+pub fn is_in_tail(fork: Fork) -> Bool {
+  fork is :inputs(:backward, _) | :strands(:backward, _) | :job(:backward, _)
+}
+
+// The fork at which a trace from this node begins.
+pub fn fork_at(timing: Timing, direction: Direction, node: Int) -> Fork {
+  position = timing.network.positions[node]
+  if position < bundled { :inputs(direction, position) } else { :job(direction, u32(node)) }
+}
 
 // This is worse than any real choice.
 pub const no_choice = Entry { length: Int.min_value(), item: 0 }
@@ -18,30 +34,53 @@ const max_scanned = 16
 const max_prefetched = 5
 
 pub type Forks {
-  timing: read Timing,
+  pub readonly timing: read Timing,
   untried: Map<Fork, Heap<Entry>>,  // The candidates for each large fork's next choice.
 }
 
-pub fn Forks.new(timing: Timing) -> Forks { Forks { timing, untried: Map() } }
+pub fn Forks.new(timing: Timing) -> Forks {
+  claim identical(result.timing, timing) and every fork: Fork { result.is_fresh(fork) }
+
+  Forks { timing, untried: Map() }
+}
 
 // A fork's best choice and its second best.
-pub inline fn Forks.best_two(self, fork: Fork) -> (Entry, Entry) {
-  :inputs(direction, position) = fork else return best_two_of(ranking_at(@timing, fork))
-  inputs = @timing.network.inputs(direction)
-  sweep = @timing.sweep(direction)
-  (start, end) = (inputs.start(position), inputs.end(position))
+pub inline fn best_two(timing: Timing, fork: Fork) -> (Entry, Entry) {
+  proved require is_fork(timing, fork)
+  claim are_best_two(timing, fork, result.0, result.1)
+  claim never panics
 
-  // The trace will go on to one of the inputs, so the first few are fetched before it knows which.
-  for slot in start..min(end, start + max_prefetched) {
-    other = inputs.other(slot)
-    sweep.lengths.prefetch(other)
-    inputs.prefetch_by_guess(other)
-    @timing.network.nodes.prefetch(other)
+  match fork {
+    :inputs(direction, position) => best_two_inputs(timing, direction, position)
+    :job(_, _) => (Entry { length: 0, item: 0 }, no_choice)
+    else => best_two_ranked(timing, fork)
   }
+}
 
+inline fn best_two_inputs(timing: Timing, direction: Direction, position: u32) -> (Entry, Entry) {
+  spec fork = Fork.inputs(direction, position)
+  proved require is_fork(timing, fork)
+  claim are_best_two(timing, fork, result.0, result.1)
+  claim never panics
+
+  prefetch_inputs(timing, direction, position)
+  inputs = timing.network.inputs(direction)
+  (start, end) = (inputs.start(position), inputs.end(position))
   var best = no_choice, second = no_choice
   for slot in start..end {
-    choice = Entry { length: sweep.length_via(inputs, slot), item: u32(slot) }
+    invariant if slot == start {
+      best == no_choice and second == no_choice
+    } else {
+      is_entry(timing, fork, best) and best.item < slot
+    }
+
+    invariant second == no_choice
+      or (is_entry(timing, fork, second) and second.item < slot and is_better(best, second))
+    invariant every done in start..slot {
+      done == best.item or (second != no_choice and not outranks(timing, fork, done, second.item))
+    }
+
+    choice = input_at(timing, direction, position, slot)
     if choice.length > second.length { second = choice }
     if choice.length > best.length { (best, second) = (choice, best) }
   }
@@ -49,16 +88,63 @@ pub inline fn Forks.best_two(self, fork: Fork) -> (Entry, Entry) {
   (best, second)
 }
 
+// The trace will go on to one of the inputs, so the first few are fetched before it knows which.
+inline fn prefetch_inputs(timing: Timing, direction: Direction, position: u32) {
+  proved require position < timing.network.nodes.size
+  claim never panics
+
+  inputs = timing.network.inputs(direction)
+  lengths = timing.sweep(direction).lengths
+  proof about_inputs(timing.network, direction, lengths, position)
+  (start, end) = (inputs.start(position), inputs.end(position))
+  for slot in start..min(end, start + max_prefetched) {
+    other = inputs.other(slot)
+    lengths.prefetch(other)
+    inputs.prefetch_by_guess(other)
+    timing.network.nodes.prefetch(other)
+  }
+}
+
+inline fn input_at(timing: Timing, direction: Direction, position: u32, slot: Int) -> Entry {
+  spec fork = Fork.inputs(direction, position)
+  proved require is_fork(timing, fork) and is_item(timing, fork, slot)
+  claim is_entry(timing, fork, result) and result.item == slot
+  claim never panics
+
+  sweep = timing.sweep(direction)
+  proof about_inputs(timing.network, direction, sweep.lengths, position)
+  Entry { length: sweep.length_via(timing.network.inputs(direction), slot), item: u32(slot) }
+}
+
 // The schedule keeps the ends ranked, and each bundle's strands.
 fn ranking_at(timing: Timing, fork: Fork) -> read Ranking {
   if fork is :strands(_, bundle) { timing.network.bundles[bundle].ranking } else { timing.ends }
 }
 
-fn best_two_of(ranking: Ranking) -> (Entry, Entry) {
+fn best_two_ranked(timing: Timing, fork: Fork) -> (Entry, Entry) {
+  proved require is_fork(timing, fork) and is_ranked(fork)
+  claim are_best_two(timing, fork, result.0, result.1)
+  claim never panics
+
+  ranking = ranking_at(timing, fork)
+  proof about_ranking(timing, fork)
   best = ranking.best() else return (no_choice, no_choice)
   var second = no_choice
-  for choice in ranking.below(best.item) {
+  below = ranking.below(best.item)
+  for at, choice in below {
+    invariant if at == 0 { second == no_choice } else { below.has(second) }
+    invariant every done in below[..at] { not is_better(done, second) }
+
     if is_better(choice, second) { second = choice }
+  }
+
+  proof if second != no_choice { above_is_better(ranking, second.item) }
+  prove every item in 0..ranking.size() {
+    item == best.item or (second != no_choice and not ranking.outranks(item, second.item))
+  } by {
+    top_is_best(ranking, item)
+    highest_worse_is_a_candidate(ranking, best.item, item)
+    top_is_best(ranking, ranking.above(highest_worse(ranking, best.item, item)))
   }
 
   (best, second)
@@ -67,40 +153,177 @@ fn best_two_of(ranking: Ranking) -> (Entry, Entry) {
 // The choice with this item, and the one after it. For each fork, this has to be called with the
 // second best item, then with the third best, and so on.
 pub fn Forks.advance(edit self, fork: Fork, item: u32) -> (Entry, Entry) {
-  :inputs(direction, position) = fork else return @advance_ranked(fork, item)
-  inputs = @timing.network.inputs(direction)
-  sweep = @timing.sweep(direction)
-  (start, end) = (inputs.start(position), inputs.end(position))
-  taken = Entry { length: sweep.length_via(inputs, item), item }
-  if end - start <= max_scanned {
-    var next = no_choice
-    for slot in start..end {
-      choice = Entry { length: sweep.length_via(inputs, slot), item: u32(slot) }
-      if is_better(taken, choice) & is_better(choice, next) { next = choice }
-    }
+  proved require is_fork(@timing, fork) and is_item(@timing, fork, item) and @is_due(fork, item)
+  claim identical(@timing, old @timing) and @keeps_others(old self, fork)
+  claim result.0.item == item and are_neighbors(@timing, fork, result.0, result.1)
+  claim result.1 == no_choice or @is_due(fork, result.1.item)
+  claim never panics
 
-    return (taken, next)
+  if fork is :inputs(direction, position) and is_scanned(@timing, fork) {
+    return scan_inputs(@timing, direction, position, item)
   }
 
-  edit untried = @untried.get_or_insert_by(fork, () => {
-    var choices = List.filled_by(end - start, at => {
-      Entry { length: sweep.length_via(inputs, start + at), item: u32(start + at) }
-    })
+  timing = @timing
+  edit untried = @untried.get_or_insert_by(fork, () => list_untried(timing, fork, item))
+  if fork is :inputs(direction, position) {
+    return (
+      input_at(timing, direction, position, item),
+      take_next(timing, fork, item, edit untried),
+    )
+  }
 
-    choices.retain(choice => is_better(taken, choice))
-    Heap.of(choices, is_better)
-  })
-
-  (taken, untried.pop(is_better) else no_choice)
+  proof about_ranking(timing, fork)
+  add_below(timing, fork, item, edit untried)
+  (ranking_at(timing, fork).entry(item), take_next(timing, fork, item, edit untried))
 }
 
-fn Forks.advance_ranked(edit self, fork: Fork, item: u32) -> (Entry, Entry) {
-  ranking = ranking_at(@timing, fork)
-  edit untried = @untried.get_or_insert_by(fork, () => {
-    best = ranking.best() else panic("a fork with a second choice has a first")
-    Heap.of(ranking.below(best.item).filter(choice => choice.item != item), is_better)
-  })
+inline fn is_scanned(timing: Timing, fork: Fork) -> Bool {
+  :inputs(direction, position) = fork else return false
+  inputs = timing.network.inputs(direction)
+  position < timing.network.nodes.size
+    and inputs.end(position) - inputs.start(position) <= max_scanned
+}
 
-  for choice in ranking.below(item) { untried.push(choice, is_better) }
-  (ranking.entry(item), untried.pop(is_better) else no_choice)
+inline fn scan_inputs(
+  timing: Timing,
+  direction: Direction,
+  position: u32,
+  item: u32,
+) -> (Entry, Entry) {
+  spec fork = Fork.inputs(direction, position)
+  proved require is_fork(timing, fork) and is_item(timing, fork, item)
+  claim result.0.item == item and are_neighbors(timing, fork, result.0, result.1)
+  claim never panics
+
+  inputs = timing.network.inputs(direction)
+  (start, end) = (inputs.start(position), inputs.end(position))
+  taken = input_at(timing, direction, position, item)
+  var next = no_choice
+  for slot in start..end {
+    invariant next == no_choice or (is_entry(timing, fork, next) and is_better(taken, next))
+    invariant every done in start..slot {
+      if outranks(timing, fork, item, done) {
+        next != no_choice and not outranks(timing, fork, done, next.item)
+      }
+    }
+
+    choice = input_at(timing, direction, position, slot)
+    if is_better(taken, choice) & is_better(choice, next) { next = choice }
+  }
+
+  (taken, next)
+}
+
+// The candidates as they are when a fork's second best choice is due.
+fn list_untried(timing: Timing, fork: Fork, second: u32) -> Heap<Entry> {
+  proved require is_fork(timing, fork) and is_second(timing, fork, second)
+  claim are_untried(timing, fork, result.items(), second, false)
+  claim never panics
+
+  choices = if fork is :inputs(direction, position) {
+    worse_inputs(timing, direction, position, second)
+  } else {
+    others_below_best(timing, fork, second)
+  }
+
+  spec given = choices
+  untried = Heap.of(choices, is_better)
+  proof permutation_distinct(untried.items(), given, choice => choice.item)
+  proof permutation_has_same_items(untried.items(), given)
+  untried
+}
+
+fn worse_inputs(timing: Timing, direction: Direction, position: u32, item: u32) -> List<Entry> {
+  spec fork = Fork.inputs(direction, position)
+  proved require is_fork(timing, fork) and is_item(timing, fork, item)
+  claim are_candidates(timing, fork, result, item, false)
+  claim never panics
+
+  inputs = timing.network.inputs(direction)
+  (start, end) = (inputs.start(position), inputs.end(position))
+  taken = input_at(timing, direction, position, item)
+  var choices = List<Entry>()
+  for slot in start..end {
+    invariant choices.all_distinct(each => each.item)
+    invariant every each in choices {
+      is_entry(timing, fork, each) and each.item < slot and is_better(taken, each)
+    }
+
+    invariant every done in start..slot {
+      not outranks(timing, fork, item, done) or has_item(choices, done)
+    }
+
+    choice = input_at(timing, direction, position, slot)
+    if is_better(taken, choice) { choices.push(choice) }
+  }
+
+  choices
+}
+
+fn others_below_best(timing: Timing, fork: Fork, second: u32) -> List<Entry> {
+  proved require is_fork(timing, fork) and is_ranked(fork) and is_second(timing, fork, second)
+  claim are_candidates(timing, fork, result, second, false)
+  claim never panics
+
+  ranking = ranking_at(timing, fork)
+  proof about_ranking(timing, fork)
+  best = ranking.best() else panic("a fork with a second choice has a first")
+  prove every item in 0..ranking.size() {
+    ranking.outranks(item, second) == (item == best.item)
+  } by {
+    best_is_best(timing, fork, best.item)
+    top_is_best(ranking, best_item(timing, fork))
+    top_is_best(ranking, item)
+  }
+
+  ranking.below(best.item).filter(choice => choice.item != second)
+}
+
+// Once a ranked choice is taken, those just below it become candidates.
+fn add_below(timing: Timing, fork: Fork, item: u32, edit untried: Heap<Entry>) {
+  proved require is_fork(timing, fork) and is_ranked(fork) and is_item(timing, fork, item)
+  proved require are_untried(timing, fork, untried.items(), item, false)
+  claim are_untried(timing, fork, untried.items(), item, true)
+  claim never panics
+
+  below = ranking_at(timing, fork).below(item)
+  prove every each in below {
+    is_entry(timing, fork, each) and outranks(timing, fork, item, each.item)
+  } by {
+    about_ranking(timing, fork)
+    above_is_better(ranking_at(timing, fork), each.item)
+  }
+
+  for at, choice in below {
+    invariant is_heap(untried.items(), is_better)
+      and untried.items().all_distinct(each => each.item)
+    invariant every each: Entry {
+      untried.items().has(each) == ((old untried).items().has(each) or below[..at].has(each))
+    }
+
+    spec before = untried.items()
+    prove every each in before { each.item != choice.item } by { prove before.has(each) }
+    untried.push(choice, is_better)
+    proof permutation_distinct(untried.items(), before + [choice], each => each.item)
+    proof permutation_has_same_items(untried.items(), before + [choice])
+  }
+}
+
+fn take_next(timing: Timing, fork: Fork, item: u32, edit untried: Heap<Entry>) -> Entry {
+  proved require is_fork(timing, fork) and is_item(timing, fork, item)
+  proved require are_untried(timing, fork, untried.items(), item, true)
+  claim follows(timing, fork, item, result)
+  claim result == no_choice or are_untried(timing, fork, untried.items(), result.item, false)
+  claim never panics
+
+  spec before = untried.items()
+  next = untried.pop(is_better) else no_choice
+  proof best_candidate_follows(timing, fork, before, item, next)
+  proof if not before.is_empty() {
+    permutation_distinct(untried.items() + [next], before, each => each.item)
+    permutation_has_same_items(untried.items() + [next], before)
+    others_stay_candidates(timing, fork, before, untried.items(), item, next)
+  }
+
+  next
 }

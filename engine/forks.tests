@@ -4,7 +4,7 @@ import /tests/samples { ladder }
 
 fn all_lengths(plan: Plan, fork: Fork) -> List<Int> {
   timing = Timing.new(plan)
-  var forks = Forks.new(timing), pair = forks.best_two(fork), lengths: List<Int> = [pair.0.length]
+  var forks = Forks.new(timing), pair = best_two(timing, fork), lengths: List<Int> = [pair.0.length]
   while pair.1 != no_choice {
     pair = forks.advance(fork, pair.1.item)
     lengths.push(pair.0.length)

@@ -5,9 +5,10 @@
 // parent. Listing a path adds two candidates: its tightest child, and its parent's next child.
 
 import ./answers { Path, is_path }
+import ./forks { is_in_tail }
 import ./plan { Plan }
 import ./queue { Candidate, Queue }
-import ./routes { Hop, Routes, finish, is_in_tail }
+import ./routes { Hop, Routes, finish }
 import ./timing { Timing }
 
 // A path that has been listed. It has the first `shared` hops of an earlier one, and then the route

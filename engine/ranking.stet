@@ -183,6 +183,8 @@ pub spec fn Ranking.above(self, item: Int) -> Int {
   if 0 < place < @entries.size { @entries[(place - 1) / 2].item } else { -1 }
 }
 
+pub spec fn Ranking.place(self, item: Int) -> Int { @places.get(item) else 0 }
+
 pub spec fn Ranking.outranks(self, a: Int, b: Int) -> Bool {
   @length(a) > @length(b) or (@length(a) == @length(b) and a < b)
 }
@@ -202,7 +204,9 @@ pub proof fn above_is_better(ranking: Ranking, item: Int) {
   claim if item == ranking.top() {
     above == -1
   } else {
-    0 <= above < ranking.size() and ranking.outranks(above, item)
+    0 <= above < ranking.size()
+      and ranking.outranks(above, item)
+      and ranking.place(above) < ranking.place(item)
   }
 }
 

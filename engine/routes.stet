@@ -4,7 +4,7 @@
 // on to an end, which is its tail. A step is one choice at one fork. The route from a step is that
 // step and then the best choice at each fork that follows.
 
-import ./forks { Fork, Forks, no_choice }
+import ./forks { Fork, Forks, best_two, fork_at, is_in_tail, no_choice }
 import ./ranking { Entry }
 import ./timing { Timing }
 import ./walks { Direction }
@@ -54,18 +54,11 @@ pub fn Routes.trace_from_ends(edit self) -> u32 { @trace_best(:ends) }
 
 // Traces the tightest path through a node, and returns its first step.
 pub fn Routes.trace_through(edit self, node: Int) -> u32 {
-  if @timing.network.seat_of_node(node) is some(seat) {
-    only = (@timing.network.bundles[seat.bundle].ranking.entry(seat.strand), no_choice)
-    @tail = @trace(:strands(:backward, seat.bundle), only, is_from_job: true)
-    return @trace(:strands(:forward, seat.bundle), only, is_from_job: true)
-  }
-
-  position = @timing.network.positions[node]
-  @tail = @trace_best(:inputs(:backward, position))
-  @trace_best(:inputs(:forward, position))
+  @tail = @trace_best(fork_at(@timing, :backward, node))
+  @trace_best(fork_at(@timing, :forward, node))
 }
 
-fn Routes.trace_best(edit self, fork: Fork) -> u32 { @trace(fork, @forks.best_two(fork)) }
+fn Routes.trace_best(edit self, fork: Fork) -> u32 { @trace(fork, best_two(@timing, fork)) }
 
 // The step that makes the next best choice at this step's fork, which has to have one.
 pub fn Routes.alternative(edit self, step: u32) -> u32 {
@@ -89,12 +82,7 @@ pub fn Routes.prefetch_alternative(self, step: u32) {
 // Makes the first of these choices at a fork, and then the best ones, until the route ends or joins
 // one that's known. Returns the route's first step. A route from a job begins halfway along its
 // strand.
-fn Routes.trace(
-  edit self,
-  first_fork: Fork,
-  first_choices: (Entry, Entry),
-  is_from_job: Bool = false,
-) -> u32 {
+fn Routes.trace(edit self, first_fork: Fork, first_choices: (Entry, Entry)) -> u32 {
   first = @steps.size
   var fork = first_fork, choices = first_choices
   var after_run = if is_in_tail(fork) { finish } else { @tail }
@@ -105,7 +93,7 @@ fn Routes.trace(
       if next == no_choice { no_alternative } else { u64(i128(taken.length) - next.length) }
     )
 
-    (direction, position) = @follow(fork, taken.item, is_from_job and @steps.size == first + 1)
+    (direction, position) = @follow(fork, taken.item)
     best = @best_steps.get_or_insert(u32(position), u32(@steps.size))
     if best != @steps.size {
       after_run = best
@@ -117,7 +105,7 @@ fn Routes.trace(
       none => :inputs(direction, u32(position))
     }
 
-    choices = @forks.best_two(fork)
+    choices = best_two(@timing, fork)
     if choices.0 == no_choice { @best_steps[u32(position)] = after_run }
   }
 
@@ -130,10 +118,8 @@ fn Routes.trace(
   if first == run_end { after_run } else { u32(first) }
 }
 
-pub fn is_in_tail(fork: Fork) -> Bool { fork is :inputs(:backward, _) | :strands(:backward, _) }
-
 // Adds the hops of a choice, and says where the trace goes on.
-inline fn Routes.follow(edit self, fork: Fork, item: Int, is_from_job: Bool) -> (Direction, Int) {
+inline fn Routes.follow(edit self, fork: Fork, item: Int) -> (Direction, Int) {
   network = @timing.network
   match fork {
     :ends => (:forward, network.first_end + item)
@@ -146,6 +132,19 @@ inline fn Routes.follow(edit self, fork: Fork, item: Int, is_from_job: Bool) -> 
 
       (direction, other)
     }
+    :job(direction, job) => {
+      seat = network.seat_of_node(job) else panic("a job has a seat")
+      bundle = network.bundles[seat.bundle]
+      strand = bundle.strands[seat.strand]
+      (edge, node) = if direction is :forward {
+        (strand.first_edge, bundle.from)
+      } else {
+        (strand.last_edge, bundle.to)
+      }
+
+      @hops.push(Hop { edge, node: u32(node) })
+      (direction, network.positions[node])
+    }
     :strands(direction, number) => {
       bundle = network.bundles[number]
       strand = bundle.strands[item]
@@ -154,9 +153,7 @@ inline fn Routes.follow(edit self, fork: Fork, item: Int, is_from_job: Bool) -> 
         :backward => (strand.first_edge, strand.last_edge, bundle.to)
       }
 
-      if not is_from_job and bundle.jobs.get(item) is some(job) {
-        @hops.push(Hop { edge: near, node: u32(job.node) })
-      }
+      if bundle.jobs.get(item) is some(job) { @hops.push(Hop { edge: near, node: u32(job.node) }) }
 
       @hops.push(Hop { edge: far, node: u32(node) })
       (direction, network.positions[node])
