@@ -307,6 +307,14 @@ fn add_below(timing: Timing, fork: Fork, item: u32, edit untried: Heap<Entry>) {
     proof permutation_distinct(untried.items(), before + [choice], each => each.item)
     proof permutation_has_same_items(untried.items(), before + [choice])
   }
+
+  prove every each in below {
+    untried.items().has(each) and has_item(untried.items(), each.item)
+  }
+
+  prove every each in (old untried).items() {
+    untried.items().has(each) and has_item(untried.items(), each.item)
+  }
 }
 
 fn take_next(timing: Timing, fork: Fork, item: u32, edit untried: Heap<Entry>) -> Entry {
