@@ -8,7 +8,8 @@ import ./answers { Path, is_path }
 import ./forks { is_in_tail }
 import ./plan { Plan }
 import ./queue { Candidate, Queue }
-import ./routes { Hop, Routes, finish }
+import ./routes { Routes, finish }
+import ./ways { Hop, Search }
 import ./timing { Timing }
 
 // A path that has been listed. It has the first `shared` hops of an earlier one, and then the route
@@ -31,7 +32,12 @@ pub type Paths {
 
 // Lists the paths through a node, or if there's none, all of the plan's.
 pub fn of_timing(timing: Timing, through: Int?) -> Paths {
-  Paths { timing, through, routes: Routes.new(timing), candidates: Queue.new() }
+  Paths {
+    timing,
+    through,
+    routes: Routes.new(Search.new(timing, through)),
+    candidates: Queue.new(),
+  }
 }
 
 pub Paths is Iterator {
@@ -60,13 +66,13 @@ pub Paths is Iterator {
 
 // Offers the parent's next child, after the one that left it at `previous` and has this slack.
 fn Paths.offer(edit self, parent: Int, previous: u32, slack: Int) {
-  detour = @routes.next_detour(@trails[parent].step, previous) else return
+  detour = @routes.next_detour(@trails[parent].step, previous, proof_only(-1)) else return
   @candidates.push(Candidate { slack: Int(i128(slack) + detour.loss), parent, step: detour.step })
 }
 
 fn Paths.take_tightest(edit self) -> Candidate? {
   node = @through else @end_node((try @timing.ends.best()).item)
-  step = if @through is none { @routes.trace_from_ends() } else { @routes.trace_through(node) }
+  step = @routes.trace_tightest()
   @trails.push(Trail { earlier: 0, shared: 0, step, node: u32(node), head_size: @head_depth(step) })
   Candidate { slack: @timing.times(node).slack(), parent: 0, step: finish }
 }
@@ -115,7 +121,9 @@ simd fn Paths.write_out(self, number: Int, slack: Int) -> Path {
   nodes[middle] = trail.node
   while end > 0 {
     var at = Int(trail.shared)
-    @routes.each_run(trail.step, end - at, hops => {
+    var run = trail.step
+    while at < end {
+      hops = @routes.run_hops(run).first_items(end - at)
       if at < middle {
         (low, high) = (middle - at - hops.size, middle - at)
         write_backward(hops, edit nodes[low..high], edit edges[low..high])
@@ -124,7 +132,8 @@ simd fn Paths.write_out(self, number: Int, slack: Int) -> Path {
       }
 
       at += hops.size
-    })
+      run = @routes.steps[run].after_run
+    }
 
     end = trail.shared
     trail = @trails[trail.earlier]

@@ -109,7 +109,13 @@ pub spec fn Search.leg(self, choice: Choice) -> Leg {
   }
 }
 
-spec fn Search.strand_leg(self, direction: Direction, number: Int, at: Int, is_whole: Bool) -> Leg {
+pub spec fn Search.strand_leg(
+  self,
+  direction: Direction,
+  number: Int,
+  at: Int,
+  is_whole: Bool,
+) -> Leg {
   bundle = @timing.network.bundles.get(number) else return Leg { edges: [], next: :ends }
   strand = bundle.strands.get(at) else return Leg { edges: [], next: :ends }
   (near, far, node) = match direction {

@@ -204,7 +204,13 @@ proof fn choice_is_sound(search: Search, choice: Choice, hub: Int) {
   }
 }
 
-proof fn input_is_sound(search: Search, direction: Direction, position: u32, slot: Int, hub: Int) {
+pub proof fn input_is_sound(
+  search: Search,
+  direction: Direction,
+  position: u32,
+  slot: Int,
+  hub: Int,
+) {
   spec choice = Choice { fork: :inputs(direction, position), item: slot }
   spec net = search.timing.network
   spec link = net.inputs(direction).edge_at(slot)
