@@ -51,22 +51,20 @@ pub fn Schedule.slack(self, node: Int) -> Int {
 // Lists every path from a start to an end that passes through the node, from least slack to most.
 pub fn Schedule.paths_through(self, node: Int) -> Paths {
   require 0 <= node < @plan().nodes.size
-  tested claim never panics
-  tested claim result.plan() == @plan() and result.chosen() == [node]
-  tested claim result.listed == []
-  tested claim result.slack_at(node) == @slack(node)
+  claim never panics
+  claim result.plan() == @plan() and result.chosen() == [node]
+  claim result.listed == []
+  claim result.slack_at(node) == @slack(node)
 
   listing.of_timing(@timing, node)
 }
 
 // Lists every path from a start to an end, from least slack to most. The first is a critical path.
 pub fn Schedule.paths(self) -> Paths {
-  tested claim never panics
-  tested claim result.plan() == @plan()
-  tested claim result.listed == []
-  tested claim every number, node in @plan().nodes {
-    node.deadline is none or result.chosen().has(number)
-  }
+  claim never panics
+  claim result.plan() == @plan()
+  claim result.listed == []
+  claim every number, node in @plan().nodes { node.deadline is none or result.chosen().has(number) }
 
   listing.of_timing(@timing, none)
 }

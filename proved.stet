@@ -1,7 +1,7 @@
 // The package's laws about several calls. This file is only here for its claims, and has no
 // "pub module" line, so users can't import it.
 
-import ./critpath { Path, Schedule, same_plan_same_times }
+import ./critpath { Path, Paths, Schedule, same_plan_same_times }
 import ./engine/answers { is_path }
 
 // Whatever edits a schedule has had, its times are those of a new schedule of its plan.
@@ -18,26 +18,52 @@ pub fn equals_a_fresh_calculation(schedule: Schedule, node: Int) {
 // is that of the first, so it's the delay that the node can absorb before some path is late.
 pub fn list_paths_through(schedule: Schedule, node: Int) -> List<Path> {
   require 0 <= node < schedule.plan().nodes.size
-  tested claim every path: Path {
+  claim every path: Path {
     result.has(path) == (is_path(schedule.plan(), path) and path.nodes.has(node))
   }
 
-  tested claim is_in_order_once_each(result)
-  tested claim result.first() is some(tightest) and tightest.slack == schedule.slack(node)
+  claim is_in_order_once_each(result)
+  claim result.first() is some(tightest) and tightest.slack == schedule.slack(node)
 
-  schedule.paths_through(node).list()
+  list_all(schedule.paths_through(node))
 }
 
 // So are the paths of the whole plan.
 pub fn list_paths(schedule: Schedule) -> List<Path> {
-  tested claim every path: Path { result.has(path) == is_path(schedule.plan(), path) }
-  tested claim is_in_order_once_each(result)
+  claim every path: Path { result.has(path) == is_path(schedule.plan(), path) }
+  claim is_in_order_once_each(result)
 
-  schedule.paths().list()
+  list_all(schedule.paths())
 }
 
 spec fn is_in_order_once_each(paths: [Path]) -> Bool {
   every j in 0..paths.size {
     every i in 0..j { paths[i].slack <= paths[j].slack and paths[i] != paths[j] }
+  }
+}
+
+fn list_all(take paths: Paths) -> List<Path> {
+  proved require paths.listed == []
+  spec first = old paths
+  claim every path: Path { result.has(path) == first.is_wanted(path) }
+  claim is_in_order_once_each(result)
+  claim if first.chosen().size == 1 {
+    result.size > 0 and result[0].slack == first.slack_at(first.chosen()[0])
+  }
+
+  var listed = List<Path>()
+  loop {
+    invariant paths.listed == listed
+      and paths.plan() == first.plan()
+      and paths.chosen() == first.chosen()
+    invariant is_in_order_once_each(listed) and every path in listed { first.is_wanted(path) }
+    invariant if listed.is_empty() {
+      identical(paths, first)
+    } else {
+      first.chosen().size != 1 or listed[0].slack == first.slack_at(first.chosen()[0])
+    }
+
+    path = paths.next() else return listed
+    listed.push(path)
   }
 }

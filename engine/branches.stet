@@ -116,8 +116,11 @@ pub proof fn root_owns_all(search: Search) {
   } by {
     if way.choices != root.way() {
       ways_part_at_a_fork(search, from, root.way(), way.choices)
-      choice = way.choices[common_size(root.way(), way.choices)]
+      parting = common_size(root.way(), way.choices)
+      choice = way.choices[parting]
       best_is_best(search.timing, choice.fork, choice.item)
+      next_is_next(search.timing, choice.fork, root.route[parting].item, choice.item)
+      about_child(search, root, parting)
     }
   }
 }

@@ -1,175 +1,165 @@
-// Lists paths from least slack to most, much as Eppstein's algorithm does.
-//
-// Each path but the tightest follows an earlier one, its parent, up to a detour, and then makes the
-// best choices from there. The detour is no earlier than the parent's own, so a path has just one
-// parent. Listing a path adds two candidates: its tightest child, and its parent's next child.
+// Lists paths from least slack to most.
 
 import ./answers { Path, is_path }
-import ./forks { is_in_tail }
+import ./branches { about_branch, spent_branches_have_all }
+import ./network { about_node, about_position }
 import ./plan { Plan }
-import ./queue { Candidate, Queue }
-import ./routes { Routes, finish }
-import ./ways { Hop, Search }
-import ./timing { Timing }
-
-// A path that has been listed. It has the first `shared` hops of an earlier one, and then the route
-// from `step`.
-data Trail { earlier: Int, shared: u32, step: u32, node: u32, head_size: u32 }
+import ./ranking { top_is_best }
+import ./timing { Timing, about_end, about_placed }
+import ./trails { Trails }
+import ./ways { Search, path_has_a_way, path_has_one_way, way_has_one_path }
 
 // An iterator, which works out each path when it's asked for it. It borrows its schedule.
-pub type Paths {
-  timing: read Timing,
-  through: Int?,
-  routes: Routes,
-  trails: List<Trail> = [],
-  candidates: Queue,
-  latest: Candidate? = none,
-  pub readonly listed: ProofOnly<List<Path>> = proof_only([]),
-}
-  tested claim if @through is some(node) { 0 <= node < @plan().nodes.size }
-  tested claim every trail in @trails { trail.node < @plan().nodes.size }
-  tested claim if @trails.is_empty() { @latest is none and @candidates.is_empty() }
+pub type Paths { trails: Trails, pub readonly listed: ProofOnly<List<Path>> = proof_only([]) }
+  claim @trails.is_resting() and @listed.size == @trails.branches.size
+  claim every at, path in @listed {
+    @trails.search().spells(@trails.branches[at].way(), path) and path.slack <= @trails.slack
+  }
 
 // Lists the paths through a node, or if there's none, all of the plan's.
 pub fn of_timing(timing: Timing, through: Int?) -> Paths {
-  Paths {
-    timing,
-    through,
-    routes: Routes.new(Search.new(timing, through)),
-    candidates: Queue.new(),
-  }
+  proved require if through is some(node) { 0 <= node < timing.network.plan.nodes.size }
+  claim never panics
+
+  Paths { trails: Trails.new(Search.new(timing, through)) }
 }
 
 pub Paths is Iterator {
   // Returns the tightest path that hasn't been listed, or none if they all have.
   fn next(edit self) -> Path? {
-    tested claim never panics
-    tested claim @plan() == (old self).plan() and @chosen() == (old self).chosen()
-    tested claim @listed == if result is some(path) { old @listed + [path] } else { old @listed }
-    tested claim if result is some(path) { @is_wanted(path) }
-    tested claim if result is some(path) and old @latest is some(last) { last.slack <= path.slack }
-    tested claim if (old @trails).is_empty() and @chosen().size == 1 {
+    claim never panics
+    claim terminates
+    claim @plan() == (old self).plan() and @chosen() == (old self).chosen()
+    claim if result is some(path) {
+      @listed == old @listed + [path]
+        and @is_wanted(path)
+        and every earlier in old @listed { earlier != path and earlier.slack <= path.slack }
+    } else {
+      @listed == old @listed and every path: Path {
+        if @is_wanted(path) { @listed.has(path) }
+      }
+    }
+
+    claim if (old @listed).is_empty() and @chosen().size == 1 {
       result is some(path) and path.slack == (old self).slack_at(@chosen()[0])
     }
 
-    if @latest is some(latest) {
-      @offer(@trails.size - 1, finish, latest.slack)
-      if latest.step != finish { @offer(latest.parent, latest.step, latest.slack) }
+    proof chosen_are_hubs(self)
+    proof only_hub_is_tightest(self)
+    slack = @trails.advance() else {
+      prove every path: Path {
+        if @is_wanted(path) { @listed.has(path) }
+      } by {
+        path_was_listed(self, path)
+      }
+
+      return none
     }
 
-    @latest = if @trails.is_empty() { @take_tightest() } else { @take_candidate() }
-    path = @write_out(@trails.size - 1, (try @latest).slack)
+    path = @trails.write_out(slack)
+    prove every at, earlier in @listed { earlier != path } by {
+      paths_differ(@trails, at, @listed.size, path)
+    }
+
     @listed = proof_only(@listed + [path])
     path
   }
 }
 
-// Offers the parent's next child, after the one that left it at `previous` and has this slack.
-fn Paths.offer(edit self, parent: Int, previous: u32, slack: Int) {
-  detour = @routes.next_detour(@trails[parent].step, previous, proof_only(-1)) else return
-  @candidates.push(Candidate { slack: Int(i128(slack) + detour.loss), parent, step: detour.step })
-}
+// The rest of this file is for proofs, and is never compiled.
 
-fn Paths.take_tightest(edit self) -> Candidate? {
-  node = @through else @end_node((try @timing.ends.best()).item)
-  step = @routes.trace_tightest()
-  @trails.push(Trail { earlier: 0, shared: 0, step, node: u32(node), head_size: @head_depth(step) })
-  Candidate { slack: @timing.times(node).slack(), parent: 0, step: finish }
-}
+pub spec fn Paths.plan(self) -> Plan { @trails.search().plan() }
 
-fn Paths.take_candidate(edit self) -> Candidate? {
-  candidate = try @candidates.pop()
-  if @candidates.likely_next() is some(next) {
-    @routes.steps.prefetch(next.step)
-    @trails.prefetch(next.parent)
-  }
-
-  left = @routes.steps[candidate.step]
-  var trail = @trails[candidate.parent]
-
-  // A parent that gives this path no hops of its own is skipped, to keep the chain of trails short.
-  kept = @routes.steps[trail.step].depth - left.depth
-  if kept > 0 {
-    (trail.earlier, trail.shared) = (candidate.parent, trail.shared + kept)
-  }
-
-  trail.step = @routes.alternative(candidate.step)
-  if left.fork is :ends { trail.node = u32(@end_node(left.next_item)) }
-  if not is_in_tail(left.fork) { trail.head_size = trail.shared + @head_depth(trail.step) }
-  @trails.push(trail)
-  if @candidates.likely_next() is some(next) {
-    @routes.prefetch_alternative(next.step)
-    @routes.steps.prefetch(@trails[next.parent].step)
-    @trails.prefetch(@trails[next.parent].earlier)
-  }
-
-  candidate
-}
-
-fn Paths.end_node(self, end: Int) -> Int { @timing.network.nodes[@timing.network.first_end + end] }
-
-// The number of hops from a step of a head to the start.
-fn Paths.head_depth(self, step: u32) -> u32 {
-  @routes.steps[step].depth - @routes.steps[@routes.tail].depth
-}
-
-simd fn Paths.write_out(self, number: Int, slack: Int) -> Path {
-  var trail = @trails[number]
-  var end = Int(trail.shared + @routes.steps[trail.step].depth)
-  var nodes = List.filled(end + 1, 0), edges = List.filled(end, 0)
-  middle = Int(trail.head_size)
-  nodes[middle] = trail.node
-  while end > 0 {
-    var at = Int(trail.shared)
-    var run = trail.step
-    while at < end {
-      hops = @routes.run_hops(run).first_items(end - at)
-      if at < middle {
-        (low, high) = (middle - at - hops.size, middle - at)
-        write_backward(hops, edit nodes[low..high], edit edges[low..high])
-      } else {
-        write_forward(hops, edit nodes[at + 1..=at + hops.size], edit edges[at..at + hops.size])
-      }
-
-      at += hops.size
-      run = @routes.steps[run].after_run
-    }
-
-    end = trail.shared
-    trail = @trails[trail.earlier]
-  }
-
-  Path { slack, nodes, edges }
-}
-
-inline fn write_forward(hops: [Hop], edit nodes: [Int], edit edges: [Int]) {
-  require nodes.size == hops.size, edges.size == hops.size
-
-  for at, hop in hops { (nodes[at], edges[at]) = (hop.node, hop.edge) }
-}
-
-inline fn write_backward(hops: [Hop], edit nodes: [Int], edit edges: [Int]) {
-  require nodes.size == hops.size, edges.size == hops.size
-
-  for at in 0..hops.size {
-    hop = hops[hops.size - 1 - at]
-    (nodes[at], edges[at]) = (hop.node, hop.edge)
+// The nodes whose paths are listed. That's the one that was asked for, or else the ends.
+pub spec fn Paths.chosen(self) -> [Int] {
+  search = @trails.search()
+  if search.through is some(node) {
+    [node]
+  } else {
+    ends_before(search.plan(), search.plan().nodes.size)
   }
 }
 
-// The rest of this file is for claims.
+spec fn ends_before(plan: Plan, count: Int) -> [Int] {
+  decreases max(count, 0)
+  claim every node in result {
+    0 <= node < min(count, plan.nodes.size) and plan.nodes[node].deadline is not none
+  }
 
-pub spec fn Paths.plan(self) -> Plan { @timing.network.plan }
+  claim every node in 0..min(count, plan.nodes.size) {
+    plan.nodes[node].deadline is none or result.has(node)
+  }
 
-pub spec fn Paths.chosen(self) -> List<Int> {
-  if @through is some(node) { return [node] }
-  nodes = @plan().nodes
-  List.filled_by(nodes.size, node => node).filter(node => nodes[node].deadline is not none)
+  if count <= 0 { return [] }
+  earlier = ends_before(plan, count - 1)
+  if plan.nodes.get(count - 1) is some(last) and last.deadline is not none {
+    earlier + [count - 1]
+  } else {
+    earlier
+  }
 }
 
-pub spec fn Paths.slack_at(self, node: Int) -> Int { @timing.times(node).slack() }
+pub spec fn Paths.slack_at(self, node: Int) -> Int {
+  timing = @trails.search().timing
+  -(timing.length(:forward, node) + timing.length(:backward, node))
+}
 
 // Whether this is one of the paths that are to be listed.
 pub spec fn Paths.is_wanted(self, path: Path) -> Bool {
   is_path(@plan(), path) and any node in path.nodes { @chosen().has(node) }
+}
+
+proof fn chosen_are_hubs(paths: Paths) {
+  claim every node: Int {
+    paths.chosen().has(node) == paths.trails.search().is_hub(node)
+  }
+}
+
+proof fn only_hub_is_tightest(paths: Paths) {
+  spec search = paths.trails.search()
+  claim if paths.chosen().size == 1 {
+    search.has_paths() and search.least_slack() == paths.slack_at(paths.chosen()[0])
+  }
+
+  if search.through is not none or paths.chosen().size != 1 { return }
+  (net, ends, node) = (search.timing.network, search.timing.ends, paths.chosen()[0])
+  about_node(net, node)
+  about_position(net, net.positions[node])
+  top_is_best(ends, 0)
+  about_position(net, net.first_end + ends.top())
+  prove paths.chosen().has(net.nodes[net.first_end + ends.top()])
+  about_end(search.timing, ends.top())
+  about_placed(search.timing, :forward, node)
+  about_placed(search.timing, :backward, node)
+}
+
+proof fn paths_differ(trails: Trails, earlier: Int, later: Int, path: Path) {
+  require 0 <= earlier < later < trails.branches.size
+
+  spec search = trails.search()
+
+  require search.spells(trails.branches[later].way(), path)
+
+  claim not search.spells(trails.branches[earlier].way(), path)
+
+  about_branch(search, trails.branches, earlier)
+  about_branch(search, trails.branches, later)
+  path_has_one_way(search, trails.branches[later].way(), path)
+  if search.spells(trails.branches[earlier].way(), path) {
+    path_has_one_way(search, trails.branches[earlier].way(), path)
+  }
+}
+
+proof fn path_was_listed(paths: Paths, path: Path) {
+  spec search = paths.trails.search()
+
+  require paths.trails.is_exhausted() and search.is_wanted(path)
+
+  claim paths.listed.has(path)
+
+  way = search.way_for(path)
+  path_has_a_way(search, path)
+  spent_branches_have_all(search, paths.trails.branches, way)
+  at = paths.trails.branches.find_where(branch => branch.way() == way) else return
+  way_has_one_path(search, way, path, paths.listed[at])
 }

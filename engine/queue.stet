@@ -134,7 +134,11 @@ fn Queue.spread(edit self, candidates: [Candidate], level: Int) {
 }
 
 // The candidate that's likely to be taken next, if that's at hand.
-pub fn Queue.likely_next(self) -> Candidate? { @near.peek() }
+pub fn Queue.likely_next(self) -> Candidate? {
+  claim if result is some(next) { @has(next) }
+
+  @near.peek()
+}
 
 fn is_tighter(a: Candidate, b: Candidate) -> Bool { a.slack < b.slack }
 

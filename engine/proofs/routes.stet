@@ -288,9 +288,17 @@ proof fn about_run(routes: Routes, at: Int, end: Int, after: Int) {
   parts_add_up(search, run, routes.route(after))
 }
 
-pub proof fn about_step(routes: Routes, at: Int) {
+proof fn about_step(routes: Routes, at: Int) {
   require routes.is_linked() and 0 <= at < routes.steps.size
   claim is_linked(routes.search, routes.choices, at, routes.steps[at], routes.steps.size)
+}
+
+pub proof fn about_choice(routes: Routes, at: Int) {
+  require finish < at < routes.steps.size
+
+  spec choice = routes.choices[at]
+  spec next = routes.search.next(choice).item
+  claim routes.steps[at].fork == choice.fork and (next < 0 or routes.steps[at].next_item == next)
 }
 
 pub proof fn about_depth(routes: Routes, at: Int) {
