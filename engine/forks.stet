@@ -118,6 +118,9 @@ inline fn input_at(timing: Timing, direction: Direction, position: u32, slot: In
 
 // The schedule keeps the ends ranked, and each bundle's strands.
 fn ranking_at(timing: Timing, fork: Fork) -> read Ranking {
+  require if fork is :strands(_, bundle) { bundle < timing.network.bundles.size }
+  claim never panics
+
   if fork is :strands(_, bundle) { timing.network.bundles[bundle].ranking } else { timing.ends }
 }
 

@@ -326,7 +326,12 @@ fn link_stand_ins(
 }
 
 // The position of a bundle's stand-in.
-pub fn Network.stand_in(self, bundle: Int) -> Int { @positions[@plan.nodes.size + bundle] }
+pub fn Network.stand_in(self, bundle: Int) -> Int {
+  require 0 <= bundle < @bundles.size
+  claim never panics
+
+  @positions[@plan.nodes.size + bundle]
+}
 
 // The bundle whose stand-in has this position, if there is one.
 pub inline fn Network.bundle_at(self, position: Int) -> u32? {
@@ -336,6 +341,9 @@ pub inline fn Network.bundle_at(self, position: Int) -> u32? {
 pub fn Network.seat_of_edge(self, edge: Int) -> Seat? { seat_in(@seats, edge) }
 
 pub fn Network.seat_of_node(self, node: Int) -> Seat? {
+  require 0 <= node < @positions.size
+  claim never panics
+
   if @positions[node] < bundled { none } else { @seats.get(@positions[node] - bundled) }
 }
 

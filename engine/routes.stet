@@ -72,7 +72,7 @@ pub fn Routes.trace_tightest(edit self) -> u32 {
   claim never panics
 
   proof about_root(@search)
-  @tail = finish
+  @tail = finish  // A path that's traced from an end has no tail.
   node = @search.through else return @trace(@steps.size, :ends)
   proof about_first_forks(@search, :backward, node)
   @tail = @trace(@steps.size, fork_at(@search.timing, :backward, node))
@@ -351,7 +351,7 @@ inline fn Routes.end_run(edit self, first: Int, after_run: u32) {
 pub inline fn Routes.run_hops(self, run: u32) -> [Hop] {
   proved require @is_linked() and finish < run < @steps.size
   claim @steps[run].after_run < run
-  claim @search.hops(@route(run)) == result + @search.hops(@route(@steps[run].after_run))
+    and @search.hops(@route(run)) == result + @search.hops(@route(@steps[run].after_run))
   claim never panics
 
   step = @steps[run]
