@@ -7,7 +7,9 @@ import ./engine/answers
 import ./engine/network { about_plan_edge }
 import ./engine/paths as listing
 import ./engine/plan as plans
+import ./engine/report { is_exact }
 import ./engine/timing { Timing, about_times, edge_is_no_longer, length_is_reached, lengths_agree }
+import ./engine/ways { path_moves_on }
 
 pub type Node = plans.Node
 pub type Edge = plans.Edge
@@ -25,6 +27,9 @@ pub type Schedule { timing: Timing }
 // Checks a plan and calculates its times.
 pub fn Schedule.new(take plan: Plan) -> Schedule fails Problem {
   claim if succeeds { result.plan() == old plan }
+  claim if succeeds {
+    plans.is_well_formed(old plan) and plans.is_in_range(old plan)
+  }
 
   Schedule { timing: Timing.new(plan) }
 }
@@ -86,7 +91,9 @@ pub fn Schedule.apply(edit self, edits: [Edit]) -> ignorable List<Change> fails 
   claim terminates
 
   for change in edits { plans.check_edit(@plan(), change) }
-  @timing.apply(edits)
+  changes = @timing.apply(edits)
+  proof report_follows_paths(changes, old @timing, @timing)
+  changes
 }
 
 pub fn Schedule.set_delay(edit self, edge: Int, delay: Int) -> ignorable List<Change>
@@ -97,6 +104,9 @@ pub fn Schedule.set_delay(edit self, edge: Int, delay: Int) -> ignorable List<Ch
   } else {
     identical(self, old self)
   }
+
+  claim never panics
+  claim terminates
 
   @apply([:delay(edge, delay)])
 }
@@ -110,6 +120,9 @@ pub fn Schedule.set_release(edit self, start: Int, time: Int) -> ignorable List<
     identical(self, old self)
   }
 
+  claim never panics
+  claim terminates
+
   @apply([:release(start, time)])
 }
 
@@ -122,10 +135,13 @@ pub fn Schedule.set_deadline(edit self, end: Int, time: Int) -> ignorable List<C
     identical(self, old self)
   }
 
+  claim never panics
+  claim terminates
+
   @apply([:deadline(end, time)])
 }
 
-// Whether the plan has had these edits and no others, and the report is exact.
+// Whether the plan has had these edits and no others, and the report is exact and in order.
 pub spec fn is_result_of(
   before: Schedule,
   edits: [Edit],
@@ -134,6 +150,7 @@ pub spec fn is_result_of(
 ) -> Bool {
   after.plan() == plans.edited_by_all(before.plan(), edits)
     and is_exact_report(changes, before, after)
+    and follows_paths(changes, after.plan())
 }
 
 // Whether a report has each node whose times differ, once and with the right times, and no other.
@@ -150,6 +167,39 @@ pub spec fn is_exact_report(changes: [Change], before: Schedule, after: Schedule
     and every node in 0..size {
       before.times(node) == after.times(node) or any change in changes { change.node == node }
     }
+}
+
+// Whether the nodes that a report has from any one path are in that path's order.
+pub spec fn follows_paths(changes: [Change], plan: Plan) -> Bool {
+  opaque
+  every path: Path {
+    if answers.is_path(plan, path) { follows_path(changes, path) }
+  }
+}
+
+pub spec fn follows_path(changes: [Change], path: Path) -> Bool {
+  every later, to in path.nodes {
+    every earlier in 0..later {
+      every j, change in changes {
+        every i in 0..j { changes[i].node != to or change.node != path.nodes[earlier] }
+      }
+    }
+  }
+}
+
+proof fn report_follows_paths(changes: [Change], was: Timing, now: Timing) {
+  require is_exact(changes, was, now)
+  claim follows_paths(changes, now.network.plan)
+
+  prove every path: Path {
+    if answers.is_path(now.network.plan, path) { follows_path(changes, path) }
+  } by {
+    prove every later, to in path.nodes {
+      every earlier in 0..later { now.network.rank(path.nodes[earlier]) < now.network.rank(to) }
+    } by {
+      path_moves_on(now, path, earlier, later)
+    }
+  }
 }
 
 // Times depend on the plan alone, and not on the edits that led to it.

@@ -326,7 +326,7 @@ pub proof fn path_has_a_way(search: Search, path: Path) {
 }
 
 // A path follows the order of the nodes, so it has none of them twice, and only its last is an end.
-proof fn path_moves_on(timing: Timing, path: Path, earlier: Int, later: Int) {
+pub proof fn path_moves_on(timing: Timing, path: Path, earlier: Int, later: Int) {
   spec net = timing.network
 
   require is_path(net.plan, path) and 0 <= earlier < later < path.nodes.size
