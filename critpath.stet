@@ -4,7 +4,6 @@
 pub module
 
 import ./engine/answers
-import ./engine/network { about_plan_edge }
 import ./engine/paths as listing
 import ./engine/plan as plans
 import ./engine/report { is_exact }
@@ -246,14 +245,12 @@ pub proof fn times_respect_the_plan(schedule: Schedule, node: Int) {
   }
 
   length_is_reached(schedule.timing, :forward, node)
-  length_is_reached(schedule.timing, :backward, node)
   prove every number, edge in plan.edges {
     0 <= edge.from < plan.nodes.size
       and 0 <= edge.to < plan.nodes.size
       and schedule.times(edge.to).earliest >= schedule.times(edge.from).earliest + edge.delay
       and schedule.times(edge.from).latest <= schedule.times(edge.to).latest - edge.delay
   } by {
-    about_plan_edge(plan, number)
     edge_is_no_longer(schedule.timing, :forward, number)
     edge_is_no_longer(schedule.timing, :backward, number)
   }

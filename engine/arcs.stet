@@ -80,15 +80,8 @@ pub inline fn Arcs.set_delay(
   claim never panics
 
   proof row_is_exact(self, links, direction, position)
-  spec row = @edges[@start(position)..@end(position)]
-  prove every j in 0..row.size {
-    every i in 0..j {
-      @edge_at(@start(position) + i) < @edge_at(@start(position) + j) and row[i] < row[j]
-    }
-  }
 
   slot = @find(position, edge)
-  prove @start_at(position) <= slot < @end_at(position) and @edge_at(slot) == edge
   @put_delay(slot, delay)
   prove every each in 0..@rows() {
     @is_row(
@@ -149,14 +142,6 @@ pub inline fn Filling.add(edit self, direction: Direction, edge: Int, link: Edge
   (other, row) = if direction is :forward { (link.from, link.to) } else { (link.to, link.from) }
   @arcs.append(row, u32(other), u32(edge), link.delay)
   @links = proof_only(@links + [link])
-  proof if has_room(@arcs, @bounds) {
-    prove has_room(old @arcs, @bounds)
-    prove every each in 0..@arcs.rows() {
-      @arcs.is_row(@links, direction, each, @bounds[each])
-    } by {
-      row_grows(old @arcs, @arcs, old @links, link, direction, each, @bounds[each])
-    }
-  }
 }
 
 inline fn Arcs.append(edit self, row: Int, other: u32, edge: u32, delay: Int) {
@@ -302,25 +287,4 @@ spec fn Arcs.is_appended(self, was: Arcs, row: Int, other: Int, edge: Int, delay
           and @edge_at(each) == was.edge_at(each)
           and @delay_at(each) == was.delay_at(each))
     }
-}
-
-proof fn row_grows(
-  was: Arcs,
-  now: Arcs,
-  links: [Edge],
-  link: Edge,
-  direction: Direction,
-  row: Int,
-  start: Int,
-) {
-  spec target = target_of(link, direction)
-
-  require now.is_appended(was, target, source_of(link, direction), links.size, link.delay)
-  require 0 <= row < was.rows() and was.is_row(links, direction, row, start)
-  require not start <= was.end_at(target) < was.end_at(row)
-
-  claim now.is_row(links + [link], direction, row, start)
-
-  prove was.is_exact(links, direction, row, start)
-  prove now.is_exact(links + [link], direction, row, start)
 }

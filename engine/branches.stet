@@ -6,8 +6,7 @@
 import ./forks { Fork, best_is_best, best_item, next_is_next, outranks }
 import ./routes { is_next, is_open, loss_at }
 import ./ways {
-  Choice, Search, about_root, no_alternative, parts_add_up, route_is_a_way, way_splices,
-  whole_way_is_bounded,
+  Choice, Search, no_alternative, parts_add_up, route_is_a_way, way_splices, whole_way_is_bounded,
 }
 
 // Its way is the stem and then the route. `done` is the place of the last detour taken, or -1.
@@ -90,7 +89,6 @@ proof fn ways_part_at_a_fork(search: Search, from: Fork?, a: [Choice], b: [Choic
   claim at < a.size and at < b.size and a[at].fork == b[at].fork and a[at].item != b[at].item
   claim search.is_choice(a[at]) and search.is_choice(b[at])
 
-  prove a.size > 0 and b.size > 0
   if a[0] == b[0] {
     ways_part_at_a_fork(search, search.after(a[0]), a[1..], b[1..])
   }
@@ -105,7 +103,6 @@ pub proof fn root_owns_all(search: Search) {
     and search.slack(root.way()) == search.least_slack()
 
   from = search.resolve(search.first_fork())
-  about_root(search)
   if from is some(fork) {
     route_is_a_way(search, Choice { fork, item: best_item(search.timing, fork) })
   }
@@ -140,10 +137,6 @@ pub proof fn about_child(search: Search, branch: Branch, place: Int) {
     and 0 <= loss_at(search, branch.route, place) < no_alternative
 
   (way, at, rest) = (branch.way(), branch.stem.size + place, branch.route[place..])
-  prove way[..at] == child.stem
-    and way[at..] == rest
-    and way == child.stem + rest
-    and way[at] == rest[0]
   way_splices(search, search.resolve(search.first_fork()), way, at, child.route)
   route_is_a_way(search, search.next(rest[0]))
   prove search.slack(child.way()) == search.slack(way) + loss_at(search, branch.route, place) by {
@@ -175,7 +168,6 @@ proof fn child_owns_departures(search: Search, branch: Branch, place: Int, way: 
   (at, choice) = (branch.stem.size + place, branch.route[place])
   about_child(search, branch, place)
   prove child.way()[at] == search.next(choice) and branch.way()[at] == choice
-  prove every earlier in 0..at { child.way()[earlier] == branch.way()[earlier] }
   if way == child.way() { return }
 
   parting = common_size(child.way(), way)
@@ -183,12 +175,10 @@ proof fn child_owns_departures(search: Search, branch: Branch, place: Int, way: 
   if parting > at {
     best = child.route[parting - at]
     prove best == child.way()[parting] and best.item == best_item(search.timing, best.fork)
-    best_is_best(search.timing, best.fork, way[parting].item)
     next_is_next(search.timing, best.fork, best.item, way[parting].item)
     about_child(search, child, parting - at)
   } else if parting == at and outranks(search.timing, choice.fork, choice.item, way[at].item) {
     next_is_next(search.timing, choice.fork, choice.item, way[at].item)
-    next_is_next(search.timing, choice.fork, search.next(choice).item, way[at].item)
     about_child(search, child, 0)
   }
 }
@@ -225,7 +215,6 @@ pub proof fn detour_keeps_the_partition(
   prove every way: Way {
     if search.is_whole(way.choices) { has_one_owner(search, after, way) }
   } by {
-    prove has_one_owner(search, branches, way)
     detour_splits_a_branch(search, branch, place, way.choices)
   }
 }
@@ -233,17 +222,11 @@ pub proof fn detour_keeps_the_partition(
 pub proof fn about_branch(search: Search, branches: [Branch], at: Int) {
   require are_partition(search, branches) and 0 <= at < branches.size
   claim is_branch(search, branches[at]) and search.is_whole(branches[at].way())
-  claim every earlier in 0..at { branches[earlier].way() != branches[at].way() } by {
-    prove has_one_owner(search, branches, Way { choices: branches[at].way() })
-    prove owns(search, branches[earlier], branches[at].way())
-      and owns(search, branches[at], branches[at].way())
-  }
+  claim every earlier in 0..at { branches[earlier].way() != branches[at].way() }
 }
 
 pub proof fn spent_branches_have_all(search: Search, branches: [Branch], way: [Choice]) {
   require are_partition(search, branches) and search.is_whole(way)
   require every branch in branches { is_spent(search, branch) }
   claim any branch in branches { branch.way() == way }
-
-  prove has_one_owner(search, branches, Way { choices: way })
 }

@@ -119,8 +119,6 @@ pub fn find_bundles(plan: Plan, degrees: Degrees) -> List<Bundle> {
 
   var bundles = List<Bundle>()
   for group in strands.chunks_by(((key, _)) => key) {
-    invariant every bundle in bundles { bundle.is_current(plan) }
-
     if group.size < min_strands { continue }
     bundles.push(Bundle.new(plan, group.map(((_, strand)) => strand)))
   }

@@ -42,11 +42,6 @@ pub fn Draft.add(edit self, change: Change) {
 
   @singles.push(change)
   @changes = proof_only(@changes + [change])
-  prove every at, shift in @shifts {
-    is_part(@changes[@bounds[at]..@bounds[at + 1]], @singles, shift)
-  } by {
-    prove @changes[@bounds[at]..@bounds[at + 1]] == (old @changes)[@bounds[at]..@bounds[at + 1]]
-  }
 }
 
 // Adds a change for each of the jobs, whose span has gone from `before` to `after`.
@@ -59,9 +54,6 @@ pub fn Draft.add_jobs(edit self, jobs: [Job], before: Times, after: Times) {
 
   var done = 0
   while done < jobs.size {
-    invariant 0 <= done <= jobs.size
-      and adds_jobs(old @changes, @changes, jobs[..done], before, after)
-
     end = min(done + max_shift, jobs.size)
     @add_shift(jobs[done..end], before, after)
     done = end
@@ -79,13 +71,6 @@ fn Draft.add_shift(edit self, jobs: [Job], before: Times, after: Times) {
   @shifts.push(Shift { jobs, before, after, first_single: @used })
   @used = @singles.size
   @changes = proof_only(@changes + jobs.map(job => change_of(job, before, after)))
-  prove every at, shift in @shifts {
-    is_part(@changes[@bounds[at]..@bounds[at + 1]], @singles, shift)
-  } by {
-    if at < old @shifts.size {
-      prove @changes[@bounds[at]..@bounds[at + 1]] == (old @changes)[@bounds[at]..@bounds[at + 1]]
-    }
-  }
 }
 
 pub fn Draft.write_out(take self) -> List<Change> {
@@ -98,17 +83,9 @@ pub fn Draft.write_out(take self) -> List<Change> {
   written = @bounds[@shifts.size]
   var changes = List.filled(written + @singles.size - @used, blank)
   if changes.size < min_shared {
-    for at in 0..@shifts.size {
-      invariant every done in 0..@bounds[at] { changes[done] == @changes[done] }
-
-      @write_part(at, edit changes[@bounds[at]..@bounds[at + 1]])
-    }
+    for at in 0..@shifts.size { @write_part(at, edit changes[@bounds[at]..@bounds[at + 1]]) }
   } else {
-    parallel.parts(edit changes, @bounds, (at, edit part) => {
-      invariant every done in 0..@bounds[at] { changes[done] == @changes[done] }
-
-      @write_part(at, edit part)
-    })
+    parallel.parts(edit changes, @bounds, (at, edit part) => @write_part(at, edit part))
   }
 
   changes[written..].copy_from(@singles[@used..])
@@ -129,9 +106,6 @@ fn Draft.write_part(self, number: Int, edit part: [Change]) {
   count = part.size - jobs.size
   part[..count].copy_from(@singles[first_single..first_single + count])
   for at, job in jobs {
-    invariant every done in 0..count + at { part[done] == wanted[done] }
-
-    prove is_shifted(wanted[count + at], job, before, after)
     part[count + at] = Change { node: job.node, before: job.times(before), after: job.times(after) }
   }
 }

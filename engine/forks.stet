@@ -3,7 +3,6 @@
 
 part proofs/forks
 
-import ./network { about_node }
 import ./ranking { Entry, Ranking, above_is_better, is_better, top_is_best }
 import ./seating { bundled }
 import ./sweep { about_inputs, length_by }
@@ -229,10 +228,7 @@ fn list_untried(timing: Timing, fork: Fork, second: u32) -> Heap<Entry> {
     others_below_best(timing, fork, second)
   }
 
-  spec given = choices
   untried = Heap.of(choices, is_better)
-  proof permutation_distinct(untried.items(), given, choice => choice.item)
-  proof permutation_has_same_items(untried.items(), given)
   untried
 }
 
@@ -247,7 +243,6 @@ fn worse_inputs(timing: Timing, direction: Direction, position: u32, item: u32) 
   taken = input_at(timing, direction, position, item)
   var choices = List<Entry>()
   for slot in start..end {
-    invariant choices.all_distinct(each => each.item)
     invariant every each in choices {
       is_entry(timing, fork, each) and each.item < slot and is_better(taken, each)
     }
@@ -274,9 +269,7 @@ fn others_below_best(timing: Timing, fork: Fork, second: u32) -> List<Entry> {
   prove every item in 0..ranking.size() {
     ranking.outranks(item, second) == (item == best.item)
   } by {
-    best_is_best(timing, fork, best.item)
     top_is_best(ranking, best_item(timing, fork))
-    top_is_best(ranking, item)
   }
 
   ranking.below(best.item).filter(choice => choice.item != second)
@@ -298,8 +291,6 @@ fn add_below(timing: Timing, fork: Fork, item: u32, edit untried: Heap<Entry>) {
   }
 
   for at, choice in below {
-    invariant is_heap(untried.items(), is_better)
-      and untried.items().all_distinct(each => each.item)
     invariant every each: Entry {
       untried.items().has(each) == ((old untried).items().has(each) or below[..at].has(each))
     }
@@ -307,8 +298,6 @@ fn add_below(timing: Timing, fork: Fork, item: u32, edit untried: Heap<Entry>) {
     spec before = untried.items()
     prove every each in before { each.item != choice.item } by { prove before.has(each) }
     untried.push(choice, is_better)
-    proof permutation_distinct(untried.items(), before + [choice], each => each.item)
-    proof permutation_has_same_items(untried.items(), before + [choice])
   }
 
   prove every each in below {
@@ -332,7 +321,6 @@ fn take_next(timing: Timing, fork: Fork, item: u32, edit untried: Heap<Entry>) -
   proof best_candidate_follows(timing, fork, before, item, next)
   proof if not before.is_empty() {
     permutation_distinct(untried.items() + [next], before, each => each.item)
-    permutation_has_same_items(untried.items() + [next], before)
     others_stay_candidates(timing, fork, before, untried.items(), item, next)
   }
 

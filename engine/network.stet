@@ -11,15 +11,14 @@ import ./arcs { Arcs, Filling, no_link, row_is_exact }
 import ./bundles { Bundle, add_stand_ins, find_bundles }
 import ./order { Degrees, add_ends, given_order, lookahead, sorted_order }
 import ./plan {
-  Edge, Edit, Node, Plan, Problem, check_edge, check_limits, delay_limit, edited, has_limits,
-  is_in_range, is_valid_edit, is_well_formed, max_count,
+  Edge, Edit, Node, Plan, Problem, check_edge, check_limits, delay_limit, edited, is_in_range,
+  is_valid_edit, is_well_formed, max_count,
 }
-import ./ranking { top_is_best }
 import ./seating {
-  Seat, are_inverses, are_seated, bundled, is_sound, is_sound_bundle, is_sound_node, is_sound_seat,
-  is_sound_strand, place_nodes, seat_in, seat_strands,
+  Seat, are_inverses, are_seated, bundled, is_sound, is_sound_bundle, place_nodes, seat_in,
+  seat_strands,
 }
-import ./walks { Direction, initial_length_of, is_origin, source_of, target_of }
+import ./walks { Direction, initial_length_of, is_origin, target_of }
 
 pub type Network {
   pub readonly plan: Plan,
@@ -170,11 +169,6 @@ fn check_nodes(plan: Plan, degrees: Degrees) -> List<u32> {
 
   var ends = List<u32>()
   for number, node in plan.nodes {
-    invariant every done in 0..number { has_limits(plan, done) }
-    invariant every done in plan.nodes[..number] {
-      (done.release else 0).abs() <= 1 << 61 and (done.deadline else 0).abs() <= 1 << 61
-    }
-
     check_limits(number, node, degrees.inputs[number] == 0, degrees.outputs[number] == 0)
     if node.deadline is not none { ends.push(u32(number)) }
   }
@@ -196,8 +190,6 @@ inline fn count_inputs(plan: Plan, direction: Direction) -> List<u32> {
 
   var counts = List.filled(plan.nodes.size, u32(0))
   for number, edge in plan.edges {
-    invariant marks_targets(counts, plan.edges[..number], direction)
-
     if plan.edges.get(number + lookahead) is some(later) {
       counts.prefetch(target(later, direction))
     }
@@ -238,12 +230,6 @@ fn add_edges(
 
   var first = 0
   while first < edges.size {
-    invariant are_in_step(incoming, outgoing)
-      and incoming.links.size == first
-      and first <= edges.size
-    invariant incoming.arcs.rows() == (old incoming).arcs.rows()
-    invariant are_links(incoming.links, edges, positions, seats, first)
-
     block = edges[first..].first_items(block_size)
     if block.size < block_size {
       links = block.map(edge => link_of(edge, positions))
@@ -274,9 +260,6 @@ inline fn add_inputs(
   claim adds_links(old rows.links, rows.links, links, seats)
 
   for at, link in links {
-    invariant rows.direction == direction and rows.arcs.rows() == (old rows).arcs.rows()
-    invariant adds_links(old rows.links, rows.links, links[..at], seats)
-
     if at + lookahead < links.size {
       rows.arcs.prefetch_start(target(links[at + lookahead].edge(), direction))
       rows.arcs.prefetch_room(target(links[at + lookahead / 2].edge(), direction))
@@ -308,12 +291,6 @@ fn link_stand_ins(
   claim are_stand_ins(incoming.links, plan.edges.size, positions, bundles, bundles.size)
 
   for number, bundle in bundles {
-    invariant are_in_step(incoming, outgoing)
-      and incoming.links.size == plan.edges.size + 2 * number
-    invariant incoming.arcs.rows() == (old incoming).arcs.rows()
-    invariant (old incoming.links).is_prefix_of(incoming.links)
-    invariant are_stand_ins(incoming.links, plan.edges.size, positions, bundles, number)
-
     edge = plan.edges.size + 2 * number
     stand_in = positions[plan.nodes.size + number]
     entrance = Edge { from: positions[bundle.from], to: stand_in, delay: 0 }
@@ -364,8 +341,6 @@ pub fn Network.initial_length(self, direction: Direction, position: Int) -> Int 
   claim result == initial_length_of(@core.nodes[position], direction) and result.abs() <= 1 << 61
   claim never panics
 
-  proof about_position(self, position)
-
   node = @plan.nodes[@nodes[position]]
   match direction {
     :forward => node.release else panic("each start has a release time")
@@ -392,9 +367,6 @@ pub fn Network.set_delay(edit self, number: Int, delay: Int) -> EditedArc {
   @plan.edges[number].delay = delay
   set_arcs(edit @incoming, edit @outgoing, edit @core, arc)
   proof edit_keeps_seating(old self, :delay(number, delay), @plan, @bundles)
-  prove every at, bundle in @bundles { bundle.is_current(@plan) } by {
-    other_strands_stay(old self, number, delay, at)
-  }
 
   arc
 }
@@ -406,13 +378,11 @@ inline fn Network.set_strand_delay(edit self, number: Int, delay: Int, seat: Sea
   claim keeps_jobs(old @bundles, @bundles, seat)
   claim never panics
 
-  proof about_edge(self, number)
   proof about_strand(self, seat.bundle, seat.strand)
   proof about_bundle(self, seat.bundle)
   (from, to) = (@stand_in(seat.bundle), @positions[@bundles[seat.bundle].to])
   before = @bundles[seat.bundle].longest()
   @plan.edges[number].delay = delay
-  proof edit_keeps_checked(old @plan, :delay(number, delay))
   @bundles[seat.bundle].update(@plan, seat.strand)
   link = @plan.edges.size + 2 * Int(seat.bundle) + 1
   arc = EditedArc { link, from, to, before, after: @bundles[seat.bundle].longest() }
@@ -447,10 +417,8 @@ pub fn Network.set_release(edit self, node: Int, time: Int) {
   claim identical(@bundles, old @bundles)
   claim never panics
 
-  proof about_node(self, node)
   @plan.nodes[node].release = time
   @core = proof_only(edited(@core, :release(@positions[node], time)))
-  proof edit_keeps_seating(old self, :release(node, time), @plan, @bundles)
 }
 
 pub fn Network.set_deadline(edit self, node: Int, time: Int) {
@@ -464,5 +432,4 @@ pub fn Network.set_deadline(edit self, node: Int, time: Int) {
   proof about_node(self, node)
   @plan.nodes[node].deadline = time
   @core = proof_only(edited(@core, :deadline(@positions[node], time)))
-  proof edit_keeps_seating(old self, :deadline(node, time), @plan, @bundles)
 }

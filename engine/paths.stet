@@ -4,8 +4,7 @@ import ./answers { Path, is_path }
 import ./branches { about_branch, spent_branches_have_all }
 import ./network { about_node, about_position }
 import ./plan { Plan }
-import ./ranking { top_is_best }
-import ./timing { Timing, about_end, about_placed }
+import ./timing { Timing }
 import ./trails { Trails }
 import ./ways { Search, path_has_a_way, path_has_one_way, way_has_one_path }
 
@@ -124,13 +123,7 @@ proof fn only_hub_is_tightest(paths: Paths) {
   if search.through is not none or paths.chosen().size != 1 { return }
   (net, ends, node) = (search.timing.network, search.timing.ends, paths.chosen()[0])
   about_node(net, node)
-  about_position(net, net.positions[node])
-  top_is_best(ends, 0)
   about_position(net, net.first_end + ends.top())
-  prove paths.chosen().has(net.nodes[net.first_end + ends.top()])
-  about_end(search.timing, ends.top())
-  about_placed(search.timing, :forward, node)
-  about_placed(search.timing, :backward, node)
 }
 
 proof fn paths_differ(trails: Trails, earlier: Int, later: Int, path: Path) {
@@ -142,7 +135,6 @@ proof fn paths_differ(trails: Trails, earlier: Int, later: Int, path: Path) {
 
   claim not search.spells(trails.branches[earlier].way(), path)
 
-  about_branch(search, trails.branches, earlier)
   about_branch(search, trails.branches, later)
   path_has_one_way(search, trails.branches[later].way(), path)
   if search.spells(trails.branches[earlier].way(), path) {

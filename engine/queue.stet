@@ -41,14 +41,7 @@ pub fn Queue.push(edit self, candidate: Candidate) {
   claim never panics
 
   level = 64 - (u64.wrap(candidate.slack) ^ u64.wrap(@floor)).leading_zeros()
-  prove level == level_of(candidate.slack, @floor)
-  if level <= @near_level {
-    @near.push(candidate, is_tighter)
-    proof permutation_distinct(@near.items(), (old @near).items() + [candidate], each => each)
-    proof permutation_has_same_items(@near.items(), (old @near).items() + [candidate])
-  } else {
-    @far[level].push(candidate)
-  }
+  if level <= @near_level { @near.push(candidate, is_tighter) } else { @far[level].push(candidate) }
 }
 
 pub fn Queue.pop(edit self) -> Candidate? {
@@ -74,7 +67,6 @@ pub fn Queue.pop(edit self) -> Candidate? {
   first = @near.pop(is_tighter)
   proof if first is some(taken) {
     permutation_distinct(@near.items() + [taken], before, each => each)
-    permutation_has_same_items(@near.items() + [taken], before)
   }
 
   first
@@ -89,7 +81,6 @@ inline fn Queue.refill(edit self) {
   if @near.is_empty() {
     level = @far.find_where(each => not each.is_empty()) else return
     candidates = @far[level].take()
-    prove level_of(candidates[0].slack, @floor) == level
     @spread(candidates, level)
   } else if @near.size > 2 * max_near and @near_level > 0 {
     @far.grow_to(65, [])
@@ -122,7 +113,6 @@ fn Queue.spread(edit self, candidates: [Candidate], level: Int) {
   @floor = tightest.slack
   @near_level = if candidates.size <= max_near { level - 1 } else { 0 }
   for at, candidate in candidates {
-    invariant @floor == tightest.slack
     invariant every each: Candidate {
       @has(each) == (candidates[..at].has(each) or (old self).has(each))
     }

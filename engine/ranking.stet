@@ -20,10 +20,6 @@ pub fn Ranking.new(lengths: [Int]) -> Ranking {
     List.filled_by(lengths.size, item => Entry { length: lengths[item], item: u32(item) })
   var places = List.filled_by(lengths.size, item => u32(item))
   for place in reverse 0..lengths.size / 2 {
-    invariant entries.size == lengths.size and are_indexed(entries, places)
-    invariant is_heap_from(entries, place)
-    invariant every item, length in lengths { length_in(entries, places, item) == length }
-
     entry = entries[place]
     sink(edit entries, edit places, place, entry, proof_only(place))
   }
@@ -92,13 +88,7 @@ fn sink(edit entries: [Entry], edit places: [u32], start: Int, entry: Entry, top
   var place = start
   while 2 * place + 1 < entries.size {
     spec filled = entries.with_item_at(place, entry)
-    spec indexed = places.with_item_at(entry.item, u32(place))
 
-    invariant start <= place < entries.size
-      and entries.size == old entries.size
-      and places.size == entries.size
-    invariant are_indexed(filled, indexed)
-    invariant is_update(old entries, old places, filled, indexed, entry)
     invariant every at in 2 * top + 1..entries.size {
       (at - 1) / 2 == place or is_in_order(filled, at)
     }
@@ -133,15 +123,6 @@ fn lift(edit entries: [Entry], edit places: [u32], start: Int, entry: Entry) {
 
   var place = start
   while place > 0 and is_better(entry, entries[(place - 1) / 2]) {
-    spec filled = entries.with_item_at(place, entry)
-    spec indexed = places.with_item_at(entry.item, u32(place))
-
-    invariant 0 <= place <= start
-      and entries.size == old entries.size
-      and places.size == entries.size
-    invariant are_indexed(filled, indexed)
-    invariant is_update(old entries, old places, filled, indexed, entry)
-    invariant is_heap_from(entries, 0) and not is_better(entries[place], entry)
     decreases place
 
     moved = entries[(place - 1) / 2]

@@ -6,14 +6,12 @@ part proofs/report
 import ./answers { Change, Times }
 import ./bundles { Bundle }
 import ./draft { Draft, adds_jobs }
-import ./network {
-  Network, about_bundle, about_edge, about_node, about_position, about_strand, keeps_jobs,
-}
+import ./network { Network, about_bundle, about_position, about_strand, keeps_jobs }
 import ./plan { Edit, is_valid_edit }
 import ./ranking { top_is_best }
 import ./seating { Seat }
-import ./sweep { Move, has_move, lists_moves }
-import ./timing { Timing, about_job, about_lengths, about_placed, about_stand_in, about_times }
+import ./sweep { Move, lists_moves }
+import ./timing { Timing, about_job, about_lengths, about_stand_in, about_times }
 import ./walks { Direction }
 
 // A job in a bundle that's had a delay edited, and the times that it had until then.
@@ -50,7 +48,6 @@ inline fn sort_jobs(edit jobs: List<EditedJob>) {
 
   if jobs.size < 2 { return }
   jobs.sort_by(job => job.place())
-  proof dedup_keeps_places(jobs)
   jobs.dedup_by(job => job.place())
 }
 
@@ -66,8 +63,6 @@ fn job_before_edit(timing: Timing, change: Edit) -> EditedJob? {
 
   :delay(edge, _) = change else return none
   seat = try timing.network.seat_of_edge(edge)
-  proof about_edge(timing.network, edge)
-  proof about_bundle(timing.network, seat.bundle)
   bundle = timing.network.bundles[seat.bundle]
   job = try bundle.jobs.get(seat.strand)
   proof job_fits(timing, seat.bundle, seat.strand)
@@ -179,10 +174,7 @@ fn merge_moves(
       left -= 1
     }
 
-    prove before.earliest == was.forward.lengths[position]
-      and before.latest == -was.backward.lengths[position]
     change = Change { node: timing.network.nodes[position], before, after }
-    proof listing_a_position(changes, change, was, timing, reached, position)
     changes.push(change)
     spec reached = position + 1
   }
@@ -223,7 +215,6 @@ fn add_bundle(
   while next < edited.size and edited[next].stand_in == stand_in {
     invariant 0 <= start <= bundle.jobs.size
       and splits_at(edited, next, stand_in * strand_limit + start)
-    invariant is_exact_until(draft.changes, was, timing, stand_in * strand_limit + start)
 
     strand = Int(edited[next].strand)
     proof about_edited_job(was, timing, edited, next, number)

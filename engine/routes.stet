@@ -10,12 +10,12 @@ import ./forks {
   Fork, Forks, about_best_two, about_neighbors, are_neighbors, best_item, best_two, fork_at,
   is_in_tail, no_choice, outranks,
 }
-import ./network { about_bundle, about_edge, about_node, about_position, about_slot, about_strand }
+import ./network { about_node, about_position, about_slot }
 import ./ranking { Entry }
 import ./walks { Direction }
 import ./ways {
-  Choice, Hop, Search, about_after, about_first_forks, about_root, choices_are_few, no_alternative,
-  parts_add_up, route_goes_on, route_is_a_way, way_descends, way_is_short,
+  Choice, Hop, Search, about_after, choices_are_few, no_alternative, parts_add_up, route_is_a_way,
+  way_descends, way_is_short,
 }
 
 // Steps that were traced together form a run. They lie side by side, and so do their hops.
@@ -71,10 +71,8 @@ pub fn Routes.trace_tightest(edit self) -> u32 {
     and @route(result) == @search.best_route(@search.resolve(@search.first_fork()))
   claim never panics
 
-  proof about_root(@search)
   @tail = finish  // A path that's traced from an end has no tail.
   node = @search.through else return @trace(@steps.size, :ends)
-  proof about_first_forks(@search, :backward, node)
   @tail = @trace(@steps.size, fork_at(@search.timing, :backward, node))
   @trace(@steps.size, fork_at(@search.timing, :forward, node))
 }
@@ -93,8 +91,6 @@ pub fn Routes.alternative(edit self, step: u32) -> u32 {
   first = @steps.size
   fork = @add_alternative(step)
   proof about_after(@search, next)
-  proof route_goes_on(@search, next)
-  prove @choices[first..] == [next] and @search.after(next) == @search.resolve(fork)
   @trace(first, fork)
 }
 
@@ -167,7 +163,6 @@ inline fn Routes.add_best(edit self, fork: Fork) -> Fork? {
   if taken == no_choice { return none }
 
   @best_steps[fork] = u32(@steps.size)
-  proof about_neighbors(@search.timing, fork, taken, second)
   proof steps_are_few(@search, @choices, @steps, @losses, @hops)
   next = add_step(@search, fork, taken, second, edit @steps, edit @losses, edit @hops)
   @choices = proof_only(@choices + [best])
@@ -220,7 +215,6 @@ inline fn add_step(
     and steps[old steps.size].alternative == finish
   claim never panics
 
-  proof about_neighbors(search.timing, fork, taken, next)
   steps.push(Step { fork, next_item: next.item, first_hop: u32(hops.size) })
   losses.push(
     if next == no_choice { no_alternative } else { u64(i128(taken.length) - next.length) }
@@ -290,8 +284,6 @@ inline fn follow_strand(
   claim never panics
 
   network = search.timing.network
-  proof about_bundle(network, number)
-  proof about_strand(network, number, at)
   bundle = network.bundles[number]
   strand = bundle.strands[at]
   (near, far, node) = match direction {
@@ -330,16 +322,6 @@ inline fn Routes.end_run(edit self, first: Int, after_run: u32) {
   }
 
   for at in first..@steps.size {
-    invariant @steps.size == run_end and every each, step in @steps {
-      was = (old @steps)[each]
-      if first <= each < at {
-        step == Step { ..was, depth: step.depth, run_end, after_run }
-          and step.depth == last_hop - was.first_hop
-      } else {
-        step == was
-      }
-    }
-
     step = @steps[at]
     @steps[at] = Step { ..step, depth: u32(last_hop - step.first_hop), run_end, after_run }
   }
@@ -355,8 +337,6 @@ pub inline fn Routes.run_hops(self, run: u32) -> [Hop] {
   claim never panics
 
   step = @steps[run]
-  proof about_step(self, run)
-  proof about_step(self, step.after_run)
   proof about_run(self, run, step.run_end, step.after_run)
   @hops.prefetch(step.first_hop)
   @losses.prefetch(run)  // The search for the next path reads these.
@@ -397,6 +377,7 @@ pub fn Routes.next_detour(self, first: u32, previous: u32, done: ProofOnly<Int>)
   var best = Detour { step: finish, loss: no_alternative, place: proof_only(-1) }, run = first
   spec var reached = 0
   while run != finish {
+    // The first `reached` choices of the route have been searched.
     invariant run < @steps.size and 0 <= reached <= route.size and @route(run) == route[reached..]
     invariant least == lost + Int(reached <= done) and @is_best_until(best, route, done, reached)
     decreases run
@@ -438,8 +419,6 @@ inline fn Routes.improve(
   claim never panics
 
   for at, loss in @losses[start..end] {
-    invariant @is_best_until(best, scan.route, scan.done, start + at + scan.offset)
-
     if (least <= loss) & (loss < best.loss) {
       best = Detour { step: u32(start + at), loss, place: proof_only(start + at + scan.offset) }
     }

@@ -21,8 +21,6 @@ pub fn place_nodes(order: [u32], count: Size) -> List<u32> {
 
   var positions = List.filled(count, u32.max_value())
   for position, node in order {
-    invariant positions.size == count and are_inverses(order[..position], positions)
-
     if positions[node] < bundled { panic("no node is in the order twice") }
     positions[node] = u32(position)
   }

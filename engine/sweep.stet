@@ -8,8 +8,7 @@ part proofs/sweep
 
 import ./arcs { Arcs }
 import ./network {
-  EditedArc, Network, about_edge, about_link, about_row, about_slot, height_is_bounded,
-  link_has_a_slot,
+  EditedArc, Network, about_link, about_row, about_slot, height_is_bounded, link_has_a_slot,
 }
 import ./plan { Edge, Plan }
 import ./walks { Direction, is_longest, is_origin, is_settled, source_of, target_of }
@@ -54,7 +53,6 @@ pub fn Sweep.new(network: Network, direction: Direction) -> Sweep {
   inputs = network.inputs(direction)
   var last = -1
   for turn in 0..size {
-    invariant is_bounded(network, direction, sweep.lengths)
     invariant every done in 0..size {
       turn_of(network, direction, done) >= turn
         or is_settled(network.core, direction, sweep.lengths, done)
@@ -70,7 +68,6 @@ pub fn Sweep.new(network: Network, direction: Direction) -> Sweep {
     proof settling_in_order(network, direction, sweep.lengths, position, length)
     sweep.lengths[position] = length
     last = max(last, last_input)
-    prove is_fed_by(network, direction, turn + 1, last)
     sweep.last_inputs[turn >> 6] = i32(last)
   }
 
@@ -112,13 +109,6 @@ inline fn Sweep.recalculate(self, network: Network, inputs: Arcs, position: Int)
   var longest = Int.min_value(), last = -1
   spec var best = start
   for group in 0..(end - start + stride - 1) / stride {
-    invariant start <= best < end
-      and longest == if group == 0 { Int.min_value() } else { length_by(@lengths, inputs, best) }
-    invariant every done in start..min(start + group * stride, end) {
-      length_by(@lengths, inputs, done) <= longest
-        and turn_of(network, @direction, inputs.other_at(done)) <= last
-    }
-
     for k in 0..stride {
       invariant start <= best < end
         and longest
@@ -253,7 +243,6 @@ inline fn Sweep.note_outputs(edit self, network: Network, position: Int, longer:
   proof about_outputs(network, @direction, position, longer)
   outputs = network.outputs(@direction)
   for slot in outputs.start(position)..outputs.end(position) {
-    invariant @only_noted_since(old self)
     invariant every each in 0..@lengths.size {
       @is_stale(each)
         == ((old self).is_stale(each) or any done in outputs.start_at(position)..slot {
@@ -285,18 +274,10 @@ inline fn Sweep.settle_batch(
   kept = @recalculate_batch(network, edit moves[done..])
   spec changed = moves[done..][..kept]
   moves.truncate(done + kept)
-  prove moves[done..] == changed and (old moves).is_prefix_of(moves)
   count = @list_arrivals(network, moves[done..], edit arrivals)
   spec listed = arrivals[..count]
   @note_arrivals(network, edit arrivals[..count])
   proof arrivals_are_effects(network, @direction, changed, old @lengths, @lengths, listed)
-  prove every position in 0..@lengths.size {
-    if (old self).is_stale(position) and turn_of(network, @direction, position) < end {
-      is_settled(network.core, @direction, @lengths, position)
-    } else {
-      @lengths[position] == (old @lengths)[position]
-    }
-  }
 
   proof batch_is_a_step(old self, self, network, old moves, moves, first, end)
   prefetch_for_report(network, moves[done..], opposite)
@@ -327,8 +308,6 @@ inline fn Sweep.take_batch(edit self, network: Network, first: Int, edit moves: 
   limit = moves.size + batch_size
   var next = first, end = first
   while moves.size < limit and @last_inputs[next >> 6] < first {
-    invariant @only_noted_since(old self) and (old moves).is_prefix_of(moves)
-    invariant @stale.starts_at(next) and first <= end <= next < @lengths.size
     invariant if end == first {
       moves.size < limit and next == first
     } else {
@@ -354,15 +333,11 @@ inline fn Sweep.take_batch(edit self, network: Network, first: Int, edit moves: 
       proof lowest_bit(bits)
       proof clearing_lowest_bit(bits)
       turn = base + bits.trailing_zeros()
-      prove turn >= reached and (old @stale).has(turn)
       position = @flip(turn)
       network.inputs(:forward).prefetch_row(position)
       network.inputs(:backward).prefetch_row(position)
       move = Move { position, before: @lengths[position] }
-      spec taken = moves[old moves.size..]
-      proof batch_grows(old self, taken, reached, turn, move)
       moves.push(move)
-      prove moves[old moves.size..] == taken + [move]
       bits &= bits - 1
       spec reached = turn + 1
     }
@@ -392,8 +367,6 @@ inline fn Sweep.recalculate_batch(edit self, network: Network, edit batch: [Move
   for at in 0..batch.size {
     invariant 0 <= kept <= at
       and every later in at..batch.size { batch[later] == (old batch)[later] }
-    invariant lists_moves(@direction, batch[..kept], old @lengths, @lengths)
-    invariant is_recalculated(network, @direction, (old batch)[..at], old @lengths, @lengths)
 
     move = batch[at]
     (after, _) = @recalculate(network, inputs, move.position)
@@ -411,7 +384,6 @@ inline fn Sweep.recalculate_batch(edit self, network: Network, edit batch: [Move
     @lengths[move.position] = after
     batch[kept] = move
     kept += Int(after != move.before)
-    prove batch[..kept] == if after == move.before { earlier } else { earlier + [move] }
   }
 
   kept
@@ -449,9 +421,6 @@ inline fn Sweep.list_arrivals(
   outputs = network.outputs(@direction)
   var count = 0
   for at, move in moves {
-    invariant 0 <= count <= arrivals.size
-    invariant are_arrivals(network, @direction, @lengths, moves[..at], arrivals[..count])
-
     longer = max(move.before, @lengths[move.position])
     proof about_outputs(network, @direction, move.position, longer)
     spec earlier = arrivals[..count]
@@ -482,9 +451,6 @@ inline fn add_arrivals(
 
     invariant written <= arrivals.size
       and every at in 0..done { arrivals[at] == (old arrivals)[at] }
-    invariant every at in done..written {
-      is_by_slot(arrivals[at], outputs, start + at - done, longer)
-    }
 
     count = done + group * stride
     if count + stride > arrivals.size {
@@ -492,11 +458,6 @@ inline fn add_arrivals(
     }
 
     for k in 0..stride {
-      invariant every at in 0..done { arrivals[at] == (old arrivals)[at] }
-      invariant every at in done..min(count + k, done + end - start) {
-        is_by_slot(arrivals[at], outputs, start + at - done, longer)
-      }
-
       slot = min(start + group * stride + k, end - 1)
       arrivals[count + k] = Arrival {
         target: outputs.other(slot),
@@ -540,7 +501,6 @@ inline fn Sweep.note_arrivals(edit self, network: Network, edit arrivals: [Arriv
   }
 
   for at, arrival in arrivals[..kept] {
-    invariant @only_noted_since(old self)
     invariant every each in 0..@lengths.size {
       @is_stale(each)
         == ((old self).is_stale(each) or has_arrival(arrivals[..at], each, @lengths[each]))
@@ -556,8 +516,6 @@ inline fn Sweep.note_arrivals(edit self, network: Network, edit arrivals: [Arriv
 pub fn Sweep.prefetch_edge(self, network: Network, number: Int) {
   proved require 0 <= number < network.plan.edges.size
   claim never panics
-
-  proof about_edge(network, number)
 
   if network.seat_of_edge(number) is not none { return }
   edge = network.plan.edges[number]

@@ -5,13 +5,12 @@ part proofs/timing
 import ./answers { Change, Times }
 import ./bundles { Bundle }
 import ./network {
-  Network, about_bundle, about_edge, about_link, about_node, about_plan_edge, about_position,
-  about_strand, both, edge_moves_on, height_is_bounded, keeps_jobs,
+  Network, about_link, about_strand, both, edge_moves_on, height_is_bounded, keeps_jobs,
 }
 import ./plan { Edge, Edit, Plan, edited, edited_by_all, is_valid_edit }
 import ./ranking { Ranking, top_is_best }
 import ./report
-import ./sweep { Move, Sweep, are_in_order, has_move, is_bounded, lists_moves, still_fits }
+import ./sweep { Move, Sweep, are_in_order, has_move, still_fits }
 import ./walks { Direction, arrival, is_origin, is_settled, source_of, target_of }
 
 pub type Timing {
@@ -87,19 +86,16 @@ pub fn Timing.apply(edit self, edits: [Edit]) -> List<Change> {
   claim terminates
 
   jobs = report.list_edited_jobs(self, edits)
-  for at, change in edits {
+  for change in edits {
     invariant every each in edits { is_valid_edit(@network.plan, each) }
-    invariant @network.plan == edited_by_all(old @network.plan, edits[..at])
     invariant @network.has_layout_of(old @network)
-    invariant @forward.lengths == old @forward.lengths
-      and @backward.lengths == old @backward.lengths
+
+    // Each position that the edits so far have unsettled is waiting in its sweep.
     invariant is_pending(@forward, :forward, @network)
       and is_pending(@backward, :backward, @network)
     invariant report.keeps_other_jobs(old @network, @network, jobs)
 
-    spec before = @network
     make_edit(edit @network, edit @forward, edit @backward, change)
-    proof report.edit_keeps_other_jobs(old @network, before, @network, change, jobs)
   }
 
   forward_moves = @forward.settle(@network, @backward.lengths)
@@ -147,7 +143,6 @@ inline fn make_edit(
       network.set_deadline(node, time)
       backward.note(network.positions[node])
       proof limits_are_covered(old forward, forward, old network, network)
-      proof limits_are_covered(old backward, backward, old network, network)
     }
   }
 }
@@ -173,10 +168,8 @@ inline fn rank_ends(
   first_end = network.first_end
   moved = moves_from(first_end, direction, moves)
   for at, Move { position, .. } in moved {
-    invariant ends.size() == (old ends).size()
     invariant ranks_moves(old ends, ends, first_end, forward.lengths, backward.lengths, moved[..at])
 
-    proof about_lengths(network, forward, backward, position)
     ends.set(position - first_end, forward.lengths[position] + backward.lengths[position])
   }
 }

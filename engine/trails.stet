@@ -8,14 +8,13 @@ part proofs/trails
 
 import ./answers { Path }
 import ./branches {
-  Branch, about_branch, about_child, are_partition, child_of, detour_keeps_the_partition, is_branch,
-  is_spent, root_branch, root_owns_all,
+  Branch, about_child, are_partition, child_of, detour_keeps_the_partition, is_branch, is_spent,
+  root_branch, root_owns_all,
 }
 import ./forks { is_in_tail }
-import ./network { about_position }
 import ./queue { Candidate, Queue }
 import ./routes { Routes, about_depth, about_choice, finish, is_next, is_open, loss_at }
-import ./timing { about_end, about_times }
+import ./timing { about_times }
 import ./ways {
   Choice, Hop, Search, about_root, about_the_tail, has_hop, hops_are_halves, hops_of_a_head,
   hops_spell_a_path, parts_add_up, route_ends_with_the_tail, route_is_a_way, way_descends,
@@ -133,7 +132,6 @@ inline fn tightest_hub(search: Search) -> (u32, Int)? {
   }
 
   best = try timing.ends.best()
-  proof about_end(timing, best.item)
   proof about_root(search)
   (end_node(search, best.item), -best.length)
 }
@@ -189,7 +187,6 @@ inline fn Trails.prefetch_next(self) {
   claim never panics
 
   next = @candidates.likely_next() else return
-  proof about_candidate(self, next)
   @routes.prefetch_alternative(next.step)
   @routes.steps.prefetch(@trails[next.parent].step)
   @trails.prefetch(@trails[next.parent].earlier)
@@ -226,8 +223,10 @@ pub simd fn Trails.write_out(self, slack: Int) -> Path {
       and nodes.size == hops.size + 1
       and edges.size == hops.size
       and nodes[middle] == last.node
-    invariant end == 0 or @gives(number, hops, end)
+
+    // The path is written from its last hops to its first, one trail at a time.
     invariant are_written(nodes, edges, middle, hops, end)
+    invariant end == 0 or @gives(number, hops, end)
     decreases if end == 0 { 0 } else { number + 1 }
 
     trail = @trails[number]
@@ -271,9 +270,6 @@ inline fn write_route(
 
   var run = first, at = start
   while at < end {
-    invariant start <= at <= end
-      and run < routes.steps.size
-      and nodes[middle] == (old nodes)[middle]
     invariant all[at..end].is_prefix_of(routes.search.hops(routes.route(run)))
     invariant every each, hop in all {
       if start <= each < at or each >= end { has_hop(nodes, edges, middle, each, hop) }
@@ -283,7 +279,6 @@ inline fn write_route(
 
     whole = routes.run_hops(run)
     hops = whole[..min(whole.size, end - at)]
-    prove hops == all[at..at + hops.size]
     write_hops(hops, at, middle, edit nodes, edit edges)
     (run, at) = (routes.steps[run].after_run, at + hops.size)
   }

@@ -4,10 +4,7 @@
 part proofs/ways, proofs/choices
 
 import ./answers { Path, is_path, total_delay }
-import ./forks {
-  Fork, best_is_best, best_item, fork_at, is_fork, is_in_tail, is_item, length_of, next_is_next,
-  next_item, outranks,
-}
+import ./forks { Fork, best_is_best, best_item, is_fork, is_in_tail, is_item, length_of, next_item }
 import ./network {
   about_bundle, about_edge, about_node, about_plan_edge, about_position, about_row, about_slot,
   about_strand, edge_moves_on, link_has_a_slot,
@@ -16,12 +13,11 @@ import ./plan { Plan }
 import ./ranking { top_is_best }
 import ./seating { bundled }
 import ./timing {
-  Timing, about_end, about_job, about_placed, about_position_length, about_stand_in,
-  length_is_bounded, length_is_reached, link_is_no_longer,
+  Timing, about_position_length, about_stand_in, length_is_reached, link_is_no_longer,
 }
 import ./walks {
-  Direction, arrival, enters, halves_make_a_path, is_origin, is_route, path_has_halves,
-  route_length, route_splits, same_edges_same_path, source_of, splits, stop_at, target_of,
+  Direction, arrival, enters, halves_make_a_path, is_origin, is_route, route_length, source_of,
+  splits, stop_at, target_of,
 }
 
 // The paths through a node, or if there's none, all of the plan's.

@@ -29,7 +29,6 @@ pub inline fn Worklist.add(edit self, number: Int) {
   claim never panics
 
   proof setting_a_bit(@words, number)
-  proof setting_a_bit(@summary, number >> 6)
 
   @words[number >> 6] |= u64(1) << (number & 63)
   @summary[number >> 12] |= u64(1) << ((number >> 6) & 63)
@@ -100,7 +99,6 @@ pub inline fn Worklist.take_word(edit self, first: Int) -> u64 {
   claim never panics
 
   bits = @words[first >> 6]
-  proof lowest_bit(bits)
   @remove_lowest(first >> 6, bits)
   bits
 }
@@ -118,7 +116,6 @@ inline fn Worklist.remove_lowest(edit self, word: Int, bits: u64) {
 
   proof highest_bit(bits)
   proof flipping_bits(@words[word], bits)
-  proof lowest_bit(@words[word])
   prove has_number(@summary, word)
   proof single_bit(word & 63)
   proof flipping_bits(@summary[word >> 6], u64(1) << (word & 63))
@@ -172,10 +169,6 @@ proof fn setting_a_bit(words: [u64], number: Int) {
   claim every other: Int {
     has_number(words.with_item_at(number >> 6, word), other)
       == (other == number or has_number(words, other))
-  }
-
-  prove every k in 0..64 {
-    is_set(word, k) == (k == number & 63 or is_set(words[number >> 6], k))
   }
 }
 

@@ -99,10 +99,7 @@ proof fn best_has_best_length(search: Search, choice: Choice) {
       best_is_best(timing, fork, timing.ends.top())
     }
     :inputs(direction, position) => best_input_is_longest(timing, direction, position)
-    :strands(_, number) => {
-      top_is_best(net.bundles[number].ranking, best)
-      best_is_best(timing, fork, net.bundles[number].ranking.top())
-    }
+    :strands(_, number) => { top_is_best(net.bundles[number].ranking, best) }
     :job(_, _) => {}
   }
 }
@@ -158,8 +155,6 @@ proof fn leg_extends_routes(
   }
 
   if edges.is_empty() { return }
-  route_splits(plan, direction, near, edges + rest)
-  prove (edges + rest)[1..] == edges[1..] + rest
   leg_extends_routes(
     plan,
     direction,
@@ -190,14 +185,8 @@ proof fn choice_is_sound(search: Search, choice: Choice, hub: Int) {
   require search.is_choice(choice) and search.suits(choice, hub)
   claim search.is_sound(choice, hub)
 
-  timing = search.timing
-  net = timing.network
   match choice.fork {
-    :ends => {
-      about_position(net, net.first_end + choice.item)
-      about_end(timing, choice.item)
-      about_placed(timing, :backward, hub)
-    }
+    :ends => {}
     :inputs(direction, position) => input_is_sound(search, direction, position, choice.item, hub)
     :strands(direction, number) => strand_is_sound(search, direction, number, choice.item, hub)
     :job(direction, node) => job_is_sound(search, direction, node, hub)
@@ -230,13 +219,8 @@ pub proof fn input_is_sound(
   about_slot(net, direction, position, slot)
   if link < net.plan.edges.size {
     about_edge(net, link)
-    prove leg
-      == Leg { edges: [link], next: :inputs(direction, u32(net.inputs(direction).other_at(slot))) }
   } else {
     number = (link - net.plan.edges.size) / 2
-    about_bundle(net, number)
-    prove link == net.plan.edges.size + 2 * number + Int(direction is :forward)
-    prove leg == Leg { edges: [], next: :strands(direction, u32(number)) }
     about_stand_in(search.timing, direction, number)
   }
 }
@@ -254,9 +238,7 @@ proof fn strand_is_sound(search: Search, direction: Direction, number: u32, at: 
 
   claim search.is_sound(choice, hub)
 
-  about_bundle(search.timing.network, number)
   about_strand(search.timing.network, number, at)
-  prove leg == search.strand_leg(direction, number, at, true)
 }
 
 proof fn job_is_sound(search: Search, direction: Direction, node: u32, hub: Int) {
@@ -269,12 +251,8 @@ proof fn job_is_sound(search: Search, direction: Direction, node: u32, hub: Int)
   claim search.is_sound(choice, hub)
 
   net = search.timing.network
-  about_node(net, node)
   seat = net.seat_of_node(node) else return
-  about_bundle(net, seat.bundle)
   about_strand(net, seat.bundle, seat.strand)
-  about_job(search.timing, seat.bundle, seat.strand)
-  prove leg == search.strand_leg(direction, seat.bundle, seat.strand, false)
 }
 
 // A choice and a route from the next fork make a route, from which the choice can be told.
@@ -335,10 +313,7 @@ proof fn route_makes_a_choice(search: Search, fork: Fork, hub: Int, edges: [Int]
 
   prove search.begins_with(choice, edges) and search.suits(choice, hub) by {
     match fork {
-      :ends => {
-        about_node(search.timing.network, hub)
-        about_position(search.timing.network, search.timing.network.positions[hub])
-      }
+      :ends => {}
       :inputs(direction, position) => route_takes_an_input(search, direction, position, hub, edges)
       :strands(direction, number) => route_takes_a_strand(search, direction, number, hub, edges)
       :job(direction, node) => route_leaves_a_job(search, direction, node, edges)
@@ -346,7 +321,6 @@ proof fn route_makes_a_choice(search: Search, fork: Fork, hub: Int, edges: [Int]
   }
 
   rest = edges[leg.edges.size..]
-  prove edges == leg.edges + rest
   choice_is_sound(search, choice, hub)
   leg_extends_routes(
     search.plan(),
@@ -379,7 +353,6 @@ proof fn route_takes_an_input(
   claim search.begins_with(Choice { fork, item: search.pick(fork, hub, edges) }, edges)
 
   net = search.timing.network
-  about_position(net, position)
   prove edges.size > 0 and enters(net.plan, direction, edges[0], net.nodes[position]) by {
     about_row(net, direction, position)
   }
@@ -388,14 +361,10 @@ proof fn route_takes_an_input(
   prove 0 <= link < net.core.edges.size
       and target_of(net.core.edges[link], direction) == position by {
     about_edge(net, edges[0])
-    if search.seat(edges[0]) is some(seat) {
-      about_bundle(net, seat.bundle)
-      about_strand(net, seat.bundle, seat.strand)
-    }
+    if search.seat(edges[0]) is some(seat) { about_bundle(net, seat.bundle) }
   }
 
   link_has_a_slot(net, direction, link)
-  input_is_sound(search, direction, position, net.slot_of(direction, link), hub)
 }
 
 proof fn route_takes_a_strand(
@@ -413,17 +382,13 @@ proof fn route_takes_a_strand(
 
   net = search.timing.network
   seat = search.seat(edges[0]) else return
-  about_edge(net, edges[0])
-  about_bundle(net, number)
   about_strand(net, number, seat.strand)
   strand = net.bundles[number].strands[seat.strand]
   prove enters(net.plan, direction, edges[0], search.node_at(fork, hub))
-  prove edges[0] == if direction is :forward { strand.last_edge } else { strand.first_edge }
   if strand.first_edge != strand.last_edge {
     prove edges.size > 1
         and edges[1]
           == if direction is :forward { strand.first_edge } else { strand.last_edge } by {
-      route_splits(net.plan, direction, search.node_at(fork, hub), edges)
       route_leaves_a_job(
         search,
         direction,
@@ -432,9 +397,6 @@ proof fn route_takes_a_strand(
       )
     }
   }
-
-  prove search.leg(Choice { fork, item: seat.strand })
-    == search.strand_leg(direction, number, seat.strand, true)
 }
 
 // A job has no edges but those of its strand.
@@ -448,13 +410,6 @@ proof fn route_leaves_a_job(search: Search, direction: Direction, node: u32, edg
   claim edges.size > 0 and leg.edges == [edges[0]] and leg.next is not :strands(_, _)
 
   about_node(net, node)
-  prove edges.size > 0 and enters(net.plan, direction, edges[0], node)
-  about_edge(net, edges[0])
-  seat = search.seat(edges[0]) else return
-  about_bundle(net, seat.bundle)
-  about_strand(net, seat.bundle, seat.strand)
-  prove net.seat_of_node(node) == seat
-  prove leg == search.strand_leg(direction, seat.bundle, seat.strand, false)
 }
 
 // A fork with no choices is at a start or an end, where the only route is empty.
@@ -464,12 +419,8 @@ proof fn bare_fork_is_an_origin(search: Search, fork: Fork, hub: Int, edges: [In
   claim edges.size > 0 or search.shortfall(fork, hub, edges) == 0
 
   net = search.timing.network
-  first = forks.first_item(search.timing, fork)
-  if is_item(search.timing, fork, first) { best_is_best(search.timing, fork, first) }
   :inputs(direction, position) = fork else return
   about_row(net, direction, position)
-  about_position(net, position)
-  about_placed(search.timing, direction, net.nodes[position])
   origin_has_one_route(search.timing, direction, net.nodes[position], edges)
 }
 
@@ -491,26 +442,6 @@ pub proof fn about_first_forks(search: Search, direction: Direction, node: Int) 
 
   spec fork = search.fork_of(direction, node)
   claim search.has_fork(fork) and direction_of(fork) == direction and fork is not :ends
-
-  about_node(search.timing.network, node)
-}
-
-proof fn first_forks_have_all_routes(
-  search: Search,
-  direction: Direction,
-  node: Int,
-  edges: [Int],
-) {
-  require search.through == node
-
-  spec fork = search.fork_of(direction, node)
-  claim search.leaves(fork, node, edges) == is_route(search.plan(), direction, node, edges)
-  claim search.shortfall(fork, node, edges)
-    == search.timing.length(direction, node) - route_length(search.plan(), direction, node, edges)
-
-  about_node(search.timing.network, node)
-  prove direction_of(fork) == direction and search.node_at(fork, node) == node
-  if search.timing.network.is_placed(node) { about_placed(search.timing, direction, node) }
 }
 
 pub proof fn about_after(search: Search, choice: Choice) {
@@ -526,7 +457,6 @@ pub proof fn about_after(search: Search, choice: Choice) {
   }
 
   choice_is_sound(search, choice, search.hub([choice]))
-  if search.through is some(node) { about_first_forks(search, :backward, node) }
 }
 
 // What follows shows that a search has fewer than 2^32 choices, and that they have fewer hops than
@@ -607,7 +537,6 @@ proof fn numbers_differ(search: Search, choices: [Choice]) {
   if choices.is_empty() { return }
   choice_owns_its_numbers(search, choices[0])
   numbers_differ(search, choices[1..])
-  prove not choices[1..].has(choices[0])
 }
 
 pub proof fn choices_are_few(search: Search, choices: [Choice]) {

@@ -2,6 +2,8 @@
 
 part of forks
 
+import ../network
+
 pub spec fn is_fork(timing: Timing, fork: Fork) -> Bool {
   net = timing.network
   match fork {
@@ -138,16 +140,12 @@ pub spec fn are_best_two(timing: Timing, fork: Fork, best: Entry, second: Entry)
 pub proof fn about_neighbors(timing: Timing, fork: Fork, taken: Entry, next: Entry) {
   require are_neighbors(timing, fork, taken, next)
   claim next_item(timing, fork, taken.item) == if next == no_choice { -1 } else { Int(next.item) }
-
-  if next != no_choice { next_is_next(timing, fork, taken.item, next.item) }
 }
 
 pub proof fn about_best_two(forks: Forks, fork: Fork, best: Entry, second: Entry) {
   require are_best_two(forks.timing, fork, best, second) and forks.is_fresh(fork)
   claim best_item(forks.timing, fork) == if best == no_choice { -1 } else { Int(best.item) }
   claim best == no_choice or second == no_choice or forks.is_due(fork, second.item)
-
-  if best != no_choice { best_is_best(forks.timing, fork, best.item) }
 }
 
 spec fn is_second(timing: Timing, fork: Fork, item: Int) -> Bool {
@@ -233,7 +231,6 @@ proof fn about_ranking(timing: Timing, fork: Fork) {
   } by {
     if fork is :strands(_, bundle) {
       strand = timing.network.bundles[bundle].strands[item]
-      network.about_strand(timing.network, bundle, item)
       network.edge_moves_on(timing.network, strand.first_edge)
       network.edge_moves_on(timing.network, strand.last_edge)
     } else {
@@ -268,7 +265,6 @@ proof fn highest_worse_is_a_candidate(ranking: Ranking, taken: Int, item: Int) {
     and not ranking.outranks(taken, ranking.above(highest))
 
   top_is_best(ranking, taken)
-  above_is_better(ranking, item)
   if ranking.outranks(taken, ranking.above(item)) {
     highest_worse_is_a_candidate(ranking, taken, ranking.above(item))
   }
@@ -296,7 +292,6 @@ proof fn best_candidate_follows(
     if is_ranked(fork) {
       about_ranking(timing, fork)
       highest_worse_is_a_candidate(ranking_at(timing, fork), item, other)
-      prove has_item(entries, highest_worse(ranking_at(timing, fork), item, other))
     }
   }
 }

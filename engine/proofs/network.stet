@@ -156,46 +156,6 @@ proof fn edit_keeps_seating(network: Network, change: Edit, plan: Plan, bundles:
   claim are_seated(plan, network.positions, network.first_end, bundles, network.seats)
 
   edit_keeps_checked(network.plan, change)
-  same_shape_is_seated(network, plan, bundles)
-}
-
-proof fn same_shape_is_seated(network: Network, plan: Plan, bundles: [Bundle]) {
-  require have_same_shapes(network.bundles, bundles)
-  require plan.nodes.size == network.plan.nodes.size and plan.edges.size == network.plan.edges.size
-  require every at, node in plan.nodes {
-    (node.deadline is none) == (network.plan.nodes[at].deadline is none)
-  }
-
-  require every at, edge in plan.edges {
-    edge.from == network.plan.edges[at].from and edge.to == network.plan.edges[at].to
-  }
-
-  claim are_seated(plan, network.positions, network.first_end, bundles, network.seats)
-
-  Network { positions, first_end, seats, .. } = network
-  prove every node in 0..plan.nodes.size {
-    is_sound_node(plan, positions, first_end, bundles, seats, node)
-  } by {
-    prove is_sound_node(network.plan, positions, first_end, network.bundles, seats, node)
-  }
-
-  prove every edge in 0..seats.size { is_sound_seat(bundles, seats, edge) } by {
-    prove is_sound_seat(network.bundles, seats, edge)
-  }
-
-  prove every number, bundle in bundles {
-    is_sound_bundle(plan, positions, first_end, bundle, number)
-  } by {
-    about_bundle(network, number)
-  }
-
-  prove every number, bundle in bundles {
-    every at in 0..bundle.strands.size {
-      is_sound_strand(plan, positions, seats, bundle, number, at)
-    }
-  } by {
-    prove is_sound_strand(network.plan, positions, seats, network.bundles[number], number, at)
-  }
 }
 
 // Whether this is one of the plan's nodes, and has a position of its own.
@@ -215,14 +175,6 @@ pub proof fn about_position(network: Network, position: Int) {
   claim limits == (network.plan.nodes.get(node) else Node {})
   claim (limits.release else 0).abs() <= 1 << 61 and (limits.deadline else 0).abs() <= 1 << 61
   claim (position >= network.first_end) == (limits.deadline is not none)
-
-  Network { plan, positions, first_end, bundles, seats, .. } = network
-  prove node < positions.size and positions[node] == position
-  if node < plan.nodes.size {
-    prove is_sound_node(plan, positions, first_end, bundles, seats, node)
-  } else {
-    about_bundle(network, node - plan.nodes.size)
-  }
 }
 
 pub proof fn about_node(network: Network, node: Int) {
@@ -236,15 +188,6 @@ pub proof fn about_node(network: Network, node: Int) {
   } else {
     network.is_placed(node)
       and network.core.nodes[network.positions[node]] == network.plan.nodes[node]
-  }
-
-  Network { plan, positions, first_end, bundles, seats, .. } = network
-  prove is_sound_node(plan, positions, first_end, bundles, seats, node)
-  if network.seat_of_node(node) is some(seat) {
-    about_strand(network, seat.bundle, seat.strand)
-    strand = bundles[seat.bundle].strands[seat.strand]
-    about_plan_edge(plan, strand.first_edge)
-    about_plan_edge(plan, strand.last_edge)
   }
 }
 
@@ -273,9 +216,6 @@ pub proof fn about_edge(network: Network, number: Int) {
       and network.is_placed(edge.from)
       and network.is_placed(edge.to)
   }
-
-  about_plan_edge(network.plan, number)
-  prove is_sound_seat(network.bundles, network.seats, number)
 }
 
 pub proof fn about_bundle(network: Network, number: Int) {
@@ -316,9 +256,7 @@ pub proof fn about_strand(network: Network, number: Int, at: Int) {
       and network.seat_of_node(first.to) == seat
   }
 
-  prove is_sound_strand(network.plan, network.positions, network.seats, bundle, number, at)
   prove bundle.is_current(network.plan) and bundle.has_delays(network.plan, at)
-  about_plan_edge(network.plan, strand.first_edge)
 }
 
 proof fn other_strands_stay(network: Network, edge: Int, delay: Int, number: Int) {
@@ -329,8 +267,6 @@ proof fn other_strands_stay(network: Network, edge: Int, delay: Int, number: Int
   claim every at in 0..bundle.strands.size {
     (network.seat_of_edge(edge) is some(seat) and seat.bundle == number and seat.strand == at)
       or bundle.has_delays(edited(network.plan, :delay(edge, delay)), at)
-  } by {
-    about_strand(network, number, at)
   }
 }
 
@@ -399,13 +335,6 @@ pub proof fn edge_moves_on(network: Network, number: Int) {
   claim 0 <= before <= before + edge.delay.abs() <= network.reach(network.rank(edge.to)) < 1 << 62
 
   about_plan_edge(network.plan, number)
-  prove network.rank(edge.from) < network.rank(edge.to) < network.nodes.size by {
-    about_edge(network, number)
-    if network.seat_of_edge(number) is some(seat) {
-      about_bundle(network, seat.bundle)
-      about_strand(network, seat.bundle, seat.strand)
-    }
-  }
 
   reach_grows(network, edge.from, network.rank(edge.to))
   reach_grows(network, edge.to, 1 << 32)
@@ -432,10 +361,8 @@ pub proof fn height_is_bounded(network: Network, position: Int) {
   require 0 <= position < network.nodes.size
   claim 0 <= network.height(position) < 1 << 62
 
-  about_position(network, position)
   number = network.nodes[position] - network.plan.nodes.size
   if number >= 0 {
-    about_bundle(network, number)
     reach_grows(network, network.bundles[number].from, position)
   } else {
     reach_grows(network, network.nodes[position], 1 << 32)
@@ -460,15 +387,8 @@ proof fn stand_in_is_sound(network: Network, number: Int) {
   top = bundle.ranking.top()
   (from, stand_in, to) =
     (network.positions[bundle.from], network.stand_in(number), network.positions[bundle.to])
-  step = delay_limit(network.plan.nodes.size)
-  about_bundle(network, number)
-  prove network.height(from) == network.reach(from) and network.height(to) == network.reach(to)
-  prove network.height(stand_in) == network.reach(stand_in) - step
   prove network.height(stand_in) + bundle.ranking.length(top).abs() <= network.height(to) by {
-    top_is_best(bundle.ranking, 0)
     about_strand(network, number, top)
-    about_plan_edge(network.plan, bundle.strands[top].first_edge)
-    about_plan_edge(network.plan, bundle.strands[top].last_edge)
     if bundle.jobs.is_empty() {
       reach_rises(network, stand_in, to)
     } else {
@@ -483,12 +403,6 @@ proof fn stand_in_is_sound(network: Network, number: Int) {
 proof fn reach_rises(network: Network, low: Int, high: Int) {
   require low <= high
   claim network.reach(low) <= network.reach(high)
-
-  size = network.plan.nodes.size
-  prove every nodes in 0..=size {
-    count_below(network.positions, network.seats, size, low, nodes)
-      <= count_below(network.positions, network.seats, size, high, nodes)
-  }
 }
 
 pub proof fn about_link(network: Network, number: Int) {
@@ -502,24 +416,17 @@ pub proof fn about_link(network: Network, number: Int) {
 
   if link == no_link { return }
   if number < network.plan.edges.size {
-    about_edge(network, number)
     about_plan_edge(network.plan, number)
     prove network.is_sound_link(link) by { edge_moves_on(network, number) }
   } else {
     at = (number - network.plan.edges.size) / 2
     bundle = network.bundles[at]
     stand_in_is_sound(network, at)
-    about_bundle(network, at)
     prove network.plan.nodes[bundle.from].deadline is none
         and network.plan.nodes[bundle.to].release is none by {
       about_strand(network, at, 0)
-      about_plan_edge(network.plan, bundle.strands[0].first_edge)
-      about_plan_edge(network.plan, bundle.strands[0].last_edge)
     }
   }
-
-  about_position(network, link.from)
-  about_position(network, link.to)
 }
 
 // A link reaches each position at which no route begins.
@@ -530,25 +437,10 @@ proof fn has_an_input(network: Network, direction: Direction, position: Int) {
 
   plan = network.plan
   node = network.nodes[position]
-  about_position(network, position)
-  if node >= plan.nodes.size {
-    about_bundle(network, node - plan.nodes.size)
-    link = plan.edges.size + 2 * (node - plan.nodes.size) + Int(direction is :backward)
-    prove target_of(network.core.edges[link], direction) == position
-    return
-  }
+  if node >= plan.nodes.size { return }
 
-  prove has_limits(plan, node)
   number = plan.edges.find_where(edge => target_of(edge, direction) == node) else return
-  about_edge(network, number)
-  if network.seat_of_edge(number) is some(seat) {
-    about_bundle(network, seat.bundle)
-    about_strand(network, seat.bundle, seat.strand)
-    link = plan.edges.size + 2 * seat.bundle + Int(direction is :forward)
-    prove target_of(network.core.edges[link], direction) == position
-  } else {
-    prove target_of(network.core.edges[number], direction) == position
-  }
+  if network.seat_of_edge(number) is some(seat) { about_bundle(network, seat.bundle) }
 }
 
 pub proof fn about_row(network: Network, direction: Direction, position: Int) {
@@ -581,7 +473,6 @@ pub proof fn about_slot(network: Network, direction: Direction, position: Int, s
 
   row_is_exact(inputs, network.core.edges, direction, position)
   about_link(network, inputs.edge_at(slot))
-  link_has_a_slot(network, direction, inputs.edge_at(slot))
 }
 
 // Where a link is among its target's inputs.
@@ -617,6 +508,4 @@ pub proof fn link_has_a_slot(network: Network, direction: Direction, number: Int
 
   claim network.is_slot(direction, position, slot) and inputs.edge_at(slot) == number
   claim inputs.is_arc(network.core.edges, direction, position, slot)
-
-  row_is_exact(inputs, network.core.edges, direction, position)
 }

@@ -122,21 +122,6 @@ pub spec fn are_moves(was: Timing, now: Timing, forward: [Move], backward: [Move
     and lists_moves(:backward, backward, was.backward.lengths, now.backward.lengths)
 }
 
-proof fn dedup_keeps_places(jobs: [EditedJob]) {
-  require every j in 0..jobs.size {
-    every i in 0..j { jobs[i].place() <= jobs[j].place() }
-  }
-
-  decreases jobs.size
-
-  spec kept = jobs.deduped_by(job => job.place())
-  claim every job in kept { jobs.has(job) }
-  claim every job in jobs { has_place(kept, job.place()) }
-  claim are_rising(kept)
-
-  if jobs.size > 0 { dedup_keeps_places(jobs[..jobs.size - 1]) }
-}
-
 spec fn position_of(timing: Timing, change: Change) -> Int {
   timing.network.positions.get(change.node) else 0
 }
@@ -171,55 +156,12 @@ spec fn lists_positions(moved: [Change], was: Timing, now: Timing, end: Int) -> 
     }
 }
 
-proof fn listing_a_position(
-  moved: [Change],
-  change: Change,
-  was: Timing,
-  now: Timing,
-  reached: Int,
-  position: Int,
-) {
-  require lists_positions(moved, was, now, reached)
-    and max(reached, 0) <= position < now.network.nodes.size
-  require every skipped in reached..position { not has_moved(was, now, skipped) }
-  require change.node == now.network.nodes[position] and change.before != change.after
-  require change.before.earliest == was.length_at(:forward, position)
-    and change.before.latest == -was.length_at(:backward, position)
-  require change.after.earliest == now.length_at(:forward, position)
-    and change.after.latest == -now.length_at(:backward, position)
-  claim lists_positions(moved + [change], was, now, position + 1)
-
-  about_position(now.network, position)
-  prove position_of(now, (moved + [change])[moved.size]) == position
-}
-
-// Which node has a place.
-proof fn about_place(network: Network, node: Int) {
-  require 0 <= node < network.plan.nodes.size
-
-  spec rank = network.rank(node)
-  spec strand = place_of(network, node) - rank * strand_limit
-  claim 0 <= rank < network.nodes.size
-  claim if network.bundles.get(network.nodes[rank] - network.plan.nodes.size) is some(bundle) {
-    network.stand_in(network.nodes[rank] - network.plan.nodes.size) == rank
-      and strand < bundle.jobs.size
-      and bundle.jobs[strand].node == node
-  } else {
-    network.is_placed(node) and network.positions[node] == rank and strand == 0
-  }
-
-  about_node(network, node)
-  if network.seat_of_node(node) is some(seat) { about_bundle(network, seat.bundle) }
-}
-
 proof fn about_job_place(network: Network, number: Int, at: Int) {
   require 0 <= number < network.bundles.size and 0 <= at < network.bundles[number].jobs.size
 
   spec node = network.bundles[number].jobs[at].node
   claim 0 <= node < network.plan.nodes.size
   claim place_of(network, node) == network.stand_in(number) * strand_limit + at
-
-  about_strand(network, number, at)
 }
 
 proof fn job_fits(timing: Timing, number: Int, at: Int) {
@@ -271,7 +213,6 @@ proof fn about_unedited_job(
 
   claim moves_with_span(bundle.jobs[at], was, now, before, after)
 
-  job_is_kept(was, now, edited, number, at)
   job_fits(was, number, at)
   job_fits(now, number, at)
 }
@@ -311,28 +252,13 @@ proof fn unmoved_node_stays(was: Timing, now: Timing, edited: [EditedJob], node:
   require every job in edited { job.stand_in != now.network.rank(node) }
   claim not differs(was, now, node)
 
-  about_node(now.network, node)
   if now.network.seat_of_node(node) is some(seat) {
-    prove now.network.rank(node) == now.network.stand_in(seat.bundle)
     longest_is_kept(was, now, edited, seat.bundle)
-    job_is_kept(was, now, edited, seat.bundle, seat.strand)
-    about_job(was, seat.bundle, seat.strand)
-    about_job(now, seat.bundle, seat.strand)
     about_stand_in(was, :forward, seat.bundle)
     about_stand_in(now, :forward, seat.bundle)
     about_stand_in(was, :backward, seat.bundle)
     about_stand_in(now, :backward, seat.bundle)
-  } else {
-    placed_has_its_times(was, node)
-    placed_has_its_times(now, node)
   }
-}
-
-proof fn placed_has_its_times(timing: Timing, node: Int) {
-  require timing.network.is_placed(node)
-  claim timing.length(:forward, node) == timing.placed_length(:forward, node)
-  claim timing.length(:backward, node) == timing.placed_length(:backward, node)
-  claim place_of(timing.network, node) == timing.network.positions[node] * strand_limit
 }
 
 proof fn longest_is_kept(was: Timing, now: Timing, edited: [EditedJob], number: Int) {
@@ -344,8 +270,6 @@ proof fn longest_is_kept(was: Timing, now: Timing, edited: [EditedJob], number: 
   spec after = now.network.bundles[number].ranking
   claim before.length(before.top()) == after.length(after.top())
 
-  prove before.size() == after.size() and after.size() == now.network.bundles[number].jobs.size
-  top_is_best(before, 0)
   top_is_best(after, before.top())
   top_is_best(before, after.top())
   job_is_kept(was, now, edited, number, before.top())
@@ -372,54 +296,8 @@ proof fn skipping_positions(
       not differs(was, now, node)
     }
   } by {
-    about_place(now.network, node)
-    prove start <= now.network.rank(node) < end
     unmoved_node_stays(was, now, edited, node)
   }
-
-  extending_a_report(changes, changes, was, now, start * strand_limit, end * strand_limit)
-}
-
-// A report grows by the changes in a range of places.
-proof fn extending_a_report(
-  earlier: [Change],
-  changes: [Change],
-  was: Timing,
-  now: Timing,
-  start: Int,
-  end: Int,
-) {
-  require is_exact_until(earlier, was, now, start) and earlier.is_prefix_of(changes)
-  require start + changes.size - earlier.size <= end
-  require every at in earlier.size..changes.size {
-    change = changes[at]
-    is_true(change, was, now)
-      and change.before != change.after
-      and place_of(now.network, change.node) == start + at - earlier.size
-  }
-
-  require every node in 0..now.network.plan.nodes.size {
-    at = earlier.size + place_of(now.network, node) - start
-    if start <= place_of(now.network, node) < end and differs(was, now, node) {
-      at < changes.size and changes[at].node == node
-    }
-  }
-
-  claim is_exact_until(changes, was, now, end)
-
-  unfold is_exact_until(earlier, was, now, start)
-  unfold is_exact_until(changes, was, now, end)
-}
-
-proof fn moved_node_is_true(change: Change, was: Timing, now: Timing) {
-  require now.network.has_layout_of(was.network)
-    and is_move(change, was, now)
-    and change.node < now.network.plan.nodes.size
-  claim is_true(change, was, now)
-    and place_of(now.network, change.node) == position_of(now, change) * strand_limit
-
-  placed_has_its_times(was, change.node)
-  placed_has_its_times(now, change.node)
 }
 
 proof fn adding_a_position(
@@ -435,16 +313,6 @@ proof fn adding_a_position(
   require is_move(change, was, now) and change.node < now.network.plan.nodes.size
 
   claim is_exact_until(changes + [change], was, now, start + strand_limit)
-
-  moved_node_is_true(change, was, now)
-  prove every node in 0..now.network.plan.nodes.size {
-    if start <= place_of(now.network, node) < start + strand_limit { node == change.node }
-  } by {
-    about_place(now.network, node)
-    prove now.network.rank(node) == position_of(now, change)
-  }
-
-  extending_a_report(changes, changes + [change], was, now, start, start + strand_limit)
 }
 
 proof fn moved_nodes_are_all(moved: [Change], was: Timing, now: Timing, edited: [EditedJob]) {
@@ -456,8 +324,6 @@ proof fn moved_nodes_are_all(moved: [Change], was: Timing, now: Timing, edited: 
   prove every change in moved {
     is_true(change, was, now)
       and place_of(now.network, change.node) == position_of(now, change) * strand_limit
-  } by {
-    moved_node_is_true(change, was, now)
   }
 
   prove every node in 0..now.network.plan.nodes.size {
@@ -465,24 +331,9 @@ proof fn moved_nodes_are_all(moved: [Change], was: Timing, now: Timing, edited: 
       any change in moved { change.node == node }
     }
   } by {
-    about_place(now.network, node)
     if not has_moved(was, now, now.network.rank(node)) {
       unmoved_node_stays(was, now, edited, node)
     }
-  }
-}
-
-proof fn about_bundle_places(network: Network, number: Int) {
-  require 0 <= number < network.bundles.size
-  claim every node in 0..network.plan.nodes.size {
-    at = place_of(network, node) - network.stand_in(number) * strand_limit
-    if 0 <= at < strand_limit {
-      at < network.bundles[number].jobs.size and network.bundles[number].jobs[at].node == node
-    }
-  } by {
-    about_bundle(network, number)
-    about_place(network, node)
-    prove network.rank(node) == network.stand_in(number)
   }
 }
 
@@ -506,8 +357,6 @@ proof fn adding_a_job(
   claim is_exact_until(longer, was, now, place + 1)
 
   about_job_place(now.network, number, at)
-  about_bundle_places(now.network, number)
-  extending_a_report(changes, longer, was, now, place, place + 1)
 }
 
 proof fn adding_jobs(
@@ -544,7 +393,6 @@ proof fn adding_jobs(
       and place_of(now.network, change.node) == base + start + at - earlier.size
   } by {
     about_job_place(now.network, number, start + at - earlier.size)
-    prove moves_with_span(jobs[at - earlier.size], was, now, before, after)
   }
 
   prove every node in 0..now.network.plan.nodes.size {
@@ -552,12 +400,7 @@ proof fn adding_jobs(
     if base + start <= place_of(now.network, node) < base + end and differs(was, now, node) {
       at < changes.size and changes[at].node == node
     }
-  } by {
-    about_bundle_places(now.network, number)
-    prove moves_with_span(jobs[place_of(now.network, node) - base - start], was, now, before, after)
   }
-
-  extending_a_report(earlier, changes, was, now, base + start, base + end)
 }
 
 proof fn ending_a_bundle(changes: [Change], was: Timing, now: Timing, number: Int) {
@@ -569,9 +412,6 @@ proof fn ending_a_bundle(changes: [Change], was: Timing, now: Timing, number: In
   require is_exact_until(changes, was, now, end)
 
   claim is_exact_until(changes, was, now, base + strand_limit)
-
-  about_bundle_places(now.network, number)
-  extending_a_report(changes, changes, was, now, end, base + strand_limit)
 }
 
 proof fn report_is_short(changes: [Change], was: Timing, now: Timing, end: Int) {

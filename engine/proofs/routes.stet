@@ -159,10 +159,7 @@ proof fn step_is_added(routes: Routes, choice: Choice, steps: [Step], losses: [u
     }
   }
 
-  prove hops == search.hops(choices[1..]) by {
-    prove choices[1..] == routes.choices[1..] + [choice]
-    parts_add_up(search, routes.choices[1..], [choice])
-  }
+  prove hops == search.hops(choices[1..]) by { parts_add_up(search, routes.choices[1..], [choice]) }
 
   prove every at in 1..steps.size { steps[at].first_hop == search.hops(choices[1..at]).size } by {
     prove choices[1..at] == routes.choices[1..at]
@@ -190,8 +187,6 @@ proof fn best_is_added(routes: Routes, best: Choice, steps: [Step], best_steps: 
   claim are_chained(search, choices, steps)
   claim are_best(search, choices, best_steps)
   claim are_due(search, choices, steps, routes.forks, best_steps)
-
-  prove every at in 1..last { routes.choices[at].fork != best.fork }
 }
 
 proof fn alternative_is_added(routes: Routes, step: Int, steps: [Step], forks: Forks) {
@@ -247,8 +242,6 @@ proof fn run_grows(search: Search, choices: [Choice], first: Int, fork: Fork) {
     == choices[first..] + search.best_route(search.resolve(fork))
 
   about_after(search, best)
-  route_goes_on(search, best)
-  prove search.best_route(search.resolve(fork)) == [best] + search.best_route(search.resolve(next))
 }
 
 pub proof fn about_route(routes: Routes, step: Int) {
@@ -279,18 +272,12 @@ proof fn about_run(routes: Routes, at: Int, end: Int, after: Int) {
   about_route(routes, at)
   (before, run, rest) = (routes.choices[1..at], routes.choices[at..end], routes.choices[end..])
   prove routes.hops == search.hops(before) + search.hops(run) + search.hops(rest) by {
-    prove routes.choices[1..] == before + run + rest
     parts_add_up(search, before, run)
     parts_add_up(search, before + run, rest)
   }
 
   prove first == search.hops(before).size
   parts_add_up(search, run, routes.route(after))
-}
-
-proof fn about_step(routes: Routes, at: Int) {
-  require routes.is_linked() and 0 <= at < routes.steps.size
-  claim is_linked(routes.search, routes.choices, at, routes.steps[at], routes.steps.size)
 }
 
 pub proof fn about_choice(routes: Routes, at: Int) {
@@ -405,10 +392,7 @@ proof fn run_is_in_route(
     not reached <= done < offset + step.run_end
   }
 
-  about_step(routes, run)
-  prove every at in run..step.run_end { routes.is_at(at, route, at + offset) } by {
-    prove routes.route(run)[at - run] == routes.choices[at]
-  }
+  prove every at in run..step.run_end { routes.is_at(at, route, at + offset) }
 
   if run <= previous < step.run_end {
     route_is_a_way(routes.search, routes.choices[first])

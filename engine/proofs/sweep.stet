@@ -157,18 +157,6 @@ spec fn Sweep.has_progressed(
     and every position in 0..@lengths.size { not @is_stale(position) or @turn(position) >= reached }
 }
 
-proof fn unaffected_stays_settled(
-  core: Plan,
-  direction: Direction,
-  before: [Int],
-  after: [Int],
-  position: Int,
-) {
-  require is_settled(core, direction, before, position) and after.get(position) == before[position]
-  require not is_affected(core, direction, before, after, position)
-  claim is_settled(core, direction, after, position)
-}
-
 proof fn step_makes_progress(
   start: Sweep,
   was: Sweep,
@@ -183,38 +171,8 @@ proof fn step_makes_progress(
   require now.has_stepped(was, network, earlier, moves, end)
   claim now.has_progressed(start, network, moves, end)
 
-  unfold now.has_stepped(was, network, earlier, moves, end)
-  prove every position in 0..now.lengths.size {
-    now.is_stale(position) or is_settled(network.core, now.direction, now.lengths, position)
-  } by {
-    if not was.is_stale(position) {
-      unaffected_stays_settled(network.core, now.direction, was.lengths, now.lengths, position)
-    }
-  }
-
   later = moves[earlier.size..]
   prove every move in later { reached <= now.turn(move.position) < end }
-  moves_join(now.direction, earlier, later, start.lengths, was.lengths, now.lengths)
-  prove moves == earlier + later
-}
-
-proof fn moves_join(
-  direction: Direction,
-  earlier: [Move],
-  later: [Move],
-  start: [Int],
-  middle: [Int],
-  end: [Int],
-) {
-  require lists_moves(direction, earlier, start, middle)
-    and lists_moves(direction, later, middle, end)
-  require every a in earlier {
-    every b in later {
-      if direction is :forward { a.position < b.position } else { a.position > b.position }
-    }
-  }
-
-  claim lists_moves(direction, earlier + later, start, end)
 }
 
 pub spec fn length_by(lengths: [Int], inputs: Arcs, slot: Int) -> Int {
@@ -340,7 +298,6 @@ proof fn about_outputs(network: Network, direction: Direction, position: Int, le
   claim can_leave(outputs, position, length)
   claim outputs.is_exact(network.core.edges, opposite, position, outputs.start_at(position))
 
-  arcs.row_is_exact(outputs, network.core.edges, opposite, position)
   prove every slot in outputs.start_at(position)..outputs.end_at(position) {
     outputs.other_at(slot) < outputs.rows() and (length + outputs.delay_at(slot)).abs() < 3 << 61
   } by {
@@ -387,15 +344,9 @@ proof fn one_position_is_a_step(
   claim now.has_stepped(was, network, earlier, moves, first + 1)
 
   prove is_settled(network.core, was.direction, now.lengths, position) by {
-    prove now.lengths == was.lengths.with_item_at(position, after)
     settling_in_order(network, was.direction, was.lengths, position, after)
   }
 
-  prove lists_moves(was.direction, moves[earlier.size..], was.lengths, now.lengths) by {
-    prove after == before or moves[earlier.size..] == [Move { position, before }]
-  }
-
-  links_lead_on(network, was.direction)
   prove every each in 0..now.lengths.size {
     is_affected(network.core, was.direction, was.lengths, now.lengths, each)
       == (after != before
@@ -446,10 +397,6 @@ proof fn batch_is_a_step(
   prove every position in 0..now.lengths.size {
     now.turn(position) >= first or now.lengths[position] == was.lengths[position]
   }
-
-  prove every position in 0..now.lengths.size {
-    not now.is_stale(position) or now.turn(position) >= end
-  }
 }
 
 // Whether these are the stale positions before `end`, in order and with their lengths.
@@ -463,13 +410,6 @@ spec fn Sweep.is_batch(self, batch: [Move], end: Int) -> Bool {
     and every position in 0..@lengths.size {
       if @is_stale(position) and @turn(position) < end { has_move(batch, position) }
     }
-}
-
-proof fn batch_grows(sweep: Sweep, batch: [Move], reached: Int, turn: Int, move: Move) {
-  require sweep.is_batch(batch, reached) and reached <= turn and turn == sweep.turn(move.position)
-  require sweep.is_stale(move.position) and move.before == sweep.lengths[move.position]
-  require every skipped in reached..turn { not sweep.stale.has(skipped) }
-  claim sweep.is_batch(batch + [move], turn + 1)
 }
 
 spec fn is_recalculated(
@@ -520,11 +460,6 @@ proof fn recalculating_in_order(
   )
 
   settling_in_order(network, direction, lengths, move.position, length)
-  prove not has_move(batch[..at], move.position)
-  prove every each in kept {
-    has_move(batch[..at], each.position)
-      and turn_of(network, direction, each.position) < turn_of(network, direction, move.position)
-  }
 }
 
 spec fn has_arrival(arrivals: [Arrival], target: Int, length: Int) -> Bool {
@@ -617,14 +552,6 @@ proof fn arrivals_grow(
     }
   } by {
     link_has_a_slot(network, opposite_of(direction), number)
-    prove arrivals[offset + network.slot_of(opposite_of(direction), number)].target
-      == target_of(link, direction)
-  }
-
-  prove every target, length in lengths {
-    if is_reached_by(network, direction, lengths, moves[at], target) {
-      has_arrival(arrivals, target, length)
-    }
   }
 }
 

@@ -57,11 +57,6 @@ proof fn arc_is_covered(
   claim is_pending(now, was.direction, after)
 
   still_fits(was, now, before, after)
-  prove every each in 0..now.lengths.size {
-    if not now.is_stale(each) { is_settled(after.core, now.direction, now.lengths, each) }
-  } by {
-    prove is_settled(before.core, now.direction, now.lengths, each)
-  }
 }
 
 proof fn limits_are_covered(was: Sweep, now: Sweep, before: Network, after: Network) {
@@ -146,8 +141,6 @@ pub proof fn about_end(timing: Timing, end: Int) {
   claim timing.ends.length(end)
     == timing.length_at(:forward, position) + timing.length_at(:backward, position)
   claim timing.ends.length(end).abs() < 1 << 63
-
-  about_lengths(timing.network, timing.forward, timing.backward, position)
 }
 
 pub proof fn about_job(timing: Timing, number: Int, at: Int) {
@@ -159,8 +152,6 @@ pub proof fn about_job(timing: Timing, number: Int, at: Int) {
   claim 0 <= job.node < timing.network.plan.nodes.size
   claim timing.length(:forward, job.node) == timing.placed_length(:forward, bundle.from) + job.lead
   claim timing.length(:backward, job.node) == timing.placed_length(:backward, bundle.to) + job.trail
-
-  about_strand(timing.network, number, at)
 }
 
 // A stand-in has just one link on each side.
@@ -177,16 +168,8 @@ pub proof fn about_stand_in(timing: Timing, direction: Direction, number: Int) {
 
   net = timing.network
   only = net.plan.edges.size + 2 * number + Int(direction is :backward)
-  about_bundle(net, number)
-  about_position(net, position)
   prove every at, link in net.core.edges {
     if target_of(link, direction) == position { at == only }
-  } by {
-    if at < net.plan.edges.size {
-      about_edge(net, at)
-    } else {
-      about_bundle(net, (at - net.plan.edges.size) / 2)
-    }
   }
 
   prove timing.length_at(direction, position)
@@ -217,10 +200,8 @@ pub proof fn edge_is_no_longer(timing: Timing, direction: Direction, number: Int
   claim timing.length_by(direction, edge) <= timing.length(direction, target_of(edge, direction))
 
   net = timing.network
-  about_edge(net, number)
   if net.seat_of_edge(number) is some(seat) {
     about_strand_lengths(timing, direction, seat.bundle, seat.strand)
-    about_bundle(net, seat.bundle)
     about_stand_in(timing, direction, seat.bundle)
     top_is_best(net.bundles[seat.bundle].ranking, seat.strand)
     link_is_no_longer(
@@ -229,8 +210,6 @@ pub proof fn edge_is_no_longer(timing: Timing, direction: Direction, number: Int
       net.plan.edges.size + 2 * seat.bundle + Int(direction is :forward),
     )
   } else {
-    about_placed(timing, direction, edge.from)
-    about_placed(timing, direction, edge.to)
     link_is_no_longer(timing, direction, number)
   }
 }
@@ -261,10 +240,6 @@ proof fn about_strand_lengths(timing: Timing, direction: Direction, number: Int,
   }
 
   about_strand(timing.network, number, at)
-  about_bundle(timing.network, number)
-  about_placed(timing, direction, bundle.from)
-  about_placed(timing, direction, bundle.to)
-  if not bundle.jobs.is_empty() { about_job(timing, number, at) }
 }
 
 // A node's length is that of a route that begins there, or else some edge brings it one that long.
@@ -283,15 +258,12 @@ pub proof fn length_is_reached(timing: Timing, direction: Direction, node: Int) 
   }
 
   net = timing.network
-  about_node(net, node)
   if net.seat_of_node(node) is some(seat) {
     about_strand_lengths(timing, direction, seat.bundle, seat.strand)
     return
   }
 
   position = net.positions[node]
-  about_placed(timing, direction, node)
-  about_position_length(timing, direction, position)
   if is_origin(plan.nodes[node], direction) { return }
   lengths = timing.sweep(direction).lengths
   number = net.core.edges.find_where(
@@ -313,15 +285,9 @@ proof fn link_has_an_edge(timing: Timing, direction: Direction, node: Int, numbe
         == arrival(timing.sweep(direction).lengths, direction, net.core.edges[number])
   }
 
-  if number < net.plan.edges.size {
-    about_edge(net, number)
-    about_placed(timing, direction, source_of(net.plan.edges[number], direction))
-  } else {
+  if number >= net.plan.edges.size {
     at = (number - net.plan.edges.size) / 2
-    about_bundle(net, at)
-    prove number == net.plan.edges.size + 2 * at + Int(direction is :forward)
     about_stand_in(timing, direction, at)
-    top_is_best(net.bundles[at].ranking, 0)
     about_strand_lengths(timing, direction, at, net.bundles[at].ranking.top())
   }
 }
@@ -356,7 +322,6 @@ pub proof fn length_is_bounded(timing: Timing, direction: Direction, node: Int) 
       timing.length_by(direction, edge).abs() <= timing.limit(direction, node)
     }
   } by {
-    about_plan_edge(timing.network.plan, number)
     edge_moves_on(timing.network, number)
     length_is_bounded(timing, direction, source_of(edge, direction))
   }
@@ -379,10 +344,7 @@ pub proof fn about_times(timing: Timing, node: Int) {
     net.is_placed(node)
   }
 
-  about_node(net, node)
   length_is_bounded(timing, :forward, node)
-  length_is_bounded(timing, :backward, node)
-  if net.seat_of_node(node) is some(seat) { about_bundle(net, seat.bundle) }
 }
 
 // Lengths depend on the plan alone, however it was laid out or arrived at.
@@ -397,13 +359,10 @@ pub proof fn lengths_agree(a: Timing, b: Timing, direction: Direction, node: Int
         and b.length_by(direction, edge) <= a.length(direction, node)
     }
   } by {
-    about_plan_edge(a.network.plan, number)
     edge_moves_on(a.network, number)
     lengths_agree(a, b, direction, source_of(edge, direction))
-    edge_is_no_longer(a, direction, number)
     edge_is_no_longer(b, direction, number)
   }
 
   length_is_reached(a, direction, node)
-  length_is_reached(b, direction, node)
 }

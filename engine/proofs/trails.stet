@@ -143,7 +143,6 @@ proof fn about_trail(all: Trails, at: Int) {
   claim all.routes.steps[trail.step].depth == search.hops(branch.route).size
   claim trail.head_size <= search.hops(branch.way()).size
 
-  about_branch(search, all.branches, at)
   parts_add_up(search, branch.stem, branch.route)
   about_depth(all.routes, trail.step)
   routes.about_route(all.routes, trail.step)
@@ -162,11 +161,9 @@ proof fn about_root_trail(routes: Routes, step: Int) {
   claim are_partition(search, [root]) and search.slack(root.way()) == search.least_slack()
 
   root_owns_all(search)
-  about_root(search)
   about_depth(routes, step)
   about_depth(routes, routes.tail)
   about_the_tail(search)
-  prove root.way() == root.route
   if search.has_choices(search.first_fork()) { route_ends_with_the_tail(search, root.route[0]) }
 }
 
@@ -241,12 +238,8 @@ proof fn about_child_hub(search: Search, branch: Branch, place: Int) {
     hub == search.hub(branch.way())
   }
 
-  about_child(search, branch, place)
-  about_root(search)
-  prove branch.way()[branch.stem.size + place] == branch.route[place]
   if branch.stem.size + place > 0 {
     way_descends(search, search.resolve(search.first_fork()), branch.way())
-    prove search.level(next.fork) < search.level(branch.way()[0].fork)
   }
 }
 
@@ -259,7 +252,6 @@ proof fn rest_is_a_route(search: Search, first: Choice, place: Int) {
   claim route[place..] == search.route(route[place])
 
   if place == 0 { return }
-  prove route[1..] == search.route(route[1])
   rest_is_a_route(search, route[1], place - 1)
 }
 
@@ -348,12 +340,10 @@ proof fn taking_a_candidate(
   claim are_partition(search, branches) and are_trails(routes, branches, trails)
   claim are_offers(routes, branches, offers, candidate.slack) and are_queued(offers, queue)
 
-  about_candidate(all, candidate)
   detour_keeps_the_partition(search, all.branches, candidate.parent, place)
   prove has_stem(search, branches, trails, all.trails.size) by {
     about_trail(all, candidate.parent)
     stem = child_of(search, branch, place).stem
-    prove branch.way() == stem + branch.route[place..]
     parts_add_up(search, stem, branch.route[place..])
     parts_add_up(search, branch.stem, branch.route[..place])
   }
@@ -390,9 +380,7 @@ proof fn taking_leaves_it_resting(was: Trails, now: Trails, candidate: Candidate
   claim now.has_taken(was)
 
   about_candidate(was, candidate)
-  about_branch(was.search(), was.branches, parent)
   about_child(was.search(), was.branches[parent], was.offers[parent].place)
-  prove now.is_waiting(was.trails.size, finish) and now.is_waiting(parent, candidate.step)
   prove every at in 0..was.trails.size { at == parent or now.is_served(at) }
 }
 

@@ -36,8 +36,6 @@ proof fn resolving_changes_nothing(search: Search, fork: Fork, hub: Int, head: [
   if search.through is none {
     origin_has_one_route(search.timing, :backward, hub, tail)
   } else {
-    about_first_forks(search, :backward, hub)
-    first_forks_have_all_routes(search, :backward, hub, tail)
     if search.tail_fork() is none {
       bare_fork_is_an_origin(search, search.fork_of(:backward, hub), hub, tail)
     }
@@ -130,12 +128,7 @@ pub proof fn about_root(search: Search) {
 
   claim if search.through is none { best_item(search.timing, :ends) == search.timing.ends.top() }
 
-  if search.through is some(node) {
-    about_first_forks(search, :forward, node)
-    about_first_forks(search, :backward, node)
-  } else {
-    top_is_best(search.timing.ends, 0)
-    best_is_best(search.timing, :ends, search.timing.ends.top())
+  if search.through is none {
     top_is_best(search.timing.ends, best_item(search.timing, :ends))
   }
 }
@@ -152,9 +145,7 @@ proof fn root_has_all_routes(search: Search, hub: Int, head: [Int], tail: [Int])
       == -(route_length(plan, :forward, hub, head) + route_length(plan, :backward, hub, tail))
   }
 
-  about_root(search)
   resolving_changes_nothing(search, search.first_fork(), hub, head, tail)
-  if search.through is not none { first_forks_have_all_routes(search, :forward, hub, head) }
 }
 
 proof fn whole_way_has_routes(search: Search, way: [Choice]) {
@@ -171,13 +162,6 @@ proof fn whole_way_has_routes(search: Search, way: [Choice]) {
     == -(route_length(plan, :forward, hub, head) + route_length(plan, :backward, hub, tail))
   claim search.way_by(search.resolve(search.first_fork()), hub, head, tail) == way
 
-  prove search.is_hub(hub) by {
-    about_root(search)
-    if search.through is none {
-      about_position(search.timing.network, search.timing.network.first_end + way[0].item)
-    }
-  }
-
   way_fits(search, search.resolve(search.first_fork()), hub, way)
   root_has_all_routes(search, hub, head, tail)
 }
@@ -190,11 +174,7 @@ proof fn route_is_bounded(timing: Timing, direction: Direction, node: Int, edges
 
   claim route_length(plan, direction, node, edges).abs() <= timing.limit(direction, node)
 
-  if edges.is_empty() {
-    origin_has_one_route(timing, direction, node, edges)
-    length_is_bounded(timing, direction, node)
-  } else {
-    route_splits(plan, direction, node, edges)
+  if not edges.is_empty() {
     edge_moves_on(timing.network, edges[0])
     route_is_bounded(timing, direction, source_of(plan.edges[edges[0]], direction), edges[1..])
   }
@@ -282,16 +262,12 @@ pub proof fn hops_spell_a_path(search: Search, way: [Choice], path: Path) {
     path.edges[at] == head[head.size - 1 - at]
       and path.nodes[at] == stop_at(plan, :forward, hub, head, head.size - at)
   } by {
-    prove hops[head.size - 1 - at] == search.hop(:forward, head[head.size - 1 - at])
     about_plan_edge(plan, head[head.size - 1 - at])
   }
 
   prove every at, edge in tail {
     path.edges[head.size + at] == edge
       and path.nodes[head.size + at + 1] == stop_at(plan, :backward, hub, tail, at + 1)
-  } by {
-    prove hops[head.size + at] == search.hop(:backward, edge)
-    about_plan_edge(plan, edge)
   }
 
   halves_make_a_path(plan, path, hub, head, tail)
@@ -312,17 +288,11 @@ pub proof fn path_has_a_way(search: Search, path: Path) {
   cut = path.nodes.find_where(node => search.is_hub(node)) else return
   (hub, head, tail) = (path.nodes[cut], path.edges[..cut].reversed(), path.edges[cut..])
   net = search.timing.network
-  prove search.has_paths() by {
-    about_node(net, hub)
-    if search.through is none { about_position(net, net.positions[hub]) }
-  }
+  prove search.has_paths() by { about_node(net, hub) }
 
   about_root(search)
-  path_has_halves(net.plan, path, cut)
   root_has_all_routes(search, hub, head, tail)
   edges_have_a_way(search, search.resolve(search.first_fork()), hub, head, tail)
-  prove search.way_for(path) == search.way_by(search.resolve(search.first_fork()), hub, head, tail)
-  prove search.hub(search.way_for(path)) == hub
 }
 
 // A path follows the order of the nodes, so it has none of them twice, and only its last is an end.
@@ -336,7 +306,6 @@ pub proof fn path_moves_on(timing: Timing, path: Path, earlier: Int, later: Int)
   claim net.plan.nodes.get(path.nodes[earlier]) is some(node) and node.deadline is none
 
   edge_moves_on(net, path.edges[later - 1])
-  about_plan_edge(net.plan, path.edges[earlier])
   if earlier + 1 < later { path_moves_on(timing, path, earlier, later - 1) }
 }
 
@@ -358,8 +327,6 @@ pub proof fn path_has_one_way(search: Search, way: [Choice], path: Path) {
 pub proof fn way_has_one_path(search: Search, way: [Choice], a: Path, b: Path) {
   require search.spells(way, a) and search.spells(way, b)
   claim a == b
-
-  same_edges_same_path(search.plan(), a, b, search.half(:forward, way).size)
 }
 
 // What follows is about the parts of ways.
@@ -372,7 +339,6 @@ pub proof fn parts_add_up(search: Search, a: [Choice], b: [Choice]) {
     == search.half(:forward, a).size + search.half(:forward, b).size
 
   if a.is_empty() { return }
-  prove (a + b)[1..] == a[1..] + b
   parts_add_up(search, a[1..], b)
 }
 
@@ -393,7 +359,6 @@ pub proof fn way_splices(search: Search, from: Fork?, way: [Choice], at: Int, re
 
   if at == 0 { return }
   way_splices(search, search.after(way[0]), way[1..], at - 1, rest)
-  prove way[1..][at - 1..] == way[at..] and (way[..at] + rest)[1..] == way[1..][..at - 1] + rest
 }
 
 pub proof fn route_goes_on(search: Search, choice: Choice) {
@@ -415,8 +380,6 @@ pub proof fn route_is_a_way(search: Search, choice: Choice) {
       == search.half(:backward, search.best_route(search.tail_fork()))
 
   about_after(search, choice)
-  route_goes_on(search, choice)
-  prove route[1..] == search.best_route(search.after(choice))
   if search.after(choice) is some(fork) {
     route_is_a_way(search, Choice { fork, item: best_item(search.timing, fork) })
   }
@@ -441,7 +404,6 @@ pub proof fn about_the_tail(search: Search) {
     and search.hops(tail).size == search.half(:backward, tail).size
 
   fork = search.tail_fork() else return
-  about_first_forks(search, :backward, search.through else 0)
   route_is_a_way(search, Choice { fork, item: best_item(search.timing, fork) })
   hops_are_halves(search, fork, tail)
 }
