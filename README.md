@@ -75,19 +75,21 @@ The slow case is a plan that's one long chain, where every edit moves every node
 Making a large schedule and writing a long report use several cores. The answers are the same on any number.
 
 ## What's proved, and what's tested
-The engine is tuned for speed, and is mostly tested rather than proved. This much is proved of it:
-- A new schedule holds the plan that it was given.
-- The check that's made of each edit passes exactly when the edit keeps to the rules above.
-- `slack` is the difference of the times that `times` returns.
-
-The rules below are proved, for every plan and every series of edits, only of the slower, plain version in tests/plain. For the engine that you import they're only tested:
-- Every time equals that of a new schedule of the edited plan. A node's earliest time is its release time, or else the last arrival over its edges, and its latest time likewise follows from the deadlines.
-- The report that an edit returns names each node whose times differ, once and with its true times before and after, and names no other.
+These are proved of the calls that you import, for every plan and every series of edits, so your own proofs can rest on them. The claims are in critpath.stet, engine/paths.stet and proved.stet.
+- A new schedule holds the plan that it was given. A plan is accepted only if its edges join nodes that exist, its numbers are in range, and just its starts have release times and just its ends have deadlines.
+- Every time equals that of any schedule with the same plan, including a new one. A node's earliest time is its release time, or else the last arrival over its edges, and its latest time likewise follows from the deadlines.
+- A node's slack is the difference of its times, and is that of the tightest path through it.
+- The report that an edit returns names each node whose times differ, once and with its true times before and after, and names no other. Nodes that lie on one path are in that path's order.
 - An edit or a batch is accepted exactly when it keeps to the rules above, and then changes just those values in the plan. One that's refused changes nothing.
-- No edit overflows, panics or runs forever, and nor does fetching a path. `times`, `slack` and `paths_through` never panic on a node that exists.
 - `paths_through` and `paths` list from least slack to most, and list each of the paths that they should exactly once, with its true slack, and nothing else.
-- A node's slack is that of the tightest path through it.
+- No edit overflows, panics or runs forever, and nor does fetching a path. `times`, `slack` and `paths_through` never panic on a node that exists. Running out of memory isn't covered.
 
-The tests compare the engine's times, reports, paths and refused plans with the plain version's, on generated plans of up to 100,000 nodes. On small plans they also compare it with a model that walks every path.
+**Checked as a schedule is made.** Nothing is proved about how `Schedule.new` orders the nodes, finds parallel edges and jobs, or sizes its tables. It checks those results on every call, and the proofs start from the checks. So a bug there would make `Schedule.new` panic or refuse a good plan, but couldn't give a wrong time, report or path.
 
-These are only tested in both versions: that `Schedule.new` accepts every valid plan without panicking, which `Problem` a refusal gives, that an edit revisits only the nodes that it affects, and that paths are worked out lazily. So is the order of the engine's reports.
+**Only tested:**
+- That `Schedule.new` accepts every valid plan, without panicking or running forever, and that it refuses a loop.
+- Which `Problem` a refusal gives.
+- That an edit revisits only the nodes that it affects. It's proved that a change in one node's time queues a neighbor only if the route between them decided the neighbor's time or now matches or beats it. That no other node is recalculated is tested, in both directions.
+- That paths are worked out lazily. No proof is about time or memory.
+
+The tests also compare the engine's times, reports, paths and refused plans with those of a slower, plain version in tests/plain, on generated plans of up to 100,000 nodes. On small plans they compare it with a model that walks every path.

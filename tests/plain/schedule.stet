@@ -1,4 +1,4 @@
-// The plain version of critpath.stet. It's slower, and is proved, so tests compare the two.
+// The plain version of critpath.stet. It's slower and simpler, and tests compare the two.
 
 import /engine/answers { Change, Times }
 import /engine/plan as plans { Edit, Plan, Problem }
