@@ -3,6 +3,7 @@
 
 part proofs/forks
 
+import ./network { edge_moves_on }
 import ./ranking { Entry, Ranking, above_is_better, is_better, top_is_best }
 import ./seating { bundled }
 import ./sweep { about_inputs, length_by }

@@ -2,8 +2,6 @@
 
 part of forks
 
-import ../network
-
 pub spec fn is_fork(timing: Timing, fork: Fork) -> Bool {
   net = timing.network
   match fork {
@@ -231,8 +229,8 @@ proof fn about_ranking(timing: Timing, fork: Fork) {
   } by {
     if fork is :strands(_, bundle) {
       strand = timing.network.bundles[bundle].strands[item]
-      network.edge_moves_on(timing.network, strand.first_edge)
-      network.edge_moves_on(timing.network, strand.last_edge)
+      edge_moves_on(timing.network, strand.first_edge)
+      edge_moves_on(timing.network, strand.last_edge)
     } else {
       about_end(timing, item)
     }
