@@ -9,7 +9,7 @@
 2. A node's slack is exactly the delay that it can absorb before a deadline is missed.
 3. A change report names every node whose times differ, once, and names no other.
 4. Paths are listed from least slack to most, and every path through the chosen node is listed exactly once.
-5. An edit revisits only the nodes that it affects, and the first few paths come without working out the rest.
+5. An edit revisits only the nodes that it affects, and stays quick however many other edges meet at them. The first few paths come without working out the rest.
 6. A graph or an edit that makes no sense is refused, and a refused edit changes nothing.
 
 ## Other rules

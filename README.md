@@ -55,7 +55,7 @@ demo/main.stet is a longer example, which plans the opening of a café.
 - `times`, `slack` and `paths_through` panic on a node that doesn't exist, as an index into a list does.
 
 ## Speed
-An edit takes time for the nodes that it revisits and their edges, and for its report. A node is revisited only if the edit sets its release time or deadline, or if the route that decided its time has changed or been matched. Where 16 or more parallel edges or jobs lie between two nodes, they're kept ranked and never scanned. A job here is a node with one edge in and one out.
+An edit takes time for the nodes that it revisits and their edges, and for its report. A node is revisited only if the edit sets its release time or deadline, or if the route that decided its time has changed or been matched. Where 16 or more parallel edges or jobs lie between two nodes, they're kept ranked and never scanned. A job here is a node with one edge in and one out. Any other node that has 2,048 or more edges on one side is scanned when it's first revisited, and after that only a few edges are read for each route to it that has changed.
 
 A path takes time for its length, and for the edges of any node that the list meets for the first time. The ends are kept ranked too, so `paths()` doesn't look at them all. An iterator remembers what it has traced, so its memory grows with the paths that you take from it.
 
@@ -92,4 +92,4 @@ These are proved of the calls that you import, for every plan and every series o
 - That an edit revisits only the nodes that it affects. It's proved that a change in one node's time queues a neighbor only if the route between them decided the neighbor's time or now matches or beats it. That no other node is recalculated is tested, in both directions.
 - That paths are worked out lazily. No proof is about time or memory.
 
-The tests also compare the engine's times, reports, paths and refused plans with those of a slower, plain version in tests/plain, on generated plans of up to 100,000 nodes. On small plans they compare it with a model that walks every path.
+The tests also compare the engine's times, reports, paths and refused plans with those of a slower, plain version in tests/plain, on generated plans of up to 100,000 nodes. On small plans they compare it with a model that walks every path. test/wide.stet checks that small edits stay quick where 100,000 branches meet.

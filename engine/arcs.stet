@@ -75,7 +75,7 @@ pub inline fn Arcs.set_delay(
 ) {
   proved require @holds(links, direction) and 0 <= position < @rows()
   proved require 0 <= edge < links.size and target_of(links[edge], direction) == position
-  claim @rows() == (old self).rows()
+  claim @has_rows_of(old self)
   claim @holds(links.with_item_at(edge, Edge { ..links[edge], delay }), direction)
   claim never panics
 
@@ -220,6 +220,11 @@ pub spec fn Arcs.delay_at(self, slot: Int) -> Int {
   opaque
   arc = @arcs.get(slot) else return 0
   if arc.short_delay == too_long { @long_delays.get(slot) else 0 } else { arc.short_delay }
+}
+
+// Whether each slot is in the same row as in the other, and is for the same link.
+pub spec fn Arcs.has_rows_of(self, other: Arcs) -> Bool {
+  @offsets == other.offsets and @edges == other.edges
 }
 
 // Whether each position's row has just the links that reach it in this direction.

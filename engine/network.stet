@@ -400,7 +400,7 @@ fn set_arcs(edit incoming: Arcs, edit outgoing: Arcs, edit core: ProofOnly<Plan>
   proved require 0 <= arc.to < incoming.rows() and 0 <= arc.from < outgoing.rows()
   proved require core.edges.get(arc.link) == Edge { from: arc.from, to: arc.to, delay: arc.before }
   claim incoming.holds(core.edges, :forward) and outgoing.holds(core.edges, :backward)
-  claim incoming.rows() == (old incoming).rows() and outgoing.rows() == (old outgoing).rows()
+  claim incoming.has_rows_of(old incoming) and outgoing.has_rows_of(old outgoing)
   claim arc.leads(old core, core)
   claim never panics
 

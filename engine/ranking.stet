@@ -27,6 +27,8 @@ pub fn Ranking.new(lengths: [Int]) -> Ranking {
   Ranking { entries, places }
 }
 
+pub fn Ranking.count(self) -> Int { @entries.size }
+
 pub fn Ranking.best(self) -> Entry? {
   claim (result is none) == (@size() == 0)
   claim if result is some(best) { @has(best) and best.item == @top() }

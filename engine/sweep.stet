@@ -7,6 +7,7 @@
 part proofs/sweep
 
 import ./arcs { Arcs }
+import ./merges { Merges, min_inputs, still_tracks }
 import ./network {
   EditedArc, Network, about_link, about_row, about_slot, height_is_bounded, link_has_a_slot,
 }
@@ -19,6 +20,7 @@ pub type Sweep {
   pub readonly direction: Direction,
   pub readonly lengths: List<Int>,
   stale: Worklist,  // The turns of the positions whose lengths may be wrong.
+  merges: Merges,
 
   // For each word of 64 turns, the last turn that it or any earlier word depends on. The earlier
   // ones count so that a batch never passes over a word that it may make stale.
@@ -43,6 +45,7 @@ pub fn Sweep.new(network: Network, direction: Direction) -> Sweep {
     direction,
     lengths: List.filled(size, 0),
     stale: Worklist.new(size),
+    merges: Merges.new(size),
     last_inputs: List.filled(size.ceil_div(64), i32(0)),
   }
 
@@ -130,6 +133,32 @@ inline fn Sweep.recalculate(self, network: Network, inputs: Arcs, position: Int)
   (longest, last)
 }
 
+// Gives a position the length that those just before it give it, and returns that.
+inline fn Sweep.revisit(edit self, network: Network, inputs: Arcs, position: Int) -> Int {
+  proved require is_bounded(network, @direction, @lengths) and 0 <= position < @lengths.size
+  proved require identical(inputs, network.inputs(@direction)) and @tracks(network)
+  claim is_longest(network.core, @direction, old @lengths, position, result)
+  claim result.abs() <= network.limit(@direction, position)
+  claim @lengths == (old @lengths).with_item_at(position, result) and @tracks(network)
+  claim never panics
+
+  proof about_row(network, @direction, position)
+  length = if inputs.end(position) - inputs.start(position) < min_inputs {
+    @recalculate(network, inputs, position).0
+  } else {
+    @merges.longest(network, @direction, @lengths, position)
+  }
+
+  spec merges = @merges
+  if not @merges.is_empty() and length != @lengths[position] {
+    @merges.note_outputs(network, @direction, position)
+  }
+
+  @lengths[position] = length
+  proof still_tracks(merges, @merges, @direction, network, network, old @lengths, @lengths)
+  length
+}
+
 // Notes that a position has to be recalculated.
 pub inline fn Sweep.note(edit self, position: Int) {
   proved require 0 <= position < @lengths.size and @has_room()
@@ -143,12 +172,15 @@ pub inline fn Sweep.note(edit self, position: Int) {
   @stale.add(@flip(position))
 }
 
-pub fn Sweep.note_arc(edit self, arc: EditedArc) {
+pub fn Sweep.note_arc(edit self, network: Network, arc: EditedArc) {
   proved require @has_room() and 0 <= arc.from < arc.to < @lengths.size
   spec edited = Edge { from: arc.from, to: arc.to, delay: max(arc.before, arc.after) }
   spec length = walks.arrival(old @lengths, old @direction, edited)
-  proved require length.abs() < 3 << 61
+  proved require length.abs() < 3 << 61 and @lengths.size == network.nodes.size
+  proved require network.core.edges.get(arc.link) == Edge { ..edited, delay: arc.after }
   claim @only_noted_since(old self)
+  claim @merges.only_noted_since(old @merges, network.inputs(@direction))
+  claim arc.after == arc.before or @merges.will_read(network, @direction, arc.link)
   claim every each: Int {
     @is_stale(each)
       == ((old self).is_stale(each)
@@ -161,7 +193,9 @@ pub fn Sweep.note_arc(edit self, arc: EditedArc) {
 
   (source, target) = if @direction is :forward { (arc.from, arc.to) } else { (arc.to, arc.from) }
   arrival = Arrival { target, length: @lengths[source] + max(arc.before, arc.after) }
-  if arc.after != arc.before and @matters(arrival) { @note(target) }
+  if arc.after == arc.before { return }
+  @merges.note_link(network, @direction, target, arc.link)
+  if @matters(arrival) { @note(target) }
 }
 
 // A route whose length has changed, with the greater of its old length and its new one.
@@ -179,7 +213,7 @@ inline fn Sweep.matters(self, arrival: Arrival) -> Bool {
 // can't depend on each other are taken as a batch, and each stage asks for the memory that the next
 // one reads. That includes the opposite sweep's lengths, which the report will need.
 pub simd fn Sweep.settle(edit self, network: Network, opposite: [Int]) -> List<Move> {
-  proved require @fits(network) and @covers(network.core)
+  proved require @fits(network) and @tracks(network) and @covers(network.core)
   claim @direction == old @direction and @is_current(network)
   claim lists_moves(@direction, result, old @lengths, @lengths)
   claim never panics
@@ -188,7 +222,7 @@ pub simd fn Sweep.settle(edit self, network: Network, opposite: [Int]) -> List<M
   var moves = List<Move>(), arrivals = List<Arrival>()
   spec var reached = 0
   while @stale.first() is some(first) {
-    invariant @has_progressed(old self, network, moves, reached)
+    invariant @has_progressed(old self, network, moves, reached) and @tracks(network)
     decreases max(@lengths.size - reached, 0)
 
     spec before = self
@@ -209,16 +243,15 @@ pub simd fn Sweep.settle(edit self, network: Network, opposite: [Int]) -> List<M
 }
 
 inline fn Sweep.settle_alone(edit self, network: Network, first: Int, edit moves: List<Move>) {
-  proved require @fits(network) and @stale.starts_at(first)
-  claim @has_stepped(old self, network, old moves, moves, first + 1)
+  proved require @fits(network) and @tracks(network) and @stale.starts_at(first)
+  claim @has_stepped(old self, network, old moves, moves, first + 1) and @tracks(network)
   claim never panics
 
   @stale.remove_first(first)
   position = @flip(first)
   before = @lengths[position]
-  (after, _) = @recalculate(network, network.inputs(@direction), position)
+  after = @revisit(network, network.inputs(@direction), position)
   if after != before {
-    @lengths[position] = after
     moves.push(Move { position, before })
     @note_outputs(network, position, max(before, after))
   }
@@ -264,9 +297,10 @@ inline fn Sweep.settle_batch(
   edit arrivals: List<Arrival>,
   opposite: [Int],
 ) -> Int {
-  proved require @fits(network) and @stale.starts_at(first)
+  proved require @fits(network) and @tracks(network) and @stale.starts_at(first)
   proved require 0 <= first < 64 * @last_inputs.size and @last_inputs[first >> 6] < first
   claim first < result and @has_stepped(old self, network, old moves, moves, result)
+  claim @tracks(network)
   claim never panics
 
   done = moves.size
@@ -354,10 +388,11 @@ inline fn Sweep.take_batch(edit self, network: Network, first: Int, edit moves: 
 inline fn Sweep.recalculate_batch(edit self, network: Network, edit batch: [Move]) -> Int {
   proved require is_bounded(network, @direction, @lengths) and are_in_order(@direction, batch)
   proved require every move in batch { @lengths.get(move.position) == move.before }
+  proved require @tracks(network)
 
   claim 0 <= result <= batch.size
     and lists_moves(@direction, batch[..result], old @lengths, @lengths)
-  claim is_recalculated(network, @direction, old batch, old @lengths, @lengths)
+  claim is_recalculated(network, @direction, old batch, old @lengths, @lengths) and @tracks(network)
   claim never panics
 
   inputs = network.inputs(@direction)
@@ -369,7 +404,8 @@ inline fn Sweep.recalculate_batch(edit self, network: Network, edit batch: [Move
       and every later in at..batch.size { batch[later] == (old batch)[later] }
 
     move = batch[at]
-    (after, _) = @recalculate(network, inputs, move.position)
+    spec lengths = @lengths
+    after = @revisit(network, inputs, move.position)
     spec earlier = batch[..kept]
     proof recalculating_in_order(
       network,
@@ -378,10 +414,9 @@ inline fn Sweep.recalculate_batch(edit self, network: Network, edit batch: [Move
       at,
       earlier,
       old @lengths,
-      @lengths,
+      lengths,
       after,
     )
-    @lengths[move.position] = after
     batch[kept] = move
     kept += Int(after != move.before)
   }

@@ -19,7 +19,8 @@ fn detour() -> Network {
 fn revisited(edge: Int, delay: Int) -> List<Int> {
   [0, 1, 2, 3, 4].filter(node => {
     var network = detour(), sweep = Sweep.new(network, :forward)
-    sweep.note_arc(network.set_delay(edge, delay))
+    arc = network.set_delay(edge, delay)
+    sweep.note_arc(network, arc)
     position = network.positions[node]
     spoiled = sweep.lengths[position] + 1
     sweep.lengths[position] = spoiled
@@ -50,7 +51,8 @@ fn is_affected(before: Network, after: Network, was: Sweep, now: Sweep, position
 fn expect_no_needless_visit(before: Network, direction: Direction, edge: Int, delay: Int) {
   was = Sweep.new(before, direction)
   var after = copy before, noted = copy was
-  noted.note_arc(after.set_delay(edge, delay))
+  arc = after.set_delay(edge, delay)
+  noted.note_arc(after, arc)
   now = Sweep.new(after, direction)
   for position, length in was.lengths {
     if is_affected(before, after, was, now, position) { continue }

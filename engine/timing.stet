@@ -10,7 +10,7 @@ import ./network {
 import ./plan { Edge, Edit, Plan, edited, edited_by_all, is_valid_edit }
 import ./ranking { Ranking, top_is_best }
 import ./report
-import ./sweep { Move, Sweep, are_in_order, has_move, still_fits }
+import ./sweep { Move, Sweep, are_in_order, edit_is_tracked, has_move, still_fits }
 import ./walks { Direction, arrival, is_origin, is_settled, source_of, target_of }
 
 pub type Timing {
@@ -128,8 +128,8 @@ inline fn make_edit(
       arc = network.set_delay(edge, delay)
       proof about_link(old network, arc.link)
       proof about_link(network, arc.link)
-      forward.note_arc(arc)
-      backward.note_arc(arc)
+      forward.note_arc(network, arc)
+      backward.note_arc(network, arc)
       proof arc_is_covered(old forward, forward, old network, network, arc)
       proof arc_is_covered(old backward, backward, old network, network, arc)
     }

@@ -121,6 +121,8 @@ pub spec fn Network.has_layout_of(self, other: Network) -> Bool {
     and @first_end == other.first_end
     and @plan.nodes.size == other.plan.nodes.size
     and have_same_shapes(other.bundles, @bundles)
+    and @incoming.has_rows_of(other.incoming)
+    and @outgoing.has_rows_of(other.outgoing)
 }
 
 pub spec fn have_same_shapes(before: [Bundle], after: [Bundle]) -> Bool {
@@ -473,6 +475,15 @@ pub proof fn about_slot(network: Network, direction: Direction, position: Int, s
 
   row_is_exact(inputs, network.core.edges, direction, position)
   about_link(network, inputs.edge_at(slot))
+}
+
+pub proof fn about_order(network: Network, direction: Direction, position: Int) {
+  require 0 <= position < network.nodes.size
+
+  spec inputs = network.inputs(direction)
+  claim inputs.is_exact(network.core.edges, direction, position, inputs.start_at(position))
+
+  row_is_exact(inputs, network.core.edges, direction, position)
 }
 
 // Where a link is among its target's inputs.

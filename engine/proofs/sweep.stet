@@ -52,6 +52,11 @@ spec fn are_last_inputs(network: Network, direction: Direction, last_inputs: [i3
     and every word, last in last_inputs { is_fed_by(network, direction, 64 * word + 64, last) }
 }
 
+// Whether the merges know of every change to a route.
+pub spec fn Sweep.tracks(self, network: Network) -> Bool {
+  @merges.size() == @lengths.size and @merges.tracks(network.inputs(@direction), @lengths)
+}
+
 // Whether each position that isn't settled is waiting to be recalculated.
 pub spec fn Sweep.covers(self, core: Plan) -> Bool {
   every position in 0..@lengths.size {
@@ -61,7 +66,7 @@ pub spec fn Sweep.covers(self, core: Plan) -> Bool {
 
 pub spec fn Sweep.is_current(self, network: Network) -> Bool {
   opaque
-  @fits(network) and @stale.is_empty() and every position in 0..@lengths.size {
+  @fits(network) and @tracks(network) and @stale.is_empty() and every position in 0..@lengths.size {
     is_settled(network.core, @direction, @lengths, position)
   }
 }
@@ -202,7 +207,7 @@ pub proof fn about_inputs(network: Network, direction: Direction, lengths: [Int]
   }
 }
 
-proof fn best_slot_is_longest(
+pub proof fn best_slot_is_longest(
   network: Network,
   direction: Direction,
   lengths: [Int],
@@ -286,7 +291,7 @@ spec fn can_leave(outputs: Arcs, position: Int, length: Int) -> Bool {
     }
 }
 
-spec fn opposite_of(direction: Direction) -> Direction {
+pub spec fn opposite_of(direction: Direction) -> Direction {
   if direction is :forward { :backward } else { :forward }
 }
 
@@ -580,4 +585,21 @@ pub proof fn still_fits(was: Sweep, now: Sweep, before: Network, after: Network)
   }
 
   claim now.fits(after)
+}
+
+// Whether the merges have been told of each link whose delay differs between the two networks.
+pub spec fn Sweep.has_noted_links(self, was: Sweep, before: Network, after: Network) -> Bool {
+  @merges.only_noted_since(was.merges, after.inputs(@direction))
+    and after.core.edges.size == before.core.edges.size
+    and every number, link in after.core.edges {
+      link == before.core.edges[number] or @merges.will_read(after, @direction, number)
+    }
+}
+
+pub proof fn edit_is_tracked(was: Sweep, now: Sweep, before: Network, after: Network) {
+  require was.fits(before) and was.tracks(before) and now.only_noted_since(was)
+  require after.has_layout_of(before) and now.has_noted_links(was, before, after)
+  claim now.tracks(after)
+
+  still_tracks(was.merges, now.merges, now.direction, before, after, was.lengths, now.lengths)
 }

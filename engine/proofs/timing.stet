@@ -31,7 +31,10 @@ spec fn ranks_moves(
 // Whether a sweep only has to be settled to be current.
 spec fn is_pending(sweep: Sweep, direction: Direction, network: Network) -> Bool {
   opaque
-  sweep.direction == direction and sweep.fits(network) and sweep.covers(network.core)
+  sweep.direction == direction
+    and sweep.fits(network)
+    and sweep.tracks(network)
+    and sweep.covers(network.core)
 }
 
 proof fn arc_is_covered(
@@ -42,6 +45,7 @@ proof fn arc_is_covered(
   arc: network.EditedArc,
 ) {
   require is_pending(was, was.direction, before) and now.only_noted_since(was)
+  require now.has_noted_links(was, before, after)
   require after.has_layout_of(before) and arc.leads(before.core, after.core)
 
   spec link = Edge { from: arc.from, to: arc.to, delay: max(arc.before, arc.after) }
@@ -57,10 +61,12 @@ proof fn arc_is_covered(
   claim is_pending(now, was.direction, after)
 
   still_fits(was, now, before, after)
+  edit_is_tracked(was, now, before, after)
 }
 
 proof fn limits_are_covered(was: Sweep, now: Sweep, before: Network, after: Network) {
   require is_pending(was, was.direction, before) and now.only_noted_since(was)
+  require now.has_noted_links(was, before, after)
   require after.has_layout_of(before) and after.core.edges == before.core.edges
   require every each, node in after.core.nodes {
     now.is_stale(each)
@@ -73,6 +79,7 @@ proof fn limits_are_covered(was: Sweep, now: Sweep, before: Network, after: Netw
   claim is_pending(now, was.direction, after)
 
   still_fits(was, now, before, after)
+  edit_is_tracked(was, now, before, after)
 }
 
 pub proof fn about_lengths(network: Network, forward: Sweep, backward: Sweep, position: Int) {

@@ -1,0 +1,167 @@
+// Finds the longest route to a merge, which is a position with very many inputs, without reading
+// them all again after each change.
+//
+// A merge's row is cut into blocks, which are ranked by their longest routes. Only the blocks in
+// which a route has changed are read again. A merge isn't ranked until it's first revisited.
+
+part proofs/merges
+
+import ./arcs { Arcs }
+import ./network { Network, about_order, about_row, about_slot, link_has_a_slot }
+import ./ranking { Ranking, top_is_best }
+import ./sweep { about_inputs, best_slot_is_longest, is_bounded, length_by, opposite_of }
+import ./walks { Direction, arrival, is_longest, source_of, target_of }
+
+// Fewer inputs than this take only microseconds to scan, and ranking them slows a dense plan.
+pub const min_inputs = 2048
+
+const block_size = 32
+
+// `changed` has the blocks whose places in the ranking may be wrong, and may repeat them.
+type Merge { blocks: Ranking, changed: List<Int> = [] }
+
+fn Merge.new(inputs: Arcs, lengths: [Int], position: Int) -> Merge {
+  proved require can_read(inputs, lengths, position)
+  claim result.tracks(inputs, lengths, position)
+  claim never panics
+
+  count = (inputs.end(position) - inputs.start(position)).ceil_div(block_size)
+  longest = List.filled_by(count, block => read_block(inputs, lengths, position, block))
+  Merge { blocks: Ranking.new(longest) }
+}
+
+// The length of the longest route in a block.
+fn read_block(inputs: Arcs, lengths: [Int], position: Int, block: Int) -> Int {
+  proved require can_read(inputs, lengths, position) and 0 <= block < block_count(inputs, position)
+  claim is_longest_in(inputs, lengths, position, block, result)
+  claim never panics
+
+  start = inputs.start(position) + block * block_size
+  var longest = Int.min_value()
+  for slot in start..min(start + block_size, inputs.end(position)) {
+    invariant every done in start..slot { length_by(lengths, inputs, done) <= longest }
+    invariant if slot == start {
+      longest == Int.min_value()
+    } else {
+      any done in start..slot { length_by(lengths, inputs, done) == longest }
+    }
+
+    longest = max(longest, lengths[inputs.other(slot)] + inputs.delay(slot))
+  }
+
+  longest
+}
+
+fn Merge.catch_up(edit self, inputs: Arcs, lengths: [Int], position: Int) {
+  proved require can_read(inputs, lengths, position) and @tracks(inputs, lengths, position)
+  claim @tracks(inputs, lengths, position) and @changed.is_empty()
+  claim never panics
+
+  while @changed.pop() is some(block) {
+    invariant @tracks(inputs, lengths, position)
+    decreases @changed.size
+
+    @blocks.set(block, read_block(inputs, lengths, position, block))
+  }
+}
+
+// The merges that one sweep has ranked, by position.
+pub type Merges {
+  ranked: Map<Int, Merge>,
+  is_ranked: List<Bool>,  // This saves a sweep from looking up every position that it passes.
+}
+  claim every position, _ in @ranked { @is_ranked.get(position) == true }
+
+pub fn Merges.new(size: Size) -> Merges {
+  claim result.size() == size and result.is_empty()
+
+  Merges { ranked: Map(), is_ranked: List.filled(size, false) }
+}
+
+pub inline fn Merges.is_empty(self) -> Bool { @ranked.is_empty() }
+
+// The length of the longest route to a position that has inputs.
+pub fn Merges.longest(
+  edit self,
+  network: Network,
+  direction: Direction,
+  lengths: [Int],
+  position: Int,
+) -> Int {
+  spec rows = network.inputs(direction)
+  proved require is_bounded(network, direction, lengths) and @tracks(rows, lengths)
+  proved require @size() == lengths.size
+  proved require 0 <= position < lengths.size and rows.start_at(position) < rows.end_at(position)
+  claim is_longest(network.core, direction, lengths, position, result)
+  claim result.abs() <= network.limit(direction, position)
+  claim @size() == (old self).size() and @tracks(rows, lengths)
+  claim never panics
+
+  proof about_inputs(network, direction, lengths, position)
+  inputs = network.inputs(direction)
+  @is_ranked[position] = true
+  edit merge = @ranked.get_or_insert_by(position, () => Merge.new(inputs, lengths, position))
+  merge.catch_up(inputs, lengths, position)
+  proof best_block_is_longest(merge, network, direction, lengths, position)
+  (merge.blocks.best() else panic("a merge has inputs")).length
+}
+
+// Notes that the route by one of a position's links is changing.
+pub fn Merges.note_link(
+  edit self,
+  network: Network,
+  direction: Direction,
+  position: Int,
+  link: Int,
+) {
+  spec rows = network.inputs(direction)
+  proved require 0 <= link < network.core.edges.size and 0 <= position < network.nodes.size
+  proved require target_of(network.core.edges[link], direction) == position
+  claim @only_noted_since(old self, rows) and @will_read(network, direction, link)
+  claim never panics
+
+  edit merge = @ranked.get(position) else return
+
+  // By now it's quicker to read the whole row than to go on finding the blocks that change.
+  if merge.changed.size >= merge.blocks.count() {
+    _ = @ranked.swap_remove(position)
+    @is_ranked[position] = false
+    return
+  }
+
+  inputs = network.inputs(direction)
+  proof link_has_a_slot(network, direction, link)
+  proof about_order(network, direction, position)
+  merge.changed.push((inputs.find(position, link) - inputs.start(position)) / block_size)
+}
+
+// Notes that every route that leaves a position is changing.
+pub inline fn Merges.note_outputs(
+  edit self,
+  network: Network,
+  direction: Direction,
+  position: Int,
+) {
+  proved require 0 <= position < network.nodes.size and @size() == network.nodes.size
+  claim @only_noted_since(old self, network.inputs(direction))
+  claim every number, link in network.core.edges {
+    source_of(link, direction) != position or @will_read(network, direction, number)
+  } by {
+    link_has_a_slot(network, opposite_of(direction), number)
+  }
+
+  claim never panics
+
+  proof about_row(network, opposite_of(direction), position)
+  outputs = network.outputs(direction)
+  for slot in outputs.start(position)..outputs.end(position) {
+    invariant @only_noted_since(old self, network.inputs(direction))
+    invariant every done in outputs.start_at(position)..slot {
+      @will_read(network, direction, outputs.edge_at(done))
+    }
+
+    proof about_slot(network, opposite_of(direction), position, slot)
+    target = outputs.other(slot)
+    if @is_ranked[target] { @note_link(network, direction, target, outputs.edge(slot)) }
+  }
+}

@@ -1,0 +1,53 @@
+import critpath { Edit, Node, Plan, Schedule }
+import random { Rng }
+import /tests/pair { Pair }
+import /tests/samples { Spread, draw }
+
+// Branches of two steps lead from the start to node 1, and most of them lead on to node 2 as well.
+// So the start, node 1 and node 2 are merges, or are just too narrow to be.
+fn merging_plan(edit rng: Rng, spread: Spread, scale: Int) -> Plan {
+  var plan = Plan { nodes: [Node { release: 0 }, Node {}, Node { deadline: 0 }] }
+  plan.add_edge(1, 2, 0)
+  for _ in 0..min_inputs - 2 + rng.below(2 * block_size) {
+    (first, second) = (plan.add_node(), plan.add_node())
+    plan.add_edge(0, first, 0)
+    plan.add_edge(first, second, 0)
+    for _ in 0..if rng.below(100) == 0 { 3 } else { 1 } { plan.add_edge(second, 1, 0) }
+    if rng.below(100) > 0 { plan.add_edge(second, 2, 0) }
+  }
+
+  for edit edge in plan.edges { edge.delay = draw(edit rng, spread) * scale }
+  if rng.below(2) == 0 { rng.shuffle(edit plan.edges) }
+  plan
+}
+
+test "merges agree with the plain version, after few changes and after many" {
+  var rng = random.new(each(1, 2, 3))
+  (spread, scale) = each((0, 1), (1, 1), (20, 1 << 33))
+  plan = merging_plan(edit rng, spread, scale)
+  var pair = Pair.new(plan)
+  for round in 0..30 {
+    var edits = List.filled_by([0, 0, 1, 5, 500][rng.below(5)], _ => {
+      Edit.delay(rng.below(plan.edges.size), draw(edit rng, spread) * scale)
+    })
+
+    // Random edits seldom touch a branch that matters. So some shorten the longest few, which may
+    // not show until a later edit, and some take another branch past them.
+    var paths = pair.fast.paths()
+    for _ in 0..3 {
+      edge = try rng.choice((try paths.next()).edges)
+      if rng.below(2) == 0 { edits.push(:delay(edge, -(spread + 1) * scale)) }
+    }
+
+    if rng.below(4) == 0 {
+      edits.push(:delay(rng.below(plan.edges.size), (6 * spread + round) * scale))
+    }
+
+    if round % 10 == 9 { edits.extend([:release(0, round), :deadline(2, round)]) }
+    pair.apply(edits)
+    expect pair.fast.times(1) == Schedule.new(pair.fast.plan()).times(1)
+  }
+
+  pair.compare_times()
+  pair.compare_paths(none, 20)
+}

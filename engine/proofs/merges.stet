@@ -1,0 +1,164 @@
+// The definitions and lemmas behind the claims in merges.stet.
+
+part of merges
+
+spec fn can_read(inputs: Arcs, lengths: [Int], position: Int) -> Bool {
+  0 <= position < inputs.rows()
+    and inputs.start_at(position) <= inputs.end_at(position) <= inputs.slots()
+    and every slot in inputs.start_at(position)..inputs.end_at(position) {
+      inputs.other_at(slot) < lengths.size and length_by(lengths, inputs, slot).abs() < 3 << 61
+    }
+}
+
+spec fn block_count(inputs: Arcs, position: Int) -> Int {
+  (inputs.end_at(position) - inputs.start_at(position) + block_size - 1) / block_size
+}
+
+spec fn block_of(inputs: Arcs, position: Int, slot: Int) -> Int {
+  (slot - inputs.start_at(position)) / block_size
+}
+
+spec fn is_longest_in(
+  inputs: Arcs,
+  lengths: [Int],
+  position: Int,
+  block: Int,
+  length: Int,
+) -> Bool {
+  opaque
+  start = inputs.start_at(position) + block * block_size
+  end = min(start + block_size, inputs.end_at(position))
+  (every slot in start..end { length_by(lengths, inputs, slot) <= length })
+    and any slot in start..end { length_by(lengths, inputs, slot) == length }
+}
+
+// Whether each block is ranked by its longest route, or will be read again.
+spec fn Merge.tracks(self, inputs: Arcs, lengths: [Int], position: Int) -> Bool {
+  opaque
+  @blocks.size() == block_count(inputs, position)
+    and (every block in @changed { 0 <= block < @blocks.size() })
+    and every block in 0..@blocks.size() {
+      @changed.has(block) or is_longest_in(inputs, lengths, position, block, @blocks.length(block))
+    }
+}
+
+pub spec fn Merges.size(self) -> Int { @is_ranked.size }
+
+pub spec fn Merges.tracks(self, inputs: Arcs, lengths: [Int]) -> Bool {
+  opaque
+  every position, merge in @ranked { merge.tracks(inputs, lengths, position) }
+}
+
+// Whether the route by a link will be read again before the length of its target is next needed.
+pub spec fn Merges.will_read(self, network: Network, direction: Direction, link: Int) -> Bool {
+  edge = network.core.edges.get(link) else return true
+  position = target_of(edge, direction)
+  merge = @ranked.get(position) else return true
+  merge.changed.has(block_of(network.inputs(direction), position, network.slot_of(direction, link)))
+}
+
+spec fn Merge.only_noted_since(self, was: Merge, inputs: Arcs, position: Int) -> Bool {
+  identical(@blocks, was.blocks)
+    and (every block in was.changed { @changed.has(block) })
+    and every block in @changed {
+      was.changed.has(block) or 0 <= block < block_count(inputs, position)
+    }
+}
+
+pub spec fn Merges.only_noted_since(self, earlier: Merges, inputs: Arcs) -> Bool {
+  @size() == earlier.size() and every position, merge in @ranked {
+    earlier.ranked.get(position) is some(was) and merge.only_noted_since(was, inputs, position)
+  }
+}
+
+proof fn best_block_is_longest(
+  merge: Merge,
+  network: Network,
+  direction: Direction,
+  lengths: [Int],
+  position: Int,
+) {
+  spec inputs = network.inputs(direction)
+  spec start = inputs.start_at(position)
+  spec end = inputs.end_at(position)
+
+  require 0 <= position < network.nodes.size and start < end
+  require merge.tracks(inputs, lengths, position) and merge.changed.is_empty()
+
+  spec length = merge.blocks.length(merge.blocks.top())
+  claim merge.blocks.size() > 0 and is_longest(network.core, direction, lengths, position, length)
+  claim any slot in start..end { length_by(lengths, inputs, slot) == length }
+
+  top_is_best(merge.blocks, 0)
+  prove is_longest_in(inputs, lengths, position, merge.blocks.top(), length)
+  prove every slot in start..end { length_by(lengths, inputs, slot) <= length } by {
+    block = block_of(inputs, position, slot)
+    top_is_best(merge.blocks, block)
+    prove is_longest_in(inputs, lengths, position, block, merge.blocks.length(block))
+  }
+
+  prove every slot in start..end {
+    length_by(lengths, inputs, slot) != length
+      or is_longest(network.core, direction, lengths, position, length)
+  } by {
+    if length_by(lengths, inputs, slot) == length {
+      best_slot_is_longest(network, direction, lengths, position, slot, 1 << 40)
+    }
+  }
+}
+
+// Delays and lengths can change, if each route that this changes has been noted.
+pub proof fn still_tracks(
+  was: Merges,
+  now: Merges,
+  direction: Direction,
+  before: Network,
+  after: Network,
+  earlier: [Int],
+  lengths: [Int],
+) {
+  spec old_inputs = before.inputs(direction)
+  spec inputs = after.inputs(direction)
+
+  require was.tracks(old_inputs, earlier) and now.only_noted_since(was, inputs)
+  require after.has_layout_of(before) and now.size() == after.nodes.size
+  require after.core.edges.size == before.core.edges.size
+  require every number, link in after.core.edges {
+    arrival(lengths, direction, link) == arrival(earlier, direction, before.core.edges[number])
+      or now.will_read(after, direction, number)
+  }
+
+  claim now.tracks(inputs, lengths)
+
+  prove inputs.has_rows_of(old_inputs)
+  prove every position, merge in now.ranked { merge.tracks(inputs, lengths, position) } by {
+    prove every slot in inputs.start_at(position)..inputs.end_at(position) {
+      length_by(lengths, inputs, slot) == length_by(earlier, old_inputs, slot)
+        or merge.changed.has(block_of(inputs, position, slot))
+    } by {
+      about_slot(before, direction, position, slot)
+      about_slot(after, direction, position, slot)
+    }
+
+    merge_still_tracks(was.ranked[position], merge, position, old_inputs, inputs, earlier, lengths)
+  }
+}
+
+proof fn merge_still_tracks(
+  was: Merge,
+  now: Merge,
+  position: Int,
+  old_inputs: Arcs,
+  inputs: Arcs,
+  earlier: [Int],
+  lengths: [Int],
+) {
+  require was.tracks(old_inputs, earlier, position) and inputs.has_rows_of(old_inputs)
+  require now.only_noted_since(was, inputs, position)
+  require every slot in inputs.start_at(position)..inputs.end_at(position) {
+    length_by(lengths, inputs, slot) == length_by(earlier, old_inputs, slot)
+      or now.changed.has(block_of(inputs, position, slot))
+  }
+
+  claim now.tracks(inputs, lengths, position)
+}
