@@ -39,6 +39,7 @@ fn read_block(inputs: Arcs, lengths: [Int], position: Int, block: Int) -> Int {
   start = inputs.start(position) + block * block_size
   var longest = Int.min_value()
   for slot in start..min(start + block_size, inputs.end(position)) {
+    // No route so far is longer, and one is that long.
     invariant every done in start..slot { length_by(lengths, inputs, done) <= longest }
     invariant if slot == start {
       longest == Int.min_value()
@@ -152,7 +153,6 @@ pub inline fn Merges.note_outputs(
 
   claim never panics
 
-  proof about_row(network, opposite_of(direction), position)
   outputs = network.outputs(direction)
   for slot in outputs.start(position)..outputs.end(position) {
     invariant @only_noted_since(old self, network.inputs(direction))

@@ -142,7 +142,6 @@ inline fn Sweep.revisit(edit self, network: Network, inputs: Arcs, position: Int
   claim @lengths == (old @lengths).with_item_at(position, result) and @tracks(network)
   claim never panics
 
-  proof about_row(network, @direction, position)
   length = if inputs.end(position) - inputs.start(position) < min_inputs {
     @recalculate(network, inputs, position).0
   } else {

@@ -89,12 +89,9 @@ proof fn best_block_is_longest(
   claim merge.blocks.size() > 0 and is_longest(network.core, direction, lengths, position, length)
   claim any slot in start..end { length_by(lengths, inputs, slot) == length }
 
-  top_is_best(merge.blocks, 0)
-  prove is_longest_in(inputs, lengths, position, merge.blocks.top(), length)
   prove every slot in start..end { length_by(lengths, inputs, slot) <= length } by {
     block = block_of(inputs, position, slot)
     top_is_best(merge.blocks, block)
-    prove is_longest_in(inputs, lengths, position, block, merge.blocks.length(block))
   }
 
   prove every slot in start..end {
@@ -130,7 +127,6 @@ pub proof fn still_tracks(
 
   claim now.tracks(inputs, lengths)
 
-  prove inputs.has_rows_of(old_inputs)
   prove every position, merge in now.ranked { merge.tracks(inputs, lengths, position) } by {
     prove every slot in inputs.start_at(position)..inputs.end_at(position) {
       length_by(lengths, inputs, slot) == length_by(earlier, old_inputs, slot)

@@ -482,8 +482,6 @@ pub proof fn about_order(network: Network, direction: Direction, position: Int) 
 
   spec inputs = network.inputs(direction)
   claim inputs.is_exact(network.core.edges, direction, position, inputs.start_at(position))
-
-  row_is_exact(inputs, network.core.edges, direction, position)
 }
 
 // Where a link is among its target's inputs.
