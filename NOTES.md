@@ -3,6 +3,8 @@
 ## Open questions
 - **Can an edit change the graph's shape?** SPEC.md speaks only of delays changing. Here an edit sets a delay, a release time or a deadline. To add or remove a node or an edge, make a new schedule.
 - **Can a node in the middle have a release time or a deadline?** SPEC.md puts them at starts and ends, so they're refused anywhere else. Every start and every end has to have one, and none is assumed.
+- **Does asking for the critical path have to be quick after every edit, in any plan?** SPEC.md says only that paths are listed lazily. Here each new list traces its first path afresh, and reads every edge of the nodes on it, apart from parallel edges and jobs. A tuner that asks after each of 100,000 edits, where a million branches meet, waits several minutes.
+- **Is the limit on a delay high enough?** SPEC.md gives none. Here it's 2^62 over the number of nodes, however short the plan's paths are. With a million nodes and times in nanoseconds, a delay of more than 76 minutes is refused.
 
 ## Rules that must always hold
 1. After any series of edits, every earliest time, latest time and slack is what a fresh calculation would give.
