@@ -1,5 +1,6 @@
-// Edits each of the many branches that meet at one node. Each edit changes only a few nodes, so
-// together they should take about as long as making the schedule does.
+// Edits each of the many branches that meet at one node, and asks for the tightest path each time.
+// Each edit changes only a few nodes and each path is short, so together they should take only
+// several times as long as making the schedule does.
 
 import critpath { Edit, Plan, Schedule }
 import random { Rng }
@@ -67,6 +68,9 @@ fn is_quick(shape: Shape, side: Side, trend: Trend, edit rng: Rng) -> Bool {
     if changes.size > 4 {
       panic("an edit changes only its branch, and where that meets others")
     }
+
+    tightest = schedule.paths().first() else panic("each branch is a path")
+    if tightest.slack != schedule.slack(tightest.nodes[0]) { panic("the path is the tightest") }
   }
 
   Console.print("{shape}, {side}, {trend}: {made - start} and then {Clock.monotonic() - made}")
