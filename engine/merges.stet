@@ -2,7 +2,7 @@
 // them all again after each change.
 //
 // A merge's row is cut into blocks, which are ranked by their longest routes. Only the blocks in
-// which a route has changed are read again. A merge isn't ranked until it's first revisited.
+// which a route has changed are read again. Between edits, every merge's ranking is up to date.
 
 part proofs/merges
 
@@ -13,9 +13,17 @@ import ./sweep { about_inputs, best_slot_is_longest, is_bounded, length_by, oppo
 import ./walks { Direction, arrival, is_longest, source_of, target_of }
 
 // Fewer inputs than this take only microseconds to scan, and ranking them slows a dense plan.
-pub const min_inputs = 2048
+const min_inputs = 4096
 
 const block_size = 32
+
+pub inline fn is_merge(inputs: Arcs, position: Int) -> Bool {
+  proved require 0 <= position < inputs.rows()
+  claim result == has_many(inputs, position)
+  claim never panics
+
+  inputs.end(position) - inputs.start(position) >= min_inputs
+}
 
 // `changed` has the blocks whose places in the ranking may be wrong, and may repeat them.
 type Merge { blocks: Ranking, changed: List<Int> = [] }
@@ -66,22 +74,35 @@ fn Merge.catch_up(edit self, inputs: Arcs, lengths: [Int], position: Int) {
   }
 }
 
-// The merges that one sweep has ranked, by position.
+// One sweep's merges, by position.
 pub type Merges {
   ranked: Map<Int, Merge>,
   is_ranked: List<Bool>,  // This saves a sweep from looking up every position that it passes.
+  behind: List<Int>,      // This has each merge that isn't ranked, or has blocks that have changed.
 }
   claim every position, _ in @ranked { @is_ranked.get(position) == true }
+  claim every position, merge in @ranked { merge.changed.is_empty() or @behind.has(position) }
 
-pub fn Merges.new(size: Size) -> Merges {
-  claim result.size() == size and result.is_empty()
+// Finds the merges, and leaves them for `catch_up` to rank.
+pub fn Merges.new(inputs: Arcs, size: Size) -> Merges {
+  proved require size == inputs.rows()
+  claim result.size() == size and result.is_empty() and result.has_all(inputs)
 
-  Merges { ranked: Map(), is_ranked: List.filled(size, false) }
+  var behind = List<Int>()
+  for position in 0..size {
+    invariant every each: Int {
+      behind.has(each) == (0 <= each < position and has_many(inputs, each))
+    }
+
+    if is_merge(inputs, position) { behind.push(position) }
+  }
+
+  Merges { ranked: Map(), is_ranked: List.filled(size, false), behind }
 }
 
 pub inline fn Merges.is_empty(self) -> Bool { @ranked.is_empty() }
 
-// The length of the longest route to a position that has inputs.
+// Brings a merge's ranking up to date, and returns the length of its longest route.
 pub fn Merges.longest(
   edit self,
   network: Network,
@@ -92,10 +113,11 @@ pub fn Merges.longest(
   spec rows = network.inputs(direction)
   proved require is_bounded(network, direction, lengths) and @tracks(rows, lengths)
   proved require @size() == lengths.size
-  proved require 0 <= position < lengths.size and rows.start_at(position) < rows.end_at(position)
+  proved require 0 <= position < lengths.size and has_many(rows, position)
   claim is_longest(network.core, direction, lengths, position, result)
   claim result.abs() <= network.limit(direction, position)
   claim @size() == (old self).size() and @tracks(rows, lengths)
+  claim @behind == old @behind and @is_up_to_date(position)
   claim never panics
 
   proof about_inputs(network, direction, lengths, position)
@@ -105,6 +127,25 @@ pub fn Merges.longest(
   merge.catch_up(inputs, lengths, position)
   proof best_block_is_longest(merge, network, direction, lengths, position)
   (merge.blocks.best() else panic("a merge has inputs")).length
+}
+
+// Brings every ranking up to date. A change to a route that isn't the longest doesn't make a sweep
+// revisit the merge, but it matters to a list of paths.
+pub fn Merges.catch_up(edit self, network: Network, direction: Direction, lengths: [Int]) {
+  spec rows = network.inputs(direction)
+  proved require is_bounded(network, direction, lengths) and @tracks(rows, lengths)
+  proved require @size() == lengths.size
+  claim @size() == (old self).size() and @tracks(rows, lengths) and @is_caught_up()
+  claim never panics
+  claim terminates
+
+  while @behind.last() is some(position) {
+    invariant @size() == lengths.size and @tracks(rows, lengths)
+    decreases @behind.size
+
+    _ = @longest(network, direction, lengths, position)
+    _ = @behind.pop()
+  }
 }
 
 // Notes that the route by one of a position's links is changing.
@@ -122,6 +163,7 @@ pub fn Merges.note_link(
   claim never panics
 
   edit merge = @ranked.get(position) else return
+  if merge.changed.is_empty() { @behind.push(position) }
 
   // By now it's quicker to read the whole row than to go on finding the blocks that change.
   if merge.changed.size >= merge.blocks.count() {

@@ -1,5 +1,6 @@
 import critpath { Edit, Node, Plan, Schedule }
 import random { Rng }
+import ./sweep { Sweep }
 import /tests/pair { Pair }
 import /tests/samples { Spread, draw }
 
@@ -50,4 +51,32 @@ test "merges agree with the plain version, after few changes and after many" {
 
   pair.compare_times()
   pair.compare_paths(none, 20)
+}
+
+fn expect_up_to_date(sweep: Sweep, network: Network) {
+  inputs = network.inputs(sweep.direction)
+  for position in 0..network.nodes.size {
+    if not is_merge(inputs, position) { continue }
+    merge = sweep.merges.ranked[position]
+    fresh = Merge.new(inputs, sweep.lengths, position)
+    for block in 0..fresh.blocks.count() {
+      expect merge.blocks.entry(block) == fresh.blocks.entry(block)
+    }
+  }
+}
+
+test "every merge is ranked from the start, and after edits that don't revisit it" {
+  var rng = random.new(each(1, 2, 3)), network = Network.new(merging_plan(edit rng, 20, 1))
+  var sweep = Sweep.new(network, each(Direction.all))
+  expect_up_to_date(sweep, network)
+  for count in [1, 5, 500, 1] {
+    for _ in 0..count {
+      edge = rng.below(network.plan.edges.size)
+      arc = network.set_delay(edge, network.plan.edges[edge].delay - 10)
+      sweep.note_arc(network, arc)
+    }
+
+    _ = sweep.settle(network, [])
+    expect_up_to_date(sweep, network)
+  }
 }

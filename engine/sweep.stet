@@ -7,7 +7,7 @@
 part proofs/sweep
 
 import ./arcs { Arcs }
-import ./merges { Merges, min_inputs, still_tracks }
+import ./merges { Merges, is_merge, still_tracks }
 import ./network {
   EditedArc, Network, about_link, about_row, about_slot, height_is_bounded, link_has_a_slot,
 }
@@ -20,7 +20,7 @@ pub type Sweep {
   pub readonly direction: Direction,
   pub readonly lengths: List<Int>,
   stale: Worklist,  // The turns of the positions whose lengths may be wrong.
-  merges: Merges,
+  pub readonly merges: Merges,
 
   // For each word of 64 turns, the last turn that it or any earlier word depends on. The earlier
   // ones count so that a batch never passes over a word that it may make stale.
@@ -45,7 +45,7 @@ pub fn Sweep.new(network: Network, direction: Direction) -> Sweep {
     direction,
     lengths: List.filled(size, 0),
     stale: Worklist.new(size),
-    merges: Merges.new(size),
+    merges: Merges.new(network.inputs(direction), size),
     last_inputs: List.filled(size.ceil_div(64), i32(0)),
   }
 
@@ -74,6 +74,7 @@ pub fn Sweep.new(network: Network, direction: Direction) -> Sweep {
     sweep.last_inputs[turn >> 6] = i32(last)
   }
 
+  sweep.merges.catch_up(network, direction, sweep.lengths)
   sweep
 }
 
@@ -142,10 +143,10 @@ inline fn Sweep.revisit(edit self, network: Network, inputs: Arcs, position: Int
   claim @lengths == (old @lengths).with_item_at(position, result) and @tracks(network)
   claim never panics
 
-  length = if inputs.end(position) - inputs.start(position) < min_inputs {
-    @recalculate(network, inputs, position).0
-  } else {
+  length = if is_merge(inputs, position) {
     @merges.longest(network, @direction, @lengths, position)
+  } else {
+    @recalculate(network, inputs, position).0
   }
 
   spec merges = @merges
@@ -238,6 +239,7 @@ pub simd fn Sweep.settle(edit self, network: Network, opposite: [Int]) -> List<M
     }
   }
 
+  @merges.catch_up(network, @direction, @lengths)
   moves
 }
 

@@ -2,6 +2,10 @@
 
 part of merges
 
+pub spec fn has_many(inputs: Arcs, position: Int) -> Bool {
+  inputs.end_at(position) - inputs.start_at(position) >= min_inputs
+}
+
 spec fn can_read(inputs: Arcs, lengths: [Int], position: Int) -> Bool {
   0 <= position < inputs.rows()
     and inputs.start_at(position) <= inputs.end_at(position) <= inputs.slots()
@@ -44,10 +48,24 @@ spec fn Merge.tracks(self, inputs: Arcs, lengths: [Int], position: Int) -> Bool 
 
 pub spec fn Merges.size(self) -> Int { @is_ranked.size }
 
+spec fn Merges.has(self, position: Int) -> Bool { @ranked.has(position) or @behind.has(position) }
+
+pub spec fn Merges.has_all(self, inputs: Arcs) -> Bool {
+  every position: Int {
+    @has(position) == (0 <= position < @size() and has_many(inputs, position))
+  }
+}
+
 pub spec fn Merges.tracks(self, inputs: Arcs, lengths: [Int]) -> Bool {
   opaque
-  every position, merge in @ranked { merge.tracks(inputs, lengths, position) }
+  @has_all(inputs) and every position, merge in @ranked { merge.tracks(inputs, lengths, position) }
 }
+
+pub spec fn Merges.is_up_to_date(self, position: Int) -> Bool {
+  @ranked.get(position) is some(merge) and merge.changed.is_empty()
+}
+
+pub spec fn Merges.is_caught_up(self) -> Bool { @behind.is_empty() }
 
 // Whether the route by a link will be read again before the length of its target is next needed.
 pub spec fn Merges.will_read(self, network: Network, direction: Direction, link: Int) -> Bool {
@@ -66,9 +84,11 @@ spec fn Merge.only_noted_since(self, was: Merge, inputs: Arcs, position: Int) ->
 }
 
 pub spec fn Merges.only_noted_since(self, earlier: Merges, inputs: Arcs) -> Bool {
-  @size() == earlier.size() and every position, merge in @ranked {
-    earlier.ranked.get(position) is some(was) and merge.only_noted_since(was, inputs, position)
-  }
+  @size() == earlier.size()
+    and (every position: Int { @has(position) == earlier.has(position) })
+    and every position, merge in @ranked {
+      earlier.ranked.get(position) is some(was) and merge.only_noted_since(was, inputs, position)
+    }
 }
 
 proof fn best_block_is_longest(

@@ -66,9 +66,13 @@ pub spec fn Sweep.covers(self, core: Plan) -> Bool {
 
 pub spec fn Sweep.is_current(self, network: Network) -> Bool {
   opaque
-  @fits(network) and @tracks(network) and @stale.is_empty() and every position in 0..@lengths.size {
-    is_settled(network.core, @direction, @lengths, position)
-  }
+  @fits(network)
+    and @tracks(network)
+    and @stale.is_empty()
+    and @merges.is_caught_up()
+    and every position in 0..@lengths.size {
+      is_settled(network.core, @direction, @lengths, position)
+    }
 }
 
 pub spec fn are_in_order(direction: Direction, moves: [Move]) -> Bool {
