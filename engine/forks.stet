@@ -3,8 +3,12 @@
 
 part proofs/forks
 
+import ./input_tree {
+  InputTree, are_distinct, has_choice, input_above_is_better, top_input_is_best,
+}
+import ./merges { has_many, is_merge }
 import ./network { edge_moves_on }
-import ./ranking { Entry, Ranking, above_is_better, is_better, top_is_best }
+import ./ranking { Entry, Ranking, above_is_better, is_better, no_choice, top_is_best }
 import ./seating { bundled }
 import ./sweep { about_inputs, length_by }
 import ./timing { Timing, about_end }
@@ -25,10 +29,7 @@ pub fn fork_at(timing: Timing, direction: Direction, node: Int) -> Fork {
   if position < bundled { :inputs(direction, position) } else { :job(direction, u32(node)) }
 }
 
-// This is worse than any real choice.
-pub const no_choice = Entry { length: Int.min_value(), item: 0 }
-
-// A row that's longer than this is put in a heap, instead of being scanned for each choice.
+// An unranked row that's longer than this is put in a heap, and not scanned for each choice.
 const max_scanned = 16
 
 const max_prefetched = 5
@@ -51,7 +52,8 @@ pub inline fn best_two(timing: Timing, fork: Fork) -> (Entry, Entry) {
   claim never panics
 
   match fork {
-    :inputs(direction, position) => best_two_inputs(timing, direction, position)
+    :inputs(direction, position) if not is_ranked(timing, fork) =>
+      best_two_inputs(timing, direction, position)
     :job(_, _) => (Entry { length: 0, item: 0 }, no_choice)
     else => best_two_ranked(timing, fork)
   }
@@ -59,7 +61,7 @@ pub inline fn best_two(timing: Timing, fork: Fork) -> (Entry, Entry) {
 
 inline fn best_two_inputs(timing: Timing, direction: Direction, position: u32) -> (Entry, Entry) {
   spec fork = Fork.inputs(direction, position)
-  proved require is_fork(timing, fork)
+  proved require is_fork(timing, fork) and not is_ranked(timing, fork)
   claim are_best_two(timing, fork, result.0, result.1)
   claim never panics
 
@@ -116,7 +118,15 @@ inline fn input_at(timing: Timing, direction: Direction, position: u32, slot: In
   Entry { length: sweep.length_via(timing.network.inputs(direction), slot), item: u32(slot) }
 }
 
-// The schedule keeps the ends ranked, and each bundle's strands.
+// The schedule keeps the ends ranked, and each bundle's strands, and each merge's inputs. So these
+// forks' choices form a tree, in which each is better than those below it.
+inline fn is_ranked(timing: Timing, fork: Fork) -> Bool {
+  claim never panics
+
+  :inputs(direction, position) = fork else return fork is not :job(_, _)
+  position < timing.network.nodes.size and is_merge(timing.network.inputs(direction), position)
+}
+
 fn ranking_at(timing: Timing, fork: Fork) -> read Ranking {
   require if fork is :strands(_, bundle) { bundle < timing.network.bundles.size }
   claim never panics
@@ -124,32 +134,64 @@ fn ranking_at(timing: Timing, fork: Fork) -> read Ranking {
   if fork is :strands(_, bundle) { timing.network.bundles[bundle].ranking } else { timing.ends }
 }
 
+inline fn best_ranked(timing: Timing, fork: Fork) -> Entry {
+  proved require is_fork(timing, fork) and is_ranked(timing, fork)
+  claim if result == no_choice {
+    best_item(timing, fork) == -1
+  } else {
+    is_entry(timing, fork, result) and result.item == best_item(timing, fork)
+  }
+
+  claim never panics
+
+  proof about_top(timing, fork)
+  if fork is :inputs(direction, position) {
+    return InputTree.new(timing, direction, position).best()
+  }
+
+  proof about_ranking(timing, fork)
+  ranking_at(timing, fork).best() else no_choice
+}
+
+// The choices just below a ranked one, with `no_choice` in place of any that it lacks.
+inline fn choices_below(timing: Timing, fork: Fork, upper: Entry) -> [Entry; 3] {
+  proved require is_fork(timing, fork) and is_ranked(timing, fork) and is_entry(timing, fork, upper)
+  claim are_below(timing, fork, upper.item, result)
+  claim every choice in result {
+    choice == no_choice or outranks(timing, fork, upper.item, choice.item)
+  } by {
+    if choice != no_choice { item_above_is_better(timing, fork, choice.item) }
+  }
+
+  claim never panics
+
+  if fork is :inputs(direction, position) {
+    return InputTree.new(timing, direction, position).below(upper)
+  }
+
+  proof about_ranking(timing, fork)
+  below = ranking_at(timing, fork).below(upper.item)
+  [below.get(0) else no_choice, below.get(1) else no_choice, no_choice]
+}
+
 fn best_two_ranked(timing: Timing, fork: Fork) -> (Entry, Entry) {
-  proved require is_fork(timing, fork) and is_ranked(fork)
+  proved require is_fork(timing, fork) and is_ranked(timing, fork)
   claim are_best_two(timing, fork, result.0, result.1)
   claim never panics
 
-  ranking = ranking_at(timing, fork)
-  proof about_ranking(timing, fork)
-  best = ranking.best() else return (no_choice, no_choice)
+  best = best_ranked(timing, fork)
+  if best == no_choice { return (no_choice, no_choice) }
+
   var second = no_choice
-  below = ranking.below(best.item)
+  below = choices_below(timing, fork, best)
   for at, choice in below {
-    invariant if at == 0 { second == no_choice } else { below.has(second) }
+    invariant second == no_choice or below.has(second)
     invariant every done in below[..at] { not is_better(done, second) }
 
     if is_better(choice, second) { second = choice }
   }
 
-  proof if second != no_choice { above_is_better(ranking, second.item) }
-  prove every item in 0..ranking.size() {
-    item == best.item or (second != no_choice and not ranking.outranks(item, second.item))
-  } by {
-    top_is_best(ranking, item)
-    highest_worse_is_a_candidate(ranking, best.item, item)
-    top_is_best(ranking, ranking.above(highest_worse(ranking, best.item, item)))
-  }
-
+  proof second_is_below_best(timing, fork, best, below, second)
   (best, second)
 }
 
@@ -168,16 +210,20 @@ pub fn Forks.advance(edit self, fork: Fork, item: u32) -> (Entry, Entry) {
 
   timing = @timing
   edit untried = @untried.get_or_insert_by(fork, () => list_untried(timing, fork, item))
-  if fork is :inputs(direction, position) {
-    return (
-      input_at(timing, direction, position, item),
-      take_next(timing, fork, item, edit untried),
-    )
-  }
+  taken = choice_at(timing, fork, item)
+  if is_ranked(timing, fork) { add_below(timing, fork, taken, edit untried) }
+  (taken, take_next(timing, fork, item, edit untried))
+}
+
+inline fn choice_at(timing: Timing, fork: Fork, item: u32) -> Entry {
+  proved require is_fork(timing, fork) and fork is not :job(_, _) and is_item(timing, fork, item)
+  claim is_entry(timing, fork, result) and result.item == item
+  claim never panics
+
+  if fork is :inputs(direction, position) { return input_at(timing, direction, position, item) }
 
   proof about_ranking(timing, fork)
-  add_below(timing, fork, item, edit untried)
-  (ranking_at(timing, fork).entry(item), take_next(timing, fork, item, edit untried))
+  ranking_at(timing, fork).entry(item)
 }
 
 inline fn is_scanned(timing: Timing, fork: Fork) -> Bool {
@@ -223,7 +269,7 @@ fn list_untried(timing: Timing, fork: Fork, second: u32) -> Heap<Entry> {
   claim are_untried(timing, fork, result.items(), second, false)
   claim never panics
 
-  choices = if fork is :inputs(direction, position) {
+  choices = if fork is :inputs(direction, position) and not is_ranked(timing, fork) {
     worse_inputs(timing, direction, position, second)
   } else {
     others_below_best(timing, fork, second)
@@ -236,6 +282,7 @@ fn list_untried(timing: Timing, fork: Fork, second: u32) -> Heap<Entry> {
 fn worse_inputs(timing: Timing, direction: Direction, position: u32, item: u32) -> List<Entry> {
   spec fork = Fork.inputs(direction, position)
   proved require is_fork(timing, fork) and is_item(timing, fork, item)
+  proved require not is_ranked(timing, fork)
   claim are_candidates(timing, fork, result, item, false)
   claim never panics
 
@@ -260,49 +307,38 @@ fn worse_inputs(timing: Timing, direction: Direction, position: u32, item: u32) 
 }
 
 fn others_below_best(timing: Timing, fork: Fork, second: u32) -> List<Entry> {
-  proved require is_fork(timing, fork) and is_ranked(fork) and is_second(timing, fork, second)
+  proved require is_fork(timing, fork)
+    and is_ranked(timing, fork)
+    and is_second(timing, fork, second)
   claim are_candidates(timing, fork, result, second, false)
   claim never panics
 
-  ranking = ranking_at(timing, fork)
-  proof about_ranking(timing, fork)
-  best = ranking.best() else panic("a fork with a second choice has a first")
-  prove every item in 0..ranking.size() {
-    ranking.outranks(item, second) == (item == best.item)
-  } by {
-    top_is_best(ranking, best_item(timing, fork))
-  }
-
-  ranking.below(best.item).filter(choice => choice.item != second)
+  below = choices_below(timing, fork, best_ranked(timing, fork))
+  below.filter(choice => choice != no_choice and choice.item != second)
 }
 
 // Once a ranked choice is taken, those just below it become candidates.
-fn add_below(timing: Timing, fork: Fork, item: u32, edit untried: Heap<Entry>) {
-  proved require is_fork(timing, fork) and is_ranked(fork) and is_item(timing, fork, item)
-  proved require are_untried(timing, fork, untried.items(), item, false)
-  claim are_untried(timing, fork, untried.items(), item, true)
+fn add_below(timing: Timing, fork: Fork, taken: Entry, edit untried: Heap<Entry>) {
+  proved require is_fork(timing, fork) and is_ranked(timing, fork) and is_entry(timing, fork, taken)
+  proved require are_untried(timing, fork, untried.items(), taken.item, false)
+  claim are_untried(timing, fork, untried.items(), taken.item, true)
   claim never panics
 
-  below = ranking_at(timing, fork).below(item)
-  prove every each in below {
-    is_entry(timing, fork, each) and outranks(timing, fork, item, each.item)
-  } by {
-    about_ranking(timing, fork)
-    above_is_better(ranking_at(timing, fork), each.item)
-  }
-
+  below = choices_below(timing, fork, taken)
   for at, choice in below {
     invariant every each: Entry {
-      untried.items().has(each) == ((old untried).items().has(each) or below[..at].has(each))
+      untried.items().has(each)
+        == ((old untried).items().has(each) or (each != no_choice and below[..at].has(each)))
     }
 
+    if choice == no_choice { continue }
     spec before = untried.items()
     prove every each in before { each.item != choice.item } by { prove before.has(each) }
     untried.push(choice, is_better)
   }
 
   prove every each in below {
-    untried.items().has(each) and has_item(untried.items(), each.item)
+    each == no_choice or (untried.items().has(each) and has_item(untried.items(), each.item))
   }
 
   prove every each in (old untried).items() {

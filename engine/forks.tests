@@ -1,4 +1,5 @@
 import ./bundles { min_strands }
+import ./merges { min_inputs }
 import ./plan { Node, Plan }
 import /tests/samples { ladder }
 
@@ -14,7 +15,10 @@ fn all_lengths(plan: Plan, fork: Fork) -> List<Int> {
 }
 
 test "a fork gives each of its choices, longest first" {
-  lengths = List.filled_by(each(1, 2, 3, 15, 16, 17, 40), at => at * 7 % 11)
+  lengths = List.filled_by(
+    each(1, 2, 3, 15, 16, 17, 40, min_inputs - 1, min_inputs, min_inputs + 33),
+    at => at * 7 % 11,
+  )
   wanted = lengths.sorted_by(length => -length)
   rungs: Fork = if lengths.size < min_strands {
     :inputs(:backward, 0)

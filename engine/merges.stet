@@ -13,9 +13,9 @@ import ./sweep { about_inputs, best_slot_is_longest, is_bounded, length_by, oppo
 import ./walks { Direction, arrival, is_longest, source_of, target_of }
 
 // Fewer inputs than this take only microseconds to scan, and ranking them slows a dense plan.
-const min_inputs = 4096
+pub const min_inputs = 4096
 
-const block_size = 32
+pub const block_size = 32
 
 pub inline fn is_merge(inputs: Arcs, position: Int) -> Bool {
   proved require 0 <= position < inputs.rows()
@@ -146,6 +146,14 @@ pub fn Merges.catch_up(edit self, network: Network, direction: Direction, length
     _ = @longest(network, direction, lengths, position)
     _ = @behind.pop()
   }
+}
+
+// A merge's blocks, ranked by their longest routes.
+pub fn Merges.blocks(self, position: Int) -> read Ranking {
+  proved require @is_up_to_date(position)
+  claim never panics
+
+  @ranked[position].blocks
 }
 
 // Notes that the route by one of a position's links is changing.

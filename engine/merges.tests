@@ -47,10 +47,18 @@ test "merges agree with the plain version, after few changes and after many" {
     if round % 10 == 9 { edits.extend([:release(0, round), :deadline(2, round)]) }
     pair.apply(edits)
     expect pair.fast.times(1) == Schedule.new(pair.fast.plan()).times(1)
+    pair.compare_paths(round % 3, 100)
   }
 
   pair.compare_times()
   pair.compare_paths(none, 20)
+}
+
+test "every path through a merge is listed, before any edit and after some" {
+  var rng = random.new(1), pair = Pair.new(merging_plan(edit rng, each(0, 1, 20), 1))
+  edges = pair.fast.plan().edges.size
+  pair.apply(List.filled_by(each(0, 20, edges), _ => Edit.delay(rng.below(edges), -1)))
+  pair.compare_paths(each(0, 1), edges)
 }
 
 fn expect_up_to_date(sweep: Sweep, network: Network) {

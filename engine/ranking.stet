@@ -2,6 +2,9 @@
 
 pub data Entry { length: Int, item: u32 }
 
+// This is worse than any real entry.
+pub const no_choice = Entry { length: Int.min_value(), item: 0 }
+
 // A tie goes to the lower item, so that ranks don't depend on the edits that led to them.
 pub inline fn is_better(a: Entry, b: Entry) -> Bool {
   (a.length > b.length) | ((a.length == b.length) & (a.item < b.item))
@@ -70,7 +73,7 @@ pub fn Ranking.below(self, item: Int) -> [Entry] {
     }
   }
 
-  claim result.all_distinct(entry => entry.item)
+  claim result.all_distinct(entry => entry.item) and result.size <= 2
   claim never panics
 
   @entries[min(2 * Int(@places[item]) + 1, @entries.size)..].first_items(2)

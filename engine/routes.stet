@@ -8,10 +8,10 @@ part proofs/routes
 
 import ./forks {
   Fork, Forks, about_best_two, about_neighbors, are_neighbors, best_item, best_two, fork_at,
-  is_in_tail, no_choice, outranks,
+  is_in_tail, outranks,
 }
 import ./network { about_node, about_position, about_slot }
-import ./ranking { Entry }
+import ./ranking { Entry, no_choice }
 import ./walks { Direction }
 import ./ways {
   Choice, Hop, Search, about_after, choices_are_few, no_alternative, parts_add_up, route_is_a_way,

@@ -12,8 +12,6 @@ pub spec fn is_fork(timing: Timing, fork: Fork) -> Bool {
   }
 }
 
-spec fn is_ranked(fork: Fork) -> Bool { fork is :ends | :strands(_, _) }
-
 // A fork's items are those from the first up to their end.
 pub spec fn first_item(timing: Timing, fork: Fork) -> Int {
   if fork is :inputs(direction, position) {
@@ -183,14 +181,35 @@ spec fn has_item(entries: [Entry], item: Int) -> Bool {
   any entry in entries { entry.item == item }
 }
 
+// The item that a ranked one is just below, or -1 for the best.
+spec fn item_above(timing: Timing, fork: Fork, item: Int) -> Int {
+  opaque
+  if not (is_fork(timing, fork) and is_ranked(timing, fork)) { return -1 }
+  if fork is :inputs(direction, position) {
+    InputTree.new(timing, direction, position).above(item)
+  } else {
+    ranking_at(timing, fork).above(item)
+  }
+}
+
+spec fn are_below(timing: Timing, fork: Fork, upper: Int, entries: [Entry; 3]) -> Bool {
+  are_distinct(entries)
+    and (every entry in entries {
+      entry == no_choice
+        or (is_entry(timing, fork, entry) and item_above(timing, fork, entry.item) == upper)
+    })
+    and every item in first_item(timing, fork)..items_end(timing, fork) {
+      if item_above(timing, fork, item) == upper { has_choice(entries, item) }
+    }
+}
+
 // A ranked item is only a candidate once the one above it has been taken.
 spec fn is_candidate(timing: Timing, fork: Fork, item: Int, current: Int, is_taken: Bool) -> Bool {
   if not (is_fork(timing, fork) and outranks(timing, fork, current, item)) { return false }
-  if not is_ranked(fork) { return true }
-  ranking = ranking_at(timing, fork)
-  above = ranking.above(item)
-  0 <= above < ranking.size()
-    and (ranking.outranks(above, current) or (is_taken and above == current))
+  if not is_ranked(timing, fork) { return true }
+  above = item_above(timing, fork, item)
+  is_item(timing, fork, above)
+    and (outranks(timing, fork, above, current) or (is_taken and above == current))
 }
 
 spec fn are_candidates(
@@ -220,7 +239,7 @@ spec fn are_untried(
 }
 
 proof fn about_ranking(timing: Timing, fork: Fork) {
-  require is_fork(timing, fork) and is_ranked(fork)
+  require is_fork(timing, fork) and fork is :ends | :strands(_, _)
 
   spec ranking = ranking_at(timing, fork)
   claim first_item(timing, fork) == 0 and items_end(timing, fork) == ranking.size()
@@ -237,34 +256,93 @@ proof fn about_ranking(timing: Timing, fork: Fork) {
   }
 }
 
-// Climbs from an item for as long as the one above is worse than `taken` too.
-spec fn highest_worse(ranking: Ranking, taken: Int, item: Int) -> Int {
-  decreases ranking.place(item)
+// The best item is at the top of the tree.
+proof fn about_top(timing: Timing, fork: Fork) {
+  require is_fork(timing, fork) and is_ranked(timing, fork)
 
-  above = ranking.above(item)
-  if ranking.place(above) < ranking.place(item) and ranking.outranks(taken, above) {
-    highest_worse(ranking, taken, above)
+  spec best = best_item(timing, fork)
+  claim if fork is :inputs(direction, position) {
+    best == InputTree.new(timing, direction, position).top()
   } else {
-    item
+    best == if ranking_at(timing, fork).size() == 0 { -1 } else { ranking_at(timing, fork).top() }
+  }
+
+  if fork is :inputs(direction, position) {
+    tree = InputTree.new(timing, direction, position)
+    best_is_best(timing, fork, tree.start())
+    top_input_is_best(tree, best)
+    best_is_best(timing, fork, tree.top())
+  } else {
+    ranking = ranking_at(timing, fork)
+    about_ranking(timing, fork)
+    if ranking.size() == 0 { return }
+    best_is_best(timing, fork, 0)
+    top_is_best(ranking, best)
+    best_is_best(timing, fork, ranking.top())
   }
 }
 
-proof fn highest_worse_is_a_candidate(ranking: Ranking, taken: Int, item: Int) {
-  require 0 <= taken < ranking.size()
-    and 0 <= item < ranking.size()
-    and ranking.outranks(taken, item)
-  decreases ranking.place(item)
+proof fn item_above_is_better(timing: Timing, fork: Fork, item: Int) {
+  require is_fork(timing, fork) and is_ranked(timing, fork) and is_item(timing, fork, item)
 
-  spec highest = highest_worse(ranking, taken, item)
-  claim 0 <= highest < ranking.size()
-    and ranking.outranks(taken, highest)
-    and not ranking.outranks(item, highest)
-  claim 0 <= ranking.above(highest) < ranking.size()
-    and not ranking.outranks(taken, ranking.above(highest))
+  spec above = item_above(timing, fork, item)
+  claim if item == best_item(timing, fork) {
+    above == -1
+  } else {
+    is_item(timing, fork, above) and outranks(timing, fork, above, item)
+  }
 
-  top_is_best(ranking, taken)
-  if ranking.outranks(taken, ranking.above(item)) {
-    highest_worse_is_a_candidate(ranking, taken, ranking.above(item))
+  about_top(timing, fork)
+  if fork is :inputs(direction, position) {
+    input_above_is_better(InputTree.new(timing, direction, position), item)
+  } else {
+    about_ranking(timing, fork)
+    above_is_better(ranking_at(timing, fork), item)
+  }
+}
+
+// Whatever comes next after an item is just below it, or just below a better one.
+proof fn next_is_a_candidate(timing: Timing, fork: Fork, item: Int, worse: Int) {
+  require is_fork(timing, fork) and is_item(timing, fork, item) and is_item(timing, fork, worse)
+  require outranks(timing, fork, item, worse)
+
+  spec next = next_item(timing, fork, item)
+  claim is_item(timing, fork, next) and not outranks(timing, fork, worse, next)
+  claim is_candidate(timing, fork, next, item, true)
+
+  next_is_next(timing, fork, item, worse)
+  if not is_ranked(timing, fork) { return }
+  best_is_best(timing, fork, item)
+  item_above_is_better(timing, fork, next)
+  above = item_above(timing, fork, next)
+  if outranks(timing, fork, item, above) { next_is_next(timing, fork, item, above) }
+}
+
+proof fn second_is_below_best(
+  timing: Timing,
+  fork: Fork,
+  best: Entry,
+  below: [Entry; 3],
+  second: Entry,
+) {
+  require is_fork(timing, fork) and is_ranked(timing, fork) and is_entry(timing, fork, best)
+  require best.item == best_item(timing, fork) and are_below(timing, fork, best.item, below)
+  require second == no_choice
+    or (below.has(second) and outranks(timing, fork, best.item, second.item))
+  require every entry in below { not is_better(entry, second) }
+  claim are_best_two(timing, fork, best, second)
+
+  prove every other in first_item(timing, fork)..items_end(timing, fork) {
+    other == best.item
+      or (outranks(timing, fork, best.item, other)
+        and second != no_choice
+        and not outranks(timing, fork, other, second.item))
+  } by {
+    best_is_best(timing, fork, other)
+    if other != best.item {
+      next_is_a_candidate(timing, fork, best.item, other)
+      best_is_best(timing, fork, item_above(timing, fork, next_item(timing, fork, best.item)))
+    }
   }
 }
 
@@ -287,10 +365,7 @@ proof fn best_candidate_follows(
       next != no_choice and not outranks(timing, fork, other, next.item)
     }
   } by {
-    if is_ranked(fork) {
-      about_ranking(timing, fork)
-      highest_worse_is_a_candidate(ranking_at(timing, fork), item, other)
-    }
+    next_is_a_candidate(timing, fork, item, other)
   }
 }
 
@@ -310,6 +385,4 @@ proof fn others_stay_candidates(
   require every entry in after { before.has(entry) and entry.item != next.item }
   require every entry in before { entry == next or after.has(entry) }
   claim are_candidates(timing, fork, after, next.item, false)
-
-  if is_ranked(fork) { about_ranking(timing, fork) }
 }

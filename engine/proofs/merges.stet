@@ -6,7 +6,7 @@ pub spec fn has_many(inputs: Arcs, position: Int) -> Bool {
   inputs.end_at(position) - inputs.start_at(position) >= min_inputs
 }
 
-spec fn can_read(inputs: Arcs, lengths: [Int], position: Int) -> Bool {
+pub spec fn can_read(inputs: Arcs, lengths: [Int], position: Int) -> Bool {
   0 <= position < inputs.rows()
     and inputs.start_at(position) <= inputs.end_at(position) <= inputs.slots()
     and every slot in inputs.start_at(position)..inputs.end_at(position) {
@@ -14,15 +14,15 @@ spec fn can_read(inputs: Arcs, lengths: [Int], position: Int) -> Bool {
     }
 }
 
-spec fn block_count(inputs: Arcs, position: Int) -> Int {
+pub spec fn block_count(inputs: Arcs, position: Int) -> Int {
   (inputs.end_at(position) - inputs.start_at(position) + block_size - 1) / block_size
 }
 
-spec fn block_of(inputs: Arcs, position: Int, slot: Int) -> Int {
+pub spec fn block_of(inputs: Arcs, position: Int, slot: Int) -> Int {
   (slot - inputs.start_at(position)) / block_size
 }
 
-spec fn is_longest_in(
+pub spec fn is_longest_in(
   inputs: Arcs,
   lengths: [Int],
   position: Int,
@@ -34,6 +34,13 @@ spec fn is_longest_in(
   end = min(start + block_size, inputs.end_at(position))
   (every slot in start..end { length_by(lengths, inputs, slot) <= length })
     and any slot in start..end { length_by(lengths, inputs, slot) == length }
+}
+
+pub spec fn are_ranked(blocks: Ranking, inputs: Arcs, lengths: [Int], position: Int) -> Bool {
+  opaque
+  blocks.size() == block_count(inputs, position) and every block in 0..blocks.size() {
+    is_longest_in(inputs, lengths, position, block, blocks.length(block))
+  }
 }
 
 // Whether each block is ranked by its longest route, or will be read again.
@@ -122,6 +129,14 @@ proof fn best_block_is_longest(
       best_slot_is_longest(network, direction, lengths, position, slot, 1 << 40)
     }
   }
+}
+
+// Once they've caught up, every position with many inputs has a true ranking.
+pub proof fn about_merge(merges: Merges, inputs: Arcs, lengths: [Int], position: Int) {
+  require merges.tracks(inputs, lengths) and merges.is_caught_up()
+  require 0 <= position < merges.size() and has_many(inputs, position)
+  claim merges.is_up_to_date(position)
+  claim are_ranked(merges.blocks(position), inputs, lengths, position)
 }
 
 // Delays and lengths can change, if each route that this changes has been noted.
