@@ -184,10 +184,7 @@ fn best_two_ranked(timing: Timing, fork: Fork) -> (Entry, Entry) {
 
   var second = no_choice
   below = choices_below(timing, fork, best)
-  for at, choice in below {
-    invariant second == no_choice or below.has(second)
-    invariant every done in below[..at] { not is_better(done, second) }
-
+  for choice in below {
     if is_better(choice, second) { second = choice }
   }
 

@@ -64,9 +64,9 @@ fn InputTree.leader(self, block: Entry) -> Entry {
   claim @has(result) and result.item == @leader_of(block.item)
   claim never panics
 
-  proof about_leader(self, block.item)
   start = @inputs.start(@position) + block.item * block_size
   for slot in start..min(start + block_size, @inputs.end(@position)) {
+    // A tie goes to the lower slot, so the leader is the first that's as long as its block.
     invariant slot <= @leader_of(block.item)
 
     entry = @entry(slot)
@@ -85,6 +85,7 @@ fn InputTree.next_in_chain(self, block: Int, upper: Entry) -> Entry {
   start = @inputs.start(@position) + block * block_size
   var next = no_choice
   for slot in start..min(start + block_size, @inputs.end(@position)) {
+    // It's the next among the slots that have been read.
     invariant @is_next_in_chain(upper.item, next, slot)
 
     entry = @entry(slot)

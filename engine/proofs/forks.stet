@@ -269,16 +269,13 @@ proof fn about_top(timing: Timing, fork: Fork) {
 
   if fork is :inputs(direction, position) {
     tree = InputTree.new(timing, direction, position)
-    best_is_best(timing, fork, tree.start())
     top_input_is_best(tree, best)
     best_is_best(timing, fork, tree.top())
   } else {
     ranking = ranking_at(timing, fork)
     about_ranking(timing, fork)
     if ranking.size() == 0 { return }
-    best_is_best(timing, fork, 0)
     top_is_best(ranking, best)
-    best_is_best(timing, fork, ranking.top())
   }
 }
 
@@ -293,6 +290,8 @@ proof fn item_above_is_better(timing: Timing, fork: Fork, item: Int) {
   }
 
   about_top(timing, fork)
+
+  // Each kind of tree has its own lemma.
   if fork is :inputs(direction, position) {
     input_above_is_better(InputTree.new(timing, direction, position), item)
   } else {
@@ -310,12 +309,8 @@ proof fn next_is_a_candidate(timing: Timing, fork: Fork, item: Int, worse: Int) 
   claim is_item(timing, fork, next) and not outranks(timing, fork, worse, next)
   claim is_candidate(timing, fork, next, item, true)
 
-  next_is_next(timing, fork, item, worse)
   if not is_ranked(timing, fork) { return }
-  best_is_best(timing, fork, item)
   item_above_is_better(timing, fork, next)
-  above = item_above(timing, fork, next)
-  if outranks(timing, fork, item, above) { next_is_next(timing, fork, item, above) }
 }
 
 proof fn second_is_below_best(
@@ -338,7 +333,6 @@ proof fn second_is_below_best(
         and second != no_choice
         and not outranks(timing, fork, other, second.item))
   } by {
-    best_is_best(timing, fork, other)
     if other != best.item {
       next_is_a_candidate(timing, fork, best.item, other)
       best_is_best(timing, fork, item_above(timing, fork, next_item(timing, fork, best.item)))

@@ -109,8 +109,6 @@ proof fn about_leader(tree: InputTree, block: Int) {
   claim every slot in tree.block_start(block)..tree.block_end(block) {
     not tree.outranks(slot, leader)
   }
-
-  prove is_longest_in(tree.inputs, tree.lengths, tree.position, block, tree.blocks.length(block))
 }
 
 pub proof fn top_input_is_best(tree: InputTree, slot: Int) {
@@ -118,8 +116,6 @@ pub proof fn top_input_is_best(tree: InputTree, slot: Int) {
   claim tree.is_slot(tree.top()) and not tree.outranks(slot, tree.top())
 
   top_is_best(tree.blocks, tree.block(slot))
-  about_leader(tree, tree.block(slot))
-  about_leader(tree, tree.blocks.top())
 }
 
 pub proof fn input_above_is_better(tree: InputTree, slot: Int) {
@@ -133,9 +129,7 @@ pub proof fn input_above_is_better(tree: InputTree, slot: Int) {
   }
 
   block = tree.block(slot)
-  top_is_best(tree.blocks, block)
   above_is_better(tree.blocks, block)
   about_leader(tree, block)
   about_leader(tree, tree.blocks.top())
-  if block != tree.blocks.top() { about_leader(tree, tree.blocks.above(block)) }
 }
