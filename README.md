@@ -55,9 +55,9 @@ demo/main.stet is a longer example, which plans the opening of a café.
 - `times`, `slack` and `paths_through` panic on a node that doesn't exist, as an index into a list does.
 
 ## Speed
-An edit takes time for the nodes that it revisits and their edges, and for its report. A node is revisited only if the edit sets its release time or deadline, or if the route that decided its time has changed, or been matched or beaten. Where 16 or more parallel edges or jobs lie between two nodes, they're kept ranked and never scanned. A job here is a node with one edge in and one out. Any other node that has 2,048 or more edges on one side is scanned when it's first revisited, and after that only a few edges are read for each route to it that has changed.
+An edit takes time for the nodes that it revisits and their edges, and for its report. A node is revisited only if the edit sets its release time or deadline, or if the route that decided its time has changed, or been matched or beaten. Where 16 or more parallel edges or jobs lie between two nodes, they're kept ranked and never scanned. A job here is a node with one edge in and one out. Any other node that has 4,096 or more edges on one side keeps them ranked too, from the time that the schedule is made. An edit reads only a few of them for each route to the node that it changes.
 
-A path takes time for its length, for the length of the earlier path that it branches from, and for the edges of any node that the list meets for the first time. The ends are kept ranked too, so `paths()` doesn't look at them all. An iterator remembers what it has traced, so its memory grows with the paths that you take from it.
+A path takes time for its length, for the length of the earlier path that it branches from, and for the edges of any node that the list meets for the first time, unless they're ranked. Of those that are, it reads only a few, and the ends are ranked too. So the first few paths of a new list come quickly, however many edges meet at their nodes. Where 200,000 tasks lead to one finish, it takes under 2 µs to find the critical path and shorten it, and 5 µs to find the ten tightest paths. Those times hardly change with 20,000 tasks or 20 million. An iterator remembers what it has traced, so its memory grows with the paths that you take from it.
 
 bench/tuner.stet times a tuner's work. Build it with `stet build`. On four cores it measured:
 
@@ -70,9 +70,9 @@ bench/tuner.stet times a tuner's work. Build it with `stet build`. On four cores
 | The plan's 100,000 tightest paths | 200 ms | 60 ms |
 | Peak memory, with the plan | 213 MB | 42 MB |
 
-These cases are slow, with a million nodes:
-- In one long chain, every edit moves every node, which takes 50 ms. The first path takes up to 150 ms, and even a short path that branches from it takes 0.5 ms.
-- Where the paths all meet at one node, and aren't parallel edges or jobs, each new list scans that node's edges. So `paths().first()` takes 2 to 4 ms.
+These cases are slow:
+- In one chain of a million nodes, every edit moves every node, which takes 50 ms. The first path takes up to 150 ms, and even a short path that branches from it takes 0.5 ms.
+- An edit that moves a node reads all the edges by which the move could spread, even if it goes no further. For 200,000 edges, that takes 0.5 ms. Each edge that leads to a node with 4,096 or more takes longer, up to 1 µs. So where 5,000 tasks each lead to the same 1,000 finishes, moving one task takes 1 ms.
 
 Making a large schedule and writing a long report use several cores. The answers are the same on any number.
 
@@ -93,6 +93,6 @@ These are proved of the calls that you import, for every plan and every series o
 - Which `Problem` a refusal gives. No test has a plan that's `:too_large`.
 - That `add_node` and `add_edge` add what they're given, and return its number.
 - That an edit revisits only the nodes that it affects. It's proved that a change in one node's time queues a neighbor only if the route between them decided the neighbor's time or now matches or beats it. That no other node is recalculated is tested, in both directions.
-- That paths are worked out lazily. No proof is about time or memory.
+- That paths are worked out lazily, and that the first few come quickly. It's proved that every node with 4,096 or more edges on one side has an up-to-date ranking of them between edits, where a ranked group of parallel edges or jobs counts as one. But no proof is about time or memory.
 
-The tests also compare the engine's times, reports, paths and refused plans with those of a slower, plain version in tests/plain, on generated plans of up to 100,000 nodes. On small plans they compare it with a model that walks every path. test/wide.stet checks that small edits stay quick where 100,000 branches meet.
+The tests also compare the engine's times, reports, paths and refused plans with those of a slower, plain version in tests/plain, on generated plans of up to 100,000 nodes. On small plans they compare it with a model that walks every path. test/wide.stet, test/first_paths.stet and test/tuning.stet check that small edits and the first few paths stay quick where 100,000 or more branches meet.
