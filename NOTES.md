@@ -1,7 +1,7 @@
 # Notes
 
 ## Open questions
-- **Does an edit have to be quick when it moves a node with very many edges, but none of the nodes at their far sides?** Here each of those edges is read, since the route by each has changed. With 200,000 of them that takes 0.5 ms, though the report names one node.
+- **Does an edit have to be quick if it moves a node with very many edges, and moves none of the nodes that they lead to?** Here each of those edges is read, since the route by each has changed. With 200,000 of them that takes 0.5 ms, though the report names one node.
 
 ## Rules that must always hold
 1. After any series of edits, every earliest time, latest time and slack is what a fresh calculation would give.
