@@ -131,7 +131,11 @@ fn ranking_at(timing: Timing, fork: Fork) -> read Ranking {
   require if fork is :strands(_, bundle) { bundle < timing.network.bundles.size }
   claim never panics
 
-  if fork is :strands(_, bundle) { timing.network.bundles[bundle].ranking } else { timing.ends }
+  if fork is :strands(_, bundle) {
+    timing.network.bundles[bundle].ranking
+  } else {
+    timing.ends.ranking
+  }
 }
 
 inline fn best_ranked(timing: Timing, fork: Fork) -> Entry {

@@ -1,8 +1,8 @@
 // A plan that has been checked and laid out, so that it can be walked quickly in either direction.
 //
-// The engine knows a node by its position in an order where every edge leads to a later position,
-// and the ends come last. A bundle has one position, for its stand-in, which is reached with no
-// delay and left with that of its longest strand.
+// The engine knows a node by its position in an order where every edge leads to a later position.
+// A bundle has one position, for its stand-in, which is reached with no delay and left with that of
+// its longest strand.
 
 part proofs/network
 
@@ -24,7 +24,6 @@ pub type Network {
   pub readonly plan: Plan,
   pub readonly nodes: List<u32>,      // The node at each position.
   pub readonly positions: List<u32>,  // Each node's position, or `bundled` plus a job's last edge.
-  pub readonly first_end: Int,
   pub readonly bundles: List<Bundle>,
   seats: List<Seat>,  // Each edge's seat. It's empty if there are no bundles.
   incoming: Arcs,
@@ -34,10 +33,10 @@ pub type Network {
   pub readonly core: ProofOnly<Plan>,
 }
   claim is_checked(@plan) and max(@plan.nodes.size, @plan.edges.size) <= max_count
-  claim 0 <= @first_end <= @nodes.size < bundled and @nodes.size - @first_end <= max_count
+  claim @nodes.size <= @positions.size
   claim @positions.size == @plan.nodes.size + @bundles.size and @bundles.size <= 1 << 26
   claim are_inverses(@nodes, @positions)
-  claim are_seated(@plan, @positions, @first_end, @bundles, @seats)
+  claim are_seated(@plan, @positions, @bundles, @seats)
   claim are_current(@bundles, @plan)
   claim @core.nodes.size == @nodes.size and @core.edges.size == @plan.edges.size + 2 * @bundles.size
   claim are_limits(@core.nodes, @plan.nodes, @nodes)
@@ -60,26 +59,24 @@ pub fn Network.new(take plan: Plan) -> Network {
   ends = check_nodes(plan, degrees)
   bundles = find_bundles(plan, degrees)
   add_stand_ins(bundles, edit degrees, edit nodes)
-  first_end = nodes.size
   add_ends(edit nodes, ends)
-  lay_out(plan, degrees, nodes, first_end, bundles)
+  lay_out(plan, degrees, nodes, bundles)
 }
 
 fn lay_out(
   take plan: Plan,
   degrees: Degrees,
   take nodes: List<u32>,
-  first_end: Size,
   take bundles: List<Bundle>,
 ) -> Network {
-  require first_end <= nodes.size <= first_end + max_count
+  require nodes.size <= degrees.inputs.size
   proved require is_checked(plan) and max(plan.nodes.size, plan.edges.size) <= max_count
   proved require are_current(bundles, plan)
   claim result.plan == old plan
 
   var positions = place_nodes(nodes, degrees.inputs.size)
   seats = seat_strands(plan, bundles, edit positions)
-  if not is_sound(plan, positions, first_end, bundles, seats) { panic("everything has its place") }
+  if not is_sound(plan, positions, bundles, seats) { panic("everything has its place") }
 
   var (incoming, outgoing) = both(
     plan,
@@ -94,7 +91,6 @@ fn lay_out(
     plan,
     nodes,
     positions,
-    first_end,
     bundles,
     seats,
     incoming: incoming.finish(),
@@ -332,6 +328,17 @@ pub inline fn Network.inputs(self, direction: Direction) -> read Arcs {
 // The arcs by which it can leave each position.
 pub inline fn Network.outputs(self, direction: Direction) -> read Arcs {
   if direction is :forward { @outgoing } else { @incoming }
+}
+
+pub inline fn Network.is_end(self, position: Int) -> Bool {
+  proved require 0 <= position < @nodes.size
+  claim result == @has_deadline(position)
+
+  // The row is quicker to read than the plan.
+  proof about_row(self, :backward, position)
+  proof about_position(self, position)
+  @outgoing.start(position) == @outgoing.end(position)
+    and @plan.nodes[@nodes[position]].deadline is not none
 }
 
 // The length that a route has already when it begins at this start or end. A deadline is negated,

@@ -2,9 +2,9 @@
 
 import ./answers { Path, is_path }
 import ./branches { about_branch, spent_branches_have_all }
-import ./network { about_node, about_position }
+import ./network { about_position }
 import ./plan { Plan }
-import ./timing { Timing }
+import ./timing { Timing, about_end, end_is_ranked }
 import ./trails { Trails }
 import ./ways { Search, path_has_a_way, path_has_one_way, way_has_one_path }
 
@@ -121,9 +121,10 @@ proof fn only_hub_is_tightest(paths: Paths) {
   }
 
   if search.through is not none or paths.chosen().size != 1 { return }
-  (net, ends, node) = (search.timing.network, search.timing.ends, paths.chosen()[0])
-  about_node(net, node)
-  about_position(net, net.first_end + ends.top())
+  (timing, node) = (search.timing, paths.chosen()[0])
+  end_is_ranked(timing, node)
+  about_end(timing, timing.ends.top())
+  about_position(timing.network, timing.ends.position(timing.ends.top()))
 }
 
 proof fn paths_differ(trails: Trails, earlier: Int, later: Int, path: Path) {

@@ -63,6 +63,39 @@ pub fn Ranking.set(edit self, item: Int, length: Int) {
   }
 }
 
+// Adds an item, with the next number.
+pub fn Ranking.push(edit self, length: Int) {
+  proved require @size() < 1 << 31
+  claim @size() == (old self).size() + 1 and @length(@size() - 1) == length
+  claim every other in 0..@size() - 1 { @length(other) == (old self).length(other) }
+  claim never panics
+  claim terminates
+
+  entry = Entry { length, item: u32(@entries.size) }
+  @entries.push(entry)
+  @places.push(entry.item)
+  lift(edit @entries, edit @places, entry.item, entry)
+}
+
+// Removes the item with the highest number.
+pub fn Ranking.remove_last(edit self) {
+  proved require @size() > 0
+  claim @size() == (old self).size() - 1
+  claim every other in 0..@size() { @length(other) == (old self).length(other) }
+  claim never panics
+  claim terminates
+
+  // As the worst item, it sinks to a place with none below it, which the last entry can take.
+  last = @entries.size - 1
+  @set(last, Int.min_value())
+  (place, moved) = (Int(@places[last]), @entries[last])
+  prove 2 * place + 1 > last or is_in_order(@entries, 2 * place + 1)
+  put(edit @entries, edit @places, place, moved)
+  @entries.truncate(last)
+  @places.truncate(last)
+  if place < last { lift(edit @entries, edit @places, place, moved) }
+}
+
 // The entries just below an item. Each item but the best is just below one other, which is better.
 pub fn Ranking.below(self, item: Int) -> [Entry] {
   proved require 0 <= item < @size()
@@ -115,11 +148,10 @@ fn sink(edit entries: [Entry], edit places: [u32], start: Int, entry: Entry, top
   put(edit entries, edit places, place, entry)
 }
 
-// Gives it a better one, and moves it up.
+// Gives it one that's no worse than those below it, and moves it up.
 fn lift(edit entries: [Entry], edit places: [u32], start: Int, entry: Entry) {
   proved require are_indexed(entries, places) and 0 <= start < entries.size
-  proved require entries[start].item == entry.item and not is_better(entries[start], entry)
-  proved require is_heap_from(entries, 0)
+  proved require entries[start].item == entry.item and can_rise(entries, start, entry)
   claim is_heap_from(entries, 0)
   claim entries.size == old entries.size and are_indexed(entries, places)
   claim is_update(old entries, old places, entries, places, entry)
@@ -128,6 +160,7 @@ fn lift(edit entries: [Entry], edit places: [u32], start: Int, entry: Entry) {
 
   var place = start
   while place > 0 and is_better(entry, entries[(place - 1) / 2]) {
+    invariant 0 <= place < entries.size and can_rise(entries, place, entry)
     decreases place
 
     moved = entries[(place - 1) / 2]
@@ -228,4 +261,13 @@ spec fn is_in_order(entries: [Entry], at: Int) -> Bool {
 // Whether each entry from the top on is at least as good as those just below it.
 spec fn is_heap_from(entries: [Entry], top: Int) -> Bool {
   every at in 2 * top + 1..entries.size { is_in_order(entries, at) }
+}
+
+// Whether the entries would be in order with this one at the place, unless it belongs higher up.
+spec fn can_rise(entries: [Entry], place: Int, entry: Entry) -> Bool {
+  filled = entries.with_item_at(place, entry)
+  (every at in 1..entries.size { at == place or is_in_order(filled, at) })
+    and every at in 2 * place + 1..min(2 * place + 3, entries.size) {
+      place == 0 or not is_better(entries[at], entries[(place - 1) / 2])
+    }
 }

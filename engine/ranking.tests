@@ -8,6 +8,13 @@ test "after any edits, the items can be listed best first" (
     item = Int(number) % lengths.size
     lengths[item] = length % 8
     ranking.set(item, lengths[item])
+    if number % 3 == 1 {
+      lengths.push(length % 5)
+      ranking.push(length % 5)
+    } else if number % 3 == 2 and lengths.size > 1 {
+      lengths.truncate(lengths.size - 1)
+      ranking.remove_last()
+    }
   }
 
   var open = Heap<Entry>(), listed = List<Int>()

@@ -231,7 +231,7 @@ inline fn follow(search: Search, fork: Fork, item: Int, edit hops: List<Hop>) ->
 
   network = search.timing.network
   match fork {
-    :ends => :inputs(:forward, u32(network.first_end + item))
+    :ends => :inputs(:forward, search.timing.ends.positions[item])
     :inputs(direction, position) => follow_input(search, direction, position, item, edit hops)
     :strands(direction, number) => follow_strand(search, direction, number, item, true, edit hops)
     :job(direction, node) => {

@@ -54,43 +54,24 @@ pub inline fn seat_in(seats: [Seat], edge: Int) -> Seat? {
 }
 
 // Whether the nodes, the edges and the bundles all agree on where each of them is.
-pub fn is_sound(
-  plan: Plan,
-  positions: [u32],
-  first_end: Int,
-  bundles: [Bundle],
-  seats: [Seat],
-) -> Bool {
-  claim if result { are_seated(plan, positions, first_end, bundles, seats) }
+pub fn is_sound(plan: Plan, positions: [u32], bundles: [Bundle], seats: [Seat]) -> Bool {
+  claim if result { are_seated(plan, positions, bundles, seats) }
 
   positions.size == plan.nodes.size + bundles.size
     and bundles.size <= plan.edges.size / min_strands
-    and (every node in 0..plan.nodes.size {
-      is_sound_node(plan, positions, first_end, bundles, seats, node)
-    })
+    and (every node in 0..plan.nodes.size { is_sound_node(positions, bundles, seats, node) })
     and (every edge in 0..seats.size { is_sound_seat(bundles, seats, edge) })
     and every number, bundle in bundles {
-      is_sound_bundle(plan, positions, first_end, bundle, number)
-        and every at in 0..bundle.strands.size {
-          is_sound_strand(plan, positions, seats, bundle, number, at)
-        }
+      is_sound_bundle(plan, positions, bundle, number) and every at in 0..bundle.strands.size {
+        is_sound_strand(plan, positions, seats, bundle, number, at)
+      }
     }
 }
 
-// The ends come last, and a node with no position is the job at its seat.
-pub inline fn is_sound_node(
-  plan: Plan,
-  positions: [u32],
-  first_end: Int,
-  bundles: [Bundle],
-  seats: [Seat],
-  node: Int,
-) -> Bool {
+// A node with no position is the job at its seat.
+pub inline fn is_sound_node(positions: [u32], bundles: [Bundle], seats: [Seat], node: Int) -> Bool {
   position = positions.get(node) else return false
-  limits = plan.nodes.get(node) else return false
-  if position < bundled {
-    return (position >= first_end) == (limits.deadline is not none)
-  }
+  if position < bundled { return true }
 
   seat = seat_in(seats, position - bundled) else return false
   bundle = bundles.get(seat.bundle) else return false
@@ -106,19 +87,12 @@ pub inline fn is_sound_seat(bundles: [Bundle], seats: [Seat], edge: Int) -> Bool
 }
 
 // A stand-in comes between its bundle's two nodes.
-pub inline fn is_sound_bundle(
-  plan: Plan,
-  positions: [u32],
-  first_end: Int,
-  bundle: Bundle,
-  number: Int,
-) -> Bool {
+pub inline fn is_sound_bundle(plan: Plan, positions: [u32], bundle: Bundle, number: Int) -> Bool {
   size = plan.nodes.size
   0 <= bundle.from < size
     and 0 <= bundle.to < size
     and 0 <= number < positions.size - size
     and positions[bundle.from] < positions[size + number] < positions[bundle.to] < bundled
-    and positions[size + number] < first_end
 }
 
 // A strand leads from the one to the other, and its edges and its job point back at it.
@@ -146,25 +120,16 @@ pub inline fn is_sound_strand(
         and Int(position) - bundled == strand.last_edge))
 }
 
-pub spec fn are_seated(
-  plan: Plan,
-  positions: [u32],
-  first_end: Int,
-  bundles: [Bundle],
-  seats: [Seat],
-) -> Bool {
+pub spec fn are_seated(plan: Plan, positions: [u32], bundles: [Bundle], seats: [Seat]) -> Bool {
   opaque
   positions.size == plan.nodes.size + bundles.size
     and bundles.size <= plan.edges.size / min_strands
-    and (every node in 0..plan.nodes.size {
-      is_sound_node(plan, positions, first_end, bundles, seats, node)
-    })
+    and (every node in 0..plan.nodes.size { is_sound_node(positions, bundles, seats, node) })
     and (every edge in 0..seats.size { is_sound_seat(bundles, seats, edge) })
     and every number, bundle in bundles {
-      is_sound_bundle(plan, positions, first_end, bundle, number)
-        and every at in 0..bundle.strands.size {
-          is_sound_strand(plan, positions, seats, bundle, number, at)
-        }
+      is_sound_bundle(plan, positions, bundle, number) and every at in 0..bundle.strands.size {
+        is_sound_strand(plan, positions, seats, bundle, number, at)
+      }
     }
 }
 

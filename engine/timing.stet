@@ -4,27 +4,28 @@ part proofs/timing
 
 import ./answers { Change, Times }
 import ./bundles { Bundle }
+import ./ends { Ends }
 import ./network {
   Network, about_link, about_strand, both, edge_moves_on, height_is_bounded, keeps_jobs,
 }
 import ./plan { Edge, Edit, Plan, edited, edited_by_all, is_valid_edit }
-import ./ranking { Ranking, top_is_best }
+import ./ranking { top_is_best }
 import ./report
-import ./sweep { Move, Sweep, are_in_order, edit_is_tracked, has_move, still_fits }
+import ./sweep { Move, Sweep, edit_is_tracked, has_move, still_fits }
 import ./walks { Direction, arrival, is_origin, is_settled, source_of, target_of }
 
 pub type Timing {
   pub readonly network: Network,
   pub readonly forward: Sweep,
   pub readonly backward: Sweep,
-  pub readonly ends: Ranking,  // These are numbered from the first, and ranked by negated slack.
+  pub readonly ends: Ends,
 }
   claim @forward.direction is :forward and @forward.is_current(@network)
   claim @backward.direction is :backward and @backward.is_current(@network)
   claim @forward.lengths.size == @network.nodes.size
     and @backward.lengths.size == @network.nodes.size
-  claim @ends.size() == @network.nodes.size - @network.first_end
-  claim ranks_ends(@ends, @network.first_end, @forward.lengths, @backward.lengths)
+  claim @ends.room() == @network.nodes.size
+  claim ranks_ends(@ends, @network, @forward.lengths, @backward.lengths)
 
 pub fn Timing.new(take plan: Plan) -> Timing {
   claim if succeeds { result.network.plan == old plan }
@@ -32,11 +33,14 @@ pub fn Timing.new(take plan: Plan) -> Timing {
   network = Network.new(plan)
   (forward, backward) =
     both(network.plan, () => Sweep.new(network, :forward), () => Sweep.new(network, :backward))
-  ends = Ranking.new(List.filled_by(network.nodes.size - network.first_end, end => {
-    forward.lengths[network.first_end + end] + backward.lengths[network.first_end + end]
-  }))
-
+  ends = Ends.new(network.nodes.size, position => end_length(network, forward, backward, position))
   Timing { network, forward, backward, ends }
+}
+
+// The negated slack of a position, if it's an end.
+inline fn end_length(network: Network, forward: Sweep, backward: Sweep, position: Int) -> Int? {
+  if not network.is_end(position) { return none }
+  forward.lengths[position] + backward.lengths[position]
 }
 
 pub inline fn Timing.sweep(self, direction: Direction) -> read Sweep {
@@ -100,8 +104,8 @@ pub fn Timing.apply(edit self, edits: [Edit]) -> List<Change> {
 
   forward_moves = @forward.settle(@network, @backward.lengths)
   backward_moves = @backward.settle(@network, @forward.lengths)
-  rank_ends(edit @ends, @network, @forward, @backward, :forward, forward_moves)
-  rank_ends(edit @ends, @network, @forward, @backward, :backward, backward_moves)
+  rank_ends(edit @ends, @network, @forward, @backward, forward_moves)
+  rank_ends(edit @ends, @network, @forward, @backward, backward_moves)
   report.list_changes(self, forward_moves, backward_moves, jobs, proof_only(old self))
 }
 
@@ -149,39 +153,25 @@ inline fn make_edit(
 
 // Ranks again the ends that a sweep has moved.
 inline fn rank_ends(
-  edit ends: Ranking,
+  edit ends: Ends,
   network: Network,
   forward: Sweep,
   backward: Sweep,
-  direction: Direction,
   moves: [Move],
 ) {
   proved require forward.direction is :forward and forward.is_current(network)
   proved require backward.direction is :backward and backward.is_current(network)
-  proved require ends.size() == network.nodes.size - network.first_end
-  proved require are_in_order(direction, moves)
-    and every move in moves { move.position < network.nodes.size }
-  claim ends.size() == (old ends).size()
-  claim ranks_moves(old ends, ends, network.first_end, forward.lengths, backward.lengths, moves)
+  proved require ends.room() == network.nodes.size
+  claim ends.room() == (old ends).room()
+  claim ranks_moves(old ends, ends, forward.lengths, backward.lengths, moves)
   claim never panics
 
-  first_end = network.first_end
-  moved = moves_from(first_end, direction, moves)
-  for at, Move { position, .. } in moved {
-    invariant ranks_moves(old ends, ends, first_end, forward.lengths, backward.lengths, moved[..at])
+  for at, Move { position, .. } in moves {
+    invariant ends.room() == network.nodes.size
+    invariant ranks_moves(old ends, ends, forward.lengths, backward.lengths, moves[..at])
 
-    ends.set(position - first_end, forward.lengths[position] + backward.lengths[position])
-  }
-}
-
-// The moves from this position on. They come last in the forward order, and first in the backward.
-inline fn moves_from(first: Int, direction: Direction, moves: [Move]) -> [Move] {
-  proved require are_in_order(direction, moves)
-  claim every move in result { move.position >= first and moves.has(move) }
-  claim every move in moves { move.position < first or result.has(move) }
-
-  match direction {
-    :forward => moves[moves.partition_point(move => move.position < first)..]
-    :backward => moves[..moves.partition_point(move => move.position >= first)]
+    item = ends.item_at(position) else continue
+    proof about_lengths(network, forward, backward, position)
+    ends.rank_again(item, forward.lengths[position] + backward.lengths[position])
   }
 }

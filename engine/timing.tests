@@ -9,6 +9,7 @@ test "reports and the tightest end agree with the model" (seed: u64, spread: Spr
     before = plan
     model.apply(edit plan, edits)
     expect timing.apply(edits).sorted_by(change => change.node) == model.changes(before, plan)
-    expect timing.ends.best()?.length == model.all_paths(plan).map(path => -path.slack).max()
+    expect timing.ends.ranking.best()?.length
+      == model.all_paths(plan).map(path => -path.slack).max()
   }
 }

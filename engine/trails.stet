@@ -131,7 +131,7 @@ inline fn tightest_hub(search: Search) -> (u32, Int)? {
     return (u32(node), timing.times(node).slack())
   }
 
-  best = try timing.ends.best()
+  best = try timing.ends.ranking.best()
   proof about_root(search)
   (end_node(search, best.item), -best.length)
 }
@@ -193,7 +193,7 @@ inline fn Trails.prefetch_next(self) {
 }
 
 fn end_node(search: Search, end: Int) -> u32 {
-  search.timing.network.nodes[search.timing.network.first_end + end]
+  search.timing.network.nodes[search.timing.ends.positions[end]]
 }
 
 // The number of hops from a step of a head to the start.

@@ -13,7 +13,8 @@ import ./plan { Plan }
 import ./ranking { top_is_best }
 import ./seating { bundled }
 import ./timing {
-  Timing, about_position_length, about_stand_in, length_is_reached, link_is_no_longer,
+  Timing, about_end, about_position_length, about_stand_in, end_is_ranked, length_is_reached,
+  link_is_no_longer,
 }
 import ./walks {
   Direction, arrival, enters, halves_make_a_path, is_origin, is_route, route_length, source_of,
@@ -83,7 +84,7 @@ pub spec fn Search.leg(self, choice: Choice) -> Leg {
   net = @timing.network
   nowhere = Leg { edges: [], next: :ends }
   match choice.fork {
-    :ends => Leg { edges: [], next: :inputs(:forward, u32.of(net.first_end + choice.item) else 0) }
+    :ends => Leg { edges: [], next: :inputs(:forward, u32(@timing.ends.position(choice.item))) }
     :inputs(direction, _) => {
       other = net.inputs(direction).other_at(choice.item)
       node = net.nodes.get(other) else return nowhere
@@ -211,7 +212,7 @@ pub spec fn Search.slack(self, way: [Choice]) -> Int { @least_slack() + @regrets
 pub spec fn Search.hub(self, way: [Choice]) -> Int {
   if @through is some(node) { return node }
   first = way.first() else return 0
-  @timing.network.nodes.get(@timing.network.first_end + first.item) else 0
+  @timing.network.nodes.get(@timing.ends.position(first.item)) else 0
 }
 
 // Whether this is the path that a whole way stands for.

@@ -38,7 +38,7 @@ spec fn Search.pick(self, fork: Fork, hub: Int, edges: [Int]) -> Int {
   net = @timing.network
   edge = edges.first() else 0
   match fork {
-    :ends => (net.positions.get(hub) else 0) - net.first_end
+    :ends => @timing.ends.item(net.positions.get(hub) else 0)
     :inputs(direction, _) => net.slot_of(direction, @link_for(direction, edge))
     :strands(_, _) => @seat(edge)?.strand else 0
     :job(_, _) => 0
@@ -95,7 +95,7 @@ proof fn best_has_best_length(search: Search, choice: Choice) {
   best_is_best(timing, fork, choice.item)
   match fork {
     :ends => {
-      top_is_best(timing.ends, best)
+      top_is_best(timing.ends.ranking, best)
       best_is_best(timing, fork, timing.ends.top())
     }
     :inputs(direction, position) => best_input_is_longest(timing, direction, position)
@@ -186,7 +186,7 @@ proof fn choice_is_sound(search: Search, choice: Choice, hub: Int) {
   claim search.is_sound(choice, hub)
 
   match choice.fork {
-    :ends => {}
+    :ends => about_end(search.timing, choice.item)
     :inputs(direction, position) => input_is_sound(search, direction, position, choice.item, hub)
     :strands(direction, number) => strand_is_sound(search, direction, number, choice.item, hub)
     :job(direction, node) => job_is_sound(search, direction, node, hub)
@@ -292,7 +292,10 @@ proof fn choice_can_be_told(search: Search, choice: Choice, hub: Int, rest: [Int
   claim search.pick(choice.fork, hub, leg.edges + rest) == choice.item
 
   match choice.fork {
-    :ends => about_position(search.timing.network, search.timing.network.first_end + choice.item)
+    :ends => {
+      about_end(search.timing, choice.item)
+      about_position(search.timing.network, search.timing.ends.position(choice.item))
+    }
     :inputs(direction, position) => input_is_sound(search, direction, position, choice.item, hub)
     :strands(direction, number) => strand_is_sound(search, direction, number, choice.item, hub)
     :job(_, _) => {}
@@ -313,7 +316,7 @@ proof fn route_makes_a_choice(search: Search, fork: Fork, hub: Int, edges: [Int]
 
   prove search.begins_with(choice, edges) and search.suits(choice, hub) by {
     match fork {
-      :ends => {}
+      :ends => end_is_ranked(search.timing, hub)
       :inputs(direction, position) => route_takes_an_input(search, direction, position, hub, edges)
       :strands(direction, number) => route_takes_a_strand(search, direction, number, hub, edges)
       :job(direction, node) => route_leaves_a_job(search, direction, node, edges)

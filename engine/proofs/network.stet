@@ -118,7 +118,6 @@ pub spec fn Network.has_layout_of(self, other: Network) -> Bool {
   @nodes == other.nodes
     and @positions == other.positions
     and @seats == other.seats
-    and @first_end == other.first_end
     and @plan.nodes.size == other.plan.nodes.size
     and have_same_shapes(other.bundles, @bundles)
     and @incoming.has_rows_of(other.incoming)
@@ -155,7 +154,7 @@ proof fn edit_keeps_seating(network: Network, change: Edit, plan: Plan, bundles:
   require is_valid_edit(network.plan, change) and plan == edited(network.plan, change)
   require have_same_shapes(network.bundles, bundles)
   claim is_checked(plan)
-  claim are_seated(plan, network.positions, network.first_end, bundles, network.seats)
+  claim are_seated(plan, network.positions, bundles, network.seats)
 
   edit_keeps_checked(network.plan, change)
 }
@@ -168,6 +167,11 @@ pub spec fn Network.is_placed(self, node: Int) -> Bool {
     and @nodes[@positions[node]] == node
 }
 
+pub spec fn Network.has_deadline(self, position: Int) -> Bool {
+  node = @nodes.get(position) else return false
+  @plan.nodes.get(node) is some(limits) and limits.deadline is not none
+}
+
 pub proof fn about_position(network: Network, position: Int) {
   require 0 <= position < network.nodes.size
 
@@ -176,7 +180,6 @@ pub proof fn about_position(network: Network, position: Int) {
   claim node < network.positions.size and network.positions[node] == position
   claim limits == (network.plan.nodes.get(node) else Node {})
   claim (limits.release else 0).abs() <= 1 << 61 and (limits.deadline else 0).abs() <= 1 << 61
-  claim (position >= network.first_end) == (limits.deadline is not none)
 }
 
 pub proof fn about_node(network: Network, node: Int) {
@@ -224,7 +227,7 @@ pub proof fn about_bundle(network: Network, number: Int) {
   require 0 <= number < network.bundles.size
 
   spec bundle = network.bundles[number]
-  claim is_sound_bundle(network.plan, network.positions, network.first_end, bundle, number)
+  claim is_sound_bundle(network.plan, network.positions, bundle, number)
   claim network.is_placed(bundle.from) and network.is_placed(bundle.to)
   claim network.nodes[network.stand_in(number)] == network.plan.nodes.size + number
   claim has_stand_in(

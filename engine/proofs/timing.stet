@@ -2,29 +2,35 @@
 
 part of timing
 
-spec fn ranks_ends(ends: Ranking, first_end: Int, forward: [Int], backward: [Int]) -> Bool {
-  opaque
-  every end in 0..ends.size() {
-    ends.length(end)
-      == (forward.get(first_end + end) else 0) + (backward.get(first_end + end) else 0)
+// Whether the position is ranked with the sum of its lengths if it's an end, and otherwise isn't.
+spec fn is_ranked_as(
+  ends: Ends,
+  position: Int,
+  is_end: Bool,
+  forward: [Int],
+  backward: [Int],
+) -> Bool {
+  match ends.length_at(position) {
+    some(length) =>
+      is_end and length == (forward.get(position) else 0) + (backward.get(position) else 0)
+    none => not is_end
   }
 }
 
-spec fn ranks_moves(
-  was: Ranking,
-  ends: Ranking,
-  first_end: Int,
-  forward: [Int],
-  backward: [Int],
-  moves: [Move],
-) -> Bool {
-  every end in 0..ends.size() {
-    ends.length(end)
-      == if has_move(moves, first_end + end) {
-        (forward.get(first_end + end) else 0) + (backward.get(first_end + end) else 0)
-      } else {
-        was.length(end)
-      }
+spec fn ranks_ends(ends: Ends, network: Network, forward: [Int], backward: [Int]) -> Bool {
+  opaque
+  every position in 0..network.nodes.size {
+    is_ranked_as(ends, position, network.has_deadline(position), forward, backward)
+  }
+}
+
+spec fn ranks_moves(was: Ends, ends: Ends, forward: [Int], backward: [Int], moves: [Move]) -> Bool {
+  every position in 0..was.room() {
+    if has_move(moves, position) {
+      is_ranked_as(ends, position, was.length_at(position) is not none, forward, backward)
+    } else {
+      ends.length_at(position) == was.length_at(position)
+    }
   }
 }
 
@@ -144,10 +150,27 @@ pub proof fn about_placed(timing: Timing, direction: Direction, node: Int) {
 pub proof fn about_end(timing: Timing, end: Int) {
   require 0 <= end < timing.ends.size()
 
-  spec position = timing.network.first_end + end
+  spec position = timing.ends.position(end)
+  claim 0 <= position < timing.network.nodes.size and timing.network.has_deadline(position)
+  claim timing.ends.item(position) == end and end < timing.network.nodes.size
   claim timing.ends.length(end)
     == timing.length_at(:forward, position) + timing.length_at(:backward, position)
   claim timing.ends.length(end).abs() < 1 << 63
+
+  prove timing.ends.length_at(position) == timing.ends.length(end)
+  about_lengths(timing.network, timing.forward, timing.backward, position)
+}
+
+pub proof fn end_is_ranked(timing: Timing, node: Int) {
+  require timing.network.plan.nodes.get(node) is some(limits) and limits.deadline is not none
+
+  spec position = timing.network.positions[node]
+  spec end = timing.ends.item(position)
+  claim timing.network.is_placed(node)
+  claim 0 <= end < timing.ends.size() and timing.ends.position(end) == position
+
+  network.about_node(timing.network, node)
+  prove timing.ends.length_at(position) is not none
 }
 
 pub proof fn about_job(timing: Timing, number: Int, at: Int) {

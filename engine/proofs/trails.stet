@@ -233,7 +233,8 @@ proof fn about_child_hub(search: Search, branch: Branch, place: Int) {
   spec net = search.timing.network
   spec hub = search.hub(child_of(search, branch, place).way())
   claim if next.fork is :ends {
-    0 <= next.item < search.timing.ends.size() and hub == net.nodes[net.first_end + next.item]
+    0 <= next.item < search.timing.ends.size()
+      and hub == net.nodes[search.timing.ends.position(next.item)]
   } else {
     hub == search.hub(branch.way())
   }
@@ -276,8 +277,8 @@ proof fn about_child_trail(all: Trails, routes: Routes, candidate: Candidate, st
   claim parent.shared <= shared < 1 << 32
     and shared == parent.shared + routes.steps[parent.step].depth - left.depth
   claim if left.fork is :ends {
-    net.first_end + left.next_item < net.nodes.size
-      and net.nodes[net.first_end + left.next_item] == search.hub(child.way())
+    left.next_item < search.timing.ends.size()
+      and net.nodes[search.timing.ends.position(left.next_item)] == search.hub(child.way())
   } else {
     parent.node == search.hub(child.way())
   }

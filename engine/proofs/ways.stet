@@ -129,7 +129,7 @@ pub proof fn about_root(search: Search) {
   claim if search.through is none { best_item(search.timing, :ends) == search.timing.ends.top() }
 
   if search.through is none {
-    top_is_best(search.timing.ends, best_item(search.timing, :ends))
+    top_is_best(search.timing.ends.ranking, best_item(search.timing, :ends))
   }
 }
 
@@ -287,8 +287,9 @@ pub proof fn path_has_a_way(search: Search, path: Path) {
 
   cut = path.nodes.find_where(node => search.is_hub(node)) else return
   (hub, head, tail) = (path.nodes[cut], path.edges[..cut].reversed(), path.edges[cut..])
-  net = search.timing.network
-  prove search.has_paths() by { about_node(net, hub) }
+  prove search.has_paths() by {
+    if search.through is none { end_is_ranked(search.timing, hub) }
+  }
 
   about_root(search)
   root_has_all_routes(search, hub, head, tail)
