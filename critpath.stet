@@ -20,6 +20,10 @@ pub type Change = answers.Change
 pub type Path = answers.Path
 pub type Paths = listing.Paths
 
+// These take the places of removed nodes and edges in a plan.
+pub const removed_node: Node = plans.removed_node
+pub const removed_edge: Edge = plans.removed_edge
+
 // A plan, with the times of all of its nodes.
 pub type Schedule { timing: Timing }
 
@@ -36,15 +40,19 @@ pub fn Schedule.new(take plan: Plan) -> Schedule fails Problem {
 // The plan, with the edits that have been made so far.
 pub fn Schedule.plan(self) -> read Plan { @timing.network.plan }
 
+pub inline fn Schedule.has_node(self, node: Int) -> Bool { @plan().has_node(node) }
+
+pub inline fn Schedule.has_edge(self, edge: Int) -> Bool { @plan().has_edge(edge) }
+
 pub fn Schedule.times(self, node: Int) -> Times {
-  require 0 <= node < @plan().nodes.size
+  require @has_node(node)
   claim never panics
 
   @timing.times(node)
 }
 
 pub fn Schedule.slack(self, node: Int) -> Int {
-  require 0 <= node < @plan().nodes.size
+  require @has_node(node)
   claim never panics
   claim result == @times(node).latest - @times(node).earliest
 
@@ -54,7 +62,7 @@ pub fn Schedule.slack(self, node: Int) -> Int {
 
 // Lists every path from a start to an end that passes through the node, from least slack to most.
 pub fn Schedule.paths_through(self, node: Int) -> Paths {
-  require 0 <= node < @plan().nodes.size
+  require @has_node(node)
   claim never panics
   claim result.plan() == @plan() and result.chosen() == [node]
   claim result.listed == []
@@ -158,13 +166,16 @@ pub spec fn is_exact_report(changes: [Change], before: Schedule, after: Schedule
   before.plan().nodes.size == size
     and changes.all_distinct(change => change.node)
     and (every change in changes {
-      0 <= change.node < size
+      before.has_node(change.node)
+        and after.has_node(change.node)
         and change.before == before.times(change.node)
         and change.after == after.times(change.node)
         and change.before != change.after
     })
     and every node in 0..size {
-      before.times(node) == after.times(node) or any change in changes { change.node == node }
+      if before.has_node(node) and after.has_node(node) {
+        before.times(node) == after.times(node) or any change in changes { change.node == node }
+      }
     }
 }
 
@@ -203,7 +214,7 @@ proof fn report_follows_paths(changes: [Change], was: Timing, now: Timing) {
 
 // Times depend on the plan alone, and not on the edits that led to it.
 pub proof fn same_plan_same_times(a: Schedule, b: Schedule, node: Int) {
-  require a.plan() == b.plan() and 0 <= node < a.plan().nodes.size
+  require a.plan() == b.plan() and a.has_node(node)
   claim a.times(node) == b.times(node)
 
   lengths_agree(a.timing, b.timing, :forward, node)
@@ -213,7 +224,7 @@ pub proof fn same_plan_same_times(a: Schedule, b: Schedule, node: Int) {
 // A node is no earlier than its release time and its edges make it, and no later than its deadline
 // and its edges allow.
 pub proof fn times_respect_the_plan(schedule: Schedule, node: Int) {
-  require 0 <= node < schedule.plan().nodes.size
+  require schedule.has_node(node)
 
   spec plan = schedule.plan()
   spec times = schedule.times(node)
@@ -246,10 +257,12 @@ pub proof fn times_respect_the_plan(schedule: Schedule, node: Int) {
 
   length_is_reached(schedule.timing, :forward, node)
   prove every number, edge in plan.edges {
-    0 <= edge.from < plan.nodes.size
-      and 0 <= edge.to < plan.nodes.size
-      and schedule.times(edge.to).earliest >= schedule.times(edge.from).earliest + edge.delay
-      and schedule.times(edge.from).latest <= schedule.times(edge.to).latest - edge.delay
+    if edge != removed_edge {
+      plan.has_node(edge.from)
+        and plan.has_node(edge.to)
+        and schedule.times(edge.to).earliest >= schedule.times(edge.from).earliest + edge.delay
+        and schedule.times(edge.from).latest <= schedule.times(edge.to).latest - edge.delay
+    }
   } by {
     edge_is_no_longer(schedule.timing, :forward, number)
     edge_is_no_longer(schedule.timing, :backward, number)

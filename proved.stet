@@ -6,7 +6,7 @@ import ./engine/answers { is_path }
 
 // Whatever edits a schedule has had, its times are those of a new schedule of its plan.
 pub fn equals_a_fresh_calculation(schedule: Schedule, node: Int) {
-  require 0 <= node < schedule.plan().nodes.size
+  require schedule.has_node(node)
   claim if Schedule.new(schedule.plan()) returns fresh { schedule.times(node) == fresh.times(node) }
 
   proof if Schedule.new(schedule.plan()) returns fresh {
@@ -17,7 +17,7 @@ pub fn equals_a_fresh_calculation(schedule: Schedule, node: Int) {
 // The paths through a node are listed from least slack to most, each exactly once. The node's slack
 // is that of the first, so it's the delay that the node can absorb before some path is late.
 pub fn list_paths_through(schedule: Schedule, node: Int) -> List<Path> {
-  require 0 <= node < schedule.plan().nodes.size
+  require schedule.has_node(node)
   claim every path: Path {
     result.has(path) == (is_path(schedule.plan(), path) and path.nodes.has(node))
   }

@@ -6,7 +6,7 @@
 
 import ./answers { Times }
 import ./order { Degrees }
-import ./plan { Plan, is_in_range }
+import ./plan { Plan, is_in_range, removed_edge }
 import ./ranking { Ranking }
 
 // Fewer strands than this are quicker to scan than to rank.
@@ -136,9 +136,12 @@ fn list_strands(plan: Plan, degrees: Degrees) -> List<(Int, Strand)> {
   }
 
   var an_input = List.filled(plan.nodes.size, u32(0))
-  for number, edge in plan.edges { an_input[edge.to] = u32(number) }
   for number, edge in plan.edges {
-    if inputs[edge.to] < min_strands { continue }
+    if edge != removed_edge { an_input[edge.to] = u32(number) }
+  }
+
+  for number, edge in plan.edges {
+    if edge == removed_edge or inputs[edge.to] < min_strands { continue }
     has_job = inputs[edge.from] == 1 and outputs[edge.from] == 1
     first_edge = if has_job { an_input[edge.from] } else { u32(number) }
     from = plan.edges[first_edge].from

@@ -8,6 +8,7 @@ import ./input_tree {
 }
 import ./merges { has_many, is_merge }
 import ./network { edge_moves_on }
+import ./plan { is_node }
 import ./ranking { Entry, Ranking, above_is_better, is_better, no_choice, top_is_best }
 import ./seating { bundled }
 import ./sweep { about_inputs, length_by }

@@ -2,7 +2,7 @@
 //
 // The engine knows a node by its position in an order where every edge leads to a later position.
 // A bundle has one position, for its stand-in, which is reached with no delay and left with that of
-// its longest strand.
+// its longest strand. A removed node has a position too, with no links and with times of 0.
 
 part proofs/network
 
@@ -12,7 +12,8 @@ import ./bundles { Bundle, add_stand_ins, find_bundles }
 import ./order { Degrees, add_ends, given_order, lookahead, sorted_order }
 import ./plan {
   Edge, Edit, Node, Plan, Problem, check_edge, check_limits, delay_limit, edited, is_in_range,
-  is_valid_edit, is_well_formed, max_count,
+  has_times_in_range, is_edge, is_node, is_valid_edit, is_well_formed, max_count, removed_edge,
+  removed_node,
 }
 import ./seating {
   Seat, are_inverses, are_seated, bundled, is_sound, is_sound_bundle, place_nodes, seat_in,
@@ -85,7 +86,7 @@ fn lay_out(
   )
   add_edges(edit incoming, edit outgoing, plan.edges, positions, seats)
   link_stand_ins(edit incoming, edit outgoing, plan, positions, bundles)
-  spec limits = nodes.map(node => plan.nodes.get(node) else Node {})
+  spec limits = nodes.map(node => limits_of(plan.nodes, node))
   spec core = Plan { nodes: limits, edges: incoming.links }
   Network {
     plan,
@@ -147,13 +148,14 @@ fn first_fault(edges: [Edge], block: Size, node_count: Int, limit: Int) -> Int? 
 }
 
 inline fn is_valid_edge(edge: Edge, node_count: Int, limit: Int) -> Bool {
-  0 <= edge.from < node_count
-    and 0 <= edge.to < node_count
-    and limit >= 0
-    and -limit <= edge.delay <= limit
+  (0 <= edge.from < node_count
+      and 0 <= edge.to < node_count
+      and limit >= 0
+      and -limit <= edge.delay <= limit)
+    or edge == removed_edge
 }
 
-// Checks the release times and the deadlines, and returns the ends.
+// Checks the release times and the deadlines, and returns the nodes that no edge leaves.
 fn check_nodes(plan: Plan, degrees: Degrees) -> List<u32> {
   proved require every edge in plan.edges {
     is_valid_edge(edge, plan.nodes.size, delay_limit(plan.nodes.size))
@@ -166,7 +168,7 @@ fn check_nodes(plan: Plan, degrees: Degrees) -> List<u32> {
   var ends = List<u32>()
   for number, node in plan.nodes {
     check_limits(number, node, degrees.inputs[number] == 0, degrees.outputs[number] == 0)
-    if node.deadline is not none { ends.push(u32(number)) }
+    if degrees.outputs[number] == 0 { ends.push(u32(number)) }
   }
 
   ends
@@ -191,7 +193,7 @@ inline fn count_inputs(plan: Plan, direction: Direction) -> List<u32> {
     }
 
     plan.edges.prefetch(number + 8 * lookahead)
-    counts[target(edge, direction)] += 1
+    if edge != removed_edge { counts[target(edge, direction)] += 1 }
   }
 
   counts
@@ -206,9 +208,17 @@ data Link { from: u32, to: u32, delay: Int }
 
 inline fn Link.edge(self) -> Edge { Edge { from: @from, to: @to, delay: @delay } }
 
-fn link_of(edge: Edge, positions: [u32]) -> Link {
-  claim is_link_of(result.edge(), edge, positions)
+// This is a removed edge's link. No other has such a delay.
+const removed_link = Link { from: 0, to: 0, delay: Int.min_value() }
 
+fn link_of(edge: Edge, positions: [u32]) -> Link {
+  claim if edge == removed_edge {
+    result == removed_link
+  } else {
+    is_link_of(result.edge(), edge, positions)
+  }
+
+  if edge == removed_edge { return removed_link }
   Link { from: positions[edge.from], to: positions[edge.to], delay: edge.delay }
 }
 
@@ -220,6 +230,7 @@ fn add_edges(
   seats: [Seat],
 ) {
   proved require are_in_step(incoming, outgoing) and incoming.links == []
+  proved require every edge in edges { edge.delay != removed_link.delay }
   claim are_in_step(incoming, outgoing) and incoming.links.size == edges.size
   claim incoming.arcs.rows() == (old incoming).arcs.rows()
   claim are_links(incoming.links, edges, positions, seats, edges.size)
@@ -261,7 +272,7 @@ inline fn add_inputs(
       rows.arcs.prefetch_room(target(links[at + lookahead / 2].edge(), direction))
     }
 
-    if seat_in(seats, first_edge + at) is none {
+    if seat_in(seats, first_edge + at) is none and link != removed_link {
       if not link.from < link.to < bundled { panic("each edge leads to a later position") }
       rows.add(direction, first_edge + at, link.edge())
     } else {
@@ -349,6 +360,7 @@ pub fn Network.initial_length(self, direction: Direction, position: Int) -> Int 
   claim never panics
 
   node = @plan.nodes[@nodes[position]]
+  if node == removed_node { return 0 }
   match direction {
     :forward => node.release else panic("each start has a release time")
     :backward => -(node.deadline else panic("each end has a deadline"))

@@ -4,7 +4,7 @@
 // in which the user wrote the nodes or the edges usually has that virtue, so those are tried first.
 
 import graph
-import ./plan { Plan, Problem }
+import ./plan { Plan, Problem, removed_edge }
 
 // How many edges lead to each node, and how many leave it.
 pub data Degrees { inputs: List<u32>, outputs: List<u32> }
@@ -14,7 +14,7 @@ pub const lookahead = 32
 
 // Returns the nodes that aren't ends in order, if the nodes' or the edges' numbers give one.
 pub fn given_order(plan: Plan) -> List<u32>? {
-  if plan.edges.all(edge => edge.from < edge.to) {
+  if plan.edges.all(edge => edge.from < edge.to or edge == removed_edge) {
     order_by_nodes(plan)
   } else {
     order_by_edges(plan)
@@ -23,7 +23,10 @@ pub fn given_order(plan: Plan) -> List<u32>? {
 
 fn order_by_nodes(plan: Plan) -> List<u32> {
   var has_output = List.filled(plan.nodes.size, false), order = List<u32>()
-  for edge in plan.edges { has_output[edge.from] = true }
+  for edge in plan.edges {
+    if edge != removed_edge { has_output[edge.from] = true }
+  }
+
   for node in 0..plan.nodes.size {
     if has_output[node] { order.push(u32(node)) }
   }
@@ -37,6 +40,7 @@ fn order_by_edges(plan: Plan) -> List<u32>? {
   var order = List.filled(plan.nodes.size + 1, u32(0)), count = 0
   for number, edge in plan.edges {
     plan.edges.prefetch(number + 8 * lookahead)
+    if edge == removed_edge { continue }
     order[count] = u32(edge.from)
     count += Int(was_left[edge.from >> 6] & bit(edge.from) == 0)
     was_left[edge.from >> 6] |= bit(edge.from)
@@ -92,9 +96,11 @@ fn list_targets(plan: Plan, outputs: [u32]) -> (List<u32>, List<u32>) {
   for number, edge in plan.edges {
     if number + lookahead < plan.edges.size {
       offsets.prefetch(plan.edges[number + lookahead].from + 1)
-      targets.prefetch(offsets[plan.edges[number + lookahead / 2].from + 1])
+      soon = plan.edges[number + lookahead / 2]
+      if soon != removed_edge { targets.prefetch(offsets[soon.from + 1]) }
     }
 
+    if edge == removed_edge { continue }
     targets[offsets[edge.from + 1]] = u32(edge.to)
     offsets[edge.from + 1] += 1
   }
@@ -103,7 +109,7 @@ fn list_targets(plan: Plan, outputs: [u32]) -> (List<u32>, List<u32>) {
 }
 
 fn find_cycle(plan: Plan) -> List<Int> {
-  reversed = plan.edges.map(edge => (edge.to, edge.from))
+  reversed = plan.edges.filter(edge => edge != removed_edge).map(edge => (edge.to, edge.from))
   dependencies = graph.Graph.from_edges(plan.nodes.size, reversed) else panic("its size is checked")
   _ = dependencies.reverse_toposort() catch cycle {
     return cycle.nodes.reversed().map(node => Int(node))

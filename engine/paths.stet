@@ -3,7 +3,7 @@
 import ./answers { Path, is_path }
 import ./branches { about_branch, spent_branches_have_all }
 import ./network { about_position }
-import ./plan { Plan }
+import ./plan { Plan, is_node }
 import ./timing { Timing, about_end, end_is_ranked }
 import ./trails { Trails }
 import ./ways { Search, path_has_a_way, path_has_one_way, way_has_one_path }
@@ -17,7 +17,7 @@ pub type Paths { trails: Trails, pub readonly listed: ProofOnly<List<Path>> = pr
 
 // Lists the paths through a node, or if there's none, all of the plan's.
 pub fn of_timing(timing: Timing, through: Int?) -> Paths {
-  proved require if through is some(node) { 0 <= node < timing.network.plan.nodes.size }
+  proved require if through is some(node) { is_node(timing.network.plan, node) }
   claim never panics
 
   Paths { trails: Trails.new(Search.new(timing, through)) }

@@ -10,6 +10,13 @@ pub data Edge { from: Int, to: Int, delay: Int }
 // Nodes and edges are known by their positions in these lists.
 pub data Plan { nodes: List<Node> = [], edges: List<Edge> = [] }
 
+// A removed node or edge keeps its place in the plan, as one of these. They hold a number that's
+// otherwise refused, because a new field would break the programs that take these records apart.
+pub const removed_node = Node { release: gone }
+pub const removed_edge = Edge { from: gone, to: gone, delay: 0 }
+
+const gone = Int.min_value() + 1
+
 // Each case holds the number of an edge or a node, and then its new value.
 pub type Edit = delay(Int, Int) | release(Int, Int) | deadline(Int, Int)
 
@@ -55,6 +62,18 @@ pub fn Plan.add_edge(edit self, from: Int, to: Int, delay: Int) -> ignorable Int
   @edges.size - 1
 }
 
+pub inline fn Plan.has_node(self, node: Int) -> Bool {
+  claim result == is_node(self, node)
+
+  0 <= node < @nodes.size and @nodes[node] != removed_node
+}
+
+pub inline fn Plan.has_edge(self, edge: Int) -> Bool {
+  claim result == is_edge(self, edge)
+
+  0 <= edge < @edges.size and @edges[edge] != removed_edge
+}
+
 // The most nodes that a plan can have, and the most edges.
 pub const max_count = 1 << 30
 
@@ -65,7 +84,7 @@ pub const max_time = 1 << 61
 pub fn Plan.max_delay(self) -> Int { (1 << 62) / max(@nodes.size, 1) }
 
 pub fn check_node(plan: Plan, node: Int) {
-  if not 0 <= node < plan.nodes.size { fail Problem.no_such_node(node) }
+  if not plan.has_node(node) { fail Problem.no_such_node(node) }
 }
 
 pub fn check_delay(plan: Plan, edge: Int, delay: Int) {
@@ -84,6 +103,11 @@ pub fn check_edge(plan: Plan, number: Int) {
 }
 
 pub fn check_limits(number: Int, node: Node, is_start: Bool, is_end: Bool) {
+  if node == removed_node {
+    if is_start and is_end { return }
+    fail Problem.no_such_node(number)
+  }
+
   if node.release is some(time) {
     if not is_start { fail Problem.not_a_start(number) }
     check_time(number, time)
@@ -105,7 +129,7 @@ pub fn check_edit(plan: Plan, change: Edit) {
 
   match change {
     :delay(edge, delay) => {
-      if not 0 <= edge < plan.edges.size { fail Problem.no_such_edge(edge) }
+      if not plan.has_edge(edge) { fail Problem.no_such_edge(edge) }
       check_delay(plan, edge, delay)
     }
     :release(node, time) => {
@@ -123,10 +147,18 @@ pub fn check_edit(plan: Plan, change: Edit) {
 
 // The rest of this file is for proofs, and is never compiled.
 
+pub spec fn is_node(plan: Plan, node: Int) -> Bool {
+  0 <= node < plan.nodes.size and plan.nodes[node] != removed_node
+}
+
+pub spec fn is_edge(plan: Plan, edge: Int) -> Bool {
+  0 <= edge < plan.edges.size and plan.edges[edge] != removed_edge
+}
+
 pub spec fn is_well_formed(plan: Plan) -> Bool {
   (every edge in plan.edges {
-    0 <= edge.from < plan.nodes.size and 0 <= edge.to < plan.nodes.size
-  }) and every node in 0..plan.nodes.size { has_limits(plan, node) }
+    edge == removed_edge or (is_node(plan, edge.from) and is_node(plan, edge.to))
+  }) and every node in 0..plan.nodes.size { not is_node(plan, node) or has_limits(plan, node) }
 }
 
 // Whether a node has a release time just if it's a start, and a deadline just if it's an end.
@@ -138,9 +170,11 @@ pub spec fn has_limits(plan: Plan, node: Int) -> Bool {
 
 pub spec fn is_in_range(plan: Plan) -> Bool {
   (every edge in plan.edges { edge.delay.abs() <= delay_limit(plan.nodes.size) })
-    and every node in plan.nodes {
-      (node.release else 0).abs() <= 1 << 61 and (node.deadline else 0).abs() <= 1 << 61
-    }
+    and every node in plan.nodes { node == removed_node or has_times_in_range(node) }
+}
+
+pub spec fn has_times_in_range(node: Node) -> Bool {
+  (node.release else 0).abs() <= 1 << 61 and (node.deadline else 0).abs() <= 1 << 61
 }
 
 pub spec fn delay_limit(node_count: Int) -> Int { (1 << 62) / max(node_count, 1) }
@@ -157,13 +191,11 @@ pub spec fn length_limit(node_count: Int, delays: Int) -> Int {
 
 pub spec fn is_valid_edit(plan: Plan, change: Edit) -> Bool {
   match change {
-    :delay(edge, delay) =>
-      0 <= edge < plan.edges.size and delay.abs() <= delay_limit(plan.nodes.size)
+    :delay(edge, delay) => is_edge(plan, edge) and delay.abs() <= delay_limit(plan.nodes.size)
     :release(node, time) =>
-      0 <= node < plan.nodes.size and plan.nodes[node].release is not none and time.abs() <= 1 << 61
-    :deadline(node, time) => 0 <= node < plan.nodes.size
-      and plan.nodes[node].deadline is not none
-      and time.abs() <= 1 << 61
+      is_node(plan, node) and plan.nodes[node].release is not none and time.abs() <= 1 << 61
+    :deadline(node, time) =>
+      is_node(plan, node) and plan.nodes[node].deadline is not none and time.abs() <= 1 << 61
   }
 }
 

@@ -11,7 +11,7 @@ import ./merges { Merges, is_merge, still_tracks }
 import ./network {
   EditedArc, Network, about_link, about_row, about_slot, height_is_bounded, link_has_a_slot,
 }
-import ./plan { Edge, Plan }
+import ./plan { Edge, Plan, is_edge }
 import ./walks { Direction, is_longest, is_origin, is_settled, source_of, target_of }
 import ./worklist { Worklist, clearing_lowest_bit, is_set, lowest_bit }
 
@@ -550,7 +550,7 @@ inline fn Sweep.note_arrivals(edit self, network: Network, edit arrivals: [Arriv
 
 // Asks for the memory that an edit to this edge will read first.
 pub fn Sweep.prefetch_edge(self, network: Network, number: Int) {
-  proved require 0 <= number < network.plan.edges.size
+  proved require is_edge(network.plan, number)
   claim never panics
 
   if network.seat_of_edge(number) is not none { return }

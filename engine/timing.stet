@@ -8,7 +8,7 @@ import ./ends { Ends }
 import ./network {
   Network, about_link, about_strand, both, edge_moves_on, height_is_bounded, keeps_jobs,
 }
-import ./plan { Edge, Edit, Plan, edited, edited_by_all, is_valid_edit }
+import ./plan { Edge, Edit, Plan, edited, edited_by_all, is_edge, is_node, is_valid_edit }
 import ./ranking { top_is_best }
 import ./report
 import ./sweep { Move, Sweep, edit_is_tracked, has_move, still_fits }

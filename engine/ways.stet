@@ -9,7 +9,7 @@ import ./network {
   about_bundle, about_edge, about_node, about_plan_edge, about_position, about_row, about_slot,
   about_strand, edge_moves_on, link_has_a_slot,
 }
-import ./plan { Plan }
+import ./plan { Plan, is_edge, is_node }
 import ./ranking { top_is_best }
 import ./seating { bundled }
 import ./timing {
@@ -23,10 +23,10 @@ import ./walks {
 
 // The paths through a node, or if there's none, all of the plan's.
 pub type Search { pub readonly timing: read Timing, pub readonly through: Int? }
-  claim if @through is some(node) { 0 <= node < @timing.network.plan.nodes.size }
+  claim if @through is some(node) { is_node(@timing.network.plan, node) }
 
 pub fn Search.new(timing: Timing, through: Int?) -> Search {
-  proved require if through is some(node) { 0 <= node < timing.network.plan.nodes.size }
+  proved require if through is some(node) { is_node(timing.network.plan, node) }
   claim identical(result.timing, timing) and result.through == through
 
   Search { timing, through }

@@ -1,7 +1,7 @@
 // A slow, plain model of SPEC.md, which works everything out by listing every path. It uses the
 // package's data types and none of its code.
 
-import critpath { Change, Edit, Path, Plan, Times }
+import critpath { Change, Edit, Path, Plan, Times, removed_node }
 
 // A path from a start to an end.
 pub data Walk { nodes: List<Int>, edges: List<Int> }
@@ -9,6 +9,7 @@ pub data Walk { nodes: List<Int>, edges: List<Int> }
 pub fn all_walks(plan: Plan) -> List<Walk> {
   var finished = List<Walk>(), open = List<Walk>()
   for node in 0..plan.nodes.size {
+    if plan.nodes[node] == removed_node { continue }
     if not plan.edges.any(edge => edge.to == node) { open.push(Walk { nodes: [node], edges: [] }) }
   }
 

@@ -1,6 +1,6 @@
 // Plans for the tests to use.
 
-import critpath { Edit, Node, Plan, Schedule, Times }
+import critpath { Edit, Node, Plan, Schedule, Times, removed_edge, removed_node }
 import random
 
 // Two routes lead from node 0 to node 3: edges 0 and 2 take 7, and edges 1 and 3 take 4.
@@ -105,6 +105,22 @@ pub fn crowded_plan(edit rng: random.Rng, spread: Spread) -> Plan {
 
   if rng.below(2) == 0 { rng.shuffle(edit plan.edges) }
   with_limits(edit rng, plan, spread)
+}
+
+// The same plan, with removed nodes and edges among its own, and the new number of each node.
+pub fn with_gaps(edit rng: random.Rng, plan: Plan) -> (Plan, List<Int>) {
+  var gapped = Plan {}, numbers = List<Int>()
+  for node in plan.nodes {
+    while rng.below(3) == 0 { gapped.nodes.push(removed_node) }
+    numbers.push(gapped.add_node(node.release, node.deadline))
+  }
+
+  for edge in plan.edges {
+    while rng.below(3) == 0 { gapped.edges.push(removed_edge) }
+    gapped.add_edge(numbers[edge.from], numbers[edge.to], edge.delay)
+  }
+
+  (gapped, numbers)
 }
 
 // Up to four valid edits. Some may set the same value twice, or leave it as it was.

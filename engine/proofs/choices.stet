@@ -430,14 +430,14 @@ proof fn bare_fork_is_an_origin(search: Search, fork: Fork, hub: Int, edges: [In
 proof fn origin_has_one_route(timing: Timing, direction: Direction, node: Int, edges: [Int]) {
   spec plan = timing.network.plan
 
-  require 0 <= node < plan.nodes.size and is_origin(plan.nodes[node], direction)
+  require is_node(plan, node) and is_origin(plan.nodes[node], direction)
 
   claim is_route(plan, direction, node, edges) == edges.is_empty()
   claim edges.size > 0
     or route_length(plan, direction, node, edges) == timing.length(direction, node)
 
   length_is_reached(timing, direction, node)
-  if edges.size > 0 and 0 <= edges[0] < plan.edges.size { about_plan_edge(plan, edges[0]) }
+  if edges.size > 0 and is_edge(plan, edges[0]) { about_plan_edge(plan, edges[0]) }
 }
 
 pub proof fn about_first_forks(search: Search, direction: Direction, node: Int) {

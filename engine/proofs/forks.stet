@@ -6,7 +6,7 @@ pub spec fn is_fork(timing: Timing, fork: Fork) -> Bool {
   net = timing.network
   match fork {
     :ends => true
-    :inputs(_, position) => position < net.nodes.size and net.nodes[position] < net.plan.nodes.size
+    :inputs(_, position) => position < net.nodes.size and is_node(net.plan, net.nodes[position])
     :strands(_, bundle) => bundle < net.bundles.size
     :job(_, node) => node < net.plan.nodes.size and net.positions[node] >= bundled
   }

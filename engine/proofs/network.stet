@@ -23,7 +23,13 @@ spec fn are_current(bundles: [Bundle], plan: Plan) -> Bool {
 spec fn are_limits(limits: [Node], nodes: [Node], order: [u32]) -> Bool {
   opaque
   limits.size == order.size
-    and every position, node in order { limits[position] == (nodes.get(node) else Node {}) }
+    and every position, node in order { limits[position] == limits_of(nodes, node) }
+}
+
+// A node's release time and deadline, as the sweeps see them.
+pub spec fn limits_of(nodes: [Node], node: Int) -> Node {
+  limits = nodes.get(node) else return Node {}
+  if limits == removed_node { Node { release: 0, deadline: 0 } } else { limits }
 }
 
 pub spec fn is_link_of(link: Edge, edge: Edge, positions: [u32]) -> Bool {
@@ -34,7 +40,7 @@ pub spec fn is_link_of(link: Edge, edge: Edge, positions: [u32]) -> Bool {
     and link.delay == edge.delay
 }
 
-// Whether each of the first edges has its link, unless it's in a bundle.
+// Whether each of the first edges has its link, unless it's in a bundle or has been removed.
 spec fn are_links(
   links: [Edge],
   edges: [Edge],
@@ -45,7 +51,7 @@ spec fn are_links(
   opaque
   count <= links.size and count <= edges.size and every number in 0..count {
     link = links[number]
-    if seat_in(seats, number) is none {
+    if seat_in(seats, number) is none and edges[number] != removed_edge {
       is_link_of(link, edges[number], positions) and link.from < link.to < bundled
     } else {
       link == no_link
@@ -96,7 +102,7 @@ spec fn adds_links(before: [Edge], after: [Edge], links: [Link], seats: [Seat]) 
     and (every number in 0..before.size { after[number] == before[number] })
     and every number in before.size..after.size {
       link = links[number - before.size]
-      if seat_in(seats, number) is none {
+      if seat_in(seats, number) is none and link != removed_link {
         after[number] == link.edge() and link.from < link.to < bundled
       } else {
         after[number] == no_link
@@ -178,7 +184,7 @@ pub proof fn about_position(network: Network, position: Int) {
   spec node = network.nodes[position]
   spec limits = network.core.nodes[position]
   claim node < network.positions.size and network.positions[node] == position
-  claim limits == (network.plan.nodes.get(node) else Node {})
+  claim limits == limits_of(network.plan.nodes, node)
   claim (limits.release else 0).abs() <= 1 << 61 and (limits.deadline else 0).abs() <= 1 << 61
 }
 
@@ -192,21 +198,21 @@ pub proof fn about_node(network: Network, node: Int) {
       and network.plan.nodes[node] == Node {}
   } else {
     network.is_placed(node)
-      and network.core.nodes[network.positions[node]] == network.plan.nodes[node]
+      and network.core.nodes[network.positions[node]] == limits_of(network.plan.nodes, node)
   }
 }
 
 pub proof fn about_plan_edge(plan: Plan, number: Int) {
-  require is_checked(plan) and 0 <= number < plan.edges.size
+  require is_checked(plan) and is_edge(plan, number)
 
   spec edge = plan.edges[number]
-  claim 0 <= edge.from < plan.nodes.size and 0 <= edge.to < plan.nodes.size
+  claim is_node(plan, edge.from) and is_node(plan, edge.to)
   claim plan.nodes[edge.from].deadline is none and plan.nodes[edge.to].release is none
   claim edge.delay.abs() <= delay_limit(plan.nodes.size)
 }
 
 pub proof fn about_edge(network: Network, number: Int) {
-  require 0 <= number < network.plan.edges.size
+  require is_edge(network.plan, number)
 
   spec edge = network.plan.edges[number]
   spec link = network.core.edges[number]
@@ -243,7 +249,7 @@ pub proof fn about_strand(network: Network, number: Int, at: Int) {
   spec first = network.plan.edges[strand.first_edge]
   spec last = network.plan.edges[strand.last_edge]
   spec seat = Seat { bundle: u32(number), strand: u32(at) }
-  claim strand.first_edge < network.plan.edges.size and strand.last_edge < network.plan.edges.size
+  claim is_edge(network.plan, strand.first_edge) and is_edge(network.plan, strand.last_edge)
   claim network.seat_of_edge(strand.first_edge) == seat
     and network.seat_of_edge(strand.last_edge) == seat
   claim first.from == bundle.from and last.to == bundle.to
@@ -332,7 +338,7 @@ pub proof fn reach_grows(network: Network, node: Int, rank: Int) {
 }
 
 pub proof fn edge_moves_on(network: Network, number: Int) {
-  require 0 <= number < network.plan.edges.size
+  require is_edge(network.plan, number)
 
   spec edge = network.plan.edges[number]
   spec before = network.reach(network.rank(edge.from))

@@ -224,7 +224,7 @@ pub proof fn link_is_no_longer(timing: Timing, direction: Direction, number: Int
 
 // No edge brings a node a longer route than its length says.
 pub proof fn edge_is_no_longer(timing: Timing, direction: Direction, number: Int) {
-  require 0 <= number < timing.network.plan.edges.size
+  require is_edge(timing.network.plan, number)
 
   spec edge = timing.network.plan.edges[number]
   claim timing.length_by(direction, edge) <= timing.length(direction, target_of(edge, direction))
@@ -276,7 +276,7 @@ proof fn about_strand_lengths(timing: Timing, direction: Direction, number: Int,
 pub proof fn length_is_reached(timing: Timing, direction: Direction, node: Int) {
   spec plan = timing.network.plan
 
-  require 0 <= node < plan.nodes.size
+  require is_node(plan, node)
 
   claim if is_origin(plan.nodes[node], direction) {
     timing.length(direction, node) == walks.initial_length_of(plan.nodes[node], direction)
@@ -341,7 +341,7 @@ pub spec fn Timing.limit(self, direction: Direction, node: Int) -> Int {
 }
 
 pub proof fn length_is_bounded(timing: Timing, direction: Direction, node: Int) {
-  require 0 <= node < timing.network.plan.nodes.size
+  require is_node(timing.network.plan, node)
   decreases timing.depth(direction, node)
   claim timing.length(direction, node).abs() <= timing.limit(direction, node) < 3 << 61
 
@@ -374,12 +374,17 @@ pub proof fn about_times(timing: Timing, node: Int) {
     net.is_placed(node)
   }
 
-  length_is_bounded(timing, :forward, node)
+  if is_node(net.plan, node) {
+    length_is_bounded(timing, :forward, node)
+    length_is_bounded(timing, :backward, node)
+  } else {
+    about_lengths(net, timing.forward, timing.backward, net.positions[node])
+  }
 }
 
 // Lengths depend on the plan alone, however it was laid out or arrived at.
 pub proof fn lengths_agree(a: Timing, b: Timing, direction: Direction, node: Int) {
-  require a.network.plan == b.network.plan and 0 <= node < a.network.plan.nodes.size
+  require a.network.plan == b.network.plan and is_node(a.network.plan, node)
   decreases a.depth(direction, node)
   claim a.length(direction, node) == b.length(direction, node)
 

@@ -4,7 +4,7 @@ import graph
 import ./groups { Groups }
 import /engine/plan {
   Edge, Edit, Node, Plan, Problem, check_delay, check_node, check_time, edited, is_valid_edit,
-  has_limits, is_in_range, is_well_formed, delay_limit, length_limit,
+  has_limits, is_in_range, is_well_formed, delay_limit, length_limit, removed_edge, removed_node,
 }
 import /engine/walks { Direction, is_origin, source_of, target_of }
 
@@ -16,7 +16,7 @@ pub type Network {
   order: List<Int>,      // Each node comes after all those that lead to it.
   positions: List<Int>,  // Where each node is in that order.
 }
-  claim is_well_formed(@plan) and is_in_range(@plan)
+  claim is_well_formed(@plan) and is_in_range(@plan) and has_nothing_removed(@plan)
   claim @incoming.count == @plan.nodes.size and @incoming.keys.size == @plan.edges.size
   claim @outgoing.count == @plan.nodes.size and @outgoing.keys.size == @plan.edges.size
   claim every number, edge in @plan.edges {
@@ -29,6 +29,12 @@ pub type Network {
   claim every number, node in @plan.nodes { node.deadline is none or @ends.has(number) }
   claim @order.size == @plan.nodes.size and are_inverses(@order, @positions)
   claim every edge in @plan.edges { @positions[edge.from] < @positions[edge.to] }
+
+// The plain version only sets numbers, and refuses a plan from which anything has been removed.
+pub spec fn has_nothing_removed(plan: Plan) -> Bool {
+  (every node in plan.nodes { node != removed_node })
+    and every edge in plan.edges { edge != removed_edge }
+}
 
 spec fn are_inverses(order: [Int], positions: [Int]) -> Bool {
   order.size == positions.size

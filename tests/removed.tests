@@ -1,0 +1,62 @@
+import critpath { Node, Path, Plan, Problem, Schedule, removed_edge, removed_node }
+import random
+import ./samples { Spread, crowded_plan, diamond, with_gaps }
+
+// The diamond without node 1 and its edges, which are 0 and 2.
+fn half_diamond() -> Plan {
+  var plan = diamond()
+  plan.nodes[1] = removed_node
+  plan.edges[0] = removed_edge
+  plan.edges[2] = removed_edge
+  plan
+}
+
+test "what's left of a plan keeps its numbers" {
+  schedule = Schedule.new(half_diamond())
+  expect schedule.plan() == half_diamond()
+  expect [-1, 0, 1, 2, 3, 4].filter(node => schedule.has_node(node)) == [0, 2, 3]
+  expect [-1, 0, 1, 2, 3, 4].filter(edge => schedule.has_edge(edge)) == [1, 3]
+  expect schedule.paths().list() == [Path { slack: 6, nodes: [0, 2, 3], edges: [1, 3] }]
+}
+
+test "what's removed can't be edited" {
+  var schedule = Schedule.new(half_diamond())
+  expect schedule.set_delay(0, 1) fails Problem.no_such_edge(0)
+  expect schedule.set_release(1, 1) fails Problem.no_such_node(1)
+  expect schedule.set_deadline(1, 1) fails Problem.no_such_node(1)
+}
+
+test "an edge can't join a removed node" {
+  var plan = half_diamond()
+  if each(true, false) { plan.add_edge(0, 1, 1) } else { plan.add_edge(1, 3, 1) }
+  expect Schedule.new(plan) fails Problem.no_such_node(1)
+}
+
+test "a loop is named by its nodes, and the limit on a delay counts the removed ones" {
+  var looped = half_diamond(), slow = half_diamond()
+  looped.add_edge(2, 2, 0)
+  expect Schedule.new(looped) fails Problem.cycle([2])
+
+  slow.edges[1].delay = (1 << 60) + 1
+  expect Schedule.new(slow) fails Problem.delay_out_of_range(1)
+}
+
+test "a plan from which everything is removed has no paths" {
+  schedule = Schedule.new(Plan { nodes: [removed_node], edges: [removed_edge] })
+  expect schedule.paths().first() is none
+}
+
+test "a node with no edges and no times isn't taken for a removed one" {
+  expect Schedule.new(Plan { nodes: [Node {}] }) fails Problem.missing_release(0)
+}
+
+test "gaps in the numbers change no answer" (seed: u64, spread: Spread) {
+  var rng = random.new(seed)
+  plan = crowded_plan(edit rng, spread)
+  (gapped, numbers) = with_gaps(edit rng, plan)
+  (whole, schedule) = (Schedule.new(plan), Schedule.new(gapped))
+  for node, number in numbers { expect schedule.times(number) == whole.times(node) }
+
+  var paths = schedule.paths(), wanted = whole.paths()
+  for _ in 0..30 { expect paths.next()?.slack == wanted.next()?.slack }
+}
