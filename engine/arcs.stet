@@ -1,5 +1,10 @@
 // The edges on one side of every position, packed into rows. An arc is an edge as it's seen from
 // one of its two nodes.
+//
+// Rows have to be loosened before they can gain or lose arcs. A loose row has an end of its own,
+// and when it has no room to grow, it moves to the back of the lists.
+
+part proofs/arcs
 
 import ./plan { Edge }
 import ./walks { Direction, source_of, target_of }
@@ -10,14 +15,21 @@ pub type Arc { pub readonly other: u32, short_delay: i32 }
 // This stands in for a delay that needs more than 32 bits.
 const too_long = i32.min_value()
 
+// This is the edge in a slot that a loose row may grow into.
+const unused = u32.max_value()
+
 // An arc is known by its slot, which is its index in these lists.
 pub type Arcs {
   offsets: List<u32>,
   landmarks: List<u32>,  // Every 32nd offset. These are few enough to stay in the cache.
   arcs: List<Arc>,
-  edges: List<u32>,             // These rise along each row.
+  edges: List<u32>,             // These rise along each row, unless it's loose.
   long_delays: List<Int> = [],  // This is empty until some delay needs it.
+  pub readonly is_loose: Bool = false,
+  ends: List<u32> = [],    // Where each loose row ends.
+  places: List<u32> = [],  // How far along its loose row each edge is.
 }
+  claim @ends.size == (if @is_loose { @offsets.size - 1 } else { 0 }) and @places.size <= 1 << 31
   claim @offsets.size > 0 and @landmarks.size == (@offsets.size - 1) / 32 + 2
   claim @edges.size == @arcs.size and @arcs.size < 1 << 32
   claim @long_delays.size == @arcs.size
@@ -26,7 +38,9 @@ pub type Arcs {
 // A position's row has the slots from its `start` up to its `end`.
 pub inline fn Arcs.start(self, position: Int) -> Int { @offsets[position] }
 
-pub inline fn Arcs.end(self, position: Int) -> Int { @offsets[position + 1] }
+pub inline fn Arcs.end(self, position: Int) -> Int {
+  if @is_loose { @ends[position] } else { @offsets[position + 1] }
+}
 
 pub inline fn Arcs.other(self, slot: Int) -> Int { @arcs[slot].other }
 
@@ -43,7 +57,7 @@ pub inline fn Arcs.delay(self, slot: Int) -> Int {
 
 inline fn Arcs.put_delay(edit self, slot: Int, delay: Int) {
   proved require 0 <= slot < @arcs.size
-  claim @offsets == old @offsets and @edges == old @edges
+  claim @has_rows_of(old self)
   claim every each in 0..@arcs.size {
     @other_at(each) == (old self).other_at(each)
       and @delay_at(each) == if each == slot { delay } else { (old self).delay_at(each) }
@@ -61,6 +75,7 @@ inline fn Arcs.put_delay(edit self, slot: Int, delay: Int) {
 
 // The slot of an edge that's in this position's row.
 pub fn Arcs.find(self, position: Int, edge: Int) -> Int {
+  if @is_loose { return @start(position) + @places[edge] }
   @start(position) + @edges[@start(position)..@end(position)].partition_point(each => each < edge)
 }
 
@@ -95,6 +110,165 @@ pub inline fn Arcs.set_delay(
   }
 }
 
+pub fn Arcs.loosen(edit self, count: Size, links: ProofOnly<List<Edge>>, direction: Direction) {
+  require count <= 1 << 31
+  proved require @holds(links, direction) and links.size == count and not @is_loose
+  claim @holds(links, direction) and @rows() == (old self).rows() and @has_places(count)
+
+  var places = List.filled(count, u32(0))
+  for row in 0..@offsets.size - 1 {
+    invariant places.size == count
+      and every done in 0..row { @are_placed(places, done, @end_at(done)) }
+
+    proof row_is_exact(self, links, direction, row)
+    for slot in @start(row)..@end(row) {
+      invariant places.size == count and @are_placed(places, row, slot)
+      invariant every done in 0..row { @are_placed(places, done, @end_at(done)) }
+
+      prove every done in 0..row { @is_exact(links, direction, done, @start_at(done)) } by {
+        row_is_exact(self, links, direction, done)
+      }
+
+      places[@edges[slot]] = u32(slot - @start(row))
+    }
+  }
+
+  (@is_loose, @ends, @places) = (true, copy @offsets[1..], places)
+  prove every row in 0..@rows() { @is_row(links, direction, row, @start_at(row)) } by {
+    row_is_exact(old self, links, direction, row)
+  }
+}
+
+// Adds empty rows, and makes room for edges that have no arcs yet.
+pub fn Arcs.grow_to(
+  edit self,
+  rows: Size,
+  count: Size,
+  links: ProofOnly<List<Edge>>,
+  direction: Direction,
+) {
+  require count <= 1 << 31
+  proved require @holds(links, direction) and @has_places(links.size)
+  proved require @rows() <= rows and links.size <= count
+  proved require every link in links { target_of(link, direction) < @rows() }
+  claim @holds(padded(links, count), direction) and @rows() == rows and @has_places(count)
+  claim @differs_only_at(old self, [])
+
+  @offsets.grow_to(rows + 1, 0)
+  @ends.reserve(rows - @ends.size)
+  while @ends.size < rows {
+    invariant (old @ends).is_prefix_of(@ends) and @ends.size <= rows
+    invariant every row in old @ends.size..@ends.size { @ends[row] == @offsets[row] }
+
+    @ends.push(@offsets[@ends.size])
+  }
+
+  @landmarks.grow_to(rows / 32 + 2, 0)
+  @places.grow_to(count, 0)
+  prove every row in 0..rows {
+    @is_row(padded(links, count), direction, row, @start_at(row))
+  } by {
+    row_is_exact(old self, links, direction, min(row, (old self).rows() - 1))
+  }
+}
+
+// A place in a position's row, counted from the row's start.
+pub data Spot { position: Int, place: Int }
+
+// Adds an arc at the end of its row, for an edge that has none. Returns the spot that it took.
+pub fn Arcs.add(
+  edit self,
+  edge: Int,
+  link: Edge,
+  links: ProofOnly<List<Edge>>,
+  direction: Direction,
+) -> Spot {
+  require link.from >= 0 and link.to >= 0
+  proved require @holds(links, direction) and @has_places(links.size) and links.get(edge) == no_link
+  claim @holds(links.with_item_at(edge, link), direction) and @has_places(links.size)
+  claim @rows() == (old self).rows() and 0 <= result.position < @rows()
+  claim result.position == target_of(link, direction) and @differs_only_at(old self, [result])
+
+  (other, row) = if direction is :forward { (link.from, link.to) } else { (link.to, link.from) }
+  if @edges.get(@end(row)) != unused { @move_to_back(row, links, direction) }
+
+  spec was = self
+  (slot, place) = (@end(row), @end(row) - @start(row))
+  @write(slot, u32(other), u32(edge), link.delay)
+  @ends[row] = u32(slot + 1)
+  @places[edge] = u32(place)
+  proof adding_keeps_rows(was, self, links, direction, edge, link)
+  Spot { position: row, place }
+}
+
+// Gives a row room to double. The slots that it leaves aren't used again.
+fn Arcs.move_to_back(edit self, row: Int, links: ProofOnly<List<Edge>>, direction: Direction) {
+  proved require @holds(links, direction) and @has_places(links.size) and 0 <= row < @rows()
+  claim @holds(links, direction) and @has_places(links.size) and @rows() == (old self).rows()
+  claim @end_at(row) < @slots() and @edge_at(@end_at(row)) == unused
+  claim @differs_only_at(old self, [])
+
+  proof row_is_exact(self, links, direction, row)
+  (start, size, back) = (@start(row), @end(row) - @start(row), @arcs.size)
+  @add_slots(2 * size + 1)
+  for place in 0..size {
+    invariant @is_copying(old self, start, place) and @slots() == back + 2 * size + 1
+    invariant @offsets == old @offsets and @ends == old @ends
+
+    slot = start + place
+    @write(back + place, @arcs[slot].other, @edges[slot], @delay(slot))
+  }
+
+  (@offsets[row], @ends[row]) = (u32(back), u32(back + size))
+  proof moving_keeps_rows(old self, self, links, direction, row)
+}
+
+inline fn Arcs.add_slots(edit self, count: Size) {
+  claim @is_copying(old self, 0, 0) and @slots() == (old self).slots() + count
+  claim @offsets == old @offsets and @ends == old @ends
+
+  size = @arcs.size + count
+  if size >= 1 << 32 { panic("a schedule's rows have fewer than 2^32 slots") }
+  @arcs.grow_to(size, Arc { other: 0, short_delay: 0 })
+  @edges.grow_to(size, unused)
+  if not @long_delays.is_empty() { @long_delays.grow_to(size, 0) }
+}
+
+inline fn Arcs.write(edit self, slot: Int, other: u32, edge: u32, delay: Int) {
+  claim @offsets == old @offsets and @ends == old @ends and @places == old @places
+  claim @is_loose == old @is_loose and @is_written(old self, slot, other, edge, delay)
+
+  @arcs[slot].other = other
+  @edges[slot] = edge
+  @put_delay(slot, delay)
+}
+
+// Removes an edge's arc from its row, whose last arc takes its place. Returns the spots of both.
+pub fn Arcs.remove(
+  edit self,
+  row: Int,
+  edge: Int,
+  links: ProofOnly<List<Edge>>,
+  direction: Direction,
+) -> [Spot; 2] {
+  proved require @holds(links, direction) and @has_places(links.size) and 0 <= row < @rows()
+  proved require 0 <= edge < links.size and target_of(links[edge], direction) == row
+  claim @holds(links.with_item_at(edge, no_link), direction) and @has_places(links.size)
+  claim @rows() == (old self).rows() and @differs_only_at(old self, result)
+  claim result[0].position == row and result[1].position == row
+
+  proof row_is_exact(self, links, direction, row)
+  (start, slot, last) = (@start(row), @find(row, edge), @end(row) - 1)
+  prove start <= slot <= last and @edge_at(slot) == edge
+  moved = @edges[last]
+  @write(slot, @arcs[last].other, moved, @delay(last))
+  @places[moved] = u32(slot - start)
+  @write(last, 0, unused, 0)
+  @ends[row] = u32(last)
+  proof removing_keeps_rows(old self, self, links, direction, row, edge)
+  [Spot { position: row, place: slot - start }, Spot { position: row, place: last - start }]
+}
+
 // Rows that are being filled. Until a row is full, the offset of its end says where its next arc
 // goes. A row that's given too many spoils the next, but then `finish` doesn't let them be read.
 pub type Filling {
@@ -103,6 +277,7 @@ pub type Filling {
   pub readonly direction: ProofOnly<Direction>,
   pub readonly links: ProofOnly<List<Edge>> = proof_only([]),
 }
+  claim not @arcs.is_loose
   claim @bounds.size == @arcs.offsets.size and is_rising(@bounds, @arcs.arcs.size)
   claim every row in 0..@arcs.rows() { @bounds[row] <= @arcs.end_at(row) }
   claim if has_room(@arcs, @bounds) {
@@ -145,14 +320,12 @@ pub inline fn Filling.add(edit self, direction: Direction, edge: Int, link: Edge
 }
 
 inline fn Arcs.append(edit self, row: Int, other: u32, edge: u32, delay: Int) {
-  proved require row >= 0
-  claim @is_appended(old self, row, other, edge, delay)
+  proved require row >= 0 and not @is_loose
+  claim @is_appended(old self, row, other, edge, delay) and not @is_loose
 
   slot = @offsets[row + 1]
   @offsets[row + 1] = slot + 1
-  @arcs[slot].other = other
-  @edges[slot] = edge
-  @put_delay(slot, delay)
+  @write(slot, other, edge, delay)
 }
 
 // This takes the place of an edge that has no arcs.
@@ -168,6 +341,7 @@ pub inline fn Filling.skip(edit self) {
 
 pub fn Filling.finish(take self) -> Arcs {
   claim result.holds(old @links, old @direction) and result.rows() == (old @arcs).rows()
+  claim not result.is_loose
 
   if @arcs.offsets != @bounds { panic("each row gets as many arcs as it has room for") }
   take @arcs
@@ -210,7 +384,9 @@ pub spec fn Arcs.slots(self) -> Int { @arcs.size }
 
 pub spec fn Arcs.start_at(self, row: Int) -> Int { @offsets.get(row) else 0 }
 
-pub spec fn Arcs.end_at(self, row: Int) -> Int { @offsets.get(row + 1) else 0 }
+pub spec fn Arcs.end_at(self, row: Int) -> Int {
+  (if @is_loose { @ends.get(row) } else { @offsets.get(row + 1) }) else 0
+}
 
 pub spec fn Arcs.edge_at(self, slot: Int) -> Int { @edges.get(slot) else 0 }
 
@@ -224,7 +400,11 @@ pub spec fn Arcs.delay_at(self, slot: Int) -> Int {
 
 // Whether each slot is in the same row as in the other, and is for the same link.
 pub spec fn Arcs.has_rows_of(self, other: Arcs) -> Bool {
-  @offsets == other.offsets and @edges == other.edges
+  @offsets == other.offsets
+    and @edges == other.edges
+    and @is_loose == other.is_loose
+    and @ends == other.ends
+    and @places == other.places
 }
 
 // Whether each position's row has just the links that reach it in this direction.
@@ -246,13 +426,17 @@ spec fn Arcs.is_row(self, links: [Edge], direction: Direction, row: Int, start: 
   @is_exact(links, direction, row, start)
 }
 
-// Whether the slots from `start` to the row's end have each of its links, in order, and no other.
+// Whether the slots from `start` to the row's end have each of its links once, and no other.
 pub spec fn Arcs.is_exact(self, links: [Edge], direction: Direction, row: Int, start: Int) -> Bool {
   end = @end_at(row)
   0 <= start <= end <= @slots()
     and (every slot in start..end { @is_arc(links, direction, row, slot) })
     and (every j in start..end {
-      every i in start..j { @edge_at(i) < @edge_at(j) }
+      if @is_loose {
+        @place_of(@edge_at(j)) == j - start
+      } else {
+        every i in start..j { @edge_at(i) < @edge_at(j) }
+      }
     })
     and every edge, link in links {
       if target_of(link, direction) == row {
@@ -279,17 +463,23 @@ spec fn has_room(arcs: Arcs, bounds: [u32]) -> Bool {
 spec fn Arcs.is_appended(self, was: Arcs, row: Int, other: Int, edge: Int, delay: Int) -> Bool {
   slot = was.end_at(row)
   @rows() == was.rows()
-    and @slots() == was.slots()
     and 0 <= row < @rows()
-    and slot < @slots()
     and (every each in 0..@rows() { @end_at(each) == was.end_at(each) + Int(each == row) })
+    and @is_written(was, slot, other, edge, delay)
+}
+
+spec fn Arcs.is_written(self, was: Arcs, slot: Int, other: Int, edge: Int, delay: Int) -> Bool {
+  @slots() == was.slots()
+    and 0 <= slot < @slots()
     and @other_at(slot) == other
     and @edge_at(slot) == edge
     and @delay_at(slot) == delay
-    and every each in 0..@slots() {
-      each == slot
-        or (@other_at(each) == was.other_at(each)
-          and @edge_at(each) == was.edge_at(each)
-          and @delay_at(each) == was.delay_at(each))
-    }
+    and every each in 0..@slots() { each == slot or @has_arc_of(was, each, each) }
+}
+
+// Whether a slot has what some slot of the other has.
+pub spec fn Arcs.has_arc_of(self, other: Arcs, slot: Int, source: Int) -> Bool {
+  @other_at(slot) == other.other_at(source)
+    and @edge_at(slot) == other.edge_at(source)
+    and @delay_at(slot) == other.delay_at(source)
 }
