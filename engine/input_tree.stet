@@ -20,6 +20,7 @@ pub type InputTree {
   blocks: read Ranking,
 }
   claim can_read(@inputs, @lengths, @position) and has_many(@inputs, @position)
+  claim every slot in @start()..@end() { @length(slot) > Int.min_value() }
   claim are_ranked(@blocks, @inputs, @lengths, @position)
 
 pub fn InputTree.new(timing: Timing, direction: Direction, position: Int) -> InputTree {

@@ -206,7 +206,7 @@ pub spec fn Lineup.rank_at(self, position: Int) -> Int {
   opaque
 
   claim if 0 <= position < @size { 0 <= result < @span() and @position_with(result) == position }
-  claim if @is_plain() or position < 0 { result == position }
+  claim if @is_plain() or not 0 <= position < @size { result == position }
 
   @ranks.get(position) else position
 }

@@ -7,13 +7,16 @@
 part proofs/merges
 
 import ./arcs { Arcs }
-import ./network { Network, about_order, about_row, about_slot, link_has_a_slot }
+import ./network { Network, about_order, about_row, about_slot, is_int, link_has_a_slot }
 import ./ranking { Ranking, top_is_best }
-import ./sweep { about_inputs, best_slot_is_longest, is_bounded, length_by, opposite_of }
+import ./sweep { about_inputs, best_slot_is_longest, is_safe, length_by, opposite_of }
 import ./walks { Direction, arrival, is_longest, source_of, target_of }
 
 // Fewer inputs than this take only microseconds to scan, and ranking them slows a dense plan.
 pub const min_inputs = 4096
+
+// A loose network has no bundles, so there a stage of parallel jobs relies on being ranked here.
+pub const min_loose_inputs = 128
 
 pub const block_size = 32
 
@@ -22,7 +25,11 @@ pub inline fn is_merge(inputs: Arcs, position: Int) -> Bool {
   claim result == has_many(inputs, position)
   claim never panics
 
-  inputs.end(position) - inputs.start(position) >= min_inputs
+  inputs.end(position) - inputs.start(position) >= threshold(inputs)
+}
+
+inline fn threshold(inputs: Arcs) -> Int {
+  if inputs.is_loose { min_loose_inputs } else { min_inputs }
 }
 
 // `changed` has the blocks whose places in the ranking may be wrong, and may repeat them.
@@ -111,11 +118,10 @@ pub fn Merges.longest(
   position: Int,
 ) -> Int {
   spec rows = network.inputs(direction)
-  proved require is_bounded(network, direction, lengths) and @tracks(rows, lengths)
+  proved require is_safe(network, direction, lengths) and @tracks(rows, lengths)
   proved require @size() == lengths.size
   proved require 0 <= position < lengths.size and has_many(rows, position)
   claim is_longest(network.core, direction, lengths, position, result)
-  claim result.abs() <= network.limit(direction, position)
   claim @size() == (old self).size() and @tracks(rows, lengths)
   claim @behind == old @behind and @is_up_to_date(position)
   claim never panics
@@ -133,7 +139,7 @@ pub fn Merges.longest(
 // revisit the merge, but it matters to a list of paths.
 pub fn Merges.catch_up(edit self, network: Network, direction: Direction, lengths: [Int]) {
   spec rows = network.inputs(direction)
-  proved require is_bounded(network, direction, lengths) and @tracks(rows, lengths)
+  proved require is_safe(network, direction, lengths) and @tracks(rows, lengths)
   proved require @size() == lengths.size
   claim @size() == (old self).size() and @tracks(rows, lengths) and @is_caught_up()
   claim never panics
@@ -164,10 +170,9 @@ pub fn Merges.note_link(
   position: Int,
   link: Int,
 ) {
-  spec rows = network.inputs(direction)
   proved require 0 <= link < network.core.edges.size and 0 <= position < network.nodes.size
   proved require target_of(network.core.edges[link], direction) == position
-  claim @only_noted_since(old self, rows) and @will_read(network, direction, link)
+  claim @only_noted_since(old self) and @will_read(network, direction, link)
   claim never panics
 
   edit merge = @ranked.get(position) else return
@@ -194,7 +199,7 @@ pub inline fn Merges.note_outputs(
   position: Int,
 ) {
   proved require 0 <= position < network.nodes.size and @size() == network.nodes.size
-  claim @only_noted_since(old self, network.inputs(direction))
+  claim @only_noted_since(old self)
   claim every number, link in network.core.edges {
     source_of(link, direction) != position or @will_read(network, direction, number)
   } by {
@@ -205,7 +210,7 @@ pub inline fn Merges.note_outputs(
 
   outputs = network.outputs(direction)
   for slot in outputs.start(position)..outputs.end(position) {
-    invariant @only_noted_since(old self, network.inputs(direction))
+    invariant @only_noted_since(old self)
     invariant every done in outputs.start_at(position)..slot {
       @will_read(network, direction, outputs.edge_at(done))
     }

@@ -1,14 +1,19 @@
 // A plan that has been checked and laid out, so that it can be walked quickly in either direction.
 //
-// The engine knows a node by its position in an order where every edge leads to a later position.
-// A bundle has one position, for its stand-in, which is reached with no delay and left with that of
-// its longest strand. A removed node has a position too, with no links and with times of 0.
+// The engine knows a node by its position, which it keeps for good. The positions are lined up so
+// that every edge leads to a later one. A bundle has one position, for its stand-in, which is
+// reached with no delay and left with that of its longest strand. A removed node has a position
+// too, with no links and with times of 0.
+//
+// A network is either packed or loose. A packed one is quicker and smaller, since it has bundles
+// and its positions are their own order. Only a loose one can change its shape.
 
 part proofs/network
 
 import parallel
 import ./arcs { Arcs, Filling, no_link, row_is_exact }
 import ./bundles { Bundle, add_stand_ins, find_bundles }
+import ./lineup { Lineup }
 import ./order { Degrees, add_ends, given_order, lookahead, sorted_order }
 import ./plan {
   Edge, Edit, Node, Plan, Problem, check_edge, check_limits, delay_limit, edited, is_in_range,
@@ -25,6 +30,7 @@ pub type Network {
   pub readonly plan: Plan,
   pub readonly nodes: List<u32>,      // The node at each position.
   pub readonly positions: List<u32>,  // Each node's position, or `bundled` plus a job's last edge.
+  pub readonly lineup: Lineup,
   pub readonly bundles: List<Bundle>,
   seats: List<Seat>,  // Each edge's seat. It's empty if there are no bundles.
   incoming: Arcs,
@@ -34,7 +40,15 @@ pub type Network {
   pub readonly core: ProofOnly<Plan>,
 }
   claim is_checked(@plan) and max(@plan.nodes.size, @plan.edges.size) <= max_count
-  claim @nodes.size <= @positions.size
+  claim @nodes.size <= @positions.size and @lineup.size == @nodes.size
+  claim if @incoming.is_loose {
+    @bundles.is_empty()
+      and @seats.is_empty()
+      and @incoming.has_places(@plan.edges.size)
+      and @outgoing.has_places(@plan.edges.size)
+  } else {
+    @lineup.is_plain()
+  }
   claim @positions.size == @plan.nodes.size + @bundles.size and @bundles.size <= 1 << 26
   claim are_inverses(@nodes, @positions)
   claim are_seated(@plan, @positions, @bundles, @seats)
@@ -42,6 +56,7 @@ pub type Network {
   claim @core.nodes.size == @nodes.size and @core.edges.size == @plan.edges.size + 2 * @bundles.size
   claim are_limits(@core.nodes, @plan.nodes, @nodes)
   claim are_links(@core.edges, @plan.edges, @positions, @seats, @plan.edges.size)
+  claim are_in_line(@core.edges, @lineup)
   claim are_stand_ins(@core.edges, @plan.edges.size, @positions, @bundles, @bundles.size)
   claim @incoming.rows() == @nodes.size and @incoming.holds(@core.edges, :forward)
   claim @outgoing.rows() == @nodes.size and @outgoing.holds(@core.edges, :backward)
@@ -49,8 +64,14 @@ pub type Network {
 // Long lists are handled in blocks of this many items. A plan with fewer edges stays on one thread.
 const block_size = 1 << 17
 
-pub fn Network.new(take plan: Plan) -> Network {
-  claim if succeeds { result.plan == old plan }
+pub type Layout = packed | loose
+
+pub fn Network.new(take plan: Plan, layout: Layout = :packed) -> Network {
+  claim if succeeds {
+    result.plan == old plan and result.is_loose() == (layout is :loose)
+  }
+
+  claim if succeeds { result.lineup.is_plain() }
 
   check_edges(plan)
   if max(plan.nodes.size, plan.edges.size) > max_count { fail Problem.too_large }
@@ -58,10 +79,10 @@ pub fn Network.new(take plan: Plan) -> Network {
   (counted, given) = both(plan, () => count_degrees(plan), () => given_order(plan))
   var degrees = counted, nodes = given else sorted_order(plan, degrees)
   ends = check_nodes(plan, degrees)
-  bundles = find_bundles(plan, degrees)
+  bundles = if layout is :packed { find_bundles(plan, degrees) } else { List<Bundle>() }
   add_stand_ins(bundles, edit degrees, edit nodes)
   add_ends(edit nodes, ends)
-  lay_out(plan, degrees, nodes, bundles)
+  lay_out(plan, degrees, nodes, bundles, layout)
 }
 
 fn lay_out(
@@ -69,11 +90,13 @@ fn lay_out(
   degrees: Degrees,
   take nodes: List<u32>,
   take bundles: List<Bundle>,
+  layout: Layout,
 ) -> Network {
   require nodes.size <= degrees.inputs.size
   proved require is_checked(plan) and max(plan.nodes.size, plan.edges.size) <= max_count
-  proved require are_current(bundles, plan)
-  claim result.plan == old plan
+  proved require are_current(bundles, plan) and (layout is :packed or bundles.is_empty())
+  claim result.plan == old plan and result.is_loose() == (layout is :loose)
+  claim result.lineup.is_plain()
 
   var positions = place_nodes(nodes, degrees.inputs.size)
   seats = seat_strands(plan, bundles, edit positions)
@@ -88,14 +111,22 @@ fn lay_out(
   link_stand_ins(edit incoming, edit outgoing, plan, positions, bundles)
   spec limits = nodes.map(node => limits_of(plan.nodes, node))
   spec core = Plan { nodes: limits, edges: incoming.links }
+  var inputs = incoming.finish(), outputs = outgoing.finish()
+  if layout is :loose {
+    inputs.loosen(plan.edges.size, proof_only(core.edges), :forward)
+    outputs.loosen(plan.edges.size, proof_only(core.edges), :backward)
+  }
+
+  lineup = Lineup.new(nodes.size)
   Network {
     plan,
     nodes,
     positions,
+    lineup,
     bundles,
     seats,
-    incoming: incoming.finish(),
-    outgoing: outgoing.finish(),
+    incoming: inputs,
+    outgoing: outputs,
     core: proof_only(core),
   }
 }
@@ -234,6 +265,9 @@ fn add_edges(
   claim are_in_step(incoming, outgoing) and incoming.links.size == edges.size
   claim incoming.arcs.rows() == (old incoming).arcs.rows()
   claim are_links(incoming.links, edges, positions, seats, edges.size)
+  claim every link in incoming.links {
+    link == no_link or 0 <= link.from < link.to < incoming.arcs.rows()
+  }
 
   var first = 0
   while first < edges.size {
@@ -265,6 +299,7 @@ inline fn add_inputs(
   proved require rows.direction == direction and rows.links.size == first_edge
   claim rows.direction == direction and rows.arcs.rows() == (old rows).arcs.rows()
   claim adds_links(old rows.links, rows.links, links, seats)
+  claim every link in rows.links[first_edge..] { target_of(link, direction) < rows.arcs.rows() }
 
   for at, link in links {
     if at + lookahead < links.size {
@@ -308,6 +343,8 @@ fn link_stand_ins(
     outgoing.add(:backward, edge + 1, exit)
   }
 }
+
+pub inline fn Network.is_loose(self) -> Bool { @incoming.is_loose }
 
 // The position of a bundle's stand-in.
 pub fn Network.stand_in(self, bundle: Int) -> Int {

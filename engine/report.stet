@@ -6,18 +6,19 @@ part proofs/report
 import ./answers { Change, Times }
 import ./bundles { Bundle }
 import ./draft { Draft, adds_jobs }
+import ./lineup { Lineup }
 import ./network { Network, about_bundle, about_position, about_strand, keeps_jobs }
 import ./plan { Edit, is_valid_edit }
 import ./ranking { top_is_best }
 import ./seating { Seat }
 import ./sweep { Move, lists_moves }
-import ./timing { Timing, about_job, about_lengths, about_stand_in, about_times }
+import ./timing { Lengths, Timing, about_job, about_lengths, about_stand_in, about_times }
 import ./walks { Direction }
 
 // A job in a bundle that's had a delay edited, and the times that it had until then.
 pub data EditedJob { stand_in: u32, strand: u32, before: Times }
 
-// A report is in the order of positions, and a bundle's jobs are in the order of their strands.
+// A report is in the order of the lineup, and a bundle's jobs are in the order of their strands.
 inline fn EditedJob.place(self) -> u64 { u64(@stand_in) * strand_limit + @strand }
 
 const strand_limit = 1 << 32
@@ -77,11 +78,16 @@ pub fn list_changes(
   edited: [EditedJob],
   was: ProofOnly<Timing>,
 ) -> List<Change> {
-  proved require is_edited(was, timing, edited) and are_moves(was, timing, forward, backward)
+  proved require is_edited(was, timing, edited)
+    and are_moves(was.lengths(), timing, forward, backward)
   claim is_exact(result, was, timing)
   claim never panics
 
-  moved = merge_moves(timing, forward, backward, was)
+  prove every position, length in was.backward.lengths { length > Int.min_value() } by {
+    about_lengths(was.network, was.forward, was.backward, position)
+  }
+
+  moved = merge_moves(timing, forward, backward, proof_only(was.lengths()))
   network = timing.network
   if edited.is_empty()
       and (network.bundles.is_empty()
@@ -90,7 +96,9 @@ pub fn list_changes(
     return moved
   }
 
-  // An edited bundle's jobs can all move while its stand-in doesn't, so it's added in any case.
+  // Only a packed network has bundles, so from here on the positions are in their own order. An
+  // edited bundle's jobs can all move while its stand-in doesn't, so it's added in any case.
+  prove network.lineup.is_plain() and not network.bundles.is_empty()
   var draft = Draft.new(), next_moved = 0, next_edited = 0
   spec var reached = 0
   while next_moved < moved.size or next_edited < edited.size {
@@ -135,48 +143,51 @@ pub fn list_changes(
 
 // Merges what the two sweeps have just moved into one list, in the forward order. Each sweep gives
 // its moves in its own order, so the backward ones are read from the end.
-fn merge_moves(
+pub fn merge_moves(
   timing: Timing,
   forward: [Move],
   backward: [Move],
-  was: ProofOnly<Timing>,
+  was: ProofOnly<Lengths>,
 ) -> List<Change> {
   proved require are_moves(was, timing, forward, backward)
-  claim lists_positions(result, was, timing, timing.network.nodes.size)
+  proved require every length in was.backward { length > Int.min_value() }
+  claim lists_positions(result, was, timing, timing.network.lineup.span())
   claim never panics
 
+  lineup = timing.network.lineup
   var changes = List<Change>(), next = 0, left = backward.size
   changes.reserve_exact(forward.size + backward.size)
   spec var reached = 0
   while next < forward.size or left > 0 {
-    invariant 0 <= next <= forward.size
-      and 0 <= left <= backward.size
-      and reached <= timing.network.nodes.size
-    invariant every at, move in forward { (at < next) == (move.position < reached) }
-    invariant every at, move in backward { (at >= left) == (move.position < reached) }
+    invariant 0 <= next <= forward.size and 0 <= left <= backward.size and reached <= lineup.span()
+    invariant every at, move in forward { (at < next) == (lineup.rank_at(move.position) < reached) }
+    invariant every at, move in backward {
+      (at >= left) == (lineup.rank_at(move.position) < reached)
+    }
+
     invariant lists_positions(changes, was, timing, reached)
     decreases forward.size - next + left
 
-    ahead = if next < forward.size { forward[next].position } else { Int.max_value() }
-    behind = if left > 0 { backward[left - 1].position } else { Int.max_value() }
-    position = min(ahead, behind)
+    ahead = if next < forward.size { lineup.rank(forward[next].position) } else { Int.max_value() }
+    behind = if left > 0 { lineup.rank(backward[left - 1].position) } else { Int.max_value() }
+    rank = min(ahead, behind)
+    position = lineup.position(:forward, rank)
 
-    proof about_lengths(was.network, was.forward, was.backward, position)
     after = timing.times_at(position)
     var before = after
-    if ahead == position {
+    if ahead == rank {
       before.earliest = forward[next].before
       next += 1
     }
 
-    if behind == position {
+    if behind == rank {
       before.latest = -backward[left - 1].before
       left -= 1
     }
 
     change = Change { node: timing.network.nodes[position], before, after }
     changes.push(change)
-    spec reached = position + 1
+    spec reached = rank + 1
   }
 
   changes
@@ -194,7 +205,8 @@ fn add_bundle(
   was: ProofOnly<Timing>,
 ) -> Int {
   from timing
-  proved require is_edited(was, timing, edited) and are_moves(was, timing, forward, backward)
+  proved require is_edited(was, timing, edited)
+    and are_moves(was.lengths(), timing, forward, backward)
   proved require 0 <= stand_in < timing.network.nodes.size
     and timing.network.nodes[stand_in] >= timing.network.plan.nodes.size
   proved require splits_at(edited, first, stand_in * strand_limit)
@@ -283,7 +295,8 @@ inline fn span_before(
   was: ProofOnly<Timing>,
 ) -> Times {
   proved require timing.network.positions == was.network.positions
-    and are_moves(was, timing, forward, backward)
+    and are_moves(was.lengths(), timing, forward, backward)
+  proved require timing.network.lineup.is_plain()
   proved require timing.network.is_placed(bundle.from) and timing.network.is_placed(bundle.to)
   claim was.has_span(bundle, result)
   claim never panics
@@ -297,6 +310,7 @@ inline fn span_before(
       timing.forward.lengths,
       from,
       proof_only(was.forward.lengths),
+      proof_only(timing.network.lineup),
     ),
     latest: -length_before(
       :backward,
@@ -304,6 +318,7 @@ inline fn span_before(
       timing.backward.lengths,
       to,
       proof_only(was.backward.lengths),
+      proof_only(timing.network.lineup),
     ),
   }
 }
@@ -314,8 +329,10 @@ inline fn length_before(
   lengths: [Int],
   position: Int,
   was: ProofOnly<List<Int>>,
+  lineup: ProofOnly<Lineup>,
 ) -> Int {
-  proved require lists_moves(direction, moves, was, lengths) and 0 <= position < lengths.size
+  proved require lists_moves(lineup, direction, moves, was, lengths) and lineup.is_plain()
+  proved require 0 <= position < lengths.size
   claim result == was[position]
 
   at = match direction {

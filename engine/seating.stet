@@ -30,6 +30,7 @@ pub fn place_nodes(order: [u32], count: Size) -> List<u32> {
 
 // Returns each edge's seat, or nothing if there are no bundles, and points each job at its seat.
 pub fn seat_strands(plan: Plan, bundles: [Bundle], edit positions: [u32]) -> List<Seat> {
+  claim result.is_empty() or not bundles.is_empty()
   claim every node, was in old positions {
     positions[node] == was or min(positions[node], was) >= bundled
   }

@@ -7,9 +7,11 @@
 part proofs/sweep
 
 import ./arcs { Arcs }
+import ./lineup { Lineup }
 import ./merges { Merges, is_merge, still_tracks }
 import ./network {
-  EditedArc, Network, about_link, about_row, about_slot, height_is_bounded, link_has_a_slot,
+  EditedArc, Network, about_link, about_order, about_position, about_row, about_slot,
+  height_is_bounded, is_int, link_has_a_slot,
 }
 import ./plan { Edge, Plan, is_edge }
 import ./walks { Direction, is_longest, is_origin, is_settled, source_of, target_of }
@@ -21,9 +23,11 @@ pub type Sweep {
   pub readonly lengths: List<Int>,
   stale: Worklist,  // The turns of the positions whose lengths may be wrong.
   pub readonly merges: Merges,
+  lineup: ProofOnly<Lineup>,  // The network's, which gives the turns.
 
   // For each word of 64 turns, the last turn that it or any earlier word depends on. The earlier
-  // ones count so that a batch never passes over a word that it may make stale.
+  // ones count so that a batch never passes over a word that it may make stale. A loose network
+  // isn't settled in batches, so there these aren't kept up.
   last_inputs: List<i32>,
 }
 
@@ -38,6 +42,7 @@ const batch_size = 128
 pub data Move { position: Int, before: Int }
 
 pub fn Sweep.new(network: Network, direction: Direction) -> Sweep {
+  proved require network.lineup.is_plain()
   claim result.direction == direction and result.is_current(network)
 
   size = network.nodes.size
@@ -46,6 +51,7 @@ pub fn Sweep.new(network: Network, direction: Direction) -> Sweep {
     lengths: List.filled(size, 0),
     stale: Worklist.new(size),
     merges: Merges.new(network.inputs(direction), size),
+    lineup: proof_only(network.lineup),
     last_inputs: List.filled(size.ceil_div(64), i32(0)),
   }
 
@@ -78,7 +84,7 @@ pub fn Sweep.new(network: Network, direction: Direction) -> Sweep {
   sweep
 }
 
-// Converts a position to its turn, or back again.
+// Converts a position to its turn, or back again, while the positions are their own order.
 inline fn Sweep.flip(self, position: Int) -> Int {
   if @direction is :forward { position } else { @lengths.size - 1 - position }
 }
@@ -86,7 +92,7 @@ inline fn Sweep.flip(self, position: Int) -> Int {
 // The length of the longest route that ends with this arc.
 pub inline fn Sweep.length_via(self, inputs: Arcs, slot: Int) -> Int {
   proved require 0 <= slot < inputs.slots() and inputs.other_at(slot) < @lengths.size
-  proved require (@lengths[inputs.other_at(slot)] + inputs.delay_at(slot)).abs() < 3 << 61
+  proved require is_int(@lengths[inputs.other_at(slot)] + inputs.delay_at(slot))
   claim result == @lengths[inputs.other_at(slot)] + inputs.delay_at(slot)
   claim never panics
 
@@ -95,13 +101,13 @@ pub inline fn Sweep.length_via(self, inputs: Arcs, slot: Int) -> Int {
 
 // Works out a position's length from those just before it, and finds the last of their turns.
 inline fn Sweep.recalculate(self, network: Network, inputs: Arcs, position: Int) -> (Int, Int) {
-  proved require is_bounded(network, @direction, @lengths) and 0 <= position < @lengths.size
+  proved require is_safe(network, @direction, @lengths) and 0 <= position < @lengths.size
   proved require identical(inputs, network.inputs(@direction))
   claim is_longest(network.core, @direction, @lengths, position, result.0)
-  claim result.0.abs() <= network.limit(@direction, position)
+  claim not is_bounded(network, @direction, @lengths)
+    or result.0.abs() <= network.limit(@direction, position)
   claim every link in network.core.edges {
-    target_of(link, @direction) != position
-      or turn_of(network, @direction, source_of(link, @direction)) <= result.1
+    target_of(link, @direction) != position or @flip_of(source_of(link, @direction)) <= result.1
   }
 
   claim never panics
@@ -118,8 +124,7 @@ inline fn Sweep.recalculate(self, network: Network, inputs: Arcs, position: Int)
         and longest
           == if group + k == 0 { Int.min_value() } else { length_by(@lengths, inputs, best) }
       invariant every done in start..min(start + group * stride + k, end) {
-        length_by(@lengths, inputs, done) <= longest
-          and turn_of(network, @direction, inputs.other_at(done)) <= last
+        length_by(@lengths, inputs, done) <= longest and @flip_of(inputs.other_at(done)) <= last
       }
 
       slot = min(start + group * stride + k, end - 1)
@@ -130,16 +135,16 @@ inline fn Sweep.recalculate(self, network: Network, inputs: Arcs, position: Int)
     }
   }
 
-  proof best_slot_is_longest(network, @direction, @lengths, position, best, last)
+  proof best_slot_is_longest(network, @direction, @lengths, position, best)
+  proof about_order(network, @direction, position)
   (longest, last)
 }
 
 // Gives a position the length that those just before it give it, and returns that.
 inline fn Sweep.revisit(edit self, network: Network, inputs: Arcs, position: Int) -> Int {
-  proved require is_bounded(network, @direction, @lengths) and 0 <= position < @lengths.size
+  proved require is_safe(network, @direction, @lengths) and 0 <= position < @lengths.size
   proved require identical(inputs, network.inputs(@direction)) and @tracks(network)
   claim is_longest(network.core, @direction, old @lengths, position, result)
-  claim result.abs() <= network.limit(@direction, position)
   claim @lengths == (old @lengths).with_item_at(position, result) and @tracks(network)
   claim never panics
 
@@ -160,8 +165,8 @@ inline fn Sweep.revisit(edit self, network: Network, inputs: Arcs, position: Int
 }
 
 // Notes that a position has to be recalculated.
-pub inline fn Sweep.note(edit self, position: Int) {
-  proved require 0 <= position < @lengths.size and @has_room()
+pub inline fn Sweep.note(edit self, network: Network, position: Int) {
+  proved require 0 <= position < @lengths.size and @has_room() and @follows(network)
   claim @only_noted_since(old self)
   claim every each: Int {
     @is_stale(each) == (each == position or (old self).is_stale(each))
@@ -169,17 +174,17 @@ pub inline fn Sweep.note(edit self, position: Int) {
 
   claim never panics
 
-  @stale.add(@flip(position))
+  @stale.add(network.lineup.turn(@direction, position))
 }
 
 pub fn Sweep.note_arc(edit self, network: Network, arc: EditedArc) {
-  proved require @has_room() and 0 <= arc.from < arc.to < @lengths.size
+  proved require @has_room() and 0 <= arc.from < @lengths.size and 0 <= arc.to < @lengths.size
   spec edited = Edge { from: arc.from, to: arc.to, delay: max(arc.before, arc.after) }
   spec length = walks.arrival(old @lengths, old @direction, edited)
-  proved require length.abs() < 3 << 61 and @lengths.size == network.nodes.size
+  proved require is_int(length) and @follows(network)
   proved require network.core.edges.get(arc.link) == Edge { ..edited, delay: arc.after }
   claim @only_noted_since(old self)
-  claim @merges.only_noted_since(old @merges, network.inputs(@direction))
+  claim @merges.only_noted_since(old @merges)
   claim arc.after == arc.before or @merges.will_read(network, @direction, arc.link)
   claim every each: Int {
     @is_stale(each)
@@ -195,7 +200,7 @@ pub fn Sweep.note_arc(edit self, network: Network, arc: EditedArc) {
   arrival = Arrival { target, length: @lengths[source] + max(arc.before, arc.after) }
   if arc.after == arc.before { return }
   @merges.note_link(network, @direction, target, arc.link)
-  if @matters(arrival) { @note(target) }
+  if @matters(arrival) { @note(network, target) }
 }
 
 // A route whose length has changed, with the greater of its old length and its new one.
@@ -215,7 +220,7 @@ inline fn Sweep.matters(self, arrival: Arrival) -> Bool {
 pub simd fn Sweep.settle(edit self, network: Network, opposite: [Int]) -> List<Move> {
   proved require @fits(network) and @tracks(network) and @covers(network.core)
   claim @direction == old @direction and @is_current(network)
-  claim lists_moves(@direction, result, old @lengths, @lengths)
+  claim lists_moves(network.lineup, @direction, result, old @lengths, @lengths)
   claim never panics
   claim terminates
 
@@ -223,12 +228,12 @@ pub simd fn Sweep.settle(edit self, network: Network, opposite: [Int]) -> List<M
   spec var reached = 0
   while @stale.first() is some(first) {
     invariant @has_progressed(old self, network, moves, reached) and @tracks(network)
-    decreases max(@lengths.size - reached, 0)
+    decreases max(network.lineup.span() - reached, 0)
 
     spec before = self
     spec earlier = moves
-    prove @is_stale(turn_of(network, @direction, first))
-    if @last_inputs[first >> 6] >= first {
+    prove @is_stale(network.lineup.position_at(@direction, first))
+    if network.is_loose() or @last_inputs[first >> 6] >= first {
       @settle_alone(network, first, edit moves)
       proof step_makes_progress(old self, before, self, network, earlier, moves, reached, first + 1)
       spec reached = first + 1
@@ -239,19 +244,27 @@ pub simd fn Sweep.settle(edit self, network: Network, opposite: [Int]) -> List<M
     }
   }
 
+  prove every position, length in @lengths {
+    length.abs() <= network.limit(@direction, position)
+  } by {
+    longest_is_bounded(network, @direction, @lengths, position, length)
+  }
+
   @merges.catch_up(network, @direction, @lengths)
   moves
 }
 
 inline fn Sweep.settle_alone(edit self, network: Network, first: Int, edit moves: List<Move>) {
   proved require @fits(network) and @tracks(network) and @stale.starts_at(first)
+  proved require @covers(network.core)
   claim @has_stepped(old self, network, old moves, moves, first + 1) and @tracks(network)
   claim never panics
 
   @stale.remove_first(first)
-  position = @flip(first)
+  position = network.lineup.position(@direction, first)
   before = @lengths[position]
   after = @revisit(network, network.inputs(@direction), position)
+  proof longest_is_bounded(network, @direction, old @lengths, position, after)
   if after != before {
     moves.push(Move { position, before })
     @note_outputs(network, position, max(before, after))
@@ -262,9 +275,8 @@ inline fn Sweep.settle_alone(edit self, network: Network, first: Int, edit moves
 
 // Notes the positions to which a move matters, given the greater of its two lengths.
 inline fn Sweep.note_outputs(edit self, network: Network, position: Int, longer: Int) {
-  proved require @has_room() and @lengths.size == network.nodes.size
-  proved require 0 <= position < @lengths.size
-    and longer.abs() <= network.limit(@direction, position)
+  proved require @has_room() and @follows(network)
+  proved require 0 <= position < @lengths.size and network.allows(@direction, position, longer)
   claim @only_noted_since(old self)
   claim every each in 0..@lengths.size {
     @is_stale(each)
@@ -285,7 +297,7 @@ inline fn Sweep.note_outputs(edit self, network: Network, position: Int, longer:
     }
 
     arrival = Arrival { target: outputs.other(slot), length: longer + outputs.delay(slot) }
-    if @matters(arrival) { @note(arrival.target) }
+    if @matters(arrival) { @note(network, arrival.target) }
   }
 }
 
@@ -300,6 +312,7 @@ inline fn Sweep.settle_batch(
 ) -> Int {
   proved require @fits(network) and @tracks(network) and @stale.starts_at(first)
   proved require 0 <= first < 64 * @last_inputs.size and @last_inputs[first >> 6] < first
+  proved require not network.is_loose()
   claim first < result and @has_stepped(old self, network, old moves, moves, result)
   claim @tracks(network)
   claim never panics
@@ -331,6 +344,7 @@ inline fn prefetch_for_report(network: Network, moves: [Move], opposite: [Int]) 
 inline fn Sweep.take_batch(edit self, network: Network, first: Int, edit moves: List<Move>) -> Int {
   proved require @fits(network) and @stale.starts_at(first)
   proved require 0 <= first < 64 * @last_inputs.size and @last_inputs[first >> 6] < first
+  proved require not network.is_loose()
   claim first < result and is_fed_by(network, @direction, result, first - 1)
   claim @only_noted_since(old self) and (old moves).is_prefix_of(moves)
   claim every turn: Int {
@@ -387,12 +401,13 @@ inline fn Sweep.take_batch(edit self, network: Network, first: Int, edit moves: 
 
 // Gathers at the front of the batch those whose lengths change, and returns their number.
 inline fn Sweep.recalculate_batch(edit self, network: Network, edit batch: [Move]) -> Int {
-  proved require is_bounded(network, @direction, @lengths) and are_in_order(@direction, batch)
+  proved require is_bounded(network, @direction, @lengths)
+  proved require are_in_order(network.lineup, @direction, batch)
   proved require every move in batch { @lengths.get(move.position) == move.before }
   proved require @tracks(network)
 
   claim 0 <= result <= batch.size
-    and lists_moves(@direction, batch[..result], old @lengths, @lengths)
+    and lists_moves(network.lineup, @direction, batch[..result], old @lengths, @lengths)
   claim is_recalculated(network, @direction, old batch, old @lengths, @lengths) and @tracks(network)
   claim never panics
 
@@ -407,6 +422,7 @@ inline fn Sweep.recalculate_batch(edit self, network: Network, edit batch: [Move
     move = batch[at]
     spec lengths = @lengths
     after = @revisit(network, inputs, move.position)
+    proof inputs_bound_the_longest(network, @direction, lengths, move.position, after)
     spec earlier = batch[..kept]
     proof recalculating_in_order(
       network,
@@ -444,7 +460,7 @@ inline fn Sweep.list_arrivals(
   moves: [Move],
   edit arrivals: List<Arrival>,
 ) -> Int {
-  proved require is_bounded(network, @direction, @lengths)
+  proved require is_bounded(network, @direction, @lengths) and not network.is_loose()
   proved require every move in moves {
     0 <= move.position < @lengths.size
       and move.before.abs() <= network.limit(@direction, move.position)
@@ -508,7 +524,8 @@ inline fn add_arrivals(
 }
 
 inline fn Sweep.note_arrivals(edit self, network: Network, edit arrivals: [Arrival]) {
-  proved require @has_room() and every arrival in arrivals { 0 <= arrival.target < @lengths.size }
+  proved require @has_room() and @follows(network)
+  proved require every arrival in arrivals { 0 <= arrival.target < @lengths.size }
   claim @only_noted_since(old self)
   claim every each in 0..@lengths.size {
     @is_stale(each)
@@ -544,7 +561,7 @@ inline fn Sweep.note_arrivals(edit self, network: Network, edit arrivals: [Arriv
 
     network.inputs(:forward).prefetch_start(arrival.target)
     network.inputs(:backward).prefetch_start(arrival.target)
-    @note(arrival.target)
+    @note(network, arrival.target)
   }
 }
 

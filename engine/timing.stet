@@ -6,7 +6,7 @@ import ./answers { Change, Times }
 import ./bundles { Bundle }
 import ./ends { Ends }
 import ./network {
-  Network, about_link, about_strand, both, edge_moves_on, height_is_bounded, keeps_jobs,
+  Layout, Network, about_link, about_strand, both, edge_moves_on, height_is_bounded, keeps_jobs,
 }
 import ./plan { Edge, Edit, Plan, edited, edited_by_all, is_edge, is_node, is_valid_edit }
 import ./ranking { top_is_best }
@@ -27,10 +27,11 @@ pub type Timing {
   claim @ends.room() == @network.nodes.size
   claim ranks_ends(@ends, @network, @forward.lengths, @backward.lengths)
 
-pub fn Timing.new(take plan: Plan) -> Timing {
+pub fn Timing.new(take plan: Plan, layout: Layout = :packed) -> Timing {
   claim if succeeds { result.network.plan == old plan }
+  claim if succeeds { result.network.is_loose() == (layout is :loose) }
 
-  network = Network.new(plan)
+  network = Network.new(plan, layout)
   (forward, backward) =
     both(network.plan, () => Sweep.new(network, :forward), () => Sweep.new(network, :backward))
   ends = Ends.new(network.nodes.size, position => end_length(network, forward, backward, position))
@@ -139,13 +140,13 @@ inline fn make_edit(
     }
     :release(node, time) => {
       network.set_release(node, time)
-      forward.note(network.positions[node])
+      forward.note(network, network.positions[node])
       proof limits_are_covered(old forward, forward, old network, network)
       proof limits_are_covered(old backward, backward, old network, network)
     }
     :deadline(node, time) => {
       network.set_deadline(node, time)
-      backward.note(network.positions[node])
+      backward.note(network, network.positions[node])
       proof limits_are_covered(old forward, forward, old network, network)
     }
   }

@@ -2,8 +2,13 @@ import random
 import /tests/model
 import /tests/samples { Spread, random_edits, random_plan }
 
-test "reports and the tightest end agree with the model" (seed: u64, spread: Spread) {
-  var rng = random.new(seed), plan = random_plan(edit rng, spread), timing = Timing.new(plan)
+test "reports and the tightest end agree with the model" (
+  seed: u64,
+  spread: Spread,
+  layout: Layout,
+) {
+  var rng = random.new(seed), plan = random_plan(edit rng, spread)
+  var timing = Timing.new(plan, layout)
   for _ in 0..6 {
     edits = random_edits(edit rng, plan, spread)
     before = plan

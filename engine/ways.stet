@@ -231,7 +231,7 @@ pub spec fn Search.level(self, fork: Fork) -> Int {
   net = @timing.network
   rank = match fork {
     :ends => 0
-    :inputs(_, position) => Int(position)
+    :inputs(_, position) => net.lineup.rank_at(position)
     :strands(_, bundle) => Int(net.positions.get(net.plan.nodes.size + bundle) else 0)
     :job(_, node) => net.rank(node)
   }

@@ -3,14 +3,14 @@
 part of merges
 
 pub spec fn has_many(inputs: Arcs, position: Int) -> Bool {
-  inputs.end_at(position) - inputs.start_at(position) >= min_inputs
+  inputs.end_at(position) - inputs.start_at(position) >= threshold(inputs)
 }
 
 pub spec fn can_read(inputs: Arcs, lengths: [Int], position: Int) -> Bool {
   0 <= position < inputs.rows()
     and inputs.start_at(position) <= inputs.end_at(position) <= inputs.slots()
     and every slot in inputs.start_at(position)..inputs.end_at(position) {
-      inputs.other_at(slot) < lengths.size and length_by(lengths, inputs, slot).abs() < 3 << 61
+      inputs.other_at(slot) < lengths.size and is_int(length_by(lengths, inputs, slot))
     }
 }
 
@@ -82,19 +82,15 @@ pub spec fn Merges.will_read(self, network: Network, direction: Direction, link:
   merge.changed.has(block_of(network.inputs(direction), position, network.slot_of(direction, link)))
 }
 
-spec fn Merge.only_noted_since(self, was: Merge, inputs: Arcs, position: Int) -> Bool {
-  identical(@blocks, was.blocks)
-    and (every block in was.changed { @changed.has(block) })
-    and every block in @changed {
-      was.changed.has(block) or 0 <= block < block_count(inputs, position)
-    }
+spec fn Merge.only_noted_since(self, was: Merge) -> Bool {
+  identical(@blocks, was.blocks) and every block in was.changed { @changed.has(block) }
 }
 
-pub spec fn Merges.only_noted_since(self, earlier: Merges, inputs: Arcs) -> Bool {
+pub spec fn Merges.only_noted_since(self, earlier: Merges) -> Bool {
   @size() == earlier.size()
-    and (every position: Int { @has(position) == earlier.has(position) })
+    and (every position: Int { @has(position) or not earlier.has(position) })
     and every position, merge in @ranked {
-      earlier.ranked.get(position) is some(was) and merge.only_noted_since(was, inputs, position)
+      earlier.ranked.get(position) is some(was) and merge.only_noted_since(was)
     }
 }
 
@@ -126,7 +122,7 @@ proof fn best_block_is_longest(
       or is_longest(network.core, direction, lengths, position, length)
   } by {
     if length_by(lengths, inputs, slot) == length {
-      best_slot_is_longest(network, direction, lengths, position, slot, 1 << 40)
+      best_slot_is_longest(network, direction, lengths, position, slot)
     }
   }
 }
@@ -152,7 +148,7 @@ pub proof fn still_tracks(
   spec old_inputs = before.inputs(direction)
   spec inputs = after.inputs(direction)
 
-  require was.tracks(old_inputs, earlier) and now.only_noted_since(was, inputs)
+  require was.tracks(old_inputs, earlier) and now.only_noted_since(was)
   require after.has_layout_of(before) and now.size() == after.nodes.size
   require after.core.edges.size == before.core.edges.size
   require every number, link in after.core.edges {
@@ -185,7 +181,7 @@ proof fn merge_still_tracks(
   lengths: [Int],
 ) {
   require was.tracks(old_inputs, earlier, position) and inputs.has_rows_of(old_inputs)
-  require now.only_noted_since(was, inputs, position)
+  require now.only_noted_since(was)
   require every slot in inputs.start_at(position)..inputs.end_at(position) {
     length_by(lengths, inputs, slot) == length_by(earlier, old_inputs, slot)
       or now.changed.has(block_of(inputs, position, slot))

@@ -52,11 +52,22 @@ spec fn are_links(
   count <= links.size and count <= edges.size and every number in 0..count {
     link = links[number]
     if seat_in(seats, number) is none and edges[number] != removed_edge {
-      is_link_of(link, edges[number], positions) and link.from < link.to < bundled
+      is_link_of(link, edges[number], positions) and max(link.from, link.to) < bundled
     } else {
       link == no_link
     }
   }
+}
+
+pub spec fn is_in_line(link: Edge, lineup: Lineup) -> Bool {
+  0 <= link.from < lineup.size
+    and 0 <= link.to < lineup.size
+    and lineup.rank_at(link.from) < lineup.rank_at(link.to)
+}
+
+spec fn are_in_line(links: [Edge], lineup: Lineup) -> Bool {
+  opaque
+  every link in links { link == no_link or is_in_line(link, lineup) }
 }
 
 // Whether each of the first bundles has its two links, which begin at `first`.
@@ -123,6 +134,7 @@ pub spec fn EditedArc.leads(self, before: Plan, after: Plan) -> Bool {
 pub spec fn Network.has_layout_of(self, other: Network) -> Bool {
   @nodes == other.nodes
     and @positions == other.positions
+    and identical(@lineup, other.lineup)
     and @seats == other.seats
     and @plan.nodes.size == other.plan.nodes.size
     and have_same_shapes(other.bundles, @bundles)
@@ -223,7 +235,7 @@ pub proof fn about_edge(network: Network, number: Int) {
       and (strand.first_edge == number or strand.last_edge == number)
   } else {
     is_link_of(link, edge, network.positions)
-      and link.from < link.to
+      and is_in_line(link, network.lineup)
       and network.is_placed(edge.from)
       and network.is_placed(edge.to)
   }
@@ -235,6 +247,7 @@ pub proof fn about_bundle(network: Network, number: Int) {
   spec bundle = network.bundles[number]
   claim is_sound_bundle(network.plan, network.positions, bundle, number)
   claim network.is_placed(bundle.from) and network.is_placed(bundle.to)
+  claim network.lineup.is_plain() and not network.is_loose()
   claim network.nodes[network.stand_in(number)] == network.plan.nodes.size + number
   claim has_stand_in(
     network.core.edges, network.plan.edges.size, network.positions, network.bundles, number,
@@ -284,11 +297,14 @@ proof fn other_strands_stay(network: Network, edge: Int, delay: Int, number: Int
 // What follows shows that no length overflows. A job ranks with its bundle's stand-in, so each edge
 // leads to a higher rank, and a route has no more delays than there are nodes of lower ranks.
 
-pub spec fn Network.rank(self, node: Int) -> Int {
-  rank_of(@positions, @seats, @plan.nodes.size, node)
+pub spec fn Network.rank(self, node: Int) -> Int { @lineup.rank_at(@post(node)) }
+
+// The position that stands for a node, which is its own or its bundle's.
+pub spec fn Network.post(self, node: Int) -> Int {
+  post_of(@positions, @seats, @plan.nodes.size, node)
 }
 
-spec fn rank_of(positions: [u32], seats: [Seat], size: Int, node: Int) -> Int {
+spec fn post_of(positions: [u32], seats: [Seat], size: Int, node: Int) -> Int {
   position = positions.get(node) else return 0
   if position < bundled { return position }
   seat = seats.get(position - bundled) else return 0
@@ -297,33 +313,50 @@ spec fn rank_of(positions: [u32], seats: [Seat], size: Int, node: Int) -> Int {
 
 // The most that the delays of a route can come to before this rank.
 pub spec fn Network.reach(self, rank: Int) -> Int {
-  reach_of(@positions, @seats, @plan.nodes.size, rank)
+  reach_of(@lineup, @positions, @seats, @plan.nodes.size, rank)
 }
 
-spec fn reach_of(positions: [u32], seats: [Seat], size: Int, rank: Int) -> Int {
+spec fn reach_of(lineup: Lineup, positions: [u32], seats: [Seat], size: Int, rank: Int) -> Int {
   opaque
-  count_below(positions, seats, size, rank, size) * delay_limit(size)
+  count_below(lineup, positions, seats, size, rank, size) * delay_limit(size)
 }
 
-spec fn count_below(positions: [u32], seats: [Seat], size: Int, rank: Int, nodes: Int) -> Int {
+spec fn count_below(
+  lineup: Lineup,
+  positions: [u32],
+  seats: [Seat],
+  size: Int,
+  rank: Int,
+  nodes: Int,
+) -> Int {
   decreases max(nodes, 0)
   claim 0 <= result <= max(nodes, 0)
 
   if nodes <= 0 { return 0 }
-  count_below(positions, seats, size, rank, nodes - 1)
-    + Int(rank_of(positions, seats, size, nodes - 1) < rank)
+  count_below(lineup, positions, seats, size, rank, nodes - 1)
+    + Int(lineup.rank_at(post_of(positions, seats, size, nodes - 1)) < rank)
 }
 
-proof fn count_grows(positions: [u32], seats: [Seat], size: Int, node: Int, rank: Int, nodes: Int) {
-  spec own = rank_of(positions, seats, size, node)
+proof fn count_grows(
+  lineup: Lineup,
+  positions: [u32],
+  seats: [Seat],
+  size: Int,
+  node: Int,
+  rank: Int,
+  nodes: Int,
+) {
+  spec own = lineup.rank_at(post_of(positions, seats, size, node))
 
   require 0 <= node and own < rank
   decreases max(nodes, 0)
 
-  claim count_below(positions, seats, size, own, nodes) + Int(node < nodes)
-    <= count_below(positions, seats, size, rank, nodes)
+  claim count_below(lineup, positions, seats, size, own, nodes) + Int(node < nodes)
+    <= count_below(lineup, positions, seats, size, rank, nodes)
 
-  if nodes > 0 { count_grows(positions, seats, size, node, rank, nodes - 1) }
+  if nodes > 0 {
+    count_grows(lineup, positions, seats, size, node, rank, nodes - 1)
+  }
 }
 
 pub proof fn reach_grows(network: Network, node: Int, rank: Int) {
@@ -334,7 +367,7 @@ pub proof fn reach_grows(network: Network, node: Int, rank: Int) {
 
   claim 0 <= own < own + delay_limit(size) <= network.reach(rank) <= 1 << 62
 
-  count_grows(network.positions, network.seats, size, node, rank, size)
+  count_grows(network.lineup, network.positions, network.seats, size, node, rank, size)
 }
 
 pub proof fn edge_moves_on(network: Network, number: Int) {
@@ -342,7 +375,7 @@ pub proof fn edge_moves_on(network: Network, number: Int) {
 
   spec edge = network.plan.edges[number]
   spec before = network.reach(network.rank(edge.from))
-  claim network.rank(edge.from) < network.rank(edge.to) < network.nodes.size
+  claim network.rank(edge.from) < network.rank(edge.to) < network.lineup.span()
   claim 0 <= before <= before + edge.delay.abs() <= network.reach(network.rank(edge.to)) < 1 << 62
 
   about_plan_edge(network.plan, number)
@@ -353,13 +386,21 @@ pub proof fn edge_moves_on(network: Network, number: Int) {
 
 // The same for a position. A stand-in is reached with no delay, so it has room for one less.
 pub spec fn Network.height(self, position: Int) -> Int {
-  height_of(@nodes, @positions, @seats, @plan.nodes.size, position)
+  height_of(@lineup, @nodes, @positions, @seats, @plan.nodes.size, position)
 }
 
-spec fn height_of(order: [u32], positions: [u32], seats: [Seat], size: Int, position: Int) -> Int {
+spec fn height_of(
+  lineup: Lineup,
+  order: [u32],
+  positions: [u32],
+  seats: [Seat],
+  size: Int,
+  position: Int,
+) -> Int {
   opaque
   is_stand_in = order.get(position) is some(node) and node >= size
-  reach_of(positions, seats, size, position) - if is_stand_in { delay_limit(size) } else { 0 }
+  reach_of(lineup, positions, seats, size, lineup.rank_at(position))
+    - if is_stand_in { delay_limit(size) } else { 0 }
 }
 
 // No route to the position can be longer than this, or shorter than its negation.
@@ -367,6 +408,18 @@ pub spec fn Network.limit(self, direction: Direction, position: Int) -> Int {
   (1 << 61)
     + if direction is :forward { @height(position) } else { (1 << 62) - 1 - @height(position) }
 }
+
+// Whether a position can have this length until it's settled. A change of shape may leave it with
+// one that's beyond its new limit.
+pub spec fn Network.allows(self, direction: Direction, position: Int, length: Int) -> Bool {
+  if @is_loose() {
+    -(3 << 61) <= length < 3 << 61
+  } else {
+    length.abs() <= @limit(direction, position)
+  }
+}
+
+pub spec fn is_int(number: Int) -> Bool { -(1 << 63) <= number < 1 << 63 }
 
 pub proof fn height_is_bounded(network: Network, position: Int) {
   require 0 <= position < network.nodes.size
@@ -381,7 +434,7 @@ pub proof fn height_is_bounded(network: Network, position: Int) {
 }
 
 pub spec fn Network.is_sound_link(self, link: Edge) -> Bool {
-  0 <= link.from < link.to < @nodes.size
+  is_in_line(link, @lineup)
     and 0
       <= @height(link.from)
       <= @height(link.from) + link.delay.abs()
@@ -420,6 +473,7 @@ pub proof fn about_link(network: Network, number: Int) {
   require 0 <= number < network.core.edges.size
 
   spec link = network.core.edges[number]
+  claim not network.is_loose() or link.delay.abs() <= 1 << 61
   claim link == no_link
     or (network.is_sound_link(link)
       and network.core.nodes[link.from].deadline is none
@@ -481,6 +535,7 @@ pub proof fn about_slot(network: Network, direction: Direction, position: Int, s
   claim 0 <= slot < inputs.slots() and inputs.is_arc(network.core.edges, direction, position, slot)
   claim network.is_sound_link(network.core.edges[inputs.edge_at(slot)])
   claim network.slot_of(direction, inputs.edge_at(slot)) == slot
+  claim not network.is_loose() or inputs.delay_at(slot).abs() <= 1 << 61
 
   row_is_exact(inputs, network.core.edges, direction, position)
   about_link(network, inputs.edge_at(slot))

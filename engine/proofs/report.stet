@@ -117,40 +117,44 @@ pub spec fn is_edited(was: Timing, now: Timing, edited: [EditedJob]) -> Bool {
     and keeps_other_jobs(was.network, now.network, edited)
 }
 
-pub spec fn are_moves(was: Timing, now: Timing, forward: [Move], backward: [Move]) -> Bool {
-  lists_moves(:forward, forward, was.forward.lengths, now.forward.lengths)
-    and lists_moves(:backward, backward, was.backward.lengths, now.backward.lengths)
+pub spec fn are_moves(was: Lengths, now: Timing, forward: [Move], backward: [Move]) -> Bool {
+  lists_moves(now.network.lineup, :forward, forward, was.forward, now.forward.lengths)
+    and lists_moves(now.network.lineup, :backward, backward, was.backward, now.backward.lengths)
 }
 
-spec fn position_of(timing: Timing, change: Change) -> Int {
+pub spec fn position_of(timing: Timing, change: Change) -> Int {
   timing.network.positions.get(change.node) else 0
 }
 
-spec fn has_moved(was: Timing, now: Timing, position: Int) -> Bool {
-  was.length_at(:forward, position) != now.length_at(:forward, position)
-    or was.length_at(:backward, position) != now.length_at(:backward, position)
+pub spec fn rank_of(timing: Timing, change: Change) -> Int {
+  timing.network.lineup.rank_at(position_of(timing, change))
 }
 
-spec fn is_move(change: Change, was: Timing, now: Timing) -> Bool {
+pub spec fn has_moved(was: Lengths, now: Timing, position: Int) -> Bool {
+  was.at(:forward, position) != now.length_at(:forward, position)
+    or was.at(:backward, position) != now.length_at(:backward, position)
+}
+
+pub spec fn is_move(change: Change, was: Lengths, now: Timing) -> Bool {
   position = position_of(now, change)
   0 <= change.node < now.network.positions.size
     and position < now.network.nodes.size
     and now.network.nodes[position] == change.node
     and change.before != change.after
-    and change.before.earliest == was.length_at(:forward, position)
-    and change.before.latest == -was.length_at(:backward, position)
+    and change.before.earliest == was.at(:forward, position)
+    and change.before.latest == -was.at(:backward, position)
     and change.after.earliest == now.length_at(:forward, position)
     and change.after.latest == -now.length_at(:backward, position)
 }
 
-// Whether these are the changes to the positions before `end`, in order. Some may be stand-ins.
-spec fn lists_positions(moved: [Change], was: Timing, now: Timing, end: Int) -> Bool {
-  (every change in moved { is_move(change, was, now) and position_of(now, change) < end })
+// Whether these are the changes to the positions before a rank, in order. Some may be stand-ins.
+pub spec fn lists_positions(moved: [Change], was: Lengths, now: Timing, end: Int) -> Bool {
+  (every change in moved { is_move(change, was, now) and rank_of(now, change) < end })
     and (every j in 0..moved.size {
-      every i in 0..j { position_of(now, moved[i]) < position_of(now, moved[j]) }
+      every i in 0..j { rank_of(now, moved[i]) < rank_of(now, moved[j]) }
     })
-    and every position in 0..end {
-      if has_moved(was, now, position) {
+    and every position in 0..now.network.nodes.size {
+      if now.network.lineup.rank_at(position) < end and has_moved(was, now, position) {
         any change in moved { position_of(now, change) == position }
       }
     }
@@ -248,8 +252,8 @@ proof fn about_edited_job(was: Timing, now: Timing, edited: [EditedJob], at: Int
 // A node's times can only differ if its position has moved, or if it's in an edited bundle.
 proof fn unmoved_node_stays(was: Timing, now: Timing, edited: [EditedJob], node: Int) {
   require is_edited(was, now, edited) and 0 <= node < now.network.plan.nodes.size
-  require not has_moved(was, now, now.network.rank(node))
-  require every job in edited { job.stand_in != now.network.rank(node) }
+  require not has_moved(was.lengths(), now, now.network.post(node))
+  require every job in edited { job.stand_in != now.network.post(node) }
   claim not differs(was, now, node)
 
   if now.network.seat_of_node(node) is some(seat) {
@@ -285,8 +289,10 @@ proof fn skipping_positions(
   start: Int,
   end: Int,
 ) {
-  require is_edited(was, now, edited) and lists_positions(moved, was, now, now.network.nodes.size)
+  require is_edited(was, now, edited)
+    and lists_positions(moved, was.lengths(), now, now.network.lineup.span())
   require is_exact_until(changes, was, now, start * strand_limit) and start <= end
+  require now.network.lineup.is_plain()
   require every change in moved { not start <= position_of(now, change) < end }
   require every job in edited { not start <= job.stand_in < end }
   claim is_exact_until(changes, was, now, end * strand_limit)
@@ -310,20 +316,21 @@ proof fn adding_a_position(
   spec start = position_of(now, change) * strand_limit
 
   require is_edited(was, now, edited) and is_exact_until(changes, was, now, start)
-  require is_move(change, was, now) and change.node < now.network.plan.nodes.size
+  require now.network.lineup.is_plain()
+  require is_move(change, was.lengths(), now) and change.node < now.network.plan.nodes.size
 
   claim is_exact_until(changes + [change], was, now, start + strand_limit)
 }
 
 proof fn moved_nodes_are_all(moved: [Change], was: Timing, now: Timing, edited: [EditedJob]) {
   require is_edited(was, now, edited) and edited.is_empty()
-  require lists_positions(moved, was, now, now.network.nodes.size)
+  require lists_positions(moved, was.lengths(), now, now.network.lineup.span())
   require every change in moved { change.node < now.network.plan.nodes.size }
   claim is_exact(moved, was, now)
 
   prove every change in moved {
     is_true(change, was, now)
-      and place_of(now.network, change.node) == position_of(now, change) * strand_limit
+      and place_of(now.network, change.node) == rank_of(now, change) * strand_limit
   }
 
   prove every node in 0..now.network.plan.nodes.size {
@@ -331,7 +338,7 @@ proof fn moved_nodes_are_all(moved: [Change], was: Timing, now: Timing, edited: 
       any change in moved { change.node == node }
     }
   } by {
-    if not has_moved(was, now, now.network.rank(node)) {
+    if not has_moved(was.lengths(), now, now.network.post(node)) {
       unmoved_node_stays(was, now, edited, node)
     }
   }

@@ -3,11 +3,17 @@
 part of sweep
 
 spec fn turn_of(network: Network, direction: Direction, position: Int) -> Int {
-  if direction is :forward { position } else { network.nodes.size - 1 - position }
+  network.lineup.turn_at(direction, position)
 }
 
-spec fn Sweep.turn(self, position: Int) -> Int {
+spec fn Sweep.turn(self, position: Int) -> Int { @lineup.turn_at(@direction, position) }
+
+spec fn Sweep.flip_of(self, position: Int) -> Int {
   if @direction is :forward { position } else { @lengths.size - 1 - position }
+}
+
+pub spec fn Sweep.follows(self, network: Network) -> Bool {
+  identical(@lineup, network.lineup) and @lengths.size == network.nodes.size
 }
 
 pub spec fn Sweep.is_stale(self, position: Int) -> Bool {
@@ -15,13 +21,15 @@ pub spec fn Sweep.is_stale(self, position: Int) -> Bool {
 }
 
 pub spec fn Sweep.has_room(self) -> Bool {
-  @lengths.size <= @stale.room()
-    and every turn: Int { not @stale.has(turn) or 0 <= turn < @lengths.size }
+  @lineup.size == @lengths.size
+    and @lineup.span() <= @stale.room()
+    and every turn: Int { not @stale.has(turn) or @lineup.is_turn(@direction, turn) }
 }
 
 pub spec fn Sweep.only_noted_since(self, earlier: Sweep) -> Bool {
   @direction == earlier.direction
     and @lengths == earlier.lengths
+    and identical(@lineup, earlier.lineup)
     and @last_inputs == earlier.last_inputs
     and @has_room()
 }
@@ -31,10 +39,17 @@ pub spec fn is_bounded(network: Network, direction: Direction, lengths: [Int]) -
     and every position, length in lengths { length.abs() <= network.limit(direction, position) }
 }
 
+pub spec fn is_safe(network: Network, direction: Direction, lengths: [Int]) -> Bool {
+  lengths.size == network.nodes.size
+    and every position, length in lengths { network.allows(direction, position, length) }
+}
+
 // Whether the turns before `end` depend on none after `last`.
 spec fn is_fed_by(network: Network, direction: Direction, end: Int, last: Int) -> Bool {
   every link in network.core.edges {
-    if 0 <= turn_of(network, direction, target_of(link, direction)) < min(end, network.nodes.size) {
+    if 0
+        <= turn_of(network, direction, target_of(link, direction))
+        < min(end, network.lineup.span()) {
       turn_of(network, direction, source_of(link, direction)) <= last
     }
   }
@@ -42,8 +57,9 @@ spec fn is_fed_by(network: Network, direction: Direction, end: Int, last: Int) -
 
 pub spec fn Sweep.fits(self, network: Network) -> Bool {
   @has_room()
-    and is_bounded(network, @direction, @lengths)
-    and are_last_inputs(network, @direction, @last_inputs)
+    and @follows(network)
+    and is_safe(network, @direction, @lengths)
+    and (network.is_loose() or are_last_inputs(network, @direction, @last_inputs))
 }
 
 spec fn are_last_inputs(network: Network, direction: Direction, last_inputs: [i32]) -> Bool {
@@ -67,6 +83,7 @@ pub spec fn Sweep.covers(self, core: Plan) -> Bool {
 pub spec fn Sweep.is_current(self, network: Network) -> Bool {
   opaque
   @fits(network)
+    and is_bounded(network, @direction, @lengths)
     and @tracks(network)
     and @stale.is_empty()
     and @merges.is_caught_up()
@@ -75,14 +92,10 @@ pub spec fn Sweep.is_current(self, network: Network) -> Bool {
     }
 }
 
-pub spec fn are_in_order(direction: Direction, moves: [Move]) -> Bool {
+pub spec fn are_in_order(lineup: Lineup, direction: Direction, moves: [Move]) -> Bool {
   every j in 0..moves.size {
     every i in 0..j {
-      if direction is :forward {
-        moves[i].position < moves[j].position
-      } else {
-        moves[i].position > moves[j].position
-      }
+      lineup.turn_at(direction, moves[i].position) < lineup.turn_at(direction, moves[j].position)
     }
   }
 }
@@ -92,7 +105,13 @@ pub spec fn has_move(moves: [Move], position: Int) -> Bool {
 }
 
 // Whether the moves are exactly the differences between two lists of lengths, in the sweep's order.
-pub spec fn lists_moves(direction: Direction, moves: [Move], before: [Int], after: [Int]) -> Bool {
+pub spec fn lists_moves(
+  lineup: Lineup,
+  direction: Direction,
+  moves: [Move],
+  before: [Int],
+  after: [Int],
+) -> Bool {
   before.size == after.size
     and (every move in moves {
       0 <= move.position < after.size
@@ -102,7 +121,7 @@ pub spec fn lists_moves(direction: Direction, moves: [Move], before: [Int], afte
     and (every position in 0..after.size {
       before[position] == after[position] or has_move(moves, position)
     })
-    and are_in_order(direction, moves)
+    and are_in_order(lineup, direction, moves)
 }
 
 // Whether a route to the position has changed, and was its longest or is that long now.
@@ -135,7 +154,7 @@ spec fn Sweep.has_stepped(
   @direction == was.direction
     and @fits(network)
     and earlier.is_prefix_of(moves)
-    and lists_moves(@direction, moves[earlier.size..], was.lengths, @lengths)
+    and lists_moves(network.lineup, @direction, moves[earlier.size..], was.lengths, @lengths)
     and (every position in 0..@lengths.size {
       if was.is_stale(position) and @turn(position) < end {
         is_settled(network.core, @direction, @lengths, position)
@@ -161,7 +180,7 @@ spec fn Sweep.has_progressed(
   @direction == start.direction
     and @fits(network)
     and @covers(network.core)
-    and lists_moves(@direction, moves, start.lengths, @lengths)
+    and lists_moves(network.lineup, @direction, moves, start.lengths, @lengths)
     and (every move in moves { @turn(move.position) < reached })
     and every position in 0..@lengths.size { not @is_stale(position) or @turn(position) >= reached }
 }
@@ -189,7 +208,7 @@ pub spec fn length_by(lengths: [Int], inputs: Arcs, slot: Int) -> Int {
 }
 
 pub proof fn about_inputs(network: Network, direction: Direction, lengths: [Int], position: Int) {
-  require is_bounded(network, direction, lengths) and 0 <= position < lengths.size
+  require is_safe(network, direction, lengths) and 0 <= position < lengths.size
 
   spec inputs = network.inputs(direction)
   spec start = inputs.start_at(position)
@@ -199,7 +218,9 @@ pub proof fn about_inputs(network: Network, direction: Direction, lengths: [Int]
   claim start < end or every link in network.core.edges { target_of(link, direction) != position }
   claim every slot in start..end {
     inputs.other_at(slot) < lengths.size
-      and length_by(lengths, inputs, slot).abs() <= network.limit(direction, position)
+      and is_int(length_by(lengths, inputs, slot))
+      and (not is_bounded(network, direction, lengths)
+        or length_by(lengths, inputs, slot).abs() <= network.limit(direction, position))
   } by {
     about_slot(network, direction, position, slot)
   }
@@ -217,32 +238,85 @@ pub proof fn best_slot_is_longest(
   lengths: [Int],
   position: Int,
   best: Int,
-  last: Int,
 ) {
   spec inputs = network.inputs(direction)
 
   require network.is_slot(direction, position, best)
   require every slot in inputs.start_at(position)..inputs.end_at(position) {
     length_by(lengths, inputs, slot) <= length_by(lengths, inputs, best)
-      and turn_of(network, direction, inputs.other_at(slot)) <= last
   }
 
   claim is_longest(network.core, direction, lengths, position, length_by(lengths, inputs, best))
-  claim every link in network.core.edges {
-    target_of(link, direction) != position
-      or turn_of(network, direction, source_of(link, direction)) <= last
-  }
 
   about_row(network, direction, position)
   about_slot(network, direction, position, best)
   prove every number, link in network.core.edges {
     if target_of(link, direction) == position {
       walks.arrival(lengths, direction, link) <= length_by(lengths, inputs, best)
-        and turn_of(network, direction, source_of(link, direction)) <= last
     }
   } by {
     link_has_a_slot(network, direction, number)
   }
+}
+
+proof fn inputs_bound_the_longest(
+  network: Network,
+  direction: Direction,
+  lengths: [Int],
+  position: Int,
+  length: Int,
+) {
+  require lengths.size == network.nodes.size
+    and is_longest(network.core, direction, lengths, position, length)
+  require every link in network.core.edges {
+    source = source_of(link, direction)
+    target_of(link, direction) != position
+      or (lengths.get(source) else 0).abs() <= network.limit(direction, source)
+  }
+
+  claim length.abs() <= network.limit(direction, position) < 3 << 61
+
+  height_is_bounded(network, position)
+  about_position(network, position)
+  number = network.core.edges.find_where(
+    link => target_of(link, direction) == position
+      and walks.arrival(lengths, direction, link) == length
+  ) else return
+  about_link(network, number)
+}
+
+// Whatever lengths the later positions have, those that are settled in order are within the limits.
+proof fn longest_is_bounded(
+  network: Network,
+  direction: Direction,
+  lengths: [Int],
+  position: Int,
+  length: Int,
+) {
+  require lengths.size == network.nodes.size
+    and is_longest(network.core, direction, lengths, position, length)
+  require every earlier in 0..lengths.size {
+    turn_of(network, direction, earlier) >= turn_of(network, direction, position)
+      or is_settled(network.core, direction, lengths, earlier)
+  }
+
+  decreases max(turn_of(network, direction, position), 0)
+  claim length.abs() <= network.limit(direction, position) < 3 << 61
+
+  prove every number, link in network.core.edges {
+    source = source_of(link, direction)
+    if target_of(link, direction) == position {
+      (lengths.get(source) else 0).abs() <= network.limit(direction, source)
+    }
+  } by {
+    about_link(network, number)
+    if target_of(link, direction) == position {
+      from = source_of(link, direction)
+      longest_is_bounded(network, direction, lengths, from, lengths[from])
+    }
+  }
+
+  inputs_bound_the_longest(network, direction, lengths, position, length)
 }
 
 // A new length for a position settles it, and leaves the earlier ones as they were.
@@ -272,7 +346,12 @@ proof fn links_lead_on(network: Network, direction: Direction) {
   claim every number, link in network.core.edges {
     source = turn_of(network, direction, source_of(link, direction))
     (link.from == -1 and link.to == -1)
-      or 0 <= source < turn_of(network, direction, target_of(link, direction)) < network.nodes.size
+      or (0 <= link.from < network.nodes.size
+        and 0 <= link.to < network.nodes.size
+        and 0
+          <= source
+          < turn_of(network, direction, target_of(link, direction))
+          < network.lineup.span())
   } by {
     about_link(network, number)
   }
@@ -291,7 +370,7 @@ spec fn can_leave(outputs: Arcs, position: Int, length: Int) -> Bool {
   0 <= position < outputs.rows()
     and outputs.start_at(position) <= outputs.end_at(position) <= outputs.slots()
     and every slot in outputs.start_at(position)..outputs.end_at(position) {
-      outputs.other_at(slot) < outputs.rows() and (length + outputs.delay_at(slot)).abs() < 3 << 61
+      outputs.other_at(slot) < outputs.rows() and is_int(length + outputs.delay_at(slot))
     }
 }
 
@@ -300,7 +379,7 @@ pub spec fn opposite_of(direction: Direction) -> Direction {
 }
 
 proof fn about_outputs(network: Network, direction: Direction, position: Int, length: Int) {
-  require 0 <= position < network.nodes.size and length.abs() <= network.limit(direction, position)
+  require 0 <= position < network.nodes.size and network.allows(direction, position, length)
 
   spec outputs = network.outputs(direction)
   spec opposite = opposite_of(direction)
@@ -308,7 +387,7 @@ proof fn about_outputs(network: Network, direction: Direction, position: Int, le
   claim outputs.is_exact(network.core.edges, opposite, position, outputs.start_at(position))
 
   prove every slot in outputs.start_at(position)..outputs.end_at(position) {
-    outputs.other_at(slot) < outputs.rows() and (length + outputs.delay_at(slot)).abs() < 3 << 61
+    outputs.other_at(slot) < outputs.rows() and is_int(length + outputs.delay_at(slot))
   } by {
     about_slot(network, opposite, position, slot)
   }
@@ -322,11 +401,11 @@ proof fn one_position_is_a_step(
   moves: [Move],
   first: Int,
 ) {
-  require was.fits(network) and 0 <= first < was.lengths.size and was.stale.starts_at(first)
+  require was.fits(network) and was.stale.starts_at(first)
   require now.direction == was.direction and now.last_inputs == was.last_inputs and now.has_room()
-  require now.lengths.size == was.lengths.size
+  require now.follows(network)
 
-  spec position = was.turn(first)
+  spec position = network.lineup.position_at(was.direction, first)
   spec before = was.lengths[position]
   spec after = now.lengths[position]
 
@@ -335,7 +414,7 @@ proof fn one_position_is_a_step(
   }
 
   require is_longest(network.core, was.direction, was.lengths, position, after)
-  require after.abs() <= network.limit(was.direction, position)
+  require network.allows(was.direction, position, after)
   require moves == if after == before { earlier } else { earlier + [Move { position, before }] }
   require every each in 0..now.lengths.size {
     now.is_stale(each)
@@ -384,9 +463,9 @@ proof fn batch_is_a_step(
     and was.stale.starts_at(first)
     and is_fed_by(network, was.direction, end, first - 1)
   require now.direction == was.direction and now.last_inputs == was.last_inputs and now.has_room()
-  require is_bounded(network, now.direction, now.lengths)
+  require now.follows(network) and is_safe(network, now.direction, now.lengths)
   require earlier.is_prefix_of(moves)
-    and lists_moves(now.direction, moves[earlier.size..], was.lengths, now.lengths)
+    and lists_moves(network.lineup, now.direction, moves[earlier.size..], was.lengths, now.lengths)
   require every position in 0..now.lengths.size {
     if was.is_stale(position) and now.turn(position) < end {
       is_settled(network.core, now.direction, now.lengths, position)
@@ -410,7 +489,7 @@ proof fn batch_is_a_step(
 
 // Whether these are the stale positions before `end`, in order and with their lengths.
 spec fn Sweep.is_batch(self, batch: [Move], end: Int) -> Bool {
-  are_in_order(@direction, batch)
+  are_in_order(@lineup, @direction, batch)
     and (every move in batch {
       @is_stale(move.position)
         and @turn(move.position) < end
@@ -449,12 +528,12 @@ proof fn recalculating_in_order(
   lengths: [Int],
   length: Int,
 ) {
-  require 0 <= at < batch.size and are_in_order(direction, batch)
+  require 0 <= at < batch.size and are_in_order(network.lineup, direction, batch)
 
   spec move = batch[at]
 
   require is_recalculated(network, direction, batch[..at], start, lengths)
-    and lists_moves(direction, kept, start, lengths)
+    and lists_moves(network.lineup, direction, kept, start, lengths)
   require start.get(move.position) == move.before
   require is_longest(network.core, direction, lengths, move.position, length)
   require length.abs() <= network.limit(direction, move.position)
@@ -462,6 +541,7 @@ proof fn recalculating_in_order(
   spec after = lengths.with_item_at(move.position, length)
   claim is_recalculated(network, direction, batch[..at + 1], start, after)
   claim lists_moves(
+    network.lineup,
     direction,
     if length == move.before { kept } else { kept + [move] },
     start,
@@ -572,7 +652,7 @@ proof fn arrivals_are_effects(
   after: [Int],
   arrivals: [Arrival],
 ) {
-  require lists_moves(direction, moves, before, after)
+  require lists_moves(network.lineup, direction, moves, before, after)
     and are_arrivals(network, direction, after, moves, arrivals)
   claim every target, length in after {
     has_arrival(arrivals, target, length)
@@ -593,7 +673,7 @@ pub proof fn still_fits(was: Sweep, now: Sweep, before: Network, after: Network)
 
 // Whether the merges have been told of each link whose delay differs between the two networks.
 pub spec fn Sweep.has_noted_links(self, was: Sweep, before: Network, after: Network) -> Bool {
-  @merges.only_noted_since(was.merges, after.inputs(@direction))
+  @merges.only_noted_since(was.merges)
     and after.core.edges.size == before.core.edges.size
     and every number, link in after.core.edges {
       link == before.core.edges[number] or @merges.will_read(after, @direction, number)

@@ -105,6 +105,17 @@ pub spec fn Timing.length_at(self, direction: Direction, position: Int) -> Int {
   @sweep(direction).lengths.get(position) else 0
 }
 
+// Both sweeps' lengths, as they were at some time.
+pub spec data Lengths { forward: List<Int>, backward: List<Int> }
+
+pub spec fn Timing.lengths(self) -> Lengths {
+  Lengths { forward: @forward.lengths, backward: @backward.lengths }
+}
+
+pub spec fn Lengths.at(self, direction: Direction, position: Int) -> Int {
+  (if direction is :forward { @forward.get(position) } else { @backward.get(position) }) else 0
+}
+
 // The length of the longest route to a node that has a position.
 pub spec fn Timing.placed_length(self, direction: Direction, node: Int) -> Int {
   @length_at(direction, @network.positions.get(node) else 0)
@@ -328,7 +339,7 @@ pub spec fn Timing.depth(self, direction: Direction, node: Int) -> Int {
     if direction is :forward {
       @network.rank(node)
     } else {
-      @network.nodes.size - @network.rank(node)
+      @network.lineup.span() - @network.rank(node)
     },
     0,
   )
