@@ -13,6 +13,7 @@ part proofs/network
 import parallel
 import ./arcs { Arcs, Filling, no_link, row_is_exact }
 import ./bundles { Bundle, add_stand_ins, find_bundles }
+import ./delay_bounds { DelayBounds }
 import ./lineup { Lineup }
 import ./order { Degrees, add_ends, given_order, lookahead, sorted_order }
 import ./plan {
@@ -35,6 +36,7 @@ pub type Network {
   seats: List<Seat>,  // Each edge's seat. It's empty if there are no bundles.
   incoming: Arcs,
   outgoing: Arcs,
+  pub readonly delay_bounds: DelayBounds,  // These are only kept up in a loose network.
 
   // The plan that the sweeps see, whose nodes are positions. Its edges are called links.
   pub readonly core: ProofOnly<Plan>,
@@ -44,6 +46,8 @@ pub type Network {
   claim if @incoming.is_loose {
     @bundles.is_empty()
       and @seats.is_empty()
+      and @nodes.size == @plan.nodes.size
+      and @delay_bounds.covers(@plan.edges, -1)
       and @incoming.has_places(@plan.edges.size)
       and @outgoing.has_places(@plan.edges.size)
   } else {
@@ -92,7 +96,7 @@ fn lay_out(
   take bundles: List<Bundle>,
   layout: Layout,
 ) -> Network {
-  require nodes.size <= degrees.inputs.size
+  require nodes.size <= degrees.inputs.size and (layout is :packed or nodes.size == plan.nodes.size)
   proved require is_checked(plan) and max(plan.nodes.size, plan.edges.size) <= max_count
   proved require are_current(bundles, plan) and (layout is :packed or bundles.is_empty())
   claim result.plan == old plan and result.is_loose() == (layout is :loose)
@@ -118,6 +122,7 @@ fn lay_out(
   }
 
   lineup = Lineup.new(nodes.size)
+  delay_bounds = DelayBounds.new(if layout is :loose { plan.edges[..] } else { [] })
   Network {
     plan,
     nodes,
@@ -127,6 +132,7 @@ fn lay_out(
     seats,
     incoming: inputs,
     outgoing: outputs,
+    delay_bounds,
     core: proof_only(core),
   }
 }
@@ -421,6 +427,7 @@ pub fn Network.set_delay(edit self, number: Int, delay: Int) -> EditedArc {
   link = link_of(@plan.edges[number], @positions)
   arc = EditedArc { link: number, from: link.from, to: link.to, before: link.delay, after: delay }
   @plan.edges[number].delay = delay
+  if @incoming.is_loose { @delay_bounds.update(@plan.edges, number, arc.before) }
   set_arcs(edit @incoming, edit @outgoing, edit @core, arc)
   proof edit_keeps_seating(old self, :delay(number, delay), @plan, @bundles)
 
