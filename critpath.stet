@@ -7,6 +7,7 @@ import ./engine/answers
 import ./engine/paths as listing
 import ./engine/plan as plans
 import ./engine/report { is_exact }
+import ./engine/revision as revising
 import ./engine/timing { Timing, about_times, edge_is_no_longer, length_is_reached, lengths_agree }
 import ./engine/ways { path_moves_on }
 
@@ -14,6 +15,7 @@ pub type Node = plans.Node
 pub type Edge = plans.Edge
 pub type Plan = plans.Plan
 pub type Edit = plans.Edit
+pub type Revision = revising.Revision
 pub type Problem = plans.Problem
 pub type Times = answers.Times
 pub type Change = answers.Change

@@ -46,6 +46,8 @@ pub inline fn Arcs.other(self, slot: Int) -> Int { @arcs[slot].other }
 
 pub inline fn Arcs.edge(self, slot: Int) -> Int { @edges[slot] }
 
+pub fn Arcs.edges_in(self, position: Int) -> [u32] { @edges[@start(position)..@end(position)] }
+
 pub inline fn Arcs.delay(self, slot: Int) -> Int {
   proved require 0 <= slot < @arcs.size
   claim result == @delay_at(slot)

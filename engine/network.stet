@@ -384,6 +384,25 @@ pub inline fn Network.outputs(self, direction: Direction) -> read Arcs {
   if direction is :forward { @outgoing } else { @incoming }
 }
 
+// The edges by which it can reach a node. One that isn't in the plan yet has none.
+pub fn Network.edges_at(self, direction: Direction, node: Int) -> [u32] {
+  require node >= 0
+  proved require @is_loose()
+  claim every number, edge in @plan.edges {
+    target_of(edge, direction) != node or result.has(u32(number))
+  } by {
+    if target_of(edge, direction) == node {
+      about_edge(self, number)
+      link_has_a_slot(self, direction, number)
+      slot = @slot_of(direction, number)
+      prove result[slot - @inputs(direction).start_at(@positions[node])] == number
+    }
+  }
+
+  if node >= @plan.nodes.size { return [] }
+  @inputs(direction).edges_in(@positions[node])
+}
+
 pub inline fn Network.is_end(self, position: Int) -> Bool {
   proved require 0 <= position < @nodes.size
   claim result == @has_deadline(position)

@@ -81,7 +81,9 @@ pub const max_count = 1 << 30
 // two limits keep that in an Int, and every other sum too.
 pub const max_time = 1 << 61
 
-pub fn Plan.max_delay(self) -> Int { (1 << 62) / max(@nodes.size, 1) }
+pub fn Plan.max_delay(self) -> Int { max_delay_for(@nodes.size) }
+
+pub fn max_delay_for(node_count: Int) -> Int { (1 << 62) / max(node_count, 1) }
 
 pub fn check_node(plan: Plan, node: Int) {
   if not plan.has_node(node) { fail Problem.no_such_node(node) }

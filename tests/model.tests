@@ -1,7 +1,9 @@
 // A slow, plain model of SPEC.md, which works everything out by listing every path. It uses the
 // package's data types and none of its code.
 
-import critpath { Change, Edit, Path, Plan, Times, removed_node }
+import critpath {
+  Change, Edge, Edit, Path, Plan, Problem, Revision, Times, removed_edge, removed_node,
+}
 
 // A path from a start to an end.
 pub data Walk { nodes: List<Int>, edges: List<Int> }
@@ -65,6 +67,80 @@ pub fn apply(edit plan: Plan, edits: [Edit]) {
       :deadline(node, time) => plan.nodes[node].deadline = time
     }
   }
+}
+
+pub fn has_node(plan: Plan, node: Int) -> Bool {
+  (plan.nodes.get(node) else removed_node) != removed_node
+}
+
+pub fn has_edge(plan: Plan, edge: Int) -> Bool {
+  (plan.edges.get(edge) else removed_edge) != removed_edge
+}
+
+fn is_time(time: Int?) -> Bool { i128(time else 0).abs() <= 1 << 61 }
+
+fn is_delay(plan: Plan, delay: Int) -> Bool { i128(delay).abs() * plan.nodes.size <= 1 << 62 }
+
+// Makes revisions until one has a problem at its turn, and returns that.
+pub fn revise(edit plan: Plan, revisions: [Revision]) -> Problem? {
+  for revision in revisions {
+    if problem_with(plan, revision) is some(problem) { return problem }
+    match revision {
+      :add_node(node) => plan.nodes.push(node)
+      :add_edge(from, to, delay) => plan.edges.push(Edge { from, to, delay })
+      :remove_node(node) => {
+        plan.nodes[node] = removed_node
+        for edit edge in plan.edges {
+          if edge.from == node or edge.to == node { edge = removed_edge }
+        }
+      }
+      :remove_edge(edge) => plan.edges[edge] = removed_edge
+      :delay(edge, delay) => plan.edges[edge].delay = delay
+      :release(node, time) => plan.nodes[node].release = time
+      :deadline(node, time) => plan.nodes[node].deadline = time
+      :no_release(node) => plan.nodes[node].release = none
+      :no_deadline(node) => plan.nodes[node].deadline = none
+    }
+  }
+
+  none
+}
+
+fn problem_with(plan: Plan, revision: Revision) -> Problem? {
+  match revision {
+    :add_node(node) if not (is_time(node.release) and is_time(node.deadline)) =>
+      :time_out_of_range(plan.nodes.size)
+    :add_edge(from, _, _) if not has_node(plan, from) => :no_such_node(from)
+    :add_edge(_, to, _) if not has_node(plan, to) => :no_such_node(to)
+    :add_edge(_, _, delay) if not is_delay(plan, delay) => :delay_out_of_range(plan.edges.size)
+    :remove_edge(edge) | :delay(edge, _) if not has_edge(plan, edge) => :no_such_edge(edge)
+    :delay(edge, delay) if not is_delay(plan, delay) => :delay_out_of_range(edge)
+    :remove_node(node) | :no_release(node) | :no_deadline(node) if not has_node(plan, node) =>
+      :no_such_node(node)
+    :release(node, _) | :deadline(node, _) if not has_node(plan, node) => :no_such_node(node)
+    :release(node, time) | :deadline(node, time) if not is_time(time) => :time_out_of_range(node)
+    else => none
+  }
+}
+
+// All that's wrong with the plan that a batch leaves, other than its loops.
+pub fn faults(plan: Plan) -> List<Problem> {
+  var found = List<Problem>()
+  for number, edge in plan.edges {
+    if not is_delay(plan, edge.delay) { found.push(:delay_out_of_range(number)) }
+  }
+
+  for number, node in plan.nodes {
+    if node == removed_node { continue }
+    is_start = not plan.edges.any(edge => edge.to == number)
+    is_end = not plan.edges.any(edge => edge.from == number)
+    if is_start and node.release is none { found.push(:missing_release(number)) }
+    if is_end and node.deadline is none { found.push(:missing_deadline(number)) }
+    if not is_start and node.release is not none { found.push(:not_a_start(number)) }
+    if not is_end and node.deadline is not none { found.push(:not_an_end(number)) }
+  }
+
+  found
 }
 
 // The nodes whose times differ between two plans, in the order of their numbers.

@@ -1,7 +1,8 @@
 // Plans for the tests to use.
 
-import critpath { Edit, Node, Plan, Schedule, Times, removed_edge, removed_node }
+import critpath { Edit, Node, Plan, Revision, Schedule, Times, removed_edge, removed_node }
 import random
+import ./model
 
 // Two routes lead from node 0 to node 3: edges 0 and 2 take 7, and edges 1 and 3 take 4.
 pub fn diamond() -> Plan {
@@ -138,6 +139,56 @@ pub fn random_edits(edit rng: random.Rng, plan: Plan, spread: Spread) -> List<Ed
   }
 
   edits
+}
+
+// A batch of any kinds of revision. Most go on to give the starts and the ends what they need. Some
+// leave a loop, name what doesn't exist, or have values at the ends of their ranges or beyond.
+pub fn random_revisions(edit rng: random.Rng, plan: Plan, spread: Spread) -> List<Revision> {
+  var after = copy plan, revisions = List<Revision>()
+  for _ in 0..rng.below([3, 6, 12][rng.below(3)]) {
+    revision = random_revision(edit rng, after, spread)
+    if model.revise(edit after, [revision]) is none or rng.below(10) == 0 {
+      revisions.push(revision)
+    }
+  }
+
+  for fault in model.faults(after) {
+    if rng.below(20) == 0 { continue }
+    revisions.push(match fault {
+      :missing_release(node) => :release(node, draw(edit rng, spread))
+      :missing_deadline(node) => :deadline(node, draw(edit rng, spread))
+      :not_a_start(node) => :no_release(node)
+      :not_an_end(node) => :no_deadline(node)
+      :delay_out_of_range(edge) if rng.below(2) == 0 => :delay(edge, -after.max_delay())
+      else => continue
+    })
+  }
+
+  revisions
+}
+
+fn random_revision(edit rng: random.Rng, plan: Plan, spread: Spread) -> Revision {
+  (node, other) = (rng.below(plan.nodes.size + 2) - 1, rng.below(plan.nodes.size + 1))
+  edge = rng.below(plan.edges.size + 2) - 1
+  var delay = draw(edit rng, spread), time = draw(edit rng, spread)
+  if rng.below(8) == 0 {
+    (sign, excess) = ([1, -1][rng.below(2)], rng.below(3) - 1)
+    (delay, time) = (sign * (plan.max_delay() + excess), sign * ((1 << 61) + excess))
+  }
+
+  match rng.below(16) {
+    0 | 1 => :add_node(Node {})
+    2 => :add_node(Node { release: time, deadline: if rng.below(2) == 0 { time } else { none } })
+    3 => :remove_node(node)
+    4 | 5 => :remove_edge(edge)
+    6 => :delay(edge, delay)
+    7 => :release(node, time)
+    8 => :deadline(node, time)
+    9 => if rng.below(2) == 0 { :no_release(node) } else { :no_deadline(node) }
+    10 => :add_edge(plan.nodes.size - 1, node, delay)
+    11 => :add_edge(node, plan.nodes.size - 1, delay)
+    else => :add_edge(node, other, delay)
+  }
 }
 
 // A row of nodes from 0 to `steps`, with an edge of each of these delays from each to the next.

@@ -1,0 +1,73 @@
+// The definitions and lemmas behind the claims in proposal.stet.
+
+part of proposal
+
+// Whether the patch's plan is this one, with its changes.
+pub spec fn Patch.fits(self, base: Plan) -> Bool {
+  base.nodes.size <= @node_count <= max_count
+    and base.edges.size <= @edge_count <= max_count
+    and @plan.nodes.size == @node_count
+    and @plan.edges.size == @edge_count
+    and (every number, node in @nodes { @plan.nodes.get(number) == node })
+    and (every number, edge in @edges { @plan.edges.get(number) == edge })
+    and (every number, node in @plan.nodes { @nodes.has(number) or base.nodes.get(number) == node })
+    and every number, edge in @plan.edges { @edges.has(number) or base.edges.get(number) == edge }
+}
+
+// These rules hold all the way through a batch.
+spec fn is_coherent(plan: Plan) -> Bool {
+  (every node in plan.nodes { node == removed_node or has_times_in_range(node) })
+    and every edge in plan.edges {
+      edge == removed_edge or (is_node(plan, edge.from) and is_node(plan, edge.to))
+    }
+}
+
+spec fn lists_new_edges(
+  lists: Map<(Direction, Int), List<Int>>,
+  first: Int,
+  edges: [Edge],
+) -> Bool {
+  first >= 0 and every number in first..edges.size {
+    edge = edges[number]
+    edge == removed_edge
+      or (is_listed(lists, :forward, edge.to, number)
+        and is_listed(lists, :backward, edge.from, number))
+  }
+}
+
+spec fn is_listed(
+  lists: Map<(Direction, Int), List<Int>>,
+  direction: Direction,
+  node: Int,
+  edge: Int,
+) -> Bool {
+  Int.min_value() <= node <= Int.max_value()
+    and lists.get((direction, node)) is some(edges)
+    and edges.has(edge)
+}
+
+spec fn Proposal.is_untouched(self, node: Int) -> Bool {
+  @patch.plan.nodes.get(node) == @network.plan.nodes.get(node)
+    and every number, now in @patch.edges {
+      edge = @network.plan.edges.get(number) else now
+      edge.from != node and edge.to != node
+    }
+}
+
+proof fn untouched_node_has_limits(proposal: Proposal, node: Int) {
+  spec base = proposal.network.plan
+  spec plan = proposal.patch.plan
+
+  require 0 <= node < plan.nodes.size and proposal.is_untouched(node)
+
+  claim not is_node(plan, node) or has_limits(plan, node)
+
+  prove is_well_formed(base)
+  prove every number, edge in base.edges {
+    if edge.from == node or edge.to == node { plan.edges[number] == edge }
+  }
+
+  prove every number, edge in plan.edges {
+    if edge.from == node or edge.to == node { base.edges.get(number) == edge }
+  }
+}
