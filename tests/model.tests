@@ -143,6 +143,13 @@ pub fn faults(plan: Plan) -> List<Problem> {
   found
 }
 
+// Whether each of these nodes leads to the next, and the last leads to the first.
+pub fn is_loop(plan: Plan, nodes: [Int]) -> Bool {
+  not nodes.is_empty() and Set.of(nodes).size == nodes.size and every at, node in nodes {
+    plan.edges.any(edge => edge.from == node and edge.to == nodes[(at + 1) % nodes.size])
+  }
+}
+
 // The nodes whose times differ between two plans, in the order of their numbers.
 pub fn changes(before: Plan, after: Plan) -> List<Change> {
   was = all_times(before)
