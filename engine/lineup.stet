@@ -68,14 +68,7 @@ pub data Shift { after: u32?, positions: List<u32> }
 // position, and can only move an old one later.
 pub fn Lineup.rearrange(edit self, size: Size, shifts: [Shift]) {
   require @size <= size <= 1 << 31
-  claim @size == size
-  claim every earlier in 0..old @size {
-    is_shifted(shifts, earlier) or every later in 0..old @size {
-      if (old self).rank_at(earlier) < (old self).rank_at(later) {
-        @rank_at(earlier) < @rank_at(later)
-      }
-    }
-  }
+  claim @size == size and @keeps_order_of(old self, shifts)
 
   if @ranks.is_empty() {
     @ranks = List.filled_by(@size, position => u32(position))
@@ -233,7 +226,16 @@ pub spec fn Lineup.is_turn(self, direction: Direction, turn: Int) -> Bool {
   0 <= position < @size and @turn_at(direction, position) == turn
 }
 
-spec fn is_among(positions: [u32], position: Int) -> Bool {
+// Whether each position that wasn't shifted still comes before all those that it did.
+pub spec fn Lineup.keeps_order_of(self, was: Lineup, shifts: [Shift]) -> Bool {
+  was.size <= @size and every earlier in 0..was.size {
+    is_shifted(shifts, earlier) or every later in 0..was.size {
+      if was.rank_at(earlier) < was.rank_at(later) { @rank_at(earlier) < @rank_at(later) }
+    }
+  }
+}
+
+pub spec fn is_among(positions: [u32], position: Int) -> Bool {
   any each in positions { each == position }
 }
 

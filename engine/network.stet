@@ -8,19 +8,20 @@
 // A network is either packed or loose. A packed one is quicker and smaller, since it has bundles
 // and its positions are their own order. Only a loose one can change its shape.
 
-part proofs/network
+part reshaping, proofs/network, proofs/reshaping
 
 import parallel
-import ./arcs { Arcs, Filling, no_link, row_is_exact }
+import ./arcs { Arcs, Filling, Spot, differences_add_up, no_link, padded, row_is_exact }
 import ./bundles { Bundle, add_stand_ins, find_bundles }
-import ./delay_bounds { DelayBounds }
-import ./lineup { Lineup }
+import ./delay_bounds { DelayBounds, are_narrow }
+import ./lineup { Lineup, Shift, is_among, is_shifted }
 import ./order { Degrees, add_ends, given_order, lookahead, sorted_order }
 import ./plan {
   Edge, Edit, Node, Plan, Problem, check_edge, check_limits, delay_limit, edited, is_in_range,
   has_times_in_range, is_edge, is_node, is_valid_edit, is_well_formed, max_count, removed_edge,
   removed_node,
 }
+import ./proposal { Patch }
 import ./seating {
   Seat, are_inverses, are_seated, bundled, is_sound, is_sound_bundle, place_nodes, seat_in,
   seat_strands,

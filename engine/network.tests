@@ -1,4 +1,9 @@
+import random
 import ./plan { Node, max_time }
+import ./proposal { Proposal }
+import ./shifts { find_shifts }
+import /tests/model
+import /tests/samples { Spread, random_plan, random_revisions }
 
 // Node 2 leads to node 0, which leads to node 1.
 fn chain() -> Plan {
@@ -72,4 +77,33 @@ test "a faulty edge is found in any block" {
 
   plan.edges[edge] = Edge { from: 0, to: 3, delay: 0 }
   expect Network.new(plan) fails Problem.no_such_node(3)
+}
+
+test "a revised network has the model's plan, and each edge in both of its rows" (
+  seed: u64,
+  spread: Spread,
+) {
+  var rng = random.new(seed)
+  var plan = random_plan(edit rng, spread)
+  var network = Network.new(plan, :loose)
+  for _ in 0..10 {
+    revisions = random_revisions(edit rng, plan, spread)
+    var after = copy plan
+    if model.revise(edit after, revisions) is not none or model.faults(after) != [] { continue }
+    proposal = Proposal.new(network, revisions)
+    shifts = find_shifts(proposal) catch _ { continue }
+    patch = proposal.into_patch()
+    _ = network.revise(patch, shifts)
+    plan = after
+
+    expect network.plan == plan
+    for direction in Direction.all {
+      for node in 0..plan.nodes.size {
+        wanted = List
+          .filled_by(plan.edges.size, edge => u32(edge))
+          .filter(edge => target(plan.edges[edge], direction) == node)
+        expect network.edges_at(direction, node).sorted() == wanted
+      }
+    }
+  }
 }

@@ -42,6 +42,23 @@ pub spec fn Arcs.differs_only_at(self, was: Arcs, spots: [Spot]) -> Bool {
   }
 }
 
+pub proof fn differences_add_up(
+  first: Arcs,
+  was: Arcs,
+  now: Arcs,
+  earlier: [Spot],
+  later: [Spot],
+  spots: [Spot],
+) {
+  require now.rows() == was.rows() and (earlier + later).is_prefix_of(spots)
+  require identical(was, first) or was.differs_only_at(first, earlier)
+  require identical(now, was) or now.differs_only_at(was, later)
+  claim now.differs_only_at(first, spots)
+
+  prove every at, spot in earlier { spots[at] == spot }
+  prove every at, spot in later { spots[earlier.size + at] == spot }
+}
+
 // Whether this many arcs from `start` on have been copied to new slots, and the rest are unused.
 spec fn Arcs.is_copying(self, was: Arcs, start: Int, count: Int) -> Bool {
   back = was.slots()

@@ -4,14 +4,21 @@ part of proposal
 
 // Whether the patch's plan is this one, with its changes.
 pub spec fn Patch.fits(self, base: Plan) -> Bool {
-  base.nodes.size <= @node_count <= max_count
-    and base.edges.size <= @edge_count <= max_count
+  @fits_nodes(base.nodes) and @fits_edges(base.edges)
+}
+
+pub spec fn Patch.fits_nodes(self, base: [Node]) -> Bool {
+  base.size <= @node_count <= max_count
     and @plan.nodes.size == @node_count
-    and @plan.edges.size == @edge_count
     and (every number, node in @nodes { @plan.nodes.get(number) == node })
+    and every number, node in @plan.nodes { @nodes.has(number) or base.get(number) == node }
+}
+
+pub spec fn Patch.fits_edges(self, base: [Edge]) -> Bool {
+  base.size <= @edge_count <= max_count
+    and @plan.edges.size == @edge_count
     and (every number, edge in @edges { @plan.edges.get(number) == edge })
-    and (every number, node in @plan.nodes { @nodes.has(number) or base.nodes.get(number) == node })
-    and every number, edge in @plan.edges { @edges.has(number) or base.edges.get(number) == edge }
+    and every number, edge in @plan.edges { @edges.has(number) or base.get(number) == edge }
 }
 
 // These rules hold all the way through a batch.
