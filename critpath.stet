@@ -1,9 +1,10 @@
-// Keeps earliest times, latest times and slack current in an acyclic graph as its delays change,
-// and lists the tightest paths in order.
+// Keeps earliest times, latest times and slack current in an acyclic graph as its delays and its
+// shape change, and lists the tightest paths in order.
 
 pub module
 
 import ./engine/answers
+import ./engine/effects { are_exact }
 import ./engine/paths as listing
 import ./engine/plan as plans
 import ./engine/report { is_exact }
@@ -19,6 +20,7 @@ pub type Revision = revising.Revision
 pub type Problem = plans.Problem
 pub type Times = answers.Times
 pub type Change = answers.Change
+pub type Effect = answers.Effect
 pub type Path = answers.Path
 pub type Paths = listing.Paths
 
@@ -45,6 +47,11 @@ pub fn Schedule.plan(self) -> read Plan { @timing.network.plan }
 pub inline fn Schedule.has_node(self, node: Int) -> Bool { @plan().has_node(node) }
 
 pub inline fn Schedule.has_edge(self, edge: Int) -> Bool { @plan().has_edge(edge) }
+
+// The number that the next new node will have. Any more in its batch have the numbers after that.
+pub fn Schedule.next_node(self) -> Int { @plan().nodes.size }
+
+pub fn Schedule.next_edge(self) -> Int { @plan().edges.size }
 
 pub fn Schedule.times(self, node: Int) -> Times {
   require @has_node(node)
@@ -150,6 +157,84 @@ pub fn Schedule.set_deadline(edit self, end: Int, time: Int) -> ignorable List<C
   @apply([:deadline(end, time)])
 }
 
+// Makes a batch of edits that may add and remove nodes and edges, as well as set numbers. If the
+// batch is refused, none is made.
+//
+// It returns an effect for each node that was added or removed, or whose times differ. The removed
+// ones come first, and any other is listed after those that now lead to it.
+//
+// The first call lays the schedule out again, which takes about as long as making it did.
+pub fn Schedule.revise(edit self, revisions: [Revision]) -> ignorable List<Effect> fails Problem {
+  claim succeeds == revising.is_valid_batch((old self).plan(), revisions)
+  claim if succeeds {
+    is_revision_of(old self, revisions, self, result)
+  } else {
+    @plan() == (old self).plan()
+  }
+
+  // No number comes to mean another node or edge.
+  claim revising.keeps_numbers((old self).plan(), @plan())
+
+  if not @timing.network.is_loose() { @timing.loosen() }
+
+  spec loose = @timing
+  effects = @timing.revise(revisions)
+  proof effects_are_exact(effects, old self, loose, self)
+  effects
+}
+
+// Adds a node with no edges, which therefore needs both a release time and a deadline.
+pub fn Schedule.add_node(edit self, release: Int, deadline: Int) -> ignorable List<Effect>
+    fails Problem {
+  spec revisions = [Revision.add_node(Node { release, deadline })]
+  claim succeeds == revising.is_valid_batch((old self).plan(), revisions)
+  claim if succeeds {
+    is_revision_of(old self, revisions, self, result)
+  } else {
+    @plan() == (old self).plan()
+  }
+
+  @revise([:add_node(Node { release, deadline })])
+}
+
+pub fn Schedule.add_edge(edit self, from: Int, to: Int, delay: Int) -> ignorable List<Effect>
+    fails Problem {
+  spec revisions = [Revision.add_edge(from, to, delay)]
+  claim succeeds == revising.is_valid_batch((old self).plan(), revisions)
+  claim if succeeds {
+    is_revision_of(old self, revisions, self, result)
+  } else {
+    @plan() == (old self).plan()
+  }
+
+  @revise([:add_edge(from, to, delay)])
+}
+
+// Removes a node, and all of its edges with it.
+pub fn Schedule.remove_node(edit self, node: Int) -> ignorable List<Effect> fails Problem {
+  spec revisions = [Revision.remove_node(node)]
+  claim succeeds == revising.is_valid_batch((old self).plan(), revisions)
+  claim if succeeds {
+    is_revision_of(old self, revisions, self, result)
+  } else {
+    @plan() == (old self).plan()
+  }
+
+  @revise([:remove_node(node)])
+}
+
+pub fn Schedule.remove_edge(edit self, edge: Int) -> ignorable List<Effect> fails Problem {
+  spec revisions = [Revision.remove_edge(edge)]
+  claim succeeds == revising.is_valid_batch((old self).plan(), revisions)
+  claim if succeeds {
+    is_revision_of(old self, revisions, self, result)
+  } else {
+    @plan() == (old self).plan()
+  }
+
+  @revise([:remove_edge(edge)])
+}
+
 // Whether the plan has had these edits and no others, and the report is exact and in order.
 pub spec fn is_result_of(
   before: Schedule,
@@ -208,6 +293,86 @@ proof fn report_follows_paths(changes: [Change], was: Timing, now: Timing) {
   } by {
     prove every later, to in path.nodes {
       every earlier in 0..later { now.network.rank(path.nodes[earlier]) < now.network.rank(to) }
+    } by {
+      path_moves_on(now, path, earlier, later)
+    }
+  }
+}
+
+// Whether the plan has had these revisions and no others, and the report is exact and in order.
+pub spec fn is_revision_of(
+  before: Schedule,
+  revisions: [Revision],
+  after: Schedule,
+  effects: [Effect],
+) -> Bool {
+  after.plan() == revising.revised_by_all(before.plan(), revisions)
+    and are_exact_effects(effects, before, after)
+    and effects_follow_paths(effects, after.plan())
+}
+
+// Whether a report has each node that was added, removed or changed, once and with the right times,
+// and no other.
+pub spec fn are_exact_effects(effects: [Effect], before: Schedule, after: Schedule) -> Bool {
+  effects.all_distinct(effect => effect.node())
+    and (every effect in effects { effect_on(effect.node(), before, after) == effect })
+    and every node in 0..after.plan().nodes.size {
+      effect_on(node, before, after) is none or any effect in effects { effect.node() == node }
+    }
+}
+
+pub spec fn effect_on(node: Int, before: Schedule, after: Schedule) -> Effect? {
+  if not Int.min_value() <= node <= Int.max_value() { return none }
+  match (before.has_node(node), after.has_node(node)) {
+    (false, false) => none
+    (false, true) => :added(node, after.times(node))
+    (true, false) => :removed(node, before.times(node))
+    (true, true) if before.times(node) == after.times(node) => none
+    (true, true) => :changed(Change { node, before: before.times(node), after: after.times(node) })
+  }
+}
+
+pub spec fn effects_follow_paths(effects: [Effect], plan: Plan) -> Bool {
+  opaque
+  every path: Path {
+    if answers.is_path(plan, path) { effects_follow_path(effects, path) }
+  }
+}
+
+pub spec fn effects_follow_path(effects: [Effect], path: Path) -> Bool {
+  every later, to in path.nodes {
+    every earlier in 0..later {
+      every j, effect in effects {
+        every i in 0..j {
+          effects[i].node() != to or effect.node() != path.nodes[earlier]
+        }
+      }
+    }
+  }
+}
+
+// `loose` is the timing that the batch was made on, which may have been laid out for it.
+proof fn effects_are_exact(effects: [Effect], before: Schedule, loose: Timing, after: Schedule) {
+  require loose.network.plan == before.plan() and are_exact(effects, loose, after.timing)
+  claim are_exact_effects(effects, before, after) and effects_follow_paths(effects, after.plan())
+
+  prove every node in 0..before.plan().nodes.size {
+    not before.has_node(node) or loose.has_times(node, before.times(node))
+  } by {
+    if before.has_node(node) {
+      lengths_agree(before.timing, loose, :forward, node)
+      lengths_agree(before.timing, loose, :backward, node)
+    }
+  }
+
+  now = after.timing
+  prove every path: Path {
+    if answers.is_path(now.network.plan, path) { effects_follow_path(effects, path) }
+  } by {
+    prove every later, to in path.nodes {
+      every earlier in 0..later {
+        now.network.rank(path.nodes[earlier]) < now.network.rank(to) and after.has_node(to)
+      }
     } by {
       path_moves_on(now, path, earlier, later)
     }

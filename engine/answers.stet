@@ -11,6 +11,17 @@ pub fn Times.slack(self) -> Int { @latest - @earliest }
 
 pub data Change { node: Int, before: Times, after: Times }
 
+// What a batch of revisions did to a node. An added node comes with the times that it has, and a
+// removed one with those that it had.
+pub type Effect = added(Int, Times) | removed(Int, Times) | changed(Change)
+
+pub fn Effect.node(self) -> Int {
+  match self {
+    :added(node, _) | :removed(node, _) => node
+    :changed(change) => change.node
+  }
+}
+
 // A path from a start to an end. `edges[i]` leads from `nodes[i]` to `nodes[i + 1]`. The slack is
 // the end's deadline, less the start's release time and the edges' delays.
 pub data Path { slack: Int, nodes: List<Int>, edges: List<Int> }

@@ -6,7 +6,7 @@
 
 part proofs/merges
 
-import ./arcs { Arcs }
+import ./arcs { Arcs, Spot, has_spot }
 import ./network { Network, about_order, about_row, about_slot, is_int, link_has_a_slot }
 import ./ranking { Ranking, top_is_best }
 import ./sweep { about_inputs, best_slot_is_longest, is_safe, length_by, opposite_of }
@@ -32,7 +32,8 @@ inline fn threshold(inputs: Arcs) -> Int {
   if inputs.is_loose { min_loose_inputs } else { min_inputs }
 }
 
-// `changed` has the blocks whose places in the ranking may be wrong, and may repeat them.
+// `changed` has the blocks whose places in the ranking may be wrong, and may repeat them. If the
+// row has grown or shrunk, it also has those that are new or gone.
 type Merge { blocks: Ranking, changed: List<Int> = [] }
 
 fn Merge.new(inputs: Arcs, lengths: [Int], position: Int) -> Merge {
@@ -73,11 +74,16 @@ fn Merge.catch_up(edit self, inputs: Arcs, lengths: [Int], position: Int) {
   claim @tracks(inputs, lengths, position) and @changed.is_empty()
   claim never panics
 
+  if @changed.is_empty() { return }
+  count = (inputs.end(position) - inputs.start(position)).ceil_div(block_size)
+  @blocks.resize(count)
   while @changed.pop() is some(block) {
-    invariant @tracks(inputs, lengths, position)
+    invariant @tracks(inputs, lengths, position) and @blocks.size() == count
     decreases @changed.size
 
-    @blocks.set(block, read_block(inputs, lengths, position, block))
+    if 0 <= block < count {
+      @blocks.set(block, read_block(inputs, lengths, position, block))
+    }
   }
 }
 
@@ -88,6 +94,7 @@ pub type Merges {
   behind: List<Int>,      // This has each merge that isn't ranked, or has blocks that have changed.
 }
   claim every position, _ in @ranked { @is_ranked.get(position) == true }
+  claim every position in @behind { 0 <= position < @is_ranked.size }
   claim every position, merge in @ranked { merge.changed.is_empty() or @behind.has(position) }
 
 // Finds the merges, and leaves them for `catch_up` to rank.
@@ -105,6 +112,14 @@ pub fn Merges.new(inputs: Arcs, size: Size) -> Merges {
   }
 
   Merges { ranked: Map(), is_ranked: List.filled(size, false), behind }
+}
+
+// Makes room for new positions.
+pub fn Merges.grow_to(edit self, size: Size) {
+  proved require @size() <= size
+  claim @size() == size and @has_noted_since(old self)
+
+  @is_ranked.grow_to(size, false)
 }
 
 pub inline fn Merges.is_empty(self) -> Bool { @ranked.is_empty() }
@@ -149,9 +164,19 @@ pub fn Merges.catch_up(edit self, network: Network, direction: Direction, length
     invariant @size() == lengths.size and @tracks(rows, lengths)
     decreases @behind.size
 
-    _ = @longest(network, direction, lengths, position)
+    if is_merge(network.inputs(direction), position) {
+      _ = @longest(network, direction, lengths, position)
+    } else {
+      @forget(position)
+    }
+
     _ = @behind.pop()
   }
+}
+
+inline fn Merges.forget(edit self, position: Int) {
+  _ = @ranked.swap_remove(position)
+  @is_ranked[position] = false
 }
 
 // A merge's blocks, ranked by their longest routes.
@@ -175,20 +200,35 @@ pub fn Merges.note_link(
   claim @only_noted_since(old self) and @will_read(network, direction, link)
   claim never panics
 
+  if not @ranked.has(position) { return }
+  inputs = network.inputs(direction)
+  proof link_has_a_slot(network, direction, link)
+  proof about_order(network, direction, position)
+  @note_block(position, (inputs.find(position, link) - inputs.start(position)) / block_size)
+}
+
+// Notes that a row has gained, lost or changed an arc. That may make it a merge, or unmake one.
+pub fn Merges.note_spot(edit self, inputs: Arcs, spot: Spot) {
+  proved require 0 <= spot.position < @size() and @size() == inputs.rows()
+  claim @only_noted_since(old self) and @knows_of(inputs, spot)
+
+  if @ranked.has(spot.position) {
+    @note_block(spot.position, spot.place / block_size)
+  } else if is_merge(inputs, spot.position) {
+    @behind.push(spot.position)
+  }
+}
+
+inline fn Merges.note_block(edit self, position: Int, block: Int) {
+  claim @only_noted_since(old self) and @will_read_block(position, block)
+  claim never panics
+
   edit merge = @ranked.get(position) else return
   if merge.changed.is_empty() { @behind.push(position) }
 
   // By now it's quicker to read the whole row than to go on finding the blocks that change.
-  if merge.changed.size >= merge.blocks.count() {
-    _ = @ranked.swap_remove(position)
-    @is_ranked[position] = false
-    return
-  }
-
-  inputs = network.inputs(direction)
-  proof link_has_a_slot(network, direction, link)
-  proof about_order(network, direction, position)
-  merge.changed.push((inputs.find(position, link) - inputs.start(position)) / block_size)
+  if merge.changed.size >= merge.blocks.count() { return @forget(position) }
+  merge.changed.push(block)
 }
 
 // Notes that every route that leaves a position is changing.

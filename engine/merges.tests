@@ -1,8 +1,10 @@
-import critpath { Edit, Node, Plan, Schedule }
+import critpath { Edit, Node, Plan, Revision, Schedule }
 import random { Rng }
+import ./proposal { Proposal }
+import ./shifts { find_shifts }
 import ./sweep { Sweep }
 import /tests/pair { Pair }
-import /tests/samples { Spread, draw }
+import /tests/samples { Spread, draw, ladder }
 
 // Branches of two steps lead from the start to node 1, and most of them lead on to node 2 as well.
 // So the start, node 1 and node 2 are merges, or are just too narrow to be.
@@ -67,6 +69,7 @@ fn expect_up_to_date(sweep: Sweep, network: Network) {
     if not is_merge(inputs, position) { continue }
     merge = sweep.merges.ranked[position]
     fresh = Merge.new(inputs, sweep.lengths, position)
+    expect merge.blocks.count() == fresh.blocks.count()
     for block in 0..fresh.blocks.count() {
       expect merge.blocks.entry(block) == fresh.blocks.entry(block)
     }
@@ -86,5 +89,34 @@ test "every merge is ranked from the start, and after edits that don't revisit i
 
     _ = sweep.settle(network, [])
     expect_up_to_date(sweep, network)
+  }
+}
+
+test "a row is ranked while it's a merge, as it gains and loses edges" {
+  var rng = random.new(each(1, 2, 3))
+  var network = Network.new(ladder(1, List.filled(each(1, min_loose_inputs), 0), 0, 0), :loose)
+  var sweep = Sweep.new(network, each(Direction.all))
+  for _ in 0..60 {
+    // Edge 0 always stays.
+    var edges = List.filled_by(network.plan.edges.size - 1, edge => edge + 1)
+    edges.retain(edge => network.plan.has_edge(edge))
+    rng.shuffle(edit edges)
+    var revisions =
+      edges.first_items([0, 1, 2, 70][rng.below(4)]).map(edge => Revision.remove_edge(edge))
+    for _ in 0..[0, 1, 2, 70][rng.below(4)] { revisions.push(:add_edge(0, 1, draw(edit rng, 20))) }
+
+    was = copy network
+    proposal = Proposal.new(network, revisions)
+    (shifts, patch) = (find_shifts(proposal), proposal.into_patch())
+    (inputs, outputs) = network.revise(patch, shifts)
+    sweep.note_spots(
+      network,
+      if sweep.direction is :forward { inputs } else { outputs },
+      proof_only(was),
+    )
+    _ = sweep.settle(network, [])
+    expect_up_to_date(sweep, network)
+    expect sweep.lengths.max()
+      == network.plan.edges.filter(edge => edge.from == 0).map(edge => edge.delay).max()
   }
 }

@@ -351,6 +351,8 @@ fn link_stand_ins(
   }
 }
 
+pub fn Network.into_plan(take self) -> Plan { take @plan }
+
 pub inline fn Network.is_loose(self) -> Bool { @incoming.is_loose }
 
 // The position of a bundle's stand-in.

@@ -96,6 +96,26 @@ pub fn Ranking.remove_last(edit self) {
   if place < last { lift(edit @entries, edit @places, place, moved) }
 }
 
+// Removes the last items, or adds some with the least length that there is.
+pub fn Ranking.resize(edit self, size: Size) {
+  proved require size <= 1 << 31
+  claim @size() == size
+  claim every item in 0..min(size, (old self).size()) { @length(item) == (old self).length(item) }
+  claim never panics
+  claim terminates
+
+  while @entries.size != size {
+    invariant min(size, (old self).size()) <= @size()
+    invariant every item in 0..min(size, (old self).size()) {
+      @length(item) == (old self).length(item)
+    }
+
+    decreases (@size() - size).abs()
+
+    if @entries.size < size { @push(Int.min_value()) } else { @remove_last() }
+  }
+}
+
 // The entries just below an item. Each item but the best is just below one other, which is better.
 pub fn Ranking.below(self, item: Int) -> [Entry] {
   proved require 0 <= item < @size()

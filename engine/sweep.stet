@@ -6,11 +6,11 @@
 
 part proofs/sweep
 
-import ./arcs { Arcs }
+import ./arcs { Arcs, Spot, has_spot }
 import ./lineup { Lineup }
-import ./merges { Merges, is_merge, still_tracks }
+import ./merges { Merges, can_read, is_merge, still_tracks, still_tracks_rows }
 import ./network {
-  EditedArc, Network, about_link, about_order, about_position, about_row, about_slot,
+  EditedArc, Network, about_link, about_order, about_position, about_row, about_slot, has_position,
   height_is_bounded, is_int, link_has_a_slot,
 }
 import ./plan { Edge, Plan, is_edge }
@@ -201,6 +201,36 @@ pub fn Sweep.note_arc(edit self, network: Network, arc: EditedArc) {
   if arc.after == arc.before { return }
   @merges.note_link(network, @direction, target, arc.link)
   if @matters(arrival) { @note(network, target) }
+}
+
+// A new position has this length at first. No route is so short, so it always counts as a move.
+pub const unsettled = -(3 << 61)
+
+// Notes that the network has been revised, and that its inputs have changed at these spots.
+pub fn Sweep.note_spots(edit self, network: Network, spots: [Spot], was: ProofOnly<Network>) {
+  proved require @is_current(was) and network.extends(was)
+  proved require network.differs_only_at(was, @direction, spots)
+  claim @direction == old @direction and is_grown(old @lengths, @lengths)
+  claim @fits(network) and @tracks(network) and @covers(network.core)
+
+  @lengths.grow_to(network.nodes.size, unsettled)
+  @merges.grow_to(network.nodes.size)
+  @lineup = proof_only(network.lineup)
+  if @stale.room() < network.lineup.span() { @stale = Worklist.new(network.lineup.span()) }
+
+  spec grown = self
+  inputs = network.inputs(@direction)
+  for at, spot in spots {
+    invariant @only_noted_since(grown) and @merges.only_noted_since(grown.merges)
+    invariant every done in spots[..at] {
+      @is_stale(done.position) and @merges.knows_of(inputs, done)
+    }
+
+    @merges.note_spot(inputs, spot)
+    @note(network, spot.position)
+  }
+
+  proof spots_are_covered(old self, self, was, network, spots)
 }
 
 // A route whose length has changed, with the greater of its old length and its new one.

@@ -2,15 +2,22 @@
 
 part proofs/timing
 
-import ./answers { Change, Times }
+import ./answers { Change, Effect, Times }
+import ./arcs { Spot }
 import ./bundles { Bundle }
+import ./effects { add_remaining, are_exact, list_removed }
 import ./ends { Ends }
+import ./lineup { Shift }
 import ./network {
-  Layout, Network, about_link, about_strand, both, edge_moves_on, height_is_bounded, keeps_jobs,
+  Layout, Network, about_link, about_plan_edge, are_inside, has_position, is_checked, about_strand,
+  both, edge_moves_on, height_is_bounded, keeps_jobs,
 }
 import ./plan { Edge, Edit, Plan, edited, edited_by_all, is_edge, is_node, is_valid_edit }
+import ./proposal { Patch, Proposal }
 import ./ranking { top_is_best }
 import ./report
+import ./revision { Revision, has_loop, is_loop, is_valid_batch, keeps_numbers, revised_by_all }
+import ./shifts { find_shifts }
 import ./sweep { Move, Sweep, edit_is_tracked, has_move, still_fits }
 import ./walks { Direction, arrival, is_origin, is_settled, source_of, target_of }
 
@@ -149,6 +156,87 @@ inline fn make_edit(
       backward.note(network, network.positions[node])
       proof limits_are_covered(old forward, forward, old network, network)
     }
+  }
+}
+
+// Lays the plan out again, so that it can be revised. The old layout is freed first.
+pub fn Timing.loosen(edit self) {
+  claim @network.is_loose() and @network.plan == old @network.plan
+
+  empty = Timing.new(Plan {}) catch _ { panic("an empty plan is accepted") }
+  plan = replace(edit self, empty).into_plan()
+  self = Timing.new(plan, :loose) catch _ { panic("a schedule's own plan is accepted") }
+}
+
+fn Timing.into_plan(take self) -> Plan { (take @network).into_plan() }
+
+// Judges a batch of revisions, and if it keeps to the rules, makes them and reports their effect.
+pub fn Timing.revise(edit self, revisions: [Revision]) -> List<Effect> {
+  proved require @network.is_loose()
+  claim succeeds == is_valid_batch(old @network.plan, revisions)
+  claim if succeeds {
+    @network.plan == revised_by_all(old @network.plan, revisions)
+      and keeps_numbers(old @network.plan, @network.plan)
+      and are_exact(result, old self, self)
+  } else {
+    identical(self, old self)
+  }
+
+  proposal = Proposal.new(@network, revisions)
+  proposal.check_delays()
+  shifts = find_shifts(proposal)
+  proposal.check_starts_and_ends()
+
+  patch = proposal.into_patch()
+  effects = @make_patch(patch, shifts)
+  proof has_no_loop(@network)
+  effects
+}
+
+fn Timing.make_patch(edit self, patch: Patch, shifts: [Shift]) -> List<Effect> {
+  proved require @network.is_loose() and patch.fits(@network.plan) and is_checked(patch.plan)
+  proved require keeps_numbers(@network.plan, patch.plan)
+  claim @network.plan == patch.plan and are_exact(result, old self, self)
+
+  var effects = list_removed(self, patch)
+  first_new = @network.plan.nodes.size
+  (inputs, outputs) = @network.revise(patch, shifts)
+  @forward.note_spots(@network, inputs, proof_only(old @network))
+  @backward.note_spots(@network, outputs, proof_only(old @network))
+
+  spec start = Lengths { forward: @forward.lengths, backward: @backward.lengths }
+  prove every length in start.backward { length > Int.min_value() }
+  forward_moves = @forward.settle(@network, @backward.lengths)
+  backward_moves = @backward.settle(@network, @forward.lengths)
+  @ends.grow_to(@network.nodes.size)
+  rank_ends(edit @ends, @network, @forward, @backward, forward_moves)
+  rank_ends(edit @ends, @network, @forward, @backward, backward_moves)
+  find_ends(edit @ends, @network, @forward, @backward, outputs)
+
+  moved = report.merge_moves(self, forward_moves, backward_moves, proof_only(start))
+  add_remaining(
+    edit effects,
+    self,
+    moved,
+    first_new,
+    patch,
+    proof_only(old self),
+    proof_only(start),
+  )
+  effects
+}
+
+// Sees which positions are ends, of those whose edges or deadlines have changed.
+fn find_ends(edit ends: Ends, network: Network, forward: Sweep, backward: Sweep, spots: [Spot]) {
+  proved require ends.room() == network.nodes.size and are_inside(spots, network.nodes.size)
+  claim ends.room() == (old ends).room()
+  claim ranks_spots(old ends, ends, network, forward.lengths, backward.lengths, spots)
+
+  for at, Spot { position, .. } in spots {
+    invariant ends.room() == network.nodes.size
+    invariant ranks_spots(old ends, ends, network, forward.lengths, backward.lengths, spots[..at])
+
+    ends.put(position, end_length(network, forward, backward, position))
   }
 }
 

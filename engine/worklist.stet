@@ -22,6 +22,9 @@ pub fn Worklist.new(limit: Size) -> Worklist {
   }
 }
 
+// The numbers below this can be added.
+pub fn Worklist.room(self) -> Int { 64 * @words.size }
+
 pub inline fn Worklist.add(edit self, number: Int) {
   proved require 0 <= number < @room()
   claim @room() == (old self).room()
@@ -129,9 +132,6 @@ inline fn Worklist.remove_lowest(edit self, word: Int, bits: u64) {
 // The rest of this file is for proofs, and is never compiled.
 
 pub spec fn Worklist.has(self, number: Int) -> Bool { has_number(@words, number) }
-
-// The numbers below this can be added.
-pub spec fn Worklist.room(self) -> Int { 64 * @words.size }
 
 pub spec fn Worklist.is_empty(self) -> Bool {
   every number: Int { not @has(number) }

@@ -2,7 +2,7 @@
 // package's data types and none of its code.
 
 import critpath {
-  Change, Edge, Edit, Path, Plan, Problem, Revision, Times, removed_edge, removed_node,
+  Change, Edge, Edit, Effect, Path, Plan, Problem, Revision, Times, removed_edge, removed_node,
 }
 
 // A path from a start to an end.
@@ -148,6 +148,33 @@ pub fn is_loop(plan: Plan, nodes: [Int]) -> Bool {
   not nodes.is_empty() and Set.of(nodes).size == nodes.size and every at, node in nodes {
     plan.edges.any(edge => edge.from == node and edge.to == nodes[(at + 1) % nodes.size])
   }
+}
+
+pub fn has_loop(plan: Plan) -> Bool {
+  // An edge can't be in a loop if no other leads to it.
+  var edges = plan.edges.filter(edge => edge != removed_edge)
+  while edges.find_where(edge => not edges.any(other => other.to == edge.from)) is some(at) {
+    _ = edges.remove(at)
+  }
+
+  not edges.is_empty()
+}
+
+// The nodes that were added, removed or changed between two plans, in the order of their numbers.
+pub fn effects(before: Plan, after: Plan) -> List<Effect> {
+  (was, now) = (all_times(before), all_times(after))
+  var found = List<Effect>()
+  for node in 0..after.nodes.size {
+    match (has_node(before, node), has_node(after, node)) {
+      (false, true) => found.push(:added(node, now[node]))
+      (true, false) => found.push(:removed(node, was[node]))
+      (true, true) if was[node] != now[node] =>
+        found.push(:changed(Change { node, before: was[node], after: now[node] }))
+      else => {}
+    }
+  }
+
+  found
 }
 
 // The nodes whose times differ between two plans, in the order of their numbers.

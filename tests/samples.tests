@@ -129,13 +129,18 @@ pub fn random_edits(edit rng: random.Rng, plan: Plan, spread: Spread) -> List<Ed
   var edits = List<Edit>()
   for _ in 0..rng.below(5) {
     value = draw(edit rng, spread)
-    var choices = List.filled_by(plan.edges.size, edge => Edit.delay(edge, value))
+    var choices = List<Edit>()
+    for edge in 0..plan.edges.size {
+      if plan.has_edge(edge) { choices.push(:delay(edge, value)) }
+    }
+
     for number, node in plan.nodes {
+      if node == removed_node { continue }
       if node.release is not none { choices.push(:release(number, value)) }
       if node.deadline is not none { choices.push(:deadline(number, value)) }
     }
 
-    edits.push(choices[rng.below(choices.size)])
+    edits.push(rng.choice(choices) else break)
   }
 
   edits

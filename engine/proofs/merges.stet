@@ -46,10 +46,11 @@ pub spec fn are_ranked(blocks: Ranking, inputs: Arcs, lengths: [Int], position: 
 // Whether each block is ranked by its longest route, or will be read again.
 spec fn Merge.tracks(self, inputs: Arcs, lengths: [Int], position: Int) -> Bool {
   opaque
-  @blocks.size() == block_count(inputs, position)
-    and (every block in @changed { 0 <= block < @blocks.size() })
-    and every block in 0..@blocks.size() {
-      @changed.has(block) or is_longest_in(inputs, lengths, position, block, @blocks.length(block))
+  (@blocks.size() == block_count(inputs, position) or not @changed.is_empty())
+    and every block in 0..block_count(inputs, position) {
+      @changed.has(block)
+        or (block < @blocks.size()
+          and is_longest_in(inputs, lengths, position, block, @blocks.length(block)))
     }
 }
 
@@ -58,9 +59,7 @@ pub spec fn Merges.size(self) -> Int { @is_ranked.size }
 spec fn Merges.has(self, position: Int) -> Bool { @ranked.has(position) or @behind.has(position) }
 
 pub spec fn Merges.has_all(self, inputs: Arcs) -> Bool {
-  every position: Int {
-    @has(position) == (0 <= position < @size() and has_many(inputs, position))
-  }
+  every position in 0..@size() { @has(position) or not has_many(inputs, position) }
 }
 
 pub spec fn Merges.tracks(self, inputs: Arcs, lengths: [Int]) -> Bool {
@@ -78,8 +77,18 @@ pub spec fn Merges.is_caught_up(self) -> Bool { @behind.is_empty() }
 pub spec fn Merges.will_read(self, network: Network, direction: Direction, link: Int) -> Bool {
   edge = network.core.edges.get(link) else return true
   position = target_of(edge, direction)
+  slot = network.slot_of(direction, link)
+  @will_read_block(position, block_of(network.inputs(direction), position, slot))
+}
+
+pub spec fn Merges.will_read_block(self, position: Int, block: Int) -> Bool {
   merge = @ranked.get(position) else return true
-  merge.changed.has(block_of(network.inputs(direction), position, network.slot_of(direction, link)))
+  merge.changed.has(block)
+}
+
+pub spec fn Merges.knows_of(self, inputs: Arcs, spot: Spot) -> Bool {
+  @will_read_block(spot.position, spot.place / block_size)
+    and (@has(spot.position) or not has_many(inputs, spot.position))
 }
 
 spec fn Merge.only_noted_since(self, was: Merge) -> Bool {
@@ -87,8 +96,11 @@ spec fn Merge.only_noted_since(self, was: Merge) -> Bool {
 }
 
 pub spec fn Merges.only_noted_since(self, earlier: Merges) -> Bool {
-  @size() == earlier.size()
-    and (every position: Int { @has(position) or not earlier.has(position) })
+  @size() == earlier.size() and @has_noted_since(earlier)
+}
+
+pub spec fn Merges.has_noted_since(self, earlier: Merges) -> Bool {
+  (every position: Int { @has(position) or not earlier.has(position) })
     and every position, merge in @ranked {
       earlier.ranked.get(position) is some(was) and merge.only_noted_since(was)
     }
@@ -188,4 +200,116 @@ proof fn merge_still_tracks(
   }
 
   claim now.tracks(inputs, lengths, position)
+}
+
+// So can the rows, if each spot that this changes has been noted.
+pub proof fn still_tracks_rows(
+  was: Merges,
+  now: Merges,
+  old_inputs: Arcs,
+  inputs: Arcs,
+  earlier: [Int],
+  lengths: [Int],
+  spots: [Spot],
+) {
+  require was.tracks(old_inputs, earlier) and now.has_noted_since(was)
+  require was.size() == old_inputs.rows()
+    and was.size() <= now.size()
+    and now.size() == inputs.rows()
+  require old_inputs.is_loose and inputs.is_loose and inputs.differs_only_at(old_inputs, spots)
+  require every spot in spots { now.knows_of(inputs, spot) }
+  require earlier.is_prefix_of(lengths)
+  require every position in 0..was.size() { can_read(old_inputs, earlier, position) }
+  require every position in 0..now.size() { inputs.size_at(position) >= 0 }
+  claim now.tracks(inputs, lengths)
+
+  prove every position in 0..now.size() { now.has(position) or not has_many(inputs, position) } by {
+    place = min_loose_inputs - 1
+    prove inputs.is_same_at(old_inputs, position, place) or has_spot(spots, position, place)
+  }
+
+  prove every position, merge in now.ranked { merge.tracks(inputs, lengths, position) } by {
+    prove every place in 0..1 << 32 {
+      inputs.is_same_at(old_inputs, position, place) or merge.changed.has(place / block_size)
+    }
+
+    merge_tracks_its_row(
+      was.ranked[position],
+      merge,
+      position,
+      old_inputs,
+      inputs,
+      earlier,
+      lengths,
+    )
+  }
+}
+
+proof fn merge_tracks_its_row(
+  was: Merge,
+  now: Merge,
+  position: Int,
+  old_inputs: Arcs,
+  inputs: Arcs,
+  earlier: [Int],
+  lengths: [Int],
+) {
+  require was.tracks(old_inputs, earlier, position) and now.only_noted_since(was)
+  require can_read(old_inputs, earlier, position) and earlier.is_prefix_of(lengths)
+  require position < inputs.rows() and inputs.size_at(position) >= 0
+  require every place in 0..1 << 32 {
+    inputs.is_same_at(old_inputs, position, place) or now.changed.has(place / block_size)
+  }
+
+  claim now.tracks(inputs, lengths, position)
+
+  (size, old_size) = (inputs.size_at(position), old_inputs.size_at(position))
+  prove size == old_size or not inputs.is_same_at(old_inputs, position, min(size, old_size))
+  prove every block in 0..block_count(inputs, position) {
+    now.changed.has(block)
+      or (block < block_count(old_inputs, position)
+        and is_longest_in(inputs, lengths, position, block, was.blocks.length(block)))
+  } by {
+    if not now.changed.has(block) {
+      prove inputs.is_same_at(old_inputs, position, block * block_size)
+      block_is_kept(position, block, was.blocks.length(block), old_inputs, inputs, earlier, lengths)
+    }
+  }
+}
+
+proof fn block_is_kept(
+  position: Int,
+  block: Int,
+  length: Int,
+  old_inputs: Arcs,
+  inputs: Arcs,
+  earlier: [Int],
+  lengths: [Int],
+) {
+  require can_read(old_inputs, earlier, position) and earlier.is_prefix_of(lengths)
+  require position < inputs.rows() and block >= 0
+  require is_longest_in(old_inputs, earlier, position, block, length)
+  require every place in block * block_size..(block + 1) * block_size {
+    inputs.is_same_at(old_inputs, position, place)
+  }
+
+  claim is_longest_in(inputs, lengths, position, block, length)
+
+  (start, old_start) = (inputs.start_at(position), old_inputs.start_at(position))
+  (first, end) = (block * block_size, (block + 1) * block_size)
+  prove every slot in start + first..min(start + end, inputs.end_at(position)) {
+    length_by(lengths, inputs, slot) <= length
+  } by {
+    prove inputs.is_same_at(old_inputs, position, slot - start)
+    prove length_by(lengths, inputs, slot)
+      == length_by(earlier, old_inputs, slot - start + old_start)
+  }
+
+  prove every slot in old_start + first..min(old_start + end, old_inputs.end_at(position)) {
+    slot - old_start + start < inputs.end_at(position)
+      and length_by(lengths, inputs, slot - old_start + start)
+        == length_by(earlier, old_inputs, slot)
+  } by {
+    prove inputs.is_same_at(old_inputs, position, slot - old_start)
+  }
 }

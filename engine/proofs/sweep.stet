@@ -687,3 +687,108 @@ pub proof fn edit_is_tracked(was: Sweep, now: Sweep, before: Network, after: Net
 
   still_tracks(was.merges, now.merges, now.direction, before, after, was.lengths, now.lengths)
 }
+
+pub spec fn is_grown(before: [Int], after: [Int]) -> Bool {
+  before.is_prefix_of(after)
+    and every position in before.size..after.size { after[position] == unsettled }
+}
+
+proof fn spots_are_covered(was: Sweep, now: Sweep, before: Network, after: Network, spots: [Spot]) {
+  spec direction = was.direction
+  spec inputs = after.inputs(direction)
+
+  require was.is_current(before) and after.extends(before)
+  require after.differs_only_at(before, direction, spots)
+  require now.direction == direction and now.follows(after) and now.has_room()
+  require is_grown(was.lengths, now.lengths)
+  require now.merges.has_noted_since(was.merges) and now.merges.size() == now.lengths.size
+  require every spot in spots {
+    now.is_stale(spot.position) and now.merges.knows_of(inputs, spot)
+  }
+
+  claim now.fits(after) and now.tracks(after) and now.covers(after.core)
+
+  prove every position in 0..now.lengths.size {
+    now.is_stale(position) or is_settled(after.core, direction, now.lengths, position)
+  } by {
+    if not has_position(spots, position) {
+      prove every place in 0..1 << 32 {
+        inputs.is_same_at(before.inputs(direction), position, place)
+      }
+
+      same_row_stays_settled(before, after, direction, was.lengths, now.lengths, position)
+    }
+  }
+
+  prove every position in 0..was.lengths.size {
+    can_read(before.inputs(direction), was.lengths, position)
+  } by {
+    about_inputs(before, direction, was.lengths, position)
+  }
+
+  prove every position in 0..now.lengths.size { inputs.size_at(position) >= 0 } by {
+    about_row(after, direction, position)
+  }
+
+  old_inputs = before.inputs(direction)
+  still_tracks_rows(was.merges, now.merges, old_inputs, inputs, was.lengths, now.lengths, spots)
+}
+
+proof fn same_row_stays_settled(
+  before: Network,
+  after: Network,
+  direction: Direction,
+  earlier: [Int],
+  lengths: [Int],
+  position: Int,
+) {
+  spec old_inputs = before.inputs(direction)
+  spec inputs = after.inputs(direction)
+
+  require after.extends(before) and after.has_node_of(before, position)
+  require earlier.size == before.nodes.size and earlier.is_prefix_of(lengths)
+  require is_settled(before.core, direction, earlier, position)
+  require every place in 0..1 << 32 { inputs.is_same_at(old_inputs, position, place) }
+
+  claim is_settled(after.core, direction, lengths, position)
+
+  about_position(before, position)
+  about_position(after, position)
+  prove every number, link in after.core.edges {
+    if target_of(link, direction) == position { before.core.edges.get(number) == link }
+  } by {
+    if target_of(link, direction) == position { link_is_kept(after, before, direction, number) }
+  }
+
+  prove every number, link in before.core.edges {
+    if target_of(link, direction) == position {
+      after.core.edges.get(number) == link and 0 <= source_of(link, direction) < earlier.size
+    }
+  } by {
+    if target_of(link, direction) == position {
+      about_link(before, number)
+      link_is_kept(before, after, direction, number)
+    }
+  }
+}
+
+// If two networks have the same row for a link's target, they both have the link.
+proof fn link_is_kept(network: Network, other: Network, direction: Direction, number: Int) {
+  require 0 <= number < network.core.edges.size
+
+  spec position = target_of(network.core.edges[number], direction)
+  spec rows = network.inputs(direction)
+  spec other_rows = other.inputs(direction)
+
+  require 0 <= position < min(network.nodes.size, other.nodes.size)
+  require every place in 0..1 << 32 {
+    rows.is_same_at(other_rows, position, place) or other_rows.is_same_at(rows, position, place)
+  }
+
+  claim other.core.edges.get(number) == network.core.edges[number]
+
+  link_has_a_slot(network, direction, number)
+  place = network.slot_of(direction, number) - rows.start_at(position)
+  prove rows.is_same_at(other_rows, position, place) or other_rows.is_same_at(rows, position, place)
+  about_slot(other, direction, position, other_rows.start_at(position) + place)
+}

@@ -34,6 +34,42 @@ spec fn ranks_moves(was: Ends, ends: Ends, forward: [Int], backward: [Int], move
   }
 }
 
+spec fn ranks_spots(
+  was: Ends,
+  ends: Ends,
+  network: Network,
+  forward: [Int],
+  backward: [Int],
+  spots: [Spot],
+) -> Bool {
+  every position in 0..was.room() {
+    if has_position(spots, position) {
+      is_ranked_as(ends, position, network.has_deadline(position), forward, backward)
+    } else {
+      ends.length_at(position) == was.length_at(position)
+    }
+  }
+}
+
+proof fn has_no_loop(network: Network) {
+  claim not has_loop(network.plan)
+
+  prove every edges: List<Int> { not is_loop(network.plan, edges) } by {
+    if is_loop(network.plan, edges) { loop_moves_on(network, edges, edges.size - 1) }
+  }
+}
+
+proof fn loop_moves_on(network: Network, edges: [Int], at: Int) {
+  require is_loop(network.plan, edges) and 0 <= at < edges.size
+  decreases at
+
+  spec all = network.plan.edges
+  claim network.rank(all[edges[0]].from) < network.rank(all[edges[at]].to)
+
+  edge_moves_on(network, edges[at])
+  if at > 0 { loop_moves_on(network, edges, at - 1) }
+}
+
 // Whether a sweep only has to be settled to be current.
 spec fn is_pending(sweep: Sweep, direction: Direction, network: Network) -> Bool {
   opaque
@@ -156,6 +192,15 @@ pub proof fn about_position_length(timing: Timing, direction: Direction, positio
 pub proof fn about_placed(timing: Timing, direction: Direction, node: Int) {
   require timing.network.is_placed(node)
   claim timing.length(direction, node) == timing.placed_length(direction, node)
+}
+
+pub proof fn removed_node_rests(timing: Timing, node: Int) {
+  require 0 <= node < timing.network.plan.nodes.size and not is_node(timing.network.plan, node)
+  claim timing.length(:forward, node) == 0 and timing.length(:backward, node) == 0
+
+  network.about_node(timing.network, node)
+  about_position_length(timing, :forward, timing.network.positions[node])
+  about_position_length(timing, :backward, timing.network.positions[node])
 }
 
 pub proof fn about_end(timing: Timing, end: Int) {

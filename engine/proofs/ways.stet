@@ -305,9 +305,14 @@ pub proof fn path_moves_on(timing: Timing, path: Path, earlier: Int, later: Int)
 
   claim net.rank(path.nodes[earlier]) < net.rank(path.nodes[later])
   claim net.plan.nodes.get(path.nodes[earlier]) is some(node) and node.deadline is none
+  claim is_node(net.plan, path.nodes[later])
+
+  if later > 1 {
+    path_moves_on(timing, path, min(earlier, later - 2), later - 1)
+  }
 
   edge_moves_on(net, path.edges[later - 1])
-  if earlier + 1 < later { path_moves_on(timing, path, earlier, later - 1) }
+  about_plan_edge(net.plan, path.edges[later - 1])
 }
 
 pub proof fn path_has_one_way(search: Search, way: [Choice], path: Path) {

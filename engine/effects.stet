@@ -1,0 +1,181 @@
+// Lists the nodes that a batch of revisions added, removed or moved. Only the proofs use `was`,
+// which is the timing before the batch.
+
+import ./answers { Change, Effect }
+import ./network { about_loose }
+import ./plan { Plan, is_node, removed_node }
+import ./proposal { Patch }
+import ./report { differs, has_moved, is_move, is_true, lists_positions, position_of }
+import ./revision { keeps_numbers }
+import ./sweep { is_grown }
+import ./timing { Lengths, Timing, about_lengths, removed_node_rests }
+
+// The nodes that a patch is about to remove, with the times that they have.
+pub fn list_removed(timing: Timing, patch: Patch) -> List<Effect> {
+  proved require patch.fits(timing.network.plan)
+  claim lists_removed(result, timing, patch.plan)
+
+  var effects = List<Effect>()
+  for number, node in patch.nodes {
+    invariant effects.all_distinct(effect => effect.node())
+    invariant every effect in effects {
+      is_removal(effect, timing, patch.plan) and not _rest.has(effect.node())
+    }
+
+    invariant every each in 0..timing.network.plan.nodes.size {
+      if is_node(timing.network.plan, each) and not is_node(patch.plan, each) {
+        _rest.has(each) or names(effects, each)
+      }
+    }
+
+    if node == removed_node and timing.network.plan.has_node(number) {
+      effects.push(:removed(number, timing.times(number)))
+    }
+  }
+
+  effects
+}
+
+// Adds the nodes that remain, given the positions that have moved. Those include all the new ones.
+pub fn add_remaining(
+  edit effects: List<Effect>,
+  timing: Timing,
+  moved: [Change],
+  first_new: Int,
+  patch: Patch,
+  was: ProofOnly<Timing>,
+  start: ProofOnly<Lengths>,
+) {
+  proved require lists_removed(effects, was, timing.network.plan) and is_revised(was, timing, start)
+  proved require lists_positions(moved, start, timing, timing.network.lineup.span())
+  proved require first_new == was.network.plan.nodes.size
+  proved require patch.fits(was.network.plan) and patch.plan == timing.network.plan
+  claim are_exact(effects, was, timing)
+
+  effects.reserve(moved.size)
+  for at, change in moved {
+    invariant (old effects).is_prefix_of(effects) and are_true_in_order(effects, was, timing)
+    invariant every effect in effects {
+      effect is :removed(_, _) or every later in at..moved.size {
+        timing.network.rank(effect.node()) < timing.network.rank(moved[later].node)
+      }
+    }
+
+    invariant every done in moved[..at] {
+      not is_node(timing.network.plan, done.node) or names(effects, done.node)
+    }
+
+    proof about_move(change, was, timing, start)
+
+    // The patch is quicker to read than the plan. A node that was removed earlier never moves.
+    if patch.nodes.get(change.node) == removed_node { continue }
+    effects.push(
+      if change.node < first_new { :changed(change) } else { :added(change.node, change.after) }
+    )
+  }
+
+  prove every node in 0..timing.network.plan.nodes.size {
+    if is_affected(was, timing, node) { names(effects, node) }
+  } by {
+    if is_affected(was, timing, node) and is_node(timing.network.plan, node) {
+      affected_node_moves(was, timing, start, node)
+    }
+  }
+}
+
+// The rest of this file is for proofs, and is never compiled.
+
+pub spec fn names(effects: [Effect], node: Int) -> Bool {
+  any effect in effects { effect.node() == node }
+}
+
+pub spec fn is_affected(was: Timing, now: Timing, node: Int) -> Bool {
+  (before, after) = (is_node(was.network.plan, node), is_node(now.network.plan, node))
+  before != after or (after and differs(was, now, node))
+}
+
+pub spec fn is_removal(effect: Effect, was: Timing, plan: Plan) -> Bool {
+  effect is :removed(node, times)
+    and is_node(was.network.plan, node)
+    and not is_node(plan, node)
+    and was.has_times(node, times)
+}
+
+pub spec fn is_true_effect(effect: Effect, was: Timing, now: Timing) -> Bool {
+  (before, after) = (was.network.plan, now.network.plan)
+  match effect {
+    :removed(_, _) => is_removal(effect, was, after)
+    :added(node, times) =>
+      not is_node(before, node) and is_node(after, node) and now.has_times(node, times)
+    :changed(change) => is_node(before, change.node)
+      and is_node(after, change.node)
+      and is_true(change, was, now)
+      and change.before != change.after
+  }
+}
+
+pub spec fn lists_removed(effects: [Effect], was: Timing, plan: Plan) -> Bool {
+  effects.all_distinct(effect => effect.node())
+    and (every effect in effects { is_removal(effect, was, plan) })
+    and every node in 0..was.network.plan.nodes.size {
+      if is_node(was.network.plan, node) and not is_node(plan, node) { names(effects, node) }
+    }
+}
+
+pub spec fn are_true_in_order(effects: [Effect], was: Timing, now: Timing) -> Bool {
+  (every effect in effects { is_true_effect(effect, was, now) }) and every j in 0..effects.size {
+    every i in 0..j {
+      (earlier, later) = (effects[i].node(), effects[j].node())
+      earlier != later
+        and (effects[i] is :removed(_, _)
+          or (effects[j] is not :removed(_, _)
+            and now.network.rank(earlier) < now.network.rank(later)))
+    }
+  }
+}
+
+pub spec fn are_exact(effects: [Effect], was: Timing, now: Timing) -> Bool {
+  are_true_in_order(effects, was, now) and every node in 0..now.network.plan.nodes.size {
+    if is_affected(was, now, node) { names(effects, node) }
+  }
+}
+
+// Whether a timing has been revised, and its sweeps began with these lengths.
+pub spec fn is_revised(was: Timing, now: Timing, start: Lengths) -> Bool {
+  now.network.extends(was.network)
+    and keeps_numbers(was.network.plan, now.network.plan)
+    and is_grown(was.forward.lengths, start.forward)
+    and is_grown(was.backward.lengths, start.backward)
+    and start.forward.size == now.network.nodes.size
+    and start.backward.size == now.network.nodes.size
+}
+
+proof fn about_move(change: Change, was: Timing, now: Timing, start: Lengths) {
+  require is_revised(was, now, start) and is_move(change, start, now)
+
+  spec node = change.node
+  claim 0 <= node < now.network.plan.nodes.size and now.has_times(node, change.after)
+  claim node >= was.network.plan.nodes.size
+    or (is_node(was.network.plan, node) and was.has_times(node, change.before))
+  claim every other in 0..now.network.plan.nodes.size {
+    now.network.rank(other) == now.network.lineup.rank_at(now.network.positions[other])
+  }
+
+  about_loose(was.network)
+  about_loose(now.network)
+  if node >= was.network.plan.nodes.size { return }
+  if not is_node(was.network.plan, node) {
+    removed_node_rests(was, node)
+    removed_node_rests(now, node)
+  }
+}
+
+proof fn affected_node_moves(was: Timing, now: Timing, start: Lengths, node: Int) {
+  require is_revised(was, now, start) and is_affected(was, now, node)
+  require is_node(now.network.plan, node)
+  claim now.network.is_placed(node) and has_moved(start, now, now.network.positions[node])
+
+  about_loose(was.network)
+  about_loose(now.network)
+  about_lengths(now.network, now.forward, now.backward, now.network.positions[node])
+}

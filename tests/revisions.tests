@@ -1,0 +1,126 @@
+import critpath { Effect, Node, Plan, Problem, Revision, Schedule }
+import random
+import ./model
+import ./samples { Spread, diamond, random_edits, random_plan, random_revisions }
+
+// Makes a batch in both the schedule and the model's plan, and compares what they say of it.
+fn revise_both(edit schedule: Schedule, edit plan: Plan, revisions: [Revision]) {
+  var after = copy plan
+  at_its_turn = model.revise(edit after, revisions)
+  effects = schedule.revise(revisions) catch problem {
+    if at_its_turn is not none {
+      expect problem == at_its_turn
+    } else if problem is :cycle(nodes) {
+      expect model.is_loop(after, nodes)
+    } else {
+      expect model.faults(after).has(problem)
+    }
+
+    return
+  }
+
+  expect at_its_turn is none and model.faults(after) == [] and not model.has_loop(after)
+  expect effects.sorted_by(effect => effect.node()) == model.effects(plan, after)
+  for walk in model.all_walks(after) {
+    expect effects.filter_map(effect => walk.nodes.find(effect.node())).is_sorted()
+  }
+
+  plan = after
+}
+
+fn expect_answers_of(plan: Plan, schedule: Schedule) {
+  expect schedule.plan() == plan
+  for node, times in model.all_times(plan) {
+    expect schedule.has_node(node) == model.has_node(plan, node)
+    if schedule.has_node(node) { expect schedule.times(node) == times }
+  }
+
+  listed = schedule.paths().list()
+  expect listed.map(path => path.slack).is_sorted()
+  expect listed.sorted_by(path => (path.nodes[..], path.edges[..]))
+    == model.all_paths(plan).sorted_by(path => (path.nodes[..], path.edges[..]))
+}
+
+test "refusals, reports, times and paths agree with the model" (seed: u64, spread: Spread) {
+  var rng = random.new(seed), plan = random_plan(edit rng, spread), schedule = Schedule.new(plan)
+  for _ in 0..15 {
+    revise_both(edit schedule, edit plan, random_revisions(edit rng, plan, spread))
+    expect_answers_of(plan, schedule)
+
+    edits = random_edits(edit rng, plan, spread)
+    before = plan
+    model.apply(edit plan, edits)
+    expect schedule.apply(edits).sorted_by(change => change.node) == model.changes(before, plan)
+  }
+
+  expect_answers_of(plan, Schedule.new(schedule.plan()))
+}
+
+test "a refused batch changes nothing, and uses up no numbers" {
+  cases: List<(List<Revision>, Problem)> = [
+    ([:add_edge(0, 5, 1), :add_node(Node {})], :no_such_node(5)),
+    ([:remove_node(1), :remove_node(1)], :no_such_node(1)),
+    ([:remove_node(1), :no_release(1)], :no_such_node(1)),
+    ([:remove_node(1), :remove_edge(2)], :no_such_edge(2)),
+    ([:remove_edge(4), :delay(4, 1)], :no_such_edge(4)),
+    ([:remove_edge(Int.min_value())], :no_such_edge(Int.min_value())),
+    ([:add_node(critpath.removed_node)], :time_out_of_range(5)),
+    ([:release(1, (1 << 61) + 1), :no_release(1)], :time_out_of_range(1)),
+    ([:add_edge(0, 3, 1 << 60), :remove_edge(5)], :delay_out_of_range(5)),
+    (
+      [:delay(1, (1 << 62) / 5), :add_node(Node { release: 0, deadline: 0 })],
+      :delay_out_of_range(1),
+    ),
+    ([:add_edge(1, 1, 0)], :cycle([1])),
+    ([:add_node(Node { deadline: 0 })], :missing_release(5)),
+    ([:no_deadline(3)], :missing_deadline(3)),
+    ([:remove_edge(2)], :missing_deadline(1)),
+    ([:release(1, 0)], :not_a_start(1)),
+    ([:add_edge(4, 3, 0)], :not_an_end(4)),
+  ]
+
+  good: List<Revision> = [:add_node(Node { release: 0, deadline: 0 }), :add_edge(0, 3, 9)]
+  for (bad, problem) in cases {
+    var schedule = Schedule.new(diamond()), refusal: Problem? = none
+    _ = schedule.revise(good + bad) catch e { refusal = e }
+    expect refusal == problem and (schedule.next_node(), schedule.next_edge()) == (4, 4)
+    expect_answers_of(diamond(), schedule)
+  }
+}
+
+test "a batch may break the rules on its way, and may take away what isn't there" {
+  var schedule = Schedule.new(diamond())
+  expect schedule.revise([:add_edge(3, 0, 1), :add_edge(1, 1, 1), :remove_edge(4), :remove_edge(5)])
+    == []
+  expect schedule.revise([:no_release(0), :release(1, 5), :no_release(1), :release(0, 0)]) == []
+  expect schedule.revise([:no_release(3), :no_deadline(0)]) == [] and schedule.revise([]) == []
+  expect schedule.next_edge() == 6 and not schedule.has_edge(5)
+}
+
+test "a plan can be built from nothing, and taken apart again" {
+  var schedule = Schedule.new(Plan {})
+  times = critpath.Times { earliest: 0, latest: 0 }
+  for node in 0..3 {
+    expect schedule.add_node(release: 0, deadline: 0) == [Effect.added(node, times)]
+    expect schedule.remove_node(node) == [Effect.removed(node, times)]
+    expect schedule.paths().first() is none
+  }
+}
+
+test "the largest numbers don't overflow as a plan is turned round" {
+  sign = each(1, -1)
+  (time, delay) = (sign * (1 << 61), sign * (1 << 61))
+  var plan = Plan { nodes: [Node { release: time }, Node { deadline: -time }] }
+  plan.add_edge(0, 1, delay)
+
+  var schedule = Schedule.new(plan)
+  revise_both(edit schedule, edit plan, [
+    :remove_edge(0),
+    :add_edge(1, 0, delay),
+    :no_release(0),
+    :no_deadline(1),
+    :release(1, time),
+    :deadline(0, -time),
+  ])
+  expect schedule.slack(0) == -3 * time and plan.has_edge(1)
+}
