@@ -8,8 +8,9 @@ import critpath { Change, Edit, Node, Paths, Plan, Schedule }
 import random { Rng }
 import ./plans { any_delay, circuit, pipeline }
 
-// The last two check that other plans don't suffer. `shuffled` has its edges in no order either.
-type Load = circuit | pipeline | shuffled | tiny
+// `shuffled` and `tiny` check that other plans don't suffer. `shuffled` has its edges in no order
+// either. The last two are the first two once they've been revised.
+type Load = circuit | pipeline | shuffled | tiny | revised_circuit | revised_pipeline
 
 type Tuner { schedule: Schedule, rng: Rng, checksum: Int = 0, reported: Int = 0 }
 
@@ -77,8 +78,12 @@ fn tune(load: Load, seed: u64) {
 
   began = Clock.monotonic()
   var tuner = Tuner { schedule: Schedule.new(plan), rng: random.new(seed) }
+  if load is :revised_circuit | :revised_pipeline { tuner.schedule.revise([]) }
   made = Clock.monotonic()
-  for _ in 0..if load is :pipeline { 200 } else { 1000 } { tuner.shorten_critical_path() }
+  for _ in 0..if load is :pipeline | :revised_pipeline { 200 } else { 1000 } {
+    tuner.shorten_critical_path()
+  }
+
   shortened = Clock.monotonic()
 
   var singles = 0s, batches = 0s, through = 0s
@@ -108,8 +113,8 @@ fn tune(load: Load, seed: u64) {
 fn plan_for(load: Load, seed: u64) -> Plan {
   var rng = random.new(seed)
   match load {
-    :circuit => circuit(edit rng, 40, 25_000)
-    :pipeline => pipeline(edit rng, 100, 2000)
+    :circuit | :revised_circuit => circuit(edit rng, 40, 25_000)
+    :pipeline | :revised_pipeline => pipeline(edit rng, 100, 2000)
     :tiny => circuit(edit rng, 4, 3)
     :shuffled => {
       var plan = circuit(edit rng, 40, 25_000)

@@ -1,7 +1,7 @@
-// Runs plans of a million nodes, in three shapes, through edits and path lists. It checks what can
-// be checked without listing every path, and prints how long each job took.
+// Runs plans of a million nodes, in three shapes, through edits, path lists and revisions. It
+// checks what can be checked without listing every path, and prints how long each job took.
 
-import critpath { Node, Plan, Schedule }
+import critpath { Node, Plan, Revision, Schedule }
 import random
 
 const node_count = 1_000_000
@@ -117,6 +117,40 @@ fn try_paths(schedule: Schedule, node: Int, count: Int) {
   Console.print("  {count} paths: {spent}")
 }
 
+// One batch turns the whole plan round, so that the ends become the starts, and another removes it.
+fn try_revisions(edit schedule: Schedule) {
+  plan = copy schedule.plan()
+  times = List.filled_by(node_count, node => schedule.times(node))
+  var revisions = List<Revision>()
+  for number, edge in plan.edges {
+    revisions.extend([:remove_edge(number), :add_edge(edge.to, edge.from, edge.delay)])
+  }
+
+  for number, node in plan.nodes {
+    if node.release is some(time) {
+      revisions.extend([:no_release(number), :deadline(number, -time)])
+    }
+
+    if node.deadline is some(time) {
+      revisions.extend([:no_deadline(number), :release(number, -time)])
+    }
+  }
+
+  start = Clock.monotonic()
+  schedule.revise(revisions)
+  Console.print("  turning every edge round: {Clock.monotonic() - start}")
+  for node, was in times {
+    now = schedule.times(node)
+    confirm(now.earliest == -was.latest and now.latest == -was.earliest, "times turned round")
+  }
+
+  turned = Clock.monotonic()
+  effects = schedule.revise(List.filled_by(node_count, node => Revision.remove_node(node)))
+  Console.print("  removing every node: {Clock.monotonic() - turned}")
+  confirm(effects.count(effect => effect is :removed(_, _)) == node_count, "each removed node")
+  confirm(schedule.paths().first() is none, "no paths")
+}
+
 fn try_plan(name: Str, take plan: Plan, edits: Int, node: Int, paths: Int) {
   Console.print("{name}, with {plan.edges.size} edges")
   start = Clock.monotonic()
@@ -125,6 +159,7 @@ fn try_plan(name: Str, take plan: Plan, edits: Int, node: Int, paths: Int) {
   try_tuning(edit schedule, edit rng, 5)
   try_edits(edit schedule, edit rng, edits)
   try_paths(schedule, node, paths)
+  try_revisions(edit schedule)
 }
 
 fn main() {

@@ -1,7 +1,9 @@
-import critpath { Effect, Node, Plan, Problem, Revision, Schedule }
+import critpath { Change, Effect, Node, Plan, Problem, Revision, Schedule }
 import random
 import ./model
-import ./samples { Spread, diamond, random_edits, random_plan, random_revisions }
+import ./samples {
+  Spread, crowded_plan, diamond, draw, random_edits, random_plan, random_revisions,
+}
 
 // Makes a batch in both the schedule and the model's plan, and compares what they say of it.
 fn revise_both(edit schedule: Schedule, edit plan: Plan, revisions: [Revision]) {
@@ -54,6 +56,52 @@ test "refusals, reports, times and paths agree with the model" (seed: u64, sprea
   }
 
   expect_answers_of(plan, Schedule.new(schedule.plan()))
+}
+
+// These plans have too many paths for the model, so they're compared with new schedules instead.
+fn expect_fresh_effects(before: Schedule, after: Schedule, effects: [Effect]) {
+  fresh = Schedule.new(after.plan())
+  var wanted = List<Effect>()
+  for node in 0..fresh.next_node() {
+    if fresh.has_node(node) { expect after.times(node) == fresh.times(node) }
+    match (before.has_node(node), fresh.has_node(node)) {
+      (false, true) => wanted.push(:added(node, fresh.times(node)))
+      (true, false) => wanted.push(:removed(node, before.times(node)))
+      (true, true) if before.times(node) != fresh.times(node) =>
+        wanted.push(:changed(Change { node, before: before.times(node), after: fresh.times(node) }))
+      else => {}
+    }
+  }
+
+  expect effects.sorted_by(effect => effect.node()) == wanted
+
+  var paths = after.paths(), fresh_paths = fresh.paths()
+  for _ in 0..40 { expect paths.next()?.slack == fresh_paths.next()?.slack }
+}
+
+test "plans with parallel edges and jobs can be revised, and can gain and lose a crowd" {
+  var rng = random.new(each(0..30))
+  spread = [0, 1, 20][rng.below(3)]
+  var schedule = Schedule.new(crowded_plan(edit rng, spread))
+  for _ in 0..10 {
+    var plan = copy schedule.plan(), revisions = List<Revision>()
+    if rng.choice(plan.edges) is some(edge) and edge != critpath.removed_edge {
+      for job in plan.nodes.size..plan.nodes.size + [0, 0, 70][rng.below(3)] {
+        revisions.extend([
+          :add_node(Node {}),
+          :add_edge(edge.from, job, 0),
+          :add_edge(job, edge.to, 0),
+        ])
+        revisions.push(:add_edge(edge.from, edge.to, draw(edit rng, spread)))
+      }
+    }
+
+    _ = model.revise(edit plan, revisions)
+    revisions.append(random_revisions(edit rng, plan, spread))
+    before = schedule
+    effects = schedule.revise(revisions) catch _ { List<Effect>() }
+    expect_fresh_effects(before, schedule, effects)
+  }
 }
 
 test "a refused batch changes nothing, and uses up no numbers" {
