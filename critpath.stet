@@ -9,7 +9,9 @@ import ./engine/paths as listing
 import ./engine/plan as plans
 import ./engine/report { is_exact }
 import ./engine/revision as revising
-import ./engine/timing { Timing, about_times, edge_is_no_longer, length_is_reached, lengths_agree }
+import ./engine/timing {
+  Timing, about_times, edge_is_no_longer, length_is_reached, lengths_agree, removed_node_rests,
+}
 import ./engine/ways { path_moves_on }
 
 pub type Node = plans.Node
@@ -108,6 +110,7 @@ pub fn Schedule.apply(edit self, edits: [Edit]) -> ignorable List<Change> fails 
 
   for change in edits { plans.check_edit(@plan(), change) }
   changes = @timing.apply(edits)
+  proof report_is_exact(changes, old self, self)
   proof report_follows_paths(changes, old @timing, @timing)
   changes
 }
@@ -280,6 +283,19 @@ pub spec fn follows_path(changes: [Change], path: Path) -> Bool {
       every j, change in changes {
         every i in 0..j { changes[i].node != to or change.node != path.nodes[earlier] }
       }
+    }
+  }
+}
+
+proof fn report_is_exact(changes: [Change], before: Schedule, after: Schedule) {
+  require is_exact(changes, before.timing, after.timing)
+  require plans.has_same_nodes(before.plan(), after.plan())
+  claim is_exact_report(changes, before, after)
+
+  prove every change in changes { plans.is_node(after.plan(), change.node) } by {
+    if not plans.is_node(after.plan(), change.node) {
+      removed_node_rests(before.timing, change.node)
+      removed_node_rests(after.timing, change.node)
     }
   }
 }

@@ -156,21 +156,15 @@ pub fn Arcs.grow_to(
   claim @holds(padded(links, count), direction) and @rows() == rows and @has_places(count)
   claim @differs_only_at(old self, [])
 
+  @offsets.truncate(@ends.size)
   @offsets.grow_to(rows + 1, 0)
-  @ends.reserve(rows - @ends.size)
-  while @ends.size < rows {
-    invariant (old @ends).is_prefix_of(@ends) and @ends.size <= rows
-    invariant every row in old @ends.size..@ends.size { @ends[row] == @offsets[row] }
-
-    @ends.push(@offsets[@ends.size])
-  }
-
+  @ends.grow_to(rows, 0)
   @landmarks.grow_to(rows / 32 + 2, 0)
   @places.grow_to(count, 0)
   prove every row in 0..rows {
     @is_row(padded(links, count), direction, row, @start_at(row))
   } by {
-    row_is_exact(old self, links, direction, min(row, (old self).rows() - 1))
+    if row < (old self).rows() { row_is_exact(old self, links, direction, row) }
   }
 }
 

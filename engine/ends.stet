@@ -14,30 +14,22 @@ pub type Ends {
     @lowest <= position < @items.size and @items[position] == item
   }
 
-// Ranks the ends among this many positions. `length_of` gives none for a position that isn't one.
-pub inline fn Ends.new(size: Size, length_of: pure fn(Int) -> Int?) -> Ends {
-  require size <= 1 << 31
-  claim result.room() == size
-  claim every position in 0..size { result.length_at(position) == length_of(position) }
+// Ranks these ends by these lengths, and has room for this many positions.
+pub fn Ends.new(size: Size, take positions: List<u32>, lengths: [Int]) -> Ends {
+  require positions.size <= size <= 1 << 31 and lengths.size == positions.size
+  proved require are_rising(positions)
+  claim result.room() == size and result.positions == old positions
+  claim every item, length in lengths { result.length(item) == length }
 
-  var positions = List<u32>(), items = List.filled(size, u32(0)), lengths = List<Int>()
-  var lowest = size
-  for position in 0..size {
-    invariant items.size == size and lengths.size == positions.size <= position and lowest >= 0
-    invariant every item, end in positions {
-      lowest <= end < position and items[end] == item and length_of(end) == lengths[item]
-    }
+  var items = List.filled(size, u32(0))
+  for item, position in positions {
+    invariant items.size == size
+    invariant every done, end in positions[..item] { end < size and items[end] == done }
 
-    invariant every done in 0..position {
-      length_of(done) is none or positions.get(items[done]) == u32(done)
-    }
-
-    lengths.push(length_of(position) else continue)
-    items[position] = u32(positions.size)
-    positions.push(u32(position))
-    lowest = min(lowest, position)
+    items[position] = u32(item)
   }
 
+  lowest = positions.first() else 0
   Ends { ranking: Ranking.new(lengths), positions, items, lowest }
 }
 
@@ -106,6 +98,12 @@ pub fn Ends.grow_to(edit self, size: Size) {
 }
 
 // The rest of this file is for proofs, and is never compiled.
+
+pub spec fn are_rising(positions: [u32]) -> Bool {
+  every j in 0..positions.size {
+    every i in 0..j { positions[i] < positions[j] }
+  }
+}
 
 pub spec fn Ends.room(self) -> Int { @items.size }
 

@@ -1,6 +1,7 @@
 test "the longest end is at hand as ends come and go" (first: List<i8?>, edits: List<(u8, i8?)>) {
   var lengths = first.map(length => length.map(each => Int(each % 8)))
-  var ends = Ends.new(lengths.size, position => lengths[position])
+  positions = List.filled_by(lengths.size, at => u32(at)).filter(at => lengths[at] is not none)
+  var ends = Ends.new(lengths.size, positions, lengths.filter_map(each => each))
   for (number, length) in edits {
     position = Int(number % 16)
     if position >= lengths.size {

@@ -181,7 +181,8 @@ fn spread(edit positions: [u32], edit ranks: [u32], members: [u32], low: Int, hi
   var offset = step / 2, next = low
   for at, position in members {
     invariant agree(positions, ranks) and low <= next <= high and next <= low + (offset >> 16)
-    invariant is_spread(old ranks, ranks, members[..at], low, next) and step >= 1 << 16
+    invariant is_spread(old ranks, ranks, members[..at], low, next)
+    invariant members.is_empty() or step >= 1 << 16
 
     rank = low + (offset >> 16)
     if rank >= high or ranks[position] != vacant { panic("each member has room, and comes once") }

@@ -14,12 +14,13 @@ import parallel
 import ./arcs { Arcs, Filling, Spot, differences_add_up, no_link, padded, row_is_exact }
 import ./bundles { Bundle, add_stand_ins, find_bundles }
 import ./delay_bounds { DelayBounds, are_narrow }
+import ./ends { are_rising }
 import ./lineup { Lineup, Shift, is_among, is_shifted }
 import ./order { Degrees, add_ends, given_order, lookahead, sorted_order }
 import ./plan {
   Edge, Edit, Node, Plan, Problem, check_edge, check_limits, delay_limit, edited, is_in_range,
-  has_times_in_range, is_edge, is_node, is_valid_edit, is_well_formed, max_count, removed_edge,
-  removed_node,
+  has_limits, has_times_in_range, is_edge, is_node, is_valid_edit, is_well_formed, max_count,
+  removed_edge, removed_node,
 }
 import ./proposal { Patch }
 import ./seating {
@@ -205,8 +206,23 @@ fn check_nodes(plan: Plan, degrees: Degrees) -> List<u32> {
 
   var ends = List<u32>()
   for number, node in plan.nodes {
+    invariant number <= degrees.inputs.size and number <= degrees.outputs.size
+    invariant every done, limits in plan.nodes[..number] {
+      if limits == removed_node {
+        degrees.inputs[done] == 0 and degrees.outputs[done] == 0
+      } else {
+        has_limits(plan, done) and has_times_in_range(limits)
+      }
+    }
+
     check_limits(number, node, degrees.inputs[number] == 0, degrees.outputs[number] == 0)
     if degrees.outputs[number] == 0 { ends.push(u32(number)) }
+  }
+
+  prove every edge in plan.edges {
+    edge == removed_edge or (is_node(plan, edge.from) and is_node(plan, edge.to))
+  } by {
+    prove edge == removed_edge or (degrees.outputs[edge.from] > 0 and degrees.inputs[edge.to] > 0)
   }
 
   ends
@@ -415,6 +431,24 @@ pub inline fn Network.is_end(self, position: Int) -> Bool {
   proof about_position(self, position)
   @outgoing.start(position) == @outgoing.end(position)
     and @plan.nodes[@nodes[position]].deadline is not none
+}
+
+// The positions of the ends.
+pub fn Network.list_ends(self) -> List<u32> {
+  claim are_rising(result) and every end in result { @has_deadline(end) }
+  claim every position in 0..@nodes.size {
+    not @has_deadline(position) or result.has(u32(position))
+  }
+
+  var ends = List<u32>()
+  for position in 0..@nodes.size {
+    invariant are_rising(ends) and every end in ends { end < position and @has_deadline(end) }
+    invariant every done in 0..position { not @has_deadline(done) or ends.has(u32(done)) }
+
+    if @is_end(position) { ends.push(u32(position)) }
+  }
+
+  ends
 }
 
 // The length that a route has already when it begins at this start or end. A deadline is negated,

@@ -217,3 +217,8 @@ pub spec fn edited_by_all(plan: Plan, edits: [Edit]) -> Plan {
   last = edits.last() else return plan
   edited(edited_by_all(plan, edits[..edits.size - 1]), last)
 }
+
+pub spec fn has_same_nodes(before: Plan, after: Plan) -> Bool {
+  before.nodes.size == after.nodes.size
+    and every node in 0..after.nodes.size { is_node(before, node) == is_node(after, node) }
+}

@@ -12,7 +12,9 @@ import ./network {
   Layout, Network, about_link, about_plan_edge, are_inside, has_position, is_checked, about_strand,
   both, edge_moves_on, height_is_bounded, keeps_jobs,
 }
-import ./plan { Edge, Edit, Plan, edited, edited_by_all, is_edge, is_node, is_valid_edit }
+import ./plan {
+  Edge, Edit, Plan, edited, edited_by_all, has_same_nodes, is_edge, is_node, is_valid_edit,
+}
 import ./proposal { Patch, Proposal }
 import ./ranking { top_is_best }
 import ./report
@@ -41,14 +43,10 @@ pub fn Timing.new(take plan: Plan, layout: Layout = :packed) -> Timing {
   network = Network.new(plan, layout)
   (forward, backward) =
     both(network.plan, () => Sweep.new(network, :forward), () => Sweep.new(network, :backward))
-  ends = Ends.new(network.nodes.size, position => end_length(network, forward, backward, position))
+  positions = network.list_ends()
+  lengths = positions.map(position => forward.lengths[position] + backward.lengths[position])
+  ends = Ends.new(network.nodes.size, positions, lengths)
   Timing { network, forward, backward, ends }
-}
-
-// The negated slack of a position, if it's an end.
-inline fn end_length(network: Network, forward: Sweep, backward: Sweep, position: Int) -> Int? {
-  if not network.is_end(position) { return none }
-  forward.lengths[position] + backward.lengths[position]
 }
 
 pub inline fn Timing.sweep(self, direction: Direction) -> read Sweep {
@@ -93,6 +91,7 @@ pub inline fn Timing.times_at(self, position: Int) -> Times {
 pub fn Timing.apply(edit self, edits: [Edit]) -> List<Change> {
   proved require every change in edits { is_valid_edit(@network.plan, change) }
   claim @network.plan == edited_by_all(old @network.plan, edits)
+  claim has_same_nodes(old @network.plan, @network.plan)
   claim @network.has_layout_of(old @network) and report.is_exact(result, old self, self)
   claim never panics
   claim terminates
@@ -101,6 +100,7 @@ pub fn Timing.apply(edit self, edits: [Edit]) -> List<Change> {
   for change in edits {
     invariant every each in edits { is_valid_edit(@network.plan, each) }
     invariant @network.has_layout_of(old @network)
+    invariant has_same_nodes(old @network.plan, @network.plan)
 
     // Each position that the edits so far have unsettled is waiting in its sweep.
     invariant is_pending(@forward, :forward, @network)
@@ -236,7 +236,8 @@ fn find_ends(edit ends: Ends, network: Network, forward: Sweep, backward: Sweep,
     invariant ends.room() == network.nodes.size
     invariant ranks_spots(old ends, ends, network, forward.lengths, backward.lengths, spots[..at])
 
-    ends.put(position, end_length(network, forward, backward, position))
+    length = forward.lengths[position] + backward.lengths[position]
+    ends.put(position, if network.is_end(position) { length } else { none })
   }
 }
 

@@ -169,12 +169,13 @@ proof fn whole_way_has_routes(search: Search, way: [Choice]) {
 proof fn route_is_bounded(timing: Timing, direction: Direction, node: Int, edges: [Int]) {
   spec plan = timing.network.plan
 
-  require is_route(plan, direction, node, edges)
+  require is_route(plan, direction, node, edges) and is_node(plan, node)
   decreases edges.size
 
   claim route_length(plan, direction, node, edges).abs() <= timing.limit(direction, node)
 
   if not edges.is_empty() {
+    about_plan_edge(plan, edges[0])
     edge_moves_on(timing.network, edges[0])
     route_is_bounded(timing, direction, source_of(plan.edges[edges[0]], direction), edges[1..])
   }
