@@ -61,15 +61,19 @@ pub inline fn Lineup.position(self, direction: Direction, turn: Int) -> Int {
   if @ranks.is_empty() { rank } else { @positions[rank] }
 }
 
-// Positions that are to come just after another, or before all others, in this order.
-pub data Shift { after: u32?, positions: List<u32> }
+// Positions that are to come just after an anchor, or before all others, in this order. All of
+// that is as a walk in the rearrangement's direction sees it.
+pub data Shift { anchor: u32?, positions: List<u32> }
+
+pub data Rearrangement { direction: Direction, shifts: List<Shift> }
 
 // Grows to this many positions, and makes the shifts one by one. They have to place each new
-// position, and can only move an old one later.
-pub fn Lineup.rearrange(edit self, size: Size, shifts: [Shift]) {
+// position, and can only move an old one onward.
+pub fn Lineup.rearrange(edit self, size: Size, rearrangement: Rearrangement) {
   require @size <= size <= 1 << 31
-  claim @size == size and @keeps_order_of(old self, shifts)
+  claim @size == size and @keeps_order_of(old self, rearrangement)
 
+  Rearrangement { direction, shifts } = rearrangement
   if @ranks.is_empty() {
     @ranks = List.filled_by(@size, position => u32(position))
     @positions = copy @ranks
@@ -81,11 +85,16 @@ pub fn Lineup.rearrange(edit self, size: Size, shifts: [Shift]) {
     invariant @ranks.size == size and agree(@positions, @ranks)
     invariant every position, rank in first { rank == vacant or @ranks[position] != vacant }
     invariant every earlier in 0..size {
-      is_shifted(shifts[..at], earlier) or stays_ahead(first, @ranks, earlier)
+      is_shifted(shifts[..at], earlier) or stays_ahead(direction, first, @ranks, earlier)
     }
 
-    cut = if shift.after is some(position) { Int(@ranks[position]) + 1 } else { 0 }
-    move_to(edit @positions, edit @ranks, shift.positions, cut)
+    if direction is :forward {
+      cut = if shift.anchor is some(anchor) { Int(@ranks[anchor]) + 1 } else { 0 }
+      move_to(edit @positions, edit @ranks, shift.positions, cut, direction)
+    } else {
+      cut = if shift.anchor is some(anchor) { Int(@ranks[anchor]) } else { @positions.size }
+      move_to(edit @positions, edit @ranks, shift.positions.reversed(), cut, direction)
+    }
   }
 
   if @ranks[@size..].has(vacant) { panic("each new position is in a shift") }
@@ -93,16 +102,22 @@ pub fn Lineup.rearrange(edit self, size: Size, shifts: [Shift]) {
 }
 
 // Puts a group after the ranks below the cut, and before the rest.
-fn move_to(edit positions: List<u32>, edit ranks: [u32], group: [u32], cut: Int) {
+fn move_to(
+  edit positions: List<u32>,
+  edit ranks: [u32],
+  group: [u32],
+  cut: Int,
+  direction: Direction,
+) {
   require 0 <= cut <= positions.size
   proved require agree(positions, ranks)
   claim agree(positions, ranks)
   claim every position, rank in old ranks { rank == vacant or ranks[position] != vacant }
   claim every earlier in 0..ranks.size {
-    is_among(group, earlier) or stays_ahead(old ranks, ranks, earlier)
+    is_among(group, earlier) or stays_ahead(direction, old ranks, ranks, earlier)
   }
 
-  vacate(edit positions, edit ranks, group, cut)
+  vacate(edit positions, edit ranks, group, cut, direction)
   (low, high) = find_room(positions, cut, group.size)
   if high >= vacant { panic("three ranks for each position are few enough") }
   positions.grow_to(high, vacant)
@@ -113,19 +128,30 @@ fn move_to(edit positions: List<u32>, edit ranks: [u32], group: [u32], cut: Int)
   spec head = before
   spec tail = after
   spread(edit positions, edit ranks, before + group + after, low, high)
-  proof members_keep_their_order(old ranks, was, ranks, head, group, tail, low, cut, high)
+  proof members_keep_their_order(
+    direction,
+    old ranks,
+    was,
+    ranks,
+    head,
+    group,
+    tail,
+    low,
+    cut,
+    high,
+  )
 }
 
-fn vacate(edit positions: [u32], edit ranks: [u32], group: [u32], cut: Int) {
+fn vacate(edit positions: [u32], edit ranks: [u32], group: [u32], cut: Int, direction: Direction) {
   proved require agree(positions, ranks)
-  claim agree(positions, ranks) and are_vacated(old ranks, ranks, group, cut)
+  claim agree(positions, ranks) and are_vacated(direction, old ranks, ranks, group, cut)
 
   for at, position in group {
-    invariant agree(positions, ranks) and are_vacated(old ranks, ranks, group[..at], cut)
+    invariant agree(positions, ranks) and are_vacated(direction, old ranks, ranks, group[..at], cut)
 
     rank = replace(edit ranks[position], vacant)
     if rank == vacant { continue }
-    if rank >= cut { panic("a position only moves later") }
+    if (rank < cut) != (direction is :forward) { panic("a position only moves onward") }
     positions[rank] = vacant
   }
 }
@@ -227,13 +253,20 @@ pub spec fn Lineup.is_turn(self, direction: Direction, turn: Int) -> Bool {
   0 <= position < @size and @turn_at(direction, position) == turn
 }
 
-// Whether each position that wasn't shifted still comes before all those that it did.
-pub spec fn Lineup.keeps_order_of(self, was: Lineup, shifts: [Shift]) -> Bool {
+// Whether each position that wasn't shifted is still ahead of all those that it was.
+pub spec fn Lineup.keeps_order_of(self, was: Lineup, rearrangement: Rearrangement) -> Bool {
+  Rearrangement { direction, shifts } = rearrangement
   was.size <= @size and every earlier in 0..was.size {
     is_shifted(shifts, earlier) or every later in 0..was.size {
-      if was.rank_at(earlier) < was.rank_at(later) { @rank_at(earlier) < @rank_at(later) }
+      if is_ahead(direction, was.rank_at(earlier), was.rank_at(later)) {
+        is_ahead(direction, @rank_at(earlier), @rank_at(later))
+      }
     }
   }
+}
+
+pub spec fn is_ahead(direction: Direction, rank: Int, other: Int) -> Bool {
+  if direction is :forward { rank < other } else { other < rank }
 }
 
 pub spec fn is_among(positions: [u32], position: Int) -> Bool {
@@ -255,17 +288,25 @@ spec fn agree(positions: [u32], ranks: [u32]) -> Bool {
     }
 }
 
-// Whether a position still comes before all those that it did.
-spec fn stays_ahead(was: [u32], ranks: [u32], earlier: Int) -> Bool {
+// Whether a position is still ahead of all those that it was.
+spec fn stays_ahead(direction: Direction, was: [u32], ranks: [u32], earlier: Int) -> Bool {
   was.size == ranks.size and 0 <= earlier < was.size and every later, rank in was {
-    if was[earlier] < rank < vacant { ranks[earlier] < ranks[later] }
+    if max(was[earlier], rank) < vacant and is_ahead(direction, was[earlier], rank) {
+      is_ahead(direction, ranks[earlier], ranks[later])
+    }
   }
 }
 
-spec fn are_vacated(was: [u32], ranks: [u32], group: [u32], cut: Int) -> Bool {
+spec fn are_vacated(
+  direction: Direction,
+  was: [u32],
+  ranks: [u32],
+  group: [u32],
+  cut: Int,
+) -> Bool {
   was.size == ranks.size and every position, rank in was {
     if is_among(group, position) {
-      ranks[position] == vacant and (rank < cut or rank == vacant)
+      ranks[position] == vacant and (rank == vacant or (rank < cut) == (direction is :forward))
     } else {
       ranks[position] == rank
     }
@@ -293,6 +334,7 @@ spec fn is_spread(was: [u32], ranks: [u32], members: [u32], low: Int, high: Int)
 
 // The ranks were `first`, and then `was` once the group had left them.
 proof fn members_keep_their_order(
+  direction: Direction,
   first: [u32],
   was: [u32],
   ranks: [u32],
@@ -305,7 +347,7 @@ proof fn members_keep_their_order(
 ) {
   spec members = before + group + after
 
-  require are_vacated(first, was, group, cut) and low <= cut <= high < vacant
+  require are_vacated(direction, first, was, group, cut) and low <= cut <= high < vacant
   require lists_window(before, was, low, cut) and lists_window(after, was, cut, high)
   require ranks.size == was.size and is_rising(members, ranks, low, high)
   require every position, rank in was {
@@ -314,7 +356,7 @@ proof fn members_keep_their_order(
 
   claim every position, rank in first { rank == vacant or ranks[position] != vacant }
   claim every earlier in 0..ranks.size {
-    is_among(group, earlier) or stays_ahead(first, ranks, earlier)
+    is_among(group, earlier) or stays_ahead(direction, first, ranks, earlier)
   }
 
   prove every at, position in before { members[at] == position }

@@ -15,29 +15,33 @@ test "shifted positions come where they're put, and the others keep their order"
   var lineup = Lineup.new(order.size)
   expect_order(lineup, order)
   for _ in 0..20 {
+    direction = Direction.all[rng.below(2)]
+    if direction is :backward { order.reverse() }
     cut = rng.below(order.size + 1)
-    after = order.get(cut - 1)
+    anchor = order.get(cut - 1)
     var group = order[..max(cut - 1, 0)].filter(_ => rng.below(6) == 0)
     for fresh in 0..[0, 1, 1, 20][rng.below(4)] { group.push(u32(order.size + fresh)) }
     rng.shuffle(edit group)
 
     order = order[..cut].filter(position => not group.has(position)) + group + order[cut..]
-    lineup.rearrange(order.size, [Shift { after, positions: group }])
+    if direction is :backward { order.reverse() }
+    shifts = [Shift { anchor, positions: group }]
+    lineup.rearrange(order.size, Rearrangement { direction, shifts })
     expect_order(lineup, order)
   }
 }
 
 test "there's always room at the same place, and the ranks stay few" {
-  var lineup = Lineup.new(2), order: List<u32> = [0, 1]
-  place = each(0, 1, 2)
+  (direction, place) = (each(Direction.forward, Direction.backward), each(0, 1, 2))
+  var lineup = Lineup.new(2)
+  var order: List<u32> = if direction is :forward { [0, 1] } else { [1, 0] }
   for position in 2..3000 {
     cut = if place == 2 { order.size } else { place }
-    lineup.rearrange(position + 1, [
-      Shift { after: order.get(cut - 1), positions: [u32(position)] },
-    ])
+    shifts = [Shift { anchor: order.get(cut - 1), positions: [u32(position)] }]
+    lineup.rearrange(position + 1, Rearrangement { direction, shifts })
     order.insert(cut, u32(position))
   }
 
-  expect_order(lineup, order)
+  expect_order(lineup, if direction is :forward { order } else { order.reversed() })
   expect lineup.span() <= 3 * order.size
 }

@@ -9,7 +9,7 @@ part proofs/merges
 import ./arcs { Arcs, Spot, has_spot }
 import ./network { Network, about_order, about_row, about_slot, is_int, link_has_a_slot }
 import ./ranking { Ranking, top_is_best }
-import ./sweep { about_inputs, best_slot_is_longest, is_safe, length_by, opposite_of }
+import ./sweep { about_inputs, best_slot_is_longest, is_safe, length_by }
 import ./walks { Direction, arrival, is_longest, source_of, target_of }
 
 // Fewer inputs than this take only microseconds to scan, and ranking them slows a dense plan.
@@ -243,7 +243,7 @@ pub inline fn Merges.note_outputs(
   claim every number, link in network.core.edges {
     source_of(link, direction) != position or @will_read(network, direction, number)
   } by {
-    link_has_a_slot(network, opposite_of(direction), number)
+    link_has_a_slot(network, direction.opposite(), number)
   }
 
   claim never panics
@@ -255,7 +255,7 @@ pub inline fn Merges.note_outputs(
       @will_read(network, direction, outputs.edge_at(done))
     }
 
-    proof about_slot(network, opposite_of(direction), position, slot)
+    proof about_slot(network, direction.opposite(), position, slot)
     target = outputs.other(slot)
     if @is_ranked[target] { @note_link(network, direction, target, outputs.edge(slot)) }
   }

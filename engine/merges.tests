@@ -1,7 +1,7 @@
 import critpath { Edit, Node, Plan, Revision, Schedule }
 import random { Rng }
 import ./proposal { Proposal }
-import ./shifts { find_shifts }
+import ./shifts { find_rearrangement }
 import ./sweep { Sweep }
 import /tests/pair { Pair }
 import /tests/samples { Spread, draw, ladder }
@@ -107,8 +107,8 @@ test "a row is ranked while it's a merge, as it gains and loses edges" {
 
     was = copy network
     proposal = Proposal.new(network, revisions)
-    (shifts, patch) = (find_shifts(proposal), proposal.into_patch())
-    (inputs, outputs) = network.revise(patch, shifts)
+    (rearrangement, patch) = (find_rearrangement(proposal), proposal.into_patch())
+    (inputs, outputs) = network.revise(patch, rearrangement)
     sweep.note_spots(
       network,
       if sweep.direction is :forward { inputs } else { outputs },

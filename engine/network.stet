@@ -15,7 +15,7 @@ import ./arcs { Arcs, Filling, Spot, differences_add_up, no_link, padded, row_is
 import ./bundles { Bundle, add_stand_ins, find_bundles }
 import ./delay_bounds { DelayBounds, are_narrow }
 import ./ends { are_rising }
-import ./lineup { Lineup, Shift, is_among, is_shifted }
+import ./lineup { Lineup, Rearrangement, is_among, is_shifted }
 import ./order { Degrees, add_ends, given_order, lookahead, sorted_order }
 import ./plan {
   Edge, Edit, Node, Plan, Problem, check_edge, check_limits, delay_limit, edited, is_in_range,
@@ -27,7 +27,7 @@ import ./seating {
   Seat, are_inverses, are_seated, bundled, is_sound, is_sound_bundle, place_nodes, seat_in,
   seat_strands,
 }
-import ./walks { Direction, initial_length_of, is_origin, target_of }
+import ./walks { Direction, source_of, initial_length_of, is_origin, target_of }
 
 pub type Network {
   pub readonly plan: Plan,

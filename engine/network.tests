@@ -91,9 +91,15 @@ test "a revised network has the model's plan, and each edge in both of its rows"
     var after = copy plan
     if model.revise(edit after, revisions) is not none or model.faults(after) != [] { continue }
     proposal = Proposal.new(network, revisions)
-    shifts = find_shifts(proposal) catch _ { continue }
+    way = Direction.all[rng.below(2)]
+    shifts = find_shifts(proposal, way, Int.max_value()) catch _ { continue }
+    rearrangement = Rearrangement {
+      direction: way,
+      shifts: shifts else panic("the budget is ample"),
+    }
+
     patch = proposal.into_patch()
-    _ = network.revise(patch, shifts)
+    _ = network.revise(patch, rearrangement)
     plan = after
 
     expect network.plan == plan

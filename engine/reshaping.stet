@@ -2,10 +2,14 @@
 
 part of network
 
-// Makes a patch that has been judged, with the shifts that were found for it. Returns the spots
-// where each position's inputs have changed, going forward and then going backward. A node whose
-// times were set has a spot in both.
-pub fn Network.revise(edit self, patch: Patch, shifts: [Shift]) -> (List<Spot>, List<Spot>) {
+// Makes a patch that has been judged, with the rearrangement that was found for it. Returns the
+// spots where each position's inputs have changed, going forward and then going backward. A node
+// whose times were set has a spot in both.
+pub fn Network.revise(
+  edit self,
+  patch: Patch,
+  rearrangement: Rearrangement,
+) -> (List<Spot>, List<Spot>) {
   proved require @is_loose() and patch.fits(@plan) and is_checked(patch.plan)
   claim @plan == patch.plan and @extends(old self)
   claim @differs_only_at(old self, :forward, result.0)
@@ -23,10 +27,11 @@ pub fn Network.revise(edit self, patch: Patch, shifts: [Shift]) -> (List<Spot>, 
   write_edges(edit @plan.edges, edit @delay_bounds, patch)
   @core = proof_only(core)
 
-  @lineup.rearrange(patch.node_count, shifts)
+  @lineup.rearrange(patch.node_count, rearrangement)
   check_new_edges(@lineup, patch, @positions)
-  check_shifts(@lineup, shifts, @outgoing, proof_only(core.edges))
-  proof links_stay_in_line(old self, patch, shifts, @positions, @lineup)
+  onward = if rearrangement.direction is :forward { @outgoing } else { @incoming }
+  check_shifts(@lineup, rearrangement, onward, proof_only(core.edges))
+  proof links_stay_in_line(old self, patch, rearrangement, @positions, @lineup)
   proof spots_cover_the_nodes(old self, self, patch, inputs)
   proof spots_cover_the_nodes(old self, self, patch, outputs)
   (inputs, outputs)
@@ -186,37 +191,58 @@ fn check_new_edges(lineup: Lineup, patch: Patch, positions: [u32]) {
   }
 }
 
-fn check_shifts(lineup: Lineup, shifts: [Shift], outgoing: Arcs, links: ProofOnly<List<Edge>>) {
-  proved require outgoing.holds(links, :backward)
+fn check_shifts(
+  lineup: Lineup,
+  rearrangement: Rearrangement,
+  outputs: Arcs,
+  links: ProofOnly<List<Edge>>,
+) {
+  proved require outputs.holds(links, rearrangement.direction.opposite())
   claim every link in links {
-    not is_shifted(shifts, link.from) or is_in_line(link, lineup)
+    not is_shifted(rearrangement.shifts, source_of(link, rearrangement.direction))
+      or is_in_line(link, lineup)
   }
 
+  Rearrangement { direction, shifts } = rearrangement
   for at, shift in shifts {
     invariant every link in links {
-      not is_shifted(shifts[..at], link.from) or is_in_line(link, lineup)
+      not is_shifted(shifts[..at], source_of(link, direction)) or is_in_line(link, lineup)
     }
 
     for done, position in shift.positions {
       invariant every link in links {
-        not is_among(shift.positions[..done], link.from) or is_in_line(link, lineup)
+        not is_among(shift.positions[..done], source_of(link, direction))
+          or is_in_line(link, lineup)
       }
 
-      check_outputs(lineup, position, outgoing, links)
+      check_outputs(lineup, direction, position, outputs, links)
     }
   }
 }
 
-fn check_outputs(lineup: Lineup, position: u32, outgoing: Arcs, links: ProofOnly<List<Edge>>) {
-  proved require outgoing.holds(links, :backward)
-  claim every link in links { link.from != position or is_in_line(link, lineup) }
+fn check_outputs(
+  lineup: Lineup,
+  direction: Direction,
+  position: u32,
+  outputs: Arcs,
+  links: ProofOnly<List<Edge>>,
+) {
+  proved require outputs.holds(links, direction.opposite())
+  claim every link in links {
+    source_of(link, direction) != position or is_in_line(link, lineup)
+  }
 
-  (start, end) = (outgoing.start(position), outgoing.end(position))
-  proof row_is_exact(outgoing, links, :backward, position)
+  (start, end) = (outputs.start(position), outputs.end(position))
+  proof row_is_exact(outputs, links, direction.opposite(), position)
   for slot in start..end {
-    invariant every done in start..slot { is_in_line(links[outgoing.edge_at(done)], lineup) }
+    invariant every done in start..slot { is_in_line(links[outputs.edge_at(done)], lineup) }
 
-    check_link(lineup, position, outgoing.other(slot))
+    other = outputs.other(slot)
+    if direction is :forward {
+      check_link(lineup, position, other)
+    } else {
+      check_link(lineup, other, position)
+    }
   }
 }
 

@@ -7,7 +7,7 @@ import ./arcs { Spot }
 import ./bundles { Bundle }
 import ./effects { add_remaining, are_exact, list_removed }
 import ./ends { Ends }
-import ./lineup { Shift }
+import ./lineup { Rearrangement }
 import ./network {
   Layout, Network, about_link, about_plan_edge, are_inside, has_position, is_checked, about_strand,
   both, edge_moves_on, height_is_bounded, keeps_jobs,
@@ -19,7 +19,7 @@ import ./proposal { Patch, Proposal }
 import ./ranking { top_is_best }
 import ./report
 import ./revision { Revision, has_loop, is_loop, is_valid_batch, keeps_numbers, revised_by_all }
-import ./shifts { find_shifts }
+import ./shifts { find_rearrangement }
 import ./sweep { Move, Sweep, edit_is_tracked, has_move, still_fits }
 import ./walks { Direction, arrival, is_origin, is_settled, source_of, target_of }
 
@@ -184,23 +184,23 @@ pub fn Timing.revise(edit self, revisions: [Revision]) -> List<Effect> {
 
   proposal = Proposal.new(@network, revisions)
   proposal.check_delays()
-  shifts = find_shifts(proposal)
+  rearrangement = find_rearrangement(proposal)
   proposal.check_starts_and_ends()
 
   patch = proposal.into_patch()
-  effects = @make_patch(patch, shifts)
+  effects = @make_patch(patch, rearrangement)
   proof has_no_loop(@network)
   effects
 }
 
-fn Timing.make_patch(edit self, patch: Patch, shifts: [Shift]) -> List<Effect> {
+fn Timing.make_patch(edit self, patch: Patch, rearrangement: Rearrangement) -> List<Effect> {
   proved require @network.is_loose() and patch.fits(@network.plan) and is_checked(patch.plan)
   proved require keeps_numbers(@network.plan, patch.plan)
   claim @network.plan == patch.plan and are_exact(result, old self, self)
 
   var effects = list_removed(self, patch)
   first_new = @network.plan.nodes.size
-  (inputs, outputs) = @network.revise(patch, shifts)
+  (inputs, outputs) = @network.revise(patch, rearrangement)
   @forward.note_spots(@network, inputs, proof_only(old @network))
   @backward.note_spots(@network, outputs, proof_only(old @network))
 

@@ -7,6 +7,13 @@ import ./plan { Edge, Node, Plan }
 // Forward runs from the starts to the ends. Backward runs against the edges, from the ends.
 pub type Direction = forward | backward
 
+pub inline fn Direction.opposite(self) -> Direction {
+  claim result != self
+  claim never panics
+
+  if self is :forward { :backward } else { :forward }
+}
+
 pub spec fn source_of(edge: Edge, direction: Direction) -> Int {
   if direction is :forward { edge.from } else { edge.to }
 }

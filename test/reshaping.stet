@@ -179,11 +179,35 @@ fn rewire_an_hourglass(edit rng: Rng) {
   confirm_fresh(schedule)
 }
 
+// A step is put between a task that stood alone and a long chain, on one side of it or the other.
+fn join_tasks_to_a_chain() {
+  var plan = Plan { nodes: [Node { release: 0 }] }
+  for node in 1..tasks { plan.add_edge(node - 1, plan.add_node(), 0) }
+  plan.add_edge(tasks - 1, plan.add_node(deadline: 0), 0)
+  for _ in 0..tasks { _ = plan.add_node(release: 0, deadline: 0) }
+
+  var schedule = Schedule.new(plan)
+  timed("joining a task to a chain", tasks, round => {
+    (task, step) = (tasks + 1 + round, schedule.next_node())
+    edits: List<Revision> = if round % 2 == 0 {
+      [:no_deadline(task), :add_edge(task, step, 0), :add_edge(step, 1, 0)]
+    } else {
+      [:no_release(task), :add_edge(tasks - 1, step, 0), :add_edge(step, task, 0)]
+    }
+
+    effects = schedule.revise([Revision.add_node(Node {})] + edits)
+    confirm(nodes_of(effects) == [step], "the report of joining a task")
+  })
+
+  confirm_fresh(schedule)
+}
+
 fn main() {
   var rng = random.new(1)
   grow_and_shrink()
   tune_the_circuit(edit rng)
   tune_the_pipeline(edit rng)
   grow_a_chain()
+  join_tasks_to_a_chain()
   rewire_an_hourglass(edit rng)
 }

@@ -108,20 +108,21 @@ proof fn about_revised_core(was: Network, patch: Patch, nodes: [u32], positions:
 proof fn links_stay_in_line(
   was: Network,
   patch: Patch,
-  shifts: [Shift],
+  rearrangement: Rearrangement,
   positions: [u32],
   lineup: Lineup,
 ) {
   spec links = links_of(patch.plan.edges, positions)
 
   require can_revise(was.core.edges, was.plan, patch, positions)
-  require lineup.keeps_order_of(was.lineup, shifts)
+  require lineup.keeps_order_of(was.lineup, rearrangement)
   require every _, edge in patch.edges {
     edge == removed_edge or is_in_line(link_for(edge, positions), lineup)
   }
 
   require every link in links {
-    not is_shifted(shifts, link.from) or is_in_line(link, lineup)
+    not is_shifted(rearrangement.shifts, source_of(link, rearrangement.direction))
+      or is_in_line(link, lineup)
   }
 
   claim are_in_line(links, lineup)

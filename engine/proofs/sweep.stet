@@ -374,15 +374,11 @@ spec fn can_leave(outputs: Arcs, position: Int, length: Int) -> Bool {
     }
 }
 
-pub spec fn opposite_of(direction: Direction) -> Direction {
-  if direction is :forward { :backward } else { :forward }
-}
-
 proof fn about_outputs(network: Network, direction: Direction, position: Int, length: Int) {
   require 0 <= position < network.nodes.size and network.allows(direction, position, length)
 
   spec outputs = network.outputs(direction)
-  spec opposite = opposite_of(direction)
+  spec opposite = direction.opposite()
   claim can_leave(outputs, position, length)
   claim outputs.is_exact(network.core.edges, opposite, position, outputs.start_at(position))
 
@@ -628,7 +624,7 @@ proof fn arrivals_grow(
       and (length < lengths[target]
         or is_reached_by(network, direction, lengths, moves[at], target))
   } by {
-    about_slot(network, opposite_of(direction), position, index - offset)
+    about_slot(network, direction.opposite(), position, index - offset)
   }
 
   prove every number, link in network.core.edges {
@@ -640,7 +636,7 @@ proof fn arrivals_grow(
       )
     }
   } by {
-    link_has_a_slot(network, opposite_of(direction), number)
+    link_has_a_slot(network, direction.opposite(), number)
   }
 }
 
