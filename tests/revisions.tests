@@ -23,6 +23,7 @@ fn revise_both(edit schedule: Schedule, edit plan: Plan, revisions: [Revision]) 
 
   expect at_its_turn is none and model.faults(after) == [] and not model.has_loop(after)
   expect effects.sorted_by(effect => effect.node()) == model.effects(plan, after)
+  expect effects.map(effect => if effect is :removed(_, _) { 0 } else { 1 }).is_sorted()
   for walk in model.all_walks(after) {
     expect effects.filter_map(effect => walk.nodes.find(effect.node())).is_sorted()
   }
