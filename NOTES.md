@@ -1,7 +1,8 @@
 # Notes
 
 ## Open questions
-None.
+- May ruling out a loop take time when two old nodes are joined by way of a new one? The ticket allows it for "a new edge between two old nodes". A new node between them can close a loop just as well, so it gets the same search, from whichever side is smaller. That only happens when the two were in the other order, and so never for a buffer on an edge.
+- May setting numbers be slower in a schedule that has been revised? The ticket asks for the old speed only in a program that sets nothing but numbers. After its first `revise`, even a refused one, a schedule has a layout that's two to eight times slower for them, and paths of equal slack may come in another order. Going back to the first layout after many edits of numbers would be possible, and isn't done.
 
 ## Rules that must always hold
 1. After any series of edits, every earliest time, latest time, slack and path is what a fresh calculation would give.

@@ -1,5 +1,5 @@
 # critpath
-A Stet package that answers "what's holding up the finish now?" after every edit to a plan. You give it a graph without loops, with delays on its edges, release times at its starts and deadlines at its ends. It keeps each node's earliest time, latest time and slack current by revisiting only the nodes that an edit affects, tells you which ones changed, and lists paths from the tightest to the loosest.
+A Stet package that answers "what's holding up the finish now?" after every edit to a plan. You give it a graph without loops, with delays on its edges, release times at its starts and deadlines at its ends. As you set numbers and add or remove nodes and edges, it keeps each node's earliest time, latest time and slack current by revisiting only the nodes that an edit affects, tells you which ones changed, and lists paths from the tightest to the loosest.
 
 Add it to a program with `stet add DIR you/critpath`, where DIR is this folder.
 
@@ -47,12 +47,54 @@ demo/main.stet is a longer example, which plans the opening of a café.
 | `paths_through(node)` | An iterator of each `Path { slack, nodes, edges }` from a start to an end that passes through the node, least slack first. |
 | `paths()` | The same for the whole plan. `paths().first()` is a critical path. |
 | `plan()` | The plan as it now stands. |
+| `revise([:remove_edge(edge), :add_node(Node {}), …])` | Makes a batch of edits that may change the plan's shape, and returns an `Effect` for each node that was added, removed or changed. See below. |
+| `add_node(release, deadline)`, `add_edge(from, to, delay)`, `remove_node(node)`, `remove_edge(edge)` | Makes one such edit to a schedule, and returns its effects. |
+| `next_node()`, `next_edge()` | The number that the next new node or edge will have. |
+| `has_node(node)`, `has_edge(edge)` | Whether it exists. A plan has these too. |
 
 - Times and delays are whole numbers in a unit of your choice, and may be negative. So that no sum overflows, a release time or a deadline has to be within ±2^61, and a delay within ±`plan.max_delay()`, which is 2^62 over the number of nodes. A plan can have 2^30 nodes and 2^30 edges.
 - Every start needs a release time and every end needs a deadline, and no other node can have one. To give a deadline to a node in the middle, add an edge with no delay from it to a new end. A release time works the same way.
-- Edits change numbers only. To add or remove nodes or edges, change a copy of `plan()` and make a new schedule.
 - There can be astronomically many paths, so call `next()` or leave the loop when you have enough. The iterator borrows the schedule, and an edit while it's in use doesn't compile.
 - `times`, `slack` and `paths_through` panic on a node that doesn't exist, as an index into a list does.
+
+## Changing a plan's shape
+This puts a buffer in the place of the shortcut above:
+
+```stet
+buffer = schedule.next_node()
+effects = schedule.revise([
+  :remove_edge(shortcut),
+  :add_node(Node {}),
+  :add_edge(start, buffer, 1),
+  :add_edge(buffer, end, 4),
+])
+for effect in effects {
+  match effect {
+    :added(node, times) => Console.print("node {node} is new, with slack {times.slack()}")
+    :removed(node, _) => Console.print("node {node} is gone")
+    :changed(change) => Console.print("node {change.node} has slack {change.after.slack()}")
+  }
+}
+```
+```text
+node 0 has slack 3
+node 3 is new, with slack 5
+node 2 has slack 3
+```
+
+| A `Revision` | What it does |
+|-|-|
+| `:add_node(Node { release, deadline })` | Adds a node, with either time, both or neither. |
+| `:add_edge(from, to, delay)` | Adds an edge. |
+| `:remove_node(node)`, `:remove_edge(edge)` | Removes it. A node's edges go with it. |
+| `:delay(edge, delay)`, `:release(node, time)`, `:deadline(node, time)` | Sets a number. Unlike `apply`, this can give a node a time that it lacks. |
+| `:no_release(node)`, `:no_deadline(node)` | Takes the time away, if it's there. |
+
+- Nodes and edges keep their numbers. New ones count up from `next_node()` and `next_edge()`, so later edits in a batch can name them. A number is never used again, and a refused batch uses up none.
+- When its turn comes, each edit has to name things that exist, and have its values in range. The other rules above are judged on the plan that the whole batch leaves, so a batch may pass through a loop, or leave a node unconnected, on its way. No release time or deadline is filled in or dropped for you.
+- The limit on a delay counts removed nodes too. A batch that adds nodes is refused if it leaves any delay beyond the new limit.
+- A report begins with the removed nodes, each with the times that it had. Any other node comes after those that now lead to it. A node that one batch both adds and removes isn't named.
+- In `plan()`, the constants `removed_node` and `removed_edge` stand in the places of what's removed, so skip those when you read `nodes` or `edges`. A new schedule made from that plan has the same numbers and answers.
 
 ## Speed
 An edit takes time for the nodes that it revisits and their edges, and for its report. A node is revisited only if the edit sets its release time or deadline, or if the route that decided its time has changed, or been matched or beaten. Where 16 or more parallel edges or jobs lie between two nodes, they're kept ranked and never scanned. A job here is a node with one edge in and one out. Any other node that has 4,096 or more edges on one side keeps them ranked too, from the time that the schedule is made. An edit reads only a few of them for each route to the node that it changes.
@@ -70,7 +112,18 @@ bench/tuner.stet times a tuner's work. Build it with `stet build`. On four cores
 | The plan's 100,000 tightest paths | 200 ms | 60 ms |
 | Peak memory, with the plan | 213 MB | 42 MB |
 
+The first edit of a schedule's shape, or any other call of `revise`, lays the schedule out again with room to change. That takes up to twice as long as making it did. From then on, parallel edges and jobs aren't grouped, and any node with 128 or more edges on one side keeps them ranked. An edit of the shape revisits the two nodes of each edge that it adds or removes, and those that its moves affect. A few take longer, to make room, but a long series is quick on average. test/reshaping.stet measures these averages, which include the new layout:
+
+| | |
+|-|-|
+| Adding one of 200,000 tasks before one finish, or removing it, and finding the critical path | 4 µs |
+| Putting a buffer on a random edge, and finding the critical path | 35 µs in the circuit, 70 µs in the pipeline |
+| Adding an edge to the circuit, and removing it | 6 µs |
+
 These cases are slow:
+- Setting numbers is slower once a schedule has been revised. It takes about twice as long in the circuit, with a fifth more memory, and eight times as long in the pipeline, with twice the memory. `Schedule.new(schedule.plan())` gives a schedule with the first layout again.
+- The nodes are kept in an order in which every edge leads onward. Where new edges join two old nodes against that order, directly or by way of new nodes, ruling out a loop searches the nodes between the two. It takes time for those that the new edges lead on to, or for those that lead to the new edges, whichever have fewer edges.
+- A batch takes 1 or 2 µs for each of its revisions, so to replace most of a plan it's quicker to make a new schedule.
 - In one chain of a million nodes, every edit moves every node, which takes 50 ms. The first path takes up to 150 ms, and even a short path that branches from it takes 0.5 ms.
 - An edit that moves a node reads all the edges by which the move could spread, even if it goes no further. For 200,000 edges, that takes 0.5 ms. Each edge that leads to a node with 4,096 or more takes longer, up to 1 µs. So where 5,000 tasks each lead to the same 1,000 finishes, moving one task takes 1 ms.
 
@@ -78,21 +131,26 @@ Making a large schedule and writing a long report use several cores. The answers
 
 ## What's proved, and what's tested
 These are proved of the calls that you import, for every plan and every series of edits, so your own proofs can rest on them. The claims are in critpath.stet, engine/paths.stet and proved.stet.
-- A new schedule holds the plan that it was given. A plan is accepted only if its edges join nodes that exist, its numbers are in range, and just its starts have release times and just its ends have deadlines.
+- A new schedule holds the plan that it was given. A plan is accepted only if its remaining edges join nodes that exist, its numbers are in range, and just its starts have release times and just its ends have deadlines.
 - Every time equals that of any schedule with the same plan, including a new one. A node's earliest time is its release time, or else the last arrival over its edges, and its latest time likewise follows from the deadlines.
 - A node's slack is the difference of its times, and is that of the tightest path through it.
-- The report that an edit returns names each node whose times differ, once and with its true times before and after, and names no other. Nodes that lie on one path are in that path's order.
-- An edit or a batch is accepted exactly when it keeps to the rules above, and then changes just those values in the plan. One that's refused changes nothing.
+- The report that an edit returns names each node that was added, removed or changed, once, marked as such and with its true times, and names no other. Nodes that lie on one path are in that path's order.
+- An edit or a batch is accepted exactly when it keeps to the rules above, and then makes just those changes to the plan. A refused edit of numbers changes nothing. A refused `revise` leaves the plan as it was, and so the times and the paths too, though it may have laid the schedule out again.
+- No number comes to mean another node or edge. What's removed stays removed, and an edge joins the nodes that it always did.
 - `paths_through` and `paths` list from least slack to most, and list each of the paths that they should exactly once, with its true slack, and nothing else.
-- No edit overflows, panics or runs forever, and nor does fetching a path. `times`, `slack` and `paths_through` never panic on a node that exists. Running out of memory isn't covered.
+- `apply` and the `set_` calls never overflow, panic or run forever, and nor does fetching a path. `times`, `slack` and `paths_through` never panic on a node that exists. Running out of memory isn't covered.
 
 **Checked as a schedule is made.** Nothing is proved about how `Schedule.new` orders the nodes, finds parallel edges and jobs, or sizes its tables. It checks those results on every call, and the proofs start from the checks. So a bug there would make `Schedule.new` panic or refuse a good plan, but couldn't give a wrong time, report or path.
 
+**Checked as a schedule is revised.** The claims about `revise`, and about the calls that add and remove, hold of every call that returns. Nothing is proved about how it searches for a loop, or finds a new order for the nodes. It checks the loop or the order on every call, and the proofs start from those checks. So a bug there, or in laying the schedule out again, would make `revise` panic or run forever, but couldn't give a wrong answer or a wrong refusal.
+
 **Only tested:**
 - That `Schedule.new` accepts every valid plan, without panicking or running forever, and that it refuses a loop.
-- Which `Problem` a refusal gives. No test has a plan that's `:too_large`.
-- That `add_node` and `add_edge` add what they're given, and return its number.
+- That `revise` and the calls that add and remove never panic or run forever. They do panic if a schedule's tables would need 2^32 slots, which takes some 800 million edges.
+- Which `Problem` a refusal gives. No test has a plan or a batch that's `:too_large`.
+- That a plan's `add_node` and `add_edge` add what they're given, and return its number.
+- That the removed nodes come first in a report.
 - That an edit revisits only the nodes that it affects. It's proved that a change in one node's time queues a neighbor only if the route between them decided the neighbor's time or now matches or beats it. That no other node is recalculated is tested, in both directions.
 - That paths are worked out lazily, and that the first few come quickly. It's proved that every node with 4,096 or more edges on one side has an up-to-date ranking of them between edits, where a ranked group of parallel edges or jobs counts as one. But no proof is about time or memory.
 
-The tests also compare the engine's times, reports, paths and refused plans with those of a slower, plain version in tests/plain, on generated plans of up to 100,000 nodes. On small plans they compare it with a model that walks every path. test/wide.stet, test/first_paths.stet and test/tuning.stet check that small edits and the first few paths stay quick where 100,000 or more branches meet.
+The tests also compare the engine's times, reports, paths and refused plans with those of a slower, plain version in tests/plain, on generated plans of up to 100,000 nodes. That version only sets numbers. On small plans they compare the engine with a model that walks every path, and that also adds and removes nodes and edges. Larger revised schedules are compared with new ones. test/wide.stet, test/first_paths.stet, test/tuning.stet and test/reshaping.stet check that small edits and the first few paths stay quick where 100,000 or more branches meet.
