@@ -27,7 +27,6 @@ type Walk {
   budget: Int,  // How many more of the old edges it may read. It has given up if this is negative.
   marks: Map<Int, Mark> = Map(),
 }
-  claim @proposal.network.is_loose()
 
 pub fn find_rearrangement(proposal: Proposal) -> Rearrangement {
   claim if fails { has_loop(proposal.patch.plan) }

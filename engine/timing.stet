@@ -97,7 +97,8 @@ pub fn Timing.apply(edit self, edits: [Edit]) -> List<Change> {
   claim terminates
 
   jobs = report.list_edited_jobs(self, edits)
-  for change in edits {
+  for at, change in edits {
+    invariant @network.plan == edited_by_all(old @network.plan, edits[..at])
     invariant every each in edits { is_valid_edit(@network.plan, each) }
     invariant @network.has_layout_of(old @network)
     invariant has_same_nodes(old @network.plan, @network.plan)

@@ -4,7 +4,8 @@ import graph
 import ./groups { Groups }
 import /engine/plan {
   Edge, Edit, Node, Plan, Problem, check_delay, check_node, check_time, edited, is_valid_edit,
-  has_limits, is_in_range, is_well_formed, delay_limit, length_limit, removed_edge, removed_node,
+  has_limits, is_in_range, is_node, is_well_formed, delay_limit, length_limit, removed_edge,
+  removed_node,
 }
 import /engine/walks { Direction, is_origin, source_of, target_of }
 
@@ -45,12 +46,7 @@ spec fn are_inverses(order: [Int], positions: [Int]) -> Bool {
 pub fn Network.new(take plan: Plan) -> Network {
   claim if succeeds { result.plan == old plan }
 
-  for number, edge in plan.edges {
-    check_node(plan, edge.from)
-    check_node(plan, edge.to)
-    check_delay(plan, number, edge.delay)
-  }
-
+  check_edges(plan)
   order = dependency_order(plan)
   positions = invert(order)
 
@@ -76,6 +72,22 @@ pub fn Network.new(take plan: Plan) -> Network {
   }
 
   Network { plan, ends, incoming, outgoing, order, positions }
+}
+
+fn check_edges(plan: Plan) {
+  claim if succeeds {
+    every edge in plan.edges {
+      is_node(plan, edge.from)
+        and is_node(plan, edge.to)
+        and edge.delay.abs() <= delay_limit(plan.nodes.size)
+    }
+  }
+
+  for number, edge in plan.edges {
+    check_node(plan, edge.from)
+    check_node(plan, edge.to)
+    check_delay(plan, number, edge.delay)
+  }
 }
 
 fn invert(order: [Int]) -> List<Int> {
