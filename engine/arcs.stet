@@ -107,8 +107,6 @@ pub inline fn Arcs.set_delay(
       each,
       @start_at(each),
     )
-  } by {
-    row_is_exact(old self, links, direction, each)
   }
 }
 
@@ -125,20 +123,12 @@ pub fn Arcs.loosen(edit self, count: Size, links: ProofOnly<List<Edge>>, directi
     proof row_is_exact(self, links, direction, row)
     for slot in @start(row)..@end(row) {
       invariant places.size == count and @are_placed(places, row, slot)
-      invariant every done in 0..row { @are_placed(places, done, @end_at(done)) }
-
-      prove every done in 0..row { @is_exact(links, direction, done, @start_at(done)) } by {
-        row_is_exact(self, links, direction, done)
-      }
 
       places[@edges[slot]] = u32(slot - @start(row))
     }
   }
 
   (@is_loose, @ends, @places) = (true, copy @offsets[1..], places)
-  prove every row in 0..@rows() { @is_row(links, direction, row, @start_at(row)) } by {
-    row_is_exact(old self, links, direction, row)
-  }
 }
 
 // Adds empty rows, and makes room for edges that have no arcs yet.
@@ -163,8 +153,6 @@ pub fn Arcs.grow_to(
   @places.grow_to(count, 0)
   prove every row in 0..rows {
     @is_row(padded(links, count), direction, row, @start_at(row))
-  } by {
-    if row < (old self).rows() { row_is_exact(old self, links, direction, row) }
   }
 }
 
@@ -204,12 +192,10 @@ fn Arcs.move_to_back(edit self, row: Int, links: ProofOnly<List<Edge>>, directio
   claim @end_at(row) < @slots() and @edge_at(@end_at(row)) == unused
   claim @differs_only_at(old self, [])
 
-  proof row_is_exact(self, links, direction, row)
   (start, size, back) = (@start(row), @end(row) - @start(row), @arcs.size)
   @add_slots(2 * size + 1)
   for place in 0..size {
     invariant @is_copying(old self, start, place) and @slots() == back + 2 * size + 1
-    invariant @offsets == old @offsets and @ends == old @ends
 
     slot = start + place
     @write(back + place, @arcs[slot].other, @edges[slot], @delay(slot))
@@ -253,9 +239,7 @@ pub fn Arcs.remove(
   claim @rows() == (old self).rows() and @differs_only_at(old self, result)
   claim result[0].position == row and result[1].position == row
 
-  proof row_is_exact(self, links, direction, row)
   (start, slot, last) = (@start(row), @find(row, edge), @end(row) - 1)
-  prove start <= slot <= last and @edge_at(slot) == edge
   moved = @edges[last]
   @write(slot, @arcs[last].other, moved, @delay(last))
   @places[moved] = u32(slot - start)

@@ -31,9 +31,6 @@ fn read_block(edges: [Edge], block: Size) -> Int {
 
   var bound = 0
   for number in block * block_size..min((block + 1) * block_size, edges.size) {
-    invariant bound >= 0
-      and every done in block * block_size..number { edges[done].delay.abs() <= bound }
-
     bound = max(bound, edges[number].delay.abs())
   }
 
@@ -76,8 +73,6 @@ pub fn DelayBounds.find_beyond(self, edges: [Edge], limit: Int, replaced: Map<In
 
     if bound <= limit { continue }
     for number in block * block_size..min((block + 1) * block_size, edges.size) {
-      invariant are_within(edges, limit, replaced, number)
-
       if edges[number].delay.abs() > limit and not replaced.has(number) { return number }
     }
   }

@@ -161,10 +161,8 @@ proof fn about_move(change: Change, was: Timing, now: Timing, start: Lengths) {
     now.network.rank(other) == now.network.lineup.rank_at(now.network.positions[other])
   }
 
-  about_loose(was.network)
-  about_loose(now.network)
-  if node >= was.network.plan.nodes.size { return }
-  if not is_node(was.network.plan, node) {
+  // A node that was removed earlier has the same lengths as ever, so it isn't among the moves.
+  if node < was.network.plan.nodes.size and not is_node(was.network.plan, node) {
     removed_node_rests(was, node)
     removed_node_rests(now, node)
   }
@@ -174,8 +172,4 @@ proof fn affected_node_moves(was: Timing, now: Timing, start: Lengths, node: Int
   require is_revised(was, now, start) and is_affected(was, now, node)
   require is_node(now.network.plan, node)
   claim now.network.is_placed(node) and has_moved(start, now, now.network.positions[node])
-
-  about_loose(was.network)
-  about_loose(now.network)
-  about_lengths(now.network, now.forward, now.backward, now.network.positions[node])
 }

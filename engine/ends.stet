@@ -22,12 +22,7 @@ pub fn Ends.new(size: Size, take positions: List<u32>, lengths: [Int]) -> Ends {
   claim every item, length in lengths { result.length(item) == length }
 
   var items = List.filled(size, u32(0))
-  for item, position in positions {
-    invariant items.size == size
-    invariant every done, end in positions[..item] { end < size and items[end] == done }
-
-    items[position] = u32(item)
-  }
+  for item, position in positions { items[position] = u32(item) }
 
   lowest = positions.first() else 0
   Ends { ranking: Ranking.new(lengths), positions, items, lowest }

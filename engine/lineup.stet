@@ -82,7 +82,6 @@ pub fn Lineup.rearrange(edit self, size: Size, rearrangement: Rearrangement) {
   @ranks.grow_to(size, vacant)
   spec first = @ranks
   for at, shift in shifts {
-    invariant @ranks.size == size and agree(@positions, @ranks)
     invariant every position, rank in first { rank == vacant or @ranks[position] != vacant }
     invariant every earlier in 0..size {
       is_shifted(shifts[..at], earlier) or stays_ahead(direction, first, @ranks, earlier)
@@ -122,33 +121,16 @@ fn move_to(
   if high >= vacant { panic("three ranks for each position are few enough") }
   positions.grow_to(high, vacant)
 
-  spec was = ranks
   before = take_out(edit positions, edit ranks, low, cut)
   after = take_out(edit positions, edit ranks, cut, high)
-  spec head = before
-  spec tail = after
   spread(edit positions, edit ranks, before + group + after, low, high)
-  proof members_keep_their_order(
-    direction,
-    old ranks,
-    was,
-    ranks,
-    head,
-    group,
-    tail,
-    low,
-    cut,
-    high,
-  )
 }
 
 fn vacate(edit positions: [u32], edit ranks: [u32], group: [u32], cut: Int, direction: Direction) {
   proved require agree(positions, ranks)
   claim agree(positions, ranks) and are_vacated(direction, old ranks, ranks, group, cut)
 
-  for at, position in group {
-    invariant agree(positions, ranks) and are_vacated(direction, old ranks, ranks, group[..at], cut)
-
+  for position in group {
     rank = replace(edit ranks[position], vacant)
     if rank == vacant { continue }
     if (rank < cut) != (direction is :forward) { panic("a position only moves onward") }
@@ -182,11 +164,6 @@ fn take_out(edit positions: [u32], edit ranks: [u32], low: Int, high: Int) -> Li
 
   var taken = List<u32>()
   for rank in low..high {
-    invariant agree(positions, ranks) and lists_window(taken, old ranks, low, rank)
-    invariant every position, was in old ranks {
-      ranks[position] == if low <= was < rank { vacant } else { was }
-    }
-
     position = replace(edit positions[rank], vacant)
     if position == vacant { continue }
     ranks[position] = vacant
@@ -208,7 +185,6 @@ fn spread(edit positions: [u32], edit ranks: [u32], members: [u32], low: Int, hi
   for at, position in members {
     invariant agree(positions, ranks) and low <= next <= high and next <= low + (offset >> 16)
     invariant is_spread(old ranks, ranks, members[..at], low, next)
-    invariant members.is_empty() or step >= 1 << 16
 
     rank = low + (offset >> 16)
     if rank >= high or ranks[position] != vacant { panic("each member has room, and comes once") }
@@ -330,36 +306,4 @@ spec fn is_spread(was: [u32], ranks: [u32], members: [u32], low: Int, high: Int)
   was.size == ranks.size
     and is_rising(members, ranks, low, high)
     and every position, rank in was { ranks[position] == rank or is_among(members, position) }
-}
-
-// The ranks were `first`, and then `was` once the group had left them.
-proof fn members_keep_their_order(
-  direction: Direction,
-  first: [u32],
-  was: [u32],
-  ranks: [u32],
-  before: [u32],
-  group: [u32],
-  after: [u32],
-  low: Int,
-  cut: Int,
-  high: Int,
-) {
-  spec members = before + group + after
-
-  require are_vacated(direction, first, was, group, cut) and low <= cut <= high < vacant
-  require lists_window(before, was, low, cut) and lists_window(after, was, cut, high)
-  require ranks.size == was.size and is_rising(members, ranks, low, high)
-  require every position, rank in was {
-    low <= rank < high or is_among(group, position) or ranks[position] == rank
-  }
-
-  claim every position, rank in first { rank == vacant or ranks[position] != vacant }
-  claim every earlier in 0..ranks.size {
-    is_among(group, earlier) or stays_ahead(direction, first, ranks, earlier)
-  }
-
-  prove every at, position in before { members[at] == position }
-  prove every at, position in group { members[before.size + at] == position }
-  prove every at, position in after { members[before.size + group.size + at] == position }
 }

@@ -78,7 +78,6 @@ fn Merge.catch_up(edit self, inputs: Arcs, lengths: [Int], position: Int) {
   count = (inputs.end(position) - inputs.start(position)).ceil_div(block_size)
   @blocks.resize(count)
   while @changed.pop() is some(block) {
-    invariant @tracks(inputs, lengths, position) and @blocks.size() == count
     decreases @changed.size
 
     if 0 <= block < count {
@@ -104,10 +103,6 @@ pub fn Merges.new(inputs: Arcs, size: Size) -> Merges {
 
   var behind = List<Int>()
   for position in 0..size {
-    invariant every each: Int {
-      behind.has(each) == (0 <= each < position and has_many(inputs, each))
-    }
-
     if is_merge(inputs, position) { behind.push(position) }
   }
 

@@ -207,22 +207,9 @@ fn check_nodes(plan: Plan, degrees: Degrees) -> List<u32> {
   var ends = List<u32>()
   for number, node in plan.nodes {
     invariant number <= degrees.inputs.size and number <= degrees.outputs.size
-    invariant every done, limits in plan.nodes[..number] {
-      if limits == removed_node {
-        degrees.inputs[done] == 0 and degrees.outputs[done] == 0
-      } else {
-        has_limits(plan, done) and has_times_in_range(limits)
-      }
-    }
 
     check_limits(number, node, degrees.inputs[number] == 0, degrees.outputs[number] == 0)
     if degrees.outputs[number] == 0 { ends.push(u32(number)) }
-  }
-
-  prove every edge in plan.edges {
-    edge == removed_edge or (is_node(plan, edge.from) and is_node(plan, edge.to))
-  } by {
-    prove edge == removed_edge or (degrees.outputs[edge.from] > 0 and degrees.inputs[edge.to] > 0)
   }
 
   ends
@@ -410,12 +397,7 @@ pub fn Network.edges_at(self, direction: Direction, node: Int) -> [u32] {
   claim every number, edge in @plan.edges {
     target_of(edge, direction) != node or result.has(u32(number))
   } by {
-    if target_of(edge, direction) == node {
-      about_edge(self, number)
-      link_has_a_slot(self, direction, number)
-      slot = @slot_of(direction, number)
-      prove result[slot - @inputs(direction).start_at(@positions[node])] == number
-    }
+    if target_of(edge, direction) == node { link_has_a_slot(self, direction, number) }
   }
 
   if node >= @plan.nodes.size { return [] }
@@ -428,7 +410,6 @@ pub inline fn Network.is_end(self, position: Int) -> Bool {
 
   // The row is quicker to read than the plan.
   proof about_row(self, :backward, position)
-  proof about_position(self, position)
   @outgoing.start(position) == @outgoing.end(position)
     and @plan.nodes[@nodes[position]].deadline is not none
 }
@@ -443,7 +424,6 @@ pub fn Network.list_ends(self) -> List<u32> {
   var ends = List<u32>()
   for position in 0..@nodes.size {
     invariant are_rising(ends) and every end in ends { end < position and @has_deadline(end) }
-    invariant every done in 0..position { not @has_deadline(done) or ends.has(u32(done)) }
 
     if @is_end(position) { ends.push(u32(position)) }
   }

@@ -46,11 +46,7 @@ pub fn Proposal.new(network: Network, revisions: [Revision]) -> Proposal {
   patch = Patch { node_count, edge_count, plan: proof_only(network.plan) }
   var proposal = Proposal { network, patch }
   for at, revision in revisions {
-    invariant identical(proposal.network, network)
     invariant proposal.patch.plan == revised_by_all(network.plan, revisions[..at])
-    invariant every done in 0..at {
-      is_valid_revision(revised_by_all(network.plan, revisions[..done]), revisions[done])
-    }
 
     proposal.revise(revision)
   }
@@ -219,8 +215,6 @@ fn Proposal.remove_node(edit self, node: Int) {
   }
 
   for at, edge in edges {
-    invariant identical(@network, old @network) and @patch.plan.nodes == old @patch.plan.nodes
-    invariant @patch.edge_count == old @patch.edge_count
     invariant every number, was in old @patch.plan.edges {
       @patch.plan.edges[number] == if edges[..at].has(number) { removed_edge } else { was }
     }

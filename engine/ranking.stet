@@ -89,7 +89,6 @@ pub fn Ranking.remove_last(edit self) {
   last = @entries.size - 1
   @set(last, Int.min_value())
   (place, moved) = (Int(@places[last]), @entries[last])
-  prove 2 * place + 1 > last or is_in_order(@entries, 2 * place + 1)
   put(edit @entries, edit @places, place, moved)
   @entries.truncate(last)
   @places.truncate(last)
@@ -106,9 +105,6 @@ pub fn Ranking.resize(edit self, size: Size) {
 
   while @entries.size != size {
     invariant min(size, (old self).size()) <= @size()
-    invariant every item in 0..min(size, (old self).size()) {
-      @length(item) == (old self).length(item)
-    }
 
     decreases (@size() - size).abs()
 

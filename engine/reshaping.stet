@@ -15,7 +15,6 @@ pub fn Network.revise(
   claim @differs_only_at(old self, :forward, result.0)
   claim @differs_only_at(old self, :backward, result.1)
 
-  proof about_loose(self)
   add_positions(edit @nodes, edit @positions, patch.node_count)
   spec core = core_of(patch.plan, @nodes, @positions)
   proof about_revised_core(old self, patch, @nodes, @positions)
@@ -44,9 +43,6 @@ fn add_positions(edit nodes: List<u32>, edit positions: List<u32>, count: Int) {
   claim (old nodes).is_prefix_of(nodes) and (old positions).is_prefix_of(positions)
 
   for node in nodes.size..count {
-    invariant are_paired(nodes, positions) and nodes.size == node
-    invariant (old nodes).is_prefix_of(nodes) and (old positions).is_prefix_of(positions)
-
     nodes.push(u32(node))
     positions.push(u32(node))
   }
@@ -130,18 +126,11 @@ fn replace_arc(
     spots.extend(rows.remove(positions[target(was, direction)], number, links, direction))
   }
 
-  prove was != removed_edge or unlinked == links
-  prove rows.holds(unlinked, direction)
-  proof differences_add_up(old rows, old rows, rows, [], spots, spots)
   if edge == removed_edge { return spots }
 
-  spec before = rows
-  spec earlier = spots
   link = link_of(edge, positions).edge()
   spot = rows.add(number, link, proof_only(unlinked), direction)
   spots.push(spot)
-  prove unlinked.with_item_at(number, link) == links.with_item_at(number, link_for(edge, positions))
-  proof differences_add_up(old rows, before, rows, earlier, [spot], spots)
   spots
 }
 
@@ -150,12 +139,7 @@ fn write_nodes(edit nodes: List<Node>, patch: Patch) {
   claim nodes == patch.plan.nodes
 
   nodes.grow_to(patch.node_count, removed_node)
-  for number, node in patch.nodes {
-    invariant nodes.size == patch.node_count
-    invariant every each, wanted in patch.plan.nodes { _rest.has(each) or nodes[each] == wanted }
-
-    nodes[number] = node
-  }
+  for number, node in patch.nodes { nodes[number] = node }
 }
 
 fn write_edges(edit edges: List<Edge>, edit bounds: DelayBounds, patch: Patch) {
@@ -164,15 +148,11 @@ fn write_edges(edit edges: List<Edge>, edit bounds: DelayBounds, patch: Patch) {
   claim edges == patch.plan.edges and bounds.covers(edges, -1)
 
   while edges.size < patch.edge_count {
-    invariant (old edges).is_prefix_of(edges) and edges.size <= patch.edge_count
-    invariant are_narrow(edges) and bounds.covers(edges, -1)
-
     edges.push(removed_edge)
     bounds.update(edges, edges.size - 1, 0)
   }
 
   for number, edge in patch.edges {
-    invariant edges.size == patch.edge_count and are_narrow(edges) and bounds.covers(edges, -1)
     invariant every each, wanted in patch.plan.edges { _rest.has(each) or edges[each] == wanted }
 
     before = replace(edit edges[number], edge)
@@ -204,11 +184,7 @@ fn check_shifts(
   }
 
   Rearrangement { direction, shifts } = rearrangement
-  for at, shift in shifts {
-    invariant every link in links {
-      not is_shifted(shifts[..at], source_of(link, direction)) or is_in_line(link, lineup)
-    }
-
+  for shift in shifts {
     for done, position in shift.positions {
       invariant every link in links {
         not is_among(shift.positions[..done], source_of(link, direction))
@@ -233,7 +209,6 @@ fn check_outputs(
   }
 
   (start, end) = (outputs.start(position), outputs.end(position))
-  proof row_is_exact(outputs, links, direction.opposite(), position)
   for slot in start..end {
     invariant every done in start..slot { is_in_line(links[outputs.edge_at(done)], lineup) }
 

@@ -49,8 +49,6 @@ pub fn find_shifts(proposal: Proposal, direction: Direction, budget: Int) -> Lis
 
   var walk = Walk { proposal, direction, budget }, shifts = List<Shift>()
   for (turn, source) in reverse walk.list_sources() {
-    invariant identical(walk.proposal, proposal)
-
     if walk.marks.has(source) { continue }
     var passed = List<u32>()
     walk.leave(source, turn, edit passed)
@@ -62,8 +60,6 @@ pub fn find_shifts(proposal: Proposal, direction: Direction, budget: Int) -> Lis
 
   var unreached = List<u32>()
   for node in proposal.network.plan.nodes.size..proposal.patch.node_count {
-    invariant identical(walk.proposal, proposal)
-
     if walk.marks.has(node) { continue }
     walk.leave(node, -1, edit unreached)
     unreached.push(position_of(proposal, node))
@@ -118,8 +114,6 @@ fn Walk.leave(edit self, source: Int, turn: Int, edit passed: List<u32>) {
   var trail = List<Int>()  // The edges from the source to where the walk is.
   @marks[source] = :open
   while steps.pop() is some(step) {
-    invariant identical(@proposal, old @proposal)
-
     :follow(number) = step else {
       node = @edge(trail.pop() else panic("it turns back once for each edge")).to
       @marks[node] = :done

@@ -233,10 +233,7 @@ fn find_ends(edit ends: Ends, network: Network, forward: Sweep, backward: Sweep,
   claim ends.room() == (old ends).room()
   claim ranks_spots(old ends, ends, network, forward.lengths, backward.lengths, spots)
 
-  for at, Spot { position, .. } in spots {
-    invariant ends.room() == network.nodes.size
-    invariant ranks_spots(old ends, ends, network, forward.lengths, backward.lengths, spots[..at])
-
+  for Spot { position, .. } in spots {
     length = forward.lengths[position] + backward.lengths[position]
     ends.put(position, if network.is_end(position) { length } else { none })
   }

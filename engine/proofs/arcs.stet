@@ -54,9 +54,6 @@ pub proof fn differences_add_up(
   require identical(was, first) or was.differs_only_at(first, earlier)
   require identical(now, was) or now.differs_only_at(was, later)
   claim now.differs_only_at(first, spots)
-
-  prove every at, spot in earlier { spots[at] == spot }
-  prove every at, spot in later { spots[earlier.size + at] == spot }
 }
 
 // Whether this many arcs from `start` on have been copied to new slots, and the rest are unused.
@@ -83,20 +80,6 @@ proof fn moving_keeps_rows(was: Arcs, now: Arcs, links: [Edge], direction: Direc
     and now.keeps_other_rows(was, row)
   require now.start_at(row) == was.slots() and now.size_at(row) == was.size_at(row)
   claim now.holds(links, direction) and now.differs_only_at(was, [])
-
-  prove every each in 0..now.rows() { now.is_row(links, direction, each, now.start_at(each)) } by {
-    row_is_exact(was, links, direction, each)
-    shift = now.start_at(each) - was.start_at(each)
-    prove every slot in was.start_at(each)..was.end_at(each) {
-      now.has_arc_of(was, slot + shift, slot)
-    }
-  }
-
-  prove every each in 0..now.rows() {
-    every place in 0..1 << 32 { now.is_same_at(was, each, place) }
-  } by {
-    row_is_exact(was, links, direction, each)
-  }
 }
 
 proof fn adding_keeps_rows(
@@ -120,18 +103,6 @@ proof fn adding_keeps_rows(
 
   claim now.holds(after, direction)
   claim now.differs_only_at(was, [Spot { position: row, place: was.size_at(row) }])
-
-  prove every each in 0..now.rows() { now.is_row(after, direction, each, now.start_at(each)) } by {
-    row_is_exact(was, links, direction, each)
-  }
-
-  prove every each in 0..now.rows() {
-    every place in 0..1 << 32 {
-      now.is_same_at(was, each, place) or (each == row and place == was.size_at(row))
-    }
-  } by {
-    row_is_exact(was, links, direction, each)
-  }
 }
 
 proof fn removing_keeps_rows(
@@ -166,13 +137,9 @@ proof fn removing_keeps_rows(
       now.is_same_at(was, each, place)
         or (each == row and (place == slot - start or place == last - start))
     }
-  } by {
-    row_is_exact(was, links, direction, each)
   }
 
-  row_is_exact(was, links, direction, row)
   prove every each in 0..now.rows() { now.is_row(after, direction, each, now.start_at(each)) } by {
     row_is_exact(was, links, direction, each)
-    cases each == row
   }
 }

@@ -229,10 +229,6 @@ pub proof fn still_tracks_rows(
   }
 
   prove every position, merge in now.ranked { merge.tracks(inputs, lengths, position) } by {
-    prove every place in 0..1 << 32 {
-      inputs.is_same_at(old_inputs, position, place) or merge.changed.has(place / block_size)
-    }
-
     merge_tracks_its_row(
       was.ranked[position],
       merge,
@@ -272,44 +268,6 @@ proof fn merge_tracks_its_row(
   } by {
     if not now.changed.has(block) {
       prove inputs.is_same_at(old_inputs, position, block * block_size)
-      block_is_kept(position, block, was.blocks.length(block), old_inputs, inputs, earlier, lengths)
     }
-  }
-}
-
-proof fn block_is_kept(
-  position: Int,
-  block: Int,
-  length: Int,
-  old_inputs: Arcs,
-  inputs: Arcs,
-  earlier: [Int],
-  lengths: [Int],
-) {
-  require can_read(old_inputs, earlier, position) and earlier.is_prefix_of(lengths)
-  require position < inputs.rows() and block >= 0
-  require is_longest_in(old_inputs, earlier, position, block, length)
-  require every place in block * block_size..(block + 1) * block_size {
-    inputs.is_same_at(old_inputs, position, place)
-  }
-
-  claim is_longest_in(inputs, lengths, position, block, length)
-
-  (start, old_start) = (inputs.start_at(position), old_inputs.start_at(position))
-  (first, end) = (block * block_size, (block + 1) * block_size)
-  prove every slot in start + first..min(start + end, inputs.end_at(position)) {
-    length_by(lengths, inputs, slot) <= length
-  } by {
-    prove inputs.is_same_at(old_inputs, position, slot - start)
-    prove length_by(lengths, inputs, slot)
-      == length_by(earlier, old_inputs, slot - start + old_start)
-  }
-
-  prove every slot in old_start + first..min(old_start + end, old_inputs.end_at(position)) {
-    slot - old_start + start < inputs.end_at(position)
-      and length_by(lengths, inputs, slot - old_start + start)
-        == length_by(earlier, old_inputs, slot)
-  } by {
-    prove inputs.is_same_at(old_inputs, position, slot - old_start)
   }
 }

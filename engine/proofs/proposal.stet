@@ -70,11 +70,4 @@ proof fn untouched_node_has_limits(proposal: Proposal, node: Int) {
   claim not is_node(plan, node) or has_limits(plan, node)
 
   prove is_well_formed(base)
-  prove every number, edge in base.edges {
-    if edge.from == node or edge.to == node { plan.edges[number] == edge }
-  }
-
-  prove every number, edge in plan.edges {
-    if edge.from == node or edge.to == node { base.edges.get(number) == edge }
-  }
 }

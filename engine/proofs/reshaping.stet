@@ -86,8 +86,6 @@ pub proof fn about_loose(network: Network) {
   claim are_paired(network.nodes, network.positions)
   claim every node in 0..network.plan.nodes.size {
     network.is_placed(node) and network.seat_of_node(node) is none
-  } by {
-    about_node(network, node)
   }
 }
 
@@ -126,10 +124,6 @@ proof fn links_stay_in_line(
   }
 
   claim are_in_line(links, lineup)
-
-  prove every number, link in links { link == no_link or is_in_line(link, lineup) } by {
-    if not patch.edges.has(number) { prove link == was.core.edges[number] }
-  }
 }
 
 proof fn spots_cover_the_nodes(was: Network, now: Network, patch: Patch, spots: [Spot]) {
@@ -138,7 +132,4 @@ proof fn spots_cover_the_nodes(was: Network, now: Network, patch: Patch, spots: 
   claim every position in 0..now.nodes.size {
     has_position(spots, position) or now.has_node_of(was, position)
   }
-
-  about_loose(was)
-  about_loose(now)
 }

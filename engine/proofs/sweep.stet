@@ -277,7 +277,6 @@ proof fn inputs_bound_the_longest(
   claim length.abs() <= network.limit(direction, position) < 3 << 61
 
   height_is_bounded(network, position)
-  about_position(network, position)
   number = network.core.edges.find_where(
     link => target_of(link, direction) == position
       and walks.arrival(lengths, direction, link) == length
@@ -337,23 +336,6 @@ proof fn settling_in_order(
         and is_settled(network.core, direction, lengths, other) {
       is_settled(network.core, direction, after, other)
     }
-  }
-
-  links_lead_on(network, direction)
-}
-
-proof fn links_lead_on(network: Network, direction: Direction) {
-  claim every number, link in network.core.edges {
-    source = turn_of(network, direction, source_of(link, direction))
-    (link.from == -1 and link.to == -1)
-      or (0 <= link.from < network.nodes.size
-        and 0 <= link.to < network.nodes.size
-        and 0
-          <= source
-          < turn_of(network, direction, target_of(link, direction))
-          < network.lineup.span())
-  } by {
-    about_link(network, number)
   }
 }
 
@@ -427,9 +409,7 @@ proof fn one_position_is_a_step(
 
   claim now.has_stepped(was, network, earlier, moves, first + 1)
 
-  prove is_settled(network.core, was.direction, now.lengths, position) by {
-    settling_in_order(network, was.direction, was.lengths, position, after)
-  }
+  prove is_settled(network.core, was.direction, now.lengths, position)
 
   prove every each in 0..now.lengths.size {
     is_affected(network.core, was.direction, was.lengths, now.lengths, each)
@@ -543,8 +523,6 @@ proof fn recalculating_in_order(
     start,
     after,
   )
-
-  settling_in_order(network, direction, lengths, move.position, length)
 }
 
 spec fn has_arrival(arrivals: [Arrival], target: Int, length: Int) -> Bool {
@@ -708,10 +686,6 @@ proof fn spots_are_covered(was: Sweep, now: Sweep, before: Network, after: Netwo
     now.is_stale(position) or is_settled(after.core, direction, now.lengths, position)
   } by {
     if not has_position(spots, position) {
-      prove every place in 0..1 << 32 {
-        inputs.is_same_at(before.inputs(direction), position, place)
-      }
-
       same_row_stays_settled(before, after, direction, was.lengths, now.lengths, position)
     }
   }
@@ -720,10 +694,6 @@ proof fn spots_are_covered(was: Sweep, now: Sweep, before: Network, after: Netwo
     can_read(before.inputs(direction), was.lengths, position)
   } by {
     about_inputs(before, direction, was.lengths, position)
-  }
-
-  prove every position in 0..now.lengths.size { inputs.size_at(position) >= 0 } by {
-    about_row(after, direction, position)
   }
 
   old_inputs = before.inputs(direction)
@@ -748,8 +718,6 @@ proof fn same_row_stays_settled(
 
   claim is_settled(after.core, direction, lengths, position)
 
-  about_position(before, position)
-  about_position(after, position)
   prove every number, link in after.core.edges {
     if target_of(link, direction) == position { before.core.edges.get(number) == link }
   } by {
@@ -761,10 +729,7 @@ proof fn same_row_stays_settled(
       after.core.edges.get(number) == link and 0 <= source_of(link, direction) < earlier.size
     }
   } by {
-    if target_of(link, direction) == position {
-      about_link(before, number)
-      link_is_kept(before, after, direction, number)
-    }
+    if target_of(link, direction) == position { link_is_kept(before, after, direction, number) }
   }
 }
 

@@ -197,10 +197,6 @@ pub proof fn about_placed(timing: Timing, direction: Direction, node: Int) {
 pub proof fn removed_node_rests(timing: Timing, node: Int) {
   require 0 <= node < timing.network.plan.nodes.size and not is_node(timing.network.plan, node)
   claim timing.length(:forward, node) == 0 and timing.length(:backward, node) == 0
-
-  network.about_node(timing.network, node)
-  about_position_length(timing, :forward, timing.network.positions[node])
-  about_position_length(timing, :backward, timing.network.positions[node])
 }
 
 pub proof fn about_end(timing: Timing, end: Int) {
@@ -212,9 +208,6 @@ pub proof fn about_end(timing: Timing, end: Int) {
   claim timing.ends.length(end)
     == timing.length_at(:forward, position) + timing.length_at(:backward, position)
   claim timing.ends.length(end).abs() < 1 << 63
-
-  prove timing.ends.length_at(position) == timing.ends.length(end)
-  about_lengths(timing.network, timing.forward, timing.backward, position)
 }
 
 pub proof fn end_is_ranked(timing: Timing, node: Int) {
@@ -226,7 +219,6 @@ pub proof fn end_is_ranked(timing: Timing, node: Int) {
   claim 0 <= end < timing.ends.size() and timing.ends.position(end) == position
 
   network.about_node(timing.network, node)
-  prove timing.ends.length_at(position) is not none
 }
 
 pub proof fn about_job(timing: Timing, number: Int, at: Int) {
@@ -433,8 +425,6 @@ pub proof fn about_times(timing: Timing, node: Int) {
   if is_node(net.plan, node) {
     length_is_bounded(timing, :forward, node)
     length_is_bounded(timing, :backward, node)
-  } else {
-    about_lengths(net, timing.forward, timing.backward, net.positions[node])
   }
 }
 
