@@ -1,22 +1,26 @@
 # Notes
 
 ## Open questions
-- May ruling out a loop take time when two old nodes are joined by way of a new one? The ticket allows it for "a new edge between two old nodes". A new node between them can close a loop just as well, so it gets the same search, from whichever side is smaller. That only happens when the two were in the other order, and so never for a buffer on an edge.
-- May setting numbers be slower in a schedule that has been revised? The ticket asks for the old speed only in a program that sets nothing but numbers. After its first `revise`, even a refused one, a schedule has a layout that's two to eight times slower for them, and paths of equal slack may come in another order. Going back to the first layout after many edits of numbers would be possible, and isn't done.
+- What should taking back do if it would leave a delay beyond the limit? A batch can add nodes, which lowers the limit, and also shorten or remove an edge whose delay was beyond the new one. The ticket wants that delay back. But the new nodes' numbers stay used (rule 8), so the limit stays low, and a fresh calculation would refuse the plan (rules 1 and 7). So just then, `undo` fails with `:delay_out_of_range` and changes nothing. It takes a delay of over 2^62 divided by the number of nodes, and one of up to 2^32 is always safe.
 
 ## Rules that must always hold
 1. After any series of edits, every earliest time, latest time, slack and path is what a fresh calculation would give.
 2. A node's slack is exactly the delay that it can absorb before a deadline is missed.
 3. A report names every node that was added or removed or whose times differ, once, and names no other.
 4. Paths are listed from least slack to most, and every path through the chosen node is listed exactly once, with its true slack.
-5. An edit revisits only the nodes that it affects, and stays quick however many other edges meet at them. It may read all the edges by which a move could spread, and those of a node that it removes. Ruling out a loop may take time for the nodes that a new edge between two old nodes leads on to. An occasional edit of the plan's shape may take as long as making a schedule, if a long series is quick on average.
+5. An edit revisits only the nodes that it affects, and stays quick however many other edges meet at them. It may read all the edges by which a move could spread, and those of a node that it removes. Ruling out a loop may take time for the nodes that new edges lead on to, where they join two old nodes, directly or by way of new ones. An occasional edit of the plan's shape may take as long as making a schedule, if a long series is quick on average.
 6. The first few paths of a new list come quickly, before any edit and after every one, however many edges meet at the nodes on them. Reading a few thousand edges at a node is fine. A short path that branches from a very long one may take time for the long one.
 7. A plan or a batch is accepted exactly when it keeps to the rules. One that's refused changes nothing, and uses up no numbers.
 8. A number never comes to mean another node or edge.
-9. A program that only sets numbers goes on working as it's written, with the same answers, in about the same time and memory.
+9. A program that only sets numbers goes on working as it's written, with the same answers, in about the same time and memory. Taking those edits back doesn't slow it. Setting numbers may be slower once a schedule has been given an edit of its shape, even a refused one, and paths of equal slack may then change places.
+10. Once an edit is taken back, every time, slack and path is what it was before the edit. What it added is gone, and what it removed is back under the number that it had.
+11. The report of taking back names exactly the nodes that came back, went or changed.
+12. Taking back is about as quick as making the opposite edit by hand.
 
 ## Other rules
 - A new node or edge takes the next number that has never been used, even if its own batch goes on to remove it. One that's removed is treated like any other that doesn't exist.
+- Only the last accepted edit can be taken back, and only once. A batch is one edit, and so is an edit that changed nothing, or an empty batch. With nothing to take back, the answer is `none`, and not an empty report.
+- Taking back gives no numbers back. The nodes and edges that go are removed ones from then on, and count toward the limit on a delay.
 - When its turn comes, an edit has to name things that exist and have its values in range. Loops, starts and ends are judged on the plan that the whole batch leaves.
 - Taking away a release time or a deadline that isn't there does nothing.
 - Only starts have release times, and only ends have deadlines. Each has to have one, and none is assumed.
