@@ -12,6 +12,7 @@ import ./engine/revision as revising
 import ./engine/timing {
   Timing, about_times, edge_is_no_longer, length_is_reached, lengths_agree, removed_node_rests,
 }
+import ./engine/undo { Undo }
 import ./engine/ways { path_moves_on }
 
 pub type Node = plans.Node
@@ -31,7 +32,7 @@ pub const removed_node: Node = plans.removed_node
 pub const removed_edge: Edge = plans.removed_edge
 
 // A plan, with the times of all of its nodes.
-pub type Schedule { timing: Timing }
+pub type Schedule { timing: Timing, last_edit: Undo? = none }
 
 // Checks a plan and calculates its times.
 pub fn Schedule.new(take plan: Plan) -> Schedule fails Problem {
@@ -109,6 +110,7 @@ pub fn Schedule.apply(edit self, edits: [Edit]) -> ignorable List<Change> fails 
   claim terminates
 
   for change in edits { plans.check_edit(@plan(), change) }
+  @last_edit = Undo.of_edits(@plan(), edits)
   changes = @timing.apply(edits)
   proof report_is_exact(changes, old self, self)
   proof report_follows_paths(changes, old @timing, @timing)
@@ -182,6 +184,7 @@ pub fn Schedule.revise(edit self, revisions: [Revision]) -> ignorable List<Effec
 
   spec loose = @timing
   effects = @timing.revise(revisions)
+  @last_edit = none
   proof effects_are_exact(effects, old self, loose, self)
   effects
 }
@@ -236,6 +239,15 @@ pub fn Schedule.remove_edge(edit self, edge: Int) -> ignorable List<Effect> fail
   }
 
   @revise([:remove_edge(edge)])
+}
+
+// Takes back the last edit that was accepted, and returns its effects as `revise` would. It returns
+// none if there's nothing to take back, as in a new schedule or right after another `undo`.
+pub fn Schedule.undo(edit self) -> ignorable List<Effect>? {
+  last = try @last_edit
+  effects = last.make(edit @timing)
+  @last_edit = none
+  effects
 }
 
 // Whether the plan has had these edits and no others, and the report is exact and in order.

@@ -2,7 +2,7 @@
 
 import critpath { Change, Effect, Node, Path, Plan, Problem, Revision, Schedule, Times }
 
-fn opening() -> Schedule {
+pub fn opening() -> Schedule {
   var plan = Plan { nodes: [Node { release: 0 }, Node {}, Node {}, Node {}, Node { deadline: 60 }] }
   for (from, to, delay) in [(0, 1, 20), (1, 2, 30), (0, 3, 35), (2, 4, 5), (3, 4, 10)] {
     plan.add_edge(from, to, delay)
@@ -11,15 +11,15 @@ fn opening() -> Schedule {
   Schedule.new(plan)
 }
 
-fn at(earliest: Int, latest: Int) -> Times { Times { earliest, latest } }
+pub fn at(earliest: Int, latest: Int) -> Times { Times { earliest, latest } }
 
-const first_times: List<Times> = [at(0, 5), at(20, 25), at(50, 55), at(35, 50), at(55, 60)]
+pub const first_times: List<Times> = [at(0, 5), at(20, 25), at(50, 55), at(35, 50), at(55, 60)]
 
 fn moved_to(node: Int, after: Times) -> Effect {
   :changed(Change { node, before: first_times[node], after })
 }
 
-fn slacks(schedule: Schedule) -> List<Int> { schedule.paths().map(path => path.slack) }
+pub fn slacks(schedule: Schedule) -> List<Int> { schedule.paths().map(path => path.slack) }
 
 test "a new dependency" {
   var schedule = opening()
