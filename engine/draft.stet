@@ -1,7 +1,7 @@
 // A report in which the jobs that moved together haven't been written out yet.
 
 import parallel
-import ./answers { Change, Times }
+import ./answers { Change, Effect, Times }
 import ./bundles { Job }
 
 // Each part of the report is some single changes and then a shift. The last singles follow them.
@@ -31,10 +31,10 @@ const max_shift = 4096
 // A shorter report than this is written by one thread.
 const min_shared = 1 << 15
 
-pub fn Draft.new() -> Draft {
-  claim result.changes == []
+pub fn Draft.new(take singles: List<Change> = []) -> Draft {
+  claim result.changes == old singles
 
-  Draft {}
+  Draft { changes: proof_only(singles), singles }
 }
 
 pub fn Draft.add(edit self, change: Change) {
@@ -79,34 +79,51 @@ pub fn Draft.write_out(take self) -> List<Change> {
   claim never panics
 
   if @shifts.is_empty() { return take @singles }
+  @write(blank, change => change)
+}
 
-  written = @bounds[@shifts.size]
-  var changes = List.filled(written + @singles.size - @used, blank)
-  if changes.size < min_shared {
-    for at in 0..@shifts.size { @write_part(at, edit changes[@bounds[at]..@bounds[at + 1]]) }
-  } else {
-    parallel.parts(edit changes, @bounds, (at, edit part) => @write_part(at, edit part))
-  }
+// To convert a long report once it's written would take twice as long as the edit did.
+pub fn Draft.write_effects(self) -> List<Effect> {
+  proved require @changes.size <= 1 << 32
+  claim result == @changes.map(change => Effect.changed(change))
+  claim never panics
 
-  changes[written..].copy_from(@singles[@used..])
-  changes
+  if @shifts.is_empty() { return @singles.map(change => Effect.changed(change)) }
+  @write(Effect.added(0, zero), change => Effect.changed(change))
 }
 
 const zero = Times { earliest: 0, latest: 0 }
 const blank = Change { node: 0, before: zero, after: zero }
 
-fn Draft.write_part(self, number: Int, edit part: [Change]) {
+// Makes an item of each change. The filler is quickest if it's all zeros.
+inline fn Draft.write<T: Plain>(self, filler: T, item_for: pure fn(Change) -> T) -> List<T> {
+  written = @bounds[@shifts.size]
+  var items = List.filled(written + @singles.size - @used, filler)
+  if items.size < min_shared {
+    for at in 0..@shifts.size {
+      @write_part(at, edit items[@bounds[at]..@bounds[at + 1]], item_for)
+    }
+  } else {
+    parallel.parts(edit items, @bounds, (at, edit part) => @write_part(at, edit part, item_for))
+  }
+
+  for at, change in @singles[@used..] { items[written + at] = item_for(change) }
+  items
+}
+
+fn Draft.write_part<T: Plain>(self, number: Int, edit part: [T], item_for: pure fn(Change) -> T) {
   proved require 0 <= number < @shifts.size and part.size == @bounds[number + 1] - @bounds[number]
   spec wanted = @changes[@bounds[number]..@bounds[number + 1]]
-  claim part == wanted
+  claim every at, change in wanted { identical(part[at], item_for(change)) }
   claim never panics
 
   prove is_part(wanted, @singles, @shifts[number])
   Shift { jobs, before, after, first_single } = @shifts[number]
   count = part.size - jobs.size
-  part[..count].copy_from(@singles[first_single..first_single + count])
+  for at in 0..count { part[at] = item_for(@singles[first_single + at]) }
   for at, job in jobs {
-    part[count + at] = Change { node: job.node, before: job.times(before), after: job.times(after) }
+    part[count + at] =
+      item_for(Change { node: job.node, before: job.times(before), after: job.times(after) })
   }
 }
 

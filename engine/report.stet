@@ -71,16 +71,17 @@ fn job_before_edit(timing: Timing, change: Edit) -> EditedJob? {
   EditedJob { stand_in: u32(timing.network.stand_in(seat.bundle)), strand: seat.strand, before }
 }
 
-pub fn list_changes(
+pub fn draft_changes(
   timing: Timing,
   forward: [Move],
   backward: [Move],
   edited: [EditedJob],
   was: ProofOnly<Timing>,
-) -> List<Change> {
+) -> Draft {
+  from timing
   proved require is_edited(was, timing, edited)
     and are_moves(was.lengths(), timing, forward, backward)
-  claim is_exact(result, was, timing)
+  claim is_exact(result.changes, was, timing) and result.changes.size <= 1 << 32
   claim never panics
 
   prove every position, length in was.backward.lengths { length > Int.min_value() } by {
@@ -93,7 +94,8 @@ pub fn list_changes(
       and (network.bundles.is_empty()
         or moved.all(change => change.node < network.plan.nodes.size)) {
     proof moved_nodes_are_all(moved, was, timing, edited)
-    return moved
+    proof report_is_short(moved, was, timing, strand_limit * strand_limit)
+    return Draft.new(moved)
   }
 
   // Only a packed network has bundles, so from here on the positions are in their own order. An
@@ -138,7 +140,7 @@ pub fn list_changes(
 
   proof skipping_positions(draft.changes, moved, was, timing, edited, reached, strand_limit)
   proof report_is_short(draft.changes, was, timing, strand_limit * strand_limit)
-  draft.write_out()
+  draft
 }
 
 // Merges what the two sweeps have just moved into one list, in the forward order. Each sweep gives

@@ -96,6 +96,31 @@ pub fn Timing.apply(edit self, edits: [Edit]) -> List<Change> {
   claim never panics
   claim terminates
 
+  (forward, backward, jobs) = @make_edits(edits)
+  report.draft_changes(self, forward, backward, jobs, proof_only(old self)).write_out()
+}
+
+// The same, with a report like that of `revise`.
+pub fn Timing.apply_for_effects(edit self, edits: [Edit]) -> List<Effect> {
+  proved require every change in edits { is_valid_edit(@network.plan, change) }
+  claim @network.plan == edited_by_all(old @network.plan, edits)
+  claim never panics
+  claim terminates
+
+  (forward, backward, jobs) = @make_edits(edits)
+  report.draft_changes(self, forward, backward, jobs, proof_only(old self)).write_effects()
+}
+
+// Returns what a report is made from: each sweep's moves, and the bundled jobs that were edited.
+fn Timing.make_edits(edit self, edits: [Edit]) -> (List<Move>, List<Move>, List<report.EditedJob>) {
+  proved require every change in edits { is_valid_edit(@network.plan, change) }
+  claim @network.plan == edited_by_all(old @network.plan, edits)
+  claim has_same_nodes(old @network.plan, @network.plan)
+  claim report.is_edited(old self, self, result.2)
+  claim report.are_moves((old self).lengths(), self, result.0, result.1)
+  claim never panics
+  claim terminates
+
   jobs = report.list_edited_jobs(self, edits)
   for at, change in edits {
     invariant @network.plan == edited_by_all(old @network.plan, edits[..at])
@@ -115,7 +140,7 @@ pub fn Timing.apply(edit self, edits: [Edit]) -> List<Change> {
   backward_moves = @backward.settle(@network, @forward.lengths)
   rank_ends(edit @ends, @network, @forward, @backward, forward_moves)
   rank_ends(edit @ends, @network, @forward, @backward, backward_moves)
-  report.list_changes(self, forward_moves, backward_moves, jobs, proof_only(old self))
+  (forward_moves, backward_moves, jobs)
 }
 
 // Edits the network, and notes where each sweep has to begin.

@@ -27,6 +27,6 @@ inline fn opposite(plan: Plan, change: Edit) -> Edit {
 // Makes the opposite edit, and reports its effect.
 pub fn Undo.make(self, edit timing: Timing) -> List<Effect> {
   match self {
-    :numbers(edits) => timing.apply(edits).map(change => Effect.changed(change))
+    :numbers(edits) => timing.apply_for_effects(edits)
   }
 }

@@ -23,7 +23,7 @@ fn gives_back(effects: [Effect], changes: [Change]) -> Bool {
 }
 
 fn try_shorter_delays(name: Str, take plan: Plan, edit rng: Rng) {
-  var schedule = Schedule.new(plan), editing = 0s, undoing = 0s
+  var schedule = Schedule.new(plan), editing = 0s, undoing = 0s, slow_rounds = 0
   first = tightest(schedule)
   for _ in 0..500 {
     path = tightest(schedule)
@@ -34,11 +34,16 @@ fn try_shorter_delays(name: Str, take plan: Plan, edit rng: Rng) {
     changes = schedule.set_delay(edge, schedule.plan().edges[edge].delay / 2)
     edited = Clock.monotonic()
     effects = undo(edit schedule)
-    (editing, undoing) = (editing + (edited - start), undoing + (Clock.monotonic() - edited))
+    (there, back) = (edited - start, Clock.monotonic() - edited)
+    (editing, undoing) = (editing + there, undoing + back)
+    slow_rounds += Int(back > there * 2)
     confirm(gives_back(effects, changes), "the report of taking a delay back in the {name}")
   }
 
   Console.print("a delay in the {name}: {editing / 500} to set, {undoing / 500} to take back")
+
+  // A busy machine can upset the totals, but not most of the rounds.
+  confirm(slow_rounds < 250, "taking a delay back in the {name} is too slow")
 }
 
 fn main() {
