@@ -183,8 +183,8 @@ pub fn Schedule.revise(edit self, revisions: [Revision]) -> ignorable List<Effec
   if not @timing.network.is_loose() { @timing.loosen() }
 
   spec loose = @timing
-  effects = @timing.revise(revisions)
-  @last_edit = none
+  (effects, opposite) = @timing.revise(revisions)
+  @last_edit = :shape(opposite)
   proof effects_are_exact(effects, old self, loose, self)
   effects
 }
@@ -243,7 +243,10 @@ pub fn Schedule.remove_edge(edit self, edge: Int) -> ignorable List<Effect> fail
 
 // Takes back the last edit that was accepted, and returns its effects as `revise` would. It returns
 // none if there's nothing to take back, as in a new schedule or right after another `undo`.
-pub fn Schedule.undo(edit self) -> ignorable List<Effect>? {
+//
+// The numbers of new nodes and edges stay used, so the limit on a delay stays as the edit left it.
+// If a delay that would come back is beyond that limit, the call fails and changes nothing.
+pub fn Schedule.undo(edit self) -> ignorable List<Effect>? fails Problem {
   last = try @last_edit
   effects = last.make(edit @timing)
   @last_edit = none

@@ -2,12 +2,12 @@
 // which is the timing before the batch.
 
 import ./answers { Change, Effect }
-import ./network { about_loose }
+import ./network { Network, about_loose }
 import ./plan { Plan, is_node, removed_node }
 import ./proposal { Patch }
 import ./report { differs, has_moved, is_move, is_true, lists_positions, position_of }
 import ./revision { keeps_numbers }
-import ./sweep { is_grown }
+import ./sweep { is_grown, unsettled }
 import ./timing { Lengths, Timing, about_lengths, removed_node_rests }
 
 // The nodes that a patch is about to remove, with the times that they have.
@@ -36,19 +36,30 @@ pub fn list_removed(timing: Timing, patch: Patch) -> List<Effect> {
   effects
 }
 
-// Adds the nodes that remain, given the positions that have moved. Those include all the new ones.
+// The positions of the removed nodes that a patch is about to bring back.
+pub fn list_returning(network: Network, patch: Patch) -> List<u32> {
+  var positions = List<u32>()
+  for number, node in patch.nodes {
+    if network.plan.nodes.get(number) == removed_node and node != removed_node {
+      positions.push(network.positions[number])
+    }
+  }
+
+  positions
+}
+
+// Adds the nodes that remain, given the positions that have moved. Those include all that are new
+// or have come back.
 pub fn add_remaining(
   edit effects: List<Effect>,
   timing: Timing,
   moved: [Change],
-  first_new: Int,
   patch: Patch,
   was: ProofOnly<Timing>,
   start: ProofOnly<Lengths>,
 ) {
   proved require lists_removed(effects, was, timing.network.plan) and is_revised(was, timing, start)
   proved require lists_positions(moved, start, timing, timing.network.lineup.span())
-  proved require first_new == was.network.plan.nodes.size
   proved require patch.fits(was.network.plan) and patch.plan == timing.network.plan
   claim are_exact(effects, was, timing)
 
@@ -69,9 +80,8 @@ pub fn add_remaining(
 
     // The patch is quicker to read than the plan. A node that was removed earlier never moves.
     if patch.nodes.get(change.node) == removed_node { continue }
-    effects.push(
-      if change.node < first_new { :changed(change) } else { :added(change.node, change.after) }
-    )
+    is_added = change.before.earliest == unsettled
+    effects.push(if is_added { :added(change.node, change.after) } else { :changed(change) })
   }
 
   prove every node in 0..timing.network.plan.nodes.size {

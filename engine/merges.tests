@@ -112,6 +112,7 @@ test "a row is ranked while it's a merge, as it gains and loses edges" {
     sweep.note_spots(
       network,
       if sweep.direction is :forward { inputs } else { outputs },
+      [],
       proof_only(was),
     )
     _ = sweep.settle(network, [])

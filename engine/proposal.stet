@@ -23,10 +23,22 @@ pub data Patch {
   plan: ProofOnly<Plan>,
 }
 
+// The patch that would take this one back, once it has been made on this plan. It has the same
+// counts, since a number is never used again.
+pub fn Patch.opposite(self, base: Plan) -> Patch {
+  var opposite = copy self
+  for number, edit node in opposite.nodes { node = base.nodes.get(number) else removed_node }
+  for number, edit edge in opposite.edges { edge = base.edges.get(number) else removed_edge }
+  opposite
+}
+
+// The new edges that reach each node. A removed edge that's coming back counts as new.
+type NewEdges = Map<(Direction, Int), List<Int>>
+
 pub type Proposal {
   pub readonly network: read Network,
   pub readonly patch: Patch,
-  new_edges: Map<(Direction, Int), List<Int>> = Map(),  // Those that reach each node.
+  new_edges: NewEdges = Map(),
 }
   claim @network.is_loose() and @patch.fits(@network.plan)
   claim keeps_numbers(@network.plan, @patch.plan) and is_coherent(@patch.plan)
@@ -52,6 +64,22 @@ pub fn Proposal.new(network: Network, revisions: [Revision]) -> Proposal {
   }
 
   proposal
+}
+
+pub fn Proposal.of_patch(network: Network, patch: Patch) -> Proposal {
+  var new_edges = NewEdges()
+  for number, edge in patch.edges {
+    if edge != removed_edge and not network.plan.has_edge(number) {
+      list_new_edge(edit new_edges, number, edge)
+    }
+  }
+
+  Proposal { network, patch, new_edges }
+}
+
+fn list_new_edge(edit lists: NewEdges, number: Int, edge: Edge) {
+  lists.get_or_insert((:forward, edge.to), []).push(number)
+  lists.get_or_insert((:backward, edge.from), []).push(number)
 }
 
 pub fn Proposal.into_patch(take self) -> Patch {
@@ -161,8 +189,7 @@ fn Proposal.add_edge(edit self, edge: Edge) {
   @check_delay(number, edge.delay)
   @patch.edges[number] = edge
   @patch.edge_count += 1
-  @new_edges.get_or_insert((:forward, edge.to), []).push(number)
-  @new_edges.get_or_insert((:backward, edge.from), []).push(number)
+  list_new_edge(edit @new_edges, number, edge)
   @patch.plan = proof_only(Plan { ..@patch.plan, edges: @patch.plan.edges + [edge] })
 }
 

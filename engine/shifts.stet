@@ -75,7 +75,8 @@ pub fn find_shifts(proposal: Proposal, direction: Direction, budget: Int) -> Lis
 // The old nodes that new edges leave, with their turns and in that order.
 fn Walk.list_sources(self) -> List<(Int, Int)> {
   var sources = List<(Int, Int)>()
-  for number in @proposal.network.plan.edges.size..@proposal.patch.edge_count {
+  for number, _ in @proposal.patch.edges {
+    if @proposal.network.plan.has_edge(number) { continue }
     edge = @edge(number)
     if edge != removed_edge and @turn_of(edge.from) is some(turn) {
       sources.push((turn, edge.from))

@@ -203,17 +203,26 @@ pub fn Sweep.note_arc(edit self, network: Network, arc: EditedArc) {
   if @matters(arrival) { @note(network, target) }
 }
 
-// A new position has this length at first. No route is so short, so it always counts as a move.
+// A position has this length at first if its node is new or has come back. No route is so short, so
+// it always counts as a move.
 pub const unsettled = -(3 << 61)
 
 // Notes that the network has been revised, and that its inputs have changed at these spots.
-pub fn Sweep.note_spots(edit self, network: Network, spots: [Spot], was: ProofOnly<Network>) {
+// `returned` has the positions of any removed nodes that have come back.
+pub fn Sweep.note_spots(
+  edit self,
+  network: Network,
+  spots: [Spot],
+  returned: [u32],
+  was: ProofOnly<Network>,
+) {
   proved require @is_current(was) and network.extends(was)
   proved require network.differs_only_at(was, @direction, spots)
   claim @direction == old @direction and is_grown(old @lengths, @lengths)
   claim @fits(network) and @tracks(network) and @covers(network.core)
 
   @lengths.grow_to(network.nodes.size, unsettled)
+  for position in returned { @lengths[position] = unsettled }
   @merges.grow_to(network.nodes.size)
   @lineup = proof_only(network.lineup)
   if @stale.room() < network.lineup.span() { @stale = Worklist.new(network.lineup.span()) }

@@ -5,7 +5,7 @@ part proofs/timing
 import ./answers { Change, Effect, Times }
 import ./arcs { Spot }
 import ./bundles { Bundle }
-import ./effects { add_remaining, are_exact, list_removed }
+import ./effects { add_remaining, are_exact, list_removed, list_returning }
 import ./ends { Ends }
 import ./lineup { Rearrangement }
 import ./network {
@@ -197,13 +197,14 @@ pub fn Timing.loosen(edit self) {
 fn Timing.into_plan(take self) -> Plan { (take @network).into_plan() }
 
 // Judges a batch of revisions, and if it keeps to the rules, makes them and reports their effect.
-pub fn Timing.revise(edit self, revisions: [Revision]) -> List<Effect> {
+// It also returns the patch that would take them back.
+pub fn Timing.revise(edit self, revisions: [Revision]) -> (List<Effect>, Patch) {
   proved require @network.is_loose()
   claim succeeds == is_valid_batch(old @network.plan, revisions)
   claim if succeeds {
     @network.plan == revised_by_all(old @network.plan, revisions)
       and keeps_numbers(old @network.plan, @network.plan)
-      and are_exact(result, old self, self)
+      and are_exact(result.0, old self, self)
   } else {
     identical(self, old self)
   }
@@ -214,9 +215,20 @@ pub fn Timing.revise(edit self, revisions: [Revision]) -> List<Effect> {
   proposal.check_starts_and_ends()
 
   patch = proposal.into_patch()
+  opposite = patch.opposite(@network.plan)
   effects = @make_patch(patch, rearrangement)
   proof has_no_loop(@network)
-  effects
+  (effects, opposite)
+}
+
+// Makes the patch that takes the last batch back, and reports its effect. The plan kept to the
+// rules before that batch, but any nodes that the batch added have lowered the limit on a delay for
+// good.
+pub fn Timing.restore(edit self, patch: Patch) -> List<Effect> {
+  proposal = Proposal.of_patch(@network, patch)
+  proposal.check_delays()
+  rearrangement = find_rearrangement(proposal)
+  @make_patch(patch, rearrangement)
 }
 
 fn Timing.make_patch(edit self, patch: Patch, rearrangement: Rearrangement) -> List<Effect> {
@@ -225,10 +237,10 @@ fn Timing.make_patch(edit self, patch: Patch, rearrangement: Rearrangement) -> L
   claim @network.plan == patch.plan and are_exact(result, old self, self)
 
   var effects = list_removed(self, patch)
-  first_new = @network.plan.nodes.size
+  returned = list_returning(@network, patch)
   (inputs, outputs) = @network.revise(patch, rearrangement)
-  @forward.note_spots(@network, inputs, proof_only(old @network))
-  @backward.note_spots(@network, outputs, proof_only(old @network))
+  @forward.note_spots(@network, inputs, returned, proof_only(old @network))
+  @backward.note_spots(@network, outputs, returned, proof_only(old @network))
 
   spec start = Lengths { forward: @forward.lengths, backward: @backward.lengths }
   prove every length in start.backward { length > Int.min_value() }
@@ -240,15 +252,7 @@ fn Timing.make_patch(edit self, patch: Patch, rearrangement: Rearrangement) -> L
   find_ends(edit @ends, @network, @forward, @backward, outputs)
 
   moved = report.merge_moves(self, forward_moves, backward_moves, proof_only(start))
-  add_remaining(
-    edit effects,
-    self,
-    moved,
-    first_new,
-    patch,
-    proof_only(old self),
-    proof_only(start),
-  )
+  add_remaining(edit effects, self, moved, patch, proof_only(old self), proof_only(start))
   effects
 }
 

@@ -2,10 +2,11 @@
 
 import ./answers { Effect }
 import ./plan { Edit, Plan, is_valid_edit }
+import ./proposal { Patch }
 import ./timing { Timing }
 
 // The opposite of an edit.
-pub type Undo = numbers(List<Edit>)
+pub type Undo = numbers(List<Edit>) | shape(Patch)
 
 // The opposite of edits that are about to be made. Each sets a value to what it is before all of
 // them, so their order doesn't matter.
@@ -28,5 +29,6 @@ inline fn opposite(plan: Plan, change: Edit) -> Edit {
 pub fn Undo.make(self, edit timing: Timing) -> List<Effect> {
   match self {
     :numbers(edits) => timing.apply_for_effects(edits)
+    :shape(patch) => timing.restore(patch)
   }
 }

@@ -1,8 +1,8 @@
-import critpath { Change, Effect, Problem, Schedule, Times }
+import critpath { Change, Effect, Node, Path, Plan, Problem, Schedule, Times }
 import random
 import ./model
 import ./samples { Spread, crowded_plan, random_edits, random_plan, times_of }
-import ./shapes { at, first_times, opening }
+import ./shapes { at, first_times, opening, slacks }
 
 fn moved_back(node: Int, before: Times) -> Effect {
   :changed(Change { node, before, after: first_times[node] })
@@ -46,6 +46,77 @@ test "an edit that changed nothing" {
   if each(true, false) { schedule.set_delay(0, 21) } else { schedule.apply([]) }
   expect undo(edit schedule) == [] and schedule.plan().edges[0].delay == 21
   expect schedule.undo() is none
+}
+
+test "the wrong task" {
+  var schedule = opening()
+  schedule.revise([:remove_node(1), :release(2, 28)])
+  expect undo(edit schedule) == [
+    moved_back(0, at(0, 15)),
+    :added(1, at(20, 25)),
+    moved_back(2, at(28, 55)),
+    moved_back(4, at(45, 60)),
+  ]
+
+  expect schedule.plan() == opening().plan()
+  expect schedule.paths().map(path => path.edges) == [[0, 1, 3], [2, 4]]
+  expect slacks(schedule) == [5, 15]
+  expect schedule.set_delay(0, 21).has(Change { node: 1, before: at(20, 25), after: at(21, 25) })
+}
+
+test "a buffer that doesn't help" {
+  var schedule = opening()
+  schedule.revise([:remove_edge(4), :add_node(Node {}), :add_edge(3, 5, 4), :add_edge(5, 4, 18)])
+  expect slacks(schedule)[0] == 3
+  expect undo(edit schedule) == [
+    :removed(5, at(39, 42)),
+    moved_back(0, at(0, 3)),
+    moved_back(3, at(35, 38)),
+    moved_back(4, at(57, 60)),
+  ]
+
+  expect not (schedule.has_node(5) or schedule.has_edge(5) or schedule.has_edge(6))
+  expect schedule.paths_through(3).list() == [Path { slack: 15, nodes: [0, 3, 4], edges: [2, 4] }]
+  expect (schedule.next_node(), schedule.next_edge()) == (6, 7)
+}
+
+test "a change of order" {
+  var schedule = opening()
+  schedule.revise([:add_edge(2, 1, 30), :add_edge(0, 2, 5), :add_edge(1, 4, 5), :remove_edge(1)])
+  expect undo(edit schedule) == [
+    moved_back(0, at(0, 15)),
+    moved_back(1, at(35, 55)),
+    moved_back(2, at(5, 25)),
+    moved_back(4, at(45, 60)),
+  ]
+
+  expect slacks(schedule) == [5, 15]
+}
+
+// Inside the engine, those are the times of a removed node.
+test "a node that comes back with times of 0 is reported" {
+  var schedule = Schedule.new(Plan { nodes: [Node { release: 0, deadline: 0 }] })
+  schedule.remove_node(0)
+  expect undo(edit schedule) == [:added(0, at(0, 0))] and slacks(schedule) == [0]
+}
+
+test "an edit stays if a delay would come back beyond the limit that it left" {
+  var schedule = opening()
+  excess = each(0, 1)
+  schedule.set_delay(2, each(1, -1) * ((1 << 62) / 6 + excess))
+  schedule.revise([
+    :add_node(Node { release: 0, deadline: 9 }),
+    each(:delay(2, 1), :remove_node(3)),
+  ])
+  before = schedule
+  if excess == 0 {
+    expect undo(edit schedule).has(:removed(5, at(0, 9)))
+  } else {
+    for _ in 0..2 { expect schedule.undo() fails Problem.delay_out_of_range(2) }
+    expect schedule.plan() == before.plan() and slacks(schedule) == slacks(before)
+  }
+
+  expect slacks(Schedule.new(schedule.plan())) == slacks(schedule)
 }
 
 test "taking numbers back agrees with the model" (seed: u64, spread: Spread) {
