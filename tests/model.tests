@@ -106,6 +106,14 @@ pub fn revise(edit plan: Plan, revisions: [Revision]) -> Problem? {
   none
 }
 
+// The plan that taking back should leave: the earlier one, with any later numbers used up.
+pub fn taken_back(earlier: Plan, now: Plan) -> Plan {
+  Plan {
+    nodes: List.filled_by(now.nodes.size, node => earlier.nodes.get(node) else removed_node),
+    edges: List.filled_by(now.edges.size, edge => earlier.edges.get(edge) else removed_edge),
+  }
+}
+
 fn problem_with(plan: Plan, revision: Revision) -> Problem? {
   match revision {
     :add_node(node) if not (is_time(node.release) and is_time(node.deadline)) =>

@@ -6,7 +6,12 @@ import ./samples {
 }
 
 // Makes a batch in both the schedule and the model's plan, and compares what they say of it.
-fn revise_both(edit schedule: Schedule, edit plan: Plan, revisions: [Revision]) {
+// Returns whether it was accepted.
+pub fn revise_both(
+  edit schedule: Schedule,
+  edit plan: Plan,
+  revisions: [Revision],
+) -> ignorable Bool {
   var after = copy plan
   at_its_turn = model.revise(edit after, revisions)
   effects = schedule.revise(revisions) catch problem {
@@ -18,20 +23,24 @@ fn revise_both(edit schedule: Schedule, edit plan: Plan, revisions: [Revision]) 
       expect model.faults(after).has(problem)
     }
 
-    return
+    return false
   }
 
   expect at_its_turn is none and model.faults(after) == [] and not model.has_loop(after)
-  expect effects.sorted_by(effect => effect.node()) == model.effects(plan, after)
+  expect_report_of(plan, after, effects)
+  plan = after
+  true
+}
+
+pub fn expect_report_of(before: Plan, after: Plan, effects: [Effect]) {
+  expect effects.sorted_by(effect => effect.node()) == model.effects(before, after)
   expect effects.map(effect => if effect is :removed(_, _) { 0 } else { 1 }).is_sorted()
   for walk in model.all_walks(after) {
     expect effects.filter_map(effect => walk.nodes.find(effect.node())).is_sorted()
   }
-
-  plan = after
 }
 
-fn expect_answers_of(plan: Plan, schedule: Schedule) {
+pub fn expect_answers_of(plan: Plan, schedule: Schedule) {
   expect schedule.plan() == plan
   for node, times in model.all_times(plan) {
     expect schedule.has_node(node) == model.has_node(plan, node)
@@ -60,7 +69,7 @@ test "refusals, reports, times and paths agree with the model" (seed: u64, sprea
 }
 
 // These plans have too many paths for the model, so they're compared with new schedules instead.
-fn expect_fresh_effects(before: Schedule, after: Schedule, effects: [Effect]) {
+pub fn expect_fresh_effects(before: Schedule, after: Schedule, effects: [Effect]) {
   fresh = Schedule.new(after.plan())
   var wanted = List<Effect>()
   for node in 0..fresh.next_node() {

@@ -1,7 +1,10 @@
-import critpath { Change, Effect, Node, Path, Plan, Problem, Schedule, Times }
+import critpath { Change, Effect, Node, Path, Plan, Problem, Revision, Schedule, Times }
 import random
 import ./model
-import ./samples { Spread, crowded_plan, random_edits, random_plan, times_of }
+import ./revisions { expect_answers_of, expect_fresh_effects, expect_report_of, revise_both }
+import ./samples {
+  Spread, crowded_plan, random_edits, random_plan, random_revisions, times_of, wide_plan,
+}
 import ./shapes { at, first_times, opening, slacks }
 
 fn moved_back(node: Int, before: Times) -> Effect {
@@ -119,18 +122,83 @@ test "an edit stays if a delay would come back beyond the limit that it left" {
   expect slacks(Schedule.new(schedule.plan())) == slacks(schedule)
 }
 
-test "taking numbers back agrees with the model" (seed: u64, spread: Spread) {
-  var rng = random.new(seed), plan = random_plan(edit rng, spread), schedule = Schedule.new(plan)
-  for _ in 0..12 {
-    (before, edits) = (plan, random_edits(edit rng, plan, spread))
-    schedule.apply(edits)
-    model.apply(edit plan, edits)
-    if rng.below(2) == 0 { continue }
-
-    expect undo(edit schedule).sorted_by(effect => effect.node()) == model.effects(plan, before)
-    plan = copy before
-    expect schedule.plan() == plan and times_of(schedule) == model.all_times(plan)
+// Takes back in both the schedule and the model, which keeps the plan from before the last edit.
+fn undo_both(edit schedule: Schedule, edit plan: Plan, edit earlier: Plan?) {
+  wanted = earlier.map(was => model.taken_back(was, plan))
+  answer = schedule.undo() catch problem {
+    expect problem is :delay_out_of_range(_)
+    expect wanted is some(after) and model.faults(after).has(problem)
+    return
   }
+
+  expect (answer is none) == (wanted is none)
+  if answer is some(effects) and wanted is some(after) {
+    expect model.faults(after) == []
+    expect_report_of(plan, after, effects)
+    (plan, earlier) = (after, none)
+  }
+}
+
+test "any series of edits, refusals and taking back agrees with the model" (
+  seed: u64,
+  spread: Spread,
+  only_numbers: Bool,
+) {
+  var rng = random.new(seed), plan = random_plan(edit rng, spread), schedule = Schedule.new(plan)
+  var earlier: Plan? = none
+  for _ in 0..30 {
+    before = plan
+    match rng.below(if only_numbers { 3 } else { 6 }) {
+      0 | 1 => undo_both(edit schedule, edit plan, edit earlier)
+      2 => {
+        edits = random_edits(edit rng, plan, spread)
+        schedule.apply(edits)
+        model.apply(edit plan, edits)
+        earlier = copy before
+      }
+      else => if revise_both(edit schedule, edit plan, random_revisions(edit rng, plan, spread)) {
+        earlier = copy before
+      }
+    }
+
+    expect_answers_of(plan, schedule)
+  }
+}
+
+test "a crowd of edges and jobs can go and come back" {
+  var rng = random.new(each(0..30))
+  spread = [0, 1, 20][rng.below(3)]
+  var schedule = Schedule.new(
+    if rng.below(2) == 0 { crowded_plan(edit rng, spread) } else { wide_plan(edit rng, spread) }
+  )
+
+  for round in 0..8 {
+    plan = copy schedule.plan()
+    if round % 2 == 0 {
+      schedule.apply(random_edits(edit rng, plan, spread))
+    } else {
+      // The node with the most edges is often the last.
+      node = if rng.below(2) == 0 { plan.nodes.size - 1 } else { rng.below(plan.nodes.size) }
+      schedule.revise(removal_of(node, plan))
+    }
+
+    edited = schedule
+    effects = undo(edit schedule)
+    expect schedule.plan() == plan
+    expect_fresh_effects(edited, schedule, effects)
+  }
+}
+
+// Removes a node, and gives a time of 0 to each start or end that this leaves.
+fn removal_of(node: Int, plan: Plan) -> List<Revision> {
+  var after = copy plan, revisions: List<Revision> = [:remove_node(node)]
+  _ = model.revise(edit after, revisions)
+  for fault in model.faults(after) {
+    if fault is :missing_release(start) { revisions.push(:release(start, 0)) }
+    if fault is :missing_deadline(end) { revisions.push(:deadline(end, 0)) }
+  }
+
+  revisions
 }
 
 test "taking numbers back leaves tied paths in their order" (seed: u64, spread: Spread) {
