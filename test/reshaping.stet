@@ -9,13 +9,13 @@ const time_limit = 30s
 
 const tasks = 200_000
 
-data Failure { what: Text }
+pub data Failure { what: Text }
 
-fn confirm(holds: Bool, what: Str) {
+pub fn confirm(holds: Bool, what: Str) {
   if not holds { fail Failure { what } }
 }
 
-fn timed<E>(name: Str, rounds: Int, do_round: fn(Int) fails E) {
+pub fn timed<E>(name: Str, rounds: Int, do_round: fn(Int) fails E) {
   start = Clock.monotonic()
   for round in 0..rounds {
     do_round(round)
@@ -25,11 +25,11 @@ fn timed<E>(name: Str, rounds: Int, do_round: fn(Int) fails E) {
   Console.print("{name}: {(Clock.monotonic() - start) / rounds} each")
 }
 
-fn tightest(schedule: Schedule) -> Path { schedule.paths().first() else panic("it has a path") }
+pub fn tightest(schedule: Schedule) -> Path { schedule.paths().first() else panic("it has a path") }
 
-fn nodes_of(effects: [Effect]) -> List<Int> { effects.map(effect => effect.node()) }
+pub fn nodes_of(effects: [Effect]) -> List<Int> { effects.map(effect => effect.node()) }
 
-fn confirm_fresh(schedule: Schedule) {
+pub fn confirm_fresh(schedule: Schedule) {
   fresh = Schedule.new(schedule.plan())
   for node in 0..fresh.next_node() {
     confirm(not fresh.has_node(node) or fresh.times(node) == schedule.times(node), "the times")
@@ -60,7 +60,7 @@ fn grow_and_shrink() {
 }
 
 // Replaces an edge by a new node and two edges, which moves no other node.
-fn add_buffer(edit schedule: Schedule, number: Int) {
+pub fn add_buffer(edit schedule: Schedule, number: Int) {
   (edge, buffer) = (schedule.plan().edges[number], schedule.next_node())
   effects = schedule.revise([
     :remove_edge(number),

@@ -1,16 +1,11 @@
 // Long series of edits that are tried and taken back.
 
-import critpath { Change, Effect, Path, Plan, Schedule }
+import critpath { Change, Effect, Node, Plan, Schedule }
 import random { Rng }
+import ./reshaping { add_buffer, confirm, confirm_fresh, nodes_of, tightest, timed }
 import /bench/plans { circuit, pipeline }
 
-data Failure { what: Text }
-
-fn confirm(holds: Bool, what: Str) {
-  if not holds { fail Failure { what } }
-}
-
-fn tightest(schedule: Schedule) -> Path { schedule.paths().first() else panic("it has a path") }
+const tasks = 200_000
 
 fn undo(edit schedule: Schedule) -> List<Effect> {
   schedule.undo() else panic("there's an edit to take back")
@@ -46,8 +41,77 @@ fn try_shorter_delays(name: Str, take plan: Plan, edit rng: Rng) {
   confirm(slow_rounds < 250, "taking a delay back in the {name} is too slow")
 }
 
+// Node 0 is the finish. Task i is node i + 1, and has edge i.
+fn try_without_a_task() {
+  var plan = Plan { nodes: [Node { deadline: 400_000 }] }
+  for task in 0..tasks { plan.add_edge(plan.add_node(release: 0), 0, tasks + task) }
+
+  var schedule = Schedule.new(plan)
+  timed("trying without a task", tasks, _ => {
+    confirm(nodes_of(schedule.remove_node(tasks)) == [tasks, 0], "the report of removing the task")
+    confirm(tightest(schedule).slack == 2, "the slack without the task")
+    confirm(nodes_of(undo(edit schedule)) == [tasks, 0], "the report of bringing the task back")
+    path = tightest(schedule)
+    confirm(path.edges == [tasks - 1] and path.slack == 1, "the path of the task")
+  })
+
+  timed("trying without every task", 3, _ => {
+    schedule.revise(List.filled_by(tasks, task => :remove_node(task + 1)) + [:release(0, 0)])
+    confirm(undo(edit schedule).size == tasks + 1, "the report of bringing every task back")
+  })
+
+  confirm_fresh(schedule)
+}
+
+fn try_buffers(name: Str, take plan: Plan, edit rng: Rng) {
+  edges = plan.edges.size
+  var schedule = Schedule.new(plan)
+  slack = tightest(schedule).slack
+  timed("trying a buffer in the {name}", 100_000, _ => {
+    buffer = schedule.next_node()
+    add_buffer(edit schedule, rng.below(edges))
+    removal = Effect.removed(buffer, schedule.times(buffer))
+    confirm(undo(edit schedule) == [removal], "the report of taking a buffer back")
+  })
+
+  confirm(tightest(schedule).slack == slack, "the slack without the buffers")
+  confirm_fresh(schedule)
+}
+
+// A side job leads into a long chain near its start, and is tried at the far end instead. So each
+// edit and each taking back has to change the order of the nodes.
+fn try_moving_a_job() {
+  var plan = Plan { nodes: [Node { release: 0 }] }
+  for node in 1..tasks { plan.add_edge(node - 1, plan.add_node(), 0) }
+  plan.add_edge(tasks - 1, plan.add_node(deadline: 0), 0)
+  (job, step) = (plan.add_node(release: 0), plan.add_node())
+  plan.add_edge(job, step, 0)
+  plan.add_edge(step, 1, 0)
+
+  var schedule = Schedule.new(plan)
+  timed("trying a job elsewhere", tasks, _ => {
+    schedule.revise([
+      :remove_node(step),
+      :no_release(job),
+      :add_edge(tasks - 1, job, 0),
+      :deadline(job, 0),
+    ])
+    confirm(nodes_of(undo(edit schedule)) == [step], "the report of moving a job back")
+  })
+
+  confirm_fresh(schedule)
+}
+
 fn main() {
   var rng = random.new(1)
-  try_shorter_delays("circuit", circuit(edit rng, 40, 25_000), edit rng)
-  try_shorter_delays("pipeline", pipeline(edit rng, 100, 2000), edit rng)
+  for (name, plan) in [
+    ("circuit", circuit(edit rng, 40, 25_000)),
+    ("pipeline", pipeline(edit rng, 100, 2000)),
+  ] {
+    try_shorter_delays(name, plan, edit rng)
+    try_buffers(name, plan, edit rng)
+  }
+
+  try_without_a_task()
+  try_moving_a_job()
 }
