@@ -33,10 +33,11 @@ pub const removed_edge: Edge = plans.removed_edge
 
 // A plan, with the times of all of its nodes.
 pub type Schedule { timing: Timing, last_edit: Undo? = none }
+  claim if @last_edit is some(last) { last.fits(@timing) }
 
 // Checks a plan and calculates its times.
 pub fn Schedule.new(take plan: Plan) -> Schedule fails Problem {
-  claim if succeeds { result.plan() == old plan }
+  claim if succeeds { result.plan() == old plan and result.earlier_plan() is none }
   claim if succeeds {
     plans.is_well_formed(old plan) and plans.is_in_range(old plan)
   }
@@ -174,7 +175,7 @@ pub fn Schedule.revise(edit self, revisions: [Revision]) -> ignorable List<Effec
   claim if succeeds {
     is_revision_of(old self, revisions, self, result)
   } else {
-    @plan() == (old self).plan()
+    has_same_plans(old self, self)
   }
 
   // No number comes to mean another node or edge.
@@ -184,7 +185,7 @@ pub fn Schedule.revise(edit self, revisions: [Revision]) -> ignorable List<Effec
 
   spec loose = @timing
   (effects, opposite) = @timing.revise(revisions)
-  @last_edit = :shape(opposite)
+  @last_edit = Undo { opposite: :shape(opposite), earlier: proof_only(loose.network.plan) }
   proof effects_are_exact(effects, old self, loose, self)
   effects
 }
@@ -197,7 +198,7 @@ pub fn Schedule.add_node(edit self, release: Int, deadline: Int) -> ignorable Li
   claim if succeeds {
     is_revision_of(old self, revisions, self, result)
   } else {
-    @plan() == (old self).plan()
+    has_same_plans(old self, self)
   }
 
   @revise([:add_node(Node { release, deadline })])
@@ -210,7 +211,7 @@ pub fn Schedule.add_edge(edit self, from: Int, to: Int, delay: Int) -> ignorable
   claim if succeeds {
     is_revision_of(old self, revisions, self, result)
   } else {
-    @plan() == (old self).plan()
+    has_same_plans(old self, self)
   }
 
   @revise([:add_edge(from, to, delay)])
@@ -223,7 +224,7 @@ pub fn Schedule.remove_node(edit self, node: Int) -> ignorable List<Effect> fail
   claim if succeeds {
     is_revision_of(old self, revisions, self, result)
   } else {
-    @plan() == (old self).plan()
+    has_same_plans(old self, self)
   }
 
   @revise([:remove_node(node)])
@@ -235,7 +236,7 @@ pub fn Schedule.remove_edge(edit self, edge: Int) -> ignorable List<Effect> fail
   claim if succeeds {
     is_revision_of(old self, revisions, self, result)
   } else {
-    @plan() == (old self).plan()
+    has_same_plans(old self, self)
   }
 
   @revise([:remove_edge(edge)])
@@ -247,10 +248,41 @@ pub fn Schedule.remove_edge(edit self, edge: Int) -> ignorable List<Effect> fail
 // The numbers of new nodes and edges stay used, so the limit on a delay stays as the edit left it.
 // If a delay that would come back is beyond that limit, the call fails and changes nothing.
 pub fn Schedule.undo(edit self) -> ignorable List<Effect>? fails Problem {
+  spec earlier = (old self).earlier_plan()
+  claim fails == (earlier is some(plan) and not plans.can_restore(plan, (old self).plan()))
+  claim if succeeds {
+    (result is none) == (earlier is none) and @earlier_plan() is none
+  }
+
+  claim if succeeds and result is some(effects) {
+    is_undoing_of(old self, self, effects)
+  } else {
+    identical(self, old self)
+  }
+
   last = try @last_edit
   effects = last.make(edit @timing)
   @last_edit = none
+  proof effects_are_exact(effects, old self, old @timing, self)
   effects
+}
+
+// The plan as it was before the last accepted edit, if that's still to be taken back.
+pub spec fn Schedule.earlier_plan(self) -> Plan? {
+  if @last_edit is some(last) { last.earlier } else { none }
+}
+
+// Whether the plan is as it was, and so is what there is to take back.
+pub spec fn has_same_plans(before: Schedule, after: Schedule) -> Bool {
+  after.plan() == before.plan() and after.earlier_plan() == before.earlier_plan()
+}
+
+// Whether the earlier plan is back, no number has been freed, and the report is exact and in order.
+pub spec fn is_undoing_of(before: Schedule, after: Schedule, effects: [Effect]) -> Bool {
+  before.earlier_plan() is some(earlier)
+    and plans.is_restored(after.plan(), earlier, before.plan())
+    and are_exact_effects(effects, before, after)
+    and effects_follow_paths(effects, after.plan())
 }
 
 // Whether the plan has had these edits and no others, and the report is exact and in order.
@@ -261,6 +293,7 @@ pub spec fn is_result_of(
   changes: [Change],
 ) -> Bool {
   after.plan() == plans.edited_by_all(before.plan(), edits)
+    and after.earlier_plan() == before.plan()
     and is_exact_report(changes, before, after)
     and follows_paths(changes, after.plan())
 }
@@ -338,6 +371,7 @@ pub spec fn is_revision_of(
   effects: [Effect],
 ) -> Bool {
   after.plan() == revising.revised_by_all(before.plan(), revisions)
+    and after.earlier_plan() == before.plan()
     and are_exact_effects(effects, before, after)
     and effects_follow_paths(effects, after.plan())
 }
@@ -417,6 +451,35 @@ pub proof fn same_plan_same_times(a: Schedule, b: Schedule, node: Int) {
 
   lengths_agree(a.timing, b.timing, :forward, node)
   lengths_agree(a.timing, b.timing, :backward, node)
+}
+
+// Nor do the nodes, the times or the paths depend on any numbers that have been used up since.
+pub proof fn padding_keeps_the_answers(before: Schedule, after: Schedule) {
+  require plans.is_padded(after.plan(), before.plan())
+  claim has_same_answers(before, after)
+
+  prove every node in 0..after.plan().nodes.size { effect_on(node, before, after) is none } by {
+    if before.has_node(node) {
+      lengths_agree(before.timing, after.timing, :forward, node)
+      lengths_agree(before.timing, after.timing, :backward, node)
+    }
+  }
+
+  prove every path: Path {
+    answers.is_path(after.plan(), path) == answers.is_path(before.plan(), path)
+  } by {
+    answers.padding_keeps_the_path(after.plan(), before.plan(), path)
+  }
+}
+
+// Whether two schedules have the same nodes, with the same times, and the same paths.
+pub spec fn has_same_answers(before: Schedule, after: Schedule) -> Bool {
+  (every node in 0..max(before.plan().nodes.size, after.plan().nodes.size) {
+    effect_on(node, before, after) is none
+  })
+    and every path: Path {
+      answers.is_path(after.plan(), path) == answers.is_path(before.plan(), path)
+    }
 }
 
 // A node is no earlier than its release time and its edges make it, and no later than its deadline

@@ -1,7 +1,10 @@
 // The package's laws about several calls. This file is only here for its claims, and has no
 // "pub module" line, so users can't import it.
 
-import ./critpath { Path, Paths, Schedule, same_plan_same_times }
+import ./critpath {
+  Edit, Path, Paths, Revision, Schedule, has_same_answers, padding_keeps_the_answers,
+  same_plan_same_times,
+}
 import ./engine/answers { is_path }
 
 // Whatever edits a schedule has had, its times are those of a new schedule of its plan.
@@ -12,6 +15,33 @@ pub fn equals_a_fresh_calculation(schedule: Schedule, node: Int) {
   proof if Schedule.new(schedule.plan()) returns fresh {
     same_plan_same_times(schedule, fresh, node)
   }
+}
+
+// An edit of numbers can always be taken back, and then the plan and the answers are as they were.
+pub fn apply_and_undo(edit schedule: Schedule, edits: [Edit]) {
+  claim succeeds
+  claim schedule.plan() == (old schedule).plan() and has_same_answers(old schedule, schedule)
+
+  _ = schedule.apply(edits) catch _ { return }
+  schedule.undo()
+  proof padding_keeps_the_answers(old schedule, schedule)
+}
+
+// The answers are as they were after a batch of revisions too. Taking it back can only fail if it
+// has added nodes.
+pub fn revise_and_undo(edit schedule: Schedule, revisions: [Revision]) {
+  claim if succeeds { has_same_answers(old schedule, schedule) }
+  claim if fails { schedule.next_node() > (old schedule).next_node() }
+
+  is_accepted = {
+    schedule.revise(revisions)
+    true
+  } catch _ {
+    false
+  }
+
+  if is_accepted { schedule.undo() }
+  proof padding_keeps_the_answers(old schedule, schedule)
 }
 
 // The paths through a node are listed from least slack to most, each exactly once. The node's slack

@@ -1,6 +1,6 @@
 // What a schedule tells its user.
 
-import ./plan { Plan }
+import ./plan { Plan, is_edge, is_padded, is_well_formed }
 
 // `earliest` is the soonest that a node can happen, and `latest` is the last time at which it can
 // happen without making an end miss its deadline.
@@ -43,4 +43,21 @@ pub spec fn is_path(plan: Plan, path: Path) -> Bool {
 
 pub spec fn total_delay(plan: Plan, edges: [Int]) -> Int {
   edges.sum(edge => plan.edges.get(edge)?.delay else 0)
+}
+
+pub proof fn padding_keeps_the_path(plan: Plan, earlier: Plan, path: Path) {
+  require is_padded(plan, earlier) and is_well_formed(earlier)
+  claim is_path(plan, path) == is_path(earlier, path)
+
+  prove total_delay(plan, path.edges) == total_delay(earlier, path.edges)
+
+  if is_path(plan, path) { path_has_no_removed_edge(plan, path, path.edges.size) }
+}
+
+proof fn path_has_no_removed_edge(plan: Plan, path: Path, count: Int) {
+  require is_well_formed(plan) and is_path(plan, path) and 0 <= count <= path.edges.size
+  decreases count
+  claim path.nodes[count] >= 0 and every at in 0..count { is_edge(plan, path.edges[at]) }
+
+  if count > 0 { path_has_no_removed_edge(plan, path, count - 1) }
 }

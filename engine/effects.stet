@@ -2,12 +2,14 @@
 // which is the timing before the batch.
 
 import ./answers { Change, Effect }
+import ./lineup { is_among }
 import ./network { Network, about_loose }
-import ./plan { Plan, is_node, removed_node }
+import ./plan { Plan, has_same_nodes, is_node, removed_node }
 import ./proposal { Patch }
-import ./report { differs, has_moved, is_move, is_true, lists_positions, position_of }
-import ./revision { keeps_numbers }
-import ./sweep { is_grown, unsettled }
+import ./report {
+  differs, has_moved, is_exact, is_move, is_true, lists_positions, place_of, position_of,
+}
+import ./sweep { is_grown, is_returning, lists_returning, unsettled }
 import ./timing { Lengths, Timing, about_lengths, removed_node_rests }
 
 // The nodes that a patch is about to remove, with the times that they have.
@@ -38,8 +40,19 @@ pub fn list_removed(timing: Timing, patch: Patch) -> List<Effect> {
 
 // The positions of the removed nodes that a patch is about to bring back.
 pub fn list_returning(network: Network, patch: Patch) -> List<u32> {
+  proved require network.is_loose() and patch.fits(network.plan)
+  claim lists_returning(result, network, patch.plan)
+
+  proof about_loose(network)
   var positions = List<u32>()
   for number, node in patch.nodes {
+    invariant every position in positions { is_returning(network, patch.plan, position) }
+    invariant every position, each in network.nodes {
+      if is_returning(network, patch.plan, position) {
+        _rest.has(each) or is_among(positions, position)
+      }
+    }
+
     if network.plan.nodes.get(number) == removed_node and node != removed_node {
       positions.push(network.positions[number])
     }
@@ -78,7 +91,7 @@ pub fn add_remaining(
 
     proof about_move(change, was, timing, start)
 
-    // The patch is quicker to read than the plan. A node that was removed earlier never moves.
+    // The patch is quicker to read than the plan. A node that stays removed never moves.
     if patch.nodes.get(change.node) == removed_node { continue }
     is_added = change.before.earliest == unsettled
     effects.push(if is_added { :added(change.node, change.after) } else { :changed(change) })
@@ -139,7 +152,7 @@ pub spec fn are_true_in_order(effects: [Effect], was: Timing, now: Timing) -> Bo
       earlier != later
         and (effects[i] is :removed(_, _)
           or (effects[j] is not :removed(_, _)
-            and now.network.rank(earlier) < now.network.rank(later)))
+            and place_of(now.network, earlier) < place_of(now.network, later)))
     }
   }
 }
@@ -153,9 +166,8 @@ pub spec fn are_exact(effects: [Effect], was: Timing, now: Timing) -> Bool {
 // Whether a timing has been revised, and its sweeps began with these lengths.
 pub spec fn is_revised(was: Timing, now: Timing, start: Lengths) -> Bool {
   now.network.extends(was.network)
-    and keeps_numbers(was.network.plan, now.network.plan)
-    and is_grown(was.forward.lengths, start.forward)
-    and is_grown(was.backward.lengths, start.backward)
+    and is_grown(was.forward.lengths, start.forward, was.network, now.network.plan)
+    and is_grown(was.backward.lengths, start.backward, was.network, now.network.plan)
     and start.forward.size == now.network.nodes.size
     and start.backward.size == now.network.nodes.size
 }
@@ -165,14 +177,22 @@ proof fn about_move(change: Change, was: Timing, now: Timing, start: Lengths) {
 
   spec node = change.node
   claim 0 <= node < now.network.plan.nodes.size and now.has_times(node, change.after)
-  claim node >= was.network.plan.nodes.size
-    or (is_node(was.network.plan, node) and was.has_times(node, change.before))
+  claim (change.before.earliest == unsettled) == not is_node(was.network.plan, node)
+  claim if is_node(was.network.plan, node) {
+    was.has_times(node, change.before)
+  } else {
+    node >= was.network.plan.nodes.size or is_node(now.network.plan, node)
+  }
+
   claim every other in 0..now.network.plan.nodes.size {
     now.network.rank(other) == now.network.lineup.rank_at(now.network.positions[other])
   }
 
-  // A node that was removed earlier has the same lengths as ever, so it isn't among the moves.
-  if node < was.network.plan.nodes.size and not is_node(was.network.plan, node) {
+  if node >= was.network.plan.nodes.size { return }
+  about_lengths(was.network, was.forward, was.backward, position_of(now, change))
+
+  // A node that stays removed has the same lengths as ever, so it isn't among the moves.
+  if not is_node(was.network.plan, node) and not is_node(now.network.plan, node) {
     removed_node_rests(was, node)
     removed_node_rests(now, node)
   }
@@ -182,4 +202,18 @@ proof fn affected_node_moves(was: Timing, now: Timing, start: Lengths, node: Int
   require is_revised(was, now, start) and is_affected(was, now, node)
   require is_node(now.network.plan, node)
   claim now.network.is_placed(node) and has_moved(start, now, now.network.positions[node])
+}
+
+// An exact report of changes is an exact one of effects, if no node has come or gone.
+pub proof fn changes_are_effects(changes: [Change], effects: [Effect], was: Timing, now: Timing) {
+  require is_exact(changes, was, now) and has_same_nodes(was.network.plan, now.network.plan)
+  require effects == changes.map(change => Effect.changed(change))
+  claim are_exact(effects, was, now)
+
+  prove every change in changes { is_node(now.network.plan, change.node) } by {
+    if not is_node(now.network.plan, change.node) {
+      removed_node_rests(was, change.node)
+      removed_node_rests(now, change.node)
+    }
+  }
 }

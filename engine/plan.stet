@@ -222,3 +222,23 @@ pub spec fn has_same_nodes(before: Plan, after: Plan) -> Bool {
   before.nodes.size == after.nodes.size
     and every node in 0..after.nodes.size { is_node(before, node) == is_node(after, node) }
 }
+
+// Whether a plan is an earlier one, and any further numbers in it are those of removed things.
+pub spec fn is_padded(plan: Plan, earlier: Plan) -> Bool {
+  earlier.nodes.size <= plan.nodes.size
+    and earlier.edges.size <= plan.edges.size
+    and (every number, node in plan.nodes { node == (earlier.nodes.get(number) else removed_node) })
+    and every number, edge in plan.edges { edge == (earlier.edges.get(number) else removed_edge) }
+}
+
+// Whether a plan has gone back to an earlier one, but has used as many numbers as a later one.
+pub spec fn is_restored(plan: Plan, earlier: Plan, later: Plan) -> Bool {
+  is_padded(plan, earlier)
+    and plan.nodes.size == later.nodes.size
+    and plan.edges.size == later.edges.size
+}
+
+// Whether an earlier plan's delays are within the limit of a later one.
+pub spec fn can_restore(earlier: Plan, later: Plan) -> Bool {
+  every edge in earlier.edges { edge.delay.abs() <= delay_limit(later.nodes.size) }
+}

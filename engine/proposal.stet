@@ -6,11 +6,12 @@ part proofs/proposal
 import ./network { Network, about_plan_edge, is_checked }
 import ./plan {
   Edge, Node, Plan, Problem, check_limits, check_time, delay_limit, has_limits, has_times_in_range,
-  is_edge, is_in_range, is_node, is_well_formed, max_count, max_delay_for, removed_edge,
-  removed_node,
+  is_edge, is_in_range, is_node, is_padded, is_restored, is_well_formed, max_count, max_delay_for,
+  removed_edge, removed_node,
 }
 import ./revision {
-  Revision, are_valid_in_turn, is_valid_revision, keeps_numbers, revised, revised_by_all,
+  Revision, are_valid_in_turn, is_valid_plan, is_valid_revision, keeps_numbers, revised,
+  revised_by_all,
 }
 import ./walks { Direction, target_of }
 
@@ -26,7 +27,12 @@ pub data Patch {
 // The patch that would take this one back, once it has been made on this plan. It has the same
 // counts, since a number is never used again.
 pub fn Patch.opposite(self, base: Plan) -> Patch {
-  var opposite = copy self
+  proved require @fits(base)
+  claim result.fits(@plan) and is_restored(result.plan, base, @plan)
+
+  spec nodes = range_list(0, @node_count).map(number => base.nodes.get(number) else removed_node)
+  spec edges = range_list(0, @edge_count).map(number => base.edges.get(number) else removed_edge)
+  var opposite = Patch { ..self, plan: proof_only(Plan { nodes, edges }) }
   for number, edit node in opposite.nodes { node = base.nodes.get(number) else removed_node }
   for number, edit edge in opposite.edges { edge = base.edges.get(number) else removed_edge }
   opposite
@@ -41,8 +47,8 @@ pub type Proposal {
   new_edges: NewEdges = Map(),
 }
   claim @network.is_loose() and @patch.fits(@network.plan)
-  claim keeps_numbers(@network.plan, @patch.plan) and is_coherent(@patch.plan)
-  claim lists_new_edges(@new_edges, @network.plan.edges.size, @patch.plan.edges)
+  claim joins_same_nodes(@network.plan, @patch.plan) and is_coherent(@patch.plan)
+  claim lists_new_edges(@new_edges, @network.plan, @patch.plan.edges)
 
 // Makes the revisions in order, and fails at the first that names something missing or has a value
 // out of range.
@@ -52,6 +58,7 @@ pub fn Proposal.new(network: Network, revisions: [Revision]) -> Proposal {
   claim if succeeds {
     identical(result.network, network)
       and result.patch.plan == revised_by_all(network.plan, revisions)
+      and keeps_numbers(network.plan, result.patch.plan)
   }
 
   (node_count, edge_count) = (network.plan.nodes.size, network.plan.edges.size)
@@ -59,6 +66,7 @@ pub fn Proposal.new(network: Network, revisions: [Revision]) -> Proposal {
   var proposal = Proposal { network, patch }
   for at, revision in revisions {
     invariant proposal.patch.plan == revised_by_all(network.plan, revisions[..at])
+    invariant keeps_numbers(network.plan, proposal.patch.plan)
 
     proposal.revise(revision)
   }
@@ -67,8 +75,16 @@ pub fn Proposal.new(network: Network, revisions: [Revision]) -> Proposal {
 }
 
 pub fn Proposal.of_patch(network: Network, patch: Patch) -> Proposal {
+  proved require network.is_loose() and patch.fits(network.plan)
+  proved require joins_same_nodes(network.plan, patch.plan) and is_coherent(patch.plan)
+  claim identical(result.network, network) and identical(result.patch, patch)
+
   var new_edges = NewEdges()
   for number, edge in patch.edges {
+    invariant every each, other in patch.plan.edges {
+      _rest.has(each) or is_known(new_edges, network.plan, each, other)
+    }
+
     if edge != removed_edge and not network.plan.has_edge(number) {
       list_new_edge(edit new_edges, number, edge)
     }
@@ -277,8 +293,8 @@ fn Proposal.is_reached(self, direction: Direction, node: Int) -> Bool {
 // Some of these may have been removed again.
 pub fn Proposal.new_edges_at(self, direction: Direction, node: Int) -> [Int] {
   require node >= 0
-  claim every number in @network.plan.edges.size..@patch.edge_count {
-    target_of(@patch.plan.edges[number], direction) != node or result.has(number)
+  claim every number, edge in @patch.plan.edges {
+    target_of(edge, direction) != node or is_edge(@network.plan, number) or result.has(number)
   }
 
   if @new_edges.get((direction, node)) is some(edges) { edges[..] } else { [] }
@@ -307,6 +323,7 @@ pub fn Proposal.check_delays(self) {
 
 // Checks that just the starts would have release times, and just the ends deadlines.
 pub fn Proposal.check_starts_and_ends(self) {
+  proved require keeps_numbers(@network.plan, @patch.plan)
   claim succeeds == is_well_formed(@patch.plan)
 
   touched = @touched_nodes()
@@ -328,6 +345,7 @@ fn Proposal.check_start_and_end(self, number: Int) {
 
 // The nodes that the batch changes, or whose edges it changes.
 fn Proposal.touched_nodes(self) -> Set<Int> {
+  proved require keeps_numbers(@network.plan, @patch.plan)
   claim every node in 0..@patch.node_count { result.has(node) or @is_untouched(node) }
 
   var touched = Set<Int>()

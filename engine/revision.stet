@@ -1,8 +1,8 @@
 // The edits that can change a plan's shape, and what the claims mean by them.
 
 import ./plan {
-  Edge, Node, Plan, delay_limit, has_times_in_range, is_edge, is_in_range, is_node, is_well_formed,
-  max_count, removed_edge, removed_node,
+  Edge, Node, Plan, delay_limit, has_times_in_range, is_edge, is_in_range, is_node, is_padded,
+  is_well_formed, max_count, removed_edge, removed_node,
 }
 
 // These aren't cases of `Edit`, since more of those would break the programs that match on one.
@@ -105,4 +105,11 @@ pub spec fn keeps_numbers(before: Plan, after: Plan) -> Bool {
       now = after.edges[number]
       now == removed_edge or (was != removed_edge and now.from == was.from and now.to == was.to)
     }
+}
+
+pub proof fn padding_keeps_the_shape(plan: Plan, earlier: Plan) {
+  require is_padded(plan, earlier) and is_well_formed(earlier) and not has_loop(earlier)
+  claim is_well_formed(plan) and not has_loop(plan)
+
+  prove every edges: List<Int> { not is_loop(plan, edges) } by { prove not is_loop(earlier, edges) }
 }

@@ -7,13 +7,13 @@
 part proofs/sweep
 
 import ./arcs { Arcs, Spot, has_spot }
-import ./lineup { Lineup }
+import ./lineup { Lineup, is_among }
 import ./merges { Merges, can_read, is_merge, still_tracks, still_tracks_rows }
 import ./network {
-  EditedArc, Network, about_link, about_order, about_position, about_row, about_slot, has_position,
-  height_is_bounded, is_int, link_has_a_slot,
+  EditedArc, Network, about_edge, about_link, about_plan_edge, about_order, about_position,
+  about_row, about_slot, has_position, height_is_bounded, is_int, link_has_a_slot,
 }
-import ./plan { Edge, Plan, is_edge }
+import ./plan { Edge, Plan, is_edge, is_node }
 import ./walks { Direction, is_longest, is_origin, is_settled, source_of, target_of }
 import ./worklist { Worklist, clearing_lowest_bit, is_set, lowest_bit }
 
@@ -218,7 +218,8 @@ pub fn Sweep.note_spots(
 ) {
   proved require @is_current(was) and network.extends(was)
   proved require network.differs_only_at(was, @direction, spots)
-  claim @direction == old @direction and is_grown(old @lengths, @lengths)
+  proved require lists_returning(returned, was, network.plan)
+  claim @direction == old @direction and is_grown(old @lengths, @lengths, was, network.plan)
   claim @fits(network) and @tracks(network) and @covers(network.core)
 
   @lengths.grow_to(network.nodes.size, unsettled)

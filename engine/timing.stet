@@ -5,7 +5,7 @@ part proofs/timing
 import ./answers { Change, Effect, Times }
 import ./arcs { Spot }
 import ./bundles { Bundle }
-import ./effects { add_remaining, are_exact, list_removed, list_returning }
+import ./effects { add_remaining, are_exact, changes_are_effects, list_removed, list_returning }
 import ./ends { Ends }
 import ./lineup { Rearrangement }
 import ./network {
@@ -13,12 +13,16 @@ import ./network {
   both, edge_moves_on, height_is_bounded, keeps_jobs,
 }
 import ./plan {
-  Edge, Edit, Plan, edited, edited_by_all, has_same_nodes, is_edge, is_node, is_valid_edit,
+  Edge, Edit, Plan, can_restore, edited, edited_by_all, has_same_nodes, is_edge, is_node, is_padded,
+  is_valid_edit,
 }
 import ./proposal { Patch, Proposal }
 import ./ranking { top_is_best }
 import ./report
-import ./revision { Revision, has_loop, is_loop, is_valid_batch, keeps_numbers, revised_by_all }
+import ./revision {
+  Revision, has_loop, is_loop, is_valid_batch, keeps_numbers, padding_keeps_the_shape,
+  revised_by_all,
+}
 import ./shifts { find_rearrangement }
 import ./sweep { Move, Sweep, edit_is_tracked, has_move, still_fits }
 import ./walks { Direction, arrival, is_origin, is_settled, source_of, target_of }
@@ -104,11 +108,16 @@ pub fn Timing.apply(edit self, edits: [Edit]) -> List<Change> {
 pub fn Timing.apply_for_effects(edit self, edits: [Edit]) -> List<Effect> {
   proved require every change in edits { is_valid_edit(@network.plan, change) }
   claim @network.plan == edited_by_all(old @network.plan, edits)
+  claim has_same_nodes(old @network.plan, @network.plan) and are_exact(result, old self, self)
+  claim @network.plan.edges.size == old @network.plan.edges.size
   claim never panics
   claim terminates
 
   (forward, backward, jobs) = @make_edits(edits)
-  report.draft_changes(self, forward, backward, jobs, proof_only(old self)).write_effects()
+  draft = report.draft_changes(self, forward, backward, jobs, proof_only(old self))
+  effects = draft.write_effects()
+  proof changes_are_effects(draft.changes, effects, old self, self)
+  effects
 }
 
 // Returns what a report is made from: each sweep's moves, and the bundled jobs that were edited.
@@ -205,6 +214,8 @@ pub fn Timing.revise(edit self, revisions: [Revision]) -> (List<Effect>, Patch) 
     @network.plan == revised_by_all(old @network.plan, revisions)
       and keeps_numbers(old @network.plan, @network.plan)
       and are_exact(result.0, old self, self)
+      and @network.is_loose()
+      and result.1.takes_back(@network.plan, old @network.plan)
   } else {
     identical(self, old self)
   }
@@ -215,6 +226,7 @@ pub fn Timing.revise(edit self, revisions: [Revision]) -> (List<Effect>, Patch) 
   proposal.check_starts_and_ends()
 
   patch = proposal.into_patch()
+  proof has_no_loop(@network)
   opposite = patch.opposite(@network.plan)
   effects = @make_patch(patch, rearrangement)
   proof has_no_loop(@network)
@@ -224,7 +236,16 @@ pub fn Timing.revise(edit self, revisions: [Revision]) -> (List<Effect>, Patch) 
 // Makes the patch that takes the last batch back, and reports its effect. The plan kept to the
 // rules before that batch, but any nodes that the batch added have lowered the limit on a delay for
 // good.
-pub fn Timing.restore(edit self, patch: Patch) -> List<Effect> {
+pub fn Timing.restore(edit self, patch: Patch, earlier: ProofOnly<Plan>) -> List<Effect> {
+  proved require @network.is_loose() and patch.takes_back(@network.plan, earlier)
+  claim succeeds == can_restore(earlier, old @network.plan)
+  claim if succeeds {
+    @network.plan == patch.plan and are_exact(result, old self, self)
+  } else {
+    identical(self, old self)
+  }
+
+  proof padding_keeps_the_shape(patch.plan, earlier)
   proposal = Proposal.of_patch(@network, patch)
   proposal.check_delays()
   rearrangement = find_rearrangement(proposal)
@@ -233,8 +254,7 @@ pub fn Timing.restore(edit self, patch: Patch) -> List<Effect> {
 
 fn Timing.make_patch(edit self, patch: Patch, rearrangement: Rearrangement) -> List<Effect> {
   proved require @network.is_loose() and patch.fits(@network.plan) and is_checked(patch.plan)
-  proved require keeps_numbers(@network.plan, patch.plan)
-  claim @network.plan == patch.plan and are_exact(result, old self, self)
+  claim @network.plan == patch.plan and @network.is_loose() and are_exact(result, old self, self)
 
   var effects = list_removed(self, patch)
   returned = list_returning(@network, patch)

@@ -202,7 +202,14 @@ proof fn merge_still_tracks(
   claim now.tracks(inputs, lengths, position)
 }
 
-// So can the rows, if each spot that this changes has been noted.
+// Whether each route in a row is as long as it was.
+pub spec fn keeps_routes(inputs: Arcs, earlier: [Int], lengths: [Int], position: Int) -> Bool {
+  every slot in inputs.start_at(position)..inputs.end_at(position) {
+    length_by(earlier, inputs, slot) == length_by(lengths, inputs, slot)
+  }
+}
+
+// The rows can change too, if each spot that this changes has been noted.
 pub proof fn still_tracks_rows(
   was: Merges,
   now: Merges,
@@ -218,8 +225,10 @@ pub proof fn still_tracks_rows(
     and now.size() == inputs.rows()
   require old_inputs.is_loose and inputs.is_loose and inputs.differs_only_at(old_inputs, spots)
   require every spot in spots { now.knows_of(inputs, spot) }
-  require earlier.is_prefix_of(lengths)
-  require every position in 0..was.size() { can_read(old_inputs, earlier, position) }
+  require every position in 0..was.size() {
+    can_read(old_inputs, earlier, position) and keeps_routes(old_inputs, earlier, lengths, position)
+  }
+
   require every position in 0..now.size() { inputs.size_at(position) >= 0 }
   claim now.tracks(inputs, lengths)
 
@@ -251,7 +260,8 @@ proof fn merge_tracks_its_row(
   lengths: [Int],
 ) {
   require was.tracks(old_inputs, earlier, position) and now.only_noted_since(was)
-  require can_read(old_inputs, earlier, position) and earlier.is_prefix_of(lengths)
+  require can_read(old_inputs, earlier, position)
+    and keeps_routes(old_inputs, earlier, lengths, position)
   require position < inputs.rows() and inputs.size_at(position) >= 0
   require every place in 0..1 << 32 {
     inputs.is_same_at(old_inputs, position, place) or now.changed.has(place / block_size)

@@ -662,9 +662,41 @@ pub proof fn edit_is_tracked(was: Sweep, now: Sweep, before: Network, after: Net
   still_tracks(was.merges, now.merges, now.direction, before, after, was.lengths, now.lengths)
 }
 
-pub spec fn is_grown(before: [Int], after: [Int]) -> Bool {
-  before.is_prefix_of(after)
-    and every position in before.size..after.size { after[position] == unsettled }
+// Whether the position's node has been removed from the network, and is back in the plan.
+pub spec fn is_returning(network: Network, plan: Plan, position: Int) -> Bool {
+  network.nodes.get(position) is some(node)
+    and not is_node(network.plan, node)
+    and is_node(plan, node)
+}
+
+pub spec fn lists_returning(positions: [u32], network: Network, plan: Plan) -> Bool {
+  (every position in positions { is_returning(network, plan, position) })
+    and every position in 0..network.nodes.size {
+      if is_returning(network, plan, position) { is_among(positions, position) }
+    }
+}
+
+// Whether the lengths are as they were, but for the nodes that the plan adds or brings back.
+pub spec fn is_grown(before: [Int], after: [Int], was: Network, plan: Plan) -> Bool {
+  before.size <= after.size and every position, length in after {
+    if position >= before.size or is_returning(was, plan, position) {
+      length == unsettled
+    } else {
+      length == before[position]
+    }
+  }
+}
+
+proof fn linked_nodes_stay(network: Network, plan: Plan, direction: Direction) {
+  require network.is_loose()
+  claim every number, link in network.core.edges {
+    not is_returning(network, plan, source_of(link, direction))
+  } by {
+    if is_edge(network.plan, number) {
+      about_plan_edge(network.plan, number)
+      about_edge(network, number)
+    }
+  }
 }
 
 proof fn spots_are_covered(was: Sweep, now: Sweep, before: Network, after: Network, spots: [Spot]) {
@@ -674,7 +706,7 @@ proof fn spots_are_covered(was: Sweep, now: Sweep, before: Network, after: Netwo
   require was.is_current(before) and after.extends(before)
   require after.differs_only_at(before, direction, spots)
   require now.direction == direction and now.follows(after) and now.has_room()
-  require is_grown(was.lengths, now.lengths)
+  require is_grown(was.lengths, now.lengths, before, after.plan)
   require now.merges.has_noted_since(was.merges) and now.merges.size() == now.lengths.size
   require every spot in spots {
     now.is_stale(spot.position) and now.merges.knows_of(inputs, spot)
@@ -682,6 +714,7 @@ proof fn spots_are_covered(was: Sweep, now: Sweep, before: Network, after: Netwo
 
   claim now.fits(after) and now.tracks(after) and now.covers(after.core)
 
+  linked_nodes_stay(before, after.plan, direction)
   prove every position in 0..now.lengths.size {
     now.is_stale(position) or is_settled(after.core, direction, now.lengths, position)
   } by {
@@ -697,6 +730,14 @@ proof fn spots_are_covered(was: Sweep, now: Sweep, before: Network, after: Netwo
   }
 
   old_inputs = before.inputs(direction)
+  prove every position in 0..was.lengths.size {
+    every slot in old_inputs.start_at(position)..old_inputs.end_at(position) {
+      length_by(was.lengths, old_inputs, slot) == length_by(now.lengths, old_inputs, slot)
+    }
+  } by {
+    about_slot(before, direction, position, slot)
+  }
+
   still_tracks_rows(was.merges, now.merges, old_inputs, inputs, was.lengths, now.lengths, spots)
 }
 
@@ -712,12 +753,13 @@ proof fn same_row_stays_settled(
   spec inputs = after.inputs(direction)
 
   require after.extends(before) and after.has_node_of(before, position)
-  require earlier.size == before.nodes.size and earlier.is_prefix_of(lengths)
+  require earlier.size == before.nodes.size and is_grown(earlier, lengths, before, after.plan)
   require is_settled(before.core, direction, earlier, position)
   require every place in 0..1 << 32 { inputs.is_same_at(old_inputs, position, place) }
 
   claim is_settled(after.core, direction, lengths, position)
 
+  linked_nodes_stay(before, after.plan, direction)
   prove every number, link in after.core.edges {
     if target_of(link, direction) == position { before.core.edges.get(number) == link }
   } by {

@@ -428,9 +428,10 @@ pub proof fn about_times(timing: Timing, node: Int) {
   }
 }
 
-// Lengths depend on the plan alone, however it was laid out or arrived at.
+// Lengths depend on the plan alone, however it was laid out or arrived at, and whatever numbers it
+// has used up since.
 pub proof fn lengths_agree(a: Timing, b: Timing, direction: Direction, node: Int) {
-  require a.network.plan == b.network.plan and is_node(a.network.plan, node)
+  require is_padded(b.network.plan, a.network.plan) and is_node(a.network.plan, node)
   decreases a.depth(direction, node)
   claim a.length(direction, node) == b.length(direction, node)
 
