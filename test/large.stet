@@ -1,7 +1,7 @@
 // Runs plans of a million nodes, in three shapes, through edits, path lists and revisions. It
 // checks what can be checked without listing every path, and prints how long each job took.
 
-import critpath { Node, Plan, Revision, Schedule }
+import critpath { Node, Plan, Revision, Schedule, Times }
 import random
 
 const node_count = 1_000_000
@@ -144,11 +144,24 @@ fn try_revisions(edit schedule: Schedule) {
     confirm(now.earliest == -was.latest and now.latest == -was.earliest, "times turned round")
   }
 
+  try_undo(schedule, times)
+
+  turned_times = List.filled_by(node_count, node => schedule.times(node))
   turned = Clock.monotonic()
   effects = schedule.revise(List.filled_by(node_count, node => Revision.remove_node(node)))
   Console.print("  removing every node: {Clock.monotonic() - turned}")
   confirm(effects.count(effect => effect is :removed(_, _)) == node_count, "each removed node")
   confirm(schedule.paths().first() is none, "no paths")
+  try_undo(schedule, turned_times)
+}
+
+fn try_undo(take schedule: Schedule, times: [Times]) {
+  start = Clock.monotonic()
+  schedule.undo()
+  Console.print("  taking that back: {Clock.monotonic() - start}")
+  for node, was in times {
+    confirm(schedule.times(node) == was, "the times that come back")
+  }
 }
 
 fn try_plan(name: Str, take plan: Plan, edits: Int, node: Int, paths: Int) {
