@@ -1,5 +1,5 @@
 # critpath
-A Stet package that answers "what's holding up the finish now?" after every edit to a plan. You give it a graph without loops, with delays on its edges, release times at its starts and deadlines at its ends. As you set numbers and add or remove nodes and edges, it keeps each node's earliest time, latest time and slack current by revisiting only the nodes that an edit affects, tells you which ones changed, and lists paths from the tightest to the loosest.
+A Stet package that answers "what's holding up the finish now?" after every edit to a plan. You give it a graph without loops, with delays on its edges, release times at its starts and deadlines at its ends. As you set numbers and add or remove nodes and edges, it keeps each node's earliest time, latest time and slack current by revisiting only the nodes that an edit affects, tells you which ones changed, and lists paths from the tightest to the loosest. You can take the last edit back.
 
 Add it to a program with `stet add DIR you/critpath`, where DIR is this folder.
 
@@ -49,6 +49,7 @@ demo/main.stet is a longer example, which plans the opening of a café.
 | `plan()` | The plan as it now stands. |
 | `revise([:remove_edge(edge), :add_node(Node {}), …])` | Makes a batch of edits that may change the plan's shape, and returns an `Effect` for each node that was added, removed or changed. See below. |
 | `add_node(release, deadline)`, `add_edge(from, to, delay)`, `remove_node(node)`, `remove_edge(edge)` | Makes one such edit to a schedule, and returns its effects. |
+| `undo()` | Takes back the last accepted edit, and returns its effects, or `none` if there's nothing to take back. See below. |
 | `next_node()`, `next_edge()` | The number that the next new node or edge will have. |
 | `has_node(node)`, `has_edge(edge)` | Whether it exists. A plan has these too. |
 
@@ -96,6 +97,25 @@ node 2 has slack 3
 - A report begins with the removed nodes, each with the times that it had. Any other node comes after those that now lead to it. A node that one batch both adds and removes isn't named.
 - In `plan()`, the constants `removed_node` and `removed_edge` stand in the places of what's removed, so skip those when you read `nodes` or `edges`. A new schedule made from that plan has the same numbers and answers.
 
+## Taking an edit back
+This takes the buffer out again, and brings the shortcut back:
+
+```stet
+if schedule.undo() is some(undone) {
+  Console.print("{undone.size} nodes came back, went or changed")
+}
+Console.print("the shortcut's delay is {schedule.plan().edges[shortcut].delay}")
+```
+```text
+3 nodes came back, went or changed
+the shortcut's delay is 12
+```
+
+- It takes back the last edit that was accepted, whether that set numbers or changed the shape. A batch is one edit, and so is an edit that changed nothing. A refused one doesn't count.
+- There's one step. In a new schedule, or right after an `undo`, it changes nothing and returns `none`. An empty list means that an edit was taken back, and no node was affected.
+- The report is like that of `revise`, and in the same order. A node that comes back is `:added`, under the number that it had, and one that goes is `:removed`.
+- The numbers of what goes stay used, so `next_node()` and `next_edge()` don't go back, and nor does the limit on a delay. A batch that added nodes may also have shortened or removed a delay that's beyond its new limit. Such a batch can't be taken back: `undo` fails with `:delay_out_of_range`, and changes nothing. A delay within ±2^32 never causes that.
+
 ## Speed
 An edit takes time for the nodes that it revisits and their edges, and for its report. A node is revisited only if the edit sets its release time or deadline, or if the route that decided its time has changed, or been matched or beaten. Where 16 or more parallel edges or jobs lie between two nodes, they're kept ranked and never scanned. A job here is a node with one edge in and one out. Any other node that has 4,096 or more edges on one side keeps them ranked too, from the time that the schedule is made. An edit reads only a few of them for each route to the node that it changes.
 
@@ -120,6 +140,15 @@ The first edit of a schedule's shape, or any other call of `revise`, lays the sc
 | Putting a buffer on a random edge, and finding the critical path | 35 µs in the circuit, 70 µs in the pipeline |
 | Adding an edge to the circuit, and removing it | 6 µs |
 
+Taking back takes about as long as the opposite edit would, and taking back an edit of numbers doesn't lay the schedule out again. Until the next edit, a schedule keeps the old value of each thing that the last one changed. test/undoing.stet measures these:
+
+| | The edit | Taking it back |
+|-|-|-|
+| Halving a critical delay in the circuit | 0.5 ms | 0.55 ms |
+| The same in the pipeline | 0.7 ms | 0.8 ms |
+
+To put a buffer in either and take it back takes 10 µs in all. To remove one of 200,000 tasks and bring it back, finding the critical path each time, takes 5 µs.
+
 These cases are slow:
 - Setting numbers is slower once a schedule has been revised. It takes about twice as long in the circuit, with a fifth more memory, and eight times as long in the pipeline, with twice the memory. `Schedule.new(schedule.plan())` gives a schedule with the first layout again.
 - The nodes are kept in an order in which every edge leads onward. Where new edges join two old nodes against that order, directly or by way of new nodes, ruling out a loop searches the nodes between the two. It takes time for those that the new edges lead on to, or for those that lead to the new edges, whichever have fewer edges.
@@ -136,21 +165,23 @@ These are proved of the calls that you import, for every plan and every series o
 - A node's slack is the difference of its times, and is that of the tightest path through it.
 - The report that an edit returns names each node that was added, removed or changed, once, marked as such and with its true times, and names no other. Nodes that lie on one path are in that path's order.
 - An edit or a batch is accepted exactly when it keeps to the rules above, and then makes just those changes to the plan. A refused edit of numbers changes nothing. A refused `revise` leaves the plan as it was, and so the times and the paths too, though it may have laid the schedule out again.
-- No number comes to mean another node or edge. What's removed stays removed, and an edge joins the nodes that it always did.
+- No number comes to mean another node or edge. What's removed stays removed, unless that edit is taken back, and an edge joins the nodes that it always did.
+- `undo` gives the plan that there was before the last accepted edit, with any newer numbers marked as removed. The same nodes then have the same times as they did, and there are the same paths with the same slacks. Its report is exact and in order, as an edit's is. It returns `none` exactly when there's nothing to take back, and fails exactly when a delay would come back beyond the limit. In both cases it changes nothing.
 - `paths_through` and `paths` list from least slack to most, and list each of the paths that they should exactly once, with its true slack, and nothing else.
 - `apply` and the `set_` calls never overflow, panic or run forever, and nor does fetching a path. `times`, `slack` and `paths_through` never panic on a node that exists. Running out of memory isn't covered.
 
 **Checked as a schedule is made.** Nothing is proved about how `Schedule.new` orders the nodes, finds parallel edges and jobs, or sizes its tables. It checks those results on every call, and the proofs start from the checks. So a bug there would make `Schedule.new` panic or refuse a good plan, but couldn't give a wrong time, report or path.
 
-**Checked as a schedule is revised.** The claims about `revise`, and about the calls that add and remove, hold of every call that returns. Nothing is proved about how it searches for a loop, or finds a new order for the nodes. It checks the loop or the order on every call, and the proofs start from those checks. So a bug there, or in laying the schedule out again, would make `revise` panic or run forever, but couldn't give a wrong answer or a wrong refusal.
+**Checked as a schedule is revised.** The claims about `revise` and `undo`, and about the calls that add and remove, hold of every call that returns. Nothing is proved about how it searches for a loop, or finds a new order for the nodes. It checks the loop or the order on every call, and the proofs start from those checks. So a bug there, or in laying the schedule out again, would make such a call panic or run forever, but couldn't give a wrong answer or a wrong refusal.
 
 **Only tested:**
 - That `Schedule.new` accepts every valid plan, without panicking or running forever, and that it refuses a loop.
-- That `revise` and the calls that add and remove never panic or run forever. They do panic if a schedule's tables would need 2^32 slots, which takes some 800 million edges.
+- That `revise`, `undo` and the calls that add and remove never panic or run forever. They do panic if a schedule's tables would need 2^32 slots, which takes some 800 million edges.
 - Which `Problem` a refusal gives. No test has a plan or a batch that's `:too_large`.
 - That a plan's `add_node` and `add_edge` add what they're given, and return its number.
 - That the removed nodes come first in a report.
+- That paths of equal slack are in their old order after an `undo`, in a schedule that has only had numbers set.
 - That an edit revisits only the nodes that it affects. It's proved that a change in one node's time queues a neighbor only if the route between them decided the neighbor's time or now matches or beats it. That no other node is recalculated is tested, in both directions.
 - That paths are worked out lazily, and that the first few come quickly. It's proved that every node with 4,096 or more edges on one side has an up-to-date ranking of them between edits, where a ranked group of parallel edges or jobs counts as one. But no proof is about time or memory.
 
-The tests also compare the engine's times, reports, paths and refused plans with those of a slower, plain version in tests/plain, on generated plans of up to 100,000 nodes. That version only sets numbers. On small plans they compare the engine with a model that walks every path, and that also adds and removes nodes and edges. Larger revised schedules are compared with new ones. test/wide.stet, test/first_paths.stet, test/tuning.stet and test/reshaping.stet check that small edits and the first few paths stay quick where 100,000 or more branches meet.
+The tests also compare the engine's times, reports, paths and refused plans with those of a slower, plain version in tests/plain, on generated plans of up to 100,000 nodes. That version only sets numbers. On small plans they compare the engine with a model that walks every path, and that also adds and removes nodes and edges and takes edits back. Larger revised schedules are compared with new ones. test/wide.stet, test/first_paths.stet, test/tuning.stet, test/reshaping.stet and test/undoing.stet check that small edits and the first few paths stay quick where 100,000 or more branches meet.
