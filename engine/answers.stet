@@ -49,8 +49,6 @@ pub proof fn padding_keeps_the_path(plan: Plan, earlier: Plan, path: Path) {
   require is_padded(plan, earlier) and is_well_formed(earlier)
   claim is_path(plan, path) == is_path(earlier, path)
 
-  prove total_delay(plan, path.edges) == total_delay(earlier, path.edges)
-
   if is_path(plan, path) { path_has_no_removed_edge(plan, path, path.edges.size) }
 }
 

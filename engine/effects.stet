@@ -46,7 +46,6 @@ pub fn list_returning(network: Network, patch: Patch) -> List<u32> {
   proof about_loose(network)
   var positions = List<u32>()
   for number, node in patch.nodes {
-    invariant every position in positions { is_returning(network, patch.plan, position) }
     invariant every position, each in network.nodes {
       if is_returning(network, patch.plan, position) {
         _rest.has(each) or is_among(positions, position)

@@ -66,7 +66,6 @@ pub fn Proposal.new(network: Network, revisions: [Revision]) -> Proposal {
   var proposal = Proposal { network, patch }
   for at, revision in revisions {
     invariant proposal.patch.plan == revised_by_all(network.plan, revisions[..at])
-    invariant keeps_numbers(network.plan, proposal.patch.plan)
 
     proposal.revise(revision)
   }

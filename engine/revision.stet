@@ -110,6 +110,4 @@ pub spec fn keeps_numbers(before: Plan, after: Plan) -> Bool {
 pub proof fn padding_keeps_the_shape(plan: Plan, earlier: Plan) {
   require is_padded(plan, earlier) and is_well_formed(earlier) and not has_loop(earlier)
   claim is_well_formed(plan) and not has_loop(plan)
-
-  prove every edges: List<Int> { not is_loop(plan, edges) } by { prove not is_loop(earlier, edges) }
 }

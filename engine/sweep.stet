@@ -10,8 +10,8 @@ import ./arcs { Arcs, Spot, has_spot }
 import ./lineup { Lineup, is_among }
 import ./merges { Merges, can_read, is_merge, still_tracks, still_tracks_rows }
 import ./network {
-  EditedArc, Network, about_edge, about_link, about_plan_edge, about_order, about_position,
-  about_row, about_slot, has_position, height_is_bounded, is_int, link_has_a_slot,
+  EditedArc, Network, about_link, about_plan_edge, about_order, about_position, about_row,
+  about_slot, has_position, height_is_bounded, is_int, link_has_a_slot,
 }
 import ./plan { Edge, Plan, is_edge, is_node }
 import ./walks { Direction, is_longest, is_origin, is_settled, source_of, target_of }

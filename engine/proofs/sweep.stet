@@ -692,10 +692,7 @@ proof fn linked_nodes_stay(network: Network, plan: Plan, direction: Direction) {
   claim every number, link in network.core.edges {
     not is_returning(network, plan, source_of(link, direction))
   } by {
-    if is_edge(network.plan, number) {
-      about_plan_edge(network.plan, number)
-      about_edge(network, number)
-    }
+    if is_edge(network.plan, number) { about_plan_edge(network.plan, number) }
   }
 }
 
@@ -759,7 +756,6 @@ proof fn same_row_stays_settled(
 
   claim is_settled(after.core, direction, lengths, position)
 
-  linked_nodes_stay(before, after.plan, direction)
   prove every number, link in after.core.edges {
     if target_of(link, direction) == position { before.core.edges.get(number) == link }
   } by {
