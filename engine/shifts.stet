@@ -8,6 +8,9 @@
 // The same works backward, against the edges, and may pass far fewer nodes. So the two are tried by
 // turns, with a budget that grows, and the first to finish is used.
 //
+// When a batch is taken back, an edge that comes back counts as new, and a node as old, since it
+// has kept its place in the lineup.
+//
 // Nothing is proved about the walk. A loop is checked here, and the shifts as they're made.
 
 import ./lineup { Rearrangement, Shift }
