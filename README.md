@@ -159,29 +159,27 @@ These cases are slow:
 Making a large schedule and writing a long report use several cores. The answers are the same on any number.
 
 ## What's proved, and what's tested
-These are proved of the calls that you import, for every plan and every series of edits, so your own proofs can rest on them. The claims are in critpath.stet, engine/paths.stet and proved.stet.
-- A new schedule holds the plan that it was given. A plan is accepted only if its remaining edges join nodes that exist, its numbers are in range, and just its starts have release times and just its ends have deadlines.
+These are proved of the calls that you import, for every plan and every series of edits, so your own proofs can rest on them. The claims are in critpath.stet, engine/paths.stet and proved.stet. They hold of every call that returns, and the last point says which calls are proved to return. No proof is about speed or running out of memory.
+- A new schedule holds the plan that it was given. A plan is accepted only if its remaining edges join nodes that exist, its numbers are in range, and just its starts have release times and just its ends have deadlines. That `Schedule.new` accepts every valid plan, and refuses one with a loop, is only tested.
 - Every time equals that of any schedule with the same plan, including a new one. A node's earliest time is its release time, or else the last arrival over its edges, and its latest time likewise follows from the deadlines.
 - A node's slack is the difference of its times, and is that of the tightest path through it.
-- The report that an edit returns names each node that was added, removed or changed, once, marked as such and with its true times, and names no other. Nodes that lie on one path are in that path's order.
-- An edit or a batch is accepted exactly when it keeps to the rules above, and then makes just those changes to the plan. A refused edit of numbers changes nothing. A refused `revise` leaves the plan as it was, and so the times and the paths too, though it may have laid the schedule out again.
+- An edit's report names each node that was added, removed or changed, once, and names no other. It says which of those happened, and gives the true times. Nodes that lie on one path are in that path's order.
+- An edit or a batch is accepted exactly when it keeps to the rules above, and then makes just those changes to the plan. A refused edit of numbers changes nothing. A refused `revise` leaves the plan as it was, and so the times and the paths too, though tied paths may change places. After any refusal, the last accepted edit can be taken back just as before.
 - No number comes to mean another node or edge. What's removed stays removed, unless that edit is taken back, and an edge joins the nodes that it always did.
-- `undo` gives the plan that there was before the last accepted edit, with any newer numbers marked as removed. The same nodes then have the same times as they did, and there are the same paths with the same slacks. Its report is exact and in order, as an edit's is. It returns `none` exactly when there's nothing to take back, and fails exactly when a delay would come back beyond the limit. In both cases it changes nothing.
+- `undo` brings back the plan that there was before the last accepted edit, and what that edit added counts as removed. Every node then has the times that it had, and there are the same paths with the same slacks, though tied ones may change places. Its report is exact and in order, as an edit's is.
+- `undo` returns `none` exactly when there's nothing to take back, and fails exactly when a delay that it would bring back is beyond the limit. In both cases it changes nothing.
 - `paths_through` and `paths` list from least slack to most, and list each of the paths that they should exactly once, with its true slack, and nothing else.
-- `apply` and the `set_` calls never overflow, panic or run forever, and nor does fetching a path. `times`, `slack` and `paths_through` never panic on a node that exists. Running out of memory isn't covered.
+- `apply` and the `set_` calls never overflow, panic or run forever, and nor does fetching a path. `times`, `slack` and `paths_through` never panic on a node that exists.
 
-**Checked as a schedule is made.** Nothing is proved about how `Schedule.new` orders the nodes, finds parallel edges and jobs, or sizes its tables. It checks those results on every call, and the proofs start from the checks. So a bug there would make `Schedule.new` panic or refuse a good plan, but couldn't give a wrong time, report or path.
-
-**Checked as a schedule is revised.** The claims about `revise` and `undo`, and about the calls that add and remove, hold of every call that returns. Nothing is proved about how it searches for a loop, or finds a new order for the nodes. It checks the loop or the order on every call, and the proofs start from those checks. So a bug there, or in laying the schedule out again, would make such a call panic or run forever, but couldn't give a wrong answer or a wrong refusal.
+**Checked on every call.** Some steps aren't proved. In `Schedule.new`, those are ordering the nodes, finding parallel edges and jobs, and sizing the tables. In `revise`, `undo` and the calls that add and remove, they're laying the schedule out again, searching for a loop and finding a new order. Each call checks what those steps found, and the proofs rest on the checks. So a bug there could make a call panic or run forever, or make `Schedule.new` refuse a good plan. It couldn't give a wrong time, report or path, or make an edit be wrongly refused.
 
 **Only tested:**
-- That `Schedule.new` accepts every valid plan, without panicking or running forever, and that it refuses a loop.
-- That `revise`, `undo` and the calls that add and remove never panic or run forever. They do panic if a schedule's tables would need 2^32 slots, which takes some 800 million edges.
+- That `Schedule.new`, `revise`, `undo` and the calls that add and remove never panic or run forever. They do panic if a schedule's tables would need 2^32 slots, which takes some 800 million edges, removed ones included.
 - Which `Problem` a refusal gives. No test has a plan or a batch that's `:too_large`.
 - That a plan's `add_node` and `add_edge` add what they're given, and return its number.
 - That the removed nodes come first in a report.
 - That paths of equal slack are in their old order after an `undo`, in a schedule that has only had numbers set.
-- That an edit revisits only the nodes that it affects. It's proved that a change in one node's time queues a neighbor only if the route between them decided the neighbor's time or now matches or beats it. That no other node is recalculated is tested, in both directions.
-- That paths are worked out lazily, and that the first few come quickly. It's proved that every node with 4,096 or more edges on one side has an up-to-date ranking of them between edits, where a ranked group of parallel edges or jobs counts as one. But no proof is about time or memory.
+- That an edit revisits only the nodes that it affects. One part is proved: a node that moves has a neighbor revisited only if the route between them decided the neighbor's time, or now matches or beats it.
+- That paths are worked out lazily, that the first few come quickly, and that taking back is about as quick as the opposite edit. It's proved that the rankings of edges, described under Speed, are up to date after every edit.
 
 The tests also compare the engine's times, reports, paths and refused plans with those of a slower, plain version in tests/plain, on generated plans of up to 100,000 nodes. That version only sets numbers. On small plans they compare the engine with a model that walks every path, and that also adds and removes nodes and edges and takes edits back. Larger revised schedules are compared with new ones. test/wide.stet, test/first_paths.stet, test/tuning.stet, test/reshaping.stet and test/undoing.stet check that small edits and the first few paths stay quick where 100,000 or more branches meet.
