@@ -1,5 +1,22 @@
 # Reviews
 
+## 2027-01-08, a second review of the same code
+I found no new bug. The one in the review below isn't fixed yet.
+
+### For the owner to decide
+README.md or NOTES.md allows each of these, so they aren't counted as bugs.
+- **Edits are slow where many nodes each have just under 4,096 edges.** Each of 4,000 tasks has release time 0, and an edge with delay 1 to each of the same 4,000 finishes. Setting all but one release time to −1, one call each, took 171 s, though each report names just that task. With 4,096 tasks it took 15 s, and with 4,000 after `revise([])`, 5 s. With 1,000 finishes it took 35 s, against 2 s for 4,096 tasks. README.md gives the threshold, but its list of slow cases has only the quicker side of it. Rule 5 says that an edit "stays quick however many other edges meet", so this is a bug unless "a few thousand edges at a node is fine", which rule 6 says of paths, goes for edits too.
+- **One call of `revise` can make setting numbers thousands of times slower, even if it only sets a number.** 200,000 parallel edges join a start to an end. Setting the release time 20,000 times took 4 ms. After `revise([:delay(0, 1)])` it took 16 s, and the same after a refused `remove_edge(-1)`. Rule 9 allows a slowdown after an edit of the shape, which the first of those isn't. README.md says that any `revise` causes one, but its worst figure is eight times.
+- **A release time of `-Int.max_value()` is taken for a removed node,** if the node has no deadline. A user might write that for "any time". With an edge from that node, `Schedule.new` says "there's no node 0", and not that the time is out of range. With no edges, it accepts the plan and leaves the node out.
+
+### What I tried
+The last review tried small plans, edits of the shape and the first 20 slacks. So I tried large plans, `Schedule.new` and longer lists of paths, from another project.
+- 23,000 random plans, 25 of them with over 2^17 edges, where several cores are used, and up to 3.3 million. They had crowds of branches on both sides of each threshold (16, 128 and 4,096), shuffled numbers, removed places, ties, and delays near 2^31 and at the limit. Each had batches of numbers, batches of removals and buffers, and `undo`. Times, reports and their order agreed with a calculation of my own. So did the first 10 to 400 paths, of the plan and through chosen nodes, and the first 5,000 in five plans. Tied paths were in their old order after numbers were taken back.
+- Those plans with faults put in: loops, edges to missing or removed nodes, extreme numbers and stray deadlines. Each was refused, with a `Problem` that was true of it. A loop in two million nodes is refused in 0.2 s.
+- All 2^24 paths of a ladder whose slacks are known. They came in order, and took under 600 MB.
+- Timed series that shorten 200,000 tied branches in both layouts, add a million nodes at the front of a chain, add a million starts and ends along one, refuse edits at a hub, and roll a window of 1,000 tasks on eight million times. All were quick.
+- Copies of one schedule edited on several cores at once, and a plan with only removed edges. Editing while listing doesn't compile, and asking about a removed node panics, as README.md says.
+
 ## 2027-01-08, after "Take back the last edit"
 I found one bug, which is one of speed. I found no wrong answer and no panic.
 
