@@ -1,6 +1,6 @@
 // Long series of edits that add and remove nodes and edges, each of which affects only a few nodes.
 
-import critpath { Change, Effect, Node, Path, Plan, Problem, Revision, Schedule }
+import critpath { Change, Effect, Node, Path, Plan, Problem, Revision, Schedule, Times }
 import random { Rng }
 import /bench/plans { circuit, pipeline }
 
@@ -15,11 +15,11 @@ pub fn confirm(holds: Bool, what: Str) {
   if not holds { fail Failure { what } }
 }
 
-pub fn timed<E>(name: Str, rounds: Int, do_round: fn(Int) fails E) {
+pub fn timed<E>(name: Str, rounds: Int, do_round: fn(Int) fails E, limit: Duration = time_limit) {
   start = Clock.monotonic()
   for round in 0..rounds {
     do_round(round)
-    confirm(Clock.monotonic() - start < time_limit, "{name} is too slow")
+    confirm(Clock.monotonic() - start < limit, "{name} is too slow")
   }
 
   Console.print("{name}: {(Clock.monotonic() - start) / rounds} each")
@@ -144,6 +144,26 @@ fn grow_a_chain() {
   confirm(tightest(schedule).nodes.size == 3 * tasks + 2, "the whole chain")
 }
 
+fn extend_a_chain(size: Size) {
+  var plan = Plan { nodes: [Node { release: 0 }] }
+  for node in 1..size { plan.add_edge(node - 1, plan.add_node(), 1) }
+  plan.nodes[size - 1].deadline = size
+
+  var schedule = Schedule.new(plan)
+  timed("extending a chain of {size}", tasks, round => {
+    node = size + round
+    effects = schedule.revise([
+      :add_node(Node { deadline: node + 1 }),
+      :add_edge(node - 1, node, 1),
+      :no_deadline(node - 1),
+    ])
+    times = Times { earliest: node, latest: node + 1 }
+    confirm(effects == [:added(node, times)], "the report of a new end")
+  }, limit: 8s)
+
+  confirm(tightest(schedule).slack == 1, "the slack of the longer chain")
+}
+
 // Node 0 has many starts before it and many ends after it, and its edges come and go.
 fn rewire_an_hourglass(edit rng: Rng) {
   var plan = Plan { nodes: [Node {}] }
@@ -208,6 +228,7 @@ fn main() {
   tune_the_circuit(edit rng)
   tune_the_pipeline(edit rng)
   grow_a_chain()
+  for size in [262_144, 699_054, 2_796_208] { extend_a_chain(size) }
   join_tasks_to_a_chain()
   rewire_an_hourglass(edit rng)
 }
