@@ -45,3 +45,28 @@ test "there's always room at the same place, and the ranks stay few" {
   expect_order(lineup, if direction is :forward { order } else { order.reversed() })
   expect lineup.span() <= 3 * order.size
 }
+
+// Adds positions one at a time, each just after the one before, and the first at this place.
+// Returns how many old positions get another rank, on average, leaving out the first spreading of
+// them all.
+fn average_disturbance(size: Size, direction: Direction, place: Int) -> Int {
+  rounds = 64
+  var lineup = Lineup.new(size), disturbed = 0
+  var anchor = if place == 0 { none } else { u32.of(lineup.position(direction, place - 1)) }
+  for position in size..=size + rounds {
+    was = copy lineup.ranks
+    shifts = [Shift { anchor, positions: [u32(position)] }]
+    lineup.rearrange(position + 1, Rearrangement { direction, shifts })
+    anchor = u32(position)
+    for at, rank in was { disturbed += Int(lineup.ranks[at] != rank) }
+  }
+
+  disturbed / rounds
+}
+
+test "new positions disturb at most log² n others, whatever the size and the place" {
+  (direction, halves) = (each(Direction.all), each(0, 1, 2))
+  for size in 100..3000 {
+    expect average_disturbance(size, direction, size * halves / 2) <= size.bit_width().pow(2)
+  }
+}
