@@ -145,8 +145,11 @@ fn find_room(positions: [u32], cut: Int, more: Int) -> (Int, Int) {
 
   var width = 8, share = 24  // A window may be this many 24ths full.
   loop {
-    low = max(cut - 1, 0) / width * width
-    high = min(low + width, positions.size)
+    // The last window also takes what's left over. By itself, that could be just a few ranks at
+    // many widths, which would soon fill, and then only a very wide window would have room.
+    last = max(positions.size / width - 1, 0) * width
+    low = min(max(cut - 1, 0) / width * width, last)
+    high = if low == last { positions.size } else { low + width }
     count = more + positions[low..high].count(position => position != vacant)
     if count * 24 <= (high - low) * share { return (low, high) }
     if high - low == positions.size { return (0, max(3 * count, high)) }
