@@ -1,6 +1,7 @@
 // Series of edits in plans where each of many tasks leads to each of many finishes.
 
-import critpath { Change, Node, Plan, Schedule, Times }
+import critpath { Change, Edit, Node, Plan, Schedule, Times }
+import random { Rng }
 import ./reshaping { confirm, tightest, timed }
 
 // This leaves room for a busy machine. To scan each finish's edges at each edit takes 20s or more.
@@ -57,9 +58,94 @@ fn the_mirror_image() {
   confirm(starts.all(start => schedule.times(start) == at(0, 4999)), "the starts' times")
 }
 
+// What an edit does to a task. Each of these makes it revisit every finish.
+type Trend = break_ties | shorten_the_longest | overtake
+
+// What else happens to the schedule: nothing, or a first edit of its shape, or now and then a batch
+// that moves every task, or an edit after each to a task that holds nothing up.
+type Company = alone | reshaping | batches | idle_edits
+
+// In the mirror image, the tasks are ends, and each finish is a start that leads to them all.
+data Case { is_mirrored: Bool, trend: Trend, company: Company }
+
+const rounds = 120
+
+// This many times as long leaves room for a busy machine.
+const allowance = 10
+
+fn Case.move(self, task: Int, time: Int) -> Edit {
+  if @is_mirrored { :deadline(task, -time) } else { :release(task, time) }
+}
+
+// The tasks come first.
+fn Case.schedule(self, tasks: Size) -> Schedule {
+  var plan = all_to_all(List.filled(tasks, 0), List.filled(200, 0))
+  if @is_mirrored {
+    for edit node in plan.nodes {
+      node = Node { release: node.deadline, deadline: node.release }
+    }
+
+    for edit edge in plan.edges { swap(edit edge.from, edit edge.to) }
+  }
+
+  var schedule = Schedule.new(plan)
+  if @company is :reshaping { schedule.add_node(release: 0, deadline: 0) }
+  schedule
+}
+
+// A busy machine can upset the total, but not most of the rounds.
+fn median_time<E>(
+  edit schedule: Schedule,
+  prepare: fn(edit Schedule, Int) -> Edit fails E,
+) -> Duration {
+  var times = List<Duration>()
+  for round in 0..rounds {
+    change = prepare(edit schedule, round)
+    start = Clock.monotonic()
+    schedule.apply([change])
+    times.push(Clock.monotonic() - start)
+  }
+
+  times.sorted()[rounds / 2]
+}
+
+fn Case.time_an_edit(self, tasks: Size) -> Duration {
+  var schedule = @schedule(tasks)
+  step = if @trend is :shorten_the_longest { 1 } else { 0 }
+  median_time(edit schedule, (edit edited, round) => {
+    if round == 0 or (@company is :batches and round % 20 == 0) {
+      edited.apply(
+        List.filled_by(tasks, task => @move(task, round - (task - round).floor_mod(tasks) * step))
+      )
+    }
+
+    if @company is :idle_edits { edited.apply([@move(tasks - 1, -tasks - round)]) }
+    @move(round, if @trend is :overtake { round + 1 } else { -tasks })
+  })
+}
+
+// Fewer tasks shouldn't make an edit much slower than it is with 4,096.
+fn any_number_of_tasks(case: Case, edit rng: Rng) {
+  usual = case.time_an_edit(4096)
+  for tasks in [127, 128 + rng.below(900), 1024 + rng.below(3000), 4095] {
+    time = case.time_an_edit(tasks)
+    Console.print("{case}: {time} with {tasks} tasks, and {usual} with 4096")
+    confirm(time < usual * allowance, "{case} is too slow with {tasks} tasks")
+  }
+}
+
 fn main() {
   tied_tasks(4000, 1000)
   tied_tasks(2000, 2000)
   tasks_without_ties()
   the_mirror_image()
+
+  var rng = random.new(1)
+  for is_mirrored in [false, true] {
+    for trend in Trend.all {
+      for company in Company.all {
+        any_number_of_tasks(Case { is_mirrored, trend, company }, edit rng)
+      }
+    }
+  }
 }
