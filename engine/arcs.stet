@@ -18,6 +18,9 @@ const too_long = i32.min_value()
 // This is the edge in a slot that a loose row may grow into.
 const unused = u32.max_value()
 
+// A row with this many arcs is wide. A narrower one is about as quick to scan as to keep ranked.
+pub const min_wide = 128
+
 // An arc is known by its slot, which is its index in these lists.
 pub type Arcs {
   offsets: List<u32>,

@@ -3,20 +3,21 @@
 //
 // A merge's row is cut into blocks, which are ranked by their longest routes. Only the blocks in
 // which a route has changed are read again. Between edits, every merge's ranking is up to date.
+//
+// A row that's wide, but not wide enough for a merge, is ranked in the same way while that pays.
 
 part proofs/merges
 
-import ./arcs { Arcs, Spot, has_spot }
+import ./arcs { Arcs, Spot, has_spot, min_wide }
 import ./network { Network, about_order, about_row, about_slot, is_int, link_has_a_slot }
 import ./ranking { Ranking, top_is_best }
 import ./sweep { about_inputs, best_slot_is_longest, is_safe, length_by }
+import ./trials { Trials }
 import ./walks { Direction, arrival, is_longest, source_of, target_of }
 
-// Fewer inputs than this take only microseconds to scan, and ranking them slows a dense plan.
+// Fewer inputs than this take only microseconds to scan, and always ranking them slows a dense
+// plan.
 pub const min_inputs = 4096
-
-// A loose network has no bundles, so there a stage of parallel jobs relies on being ranked here.
-pub const min_loose_inputs = 128
 
 pub const block_size = 32
 
@@ -28,8 +29,9 @@ pub inline fn is_merge(inputs: Arcs, position: Int) -> Bool {
   inputs.end(position) - inputs.start(position) >= threshold(inputs)
 }
 
+// A loose network has no bundles, so there a stage of parallel jobs relies on being ranked here.
 inline fn threshold(inputs: Arcs) -> Int {
-  if inputs.is_loose { min_loose_inputs } else { min_inputs }
+  if inputs.is_loose { min_wide } else { min_inputs }
 }
 
 // `changed` has the blocks whose places in the ranking may be wrong, and may repeat them. If the
@@ -91,6 +93,7 @@ pub type Merges {
   ranked: Map<Int, Merge>,
   is_ranked: List<Bool>,  // This saves a sweep from looking up every position that it passes.
   behind: List<Int>,      // This has each merge that isn't ranked, or has blocks that have changed.
+  trials: Trials,
 }
   claim every position, _ in @ranked { @is_ranked.get(position) == true }
   claim every position in @behind { 0 <= position < @is_ranked.size }
@@ -106,7 +109,7 @@ pub fn Merges.new(inputs: Arcs, size: Size) -> Merges {
     if is_merge(inputs, position) { behind.push(position) }
   }
 
-  Merges { ranked: Map(), is_ranked: List.filled(size, false), behind }
+  Merges { ranked: Map(), is_ranked: List.filled(size, false), behind, trials: Trials.new() }
 }
 
 // Makes room for new positions.
@@ -119,7 +122,18 @@ pub fn Merges.grow_to(edit self, size: Size) {
 
 pub inline fn Merges.is_empty(self) -> Bool { @ranked.is_empty() }
 
-// Brings a merge's ranking up to date, and returns the length of its longest route.
+// Counts a revisit of a position, and says whether to use a ranking for it, and not scan its row.
+pub inline fn Merges.should_rank(edit self, inputs: Arcs, position: Int) -> Bool {
+  proved require 0 <= position < inputs.rows()
+  claim identical(self, Merges { ..old self, trials: @trials })
+  claim if result { inputs.size_at(position) > 0 }
+  claim never panics
+
+  size = inputs.end(position) - inputs.start(position)
+  size >= min_wide and (is_merge(inputs, position) or @trials.count_revisit(position, u32(size)))
+}
+
+// Brings a row's ranking up to date, and returns the length of its longest route.
 pub fn Merges.longest(
   edit self,
   network: Network,
@@ -130,7 +144,7 @@ pub fn Merges.longest(
   spec rows = network.inputs(direction)
   proved require is_safe(network, direction, lengths) and @tracks(rows, lengths)
   proved require @size() == lengths.size
-  proved require 0 <= position < lengths.size and has_many(rows, position)
+  proved require 0 <= position < lengths.size and rows.size_at(position) > 0
   claim is_longest(network.core, direction, lengths, position, result)
   claim @size() == (old self).size() and @tracks(rows, lengths)
   claim @behind == old @behind and @is_up_to_date(position)
@@ -159,7 +173,9 @@ pub fn Merges.catch_up(edit self, network: Network, direction: Direction, length
     invariant @size() == lengths.size and @tracks(rows, lengths)
     decreases @behind.size
 
-    if is_merge(network.inputs(direction), position) {
+    inputs = network.inputs(direction)
+    is_wide = inputs.end(position) - inputs.start(position) >= min_wide
+    if is_merge(inputs, position) or (is_wide and @is_ranked[position]) {
       _ = @longest(network, direction, lengths, position)
     } else {
       @forget(position)
@@ -223,6 +239,7 @@ inline fn Merges.note_block(edit self, position: Int, block: Int) {
 
   // By now it's quicker to read the whole row than to go on finding the blocks that change.
   if merge.changed.size >= merge.blocks.count() { return @forget(position) }
+  if @trials.count_change(position) { return @forget(position) }
   merge.changed.push(block)
 }
 

@@ -3,6 +3,7 @@ import random { Rng }
 import ./proposal { Proposal }
 import ./shifts { find_rearrangement }
 import ./sweep { Sweep }
+import ./trials { patience }
 import /tests/pair { Pair }
 import /tests/samples { Spread, draw, ladder }
 
@@ -92,9 +93,65 @@ test "every merge is ranked from the start, and after edits that don't revisit i
   }
 }
 
+// Each of the first nodes is a start, and leads to each of three ends.
+fn wide_plan(starts: Size) -> Plan {
+  var plan = Plan {
+    nodes: List.filled(starts, Node { release: 0 }) + List.filled(3, Node { deadline: 0 }),
+  }
+
+  for start in 0..starts {
+    for end in starts..starts + 3 { plan.add_edge(start, end, 0) }
+  }
+
+  plan
+}
+
+test "wide rows agree with the plain version as their trials begin and end" {
+  var rng = random.new(each(1, 2, 3))
+  starts = each(min_wide, 5 * min_wide + 1)
+  var pair = Pair.new(wide_plan(starts))
+  for _ in 0..12 {
+    for _ in 0..rng.below(3 * patience) {
+      path = try pair.fast.paths().first()
+      amount = draw(edit rng, 3)
+      pair.apply([
+        match rng.below(4) {
+          0 => :delay(path.edges[0], amount)
+          1 => :release(rng.below(starts), amount - path.slack)
+          else => :release(path.nodes[0], -path.slack - 4)
+        },
+      ])
+    }
+
+    edits = List.filled_by([1, 20, starts][rng.below(3)], _ => {
+      Edit.release(rng.below(starts), draw(edit rng, 20))
+    })
+
+    pair.apply(edits)
+    expect pair.fast.times(starts) == Schedule.new(pair.fast.plan()).times(starts)
+    pair.compare_paths(starts, 10)
+  }
+
+  pair.compare_times()
+}
+
+test "a wide row is ranked while edits revisit it, and not once they've stopped" {
+  var network = Network.new(wide_plan(4 * min_wide)), sweep = Sweep.new(network, :forward)
+  for (step, wanted) in [(1, 3), (-1, 0), (1, 3)] {
+    for round in 1..=20 * patience {
+      start = if step > 0 { 0 } else { 1 }
+      network.set_release(start, step * round)
+      sweep.note(network, network.positions[start])
+      _ = sweep.settle(network, [])
+    }
+
+    expect sweep.merges.ranked.size == wanted
+  }
+}
+
 test "a row is ranked while it's a merge, as it gains and loses edges" {
   var rng = random.new(each(1, 2, 3))
-  var network = Network.new(ladder(1, List.filled(each(1, min_loose_inputs), 0), 0, 0), :loose)
+  var network = Network.new(ladder(1, List.filled(each(1, min_wide), 0), 0, 0), :loose)
   var sweep = Sweep.new(network, each(Direction.all))
   for _ in 0..60 {
     // Edge 0 always stays.

@@ -8,7 +8,7 @@ part proofs/sweep
 
 import ./arcs { Arcs, Spot, has_spot }
 import ./lineup { Lineup, is_among }
-import ./merges { Merges, can_read, is_merge, still_tracks, still_tracks_rows }
+import ./merges { Merges, can_read, still_tracks, still_tracks_rows }
 import ./network {
   EditedArc, Network, about_link, about_plan_edge, about_order, about_position, about_row,
   about_slot, has_position, height_is_bounded, is_int, link_has_a_slot,
@@ -148,7 +148,7 @@ inline fn Sweep.revisit(edit self, network: Network, inputs: Arcs, position: Int
   claim @lengths == (old @lengths).with_item_at(position, result) and @tracks(network)
   claim never panics
 
-  length = if is_merge(inputs, position) {
+  length = if @merges.should_rank(inputs, position) {
     @merges.longest(network, @direction, @lengths, position)
   } else {
     @recalculate(network, inputs, position).0

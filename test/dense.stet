@@ -134,6 +134,23 @@ fn any_number_of_tasks(case: Case, edit rng: Rng) {
   }
 }
 
+// An edit that revisits no finish only has to read the task's edges, however many tasks there are
+// and whatever edits came before.
+fn idle_edits(is_mirrored: Bool) {
+  case = Case { is_mirrored, trend: :overtake, company: :alone }
+  var times = List<Duration>()
+  for tasks in [10, 4000] {
+    var schedule = case.schedule(tasks)
+    for round in 0..5000 {
+      schedule.apply([if round < 1000 { case.move(0, round) } else { case.move(1, -round) }])
+    }
+
+    times.push(median_time(edit schedule, (edit _, round) => case.move(1, -round)))
+  }
+
+  confirm(times[1] <= (times[0] + 1us) * 5, "edits that hold nothing up are too slow: {times}")
+}
+
 fn main() {
   tied_tasks(4000, 1000)
   tied_tasks(2000, 2000)
@@ -142,6 +159,7 @@ fn main() {
 
   var rng = random.new(1)
   for is_mirrored in [false, true] {
+    idle_edits(is_mirrored)
     for trend in Trend.all {
       for company in Company.all {
         any_number_of_tasks(Case { is_mirrored, trend, company }, edit rng)

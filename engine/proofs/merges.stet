@@ -233,7 +233,7 @@ pub proof fn still_tracks_rows(
   claim now.tracks(inputs, lengths)
 
   prove every position in 0..now.size() { now.has(position) or not has_many(inputs, position) } by {
-    place = min_loose_inputs - 1
+    place = min_wide - 1
     prove inputs.is_same_at(old_inputs, position, place) or has_spot(spots, position, place)
   }
 
