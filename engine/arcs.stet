@@ -30,7 +30,7 @@ pub type Arcs {
   long_delays: List<Int> = [],  // This is empty until some delay needs it.
   pub readonly is_loose: Bool = false,
   ends: List<u32> = [],    // Where each loose row ends.
-  places: List<u32> = [],  // How far along its loose row each edge is.
+  places: List<u32> = [],  // How far along its row each edge is, if the rows are indexed.
 }
   claim @ends.size == (if @is_loose { @offsets.size - 1 } else { 0 }) and @places.size <= 1 << 31
   claim @offsets.size > 0 and @landmarks.size == (@offsets.size - 1) / 32 + 2
@@ -78,9 +78,12 @@ inline fn Arcs.put_delay(edit self, slot: Int, delay: Int) {
   }
 }
 
+// Loose rows always are. In others, an edge may have to be searched for.
+inline fn Arcs.is_indexed(self) -> Bool { @is_loose or not @places.is_empty() }
+
 // The slot of an edge that's in this position's row.
 pub fn Arcs.find(self, position: Int, edge: Int) -> Int {
-  if @is_loose { return @start(position) + @places[edge] }
+  if @is_indexed() { return @start(position) + @places[edge] }
   @start(position) + @edges[@start(position)..@end(position)].partition_point(each => each < edge)
 }
 
@@ -113,10 +116,26 @@ pub inline fn Arcs.set_delay(
   }
 }
 
-pub fn Arcs.loosen(edit self, count: Size, links: ProofOnly<List<Edge>>, direction: Direction) {
+// An index is worth its memory if wide rows have a good share of the links. An edit may have to
+// find an edge in each of a thousand such rows, and a search takes longer than all else that it
+// does.
+pub fn Arcs.needs_index(self, count: Size) -> Bool {
+  proved require not @is_loose
+
+  var wide = 0
+  for row in 0..@offsets.size - 1 {
+    size = @end(row) - @start(row)
+    if size >= min_wide { wide += size }
+  }
+
+  wide > count / 4
+}
+
+pub fn Arcs.index(edit self, count: Size, links: ProofOnly<List<Edge>>, direction: Direction) {
   require count <= 1 << 31
   proved require @holds(links, direction) and links.size == count and not @is_loose
-  claim @holds(links, direction) and @rows() == (old self).rows() and @has_places(count)
+  claim @holds(links, direction) and @rows() == (old self).rows() and not @is_loose
+  claim @places.size == count
 
   var places = List.filled(count, u32(0))
   for row in 0..@offsets.size - 1 {
@@ -131,7 +150,16 @@ pub fn Arcs.loosen(edit self, count: Size, links: ProofOnly<List<Edge>>, directi
     }
   }
 
-  (@is_loose, @ends, @places) = (true, copy @offsets[1..], places)
+  @places = places
+}
+
+pub fn Arcs.loosen(edit self, count: Size, links: ProofOnly<List<Edge>>, direction: Direction) {
+  require count <= 1 << 31
+  proved require @holds(links, direction) and links.size == count and not @is_loose
+  claim @holds(links, direction) and @rows() == (old self).rows() and @has_places(count)
+
+  @index(count, links, direction)
+  (@is_loose, @ends) = (true, copy @offsets[1..])
 }
 
 // Adds empty rows, and makes room for edges that have no arcs yet.
@@ -260,7 +288,7 @@ pub type Filling {
   pub readonly direction: ProofOnly<Direction>,
   pub readonly links: ProofOnly<List<Edge>> = proof_only([]),
 }
-  claim not @arcs.is_loose
+  claim not @arcs.is_indexed()
   claim @bounds.size == @arcs.offsets.size and is_rising(@bounds, @arcs.arcs.size)
   claim every row in 0..@arcs.rows() { @bounds[row] <= @arcs.end_at(row) }
   claim if has_room(@arcs, @bounds) {
@@ -303,8 +331,8 @@ pub inline fn Filling.add(edit self, direction: Direction, edge: Int, link: Edge
 }
 
 inline fn Arcs.append(edit self, row: Int, other: u32, edge: u32, delay: Int) {
-  proved require row >= 0 and not @is_loose
-  claim @is_appended(old self, row, other, edge, delay) and not @is_loose
+  proved require row >= 0 and not @is_indexed()
+  claim @is_appended(old self, row, other, edge, delay) and not @is_indexed()
 
   slot = @offsets[row + 1]
   @offsets[row + 1] = slot + 1
@@ -415,7 +443,7 @@ pub spec fn Arcs.is_exact(self, links: [Edge], direction: Direction, row: Int, s
   0 <= start <= end <= @slots()
     and (every slot in start..end { @is_arc(links, direction, row, slot) })
     and (every j in start..end {
-      if @is_loose {
+      if @is_indexed() {
         @place_of(@edge_at(j)) == j - start
       } else {
         every i in start..j { @edge_at(i) < @edge_at(j) }

@@ -8,6 +8,7 @@ test "each row has its arcs, with delays of any size" (drawn: List<(u8, Int)>) {
 
   links = rows.links
   var arcs = rows.finish()
+  if each(false, true) { arcs.index(added.size, links, :forward) }
   for edge, (row, delay) in added {
     slot = arcs.find(row, edge)
     expect arcs.start(row) <= slot < arcs.end(row)
@@ -15,6 +16,13 @@ test "each row has its arcs, with delays of any size" (drawn: List<(u8, Int)>) {
     arcs.set_delay(row, edge, delay / 2, links, :forward)
     expect arcs.delay(slot) == delay / 2
   }
+}
+
+test "rows need an index if the wide ones have over a quarter of the links" {
+  (size, count) = (each(min_wide - 1, min_wide), each(2 * min_wide, 4 * min_wide))
+  var rows = Filling.new(:forward, [0, u32(size)])
+  for edge in 0..size { rows.add(:forward, edge, Edge { from: 0, to: 1, delay: 0 }) }
+  expect rows.finish().needs_index(count) == ((size, count) == (min_wide, 2 * min_wide))
 }
 
 fn arcs_in(arcs: Arcs, row: Int) -> List<(Int, Int, Int)> {

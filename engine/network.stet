@@ -121,6 +121,10 @@ fn lay_out(
   if layout is :loose {
     inputs.loosen(plan.edges.size, proof_only(core.edges), :forward)
     outputs.loosen(plan.edges.size, proof_only(core.edges), :backward)
+  } else {
+    links = plan.edges.size + 2 * bundles.size
+    if inputs.needs_index(links) { inputs.index(links, proof_only(core.edges), :forward) }
+    if outputs.needs_index(links) { outputs.index(links, proof_only(core.edges), :backward) }
   }
 
   lineup = Lineup.new(nodes.size)
