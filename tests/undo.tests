@@ -43,6 +43,18 @@ test "the last accepted edit" {
   expect schedule.plan() == plan
 }
 
+test "numbers by the call that can change the shape" {
+  var schedule = opening()
+  moves = [(0, at(0, -2)), (3, at(52, 50)), (4, at(62, 60))]
+  expect schedule.revise([:delay(2, 52)]) == moves.map(((node, after)) => {
+    Effect.changed(Change { node, before: first_times[node], after })
+  })
+
+  expect schedule.revise([:delay(0, 1), :release(1, 5)]) fails Problem.not_a_start(1)
+  expect undo(edit schedule) == moves.map(((node, before)) => moved_back(node, before))
+  expect schedule.plan().edges[0].delay == 20
+}
+
 test "an edit that changed nothing" {
   var schedule = opening()
   schedule.set_delay(0, 21)
