@@ -35,9 +35,15 @@ pub const removed_edge: Edge = plans.removed_edge
 pub type Schedule { timing: Timing, last_edit: Undo? = none }
   claim if @last_edit is some(last) { last.fits(@timing) }
 
+  // Only an edit of the shape costs a schedule the layout in which numbers are quickest to set.
+  claim every pub method except [revise, add_node, add_edge, remove_node, remove_edge] {
+    @has_first_layout() == (old self).has_first_layout()
+  }
+
 // Checks a plan and calculates its times.
 pub fn Schedule.new(take plan: Plan) -> Schedule fails Problem {
   claim if succeeds { result.plan() == old plan and result.earlier_plan() is none }
+  claim if succeeds { result.has_first_layout() }
   claim if succeeds {
     plans.is_well_formed(old plan) and plans.is_in_range(old plan)
   }
@@ -181,6 +187,10 @@ pub fn Schedule.revise(edit self, revisions: [Revision]) -> ignorable List<Effec
   // No number comes to mean another node or edge.
   claim revising.keeps_numbers((old self).plan(), @plan())
 
+  claim if revising.only_sets_numbers(revisions) {
+    @has_first_layout() == (old self).has_first_layout()
+  }
+
   if not @timing.network.is_loose() { @timing.loosen() }
 
   spec loose = @timing
@@ -271,6 +281,9 @@ pub fn Schedule.undo(edit self) -> ignorable List<Effect>? fails Problem {
 pub spec fn Schedule.earlier_plan(self) -> Plan? {
   if @last_edit is some(last) { last.earlier } else { none }
 }
+
+// Whether it's still laid out as a new schedule is.
+pub spec fn Schedule.has_first_layout(self) -> Bool { not @timing.network.is_loose() }
 
 // Whether the plan is as it was, and so is what there is to take back.
 pub spec fn has_same_plans(before: Schedule, after: Schedule) -> Bool {

@@ -19,6 +19,10 @@ pub type Revision =
 
 // The rest of this file is for proofs, and is never compiled.
 
+pub spec fn only_sets_numbers(revisions: [Revision]) -> Bool {
+  every revision in revisions { revision is :delay(_, _) | :release(_, _) | :deadline(_, _) }
+}
+
 // Whether a batch keeps to the rules.
 pub spec fn is_valid_batch(plan: Plan, revisions: [Revision]) -> Bool {
   are_valid_in_turn(plan, revisions) and is_valid_plan(revised_by_all(plan, revisions))

@@ -110,6 +110,7 @@ pub fn Timing.apply_for_effects(edit self, edits: [Edit]) -> List<Effect> {
   claim @network.plan == edited_by_all(old @network.plan, edits)
   claim has_same_nodes(old @network.plan, @network.plan) and are_exact(result, old self, self)
   claim @network.plan.edges.size == old @network.plan.edges.size
+  claim @network.has_layout_of(old @network)
   claim never panics
   claim terminates
 
@@ -240,7 +241,7 @@ pub fn Timing.restore(edit self, patch: Patch, earlier: ProofOnly<Plan>) -> List
   proved require @network.is_loose() and patch.takes_back(@network.plan, earlier)
   claim succeeds == can_restore(earlier, old @network.plan)
   claim if succeeds {
-    @network.plan == patch.plan and are_exact(result, old self, self)
+    @network.plan == patch.plan and @network.is_loose() and are_exact(result, old self, self)
   } else {
     identical(self, old self)
   }

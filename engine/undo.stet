@@ -43,6 +43,7 @@ inline fn opposite_of(plan: Plan, change: Edit) -> Edit {
 pub fn Undo.make(self, edit timing: Timing) -> List<Effect> {
   proved require @fits(timing)
   claim succeeds == can_restore(@earlier, (old timing).network.plan)
+  claim timing.network.is_loose() == (old timing).network.is_loose()
   claim if succeeds {
     is_restored(timing.network.plan, @earlier, (old timing).network.plan)
       and are_exact(result, old timing, timing)
