@@ -10,7 +10,8 @@ import ./engine/plan as plans
 import ./engine/report { is_exact }
 import ./engine/revision as revising
 import ./engine/timing {
-  Timing, about_times, edge_is_no_longer, length_is_reached, lengths_agree, removed_node_rests,
+  Timing, about_times, edge_is_no_longer, length_is_reached, lengths_agree, plan_is_valid,
+  removed_node_rests,
 }
 import ./engine/undo { Undo }
 import ./engine/ways { path_moves_on }
@@ -175,7 +176,8 @@ pub fn Schedule.set_deadline(edit self, end: Int, time: Int) -> ignorable List<C
 // It returns an effect for each node that was added or removed, or whose times differ. The removed
 // ones come first, and any other is listed after those that now lead to it.
 //
-// The first call lays the schedule out again, which takes about as long as making it did.
+// The first batch that does more than set numbers lays the schedule out again, which takes about as
+// long as making it did.
 pub fn Schedule.revise(edit self, revisions: [Revision]) -> ignorable List<Effect> fails Problem {
   claim succeeds == revising.is_valid_batch((old self).plan(), revisions)
   claim if succeeds {
@@ -191,12 +193,43 @@ pub fn Schedule.revise(edit self, revisions: [Revision]) -> ignorable List<Effec
     @has_first_layout() == (old self).has_first_layout()
   }
 
+  if revising.as_edits(revisions) is some(edits) {
+    return @revise_numbers(edits, proof_only(revisions))
+  }
+
   if not @timing.network.is_loose() { @timing.loosen() }
 
   spec loose = @timing
   (effects, opposite) = @timing.revise(revisions)
   @last_edit = Undo { opposite: :shape(opposite), earlier: proof_only(loose.network.plan) }
   proof effects_are_exact(effects, old self, loose, self)
+  effects
+}
+
+// Makes revisions that only set numbers, as `apply` would.
+fn Schedule.revise_numbers(
+  edit self,
+  edits: [Edit],
+  revisions: ProofOnly<List<Revision>>,
+) -> List<Effect> {
+  proved require revising.are_same_batch(edits, revisions)
+  claim succeeds == revising.is_valid_batch((old self).plan(), revisions)
+  claim if succeeds {
+    is_revision_of(old self, revisions, self, result)
+  } else {
+    identical(self, old self)
+  }
+
+  claim revising.keeps_numbers((old self).plan(), @plan())
+  claim @has_first_layout() == (old self).has_first_layout()
+
+  proof plan_is_valid(@timing)
+  proof revising.edits_are_revisions(@plan(), edits, revisions)
+  revising.check_edits(@plan(), edits)
+  @last_edit = Undo.of_edits(@plan(), edits)
+  effects = @timing.apply_for_effects(edits)
+  proof plan_is_valid(@timing)
+  proof effects_are_exact(effects, old self, old @timing, self)
   effects
 }
 

@@ -9,7 +9,7 @@ import random { Rng }
 import ./plans { any_delay, circuit, pipeline }
 
 // `shuffled` and `tiny` check that other plans don't suffer. `shuffled` has its edges in no order
-// either. The last two are the first two once they've been revised.
+// either. The last two are the first two after an edit of their shape.
 type Load = circuit | pipeline | shuffled | tiny | revised_circuit | revised_pipeline
 
 type Tuner { schedule: Schedule, rng: Rng, checksum: Int = 0, reported: Int = 0 }
@@ -78,7 +78,10 @@ fn tune(load: Load, seed: u64) {
 
   began = Clock.monotonic()
   var tuner = Tuner { schedule: Schedule.new(plan), rng: random.new(seed) }
-  if load is :revised_circuit | :revised_pipeline { tuner.schedule.revise([]) }
+  if load is :revised_circuit | :revised_pipeline {
+    tuner.schedule.revise([:add_edge(0, 0, 0), :remove_edge(tuner.schedule.next_edge())])
+  }
+
   made = Clock.monotonic()
   for _ in 0..if load is :pipeline | :revised_pipeline { 200 } else { 1000 } {
     tuner.shorten_critical_path()

@@ -1,7 +1,8 @@
 // The edits that can change a plan's shape, and what the claims mean by them.
 
 import ./plan {
-  Edge, Node, Plan, delay_limit, has_times_in_range, is_edge, is_in_range, is_node, is_padded,
+  Edge, Edit, Node, Plan, check_edit, check_node, check_time, delay_limit, edited_by_all,
+  has_same_nodes, has_times_in_range, is_edge, is_in_range, is_node, is_padded, is_valid_edit,
   is_well_formed, max_count, removed_edge, removed_node,
 }
 
@@ -17,10 +18,62 @@ pub type Revision =
   | no_release(Int)
   | no_deadline(Int)
 
+// The same batch as edits of numbers, unless it does anything else.
+pub fn as_edits(revisions: [Revision]) -> List<Edit>? {
+  claim if result is some(edits) {
+    are_same_batch(edits, revisions)
+  } else {
+    not only_sets_numbers(revisions)
+  }
+
+  var edits = List<Edit>()
+  for at, revision in revisions {
+    invariant are_same_batch(edits, revisions[..at])
+
+    edits.push(match revision {
+      :delay(edge, delay) => :delay(edge, delay)
+      :release(node, time) => :release(node, time)
+      :deadline(node, time) => :deadline(node, time)
+      else => return none
+    })
+  }
+
+  edits
+}
+
+// Judges such a batch as any other is judged, so that starts and ends come last.
+pub fn check_edits(plan: Plan, edits: [Edit]) {
+  claim succeeds == every change in edits { is_valid_edit(plan, change) }
+
+  for change in edits {
+    if change is :release(node, time) | :deadline(node, time) {
+      check_node(plan, node)
+      check_time(node, time)
+    } else {
+      check_edit(plan, change)
+    }
+  }
+
+  for change in edits { check_edit(plan, change) }
+}
+
 // The rest of this file is for proofs, and is never compiled.
 
 pub spec fn only_sets_numbers(revisions: [Revision]) -> Bool {
   every revision in revisions { revision is :delay(_, _) | :release(_, _) | :deadline(_, _) }
+}
+
+pub spec fn are_same_batch(edits: [Edit], revisions: [Revision]) -> Bool {
+  edits.size == revisions.size
+    and every at, change in edits { revisions[at] == revision_for(change) }
+}
+
+spec fn revision_for(change: Edit) -> Revision {
+  match change {
+    :delay(edge, delay) => :delay(edge, delay)
+    :release(node, time) => :release(node, time)
+    :deadline(node, time) => :deadline(node, time)
+  }
 }
 
 // Whether a batch keeps to the rules.
@@ -114,4 +167,55 @@ pub spec fn keeps_numbers(before: Plan, after: Plan) -> Bool {
 pub proof fn padding_keeps_the_shape(plan: Plan, earlier: Plan) {
   require is_padded(plan, earlier) and is_well_formed(earlier) and not has_loop(earlier)
   claim is_well_formed(plan) and not has_loop(plan)
+}
+
+// Edits of numbers mean the same as revisions, and a batch of revisions is no more lenient.
+pub proof fn edits_are_revisions(plan: Plan, edits: [Edit], revisions: [Revision]) {
+  require is_well_formed(plan) and are_same_batch(edits, revisions)
+
+  spec after = revised_by_all(plan, revisions)
+  claim if every change in edits { is_valid_edit(plan, change) } {
+    are_valid_in_turn(plan, revisions)
+      and after == edited_by_all(plan, edits)
+      and keeps_numbers(plan, after)
+  } else {
+    not is_valid_batch(plan, revisions)
+  }
+
+  numbers_keep_the_shape(plan, edits, revisions)
+}
+
+proof fn numbers_keep_the_shape(plan: Plan, edits: [Edit], revisions: [Revision]) {
+  require is_well_formed(plan) and are_same_batch(edits, revisions)
+  decreases edits.size
+
+  spec after = revised_by_all(plan, revisions)
+  claim has_same_shape(plan, after)
+  claim are_valid_in_turn(plan, revisions)
+    == every revision in revisions { is_valid_revision(plan, revision) }
+  claim if are_valid_in_turn(plan, revisions) {
+    after == edited_by_all(plan, edits) and every change in edits { has_time_for(after, change) }
+  }
+
+  if edits.size > 0 {
+    numbers_keep_the_shape(plan, edits[..edits.size - 1], revisions[..edits.size - 1])
+  }
+}
+
+spec fn has_same_shape(before: Plan, after: Plan) -> Bool {
+  has_same_nodes(before, after)
+    and before.edges.size == after.edges.size
+    and every number, was in before.edges {
+      now = after.edges[number]
+      now.from == was.from and now.to == was.to and (now == removed_edge) == (was == removed_edge)
+    }
+}
+
+// Whether the plan has any release time or deadline that an edit sets.
+spec fn has_time_for(plan: Plan, change: Edit) -> Bool {
+  match change {
+    :delay(_, _) => true
+    :release(node, _) => (plan.nodes.get(node) else Node {}).release is not none
+    :deadline(node, _) => (plan.nodes.get(node) else Node {}).deadline is not none
+  }
 }

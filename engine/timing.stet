@@ -20,8 +20,8 @@ import ./proposal { Patch, Proposal }
 import ./ranking { top_is_best }
 import ./report
 import ./revision {
-  Revision, has_loop, is_loop, is_valid_batch, keeps_numbers, padding_keeps_the_shape,
-  revised_by_all,
+  Revision, has_loop, is_loop, is_valid_batch, is_valid_plan, keeps_numbers,
+  padding_keeps_the_shape, revised_by_all,
 }
 import ./shifts { find_rearrangement }
 import ./sweep { Move, Sweep, edit_is_tracked, has_move, still_fits }

@@ -68,6 +68,24 @@ test "refusals, reports, times and paths agree with the model" (seed: u64, sprea
   expect_answers_of(plan, Schedule.new(schedule.plan()))
 }
 
+test "batches that only set numbers agree with the model" (seed: u64, spread: Spread) {
+  var rng = random.new(seed), plan = random_plan(edit rng, spread), schedule = Schedule.new(plan)
+  for _ in 0..15 {
+    revisions = List.filled_by(rng.below(4), _ => {
+      number = rng.below(plan.nodes.size + 2) - 1
+      value = if rng.below(8) == 0 { (1 << 61) + 1 } else { draw(edit rng, spread) }
+      match rng.below(3) {
+        0 => Revision.delay(number, value)
+        1 => Revision.release(number, value)
+        else => Revision.deadline(number, value)
+      }
+    })
+
+    revise_both(edit schedule, edit plan, revisions)
+    expect_answers_of(plan, schedule)
+  }
+}
+
 // These plans have too many paths for the model, so they're compared with new schedules instead.
 pub fn expect_fresh_effects(before: Schedule, after: Schedule, effects: [Effect]) {
   fresh = Schedule.new(after.plan())

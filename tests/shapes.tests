@@ -104,7 +104,7 @@ test "a loop, and a change of order" {
 
 test "the limit on a delay" {
   var schedule = opening()
-  if each(true, false) { schedule.revise([]) }
+  if each(true, false) { schedule.revise([:add_edge(0, 4, 0), :remove_edge(5)]) }
   schedule.set_delay(0, 922_337_203_685_477_580)
 
   batch: List<Revision> = [:remove_node(3), :add_node(Node { release: 0, deadline: 9 })]

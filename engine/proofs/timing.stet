@@ -51,6 +51,12 @@ spec fn ranks_spots(
   }
 }
 
+pub proof fn plan_is_valid(timing: Timing) {
+  claim is_valid_plan(timing.network.plan)
+
+  has_no_loop(timing.network)
+}
+
 proof fn has_no_loop(network: Network) {
   claim not has_loop(network.plan)
 
