@@ -6,7 +6,6 @@ part proofs/forks
 import ./input_tree {
   InputTree, are_distinct, has_choice, input_above_is_better, top_input_is_best,
 }
-import ./merges { has_many, is_merge }
 import ./network { edge_moves_on }
 import ./plan { is_node }
 import ./ranking { Entry, Ranking, above_is_better, is_better, no_choice, top_is_best }
@@ -119,13 +118,14 @@ inline fn input_at(timing: Timing, direction: Direction, position: u32, slot: In
   Entry { length: sweep.length_via(timing.network.inputs(direction), slot), item: u32(slot) }
 }
 
-// The schedule keeps the ends ranked, and each bundle's strands, and each merge's inputs. So these
+// The schedule keeps the ends ranked, and each bundle's strands, and some rows of inputs. So these
 // forks' choices form a tree, in which each is better than those below it.
 inline fn is_ranked(timing: Timing, fork: Fork) -> Bool {
   claim never panics
 
   :inputs(direction, position) = fork else return fork is not :job(_, _)
-  position < timing.network.nodes.size and is_merge(timing.network.inputs(direction), position)
+  position < timing.network.nodes.size
+    and timing.sweep(direction).merges.has_ranking(timing.network.inputs(direction), position)
 }
 
 fn ranking_at(timing: Timing, fork: Fork) -> read Ranking {

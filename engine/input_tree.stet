@@ -1,5 +1,6 @@
-// Arranges a merge's inputs as a tree, in which each is better than those below it, so that they
-// can be listed from best to worst by reading a few blocks for each. An entry's item is its slot.
+// Arranges a ranked row's inputs as a tree, in which each is better than those below it, so that
+// they can be listed from best to worst by reading a few blocks for each. An entry's item is its
+// slot.
 //
 // A block's inputs form a chain, which begins with its best, or leader. A leader is just below the
 // leader of the block that its own is just below in the ranking.
@@ -7,7 +8,7 @@
 part proofs/input_tree
 
 import ./arcs { Arcs }
-import ./merges { about_merge, are_ranked, block_of, block_size, can_read, has_many, is_longest_in }
+import ./merges { about_merge, are_ranked, block_of, block_size, can_read, is_longest_in }
 import ./ranking { Entry, Ranking, above_is_better, is_better, no_choice, top_is_best }
 import ./sweep { about_inputs, length_by }
 import ./timing { Timing }
@@ -19,13 +20,14 @@ pub type InputTree {
   pub readonly position: Int,
   blocks: read Ranking,
 }
-  claim can_read(@inputs, @lengths, @position) and has_many(@inputs, @position)
+  claim can_read(@inputs, @lengths, @position) and @inputs.size_at(@position) > 0
   claim every slot in @start()..@end() { @length(slot) > Int.min_value() }
   claim are_ranked(@blocks, @inputs, @lengths, @position)
 
 pub fn InputTree.new(timing: Timing, direction: Direction, position: Int) -> InputTree {
   proved require 0 <= position < timing.network.nodes.size
-  proved require has_many(timing.network.inputs(direction), position)
+  proved require timing.sweep(direction).merges
+    .has_ranking(timing.network.inputs(direction), position)
   claim identical(result.inputs, timing.network.inputs(direction))
   claim result.lengths == timing.sweep(direction).lengths and result.position == position
   claim never panics

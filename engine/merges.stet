@@ -21,12 +21,19 @@ pub const min_inputs = 4096
 
 pub const block_size = 32
 
-pub inline fn is_merge(inputs: Arcs, position: Int) -> Bool {
+inline fn is_merge(inputs: Arcs, position: Int) -> Bool {
   proved require 0 <= position < inputs.rows()
   claim result == has_many(inputs, position)
   claim never panics
 
   inputs.end(position) - inputs.start(position) >= threshold(inputs)
+}
+
+inline fn is_wide(inputs: Arcs, position: Int) -> Bool {
+  proved require 0 <= position < inputs.rows()
+  claim never panics
+
+  inputs.end(position) - inputs.start(position) >= min_wide
 }
 
 // A loose network has no bundles, so there a stage of parallel jobs relies on being ranked here.
@@ -122,6 +129,14 @@ pub fn Merges.grow_to(edit self, size: Size) {
 
 pub inline fn Merges.is_empty(self) -> Bool { @ranked.is_empty() }
 
+// Between edits, this is true of each merge, and of any wide row whose ranking is paying.
+pub inline fn Merges.has_ranking(self, inputs: Arcs, position: Int) -> Bool {
+  proved require 0 <= position < inputs.rows()
+  claim never panics
+
+  is_wide(inputs, position) and @ranked.has(position)
+}
+
 // Counts a revisit of a position, and says whether to use a ranking for it, and not scan its row.
 pub inline fn Merges.should_rank(edit self, inputs: Arcs, position: Int) -> Bool {
   proved require 0 <= position < inputs.rows()
@@ -129,8 +144,9 @@ pub inline fn Merges.should_rank(edit self, inputs: Arcs, position: Int) -> Bool
   claim if result { inputs.size_at(position) > 0 }
   claim never panics
 
+  if not is_wide(inputs, position) { return false }
   size = inputs.end(position) - inputs.start(position)
-  size >= min_wide and (is_merge(inputs, position) or @trials.count_revisit(position, u32(size)))
+  is_merge(inputs, position) or @trials.count_revisit(position, u32(size))
 }
 
 // Brings a row's ranking up to date, and returns the length of its longest route.
@@ -174,8 +190,7 @@ pub fn Merges.catch_up(edit self, network: Network, direction: Direction, length
     decreases @behind.size
 
     inputs = network.inputs(direction)
-    is_wide = inputs.end(position) - inputs.start(position) >= min_wide
-    if is_merge(inputs, position) or (is_wide and @is_ranked[position]) {
+    if is_merge(inputs, position) or @has_ranking(inputs, position) {
       _ = @longest(network, direction, lengths, position)
     } else {
       @forget(position)
@@ -190,7 +205,7 @@ inline fn Merges.forget(edit self, position: Int) {
   @is_ranked[position] = false
 }
 
-// A merge's blocks, ranked by their longest routes.
+// A row's blocks, ranked by their longest routes.
 pub fn Merges.blocks(self, position: Int) -> read Ranking {
   proved require @is_up_to_date(position)
   claim never panics

@@ -135,6 +135,19 @@ test "wide rows agree with the plain version as their trials begin and end" {
   pair.compare_times()
 }
 
+test "a trial doesn't change the order of tied paths" {
+  var rng = random.new(each(1, 2, 3)), plan = wide_plan(4 * min_wide)
+  for edit edge in plan.edges { edge.delay = draw(edit rng, 1) }
+
+  var schedule = Schedule.new(plan)
+  for _ in 0..2 * patience {
+    schedule.set_release(0, 9)
+    schedule.undo()
+  }
+
+  expect schedule.paths().list() == Schedule.new(plan).paths().list()
+}
+
 test "a wide row is ranked while edits revisit it, and not once they've stopped" {
   var network = Network.new(wide_plan(4 * min_wide)), sweep = Sweep.new(network, :forward)
   for (step, wanted) in [(1, 3), (-1, 0), (1, 3)] {

@@ -139,11 +139,12 @@ proof fn best_block_is_longest(
   }
 }
 
-// Once they've caught up, every position with many inputs has a true ranking.
+// Once they've caught up, every position with many inputs has a ranking, and every ranking is true.
 pub proof fn about_merge(merges: Merges, inputs: Arcs, lengths: [Int], position: Int) {
   require merges.tracks(inputs, lengths) and merges.is_caught_up()
-  require 0 <= position < merges.size() and has_many(inputs, position)
-  claim merges.is_up_to_date(position)
+  require 0 <= position < merges.size() and merges.size() == inputs.rows()
+  require has_many(inputs, position) or merges.has_ranking(inputs, position)
+  claim merges.has_ranking(inputs, position) and merges.is_up_to_date(position)
   claim are_ranked(merges.blocks(position), inputs, lengths, position)
 }
 
