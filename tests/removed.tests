@@ -1,6 +1,7 @@
 import critpath { Node, Path, Plan, Problem, Schedule, removed_edge, removed_node }
 import random
 import ./samples { Spread, crowded_plan, diamond, with_gaps }
+import ./shapes { at, opening }
 
 // The diamond without node 1 and its edges, which are 0 and 2.
 fn half_diamond() -> Plan {
@@ -48,6 +49,23 @@ test "a plan from which everything is removed has no paths" {
 
 test "a node with no edges and no times isn't taken for a removed one" {
   expect Schedule.new(Plan { nodes: [Node {}] }) fails Problem.missing_release(0)
+}
+
+test "nor is a start that's very early or very late" {
+  most = Int.max_value()
+  start = Node { release: each(-most - 1, -most, -most + 1, -(1 << 62), most) }
+  var plan = Plan { nodes: [start, Node { deadline: 10 }] }
+  plan.add_edge(0, 1, 1)
+  expect Schedule.new(plan) fails Problem.time_out_of_range(0)
+  expect Schedule.new(Plan { nodes: [start] }) fails Problem.time_out_of_range(0)
+}
+
+test "a new schedule knows a node that another one removed" {
+  var schedule = opening()
+  schedule.revise([:remove_node(1), :release(2, 28)])
+  var fresh = Schedule.new(schedule.plan())
+  expect not fresh.has_node(1) and fresh.times(2) == at(28, 55)
+  expect fresh.add_node(release: 0, deadline: 0) == [:added(5, at(0, 0))]
 }
 
 test "gaps in the numbers change no answer" (seed: u64, spread: Spread) {
