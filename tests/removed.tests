@@ -60,6 +60,49 @@ test "nor is a start that's very early or very late" {
   expect Schedule.new(Plan { nodes: [start] }) fails Problem.time_out_of_range(0)
 }
 
+// Numbers beyond the limit on a time, as people write them: those near a multiple of a high power
+// of 2 or 10, a fraction of the largest, or one digit repeated.
+fn huge_numbers() -> List<Int> {
+  var round = List<i128>()
+  for unit in [1 << 54, 10_000_000_000_000_000, 0x1111_1111_1111_1111, 1_111_111_111_111_111_111] {
+    for times in 1..1000 { round.push(i128(unit) * times) }
+  }
+
+  for parts in 1..=4 { round.push(Int.max_value() / parts) }
+
+  var numbers = List<Int>()
+  for near in round {
+    for off in [0, 1, 2, 3, 10, 100, 1000, 1_000_000] {
+      for number in [near + off, near - off, -near + off, -near - off] {
+        if number.abs() > 1 << 61 and Int.of(number) is some(huge) { numbers.push(huge) }
+      }
+    }
+  }
+
+  numbers
+}
+
+test "no huge number that a user would write is taken for anything else" {
+  for number in huge_numbers() {
+    for node in [
+      Node { release: number },
+      Node { release: number, deadline: 0 },
+      Node { release: number, deadline: number },
+      Node { release: 0, deadline: number },
+    ] {
+      expect Schedule.new(Plan { nodes: [node] }) fails Problem.time_out_of_range(0)
+    }
+  }
+}
+
+test "nor is an edge between such numbers taken for a removed one" {
+  for number in huge_numbers() {
+    var plan = diamond()
+    plan.add_edge(number, number, 0)
+    expect Schedule.new(plan) fails Problem.no_such_node(number)
+  }
+}
+
 test "a new schedule knows a node that another one removed" {
   var schedule = opening()
   schedule.revise([:remove_node(1), :release(2, 28)])
