@@ -96,6 +96,7 @@ node 2 has slack 3
 - The limit on a delay counts removed nodes too. A batch that adds nodes is refused if it leaves any delay beyond the new limit.
 - A report begins with the removed nodes, each with the times that it had. Any other node comes after those that now lead to it. A node that one batch both adds and removes isn't named.
 - In `plan()`, the constants `removed_node` and `removed_edge` stand in the places of what's removed, so skip those when you read `nodes` or `edges`. A new schedule made from that plan has the same numbers and answers.
+- `removed_node` is a node with no deadline and one exact release time, −7,640,891,576,956,012,809, and `removed_edge` has that number for both of its nodes. Use the names, since the number may change. Any other time beyond ±2^61 is refused as out of range.
 
 ## Taking an edit back
 This takes the buffer out again, and brings the shortcut back:

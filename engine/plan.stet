@@ -15,7 +15,8 @@ pub data Plan { nodes: List<Node> = [], edges: List<Edge> = [] }
 pub const removed_node = Node { release: gone }
 pub const removed_edge = Edge { from: gone, to: gone, delay: 0 }
 
-const gone = Int.min_value() + 1
+// Its digits are arbitrary, so that nobody would write it for "very early" or "no node".
+const gone = -7_640_891_576_956_012_809
 
 // Each case holds the number of an edge or a node, and then its new value.
 pub type Edit = delay(Int, Int) | release(Int, Int) | deadline(Int, Int)
