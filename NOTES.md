@@ -1,7 +1,7 @@
 # Notes
 
 ## Open questions
-- What should taking back do if it would leave a delay beyond the limit? A batch can add nodes, which lowers the limit, and also shorten or remove an edge whose delay was beyond the new one. The ticket wants that delay back. But the new nodes' numbers stay used (rule 8), so the limit stays low, and a fresh calculation would refuse the plan (rules 1 and 7). So just then, `undo` fails with `:delay_out_of_range` and changes nothing. It takes a delay of over 2^62 divided by the number of nodes, and one of up to 2^32 is always safe.
+None.
 
 ## Rules that must always hold
 1. After any series of edits, every earliest time, latest time, slack and path is what a fresh calculation would give.
@@ -16,6 +16,7 @@
 10. Once an edit is taken back, every time, slack and path is what it was before the edit. What it added is gone, and what it removed is back under the number that it had.
 11. The report of taking back names exactly the nodes that came back, went or changed.
 12. Taking back is about as quick as making the opposite edit by hand.
+13. Taking back is refused, and changes nothing, if it would bring back a delay beyond the limit.
 
 ## Other rules
 - A new node or edge takes the next number that has never been used, even if its own batch goes on to remove it. One that's removed is treated like any other that doesn't exist.

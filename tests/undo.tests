@@ -134,6 +134,17 @@ test "an edit stays if a delay would come back beyond the limit that it left" {
   expect slacks(Schedule.new(schedule.plan())) == slacks(schedule)
 }
 
+test "a delay that can't come back" {
+  var plan = Plan { nodes: [Node { release: 0 }, Node {}, Node { deadline: 0 }] }
+  plan.add_edge(0, 1, (1 << 62) / 3)
+  plan.add_edge(1, 2, 1)
+
+  var schedule = Schedule.new(plan)
+  schedule.revise([:delay(0, 1), :add_node(Node { release: 0, deadline: 0 })])
+  expect schedule.undo() fails Problem.delay_out_of_range(0)
+  expect schedule.plan().edges[0].delay == 1 and schedule.has_node(3)
+}
+
 // Takes back in both the schedule and the model, which keeps the plan from before the last edit.
 fn undo_both(edit schedule: Schedule, edit plan: Plan, edit earlier: Plan?) {
   wanted = earlier.map(was => model.taken_back(was, plan))
