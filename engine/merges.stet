@@ -11,7 +11,7 @@ part proofs/merges
 import ./arcs { Arcs, Spot, has_spot, min_wide }
 import ./network { Network, about_order, about_row, about_slot, is_int, link_has_a_slot }
 import ./ranking { Ranking, top_is_best }
-import ./sweep { about_inputs, best_slot_is_longest, is_safe, length_by }
+import ./sweep { Move, about_inputs, best_slot_is_longest, is_safe, length_by }
 import ./trials { Trials }
 import ./walks { Direction, arrival, is_longest, source_of, target_of }
 
@@ -147,6 +147,18 @@ pub inline fn Merges.should_rank(edit self, inputs: Arcs, position: Int) -> Bool
   if not is_wide(inputs, position) { return false }
   size = inputs.end(position) - inputs.start(position)
   is_merge(inputs, position) or @trials.count_revisit(position, u32(size))
+}
+
+// Counts the scans of an edit that has made these moves.
+pub inline fn Merges.count_scans(edit self, outputs: Arcs, moves: [Move]) {
+  proved require every move in moves { 0 <= move.position < outputs.rows() }
+  claim identical(self, Merges { ..old self, trials: @trials })
+  claim never panics
+
+  if not @trials.has_scans() { return }
+  @trials.count_scans(
+    moves.sum(move => i128(outputs.end(move.position) - outputs.start(move.position)))
+  )
 }
 
 // Brings a row's ranking up to date, and returns the length of its longest route.

@@ -290,6 +290,7 @@ pub simd fn Sweep.settle(edit self, network: Network, opposite: [Int]) -> List<M
     longest_is_bounded(network, @direction, @lengths, position, length)
   }
 
+  @merges.count_scans(network.outputs(@direction), moves)
   @merges.catch_up(network, @direction, @lengths)
   moves
 }

@@ -19,23 +19,46 @@ type Trial = waiting(Int) | running(Credit)
 
 type Credit = Int where 0 <= it <= max_credit << 32
 
-// Each row's trial, by its position.
-pub type Trials { rows: Map<Int, Trial> }
+data Scan { position: Int, size: u32 }
 
-pub fn Trials.new() -> Trials { Trials { rows: Map() } }
+pub type Trials {
+  rows: Map<Int, Trial>,  // Each row's trial, by its position.
+  scans: List<Scan>,      // Those of the edit that's being made.
+}
+
+pub fn Trials.new() -> Trials { Trials { rows: Map(), scans: [] } }
 
 // Counts a revisit of a row with this many inputs, and returns whether the row should be ranked.
 pub fn Trials.count_revisit(edit self, position: Int, size: u32) -> Bool {
   claim never panics
 
-  edit trial = @rows.get_or_insert(position, :waiting(0))
-  trial = match trial {
-    :waiting(scans) if scans < patience => :waiting(scans + 1)
-    :waiting(_) => :running(first_credit * Int(size))
-    :running(credit) => :running(min(credit + size, max_credit * Int(size)))
+  if edit @rows.get(position) is some(trial) and trial is :running(credit) {
+    trial = :running(min(credit + size, max_credit * Int(size)))
+    return true
   }
 
-  trial is :running(_)
+  @scans.push(Scan { position, size })
+  false
+}
+
+pub fn Trials.has_scans(self) -> Bool { not @scans.is_empty() }
+
+// Counts an edit's scans, given the number of edges by which its moves could spread. It had to read
+// those anyway, so unless the scans read many more, there's little for a trial to save.
+pub fn Trials.count_scans(edit self, spread: i128) {
+  claim never panics
+
+  if @scans.sum(scan => i128(scan.size)) / 2 > spread {
+    for Scan { position, size } in @scans {
+      edit trial = @rows.get_or_insert(position, :waiting(0))
+      trial = match trial {
+        :waiting(scans) if scans < patience - 1 => :waiting(scans + 1)
+        else => :running(first_credit * Int(size))
+      }
+    }
+  }
+
+  @scans.clear()
 }
 
 // Counts a change to one of a ranked row's routes, and returns whether that ends a trial.

@@ -10,6 +10,7 @@ fn work_for(size: u32, changes: [Int]) -> Int {
 
     if not is_ranked { work += size }
     is_ranked = trials.count_revisit(0, size)
+    trials.count_scans(count)
   }
 
   work
@@ -24,6 +25,14 @@ test "a steady series takes little more than the better of scanning and ranking"
 test "no series takes much more than scanning does" (changes: List<u8>, repeats: u8) {
   series = changes.flat_map(count => List.filled(repeats, Int(count)))
   expect work_for(1000, series) <= 1000 * series.size * 5 / 4
+}
+
+test "no trial begins while edits have to read about as many edges as they scan" {
+  var trials = Trials.new()
+  for _ in 0..2 * patience {
+    expect not trials.count_revisit(0, 1000)
+    trials.count_scans(500)
+  }
 }
 
 test "a row that has never been on trial keeps its ranking" {
