@@ -120,6 +120,8 @@ the shortcut's delay is 12
 ## Speed
 An edit takes time for the nodes that it revisits and their edges, and for its report. A node is revisited only if the edit sets its release time or deadline, or if the route that decided its time has changed, or been matched or beaten. Where 16 or more parallel edges or jobs lie between two nodes, they're kept ranked and never scanned. A job here is a node with one edge in and one out. Any other node that has 4,096 or more edges on one side keeps them ranked too, from the time that the schedule is made. An edit reads only a few of them for each route to the node that it changes.
 
+A node with 128 to 4,095 edges on one side has them ranked only while that saves time, which is once 32 edits have had to read them all. Where each of 4,000 tasks leads to the same 1,000 finishes, and each edit moves a task that was holding them up, the first 32 take 10 ms each and the rest 0.2 ms. If nodes with 128 or more have over a quarter of a plan's edges, making its schedule takes about a sixth more time, and up to 8 more bytes for each edge.
+
 A path takes time for its length, for the length of the earlier path that it branches from, and for the edges of any node that the list meets for the first time, unless they're ranked. Of those that are, it reads only a few, and the ends are ranked too. So the first few paths of a new list come quickly, however many edges meet at their nodes. Where 200,000 tasks lead to one finish, it takes under 2 µs to find the critical path and shorten it, and 5 µs to find the ten tightest paths. Those times hardly change with 20,000 tasks or 20 million. An iterator remembers what it has traced, so its memory grows with the paths that you take from it.
 
 bench/tuner.stet times a tuner's work. Build it with `stet build`. On four cores it measured:
@@ -133,7 +135,7 @@ bench/tuner.stet times a tuner's work. Build it with `stet build`. On four cores
 | The plan's 100,000 tightest paths | 200 ms | 60 ms |
 | Peak memory, with the plan | 213 MB | 42 MB |
 
-The first edit of a schedule's shape, or any other call of `revise`, lays the schedule out again with room to change. That takes up to twice as long as making it did. From then on, parallel edges and jobs aren't grouped, and any node with 128 or more edges on one side keeps them ranked. An edit of the shape revisits the two nodes of each edge that it adds or removes, and those that its moves affect. A few take longer, to make room, but a long series is quick on average. test/reshaping.stet measures these averages, which include the new layout:
+The first edit of a schedule's shape lays it out again with room to change, even if that edit is refused. That takes up to twice as long as making it did. A batch that's empty, or has only `:delay`, `:release` and `:deadline`, isn't such an edit, even if it's given to `revise`. In the new layout, parallel edges and jobs aren't grouped, and any node with 128 or more edges on one side keeps them ranked. An edit of the shape revisits the two nodes of each edge that it adds or removes, and those that its moves affect. A few take longer, to make room, but a long series is quick on average. test/reshaping.stet measures these averages, which include the new layout:
 
 | | |
 |-|-|
@@ -151,11 +153,11 @@ Taking back takes about as long as the opposite edit would, and taking back an e
 To put a buffer in either and take it back takes 10 µs in all. To remove one of 200,000 tasks and bring it back, finding the critical path each time, takes 5 µs.
 
 These cases are slow:
-- Setting numbers is slower once a schedule has been revised. It takes about twice as long in the circuit, with a fifth more memory, and eight times as long in the pipeline, with twice the memory. `Schedule.new(schedule.plan())` gives a schedule with the first layout again.
+- Setting numbers is slower after an edit of the shape. It takes about twice as long in the circuit, with a fifth more memory, and eight times as long in the pipeline, with twice the memory. It can take thousands of times as long where very many parallel edges join two nodes. With 200,000 from a start to an end, setting the release time 20,000 times goes from 5 ms to 25 s. `Schedule.new(schedule.plan())` gives a schedule with the first layout again.
 - The nodes are kept in an order in which every edge leads onward. Where new edges join two old nodes against that order, directly or by way of new nodes, ruling out a loop searches the nodes between the two. It takes time for those that the new edges lead on to, or for those that lead to the new edges, whichever have fewer edges.
 - A batch takes 1 or 2 µs for each of its revisions, so to replace most of a plan it's quicker to make a new schedule.
 - In one chain of a million nodes, every edit moves every node, which takes 50 ms. The first path takes up to 150 ms, and even a short path that branches from it takes 0.5 ms.
-- An edit that moves a node reads all the edges by which the move could spread, even if it goes no further. For 200,000 edges, that takes 0.5 ms. Each edge that leads to a node with 4,096 or more takes longer, up to 1 µs. So where 5,000 tasks each lead to the same 1,000 finishes, moving one task takes 1 ms.
+- An edit that moves a node reads all the edges by which the move could spread, even if it goes no further. For 200,000 edges, that takes 0.5 ms. Each edge that leads to a node whose edges are ranked takes longer, up to 1 µs. So where 5,000 tasks each lead to the same 1,000 finishes, moving any one task takes 0.2 to 0.5 ms.
 
 Making a large schedule and writing a long report use several cores. The answers are the same on any number.
 
@@ -166,6 +168,7 @@ These are proved of the calls that you import, for every plan and every series o
 - A node's slack is the difference of its times, and is that of the tightest path through it.
 - An edit's report names each node that was added, removed or changed, once, and names no other. It says which of those happened, and gives the true times. Nodes that lie on one path are in that path's order.
 - An edit or a batch is accepted exactly when it keeps to the rules above, and then makes just those changes to the plan. A refused edit of numbers changes nothing. A refused `revise` leaves the plan as it was, and so the times and the paths too, though tied paths may change places. After any refusal, the last accepted edit can be taken back just as before.
+- `apply`, the `set_` calls, `undo` and a `revise` that only sets numbers leave a schedule in the layout that it had, whether they're accepted or refused.
 - No number comes to mean another node or edge. What's removed stays removed, unless that edit is taken back, and an edge joins the nodes that it always did.
 - `undo` brings back the plan that there was before the last accepted edit, and what that edit added counts as removed. Every node then has the times that it had, and there are the same paths with the same slacks, though tied ones may change places. Its report is exact and in order, as an edit's is.
 - `undo` returns `none` exactly when there's nothing to take back, and fails exactly when a delay that it would bring back is beyond the limit. In both cases it changes nothing.
@@ -177,10 +180,11 @@ These are proved of the calls that you import, for every plan and every series o
 **Only tested:**
 - That `Schedule.new`, `revise`, `undo` and the calls that add and remove never panic or run forever. They do panic if a schedule's tables would need 2^32 slots, which takes some 800 million edges, removed ones included.
 - Which `Problem` a refusal gives. No test has a plan or a batch that's `:too_large`.
+- That no number a user would write is taken for a removed node or edge. The claims say what's removed by the same two constants as the code.
 - That a plan's `add_node` and `add_edge` add what they're given, and return its number.
 - That the removed nodes come first in a report.
 - That paths of equal slack are in their old order after an `undo`, in a schedule that has only had numbers set.
 - That an edit revisits only the nodes that it affects. One part is proved: a node that moves has a neighbor revisited only if the route between them decided the neighbor's time, or now matches or beats it.
 - That paths are worked out lazily, that the first few come quickly, and that taking back is about as quick as the opposite edit. It's proved that the rankings of edges, described under Speed, are up to date after every edit.
 
-The tests also compare the engine's times, reports, paths and refused plans with those of a slower, plain version in tests/plain, on generated plans of up to 100,000 nodes. That version only sets numbers. On small plans they compare the engine with a model that walks every path, and that also adds and removes nodes and edges and takes edits back. Larger revised schedules are compared with new ones. test/wide.stet, test/first_paths.stet, test/tuning.stet, test/reshaping.stet and test/undoing.stet check that small edits and the first few paths stay quick where 100,000 or more branches meet.
+The tests also compare the engine's times, reports, paths and refused plans with those of a slower, plain version in tests/plain, on generated plans of up to 100,000 nodes. That version only sets numbers. On small plans they compare the engine with a model that walks every path, and that also adds and removes nodes and edges and takes edits back. Larger revised schedules are compared with new ones. test/wide.stet, test/first_paths.stet, test/tuning.stet, test/reshaping.stet and test/undoing.stet check that small edits and the first few paths stay quick where 100,000 or more branches meet. test/dense.stet checks edits where thousands meet at each of many nodes, and test/numbers.stet those that follow a `revise` of numbers.
