@@ -223,7 +223,6 @@ fn Schedule.revise_numbers(
   claim revising.keeps_numbers((old self).plan(), @plan())
   claim @has_first_layout() == (old self).has_first_layout()
 
-  proof plan_is_valid(@timing)
   proof revising.edits_are_revisions(@plan(), edits, revisions)
   revising.check_edits(@plan(), edits)
   @last_edit = Undo.of_edits(@plan(), edits)

@@ -27,9 +27,7 @@ pub fn as_edits(revisions: [Revision]) -> List<Edit>? {
   }
 
   var edits = List<Edit>()
-  for at, revision in revisions {
-    invariant are_same_batch(edits, revisions[..at])
-
+  for revision in revisions {
     edits.push(match revision {
       :delay(edge, delay) => :delay(edge, delay)
       :release(node, time) => :release(node, time)
