@@ -15,7 +15,7 @@ pub fn at(earliest: Int, latest: Int) -> Times { Times { earliest, latest } }
 
 pub const first_times: List<Times> = [at(0, 5), at(20, 25), at(50, 55), at(35, 50), at(55, 60)]
 
-fn moved_to(node: Int, after: Times) -> Effect {
+pub fn moved_to(node: Int, after: Times) -> Effect {
   :changed(Change { node, before: first_times[node], after })
 }
 
