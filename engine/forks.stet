@@ -52,7 +52,7 @@ pub inline fn best_two(timing: Timing, fork: Fork) -> (Entry, Entry) {
   claim never panics
 
   match fork {
-    :inputs(direction, position) if not is_ranked(timing, fork) =>
+    :inputs(direction, position) if not is_tree(timing, fork) =>
       best_two_inputs(timing, direction, position)
     :job(_, _) => (Entry { length: 0, item: 0 }, no_choice)
     else => best_two_ranked(timing, fork)
@@ -61,7 +61,7 @@ pub inline fn best_two(timing: Timing, fork: Fork) -> (Entry, Entry) {
 
 inline fn best_two_inputs(timing: Timing, direction: Direction, position: u32) -> (Entry, Entry) {
   spec fork = Fork.inputs(direction, position)
-  proved require is_fork(timing, fork) and not is_ranked(timing, fork)
+  proved require is_fork(timing, fork) and not is_tree(timing, fork)
   claim are_best_two(timing, fork, result.0, result.1)
   claim never panics
 
@@ -118,14 +118,14 @@ inline fn input_at(timing: Timing, direction: Direction, position: u32, slot: In
   Entry { length: sweep.length_via(timing.network.inputs(direction), slot), item: u32(slot) }
 }
 
-// The schedule keeps the ends ranked, and each bundle's strands, and some rows of inputs. So these
-// forks' choices form a tree, in which each is better than those below it.
-inline fn is_ranked(timing: Timing, fork: Fork) -> Bool {
+// Whether a fork's choices form a tree, in which each is better than those below it. That's so of
+// the ends and of each bundle's strands, which are always ranked, and of a row that has a ranking.
+inline fn is_tree(timing: Timing, fork: Fork) -> Bool {
   claim never panics
 
   :inputs(direction, position) = fork else return fork is not :job(_, _)
   position < timing.network.nodes.size
-    and timing.sweep(direction).merges.has_ranking(timing.network.inputs(direction), position)
+    and timing.sweep(direction).ranked_rows.has_ranking(timing.network.inputs(direction), position)
 }
 
 fn ranking_at(timing: Timing, fork: Fork) -> read Ranking {
@@ -140,7 +140,7 @@ fn ranking_at(timing: Timing, fork: Fork) -> read Ranking {
 }
 
 inline fn best_ranked(timing: Timing, fork: Fork) -> Entry {
-  proved require is_fork(timing, fork) and is_ranked(timing, fork)
+  proved require is_fork(timing, fork) and is_tree(timing, fork)
   claim if result == no_choice {
     best_item(timing, fork) == -1
   } else {
@@ -160,7 +160,7 @@ inline fn best_ranked(timing: Timing, fork: Fork) -> Entry {
 
 // The choices just below a ranked one, with `no_choice` in place of any that it lacks.
 inline fn choices_below(timing: Timing, fork: Fork, upper: Entry) -> [Entry; 3] {
-  proved require is_fork(timing, fork) and is_ranked(timing, fork) and is_entry(timing, fork, upper)
+  proved require is_fork(timing, fork) and is_tree(timing, fork) and is_entry(timing, fork, upper)
   claim are_below(timing, fork, upper.item, result)
   claim every choice in result {
     choice == no_choice or outranks(timing, fork, upper.item, choice.item)
@@ -180,7 +180,7 @@ inline fn choices_below(timing: Timing, fork: Fork, upper: Entry) -> [Entry; 3] 
 }
 
 fn best_two_ranked(timing: Timing, fork: Fork) -> (Entry, Entry) {
-  proved require is_fork(timing, fork) and is_ranked(timing, fork)
+  proved require is_fork(timing, fork) and is_tree(timing, fork)
   claim are_best_two(timing, fork, result.0, result.1)
   claim never panics
 
@@ -213,7 +213,7 @@ pub fn Forks.advance(edit self, fork: Fork, item: u32) -> (Entry, Entry) {
   timing = @timing
   edit untried = @untried.get_or_insert_by(fork, () => list_untried(timing, fork, item))
   taken = choice_at(timing, fork, item)
-  if is_ranked(timing, fork) { add_below(timing, fork, taken, edit untried) }
+  if is_tree(timing, fork) { add_below(timing, fork, taken, edit untried) }
   (taken, take_next(timing, fork, item, edit untried))
 }
 
@@ -271,7 +271,7 @@ fn list_untried(timing: Timing, fork: Fork, second: u32) -> Heap<Entry> {
   claim are_untried(timing, fork, result.items(), second, false)
   claim never panics
 
-  choices = if fork is :inputs(direction, position) and not is_ranked(timing, fork) {
+  choices = if fork is :inputs(direction, position) and not is_tree(timing, fork) {
     worse_inputs(timing, direction, position, second)
   } else {
     others_below_best(timing, fork, second)
@@ -284,7 +284,7 @@ fn list_untried(timing: Timing, fork: Fork, second: u32) -> Heap<Entry> {
 fn worse_inputs(timing: Timing, direction: Direction, position: u32, item: u32) -> List<Entry> {
   spec fork = Fork.inputs(direction, position)
   proved require is_fork(timing, fork) and is_item(timing, fork, item)
-  proved require not is_ranked(timing, fork)
+  proved require not is_tree(timing, fork)
   claim are_candidates(timing, fork, result, item, false)
   claim never panics
 
@@ -309,9 +309,7 @@ fn worse_inputs(timing: Timing, direction: Direction, position: u32, item: u32) 
 }
 
 fn others_below_best(timing: Timing, fork: Fork, second: u32) -> List<Entry> {
-  proved require is_fork(timing, fork)
-    and is_ranked(timing, fork)
-    and is_second(timing, fork, second)
+  proved require is_fork(timing, fork) and is_tree(timing, fork) and is_second(timing, fork, second)
   claim are_candidates(timing, fork, result, second, false)
   claim never panics
 
@@ -321,7 +319,7 @@ fn others_below_best(timing: Timing, fork: Fork, second: u32) -> List<Entry> {
 
 // Once a ranked choice is taken, those just below it become candidates.
 fn add_below(timing: Timing, fork: Fork, taken: Entry, edit untried: Heap<Entry>) {
-  proved require is_fork(timing, fork) and is_ranked(timing, fork) and is_entry(timing, fork, taken)
+  proved require is_fork(timing, fork) and is_tree(timing, fork) and is_entry(timing, fork, taken)
   proved require are_untried(timing, fork, untried.items(), taken.item, false)
   claim are_untried(timing, fork, untried.items(), taken.item, true)
   claim never panics

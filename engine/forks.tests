@@ -1,5 +1,5 @@
 import ./bundles { min_strands }
-import ./merges { min_inputs }
+import ./ranked_rows { min_inputs }
 import ./plan { Node, Plan }
 import /tests/samples { ladder }
 

@@ -8,7 +8,7 @@
 part proofs/input_tree
 
 import ./arcs { Arcs }
-import ./merges { about_merge, are_ranked, block_of, block_size, can_read, is_longest_in }
+import ./ranked_rows { about_ranked_row, are_ranked, block_of, block_size, can_read, is_longest_in }
 import ./ranking { Entry, Ranking, above_is_better, is_better, no_choice, top_is_best }
 import ./sweep { about_inputs, length_by }
 import ./timing { Timing }
@@ -26,7 +26,7 @@ pub type InputTree {
 
 pub fn InputTree.new(timing: Timing, direction: Direction, position: Int) -> InputTree {
   proved require 0 <= position < timing.network.nodes.size
-  proved require timing.sweep(direction).merges
+  proved require timing.sweep(direction).ranked_rows
     .has_ranking(timing.network.inputs(direction), position)
   claim identical(result.inputs, timing.network.inputs(direction))
   claim result.lengths == timing.sweep(direction).lengths and result.position == position
@@ -35,15 +35,15 @@ pub fn InputTree.new(timing: Timing, direction: Direction, position: Int) -> Inp
   inputs = timing.network.inputs(direction)
   sweep = timing.sweep(direction)
   proof about_inputs(timing.network, direction, sweep.lengths, position)
-  proof about_merge(sweep.merges, inputs, sweep.lengths, position)
-  InputTree { inputs, lengths: sweep.lengths, position, blocks: sweep.merges.blocks(position) }
+  proof about_ranked_row(sweep.ranked_rows, inputs, sweep.lengths, position)
+  InputTree { inputs, lengths: sweep.lengths, position, blocks: sweep.ranked_rows.blocks(position) }
 }
 
 pub fn InputTree.best(self) -> Entry {
   claim @has(result) and result.item == @top()
   claim never panics
 
-  @leader(@blocks.best() else panic("a merge has inputs"))
+  @leader(@blocks.best() else panic("a ranked row has arcs"))
 }
 
 // The entries just below one, with `no_choice` in place of any that it lacks.

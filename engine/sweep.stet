@@ -8,7 +8,7 @@ part proofs/sweep
 
 import ./arcs { Arcs, Spot, has_spot }
 import ./lineup { Lineup, is_among }
-import ./merges { Merges, can_read, still_tracks, still_tracks_rows }
+import ./ranked_rows { RankedRows, can_read, still_tracks, still_tracks_rows }
 import ./network {
   EditedArc, Network, about_link, about_plan_edge, about_order, about_position, about_row,
   about_slot, has_position, height_is_bounded, is_int, link_has_a_slot,
@@ -22,7 +22,7 @@ pub type Sweep {
   pub readonly direction: Direction,
   pub readonly lengths: List<Int>,
   stale: Worklist,  // The turns of the positions whose lengths may be wrong.
-  pub readonly merges: Merges,
+  pub readonly ranked_rows: RankedRows,
   lineup: ProofOnly<Lineup>,  // The network's, which gives the turns.
 
   // For each word of 64 turns, the last turn that it or any earlier word depends on. The earlier
@@ -50,7 +50,7 @@ pub fn Sweep.new(network: Network, direction: Direction) -> Sweep {
     direction,
     lengths: List.filled(size, 0),
     stale: Worklist.new(size),
-    merges: Merges.new(network.inputs(direction), size),
+    ranked_rows: RankedRows.new(network.inputs(direction), size),
     lineup: proof_only(network.lineup),
     last_inputs: List.filled(size.ceil_div(64), i32(0)),
   }
@@ -80,7 +80,7 @@ pub fn Sweep.new(network: Network, direction: Direction) -> Sweep {
     sweep.last_inputs[turn >> 6] = i32(last)
   }
 
-  sweep.merges.catch_up(network, direction, sweep.lengths)
+  sweep.ranked_rows.catch_up(network, direction, sweep.lengths)
   sweep
 }
 
@@ -148,19 +148,27 @@ inline fn Sweep.revisit(edit self, network: Network, inputs: Arcs, position: Int
   claim @lengths == (old @lengths).with_item_at(position, result) and @tracks(network)
   claim never panics
 
-  length = if @merges.should_rank(inputs, position) {
-    @merges.longest(network, @direction, @lengths, position)
+  length = if @ranked_rows.should_rank(inputs, position) {
+    @ranked_rows.longest(network, @direction, @lengths, position)
   } else {
     @recalculate(network, inputs, position).0
   }
 
-  spec merges = @merges
-  if not @merges.is_empty() and length != @lengths[position] {
-    @merges.note_outputs(network, @direction, position)
+  spec ranked_rows = @ranked_rows
+  if not @ranked_rows.is_empty() and length != @lengths[position] {
+    @ranked_rows.note_outputs(network, @direction, position)
   }
 
   @lengths[position] = length
-  proof still_tracks(merges, @merges, @direction, network, network, old @lengths, @lengths)
+  proof still_tracks(
+    ranked_rows,
+    @ranked_rows,
+    @direction,
+    network,
+    network,
+    old @lengths,
+    @lengths,
+  )
   length
 }
 
@@ -184,8 +192,8 @@ pub fn Sweep.note_arc(edit self, network: Network, arc: EditedArc) {
   proved require is_int(length) and @follows(network)
   proved require network.core.edges.get(arc.link) == Edge { ..edited, delay: arc.after }
   claim @only_noted_since(old self)
-  claim @merges.only_noted_since(old @merges)
-  claim arc.after == arc.before or @merges.will_read(network, @direction, arc.link)
+  claim @ranked_rows.only_noted_since(old @ranked_rows)
+  claim arc.after == arc.before or @ranked_rows.will_read(network, @direction, arc.link)
   claim every each: Int {
     @is_stale(each)
       == ((old self).is_stale(each)
@@ -199,7 +207,7 @@ pub fn Sweep.note_arc(edit self, network: Network, arc: EditedArc) {
   (source, target) = if @direction is :forward { (arc.from, arc.to) } else { (arc.to, arc.from) }
   arrival = Arrival { target, length: @lengths[source] + max(arc.before, arc.after) }
   if arc.after == arc.before { return }
-  @merges.note_link(network, @direction, target, arc.link)
+  @ranked_rows.note_link(network, @direction, target, arc.link)
   if @matters(arrival) { @note(network, target) }
 }
 
@@ -224,19 +232,19 @@ pub fn Sweep.note_spots(
 
   @lengths.grow_to(network.nodes.size, unsettled)
   for position in returned { @lengths[position] = unsettled }
-  @merges.grow_to(network.nodes.size)
+  @ranked_rows.grow_to(network.nodes.size)
   @lineup = proof_only(network.lineup)
   if @stale.room() < network.lineup.span() { @stale = Worklist.new(network.lineup.span()) }
 
   spec grown = self
   inputs = network.inputs(@direction)
   for at, spot in spots {
-    invariant @only_noted_since(grown) and @merges.only_noted_since(grown.merges)
+    invariant @only_noted_since(grown) and @ranked_rows.only_noted_since(grown.ranked_rows)
     invariant every done in spots[..at] {
-      @is_stale(done.position) and @merges.knows_of(inputs, done)
+      @is_stale(done.position) and @ranked_rows.knows_of(inputs, done)
     }
 
-    @merges.note_spot(inputs, spot)
+    @ranked_rows.note_spot(inputs, spot)
     @note(network, spot.position)
   }
 
@@ -290,8 +298,8 @@ pub simd fn Sweep.settle(edit self, network: Network, opposite: [Int]) -> List<M
     longest_is_bounded(network, @direction, @lengths, position, length)
   }
 
-  @merges.count_scans(network.outputs(@direction), moves)
-  @merges.catch_up(network, @direction, @lengths)
+  @ranked_rows.count_scans(network.outputs(@direction), moves)
+  @ranked_rows.catch_up(network, @direction, @lengths)
   moves
 }
 

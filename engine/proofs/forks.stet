@@ -184,7 +184,7 @@ spec fn has_item(entries: [Entry], item: Int) -> Bool {
 // The item that a ranked one is just below, or -1 for the best.
 spec fn item_above(timing: Timing, fork: Fork, item: Int) -> Int {
   opaque
-  if not (is_fork(timing, fork) and is_ranked(timing, fork)) { return -1 }
+  if not (is_fork(timing, fork) and is_tree(timing, fork)) { return -1 }
   if fork is :inputs(direction, position) {
     InputTree.new(timing, direction, position).above(item)
   } else {
@@ -206,7 +206,7 @@ spec fn are_below(timing: Timing, fork: Fork, upper: Int, entries: [Entry; 3]) -
 // A ranked item is only a candidate once the one above it has been taken.
 spec fn is_candidate(timing: Timing, fork: Fork, item: Int, current: Int, is_taken: Bool) -> Bool {
   if not (is_fork(timing, fork) and outranks(timing, fork, current, item)) { return false }
-  if not is_ranked(timing, fork) { return true }
+  if not is_tree(timing, fork) { return true }
   above = item_above(timing, fork, item)
   is_item(timing, fork, above)
     and (outranks(timing, fork, above, current) or (is_taken and above == current))
@@ -258,7 +258,7 @@ proof fn about_ranking(timing: Timing, fork: Fork) {
 
 // The best item is at the top of the tree.
 proof fn about_top(timing: Timing, fork: Fork) {
-  require is_fork(timing, fork) and is_ranked(timing, fork)
+  require is_fork(timing, fork) and is_tree(timing, fork)
 
   spec best = best_item(timing, fork)
   claim if fork is :inputs(direction, position) {
@@ -280,7 +280,7 @@ proof fn about_top(timing: Timing, fork: Fork) {
 }
 
 proof fn item_above_is_better(timing: Timing, fork: Fork, item: Int) {
-  require is_fork(timing, fork) and is_ranked(timing, fork) and is_item(timing, fork, item)
+  require is_fork(timing, fork) and is_tree(timing, fork) and is_item(timing, fork, item)
 
   spec above = item_above(timing, fork, item)
   claim if item == best_item(timing, fork) {
@@ -309,7 +309,7 @@ proof fn next_is_a_candidate(timing: Timing, fork: Fork, item: Int, worse: Int) 
   claim is_item(timing, fork, next) and not outranks(timing, fork, worse, next)
   claim is_candidate(timing, fork, next, item, true)
 
-  if not is_ranked(timing, fork) { return }
+  if not is_tree(timing, fork) { return }
   item_above_is_better(timing, fork, next)
 }
 
@@ -320,7 +320,7 @@ proof fn second_is_below_best(
   below: [Entry; 3],
   second: Entry,
 ) {
-  require is_fork(timing, fork) and is_ranked(timing, fork) and is_entry(timing, fork, best)
+  require is_fork(timing, fork) and is_tree(timing, fork) and is_entry(timing, fork, best)
   require best.item == best_item(timing, fork) and are_below(timing, fork, best.item, below)
   require second == no_choice
     or (below.has(second) and outranks(timing, fork, best.item, second.item))

@@ -68,9 +68,9 @@ spec fn are_last_inputs(network: Network, direction: Direction, last_inputs: [i3
     and every word, last in last_inputs { is_fed_by(network, direction, 64 * word + 64, last) }
 }
 
-// Whether the merges know of every change to a route.
+// Whether the ranked rows know of every change to a route.
 pub spec fn Sweep.tracks(self, network: Network) -> Bool {
-  @merges.size() == @lengths.size and @merges.tracks(network.inputs(@direction), @lengths)
+  @ranked_rows.size() == @lengths.size and @ranked_rows.tracks(network.inputs(@direction), @lengths)
 }
 
 // Whether each position that isn't settled is waiting to be recalculated.
@@ -86,7 +86,7 @@ pub spec fn Sweep.is_current(self, network: Network) -> Bool {
     and is_bounded(network, @direction, @lengths)
     and @tracks(network)
     and @stale.is_empty()
-    and @merges.is_caught_up()
+    and @ranked_rows.is_caught_up()
     and every position in 0..@lengths.size {
       is_settled(network.core, @direction, @lengths, position)
     }
@@ -645,12 +645,12 @@ pub proof fn still_fits(was: Sweep, now: Sweep, before: Network, after: Network)
   claim now.fits(after)
 }
 
-// Whether the merges have been told of each link whose delay differs between the two networks.
+// Whether the ranked rows have been told of each link whose delay differs between the two networks.
 pub spec fn Sweep.has_noted_links(self, was: Sweep, before: Network, after: Network) -> Bool {
-  @merges.only_noted_since(was.merges)
+  @ranked_rows.only_noted_since(was.ranked_rows)
     and after.core.edges.size == before.core.edges.size
     and every number, link in after.core.edges {
-      link == before.core.edges[number] or @merges.will_read(after, @direction, number)
+      link == before.core.edges[number] or @ranked_rows.will_read(after, @direction, number)
     }
 }
 
@@ -659,7 +659,9 @@ pub proof fn edit_is_tracked(was: Sweep, now: Sweep, before: Network, after: Net
   require after.has_layout_of(before) and now.has_noted_links(was, before, after)
   claim now.tracks(after)
 
-  still_tracks(was.merges, now.merges, now.direction, before, after, was.lengths, now.lengths)
+  still_tracks(
+    was.ranked_rows, now.ranked_rows, now.direction, before, after, was.lengths, now.lengths,
+  )
 }
 
 // Whether the position's node has been removed from the network, and is back in the plan.
@@ -704,9 +706,10 @@ proof fn spots_are_covered(was: Sweep, now: Sweep, before: Network, after: Netwo
   require after.differs_only_at(before, direction, spots)
   require now.direction == direction and now.follows(after) and now.has_room()
   require is_grown(was.lengths, now.lengths, before, after.plan)
-  require now.merges.has_noted_since(was.merges) and now.merges.size() == now.lengths.size
+  require now.ranked_rows.has_noted_since(was.ranked_rows)
+    and now.ranked_rows.size() == now.lengths.size
   require every spot in spots {
-    now.is_stale(spot.position) and now.merges.knows_of(inputs, spot)
+    now.is_stale(spot.position) and now.ranked_rows.knows_of(inputs, spot)
   }
 
   claim now.fits(after) and now.tracks(after) and now.covers(after.core)
@@ -735,7 +738,9 @@ proof fn spots_are_covered(was: Sweep, now: Sweep, before: Network, after: Netwo
     about_slot(before, direction, position, slot)
   }
 
-  still_tracks_rows(was.merges, now.merges, old_inputs, inputs, was.lengths, now.lengths, spots)
+  still_tracks_rows(
+    was.ranked_rows, now.ranked_rows, old_inputs, inputs, was.lengths, now.lengths, spots,
+  )
 }
 
 proof fn same_row_stays_settled(

@@ -1,12 +1,10 @@
-// Finds the longest route to a merge, which is a position with very many inputs, without reading
-// them all again after each change.
+// Finds the longest route to a position with many inputs, without reading them all again after each
+// change.
 //
-// A merge's row is cut into blocks, which are ranked by their longest routes. Only the blocks in
-// which a route has changed are read again. Between edits, every merge's ranking is up to date.
-//
-// A row that's wide, but not wide enough for a merge, is ranked in the same way while that pays.
+// A ranked row is cut into blocks, which are ranked by their longest routes. Only the blocks in
+// which a route has changed are read again. Between edits, every ranking is up to date.
 
-part proofs/merges
+part proofs/ranked_rows
 
 import ./arcs { Arcs, Spot, has_spot, min_wide }
 import ./network { Network, about_order, about_row, about_slot, is_int, link_has_a_slot }
@@ -43,16 +41,16 @@ inline fn threshold(inputs: Arcs) -> Int {
 
 // `changed` has the blocks whose places in the ranking may be wrong, and may repeat them. If the
 // row has grown or shrunk, it also has those that are new or gone.
-type Merge { blocks: Ranking, changed: List<Int> = [] }
+type RankedRow { blocks: Ranking, changed: List<Int> = [] }
 
-fn Merge.new(inputs: Arcs, lengths: [Int], position: Int) -> Merge {
+fn RankedRow.new(inputs: Arcs, lengths: [Int], position: Int) -> RankedRow {
   proved require can_read(inputs, lengths, position)
   claim result.tracks(inputs, lengths, position)
   claim never panics
 
   count = (inputs.end(position) - inputs.start(position)).ceil_div(block_size)
   longest = List.filled_by(count, block => read_block(inputs, lengths, position, block))
-  Merge { blocks: Ranking.new(longest) }
+  RankedRow { blocks: Ranking.new(longest) }
 }
 
 // The length of the longest route in a block.
@@ -78,7 +76,7 @@ fn read_block(inputs: Arcs, lengths: [Int], position: Int, block: Int) -> Int {
   longest
 }
 
-fn Merge.catch_up(edit self, inputs: Arcs, lengths: [Int], position: Int) {
+fn RankedRow.catch_up(edit self, inputs: Arcs, lengths: [Int], position: Int) {
   proved require can_read(inputs, lengths, position) and @tracks(inputs, lengths, position)
   claim @tracks(inputs, lengths, position) and @changed.is_empty()
   claim never panics
@@ -95,19 +93,19 @@ fn Merge.catch_up(edit self, inputs: Arcs, lengths: [Int], position: Int) {
   }
 }
 
-// One sweep's merges, by position.
-pub type Merges {
-  ranked: Map<Int, Merge>,
-  is_ranked: List<Bool>,  // This saves a sweep from looking up every position that it passes.
-  behind: List<Int>,      // This has each merge that isn't ranked, or has blocks that have changed.
+// One sweep's ranked rows.
+pub type RankedRows {
+  by_position: Map<Int, RankedRow>,
+  is_in_map: List<Bool>,  // This saves a sweep from looking up every position that it passes.
+  behind: List<Int>,      // The rows whose blocks have changed, or that lack a ranking they need.
   trials: Trials,
 }
-  claim every position, _ in @ranked { @is_ranked.get(position) == true }
-  claim every position in @behind { 0 <= position < @is_ranked.size }
-  claim every position, merge in @ranked { merge.changed.is_empty() or @behind.has(position) }
+  claim every position, _ in @by_position { @is_in_map.get(position) == true }
+  claim every position in @behind { 0 <= position < @is_in_map.size }
+  claim every position, row in @by_position { row.changed.is_empty() or @behind.has(position) }
 
-// Finds the merges, and leaves them for `catch_up` to rank.
-pub fn Merges.new(inputs: Arcs, size: Size) -> Merges {
+// Finds the rows that are always ranked, and leaves them for `catch_up` to rank.
+pub fn RankedRows.new(inputs: Arcs, size: Size) -> RankedRows {
   proved require size == inputs.rows()
   claim result.size() == size and result.is_empty() and result.has_all(inputs)
 
@@ -116,31 +114,36 @@ pub fn Merges.new(inputs: Arcs, size: Size) -> Merges {
     if is_merge(inputs, position) { behind.push(position) }
   }
 
-  Merges { ranked: Map(), is_ranked: List.filled(size, false), behind, trials: Trials.new() }
+  RankedRows {
+    by_position: Map(),
+    is_in_map: List.filled(size, false),
+    behind,
+    trials: Trials.new(),
+  }
 }
 
 // Makes room for new positions.
-pub fn Merges.grow_to(edit self, size: Size) {
+pub fn RankedRows.grow_to(edit self, size: Size) {
   proved require @size() <= size
   claim @size() == size and @has_noted_since(old self)
 
-  @is_ranked.grow_to(size, false)
+  @is_in_map.grow_to(size, false)
 }
 
-pub inline fn Merges.is_empty(self) -> Bool { @ranked.is_empty() }
+pub inline fn RankedRows.is_empty(self) -> Bool { @by_position.is_empty() }
 
-// Between edits, this is true of each merge, and of any wide row whose ranking is paying.
-pub inline fn Merges.has_ranking(self, inputs: Arcs, position: Int) -> Bool {
+// Between edits, this is true of each row that's always ranked, and of any whose trial is paying.
+pub inline fn RankedRows.has_ranking(self, inputs: Arcs, position: Int) -> Bool {
   proved require 0 <= position < inputs.rows()
   claim never panics
 
-  is_wide(inputs, position) and @ranked.has(position)
+  is_wide(inputs, position) and @by_position.has(position)
 }
 
 // Counts a revisit of a position, and says whether to use a ranking for it, and not scan its row.
-pub inline fn Merges.should_rank(edit self, inputs: Arcs, position: Int) -> Bool {
+pub inline fn RankedRows.should_rank(edit self, inputs: Arcs, position: Int) -> Bool {
   proved require 0 <= position < inputs.rows()
-  claim identical(self, Merges { ..old self, trials: @trials })
+  claim identical(self, RankedRows { ..old self, trials: @trials })
   claim if result { inputs.size_at(position) > 0 }
   claim never panics
 
@@ -150,9 +153,9 @@ pub inline fn Merges.should_rank(edit self, inputs: Arcs, position: Int) -> Bool
 }
 
 // Counts the scans of an edit that has made these moves.
-pub inline fn Merges.count_scans(edit self, outputs: Arcs, moves: [Move]) {
+pub inline fn RankedRows.count_scans(edit self, outputs: Arcs, moves: [Move]) {
   proved require every move in moves { 0 <= move.position < outputs.rows() }
-  claim identical(self, Merges { ..old self, trials: @trials })
+  claim identical(self, RankedRows { ..old self, trials: @trials })
   claim never panics
 
   if not @trials.has_scans() { return }
@@ -162,7 +165,7 @@ pub inline fn Merges.count_scans(edit self, outputs: Arcs, moves: [Move]) {
 }
 
 // Brings a row's ranking up to date, and returns the length of its longest route.
-pub fn Merges.longest(
+pub fn RankedRows.longest(
   edit self,
   network: Network,
   direction: Direction,
@@ -180,16 +183,16 @@ pub fn Merges.longest(
 
   proof about_inputs(network, direction, lengths, position)
   inputs = network.inputs(direction)
-  @is_ranked[position] = true
-  edit merge = @ranked.get_or_insert_by(position, () => Merge.new(inputs, lengths, position))
-  merge.catch_up(inputs, lengths, position)
-  proof best_block_is_longest(merge, network, direction, lengths, position)
-  (merge.blocks.best() else panic("a merge has inputs")).length
+  @is_in_map[position] = true
+  edit row = @by_position.get_or_insert_by(position, () => RankedRow.new(inputs, lengths, position))
+  row.catch_up(inputs, lengths, position)
+  proof best_block_is_longest(row, network, direction, lengths, position)
+  (row.blocks.best() else panic("a ranked row has arcs")).length
 }
 
 // Brings every ranking up to date. A change to a route that isn't the longest doesn't make a sweep
-// revisit the merge, but it matters to a list of paths.
-pub fn Merges.catch_up(edit self, network: Network, direction: Direction, lengths: [Int]) {
+// revisit the position, but it matters to a list of paths.
+pub fn RankedRows.catch_up(edit self, network: Network, direction: Direction, lengths: [Int]) {
   spec rows = network.inputs(direction)
   proved require is_safe(network, direction, lengths) and @tracks(rows, lengths)
   proved require @size() == lengths.size
@@ -212,21 +215,21 @@ pub fn Merges.catch_up(edit self, network: Network, direction: Direction, length
   }
 }
 
-inline fn Merges.forget(edit self, position: Int) {
-  _ = @ranked.swap_remove(position)
-  @is_ranked[position] = false
+inline fn RankedRows.forget(edit self, position: Int) {
+  _ = @by_position.swap_remove(position)
+  @is_in_map[position] = false
 }
 
 // A row's blocks, ranked by their longest routes.
-pub fn Merges.blocks(self, position: Int) -> read Ranking {
+pub fn RankedRows.blocks(self, position: Int) -> read Ranking {
   proved require @is_up_to_date(position)
   claim never panics
 
-  @ranked[position].blocks
+  @by_position[position].blocks
 }
 
 // Notes that the route by one of a position's links is changing.
-pub fn Merges.note_link(
+pub fn RankedRows.note_link(
   edit self,
   network: Network,
   direction: Direction,
@@ -238,40 +241,40 @@ pub fn Merges.note_link(
   claim @only_noted_since(old self) and @will_read(network, direction, link)
   claim never panics
 
-  if not @ranked.has(position) { return }
+  if not @by_position.has(position) { return }
   inputs = network.inputs(direction)
   proof link_has_a_slot(network, direction, link)
   proof about_order(network, direction, position)
   @note_block(position, (inputs.find(position, link) - inputs.start(position)) / block_size)
 }
 
-// Notes that a row has gained, lost or changed an arc. That may make it a merge, or unmake one.
-pub fn Merges.note_spot(edit self, inputs: Arcs, spot: Spot) {
+// Notes that a row has gained, lost or changed an arc. That may change whether it has to be ranked.
+pub fn RankedRows.note_spot(edit self, inputs: Arcs, spot: Spot) {
   proved require 0 <= spot.position < @size() and @size() == inputs.rows()
   claim @only_noted_since(old self) and @knows_of(inputs, spot)
 
-  if @ranked.has(spot.position) {
+  if @by_position.has(spot.position) {
     @note_block(spot.position, spot.place / block_size)
   } else if is_merge(inputs, spot.position) {
     @behind.push(spot.position)
   }
 }
 
-inline fn Merges.note_block(edit self, position: Int, block: Int) {
+inline fn RankedRows.note_block(edit self, position: Int, block: Int) {
   claim @only_noted_since(old self) and @will_read_block(position, block)
   claim never panics
 
-  edit merge = @ranked.get(position) else return
-  if merge.changed.is_empty() { @behind.push(position) }
+  edit row = @by_position.get(position) else return
+  if row.changed.is_empty() { @behind.push(position) }
 
   // By now it's quicker to read the whole row than to go on finding the blocks that change.
-  if merge.changed.size >= merge.blocks.count() { return @forget(position) }
+  if row.changed.size >= row.blocks.count() { return @forget(position) }
   if @trials.count_change(position) { return @forget(position) }
-  merge.changed.push(block)
+  row.changed.push(block)
 }
 
 // Notes that every route that leaves a position is changing.
-pub inline fn Merges.note_outputs(
+pub inline fn RankedRows.note_outputs(
   edit self,
   network: Network,
   direction: Direction,
@@ -296,6 +299,6 @@ pub inline fn Merges.note_outputs(
 
     proof about_slot(network, direction.opposite(), position, slot)
     target = outputs.other(slot)
-    if @is_ranked[target] { @note_link(network, direction, target, outputs.edge(slot)) }
+    if @is_in_map[target] { @note_link(network, direction, target, outputs.edge(slot)) }
   }
 }

@@ -1,6 +1,6 @@
-// The definitions and lemmas behind the claims in merges.stet.
+// The definitions and lemmas behind the claims in ranked_rows.stet.
 
-part of merges
+part of ranked_rows
 
 pub spec fn has_many(inputs: Arcs, position: Int) -> Bool {
   inputs.end_at(position) - inputs.start_at(position) >= threshold(inputs)
@@ -44,7 +44,7 @@ pub spec fn are_ranked(blocks: Ranking, inputs: Arcs, lengths: [Int], position: 
 }
 
 // Whether each block is ranked by its longest route, or will be read again.
-spec fn Merge.tracks(self, inputs: Arcs, lengths: [Int], position: Int) -> Bool {
+spec fn RankedRow.tracks(self, inputs: Arcs, lengths: [Int], position: Int) -> Bool {
   opaque
   (@blocks.size() == block_count(inputs, position) or not @changed.is_empty())
     and every block in 0..block_count(inputs, position) {
@@ -54,60 +54,62 @@ spec fn Merge.tracks(self, inputs: Arcs, lengths: [Int], position: Int) -> Bool 
     }
 }
 
-pub spec fn Merges.size(self) -> Int { @is_ranked.size }
+pub spec fn RankedRows.size(self) -> Int { @is_in_map.size }
 
-spec fn Merges.has(self, position: Int) -> Bool { @ranked.has(position) or @behind.has(position) }
+spec fn RankedRows.has(self, position: Int) -> Bool {
+  @by_position.has(position) or @behind.has(position)
+}
 
-pub spec fn Merges.has_all(self, inputs: Arcs) -> Bool {
+pub spec fn RankedRows.has_all(self, inputs: Arcs) -> Bool {
   every position in 0..@size() { @has(position) or not has_many(inputs, position) }
 }
 
-pub spec fn Merges.tracks(self, inputs: Arcs, lengths: [Int]) -> Bool {
+pub spec fn RankedRows.tracks(self, inputs: Arcs, lengths: [Int]) -> Bool {
   opaque
-  @has_all(inputs) and every position, merge in @ranked { merge.tracks(inputs, lengths, position) }
+  @has_all(inputs) and every position, row in @by_position { row.tracks(inputs, lengths, position) }
 }
 
-pub spec fn Merges.is_up_to_date(self, position: Int) -> Bool {
-  @ranked.get(position) is some(merge) and merge.changed.is_empty()
+pub spec fn RankedRows.is_up_to_date(self, position: Int) -> Bool {
+  @by_position.get(position) is some(row) and row.changed.is_empty()
 }
 
-pub spec fn Merges.is_caught_up(self) -> Bool { @behind.is_empty() }
+pub spec fn RankedRows.is_caught_up(self) -> Bool { @behind.is_empty() }
 
 // Whether the route by a link will be read again before the length of its target is next needed.
-pub spec fn Merges.will_read(self, network: Network, direction: Direction, link: Int) -> Bool {
+pub spec fn RankedRows.will_read(self, network: Network, direction: Direction, link: Int) -> Bool {
   edge = network.core.edges.get(link) else return true
   position = target_of(edge, direction)
   slot = network.slot_of(direction, link)
   @will_read_block(position, block_of(network.inputs(direction), position, slot))
 }
 
-pub spec fn Merges.will_read_block(self, position: Int, block: Int) -> Bool {
-  merge = @ranked.get(position) else return true
-  merge.changed.has(block)
+pub spec fn RankedRows.will_read_block(self, position: Int, block: Int) -> Bool {
+  row = @by_position.get(position) else return true
+  row.changed.has(block)
 }
 
-pub spec fn Merges.knows_of(self, inputs: Arcs, spot: Spot) -> Bool {
+pub spec fn RankedRows.knows_of(self, inputs: Arcs, spot: Spot) -> Bool {
   @will_read_block(spot.position, spot.place / block_size)
     and (@has(spot.position) or not has_many(inputs, spot.position))
 }
 
-spec fn Merge.only_noted_since(self, was: Merge) -> Bool {
+spec fn RankedRow.only_noted_since(self, was: RankedRow) -> Bool {
   identical(@blocks, was.blocks) and every block in was.changed { @changed.has(block) }
 }
 
-pub spec fn Merges.only_noted_since(self, earlier: Merges) -> Bool {
+pub spec fn RankedRows.only_noted_since(self, earlier: RankedRows) -> Bool {
   @size() == earlier.size() and @has_noted_since(earlier)
 }
 
-pub spec fn Merges.has_noted_since(self, earlier: Merges) -> Bool {
+pub spec fn RankedRows.has_noted_since(self, earlier: RankedRows) -> Bool {
   (every position: Int { @has(position) or not earlier.has(position) })
-    and every position, merge in @ranked {
-      earlier.ranked.get(position) is some(was) and merge.only_noted_since(was)
+    and every position, row in @by_position {
+      earlier.by_position.get(position) is some(was) and row.only_noted_since(was)
     }
 }
 
 proof fn best_block_is_longest(
-  merge: Merge,
+  row: RankedRow,
   network: Network,
   direction: Direction,
   lengths: [Int],
@@ -118,15 +120,15 @@ proof fn best_block_is_longest(
   spec end = inputs.end_at(position)
 
   require 0 <= position < network.nodes.size and start < end
-  require merge.tracks(inputs, lengths, position) and merge.changed.is_empty()
+  require row.tracks(inputs, lengths, position) and row.changed.is_empty()
 
-  spec length = merge.blocks.length(merge.blocks.top())
-  claim merge.blocks.size() > 0 and is_longest(network.core, direction, lengths, position, length)
+  spec length = row.blocks.length(row.blocks.top())
+  claim row.blocks.size() > 0 and is_longest(network.core, direction, lengths, position, length)
   claim any slot in start..end { length_by(lengths, inputs, slot) == length }
 
   prove every slot in start..end { length_by(lengths, inputs, slot) <= length } by {
     block = block_of(inputs, position, slot)
-    top_is_best(merge.blocks, block)
+    top_is_best(row.blocks, block)
   }
 
   prove every slot in start..end {
@@ -140,18 +142,23 @@ proof fn best_block_is_longest(
 }
 
 // Once they've caught up, every position with many inputs has a ranking, and every ranking is true.
-pub proof fn about_merge(merges: Merges, inputs: Arcs, lengths: [Int], position: Int) {
-  require merges.tracks(inputs, lengths) and merges.is_caught_up()
-  require 0 <= position < merges.size() and merges.size() == inputs.rows()
-  require has_many(inputs, position) or merges.has_ranking(inputs, position)
-  claim merges.has_ranking(inputs, position) and merges.is_up_to_date(position)
-  claim are_ranked(merges.blocks(position), inputs, lengths, position)
+pub proof fn about_ranked_row(
+  ranked_rows: RankedRows,
+  inputs: Arcs,
+  lengths: [Int],
+  position: Int,
+) {
+  require ranked_rows.tracks(inputs, lengths) and ranked_rows.is_caught_up()
+  require 0 <= position < ranked_rows.size() and ranked_rows.size() == inputs.rows()
+  require has_many(inputs, position) or ranked_rows.has_ranking(inputs, position)
+  claim ranked_rows.has_ranking(inputs, position) and ranked_rows.is_up_to_date(position)
+  claim are_ranked(ranked_rows.blocks(position), inputs, lengths, position)
 }
 
 // Delays and lengths can change, if each route that this changes has been noted.
 pub proof fn still_tracks(
-  was: Merges,
-  now: Merges,
+  was: RankedRows,
+  now: RankedRows,
   direction: Direction,
   before: Network,
   after: Network,
@@ -171,22 +178,22 @@ pub proof fn still_tracks(
 
   claim now.tracks(inputs, lengths)
 
-  prove every position, merge in now.ranked { merge.tracks(inputs, lengths, position) } by {
+  prove every position, row in now.by_position { row.tracks(inputs, lengths, position) } by {
     prove every slot in inputs.start_at(position)..inputs.end_at(position) {
       length_by(lengths, inputs, slot) == length_by(earlier, old_inputs, slot)
-        or merge.changed.has(block_of(inputs, position, slot))
+        or row.changed.has(block_of(inputs, position, slot))
     } by {
       about_slot(before, direction, position, slot)
       about_slot(after, direction, position, slot)
     }
 
-    merge_still_tracks(was.ranked[position], merge, position, old_inputs, inputs, earlier, lengths)
+    row_still_tracks(was.by_position[position], row, position, old_inputs, inputs, earlier, lengths)
   }
 }
 
-proof fn merge_still_tracks(
-  was: Merge,
-  now: Merge,
+proof fn row_still_tracks(
+  was: RankedRow,
+  now: RankedRow,
   position: Int,
   old_inputs: Arcs,
   inputs: Arcs,
@@ -212,8 +219,8 @@ pub spec fn keeps_routes(inputs: Arcs, earlier: [Int], lengths: [Int], position:
 
 // The rows can change too, if each spot that this changes has been noted.
 pub proof fn still_tracks_rows(
-  was: Merges,
-  now: Merges,
+  was: RankedRows,
+  now: RankedRows,
   old_inputs: Arcs,
   inputs: Arcs,
   earlier: [Int],
@@ -238,10 +245,10 @@ pub proof fn still_tracks_rows(
     prove inputs.is_same_at(old_inputs, position, place) or has_spot(spots, position, place)
   }
 
-  prove every position, merge in now.ranked { merge.tracks(inputs, lengths, position) } by {
-    merge_tracks_its_row(
-      was.ranked[position],
-      merge,
+  prove every position, row in now.by_position { row.tracks(inputs, lengths, position) } by {
+    row_tracks_its_arcs(
+      was.by_position[position],
+      row,
       position,
       old_inputs,
       inputs,
@@ -251,9 +258,9 @@ pub proof fn still_tracks_rows(
   }
 }
 
-proof fn merge_tracks_its_row(
-  was: Merge,
-  now: Merge,
+proof fn row_tracks_its_arcs(
+  was: RankedRow,
+  now: RankedRow,
   position: Int,
   old_inputs: Arcs,
   inputs: Arcs,

@@ -8,7 +8,7 @@ import /tests/pair { Pair }
 import /tests/samples { Spread, draw, ladder }
 
 // Branches of two steps lead from the start to node 1, and most of them lead on to node 2 as well.
-// So the start, node 1 and node 2 are merges, or are just too narrow to be.
+// So the start, node 1 and node 2 have rows that are always ranked, or just too narrow.
 fn merging_plan(edit rng: Rng, spread: Spread, scale: Int) -> Plan {
   var plan = Plan { nodes: [Node { release: 0 }, Node {}, Node { deadline: 0 }] }
   plan.add_edge(1, 2, 0)
@@ -25,7 +25,7 @@ fn merging_plan(edit rng: Rng, spread: Spread, scale: Int) -> Plan {
   plan
 }
 
-test "merges agree with the plain version, after few changes and after many" {
+test "ranked rows agree with the plain version, after few changes and after many" {
   var rng = random.new(each(1, 2, 3))
   (spread, scale) = each((0, 1), (1, 1), (20, 1 << 33))
   plan = merging_plan(edit rng, spread, scale)
@@ -57,7 +57,7 @@ test "merges agree with the plain version, after few changes and after many" {
   pair.compare_paths(none, 20)
 }
 
-test "every path through a merge is listed, before any edit and after some" {
+test "every path through a ranked row is listed, before any edit and after some" {
   var rng = random.new(1), pair = Pair.new(merging_plan(edit rng, each(0, 1, 20), 1))
   edges = pair.fast.plan().edges.size
   pair.apply(List.filled_by(each(0, 20, edges), _ => Edit.delay(rng.below(edges), -1)))
@@ -68,16 +68,16 @@ fn expect_up_to_date(sweep: Sweep, network: Network) {
   inputs = network.inputs(sweep.direction)
   for position in 0..network.nodes.size {
     if not is_merge(inputs, position) { continue }
-    merge = sweep.merges.ranked[position]
-    fresh = Merge.new(inputs, sweep.lengths, position)
-    expect merge.blocks.count() == fresh.blocks.count()
+    row = sweep.ranked_rows.by_position[position]
+    fresh = RankedRow.new(inputs, sweep.lengths, position)
+    expect row.blocks.count() == fresh.blocks.count()
     for block in 0..fresh.blocks.count() {
-      expect merge.blocks.entry(block) == fresh.blocks.entry(block)
+      expect row.blocks.entry(block) == fresh.blocks.entry(block)
     }
   }
 }
 
-test "every merge is ranked from the start, and after edits that don't revisit it" {
+test "every very wide row is ranked from the start, and after edits that don't revisit it" {
   var rng = random.new(each(1, 2, 3)), network = Network.new(merging_plan(edit rng, 20, 1))
   var sweep = Sweep.new(network, each(Direction.all))
   expect_up_to_date(sweep, network)
@@ -158,11 +158,11 @@ test "a wide row is ranked while edits revisit it, and not once they've stopped"
       _ = sweep.settle(network, [])
     }
 
-    expect sweep.merges.ranked.size == wanted
+    expect sweep.ranked_rows.by_position.size == wanted
   }
 }
 
-test "a row is ranked while it's a merge, as it gains and loses edges" {
+test "a row is ranked while it's wide enough, as it gains and loses edges" {
   var rng = random.new(each(1, 2, 3))
   var network = Network.new(ladder(1, List.filled(each(1, min_wide), 0), 0, 0), :loose)
   var sweep = Sweep.new(network, each(Direction.all))
