@@ -18,9 +18,6 @@ const too_long = i32.min_value()
 // This is the edge in a slot that a loose row may grow into.
 const unused = u32.max_value()
 
-// A row with this many arcs is wide. A narrower one is about as quick to scan as to keep ranked.
-pub const min_wide = 128
-
 // An arc is known by its slot, which is its index in these lists.
 pub type Arcs {
   offsets: List<u32>,
@@ -116,10 +113,10 @@ pub inline fn Arcs.set_delay(
   }
 }
 
-// An index is worth its memory if wide rows have a good share of the links. An edit may have to
-// find an edge in each of a thousand such rows, and a search takes longer than all else that it
-// does.
-pub fn Arcs.needs_index(self, count: Size) -> Bool {
+// An index is worth its memory if rows with at least `min_wide` arcs have a good share of the
+// links. An edit may have to find an edge in each of a thousand such rows, and a search takes
+// longer than all else that it does.
+pub fn Arcs.needs_index(self, count: Size, min_wide: Size) -> Bool {
   proved require not @is_loose
 
   var wide = 0

@@ -19,10 +19,11 @@ test "each row has its arcs, with delays of any size" (drawn: List<(u8, Int)>) {
 }
 
 test "rows need an index if the wide ones have over a quarter of the links" {
+  min_wide = 128
   (size, count) = (each(min_wide - 1, min_wide), each(2 * min_wide, 4 * min_wide))
   var rows = Filling.new(:forward, [0, u32(size)])
   for edge in 0..size { rows.add(:forward, edge, Edge { from: 0, to: 1, delay: 0 }) }
-  expect rows.finish().needs_index(count) == ((size, count) == (min_wide, 2 * min_wide))
+  expect rows.finish().needs_index(count, min_wide) == ((size, count) == (min_wide, 2 * min_wide))
 }
 
 fn arcs_in(arcs: Arcs, row: Int) -> List<(Int, Int, Int)> {

@@ -1,6 +1,6 @@
 import ./bundles { min_strands }
-import ./ranked_rows { min_inputs }
 import ./plan { Node, Plan }
+import ./row_policy { min_always_ranked }
 import /tests/samples { ladder }
 
 fn all_lengths(plan: Plan, fork: Fork) -> List<Int> {
@@ -16,7 +16,7 @@ fn all_lengths(plan: Plan, fork: Fork) -> List<Int> {
 
 test "a fork gives each of its choices, longest first" {
   lengths = List.filled_by(
-    each(1, 2, 3, 15, 16, 17, 40, min_inputs - 1, min_inputs, min_inputs + 33),
+    each(1, 2, 3, 15, 16, 17, 40, min_always_ranked - 1, min_always_ranked, min_always_ranked + 33),
     at => at * 7 % 11,
   )
   wanted = lengths.sorted_by(length => -length)

@@ -23,6 +23,7 @@ import ./plan {
   removed_edge, removed_node,
 }
 import ./proposal { Patch }
+import ./row_policy { min_ranked }
 import ./seating {
   Seat, are_inverses, are_seated, bundled, is_sound, is_sound_bundle, place_nodes, seat_in,
   seat_strands,
@@ -123,8 +124,13 @@ fn lay_out(
     outputs.loosen(plan.edges.size, proof_only(core.edges), :backward)
   } else {
     links = plan.edges.size + 2 * bundles.size
-    if inputs.needs_index(links) { inputs.index(links, proof_only(core.edges), :forward) }
-    if outputs.needs_index(links) { outputs.index(links, proof_only(core.edges), :backward) }
+    if inputs.needs_index(links, min_ranked) {
+      inputs.index(links, proof_only(core.edges), :forward)
+    }
+
+    if outputs.needs_index(links, min_ranked) {
+      outputs.index(links, proof_only(core.edges), :backward)
+    }
   }
 
   lineup = Lineup.new(nodes.size)

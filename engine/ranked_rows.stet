@@ -3,41 +3,19 @@
 //
 // A ranked row is cut into blocks, which are ranked by their longest routes. Only the blocks in
 // which a route has changed are read again. Between edits, every ranking is up to date.
+// row_policy.stet says which rows are ranked.
 
 part proofs/ranked_rows
 
-import ./arcs { Arcs, Spot, has_spot, min_wide }
+import ./arcs { Arcs, Spot, has_spot }
 import ./network { Network, about_order, about_row, about_slot, is_int, link_has_a_slot }
 import ./ranking { Ranking, top_is_best }
+import ./row_policy { min_ranked, must_be_ranked, policy_for }
 import ./sweep { Move, about_inputs, best_slot_is_longest, is_safe, length_by }
 import ./trials { Trials }
 import ./walks { Direction, arrival, is_longest, source_of, target_of }
 
-// Fewer inputs than this take only microseconds to scan, and always ranking them slows a dense
-// plan.
-pub const min_inputs = 4096
-
 pub const block_size = 32
-
-inline fn is_merge(inputs: Arcs, position: Int) -> Bool {
-  proved require 0 <= position < inputs.rows()
-  claim result == has_many(inputs, position)
-  claim never panics
-
-  inputs.end(position) - inputs.start(position) >= threshold(inputs)
-}
-
-inline fn is_wide(inputs: Arcs, position: Int) -> Bool {
-  proved require 0 <= position < inputs.rows()
-  claim never panics
-
-  inputs.end(position) - inputs.start(position) >= min_wide
-}
-
-// A loose network has no bundles, so there a stage of parallel jobs relies on being ranked here.
-inline fn threshold(inputs: Arcs) -> Int {
-  if inputs.is_loose { min_wide } else { min_inputs }
-}
 
 // `changed` has the blocks whose places in the ranking may be wrong, and may repeat them. If the
 // row has grown or shrunk, it also has those that are new or gone.
@@ -111,7 +89,7 @@ pub fn RankedRows.new(inputs: Arcs, size: Size) -> RankedRows {
 
   var behind = List<Int>()
   for position in 0..size {
-    if is_merge(inputs, position) { behind.push(position) }
+    if policy_for(inputs, position) is :always_ranked { behind.push(position) }
   }
 
   RankedRows {
@@ -137,19 +115,27 @@ pub inline fn RankedRows.has_ranking(self, inputs: Arcs, position: Int) -> Bool 
   proved require 0 <= position < inputs.rows()
   claim never panics
 
-  is_wide(inputs, position) and @by_position.has(position)
+  policy_for(inputs, position) is not :scanned and @by_position.has(position)
 }
 
-// Counts a revisit of a position, and says whether to use a ranking for it, and not scan its row.
-pub inline fn RankedRows.should_rank(edit self, inputs: Arcs, position: Int) -> Bool {
+// How a revisit finds the longest route in a row.
+pub type Reading = by_scan | by_ranking
+
+// Counts a revisit of a position toward its row's trial, if it has one, and says how to read it.
+pub inline fn RankedRows.begin_revisit(edit self, inputs: Arcs, position: Int) -> Reading {
   proved require 0 <= position < inputs.rows()
   claim identical(self, RankedRows { ..old self, trials: @trials })
-  claim if result { inputs.size_at(position) > 0 }
+  claim if result is :by_ranking { inputs.size_at(position) > 0 }
   claim never panics
 
-  if not is_wide(inputs, position) { return false }
-  size = inputs.end(position) - inputs.start(position)
-  is_merge(inputs, position) or @trials.count_revisit(position, u32(size))
+  match policy_for(inputs, position) {
+    :scanned => :by_scan
+    :always_ranked => :by_ranking
+    :on_trial => {
+      size = inputs.end(position) - inputs.start(position)
+      if @trials.count_revisit(position, u32(size)) { :by_ranking } else { :by_scan }
+    }
+  }
 }
 
 // Counts the scans of an edit that has made these moves.
@@ -205,17 +191,17 @@ pub fn RankedRows.catch_up(edit self, network: Network, direction: Direction, le
     decreases @behind.size
 
     inputs = network.inputs(direction)
-    if is_merge(inputs, position) or @has_ranking(inputs, position) {
+    if policy_for(inputs, position) is :always_ranked or @has_ranking(inputs, position) {
       _ = @longest(network, direction, lengths, position)
     } else {
-      @forget(position)
+      @drop_ranking(position)
     }
 
     _ = @behind.pop()
   }
 }
 
-inline fn RankedRows.forget(edit self, position: Int) {
+inline fn RankedRows.drop_ranking(edit self, position: Int) {
   _ = @by_position.swap_remove(position)
   @is_in_map[position] = false
 }
@@ -245,7 +231,7 @@ pub fn RankedRows.note_link(
   inputs = network.inputs(direction)
   proof link_has_a_slot(network, direction, link)
   proof about_order(network, direction, position)
-  @note_block(position, (inputs.find(position, link) - inputs.start(position)) / block_size)
+  @note_block_or_drop(position, (inputs.find(position, link) - inputs.start(position)) / block_size)
 }
 
 // Notes that a row has gained, lost or changed an arc. That may change whether it has to be ranked.
@@ -254,13 +240,15 @@ pub fn RankedRows.note_spot(edit self, inputs: Arcs, spot: Spot) {
   claim @only_noted_since(old self) and @knows_of(inputs, spot)
 
   if @by_position.has(spot.position) {
-    @note_block(spot.position, spot.place / block_size)
-  } else if is_merge(inputs, spot.position) {
+    @note_block_or_drop(spot.position, spot.place / block_size)
+  } else if policy_for(inputs, spot.position) is :always_ranked {
     @behind.push(spot.position)
   }
 }
 
-inline fn RankedRows.note_block(edit self, position: Int, block: Int) {
+// Notes that a block has to be read again, or drops the row's ranking if that's cheaper. If the row
+// has to be ranked, `catch_up` then ranks it afresh.
+inline fn RankedRows.note_block_or_drop(edit self, position: Int, block: Int) {
   claim @only_noted_since(old self) and @will_read_block(position, block)
   claim never panics
 
@@ -268,8 +256,10 @@ inline fn RankedRows.note_block(edit self, position: Int, block: Int) {
   if row.changed.is_empty() { @behind.push(position) }
 
   // By now it's quicker to read the whole row than to go on finding the blocks that change.
-  if row.changed.size >= row.blocks.count() { return @forget(position) }
-  if @trials.count_change(position) { return @forget(position) }
+  if row.changed.size >= row.blocks.count() { return @drop_ranking(position) }
+
+  // A trial ends when following changes has cost more than it saved.
+  if @trials.count_change(position) { return @drop_ranking(position) }
   row.changed.push(block)
 }
 

@@ -1,6 +1,7 @@
 import critpath { Edit, Node, Plan, Revision, Schedule }
 import random { Rng }
 import ./proposal { Proposal }
+import ./row_policy { min_always_ranked }
 import ./shifts { find_rearrangement }
 import ./sweep { Sweep }
 import ./trials { patience }
@@ -12,7 +13,7 @@ import /tests/samples { Spread, draw, ladder }
 fn merging_plan(edit rng: Rng, spread: Spread, scale: Int) -> Plan {
   var plan = Plan { nodes: [Node { release: 0 }, Node {}, Node { deadline: 0 }] }
   plan.add_edge(1, 2, 0)
-  for _ in 0..min_inputs - 2 + rng.below(2 * block_size) {
+  for _ in 0..min_always_ranked - 2 + rng.below(2 * block_size) {
     (first, second) = (plan.add_node(), plan.add_node())
     plan.add_edge(0, first, 0)
     plan.add_edge(first, second, 0)
@@ -67,7 +68,7 @@ test "every path through a ranked row is listed, before any edit and after some"
 fn expect_up_to_date(sweep: Sweep, network: Network) {
   inputs = network.inputs(sweep.direction)
   for position in 0..network.nodes.size {
-    if not is_merge(inputs, position) { continue }
+    if policy_for(inputs, position) is not :always_ranked { continue }
     row = sweep.ranked_rows.by_position[position]
     fresh = RankedRow.new(inputs, sweep.lengths, position)
     expect row.blocks.count() == fresh.blocks.count()
@@ -108,7 +109,7 @@ fn wide_plan(starts: Size) -> Plan {
 
 test "wide rows agree with the plain version as their trials begin and end" {
   var rng = random.new(each(1, 2, 3))
-  starts = each(min_wide, 5 * min_wide + 1)
+  starts = each(min_ranked, 5 * min_ranked + 1)
   var pair = Pair.new(wide_plan(starts))
   for _ in 0..12 {
     for _ in 0..rng.below(3 * patience) {
@@ -136,7 +137,7 @@ test "wide rows agree with the plain version as their trials begin and end" {
 }
 
 test "a trial doesn't change the order of tied paths" {
-  var rng = random.new(each(1, 2, 3)), plan = wide_plan(4 * min_wide)
+  var rng = random.new(each(1, 2, 3)), plan = wide_plan(4 * min_ranked)
   for edit edge in plan.edges { edge.delay = draw(edit rng, 1) }
 
   var schedule = Schedule.new(plan)
@@ -149,7 +150,7 @@ test "a trial doesn't change the order of tied paths" {
 }
 
 test "a wide row is ranked while edits revisit it, and not once they've stopped" {
-  var network = Network.new(wide_plan(4 * min_wide)), sweep = Sweep.new(network, :forward)
+  var network = Network.new(wide_plan(4 * min_ranked)), sweep = Sweep.new(network, :forward)
   for (step, wanted) in [(1, 3), (-1, 0), (1, 3)] {
     for round in 1..=20 * patience {
       start = if step > 0 { 0 } else { 1 }
@@ -164,7 +165,7 @@ test "a wide row is ranked while edits revisit it, and not once they've stopped"
 
 test "a row is ranked while it's wide enough, as it gains and loses edges" {
   var rng = random.new(each(1, 2, 3))
-  var network = Network.new(ladder(1, List.filled(each(1, min_wide), 0), 0, 0), :loose)
+  var network = Network.new(ladder(1, List.filled(each(1, min_ranked), 0), 0, 0), :loose)
   var sweep = Sweep.new(network, each(Direction.all))
   for _ in 0..60 {
     // Edge 0 always stays.

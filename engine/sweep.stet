@@ -148,10 +148,9 @@ inline fn Sweep.revisit(edit self, network: Network, inputs: Arcs, position: Int
   claim @lengths == (old @lengths).with_item_at(position, result) and @tracks(network)
   claim never panics
 
-  length = if @ranked_rows.should_rank(inputs, position) {
-    @ranked_rows.longest(network, @direction, @lengths, position)
-  } else {
-    @recalculate(network, inputs, position).0
+  length = match @ranked_rows.begin_revisit(inputs, position) {
+    :by_ranking => @ranked_rows.longest(network, @direction, @lengths, position)
+    :by_scan => @recalculate(network, inputs, position).0
   }
 
   spec ranked_rows = @ranked_rows

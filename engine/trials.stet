@@ -1,4 +1,4 @@
-// Decides which rows are worth ranking, of those that don't have to be.
+// Decides which rows are worth ranking, of those that row_policy.stet puts on trial.
 //
 // A ranking saves scanning the row at each revisit, but has to follow every change to a route, even
 // one that can't matter. Either can cost a hundred times the other, depending on the edits. So a

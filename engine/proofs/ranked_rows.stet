@@ -2,10 +2,6 @@
 
 part of ranked_rows
 
-pub spec fn has_many(inputs: Arcs, position: Int) -> Bool {
-  inputs.end_at(position) - inputs.start_at(position) >= threshold(inputs)
-}
-
 pub spec fn can_read(inputs: Arcs, lengths: [Int], position: Int) -> Bool {
   0 <= position < inputs.rows()
     and inputs.start_at(position) <= inputs.end_at(position) <= inputs.slots()
@@ -61,7 +57,7 @@ spec fn RankedRows.has(self, position: Int) -> Bool {
 }
 
 pub spec fn RankedRows.has_all(self, inputs: Arcs) -> Bool {
-  every position in 0..@size() { @has(position) or not has_many(inputs, position) }
+  every position in 0..@size() { @has(position) or not must_be_ranked(inputs, position) }
 }
 
 pub spec fn RankedRows.tracks(self, inputs: Arcs, lengths: [Int]) -> Bool {
@@ -90,7 +86,7 @@ pub spec fn RankedRows.will_read_block(self, position: Int, block: Int) -> Bool 
 
 pub spec fn RankedRows.knows_of(self, inputs: Arcs, spot: Spot) -> Bool {
   @will_read_block(spot.position, spot.place / block_size)
-    and (@has(spot.position) or not has_many(inputs, spot.position))
+    and (@has(spot.position) or not must_be_ranked(inputs, spot.position))
 }
 
 spec fn RankedRow.only_noted_since(self, was: RankedRow) -> Bool {
@@ -141,7 +137,7 @@ proof fn best_block_is_longest(
   }
 }
 
-// Once they've caught up, every position with many inputs has a ranking, and every ranking is true.
+// Once they've caught up, every row that must be ranked has a ranking, and every ranking is true.
 pub proof fn about_ranked_row(
   ranked_rows: RankedRows,
   inputs: Arcs,
@@ -150,7 +146,7 @@ pub proof fn about_ranked_row(
 ) {
   require ranked_rows.tracks(inputs, lengths) and ranked_rows.is_caught_up()
   require 0 <= position < ranked_rows.size() and ranked_rows.size() == inputs.rows()
-  require has_many(inputs, position) or ranked_rows.has_ranking(inputs, position)
+  require must_be_ranked(inputs, position) or ranked_rows.has_ranking(inputs, position)
   claim ranked_rows.has_ranking(inputs, position) and ranked_rows.is_up_to_date(position)
   claim are_ranked(ranked_rows.blocks(position), inputs, lengths, position)
 }
@@ -240,8 +236,10 @@ pub proof fn still_tracks_rows(
   require every position in 0..now.size() { inputs.size_at(position) >= 0 }
   claim now.tracks(inputs, lengths)
 
-  prove every position in 0..now.size() { now.has(position) or not has_many(inputs, position) } by {
-    place = min_wide - 1
+  prove every position in 0..now.size() {
+    now.has(position) or not must_be_ranked(inputs, position)
+  } by {
+    place = min_ranked - 1
     prove inputs.is_same_at(old_inputs, position, place) or has_spot(spots, position, place)
   }
 
