@@ -1,5 +1,5 @@
 import ./network { count_degrees }
-import /tests/samples { ladder }
+import /tests/helpers { ladder }
 
 // Nodes 0 and 1, with these many edges and jobs between them. The later ones are longer.
 fn stage(edges: Size, jobs: Size) -> Plan {

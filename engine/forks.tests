@@ -1,7 +1,7 @@
 import ./bundles { min_strands }
 import ./plan { Node, Plan }
 import ./row_policy { min_always_ranked }
-import /tests/samples { ladder }
+import /tests/helpers { ladder }
 
 fn all_lengths(plan: Plan, fork: Fork) -> List<Int> {
   timing = Timing.new(plan)

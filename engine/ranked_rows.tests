@@ -5,8 +5,9 @@ import ./row_policy { min_always_ranked }
 import ./shifts { find_rearrangement }
 import ./sweep { Sweep }
 import ./trials { patience }
+import /tests/helpers { ladder }
 import /tests/pair { Pair }
-import /tests/samples { Spread, draw, ladder }
+import /tests/samples { Spread, draw }
 
 // Branches of two steps lead from the start to node 1, and most of them lead on to node 2 as well.
 // So the start, node 1 and node 2 have rows that are always ranked, or just too narrow.

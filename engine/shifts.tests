@@ -2,8 +2,9 @@ import random
 import ./network { Network }
 import ./plan { Node }
 import ./revision { Revision }
+import /tests/helpers { ladder }
 import /tests/model
-import /tests/samples { Spread, ladder, random_plan, random_revisions }
+import /tests/samples { Spread, random_plan, random_revisions }
 
 test "the shifts put every edge in order, unless there's a loop" (seed: u64, spread: Spread) {
   var rng = random.new(seed)

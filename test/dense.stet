@@ -1,8 +1,9 @@
 // Series of edits in plans where each of many tasks leads to each of many finishes.
 
-import critpath { Change, Edit, Node, Plan, Schedule, Times }
+import critpath { Change, Edit, Node, Plan, Schedule }
 import random { Rng }
-import ./reshaping { confirm, tightest, timed }
+import ./tools/series { tightest, timed }
+import /tests/helpers { at, confirm }
 
 // This leaves room for a busy machine. To scan each finish's edges at each edit takes 20s or more.
 const time_limit = 12s
@@ -17,8 +18,6 @@ fn all_to_all(releases: [Int], deadlines: [Int]) -> Plan {
 
   plan
 }
-
-fn at(earliest: Int, latest: Int) -> Times { Times { earliest, latest } }
 
 fn tied_tasks(tasks: Size, finishes: Size) {
   var schedule = Schedule.new(all_to_all(List.filled(tasks, 0), List.filled(finishes, 10)))

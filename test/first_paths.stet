@@ -3,6 +3,7 @@
 
 import critpath { Edit, Node, Paths, Plan, Schedule }
 import random { Rng }
+import /tests/helpers { confirm }
 
 const narrow = 1000
 const wide = 100_000
@@ -22,8 +23,6 @@ type Delays = equal | few_values | all_different
 type History = no_edit | one_edit | new_delays | shorter_delays | later_starts
 
 data Case { shape: Shape, steps: Steps, delays: Delays }
-
-data TooSlow { cases: List<Text> }
 
 const hub = 0
 const far_hub = 1
@@ -137,5 +136,5 @@ fn main() {
     }
   }
 
-  if not cases.is_empty() { fail TooSlow { cases } }
+  confirm(cases.is_empty(), "too slow: {cases}")
 }

@@ -3,14 +3,9 @@
 
 import critpath { Node, Plan, Revision, Schedule, Times }
 import random
+import /tests/helpers { Failure, confirm }
 
 const node_count = 1_000_000
-
-data Mismatch { what: Text }
-
-fn confirm(holds: Bool, what: Str) {
-  if not holds { fail Mismatch { what } }
-}
 
 // A circuit of 100 layers. Each node is fed by three of those nearby in the layer before.
 fn layers(edit rng: random.Rng) -> Plan {
@@ -60,7 +55,7 @@ fn try_tuning(edit schedule: Schedule, edit rng: random.Rng, count: Int) {
   var worst = Int.min_value()
   start = Clock.monotonic()
   for _ in 0..count {
-    path = schedule.paths().first() else fail Mismatch { what: "a critical path" }
+    path = schedule.paths().first() else fail Failure { what: "a critical path" }
     confirm(path.slack >= worst and path.slack == schedule.slack(path.nodes[0]), "the worst slack")
     worst = path.slack
     edge = path.edges[rng.below(path.edges.size)]
@@ -98,12 +93,12 @@ fn try_paths(schedule: Schedule, node: Int, count: Int) {
   var spent = 0s
   for _ in 0..count {
     start = Clock.monotonic()
-    path = paths.next() else fail Mismatch { what: "the number of paths" }
+    path = paths.next() else fail Failure { what: "the number of paths" }
     spent += Clock.monotonic() - start
 
-    release = plan.nodes[path.nodes[0]].release else fail Mismatch { what: "a path's start" }
+    release = plan.nodes[path.nodes[0]].release else fail Failure { what: "a path's start" }
     deadline = plan.nodes[path.nodes[path.edges.size]].deadline
-      else fail Mismatch { what: "a path's end" }
+      else fail Failure { what: "a path's end" }
     confirm(
       path.slack == deadline - release - path.edges.sum(edge => plan.edges[edge].delay),
       "a slack",

@@ -1,7 +1,8 @@
 // A batch that only sets numbers shouldn't slow later edits, even if it's given to `revise`.
 
 import critpath { Node, Plan, Schedule }
-import ./reshaping { confirm, tightest, timed }
+import ./tools/series { tightest, timed }
+import /tests/helpers { confirm }
 
 const edges = 200_000
 

@@ -1,40 +1,12 @@
 // Long series of edits that add and remove nodes and edges, each of which affects only a few nodes.
 
-import critpath { Change, Effect, Node, Path, Plan, Problem, Revision, Schedule, Times }
+import critpath { Change, Effect, Node, Plan, Problem, Revision, Schedule, Times }
 import random { Rng }
+import ./tools/series { add_buffer, confirm_fresh, nodes_of, tightest, timed }
 import /bench/plans { circuit, pipeline }
-
-// This leaves room for a busy machine. To read the whole plan at each edit takes minutes or more.
-const time_limit = 30s
+import /tests/helpers { Failure, confirm, ladder }
 
 const tasks = 200_000
-
-pub data Failure { what: Text }
-
-pub fn confirm(holds: Bool, what: Str) {
-  if not holds { fail Failure { what } }
-}
-
-pub fn timed<E>(name: Str, rounds: Int, do_round: fn(Int) fails E, limit: Duration = time_limit) {
-  start = Clock.monotonic()
-  for round in 0..rounds {
-    do_round(round)
-    confirm(Clock.monotonic() - start < limit, "{name} is too slow")
-  }
-
-  Console.print("{name}: {(Clock.monotonic() - start) / rounds} each")
-}
-
-pub fn tightest(schedule: Schedule) -> Path { schedule.paths().first() else panic("it has a path") }
-
-pub fn nodes_of(effects: [Effect]) -> List<Int> { effects.map(effect => effect.node()) }
-
-pub fn confirm_fresh(schedule: Schedule) {
-  fresh = Schedule.new(schedule.plan())
-  for node in 0..fresh.next_node() {
-    confirm(not fresh.has_node(node) or fresh.times(node) == schedule.times(node), "the times")
-  }
-}
 
 // Node 0 is the finish. Task i is node i + 1, and has edge i.
 fn grow_and_shrink() {
@@ -57,18 +29,6 @@ fn grow_and_shrink() {
     effects = schedule.remove_node(path.nodes[0])
     confirm(nodes_of(effects) == [path.nodes[0], 0], "round {round}'s report")
   })
-}
-
-// Replaces an edge by a new node and two edges, which moves no other node.
-pub fn add_buffer(edit schedule: Schedule, number: Int) {
-  (edge, buffer) = (schedule.plan().edges[number], schedule.next_node())
-  effects = schedule.revise([
-    :remove_edge(number),
-    :add_node(Node {}),
-    :add_edge(edge.from, buffer, edge.delay / 3),
-    :add_edge(buffer, edge.to, edge.delay - edge.delay / 3),
-  ])
-  confirm(effects == [:added(buffer, schedule.times(buffer))], "a buffer's report")
 }
 
 fn add_buffers(name: Str, edit schedule: Schedule, edit rng: Rng) {
@@ -145,11 +105,7 @@ fn grow_a_chain() {
 }
 
 fn extend_a_chain(size: Size) {
-  var plan = Plan { nodes: [Node { release: 0 }] }
-  for node in 1..size { plan.add_edge(node - 1, plan.add_node(), 1) }
-  plan.nodes[size - 1].deadline = size
-
-  var schedule = Schedule.new(plan)
+  var schedule = Schedule.new(ladder(size - 1, [1], release: 0, deadline: size))
   timed("extending a chain of {size}", tasks, round => {
     node = size + round
     effects = schedule.revise([
@@ -201,9 +157,7 @@ fn rewire_an_hourglass(edit rng: Rng) {
 
 // A step is put between a task that stood alone and a long chain, on one side of it or the other.
 fn join_tasks_to_a_chain() {
-  var plan = Plan { nodes: [Node { release: 0 }] }
-  for node in 1..tasks { plan.add_edge(node - 1, plan.add_node(), 0) }
-  plan.add_edge(tasks - 1, plan.add_node(deadline: 0), 0)
+  var plan = ladder(tasks, [0], release: 0, deadline: 0)
   for _ in 0..tasks { _ = plan.add_node(release: 0, deadline: 0) }
 
   var schedule = Schedule.new(plan)

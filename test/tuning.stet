@@ -1,6 +1,7 @@
 // Asks for the tightest path, shortens it and asks again, 200,000 times, where 200,000 tasks meet.
 
 import critpath { Edit, Node, Path, Paths, Plan, Schedule }
+import /tests/helpers { confirm }
 
 const tasks = 200_000
 const deadline = 400_000
@@ -9,12 +10,6 @@ const deadline = 400_000
 const time_limit = 10s
 
 type Case = distinct | tied | ten_paths | mirrored | after_a_batch | many_ends
-
-data Failure { what: Text }
-
-fn confirm(holds: Bool, what: Str) {
-  if not holds { fail Failure { what } }
-}
 
 // Node 0 is where the tasks meet. A task's number is that of its edge.
 fn plan_for(case: Case) -> Plan {

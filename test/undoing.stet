@@ -2,14 +2,11 @@
 
 import critpath { Change, Effect, Node, Plan, Schedule }
 import random { Rng }
-import ./reshaping { add_buffer, confirm, confirm_fresh, nodes_of, tightest, timed }
+import ./tools/series { add_buffer, confirm_fresh, nodes_of, tightest, timed }
 import /bench/plans { circuit, pipeline }
+import /tests/helpers { confirm, ladder, undo }
 
 const tasks = 200_000
-
-fn undo(edit schedule: Schedule) -> List<Effect> {
-  schedule.undo() else panic("there's an edit to take back")
-}
 
 fn gives_back(effects: [Effect], changes: [Change]) -> Bool {
   effects.size == changes.size and every at, change in changes {
@@ -81,9 +78,7 @@ fn try_buffers(name: Str, take plan: Plan, edit rng: Rng) {
 // A side job leads into a long chain near its start, and is tried at the far end instead. So each
 // edit and each taking back has to change the order of the nodes.
 fn try_moving_a_job() {
-  var plan = Plan { nodes: [Node { release: 0 }] }
-  for node in 1..tasks { plan.add_edge(node - 1, plan.add_node(), 0) }
-  plan.add_edge(tasks - 1, plan.add_node(deadline: 0), 0)
+  var plan = ladder(tasks, [0], release: 0, deadline: 0)
   (job, step) = (plan.add_node(release: 0), plan.add_node())
   plan.add_edge(job, step, 0)
   plan.add_edge(step, 1, 0)

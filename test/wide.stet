@@ -4,6 +4,7 @@
 
 import critpath { Edit, Plan, Schedule }
 import random { Rng }
+import /tests/helpers { confirm }
 
 const width = 100_000
 
@@ -19,8 +20,6 @@ type Side = near | far
 
 // What the edits do to the branches. The last takes each ahead of all the others in turn.
 type Trend = break_ties | break_ties_at_random | shorten_the_longest | overtake
-
-data TooSlow { cases: List<Text> }
 
 // A branch has three edges, whose numbers begin at three times its own. Only the middle one has a
 // delay at first. Nodes 0 and 1 are where the branches split and join.
@@ -87,5 +86,5 @@ fn main() {
     }
   }
 
-  if not cases.is_empty() { fail TooSlow { cases } }
+  confirm(cases.is_empty(), "too slow: {cases}")
 }

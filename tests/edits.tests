@@ -1,7 +1,8 @@
 import critpath { Edit, Problem, Schedule }
 import random
+import ./helpers { ladder }
 import ./model
-import ./samples { Spread, diamond, ladder, random_edits, random_plan, times_of }
+import ./samples { Spread, diamond, random_edits, random_plan, times_of }
 
 test "a shorter delay hands the lead to the other route" {
   var schedule = Schedule.new(diamond())

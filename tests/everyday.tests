@@ -2,7 +2,8 @@
 // report and the words of each refusal.
 
 import critpath { Change, Effect, Node, Problem, Revision, Schedule }
-import ./shapes { at, moved_to, opening }
+import ./helpers { at }
+import ./shapes { moved_to, opening }
 
 // Each path's edges and its slack.
 fn paths_through(schedule: Schedule, node: Int) -> List<(List<Int>, Int)> {

@@ -1,13 +1,8 @@
 // Runs the package and its plain version side by side, and fails if their answers differ.
 
 import critpath { Change, Edit, Path, Plan, Schedule }
+import ./helpers { confirm }
 import ./plain/schedule as plain
-
-pub data Mismatch { what: Text }
-
-fn confirm(holds: Bool, what: Str) {
-  if not holds { fail Mismatch { what } }
-}
 
 pub type Pair { pub readonly fast: Schedule, slow: plain.Schedule }
 

@@ -1,7 +1,8 @@
 import critpath { Node, Path, Plan, Schedule }
 import random
+import ./helpers { ladder }
 import ./model
-import ./samples { Spread, diamond, ladder, random_edits, random_plan }
+import ./samples { Spread, diamond, random_edits, random_plan }
 
 test "paths are listed from least slack to most" {
   schedule = Schedule.new(diamond())

@@ -1,7 +1,8 @@
 import critpath { Node, Path, Plan, Problem, Schedule, removed_edge, removed_node }
 import random
+import ./helpers { at }
 import ./samples { Spread, crowded_plan, diamond, with_gaps }
-import ./shapes { at, opening }
+import ./shapes { opening }
 
 // The diamond without node 1 and its edges, which are 0 and 2.
 fn half_diamond() -> Plan {

@@ -196,18 +196,6 @@ fn random_revision(edit rng: random.Rng, plan: Plan, spread: Spread) -> Revision
   }
 }
 
-// A row of nodes from 0 to `steps`, with an edge of each of these delays from each to the next.
-pub fn ladder(steps: Size, delays: [Int], release: Int, deadline: Int) -> Plan {
-  var plan = Plan { nodes: List.filled(steps + 1, Node {}) }
-  plan.nodes[0].release = release
-  plan.nodes[steps].deadline = deadline
-  for node in 0..steps {
-    for delay in delays { plan.add_edge(node, node + 1, delay) }
-  }
-
-  plan
-}
-
 pub fn times_of(schedule: Schedule) -> List<Times> {
   List.filled_by(schedule.plan().nodes.size, node => schedule.times(node))
 }

@@ -1,6 +1,7 @@
 // Worked examples of adding and removing nodes and edges, which all begin with the same plan.
 
 import critpath { Change, Effect, Node, Path, Plan, Problem, Revision, Schedule, Times }
+import ./helpers { at }
 
 pub fn opening() -> Schedule {
   var plan = Plan { nodes: [Node { release: 0 }, Node {}, Node {}, Node {}, Node { deadline: 60 }] }
@@ -10,8 +11,6 @@ pub fn opening() -> Schedule {
 
   Schedule.new(plan)
 }
-
-pub fn at(earliest: Int, latest: Int) -> Times { Times { earliest, latest } }
 
 pub const first_times: List<Times> = [at(0, 5), at(20, 25), at(50, 55), at(35, 50), at(55, 60)]
 

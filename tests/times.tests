@@ -1,7 +1,8 @@
 import critpath { Node, Plan, Schedule, Times }
 import random
+import ./helpers { ladder }
 import ./model
-import ./samples { Spread, diamond, ladder, random_plan, times_of }
+import ./samples { Spread, diamond, random_plan, times_of }
 
 test "the longer route decides the times where two meet" {
   schedule = Schedule.new(diamond())

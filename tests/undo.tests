@@ -1,18 +1,15 @@
 import critpath { Change, Effect, Node, Path, Plan, Problem, Revision, Schedule, Times }
 import random
+import ./helpers { at, undo }
 import ./model
 import ./revisions { expect_answers_of, expect_fresh_effects, expect_report_of, revise_both }
 import ./samples {
   Spread, crowded_plan, random_edits, random_plan, random_revisions, times_of, wide_plan,
 }
-import ./shapes { at, first_times, opening, slacks }
+import ./shapes { first_times, opening, slacks }
 
 fn moved_back(node: Int, before: Times) -> Effect {
   :changed(Change { node, before, after: first_times[node] })
-}
-
-fn undo(edit schedule: Schedule) -> List<Effect> {
-  schedule.undo() else panic("there's an edit to take back")
 }
 
 test "one step" {
