@@ -96,7 +96,7 @@ test "every very wide row is ranked from the start, and after edits that don't r
 }
 
 // Each of the first nodes is a start, and leads to each of three ends.
-fn wide_plan(starts: Size) -> Plan {
+fn plan_with_three_ends(starts: Size) -> Plan {
   var plan = Plan {
     nodes: List.filled(starts, Node { release: 0 }) + List.filled(3, Node { deadline: 0 }),
   }
@@ -111,7 +111,7 @@ fn wide_plan(starts: Size) -> Plan {
 test "wide rows agree with the plain version as their trials begin and end" {
   var rng = random.new(each(1, 2, 3))
   starts = each(min_ranked, 5 * min_ranked + 1)
-  var pair = Pair.new(wide_plan(starts))
+  var pair = Pair.new(plan_with_three_ends(starts))
   for _ in 0..12 {
     for _ in 0..rng.below(3 * patience) {
       path = try pair.fast.paths().first()
@@ -138,7 +138,7 @@ test "wide rows agree with the plain version as their trials begin and end" {
 }
 
 test "a trial doesn't change the order of tied paths" {
-  var rng = random.new(each(1, 2, 3)), plan = wide_plan(4 * min_ranked)
+  var rng = random.new(each(1, 2, 3)), plan = plan_with_three_ends(4 * min_ranked)
   for edit edge in plan.edges { edge.delay = draw(edit rng, 1) }
 
   var schedule = Schedule.new(plan)
@@ -151,7 +151,8 @@ test "a trial doesn't change the order of tied paths" {
 }
 
 test "a wide row is ranked while edits revisit it, and not once they've stopped" {
-  var network = Network.new(wide_plan(4 * min_ranked)), sweep = Sweep.new(network, :forward)
+  var network = Network.new(plan_with_three_ends(4 * min_ranked))
+  var sweep = Sweep.new(network, :forward)
   for (step, wanted) in [(1, 3), (-1, 0), (1, 3)] {
     for round in 1..=20 * patience {
       start = if step > 0 { 0 } else { 1 }

@@ -3,7 +3,7 @@
 
 import critpath { Change, Effect, Node, Problem, Revision, Schedule }
 import ./helpers { at }
-import ./shapes { moved_to, opening }
+import ./opening { moved_to, opening }
 
 // Each path's edges and its slack.
 fn paths_through(schedule: Schedule, node: Int) -> List<(List<Int>, Int)> {

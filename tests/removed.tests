@@ -1,8 +1,8 @@
 import critpath { Node, Path, Plan, Problem, Schedule, removed_edge, removed_node }
 import random
 import ./helpers { at }
+import ./opening { opening }
 import ./samples { Spread, crowded_plan, diamond, with_gaps }
-import ./shapes { opening }
 
 // The diamond without node 1 and its edges, which are 0 and 2.
 fn half_diamond() -> Plan {

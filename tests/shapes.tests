@@ -1,24 +1,8 @@
 // Worked examples of adding and removing nodes and edges, which all begin with the same plan.
 
-import critpath { Change, Effect, Node, Path, Plan, Problem, Revision, Schedule, Times }
+import critpath { Change, Effect, Node, Path, Problem, Revision, Schedule }
 import ./helpers { at }
-
-pub fn opening() -> Schedule {
-  var plan = Plan { nodes: [Node { release: 0 }, Node {}, Node {}, Node {}, Node { deadline: 60 }] }
-  for (from, to, delay) in [(0, 1, 20), (1, 2, 30), (0, 3, 35), (2, 4, 5), (3, 4, 10)] {
-    plan.add_edge(from, to, delay)
-  }
-
-  Schedule.new(plan)
-}
-
-pub const first_times: List<Times> = [at(0, 5), at(20, 25), at(50, 55), at(35, 50), at(55, 60)]
-
-pub fn moved_to(node: Int, after: Times) -> Effect {
-  :changed(Change { node, before: first_times[node], after })
-}
-
-pub fn slacks(schedule: Schedule) -> List<Int> { schedule.paths().map(path => path.slack) }
+import ./opening { first_times, moved_to, opening, slacks }
 
 test "a new dependency" {
   var schedule = opening()

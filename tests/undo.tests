@@ -1,15 +1,11 @@
-import critpath { Change, Effect, Node, Path, Plan, Problem, Revision, Schedule, Times }
+import critpath { Change, Effect, Node, Path, Plan, Problem, Revision, Schedule }
 import random
+import ./comparisons { expect_answers_of, expect_fresh_effects, expect_report_of, revise_both }
 import ./helpers { at, undo }
 import ./model
-import ./revisions { expect_answers_of, expect_fresh_effects, expect_report_of, revise_both }
+import ./opening { first_times, moved_back, opening, slacks }
 import ./samples {
   Spread, crowded_plan, random_edits, random_plan, random_revisions, times_of, wide_plan,
-}
-import ./shapes { first_times, opening, slacks }
-
-fn moved_back(node: Int, before: Times) -> Effect {
-  :changed(Change { node, before, after: first_times[node] })
 }
 
 test "one step" {
