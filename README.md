@@ -187,4 +187,4 @@ These are proved of the calls that you import, for every plan and every series o
 - That an edit revisits only the nodes that it affects. One part is proved: a node that moves has a neighbor revisited only if the route between them decided the neighbor's time, or now matches or beats it.
 - That paths are worked out lazily, that the first few come quickly, and that taking back is about as quick as the opposite edit. It's proved that the rankings of edges, described under Speed, are up to date after every edit.
 
-The tests also compare the engine's times, reports, paths and refused plans with those of a slower, plain version in tests/plain, on generated plans of up to 100,000 nodes. That version only sets numbers. On small plans they compare the engine with a model that walks every path, and that also adds and removes nodes and edges and takes edits back. Larger revised schedules are compared with new ones. test/wide.stet, test/first_paths.stet, test/tuning.stet, test/reshaping.stet and test/undoing.stet check that small edits and the first few paths stay quick where 100,000 or more branches meet. test/dense.stet checks edits where thousands meet at each of many nodes, and test/numbers.stet those that follow a `revise` of numbers.
+The tests also compare the engine's times, reports, paths and refused plans with those of a slower, plain version in tests/plain, on generated plans of up to 100,000 nodes. That version only sets numbers. On small plans they compare the engine with a model that walks every path, and that also adds and removes nodes and edges and takes edits back. Larger revised schedules are compared with new ones. test/quick_edits_where_branches_meet.stet, test/first_paths.stet, test/quick_paths_after_each_edit.stet, test/reshaping.stet and test/undoing.stet check that small edits and the first few paths stay quick where 100,000 or more branches meet. test/dense.stet checks edits where thousands meet at each of many nodes, and test/quick_edits_after_revising_numbers.stet those that follow a `revise` of numbers.
