@@ -1,7 +1,7 @@
 // Finds the delays that are beyond a limit, without reading every edge. The limit falls whenever a
 // plan gains nodes.
 
-import ./plan { Edge, max_count }
+import ./plan { Edge, is_delay_allowed, max_count }
 
 pub type DelayBounds {
   blocks: List<Int> = [],  // No delay in a block of edges is further from 0 than its bound.
@@ -73,7 +73,9 @@ pub fn DelayBounds.find_beyond(self, edges: [Edge], limit: Int, replaced: Map<In
 
     if bound <= limit { continue }
     for number in block * block_size..min((block + 1) * block_size, edges.size) {
-      if edges[number].delay.abs() > limit and not replaced.has(number) { return number }
+      if not is_delay_allowed(edges[number].delay, limit) and not replaced.has(number) {
+        return number
+      }
     }
   }
 

@@ -19,8 +19,8 @@ import ./lineup { Lineup, Rearrangement, is_among, is_shifted }
 import ./order { Degrees, add_ends, given_order, lookahead, sorted_order }
 import ./plan {
   Edge, Edit, Node, Plan, Problem, check_edge, check_limits, delay_limit, edited, is_in_range,
-  has_limits, has_times_in_range, is_edge, is_node, is_valid_edit, is_well_formed, max_count,
-  removed_edge, removed_node,
+  has_limits, has_times_in_range, is_delay_allowed, is_edge, is_node, is_valid_edit, is_well_formed,
+  max_count, removed_edge, removed_node,
 }
 import ./proposal { Patch }
 import ./row_policy { min_ranked }
@@ -199,8 +199,7 @@ fn first_fault(edges: [Edge], block: Size, node_count: Int, limit: Int) -> Int? 
 inline fn is_valid_edge(edge: Edge, node_count: Int, limit: Int) -> Bool {
   (0 <= edge.from < node_count
       and 0 <= edge.to < node_count
-      and limit >= 0
-      and -limit <= edge.delay <= limit)
+      and is_delay_allowed(edge.delay, limit))
     or edge == removed_edge
 }
 

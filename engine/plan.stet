@@ -90,8 +90,17 @@ pub fn check_node(plan: Plan, node: Int) {
   if not plan.has_node(node) { fail Problem.no_such_node(node) }
 }
 
-pub fn check_delay(plan: Plan, edge: Int, delay: Int) {
-  if not -plan.max_delay() <= delay <= plan.max_delay() { fail Problem.delay_out_of_range(edge) }
+// The limit is what `max_delay_for` gives. A loop can work it out once, and not for each delay.
+pub inline fn is_delay_allowed(delay: Int, limit: Int) -> Bool {
+  limit >= 0 and -limit <= delay <= limit
+}
+
+pub fn check_delay(edge: Int, delay: Int, node_count: Int) {
+  claim succeeds == (delay.abs() <= delay_limit(node_count))
+
+  if not is_delay_allowed(delay, max_delay_for(node_count)) {
+    fail Problem.delay_out_of_range(edge)
+  }
 }
 
 pub fn check_time(node: Int, time: Int) {
@@ -102,7 +111,7 @@ pub fn check_edge(plan: Plan, number: Int) {
   edge = plan.edges[number]
   check_node(plan, edge.from)
   check_node(plan, edge.to)
-  check_delay(plan, number, edge.delay)
+  check_delay(number, edge.delay, plan.nodes.size)
 }
 
 pub fn check_limits(number: Int, node: Node, is_start: Bool, is_end: Bool) {
@@ -133,7 +142,7 @@ pub fn check_edit(plan: Plan, change: Edit) {
   match change {
     :delay(edge, delay) => {
       if not plan.has_edge(edge) { fail Problem.no_such_edge(edge) }
-      check_delay(plan, edge, delay)
+      check_delay(edge, delay, plan.nodes.size)
     }
     :release(node, time) => {
       check_node(plan, node)

@@ -5,9 +5,9 @@ part proofs/proposal
 
 import ./network { Network, about_plan_edge, is_checked }
 import ./plan {
-  Edge, Node, Plan, Problem, check_limits, check_time, delay_limit, has_limits, has_times_in_range,
-  is_edge, is_in_range, is_node, is_padded, is_restored, is_well_formed, max_count, max_delay_for,
-  removed_edge, removed_node,
+  Edge, Node, Plan, Problem, check_delay, check_limits, check_time, delay_limit, has_limits,
+  has_times_in_range, is_edge, is_in_range, is_node, is_padded, is_restored, is_well_formed,
+  max_count, max_delay_for, removed_edge, removed_node,
 }
 import ./revision {
   Revision, are_valid_in_turn, is_valid_plan, is_valid_revision, keeps_numbers, revised,
@@ -121,7 +121,7 @@ fn Proposal.revise(edit self, revision: Revision) {
     }
     :delay(edge, delay) => {
       was = @existing_edge(edge)
-      @check_delay(edge, delay)
+      check_delay(edge, delay, @patch.node_count)
       @put_edge(edge, Edge { ..was, delay })
     }
     :release(node, time) => @set_times(node, Node { ..@existing_node(node), release: time })
@@ -165,13 +165,6 @@ fn Proposal.existing_edge(self, number: Int) -> Edge {
   edge
 }
 
-fn Proposal.check_delay(self, edge: Int, delay: Int) {
-  claim succeeds == (delay.abs() <= delay_limit(@patch.node_count))
-
-  limit = max_delay_for(@patch.node_count)
-  if not -limit <= delay <= limit { fail Problem.delay_out_of_range(edge) }
-}
-
 fn check_times(number: Int, node: Node) {
   claim succeeds == has_times_in_range(node)
 
@@ -201,7 +194,7 @@ fn Proposal.add_edge(edit self, edge: Edge) {
   number = @patch.edge_count
   if number >= max_count { fail Problem.too_large }
   _ = (@existing_node(edge.from), @existing_node(edge.to))
-  @check_delay(number, edge.delay)
+  check_delay(number, edge.delay, @patch.node_count)
   @patch.edges[number] = edge
   @patch.edge_count += 1
   list_new_edge(edit @new_edges, number, edge)
@@ -311,7 +304,7 @@ inline fn Proposal.reaches(self, direction: Direction, number: Int, node: Int) -
 pub fn Proposal.check_delays(self) {
   claim succeeds == is_in_range(@patch.plan)
 
-  for number, edge in @patch.edges { @check_delay(number, edge.delay) }
+  for number, edge in @patch.edges { check_delay(number, edge.delay, @patch.node_count) }
   if @patch.node_count == @network.plan.nodes.size { return }
 
   limit = max_delay_for(@patch.node_count)

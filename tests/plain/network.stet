@@ -86,7 +86,7 @@ fn check_edges(plan: Plan) {
   for number, edge in plan.edges {
     check_node(plan, edge.from)
     check_node(plan, edge.to)
-    check_delay(plan, number, edge.delay)
+    check_delay(number, edge.delay, plan.nodes.size)
   }
 }
 
