@@ -224,7 +224,7 @@ fn Schedule.revise_numbers(
   claim @has_first_layout() == (old self).has_first_layout()
 
   proof revising.edits_are_revisions(@plan(), edits, revisions)
-  revising.check_edits(@plan(), edits)
+  plans.check_as_revisions(@plan(), edits)
   @last_edit = Undo.of_edits(@plan(), edits)
   effects = @timing.apply_for_effects(edits)
   proof plan_is_valid(@timing)

@@ -139,21 +139,44 @@ pub fn check_limits(number: Int, node: Node, is_start: Bool, is_end: Bool) {
 pub fn check_edit(plan: Plan, change: Edit) {
   claim succeeds == is_valid_edit(plan, change)
 
+  check_subject(plan, change)
+  check_start_or_end(plan, change)
+  check_value(plan, change)
+}
+
+// Accepts the same edits as `check_edit`, but the order of its checks decides which of several
+// faults is named. `revise` judges starts and ends on the plan that a whole batch leaves, so there
+// any other fault comes first, even that of a later edit.
+pub fn check_as_revisions(plan: Plan, edits: [Edit]) {
+  claim succeeds == every change in edits { is_valid_edit(plan, change) }
+
+  for change in edits {
+    check_subject(plan, change)
+    check_value(plan, change)
+  }
+
+  for change in edits { check_start_or_end(plan, change) }
+}
+
+inline fn check_subject(plan: Plan, change: Edit) {
   match change {
-    :delay(edge, delay) => {
-      if not plan.has_edge(edge) { fail Problem.no_such_edge(edge) }
-      check_delay(edge, delay, plan.nodes.size)
-    }
-    :release(node, time) => {
-      check_node(plan, node)
-      if plan.nodes[node].release is none { fail Problem.not_a_start(node) }
-      check_time(node, time)
-    }
-    :deadline(node, time) => {
-      check_node(plan, node)
-      if plan.nodes[node].deadline is none { fail Problem.not_an_end(node) }
-      check_time(node, time)
-    }
+    :delay(edge, _) => if not plan.has_edge(edge) { fail Problem.no_such_edge(edge) }
+    :release(node, _) | :deadline(node, _) => check_node(plan, node)
+  }
+}
+
+inline fn check_start_or_end(plan: Plan, change: Edit) {
+  match change {
+    :delay(_, _) => {}
+    :release(node, _) => if plan.nodes[node].release is none { fail Problem.not_a_start(node) }
+    :deadline(node, _) => if plan.nodes[node].deadline is none { fail Problem.not_an_end(node) }
+  }
+}
+
+inline fn check_value(plan: Plan, change: Edit) {
+  match change {
+    :delay(edge, delay) => check_delay(edge, delay, plan.nodes.size)
+    :release(node, time) | :deadline(node, time) => check_time(node, time)
   }
 }
 

@@ -1,9 +1,9 @@
 // The edits that can change a plan's shape, and what the claims mean by them.
 
 import ./plan {
-  Edge, Edit, Node, Plan, check_edit, check_node, check_time, delay_limit, edited_by_all,
-  has_same_nodes, has_times_in_range, is_edge, is_in_range, is_node, is_padded, is_valid_edit,
-  is_well_formed, max_count, removed_edge, removed_node,
+  Edge, Edit, Node, Plan, delay_limit, edited_by_all, has_same_nodes, has_times_in_range, is_edge,
+  is_in_range, is_node, is_padded, is_valid_edit, is_well_formed, max_count, removed_edge,
+  removed_node,
 }
 
 // These aren't cases of `Edit`, since more of those would break the programs that match on one.
@@ -37,22 +37,6 @@ pub fn as_edits(revisions: [Revision]) -> List<Edit>? {
   }
 
   edits
-}
-
-// Judges such a batch as any other is judged, so that starts and ends come last.
-pub fn check_edits(plan: Plan, edits: [Edit]) {
-  claim succeeds == every change in edits { is_valid_edit(plan, change) }
-
-  for change in edits {
-    if change is :release(node, time) | :deadline(node, time) {
-      check_node(plan, node)
-      check_time(node, time)
-    } else {
-      check_edit(plan, change)
-    }
-  }
-
-  for change in edits { check_edit(plan, change) }
 }
 
 // The rest of this file is for proofs, and is never compiled.
