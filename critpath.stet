@@ -4,10 +4,10 @@
 pub module
 
 import ./engine/answers
-import ./engine/effects { are_exact }
+import ./engine/effects { are_exact, list_effects }
 import ./engine/paths as listing
 import ./engine/plan as plans
-import ./engine/report { is_exact }
+import ./engine/report { Outcome, is_exact, list_changes }
 import ./engine/revision as revising
 import ./engine/timing {
   Timing, about_times, edge_is_no_longer, length_is_reached, lengths_agree, plan_is_valid,
@@ -118,11 +118,25 @@ pub fn Schedule.apply(edit self, edits: [Edit]) -> ignorable List<Change> fails 
   claim terminates
 
   for change in edits { plans.check_edit(@plan(), change) }
-  @last_edit = Undo.of_edits(@plan(), edits)
-  changes = @timing.apply(edits)
+  outcome = @set_numbers(edits)
+  changes = list_changes(@timing, outcome, proof_only(old @timing))
   proof report_is_exact(changes, old self, self)
   proof report_follows_paths(changes, old @timing, @timing)
   changes
+}
+
+// Makes edits that have been checked, for both `apply` and `revise`.
+fn Schedule.set_numbers(edit self, edits: [Edit]) -> Outcome {
+  proved require every change in edits { plans.is_valid_edit(@plan(), change) }
+  claim @plan() == plans.edited_by_all((old self).plan(), edits)
+  claim @earlier_plan() == (old self).plan() and plans.has_same_nodes((old self).plan(), @plan())
+  claim @has_first_layout() == (old self).has_first_layout()
+  claim result.leads(old @timing, @timing)
+  claim never panics
+  claim terminates
+
+  @last_edit = Undo.of_edits(@plan(), edits)
+  @timing.apply(edits)
 }
 
 pub fn Schedule.set_delay(edit self, edge: Int, delay: Int) -> ignorable List<Change>
@@ -194,7 +208,13 @@ pub fn Schedule.revise(edit self, revisions: [Revision]) -> ignorable List<Effec
   }
 
   if revising.as_edits(revisions) is some(edits) {
-    return @revise_numbers(edits, proof_only(revisions))
+    proof revising.edits_are_revisions(@plan(), edits, revisions)
+    plans.check_as_revisions(@plan(), edits)
+    outcome = @set_numbers(edits)
+    effects = list_effects(@timing, outcome, proof_only(old @timing))
+    proof plan_is_valid(@timing)
+    proof effects_are_exact(effects, old self, old @timing, self)
+    return effects
   }
 
   if not @timing.network.is_loose() { @timing.loosen() }
@@ -203,32 +223,6 @@ pub fn Schedule.revise(edit self, revisions: [Revision]) -> ignorable List<Effec
   (effects, opposite) = @timing.revise(revisions)
   @last_edit = Undo { opposite: :shape(opposite), earlier: proof_only(loose.network.plan) }
   proof effects_are_exact(effects, old self, loose, self)
-  effects
-}
-
-// Makes revisions that only set numbers, as `apply` would.
-fn Schedule.revise_numbers(
-  edit self,
-  edits: [Edit],
-  revisions: ProofOnly<List<Revision>>,
-) -> List<Effect> {
-  proved require revising.are_same_batch(edits, revisions)
-  claim succeeds == revising.is_valid_batch((old self).plan(), revisions)
-  claim if succeeds {
-    is_revision_of(old self, revisions, self, result)
-  } else {
-    identical(self, old self)
-  }
-
-  claim revising.keeps_numbers((old self).plan(), @plan())
-  claim @has_first_layout() == (old self).has_first_layout()
-
-  proof revising.edits_are_revisions(@plan(), edits, revisions)
-  plans.check_as_revisions(@plan(), edits)
-  @last_edit = Undo.of_edits(@plan(), edits)
-  effects = @timing.apply_for_effects(edits)
-  proof plan_is_valid(@timing)
-  proof effects_are_exact(effects, old self, old @timing, self)
   effects
 }
 

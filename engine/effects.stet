@@ -7,10 +7,25 @@ import ./network { Network, about_loose }
 import ./plan { Plan, has_same_nodes, is_node, removed_node }
 import ./proposal { Patch }
 import ./report {
-  differs, has_moved, is_exact, is_move, is_true, lists_positions, place_of, position_of,
+  Outcome, differs, draft_changes, has_moved, is_exact, is_move, is_true, lists_positions, place_of,
+  position_of,
 }
 import ./sweep { is_grown, is_returning, lists_returning, unsettled }
 import ./timing { Lengths, Timing, about_lengths, removed_node_rests }
+
+// The same report as that of `list_changes`, with an effect for each change.
+pub fn list_effects(timing: Timing, outcome: Outcome, was: ProofOnly<Timing>) -> List<Effect> {
+  proved require outcome.leads(was, timing)
+    and has_same_nodes(was.network.plan, timing.network.plan)
+  claim are_exact(result, was, timing)
+  claim never panics
+  claim terminates
+
+  draft = draft_changes(timing, outcome.forward, outcome.backward, outcome.jobs, was)
+  effects = draft.write_effects()
+  proof changes_are_effects(draft.changes, effects, was, timing)
+  effects
+}
 
 // The nodes that a patch is about to remove, with the times that they have.
 pub fn list_removed(timing: Timing, patch: Patch) -> List<Effect> {
@@ -204,7 +219,7 @@ proof fn affected_node_moves(was: Timing, now: Timing, start: Lengths, node: Int
 }
 
 // An exact report of changes is an exact one of effects, if no node has come or gone.
-pub proof fn changes_are_effects(changes: [Change], effects: [Effect], was: Timing, now: Timing) {
+proof fn changes_are_effects(changes: [Change], effects: [Effect], was: Timing, now: Timing) {
   require is_exact(changes, was, now) and has_same_nodes(was.network.plan, now.network.plan)
   require effects == changes.map(change => Effect.changed(change))
   claim are_exact(effects, was, now)

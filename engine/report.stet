@@ -71,6 +71,18 @@ fn job_before_edit(timing: Timing, change: Edit) -> EditedJob? {
   EditedJob { stand_in: u32(timing.network.stand_in(seat.bundle)), strand: seat.strand, before }
 }
 
+// What edits of numbers have done: each sweep's moves, and the bundled jobs that were edited.
+pub data Outcome { forward: List<Move>, backward: List<Move>, jobs: List<EditedJob> }
+
+pub fn list_changes(timing: Timing, outcome: Outcome, was: ProofOnly<Timing>) -> List<Change> {
+  proved require outcome.leads(was, timing)
+  claim is_exact(result, was, timing)
+  claim never panics
+  claim terminates
+
+  draft_changes(timing, outcome.forward, outcome.backward, outcome.jobs, was).write_out()
+}
+
 pub fn draft_changes(
   timing: Timing,
   forward: [Move],

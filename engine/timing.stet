@@ -2,10 +2,10 @@
 
 part proofs/timing
 
-import ./answers { Change, Effect, Times }
+import ./answers { Effect, Times }
 import ./arcs { Spot }
 import ./bundles { Bundle }
-import ./effects { add_remaining, are_exact, changes_are_effects, list_removed, list_returning }
+import ./effects { add_remaining, are_exact, list_removed, list_returning }
 import ./ends { Ends }
 import ./lineup { Rearrangement }
 import ./network {
@@ -91,43 +91,13 @@ pub inline fn Timing.times_at(self, position: Int) -> Times {
   Times { earliest: @forward.lengths[position], latest: -@backward.lengths[position] }
 }
 
-// Makes edits that `check_edit` has passed, and reports their effect.
-pub fn Timing.apply(edit self, edits: [Edit]) -> List<Change> {
+// Makes edits that `check_edit` has passed. `list_changes` or `list_effects` can then report them.
+pub fn Timing.apply(edit self, edits: [Edit]) -> report.Outcome {
   proved require every change in edits { is_valid_edit(@network.plan, change) }
   claim @network.plan == edited_by_all(old @network.plan, edits)
   claim has_same_nodes(old @network.plan, @network.plan)
-  claim @network.has_layout_of(old @network) and report.is_exact(result, old self, self)
-  claim never panics
-  claim terminates
-
-  (forward, backward, jobs) = @make_edits(edits)
-  report.draft_changes(self, forward, backward, jobs, proof_only(old self)).write_out()
-}
-
-// The same, with a report like that of `revise`.
-pub fn Timing.apply_for_effects(edit self, edits: [Edit]) -> List<Effect> {
-  proved require every change in edits { is_valid_edit(@network.plan, change) }
-  claim @network.plan == edited_by_all(old @network.plan, edits)
-  claim has_same_nodes(old @network.plan, @network.plan) and are_exact(result, old self, self)
   claim @network.plan.edges.size == old @network.plan.edges.size
-  claim @network.has_layout_of(old @network)
-  claim never panics
-  claim terminates
-
-  (forward, backward, jobs) = @make_edits(edits)
-  draft = report.draft_changes(self, forward, backward, jobs, proof_only(old self))
-  effects = draft.write_effects()
-  proof changes_are_effects(draft.changes, effects, old self, self)
-  effects
-}
-
-// Returns what a report is made from: each sweep's moves, and the bundled jobs that were edited.
-fn Timing.make_edits(edit self, edits: [Edit]) -> (List<Move>, List<Move>, List<report.EditedJob>) {
-  proved require every change in edits { is_valid_edit(@network.plan, change) }
-  claim @network.plan == edited_by_all(old @network.plan, edits)
-  claim has_same_nodes(old @network.plan, @network.plan)
-  claim report.is_edited(old self, self, result.2)
-  claim report.are_moves((old self).lengths(), self, result.0, result.1)
+  claim @network.has_layout_of(old @network) and result.leads(old self, self)
   claim never panics
   claim terminates
 
@@ -150,7 +120,7 @@ fn Timing.make_edits(edit self, edits: [Edit]) -> (List<Move>, List<Move>, List<
   backward_moves = @backward.settle(@network, @forward.lengths)
   rank_ends(edit @ends, @network, @forward, @backward, forward_moves)
   rank_ends(edit @ends, @network, @forward, @backward, backward_moves)
-  (forward_moves, backward_moves, jobs)
+  report.Outcome { forward: forward_moves, backward: backward_moves, jobs }
 }
 
 // Edits the network, and notes where each sweep has to begin.

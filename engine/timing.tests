@@ -13,7 +13,10 @@ test "reports and the tightest end agree with the model" (
     edits = random_edits(edit rng, plan, spread)
     before = plan
     model.apply(edit plan, edits)
-    expect timing.apply(edits).sorted_by(change => change.node) == model.changes(before, plan)
+    was = copy timing
+    outcome = timing.apply(edits)
+    changes = report.list_changes(timing, outcome, proof_only(was))
+    expect changes.sorted_by(change => change.node) == model.changes(before, plan)
     expect timing.ends.ranking.best()?.length
       == model.all_paths(plan).map(path => -path.slack).max()
   }

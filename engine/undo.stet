@@ -1,7 +1,7 @@
 // Remembers how to take an edit back, and takes it back.
 
 import ./answers { Effect }
-import ./effects { are_exact }
+import ./effects { are_exact, list_effects }
 import ./network { is_checked }
 import ./plan { Edit, Plan, can_restore, edited_by_all, is_restored, is_valid_edit, removed_node }
 import ./proposal { Patch }
@@ -52,7 +52,10 @@ pub fn Undo.make(self, edit timing: Timing) -> List<Effect> {
   }
 
   match @opposite {
-    :numbers(edits) => timing.apply_for_effects(edits)
+    :numbers(edits) => {
+      outcome = timing.apply(edits)
+      list_effects(timing, outcome, proof_only(old timing))
+    }
     :shape(patch) => timing.restore(patch, @earlier)
   }
 }

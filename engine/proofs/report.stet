@@ -117,6 +117,11 @@ pub spec fn is_edited(was: Timing, now: Timing, edited: [EditedJob]) -> Bool {
     and keeps_other_jobs(was.network, now.network, edited)
 }
 
+// Whether this outcome is all that's different between two timings.
+pub spec fn Outcome.leads(self, was: Timing, now: Timing) -> Bool {
+  is_edited(was, now, @jobs) and are_moves(was.lengths(), now, @forward, @backward)
+}
+
 pub spec fn are_moves(was: Lengths, now: Timing, forward: [Move], backward: [Move]) -> Bool {
   lists_moves(now.network.lineup, :forward, forward, was.forward, now.forward.lengths)
     and lists_moves(now.network.lineup, :backward, backward, was.backward, now.backward.lengths)
