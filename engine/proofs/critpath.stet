@@ -20,15 +20,7 @@ proof fn report_follows_paths(changes: [Change], was: Timing, now: Timing) {
   require is_exact(changes, was, now)
   claim follows_paths(changes, now.network.plan)
 
-  prove every path: Path {
-    if answers.is_path(now.network.plan, path) { follows_path(changes, path) }
-  } by {
-    prove every later, to in path.nodes {
-      every earlier in 0..later { now.network.rank(path.nodes[earlier]) < now.network.rank(to) }
-    } by {
-      path_moves_on(now, path, earlier, later)
-    }
-  }
+  paths_rise_in_rank(now)
 }
 
 // `loose` is the timing that the batch was made on, which may have been laid out for it.
@@ -45,16 +37,21 @@ proof fn effects_are_exact(effects: [Effect], before: Schedule, loose: Timing, a
     }
   }
 
-  now = after.timing
-  prove every path: Path {
-    if answers.is_path(now.network.plan, path) { effects_follow_path(effects, path) }
-  } by {
-    prove every later, to in path.nodes {
+  paths_rise_in_rank(after.timing)
+}
+
+// A report is in the order of the ranks, so by this it's in the order of each path too.
+proof fn paths_rise_in_rank(timing: Timing) {
+  spec network = timing.network
+  claim every path: Path {
+    every later, to in path.nodes {
       every earlier in 0..later {
-        now.network.rank(path.nodes[earlier]) < now.network.rank(to) and after.has_node(to)
+        if answers.is_path(network.plan, path) {
+          network.rank(path.nodes[earlier]) < network.rank(to) and plans.is_node(network.plan, to)
+        }
       }
-    } by {
-      path_moves_on(now, path, earlier, later)
     }
+  } by {
+    path_moves_on(timing, path, earlier, later)
   }
 }
