@@ -201,7 +201,7 @@ pub fn Arcs.add(
   claim @rows() == (old self).rows() and 0 <= result.position < @rows()
   claim result.position == target_of(link, direction) and @differs_only_at(old self, [result])
 
-  (other, row) = if direction is :forward { (link.from, link.to) } else { (link.to, link.from) }
+  (other, row) = (direction.source(link), direction.target(link))
   if @edges.get(@end(row)) != unused { @move_to_back(row, links, direction) }
 
   spec was = self
@@ -322,7 +322,7 @@ pub inline fn Filling.add(edit self, direction: Direction, edge: Int, link: Edge
   claim @direction == direction and @links == old @links + [link]
   claim @arcs.rows() == (old @arcs).rows() and target_of(link, direction) < @arcs.rows()
 
-  (other, row) = if direction is :forward { (link.from, link.to) } else { (link.to, link.from) }
+  (other, row) = (direction.source(link), direction.target(link))
   @arcs.append(row, u32(other), u32(edge), link.delay)
   @links = proof_only(@links + [link])
 }

@@ -239,18 +239,14 @@ inline fn count_inputs(plan: Plan, direction: Direction) -> List<u32> {
   var counts = List.filled(plan.nodes.size, u32(0))
   for number, edge in plan.edges {
     if plan.edges.get(number + lookahead) is some(later) {
-      counts.prefetch(target(later, direction))
+      counts.prefetch(direction.target(later))
     }
 
     plan.edges.prefetch(number + 8 * lookahead)
-    if edge != removed_edge { counts[target(edge, direction)] += 1 }
+    if edge != removed_edge { counts[direction.target(edge)] += 1 }
   }
 
   counts
-}
-
-inline fn target(edge: Edge, direction: Direction) -> Int {
-  if direction is :forward { edge.to } else { edge.from }
 }
 
 // An edge between two positions, in less room.
@@ -322,8 +318,8 @@ inline fn add_inputs(
 
   for at, link in links {
     if at + lookahead < links.size {
-      rows.arcs.prefetch_start(target(links[at + lookahead].edge(), direction))
-      rows.arcs.prefetch_room(target(links[at + lookahead / 2].edge(), direction))
+      rows.arcs.prefetch_start(direction.target(links[at + lookahead].edge()))
+      rows.arcs.prefetch_room(direction.target(links[at + lookahead / 2].edge()))
     }
 
     if seat_in(seats, first_edge + at) is none and link != removed_link {

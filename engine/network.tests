@@ -107,7 +107,7 @@ test "a revised network has the model's plan, and each edge in both of its rows"
       for node in 0..plan.nodes.size {
         wanted = List
           .filled_by(plan.edges.size, edge => u32(edge))
-          .filter(edge => target(plan.edges[edge], direction) == node)
+          .filter(edge => direction.target(plan.edges[edge]) == node)
         expect network.edges_at(direction, node).sorted() == wanted
       }
     }

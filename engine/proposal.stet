@@ -296,8 +296,7 @@ inline fn Proposal.reaches(self, direction: Direction, number: Int, node: Int) -
   claim result
     == (0 <= number < @patch.edge_count and target_of(@patch.plan.edges[number], direction) == node)
 
-  edge = @edge(number)
-  node == if direction is :forward { edge.to } else { edge.from }
+  node == direction.target(@edge(number))
 }
 
 // Checks every delay against the limit that the batch leaves.

@@ -123,7 +123,7 @@ fn replace_arc(
   var spots = List<Spot>()
   spec unlinked = links.with_item_at(number, no_link)
   if was != removed_edge {
-    spots.extend(rows.remove(positions[target(was, direction)], number, links, direction))
+    spots.extend(rows.remove(positions[direction.target(was)], number, links, direction))
   }
 
   if edge == removed_edge { return spots }

@@ -93,7 +93,7 @@ fn Walk.list_sources(self) -> List<(Int, Int)> {
 // An edge, turned to point the way that the walk goes.
 fn Walk.edge(self, number: Int) -> Edge {
   edge = @proposal.edge(number)
-  if @direction is :forward { edge } else { Edge { ..edge, from: edge.to, to: edge.from } }
+  Edge { ..edge, from: @direction.source(edge), to: @direction.target(edge) }
 }
 
 // A new node's position will be its number.

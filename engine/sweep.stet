@@ -203,8 +203,9 @@ pub fn Sweep.note_arc(edit self, network: Network, arc: EditedArc) {
 
   claim never panics
 
-  (source, target) = if @direction is :forward { (arc.from, arc.to) } else { (arc.to, arc.from) }
-  arrival = Arrival { target, length: @lengths[source] + max(arc.before, arc.after) }
+  longer = Edge { from: arc.from, to: arc.to, delay: max(arc.before, arc.after) }
+  target = @direction.target(longer)
+  arrival = Arrival { target, length: @lengths[@direction.source(longer)] + longer.delay }
   if arc.after == arc.before { return }
   @ranked_rows.note_link(network, @direction, target, arc.link)
   if @matters(arrival) { @note(network, target) }
@@ -623,7 +624,7 @@ pub fn Sweep.prefetch_edge(self, network: Network, number: Int) {
   (from, to) = (network.positions[edge.from], network.positions[edge.to])
   @lengths.prefetch(from)
   @lengths.prefetch(to)
-  target = if @direction is :forward { to } else { from }
+  target = @direction.target(Edge { ..edge, from, to })
   network.inputs(@direction).prefetch_by_guess(target)
   network.outputs(@direction).prefetch_start(target)
 }

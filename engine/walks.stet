@@ -1,5 +1,5 @@
-// What the claims mean by the longest route to a node, and by a path's two halves. Both the engine
-// and the plain version are proved against these definitions. Only `Direction` is compiled.
+// The two directions of a walk, and what the claims mean by the longest route to a node and by a
+// path's two halves. Both the engine and the plain version are proved against these definitions.
 
 import ./answers { Path, is_path, total_delay }
 import ./plan { Edge, Node, Plan }
@@ -13,6 +13,24 @@ pub inline fn Direction.opposite(self) -> Direction {
 
   if self is :forward { :backward } else { :forward }
 }
+
+// The node from which a walk in this direction takes an edge.
+pub inline fn Direction.source(self, edge: Edge) -> Int {
+  claim result == source_of(edge, self)
+  claim never panics
+
+  if self is :forward { edge.from } else { edge.to }
+}
+
+// The node that it reaches by the edge.
+pub inline fn Direction.target(self, edge: Edge) -> Int {
+  claim result == target_of(edge, self)
+  claim never panics
+
+  if self is :forward { edge.to } else { edge.from }
+}
+
+// The rest of this file is for proofs, and is never compiled.
 
 pub spec fn source_of(edge: Edge, direction: Direction) -> Int {
   if direction is :forward { edge.from } else { edge.to }
