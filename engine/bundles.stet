@@ -5,7 +5,7 @@
 // those of the two nodes. So the sweeps see one stand-in node in place of all the strands.
 
 import ./answers { Times }
-import ./order { Degrees }
+import ./degrees { Degrees }
 import ./plan { Plan, is_in_range, removed_edge }
 import ./ranking { Ranking }
 

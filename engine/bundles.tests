@@ -1,4 +1,4 @@
-import ./network { count_degrees }
+import ./degrees { count_degrees }
 import /tests/helpers { ladder }
 
 // Nodes 0 and 1, with these many edges and jobs between them. The later ones are longer.

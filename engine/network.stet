@@ -13,14 +13,15 @@ part reshaping, proofs/network, proofs/reshaping
 import parallel
 import ./arcs { Arcs, Filling, Spot, differences_add_up, no_link, padded, row_is_exact }
 import ./bundles { Bundle, add_stand_ins, find_bundles }
+import ./checks { check_edges, check_nodes, is_checked }
+import ./degrees { Degrees, count_degrees }
 import ./delay_bounds { DelayBounds, are_narrow }
 import ./ends { are_rising }
 import ./lineup { Lineup, Rearrangement, is_among, is_shifted }
-import ./order { Degrees, add_ends, given_order, lookahead, sorted_order }
+import ./order { add_ends, given_order, lookahead, sorted_order }
 import ./plan {
-  Edge, Edit, Node, Plan, Problem, check_edge, check_limits, delay_limit, edited, is_in_range,
-  has_limits, has_times_in_range, is_delay_allowed, is_edge, is_node, is_valid_edit, is_well_formed,
-  max_count, removed_edge, removed_node,
+  Edge, Edit, Node, Plan, Problem, delay_limit, edited, is_in_range, has_limits, has_times_in_range,
+  is_edge, is_node, is_valid_edit, is_well_formed, max_count, removed_edge, removed_node,
 }
 import ./proposal { Patch }
 import ./row_policy { min_ranked }
@@ -28,6 +29,7 @@ import ./seating {
   Seat, are_inverses, are_seated, bundled, is_sound, is_sound_bundle, place_nodes, seat_in,
   seat_strands,
 }
+import ./threads { block_size, both }
 import ./walks { Direction, source_of, initial_length_of, is_origin, target_of }
 
 pub type Network {
@@ -67,9 +69,6 @@ pub type Network {
   claim are_stand_ins(@core.edges, @plan.edges.size, @positions, @bundles, @bundles.size)
   claim @incoming.rows() == @nodes.size and @incoming.holds(@core.edges, :forward)
   claim @outgoing.rows() == @nodes.size and @outgoing.holds(@core.edges, :backward)
-
-// Long lists are handled in blocks of this many items. A plan with fewer edges stays on one thread.
-const block_size = 1 << 17
 
 pub type Layout = packed | loose
 
@@ -147,106 +146,6 @@ fn lay_out(
     delay_bounds,
     core: proof_only(core),
   }
-}
-
-// Runs two jobs on a plan, on two threads if it's large enough to gain by that.
-pub inline fn both<A: Owned, B: Owned>(
-  plan: Plan,
-  first: pure fn() -> A,
-  second: pure fn() -> B,
-) -> (A, B) {
-  if plan.edges.size < block_size { return (first(), second()) }
-  parallel.both_complete(first, second)
-}
-
-fn check_edges(plan: Plan) {
-  claim if succeeds {
-    every edge in plan.edges {
-      is_valid_edge(edge, plan.nodes.size, delay_limit(plan.nodes.size))
-    }
-  }
-
-  (size, limit) = (plan.nodes.size, plan.max_delay())
-  faults = parallel.filled_by(plan.edges.size.ceil_div(block_size), block => {
-    first_fault(plan.edges, block, size, limit)
-  })
-
-  for fault in faults {
-    if fault is some(edge) { check_edge(plan, edge) }
-  }
-
-  prove every number, edge in plan.edges {
-    faults[number / block_size] is none and is_valid_edge(edge, size, limit)
-  }
-}
-
-fn first_fault(edges: [Edge], block: Size, node_count: Int, limit: Int) -> Int? {
-  claim if result is some(number) {
-    0 <= number < edges.size and not is_valid_edge(edges[number], node_count, limit)
-  } else {
-    every number, edge in edges {
-      number / block_size != block or is_valid_edge(edge, node_count, limit)
-    }
-  }
-
-  for number in block * block_size..min((block + 1) * block_size, edges.size) {
-    if not is_valid_edge(edges[number], node_count, limit) { return number }
-  }
-
-  none
-}
-
-inline fn is_valid_edge(edge: Edge, node_count: Int, limit: Int) -> Bool {
-  (0 <= edge.from < node_count
-      and 0 <= edge.to < node_count
-      and is_delay_allowed(edge.delay, limit))
-    or edge == removed_edge
-}
-
-// Checks the release times and the deadlines, and returns the nodes that no edge leaves.
-fn check_nodes(plan: Plan, degrees: Degrees) -> List<u32> {
-  proved require every edge in plan.edges {
-    is_valid_edge(edge, plan.nodes.size, delay_limit(plan.nodes.size))
-  }
-
-  proved require marks_targets(degrees.inputs, plan.edges, :forward)
-  proved require marks_targets(degrees.outputs, plan.edges, :backward)
-  claim if succeeds { is_checked(plan) }
-
-  var ends = List<u32>()
-  for number, node in plan.nodes {
-    invariant number <= degrees.inputs.size and number <= degrees.outputs.size
-
-    check_limits(number, node, degrees.inputs[number] == 0, degrees.outputs[number] == 0)
-    if degrees.outputs[number] == 0 { ends.push(u32(number)) }
-  }
-
-  ends
-}
-
-pub fn count_degrees(plan: Plan) -> Degrees {
-  claim marks_targets(result.inputs, plan.edges, :forward)
-  claim marks_targets(result.outputs, plan.edges, :backward)
-
-  (inputs, outputs) =
-    both(plan, () => count_inputs(plan, :forward), () => count_inputs(plan, :backward))
-  Degrees { inputs, outputs }
-}
-
-inline fn count_inputs(plan: Plan, direction: Direction) -> List<u32> {
-  claim marks_targets(result, plan.edges, direction)
-
-  var counts = List.filled(plan.nodes.size, u32(0))
-  for number, edge in plan.edges {
-    if plan.edges.get(number + lookahead) is some(later) {
-      counts.prefetch(direction.target(later))
-    }
-
-    plan.edges.prefetch(number + 8 * lookahead)
-    if edge != removed_edge { counts[direction.target(edge)] += 1 }
-  }
-
-  counts
 }
 
 // An edge between two positions, in less room.

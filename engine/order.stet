@@ -4,10 +4,8 @@
 // in which the user wrote the nodes or the edges usually has that virtue, so those are tried first.
 
 import graph
+import ./degrees { Degrees }
 import ./plan { Plan, Problem, removed_edge }
-
-// How many edges lead to each node, and how many leave it.
-pub data Degrees { inputs: List<u32>, outputs: List<u32> }
 
 // How many items ahead a loop asks for memory that it will read at random.
 pub const lookahead = 32

@@ -3,7 +3,8 @@
 
 part proofs/proposal
 
-import ./network { Network, about_plan_edge, is_checked }
+import ./checks { is_checked }
+import ./network { Network, about_plan_edge }
 import ./plan {
   Edge, Node, Plan, Problem, check_delay, check_limits, check_time, delay_limit, has_limits,
   has_times_in_range, is_edge, is_in_range, is_node, is_padded, is_restored, is_well_formed,

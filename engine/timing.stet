@@ -5,12 +5,13 @@ part proofs/timing
 import ./answers { Effect, Times }
 import ./arcs { Spot }
 import ./bundles { Bundle }
+import ./checks { is_checked }
 import ./effects { add_remaining, are_exact, list_removed, list_returning }
 import ./ends { Ends }
 import ./lineup { Rearrangement }
 import ./network {
-  Layout, Network, about_link, about_plan_edge, are_inside, has_position, is_checked, about_strand,
-  both, edge_moves_on, height_is_bounded, keeps_jobs,
+  Layout, Network, about_link, about_plan_edge, are_inside, has_position, about_strand,
+  edge_moves_on, height_is_bounded, keeps_jobs,
 }
 import ./plan {
   Edge, Edit, Plan, can_restore, edited, edited_by_all, has_same_nodes, is_edge, is_node, is_padded,
@@ -25,6 +26,7 @@ import ./revision {
 }
 import ./shifts { find_rearrangement }
 import ./sweep { Move, Sweep, edit_is_tracked, has_move, still_fits }
+import ./threads { both }
 import ./walks { Direction, arrival, is_origin, is_settled, source_of, target_of }
 
 pub type Timing {

@@ -1,8 +1,8 @@
 // Remembers how to take an edit back, and takes it back.
 
 import ./answers { Effect }
+import ./checks { is_checked }
 import ./effects { are_exact, list_effects }
-import ./network { is_checked }
 import ./plan { Edit, Plan, can_restore, edited_by_all, is_restored, is_valid_edit, removed_node }
 import ./proposal { Patch }
 import ./timing { Timing }

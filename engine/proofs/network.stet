@@ -3,18 +3,6 @@
 
 part of network
 
-pub spec fn is_checked(plan: Plan) -> Bool {
-  opaque
-  is_well_formed(plan) and is_in_range(plan)
-}
-
-// Whether the counts that aren't 0 are those of the nodes that the edges reach.
-pub spec fn marks_targets(counts: [u32], edges: [Edge], direction: Direction) -> Bool {
-  every node, count in counts {
-    (count > 0) == any edge in edges { target_of(edge, direction) == node }
-  }
-}
-
 spec fn are_current(bundles: [Bundle], plan: Plan) -> Bool {
   opaque
   every bundle in bundles { bundle.is_current(plan) }
