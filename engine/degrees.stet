@@ -1,12 +1,14 @@
 // Counts the edges at each of a plan's nodes.
 
-import ./order { lookahead }
 import ./plan { Edge, Plan, removed_edge }
 import ./threads { both }
 import ./walks { Direction, target_of }
 
 // How many edges lead to each node, and how many leave it.
 pub data Degrees { inputs: List<u32>, outputs: List<u32> }
+
+// How many items ahead a loop asks for memory that it will read at random.
+pub const lookahead = 32
 
 pub fn count_degrees(plan: Plan) -> Degrees {
   claim marks_targets(result.inputs, plan.edges, :forward)

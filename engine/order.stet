@@ -4,11 +4,8 @@
 // in which the user wrote the nodes or the edges usually has that virtue, so those are tried first.
 
 import graph
-import ./degrees { Degrees }
+import ./degrees { Degrees, lookahead }
 import ./plan { Plan, Problem, removed_edge }
-
-// How many items ahead a loop asks for memory that it will read at random.
-pub const lookahead = 32
 
 // Returns the nodes that aren't ends in order, if the nodes' or the edges' numbers give one.
 pub fn given_order(plan: Plan) -> List<u32>? {

@@ -1,5 +1,6 @@
-// The definitions and lemmas behind the claims in network.stet. Other modules learn about one part
-// of a network at a time, from the lemmas whose names begin with `about`.
+// The definitions and lemmas behind the claims in network.stet, laying_out.stet and
+// number_edits.stet. Other modules learn about one part of a network at a time, from the lemmas
+// whose names begin with `about`.
 
 part of network
 
