@@ -221,7 +221,7 @@ pub fn Schedule.revise(edit self, revisions: [Revision]) -> ignorable List<Effec
     return effects
   }
 
-  if not @timing.network.is_loose() { @timing.loosen() }
+  if @timing.network.layout is :packed { @timing.loosen() }
 
   spec loose = @timing
   (effects, opposite) = @timing.revise(revisions)

@@ -8,8 +8,8 @@ pub spec fn Schedule.earlier_plan(self) -> Plan? {
   if @last_edit is some(last) { last.earlier } else { none }
 }
 
-// Whether it's still laid out as a new schedule is.
-pub spec fn Schedule.has_first_layout(self) -> Bool { not @timing.network.is_loose() }
+// Whether it's still laid out as a new schedule is. The engine calls that layout packed.
+pub spec fn Schedule.has_first_layout(self) -> Bool { @timing.network.layout is :packed }
 
 // Whether the plan is as it was, and so is what there is to take back.
 pub spec fn has_same_plans(before: Schedule, after: Schedule) -> Bool {

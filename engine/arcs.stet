@@ -18,6 +18,10 @@ const too_long = i32.min_value()
 // This is the edge in a slot that a loose row may grow into.
 const unused = u32.max_value()
 
+// How a network and its rows are stored. A new schedule is packed, which its user knows as the
+// first layout, and the first edit of its shape makes it loose.
+pub type Layout = packed | loose
+
 // An arc is known by its slot, which is its index in these lists.
 pub type Arcs {
   offsets: List<u32>,
@@ -25,11 +29,12 @@ pub type Arcs {
   arcs: List<Arc>,
   edges: List<u32>,             // These rise along each row, unless it's loose.
   long_delays: List<Int> = [],  // This is empty until some delay needs it.
-  pub readonly is_loose: Bool = false,
+  pub readonly layout: Layout = :packed,
   ends: List<u32> = [],    // Where each loose row ends.
   places: List<u32> = [],  // How far along its row each edge is, if the rows are indexed.
 }
-  claim @ends.size == (if @is_loose { @offsets.size - 1 } else { 0 }) and @places.size <= 1 << 31
+  claim @ends.size == (if @layout is :loose { @offsets.size - 1 } else { 0 })
+    and @places.size <= 1 << 31
   claim @offsets.size > 0 and @landmarks.size == (@offsets.size - 1) / 32 + 2
   claim @edges.size == @arcs.size and @arcs.size < 1 << 32
   claim @long_delays.size == @arcs.size
@@ -39,7 +44,7 @@ pub type Arcs {
 pub inline fn Arcs.start(self, position: Int) -> Int { @offsets[position] }
 
 pub inline fn Arcs.end(self, position: Int) -> Int {
-  if @is_loose { @ends[position] } else { @offsets[position + 1] }
+  if @layout is :loose { @ends[position] } else { @offsets[position + 1] }
 }
 
 pub inline fn Arcs.other(self, slot: Int) -> Int { @arcs[slot].other }
@@ -76,7 +81,7 @@ inline fn Arcs.put_delay(edit self, slot: Int, delay: Int) {
 }
 
 // Loose rows always are. In others, an edge may have to be searched for.
-inline fn Arcs.is_indexed(self) -> Bool { @is_loose or not @places.is_empty() }
+inline fn Arcs.is_indexed(self) -> Bool { @layout is :loose or not @places.is_empty() }
 
 // The slot of an edge that's in this position's row.
 pub fn Arcs.find(self, position: Int, edge: Int) -> Int {
@@ -117,7 +122,7 @@ pub inline fn Arcs.set_delay(
 // links. An edit may have to find an edge in each of a thousand such rows, and a search takes
 // longer than all else that it does.
 pub fn Arcs.needs_index(self, count: Size, min_wide: Size) -> Bool {
-  proved require not @is_loose
+  proved require @layout is :packed
 
   var wide = 0
   for row in 0..@offsets.size - 1 {
@@ -130,8 +135,8 @@ pub fn Arcs.needs_index(self, count: Size, min_wide: Size) -> Bool {
 
 pub fn Arcs.index(edit self, count: Size, links: ProofOnly<List<Edge>>, direction: Direction) {
   require count <= 1 << 31
-  proved require @holds(links, direction) and links.size == count and not @is_loose
-  claim @holds(links, direction) and @rows() == (old self).rows() and not @is_loose
+  proved require @holds(links, direction) and links.size == count and @layout is :packed
+  claim @holds(links, direction) and @rows() == (old self).rows() and @layout is :packed
   claim @places.size == count
 
   var places = List.filled(count, u32(0))
@@ -152,11 +157,11 @@ pub fn Arcs.index(edit self, count: Size, links: ProofOnly<List<Edge>>, directio
 
 pub fn Arcs.loosen(edit self, count: Size, links: ProofOnly<List<Edge>>, direction: Direction) {
   require count <= 1 << 31
-  proved require @holds(links, direction) and links.size == count and not @is_loose
+  proved require @holds(links, direction) and links.size == count and @layout is :packed
   claim @holds(links, direction) and @rows() == (old self).rows() and @has_places(count)
 
   @index(count, links, direction)
-  (@is_loose, @ends) = (true, copy @offsets[1..])
+  (@layout, @ends) = (:loose, copy @offsets[1..])
 }
 
 // Adds empty rows, and makes room for edges that have no arcs yet.
@@ -246,7 +251,7 @@ inline fn Arcs.add_slots(edit self, count: Size) {
 
 inline fn Arcs.write(edit self, slot: Int, other: u32, edge: u32, delay: Int) {
   claim @offsets == old @offsets and @ends == old @ends and @places == old @places
-  claim @is_loose == old @is_loose and @is_written(old self, slot, other, edge, delay)
+  claim @layout == old @layout and @is_written(old self, slot, other, edge, delay)
 
   @arcs[slot].other = other
   @edges[slot] = edge
@@ -349,7 +354,7 @@ pub inline fn Filling.skip(edit self) {
 
 pub fn Filling.finish(take self) -> Arcs {
   claim result.holds(old @links, old @direction) and result.rows() == (old @arcs).rows()
-  claim not result.is_loose
+  claim result.layout is :packed
 
   if @arcs.offsets != @bounds { panic("each row gets as many arcs as it has room for") }
   take @arcs
@@ -393,7 +398,7 @@ pub spec fn Arcs.slots(self) -> Int { @arcs.size }
 pub spec fn Arcs.start_at(self, row: Int) -> Int { @offsets.get(row) else 0 }
 
 pub spec fn Arcs.end_at(self, row: Int) -> Int {
-  (if @is_loose { @ends.get(row) } else { @offsets.get(row + 1) }) else 0
+  (if @layout is :loose { @ends.get(row) } else { @offsets.get(row + 1) }) else 0
 }
 
 pub spec fn Arcs.edge_at(self, slot: Int) -> Int { @edges.get(slot) else 0 }
@@ -410,7 +415,7 @@ pub spec fn Arcs.delay_at(self, slot: Int) -> Int {
 pub spec fn Arcs.has_rows_of(self, other: Arcs) -> Bool {
   @offsets == other.offsets
     and @edges == other.edges
-    and @is_loose == other.is_loose
+    and @layout == other.layout
     and @ends == other.ends
     and @places == other.places
 }

@@ -55,7 +55,7 @@ pub fn list_removed(timing: Timing, patch: Patch) -> List<Effect> {
 
 // The positions of the removed nodes that a patch is about to bring back.
 pub fn list_returning(network: Network, patch: Patch) -> List<u32> {
-  proved require network.is_loose() and patch.fits(network.plan)
+  proved require network.layout is :loose and patch.fits(network.plan)
   claim lists_returning(result, network, patch.plan)
 
   proof about_loose(network)

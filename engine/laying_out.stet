@@ -4,9 +4,7 @@
 part of network
 
 pub fn Network.new(take plan: Plan, layout: Layout = :packed) -> Network {
-  claim if succeeds {
-    result.plan == old plan and result.is_loose() == (layout is :loose)
-  }
+  claim if succeeds { result.plan == old plan and result.layout == layout }
 
   claim if succeeds { result.lineup.is_plain() }
 
@@ -32,7 +30,7 @@ fn lay_out(
   require nodes.size <= degrees.inputs.size and (layout is :packed or nodes.size == plan.nodes.size)
   proved require is_checked(plan) and max(plan.nodes.size, plan.edges.size) <= max_count
   proved require are_current(bundles, plan) and (layout is :packed or bundles.is_empty())
-  claim result.plan == old plan and result.is_loose() == (layout is :loose)
+  claim result.plan == old plan and result.layout == layout
   claim result.lineup.is_plain()
 
   var positions = place_nodes(nodes, degrees.inputs.size)
@@ -67,6 +65,7 @@ fn lay_out(
   delay_bounds = DelayBounds.new(if layout is :loose { plan.edges[..] } else { [] })
   Network {
     plan,
+    layout,
     nodes,
     positions,
     lineup,

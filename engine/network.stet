@@ -13,7 +13,7 @@
 part laying_out, number_edits, reshaping, proofs/network, proofs/reshaping
 
 import parallel
-import ./arcs { Arcs, Filling, Spot, differences_add_up, no_link, padded, row_is_exact }
+import ./arcs { Arcs, Filling, Layout, Spot, differences_add_up, no_link, padded, row_is_exact }
 import ./bundles { Bundle, add_stand_ins, find_bundles }
 import ./checks { check_edges, check_nodes, is_checked }
 import ./degrees { Degrees, count_degrees, lookahead }
@@ -36,6 +36,7 @@ import ./walks { Direction, source_of, initial_length_of, is_origin, target_of }
 
 pub type Network {
   pub readonly plan: Plan,
+  pub readonly layout: Layout,
   pub readonly nodes: List<u32>,      // The node at each position.
   pub readonly positions: List<u32>,  // Each node's position, or `bundled` plus a job's last edge.
   pub readonly lineup: Lineup,
@@ -50,7 +51,8 @@ pub type Network {
 }
   claim is_checked(@plan) and max(@plan.nodes.size, @plan.edges.size) <= max_count
   claim @nodes.size <= @positions.size and @lineup.size == @nodes.size
-  claim if @incoming.is_loose {
+  claim @incoming.layout == @layout and @outgoing.layout == @layout
+  claim if @layout is :loose {
     @bundles.is_empty()
       and @seats.is_empty()
       and @nodes.size == @plan.nodes.size
@@ -72,8 +74,6 @@ pub type Network {
   claim @incoming.rows() == @nodes.size and @incoming.holds(@core.edges, :forward)
   claim @outgoing.rows() == @nodes.size and @outgoing.holds(@core.edges, :backward)
 
-pub type Layout = packed | loose
-
 // An edge between two positions, in less room.
 data Link { from: u32, to: u32, delay: Int }
 
@@ -94,8 +94,6 @@ fn link_of(edge: Edge, positions: [u32]) -> Link {
 }
 
 pub fn Network.into_plan(take self) -> Plan { take @plan }
-
-pub inline fn Network.is_loose(self) -> Bool { @incoming.is_loose }
 
 // The position of a bundle's stand-in.
 pub fn Network.stand_in(self, bundle: Int) -> Int {
@@ -132,7 +130,7 @@ pub inline fn Network.outputs(self, direction: Direction) -> read Arcs {
 // The edges by which it can reach a node. One that isn't in the plan yet has none.
 pub fn Network.edges_at(self, direction: Direction, node: Int) -> [u32] {
   require node >= 0
-  proved require @is_loose()
+  proved require @layout is :loose
   claim every number, edge in @plan.edges {
     target_of(edge, direction) != node or result.has(u32(number))
   } by {

@@ -8,7 +8,7 @@ pub data EditedArc { link: Int, from: Int, to: Int, before: Int, after: Int }
 // This, `set_release` and `set_deadline` each make an edit that `check_edit` has passed.
 pub fn Network.set_delay(edit self, number: Int, delay: Int) -> EditedArc {
   proved require is_valid_edit(@plan, :delay(number, delay))
-  claim @plan == edited(old @plan, :delay(number, delay)) and @has_layout_of(old self)
+  claim @plan == edited(old @plan, :delay(number, delay)) and @has_structure_of(old self)
   claim result.leads(old @core, @core)
   claim keeps_jobs(old @bundles, @bundles, @seat_of_edge(number))
   claim never panics
@@ -19,7 +19,7 @@ pub fn Network.set_delay(edit self, number: Int, delay: Int) -> EditedArc {
   link = link_of(@plan.edges[number], @positions)
   arc = EditedArc { link: number, from: link.from, to: link.to, before: link.delay, after: delay }
   @plan.edges[number].delay = delay
-  if @incoming.is_loose { @delay_bounds.update(@plan.edges, number, arc.before) }
+  if @layout is :loose { @delay_bounds.update(@plan.edges, number, arc.before) }
   set_arcs(edit @incoming, edit @outgoing, edit @core, arc)
   proof edit_keeps_seating(old self, :delay(number, delay), @plan, @bundles)
 
@@ -28,7 +28,7 @@ pub fn Network.set_delay(edit self, number: Int, delay: Int) -> EditedArc {
 
 inline fn Network.set_strand_delay(edit self, number: Int, delay: Int, seat: Seat) -> EditedArc {
   proved require is_valid_edit(@plan, :delay(number, delay)) and @seat_of_edge(number) == seat
-  claim @plan == edited(old @plan, :delay(number, delay)) and @has_layout_of(old self)
+  claim @plan == edited(old @plan, :delay(number, delay)) and @has_structure_of(old self)
   claim result.leads(old @core, @core)
   claim keeps_jobs(old @bundles, @bundles, seat)
   claim never panics
@@ -66,7 +66,7 @@ fn set_arcs(edit incoming: Arcs, edit outgoing: Arcs, edit core: ProofOnly<Plan>
 
 pub fn Network.set_release(edit self, node: Int, time: Int) {
   proved require is_valid_edit(@plan, :release(node, time))
-  claim @plan == edited(old @plan, :release(node, time)) and @has_layout_of(old self)
+  claim @plan == edited(old @plan, :release(node, time)) and @has_structure_of(old self)
   claim @positions[node] < @nodes.size and is_origin((old @core).nodes[@positions[node]], :forward)
   claim @core == edited(old @core, :release(@positions[node], time))
   claim identical(@bundles, old @bundles)
@@ -78,7 +78,7 @@ pub fn Network.set_release(edit self, node: Int, time: Int) {
 
 pub fn Network.set_deadline(edit self, node: Int, time: Int) {
   proved require is_valid_edit(@plan, :deadline(node, time))
-  claim @plan == edited(old @plan, :deadline(node, time)) and @has_layout_of(old self)
+  claim @plan == edited(old @plan, :deadline(node, time)) and @has_structure_of(old self)
   claim @positions[node] < @nodes.size and is_origin((old @core).nodes[@positions[node]], :backward)
   claim @core == edited(old @core, :deadline(@positions[node], time))
   claim identical(@bundles, old @bundles)

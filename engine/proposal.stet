@@ -47,14 +47,14 @@ pub type Proposal {
   pub readonly patch: Patch,
   new_edges: NewEdges = Map(),
 }
-  claim @network.is_loose() and @patch.fits(@network.plan)
+  claim @network.layout is :loose and @patch.fits(@network.plan)
   claim joins_same_nodes(@network.plan, @patch.plan) and is_coherent(@patch.plan)
   claim lists_new_edges(@new_edges, @network.plan, @patch.plan.edges)
 
 // Makes the revisions in order, and fails at the first that names something missing or has a value
 // out of range.
 pub fn Proposal.new(network: Network, revisions: [Revision]) -> Proposal {
-  proved require network.is_loose()
+  proved require network.layout is :loose
   claim succeeds == are_valid_in_turn(network.plan, revisions)
   claim if succeeds {
     identical(result.network, network)
@@ -75,7 +75,7 @@ pub fn Proposal.new(network: Network, revisions: [Revision]) -> Proposal {
 }
 
 pub fn Proposal.of_patch(network: Network, patch: Patch) -> Proposal {
-  proved require network.is_loose() and patch.fits(network.plan)
+  proved require network.layout is :loose and patch.fits(network.plan)
   proved require joins_same_nodes(network.plan, patch.plan) and is_coherent(patch.plan)
   claim identical(result.network, network) and identical(result.patch, patch)
 

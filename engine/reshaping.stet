@@ -10,7 +10,7 @@ pub fn Network.revise(
   patch: Patch,
   rearrangement: Rearrangement,
 ) -> (List<Spot>, List<Spot>) {
-  proved require @is_loose() and patch.fits(@plan) and is_checked(patch.plan)
+  proved require @layout is :loose and patch.fits(@plan) and is_checked(patch.plan)
   claim @plan == patch.plan and @extends(old self)
   claim @differs_only_at(old self, :forward, result.0)
   claim @differs_only_at(old self, :backward, result.1)

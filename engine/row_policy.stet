@@ -25,11 +25,11 @@ pub inline fn policy_for(inputs: Arcs, position: Int) -> Policy {
 
   size = inputs.end(position) - inputs.start(position)
   if size < min_ranked { return :scanned }
-  if size < min_always_ranked and not inputs.is_loose { :on_trial } else { :always_ranked }
+  if size < min_always_ranked and inputs.layout is :packed { :on_trial } else { :always_ranked }
 }
 
 // The rest of this file is for proofs, and is never compiled.
 
 pub spec fn must_be_ranked(inputs: Arcs, position: Int) -> Bool {
-  inputs.size_at(position) >= if inputs.is_loose { min_ranked } else { min_always_ranked }
+  inputs.size_at(position) >= if inputs.layout is :loose { min_ranked } else { min_always_ranked }
 }

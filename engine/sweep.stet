@@ -281,7 +281,7 @@ pub simd fn Sweep.settle(edit self, network: Network, opposite: [Int]) -> List<M
     spec before = self
     spec earlier = moves
     prove @is_stale(network.lineup.position_at(@direction, first))
-    if network.is_loose() or @last_inputs[first >> 6] >= first {
+    if network.layout is :loose or @last_inputs[first >> 6] >= first {
       @settle_alone(network, first, edit moves)
       proof step_makes_progress(old self, before, self, network, earlier, moves, reached, first + 1)
       spec reached = first + 1
@@ -361,7 +361,7 @@ inline fn Sweep.settle_batch(
 ) -> Int {
   proved require @fits(network) and @tracks(network) and @stale.starts_at(first)
   proved require 0 <= first < 64 * @last_inputs.size and @last_inputs[first >> 6] < first
-  proved require not network.is_loose()
+  proved require network.layout is :packed
   claim first < result and @has_stepped(old self, network, old moves, moves, result)
   claim @tracks(network)
   claim never panics
@@ -393,7 +393,7 @@ inline fn prefetch_for_report(network: Network, moves: [Move], opposite: [Int]) 
 inline fn Sweep.take_batch(edit self, network: Network, first: Int, edit moves: List<Move>) -> Int {
   proved require @fits(network) and @stale.starts_at(first)
   proved require 0 <= first < 64 * @last_inputs.size and @last_inputs[first >> 6] < first
-  proved require not network.is_loose()
+  proved require network.layout is :packed
   claim first < result and is_fed_by(network, @direction, result, first - 1)
   claim @only_noted_since(old self) and (old moves).is_prefix_of(moves)
   claim every turn: Int {
@@ -509,7 +509,7 @@ inline fn Sweep.list_arrivals(
   moves: [Move],
   edit arrivals: List<Arrival>,
 ) -> Int {
-  proved require is_bounded(network, @direction, @lengths) and not network.is_loose()
+  proved require is_bounded(network, @direction, @lengths) and network.layout is :packed
   proved require every move in moves {
     0 <= move.position < @lengths.size
       and move.before.abs() <= network.limit(@direction, move.position)

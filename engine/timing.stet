@@ -3,15 +3,15 @@
 part proofs/timing
 
 import ./answers { Effect, Times }
-import ./arcs { Spot }
+import ./arcs { Layout, Spot }
 import ./bundles { Bundle }
 import ./checks { is_checked }
 import ./effects { add_remaining, are_exact, list_removed, list_returning }
 import ./ends { Ends }
 import ./lineup { Rearrangement }
 import ./network {
-  Layout, Network, about_link, about_plan_edge, are_inside, has_position, about_strand,
-  edge_moves_on, height_is_bounded, keeps_jobs,
+  Network, about_link, about_plan_edge, are_inside, has_position, about_strand, edge_moves_on,
+  height_is_bounded, keeps_jobs,
 }
 import ./plan {
   Edge, Edit, Plan, can_restore, edited, edited_by_all, has_same_nodes, is_edge, is_node, is_padded,
@@ -44,7 +44,7 @@ pub type Timing {
 
 pub fn Timing.new(take plan: Plan, layout: Layout = :packed) -> Timing {
   claim if succeeds { result.network.plan == old plan }
-  claim if succeeds { result.network.is_loose() == (layout is :loose) }
+  claim if succeeds { result.network.layout == layout }
 
   network = Network.new(plan, layout)
   (forward, backward) =
@@ -99,7 +99,7 @@ pub fn Timing.apply(edit self, edits: [Edit]) -> report.Outcome {
   claim @network.plan == edited_by_all(old @network.plan, edits)
   claim has_same_nodes(old @network.plan, @network.plan)
   claim @network.plan.edges.size == old @network.plan.edges.size
-  claim @network.has_layout_of(old @network) and result.leads(old self, self)
+  claim @network.has_structure_of(old @network) and result.leads(old self, self)
   claim never panics
   claim terminates
 
@@ -107,7 +107,7 @@ pub fn Timing.apply(edit self, edits: [Edit]) -> report.Outcome {
   for at, change in edits {
     invariant @network.plan == edited_by_all(old @network.plan, edits[..at])
     invariant every each in edits { is_valid_edit(@network.plan, each) }
-    invariant @network.has_layout_of(old @network)
+    invariant @network.has_structure_of(old @network)
     invariant has_same_nodes(old @network.plan, @network.plan)
 
     // Each position that the edits so far have unsettled is waiting in its sweep.
@@ -134,7 +134,7 @@ inline fn make_edit(
 ) {
   proved require is_valid_edit(network.plan, change)
   proved require is_pending(forward, :forward, network) and is_pending(backward, :backward, network)
-  claim network.plan == edited(old network.plan, change) and network.has_layout_of(old network)
+  claim network.plan == edited(old network.plan, change) and network.has_structure_of(old network)
   claim is_pending(forward, :forward, network) and is_pending(backward, :backward, network)
   claim forward.lengths == old forward.lengths and backward.lengths == old backward.lengths
   claim keeps_jobs(old network.bundles, network.bundles, report.edited_seat(old network, change))
@@ -169,7 +169,7 @@ inline fn make_edit(
 
 // Lays the plan out again, so that it can be revised. The old layout is freed first.
 pub fn Timing.loosen(edit self) {
-  claim @network.is_loose() and @network.plan == old @network.plan
+  claim @network.layout is :loose and @network.plan == old @network.plan
 
   empty = Timing.new(Plan {}) catch _ { panic("an empty plan is accepted") }
   plan = replace(edit self, empty).into_plan()
@@ -181,13 +181,13 @@ fn Timing.into_plan(take self) -> Plan { (take @network).into_plan() }
 // Judges a batch of revisions, and if it keeps to the rules, makes them and reports their effect.
 // It also returns the patch that would take them back.
 pub fn Timing.revise(edit self, revisions: [Revision]) -> (List<Effect>, Patch) {
-  proved require @network.is_loose()
+  proved require @network.layout is :loose
   claim succeeds == is_valid_batch(old @network.plan, revisions)
   claim if succeeds {
     @network.plan == revised_by_all(old @network.plan, revisions)
       and keeps_numbers(old @network.plan, @network.plan)
       and are_exact(result.0, old self, self)
-      and @network.is_loose()
+      and @network.layout is :loose
       and result.1.takes_back(@network.plan, old @network.plan)
   } else {
     identical(self, old self)
@@ -210,10 +210,10 @@ pub fn Timing.revise(edit self, revisions: [Revision]) -> (List<Effect>, Patch) 
 // rules before that batch, but any nodes that the batch added have lowered the limit on a delay for
 // good.
 pub fn Timing.restore(edit self, patch: Patch, earlier: ProofOnly<Plan>) -> List<Effect> {
-  proved require @network.is_loose() and patch.takes_back(@network.plan, earlier)
+  proved require @network.layout is :loose and patch.takes_back(@network.plan, earlier)
   claim succeeds == can_restore(earlier, old @network.plan)
   claim if succeeds {
-    @network.plan == patch.plan and @network.is_loose() and are_exact(result, old self, self)
+    @network.plan == patch.plan and @network.layout is :loose and are_exact(result, old self, self)
   } else {
     identical(self, old self)
   }
@@ -226,8 +226,10 @@ pub fn Timing.restore(edit self, patch: Patch, earlier: ProofOnly<Plan>) -> List
 }
 
 fn Timing.make_patch(edit self, patch: Patch, rearrangement: Rearrangement) -> List<Effect> {
-  proved require @network.is_loose() and patch.fits(@network.plan) and is_checked(patch.plan)
-  claim @network.plan == patch.plan and @network.is_loose() and are_exact(result, old self, self)
+  proved require @network.layout is :loose and patch.fits(@network.plan) and is_checked(patch.plan)
+  claim @network.plan == patch.plan
+    and @network.layout is :loose
+    and are_exact(result, old self, self)
 
   var effects = list_removed(self, patch)
   returned = list_returning(@network, patch)

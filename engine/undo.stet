@@ -43,7 +43,7 @@ inline fn opposite_of(plan: Plan, change: Edit) -> Edit {
 pub fn Undo.make(self, edit timing: Timing) -> List<Effect> {
   proved require @fits(timing)
   claim succeeds == can_restore(@earlier, (old timing).network.plan)
-  claim timing.network.is_loose() == (old timing).network.is_loose()
+  claim timing.network.layout == (old timing).network.layout
   claim if succeeds {
     is_restored(timing.network.plan, @earlier, (old timing).network.plan)
       and are_exact(result, old timing, timing)
@@ -66,7 +66,8 @@ pub fn Undo.make(self, edit timing: Timing) -> List<Effect> {
 pub spec fn Undo.fits(self, timing: Timing) -> Bool {
   match @opposite {
     :numbers(edits) => sets_back(edits, timing.network.plan, @earlier)
-    :shape(patch) => timing.network.is_loose() and patch.takes_back(timing.network.plan, @earlier)
+    :shape(patch) =>
+      timing.network.layout is :loose and patch.takes_back(timing.network.plan, @earlier)
   }
 }
 

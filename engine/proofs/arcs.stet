@@ -3,7 +3,9 @@
 part of arcs
 
 // Whether the rows are loose, and have room for this many edges.
-pub spec fn Arcs.has_places(self, count: Int) -> Bool { @is_loose and @places.size == count }
+pub spec fn Arcs.has_places(self, count: Int) -> Bool {
+  @layout is :loose and @places.size == count
+}
 
 pub spec fn Arcs.place_of(self, edge: Int) -> Int { @places.get(edge) else -1 }
 
@@ -59,7 +61,7 @@ pub proof fn differences_add_up(
 // Whether this many arcs from `start` on have been copied to new slots, and the rest are unused.
 spec fn Arcs.is_copying(self, was: Arcs, start: Int, count: Int) -> Bool {
   back = was.slots()
-  @is_loose == was.is_loose
+  @layout == was.layout
     and @places == was.places
     and back + count <= @slots()
     and (every slot in 0..back { @has_arc_of(was, slot, slot) })
@@ -75,7 +77,7 @@ spec fn Arcs.keeps_other_rows(self, was: Arcs, row: Int) -> Bool {
 }
 
 proof fn moving_keeps_rows(was: Arcs, now: Arcs, links: [Edge], direction: Direction, row: Int) {
-  require was.holds(links, direction) and was.is_loose and 0 <= row < was.rows()
+  require was.holds(links, direction) and was.layout is :loose and 0 <= row < was.rows()
   require now.is_copying(was, was.start_at(row), was.size_at(row))
     and now.keeps_other_rows(was, row)
   require now.start_at(row) == was.slots() and now.size_at(row) == was.size_at(row)

@@ -120,8 +120,10 @@ pub spec fn EditedArc.leads(self, before: Plan, after: Plan) -> Bool {
     and after.nodes == before.nodes
 }
 
-pub spec fn Network.has_layout_of(self, other: Network) -> Bool {
-  @nodes == other.nodes
+// Whether everything is where it is in the other, so that only numbers can differ.
+pub spec fn Network.has_structure_of(self, other: Network) -> Bool {
+  @layout == other.layout
+    and @nodes == other.nodes
     and @positions == other.positions
     and identical(@lineup, other.lineup)
     and @seats == other.seats
@@ -236,7 +238,7 @@ pub proof fn about_bundle(network: Network, number: Int) {
   spec bundle = network.bundles[number]
   claim is_sound_bundle(network.plan, network.positions, bundle, number)
   claim network.is_placed(bundle.from) and network.is_placed(bundle.to)
-  claim network.lineup.is_plain() and not network.is_loose()
+  claim network.lineup.is_plain() and network.layout is :packed
   claim network.nodes[network.stand_in(number)] == network.plan.nodes.size + number
   claim has_stand_in(
     network.core.edges, network.plan.edges.size, network.positions, network.bundles, number,
@@ -401,7 +403,7 @@ pub spec fn Network.limit(self, direction: Direction, position: Int) -> Int {
 // Whether a position can have this length until it's settled. A change of shape may leave it with
 // one that's beyond its new limit.
 pub spec fn Network.allows(self, direction: Direction, position: Int, length: Int) -> Bool {
-  if @is_loose() {
+  if @layout is :loose {
     -(3 << 61) <= length < 3 << 61
   } else {
     length.abs() <= @limit(direction, position)
@@ -462,7 +464,7 @@ pub proof fn about_link(network: Network, number: Int) {
   require 0 <= number < network.core.edges.size
 
   spec link = network.core.edges[number]
-  claim not network.is_loose() or link.delay.abs() <= 1 << 61
+  claim network.layout is :packed or link.delay.abs() <= 1 << 61
   claim link == no_link
     or (network.is_sound_link(link)
       and network.core.nodes[link.from].deadline is none
@@ -524,7 +526,7 @@ pub proof fn about_slot(network: Network, direction: Direction, position: Int, s
   claim 0 <= slot < inputs.slots() and inputs.is_arc(network.core.edges, direction, position, slot)
   claim network.is_sound_link(network.core.edges[inputs.edge_at(slot)])
   claim network.slot_of(direction, inputs.edge_at(slot)) == slot
-  claim not network.is_loose() or inputs.delay_at(slot).abs() <= 1 << 61
+  claim network.layout is :packed or inputs.delay_at(slot).abs() <= 1 << 61
 
   row_is_exact(inputs, network.core.edges, direction, position)
   about_link(network, inputs.edge_at(slot))

@@ -165,7 +165,7 @@ pub proof fn still_tracks(
   spec inputs = after.inputs(direction)
 
   require was.tracks(old_inputs, earlier) and now.only_noted_since(was)
-  require after.has_layout_of(before) and now.size() == after.nodes.size
+  require after.has_structure_of(before) and now.size() == after.nodes.size
   require after.core.edges.size == before.core.edges.size
   require every number, link in after.core.edges {
     arrival(lengths, direction, link) == arrival(earlier, direction, before.core.edges[number])
@@ -227,7 +227,9 @@ pub proof fn still_tracks_rows(
   require was.size() == old_inputs.rows()
     and was.size() <= now.size()
     and now.size() == inputs.rows()
-  require old_inputs.is_loose and inputs.is_loose and inputs.differs_only_at(old_inputs, spots)
+  require old_inputs.layout is :loose
+    and inputs.layout is :loose
+    and inputs.differs_only_at(old_inputs, spots)
   require every spot in spots { now.knows_of(inputs, spot) }
   require every position in 0..was.size() {
     can_read(old_inputs, earlier, position) and keeps_routes(old_inputs, earlier, lengths, position)

@@ -106,13 +106,13 @@ pub proof fn edit_keeps_other_jobs(
   edited: [EditedJob],
 ) {
   require keeps_other_jobs(start, was, edited) and is_listed(start, change, edited)
-  require was.has_layout_of(start)
+  require was.has_structure_of(start)
     and keeps_jobs(was.bundles, now.bundles, edited_seat(was, change))
   claim keeps_other_jobs(start, now, edited)
 }
 
 pub spec fn is_edited(was: Timing, now: Timing, edited: [EditedJob]) -> Bool {
-  now.network.has_layout_of(was.network)
+  now.network.has_structure_of(was.network)
     and are_jobs_of(was, edited)
     and keeps_other_jobs(was.network, now.network, edited)
 }

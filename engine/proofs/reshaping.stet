@@ -4,8 +4,8 @@ part of network
 
 // Whether this is a loose network in which each of the other's nodes has kept its position.
 pub spec fn Network.extends(self, was: Network) -> Bool {
-  @is_loose()
-    and was.is_loose()
+  @layout is :loose
+    and was.layout is :loose
     and was.nodes.is_prefix_of(@nodes)
     and was.positions.is_prefix_of(@positions)
 }
@@ -81,7 +81,7 @@ spec fn can_revise(links: [Edge], plan: Plan, patch: Patch, positions: [u32]) ->
 }
 
 pub proof fn about_loose(network: Network) {
-  require network.is_loose()
+  require network.layout is :loose
   claim network.bundles.is_empty() and network.nodes.size == network.plan.nodes.size
   claim are_paired(network.nodes, network.positions)
   claim every node in 0..network.plan.nodes.size {
@@ -90,7 +90,7 @@ pub proof fn about_loose(network: Network) {
 }
 
 proof fn about_revised_core(was: Network, patch: Patch, nodes: [u32], positions: [u32]) {
-  require was.is_loose() and patch.fits(was.plan) and is_checked(patch.plan)
+  require was.layout is :loose and patch.fits(was.plan) and is_checked(patch.plan)
   require are_paired(nodes, positions) and nodes.size == patch.node_count
   require was.positions.is_prefix_of(positions)
 

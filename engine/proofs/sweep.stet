@@ -59,7 +59,7 @@ pub spec fn Sweep.fits(self, network: Network) -> Bool {
   @has_room()
     and @follows(network)
     and is_safe(network, @direction, @lengths)
-    and (network.is_loose() or are_last_inputs(network, @direction, @last_inputs))
+    and (network.layout is :loose or are_last_inputs(network, @direction, @last_inputs))
 }
 
 spec fn are_last_inputs(network: Network, direction: Direction, last_inputs: [i32]) -> Bool {
@@ -636,7 +636,7 @@ proof fn arrivals_are_effects(
 
 // An edit moves no link, so it leaves a sweep fit for use.
 pub proof fn still_fits(was: Sweep, now: Sweep, before: Network, after: Network) {
-  require was.fits(before) and now.only_noted_since(was) and after.has_layout_of(before)
+  require was.fits(before) and now.only_noted_since(was) and after.has_structure_of(before)
   require after.core.edges.size == before.core.edges.size
   require every at, link in after.core.edges {
     link.from == before.core.edges[at].from and link.to == before.core.edges[at].to
@@ -656,7 +656,7 @@ pub spec fn Sweep.has_noted_links(self, was: Sweep, before: Network, after: Netw
 
 pub proof fn edit_is_tracked(was: Sweep, now: Sweep, before: Network, after: Network) {
   require was.fits(before) and was.tracks(before) and now.only_noted_since(was)
-  require after.has_layout_of(before) and now.has_noted_links(was, before, after)
+  require after.has_structure_of(before) and now.has_noted_links(was, before, after)
   claim now.tracks(after)
 
   still_tracks(
@@ -690,7 +690,7 @@ pub spec fn is_grown(before: [Int], after: [Int], was: Network, plan: Plan) -> B
 }
 
 proof fn linked_nodes_stay(network: Network, plan: Plan, direction: Direction) {
-  require network.is_loose()
+  require network.layout is :loose
   claim every number, link in network.core.edges {
     not is_returning(network, plan, source_of(link, direction))
   } by {

@@ -94,7 +94,7 @@ proof fn arc_is_covered(
 ) {
   require is_pending(was, was.direction, before) and now.only_noted_since(was)
   require now.has_noted_links(was, before, after)
-  require after.has_layout_of(before) and arc.leads(before.core, after.core)
+  require after.has_structure_of(before) and arc.leads(before.core, after.core)
 
   spec link = Edge { from: arc.from, to: arc.to, delay: max(arc.before, arc.after) }
 
@@ -115,7 +115,7 @@ proof fn arc_is_covered(
 proof fn limits_are_covered(was: Sweep, now: Sweep, before: Network, after: Network) {
   require is_pending(was, was.direction, before) and now.only_noted_since(was)
   require now.has_noted_links(was, before, after)
-  require after.has_layout_of(before) and after.core.edges == before.core.edges
+  require after.has_structure_of(before) and after.core.edges == before.core.edges
   require every each, node in after.core.nodes {
     now.is_stale(each)
       or (not was.is_stale(each) and match now.direction {
