@@ -11,8 +11,8 @@ pub fn Times.slack(self) -> Int { @latest - @earliest }
 
 pub data Change { node: Int, before: Times, after: Times }
 
-// What a batch of revisions did to a node. An added node comes with the times that it has, and a
-// removed one with those that it had.
+// What `revise`, a call that adds or removes, or `undo` did to a node. An added node comes with the
+// times that it has, and a removed one with those that it had. A node that comes back is added.
 pub type Effect = added(Int, Times) | removed(Int, Times) | changed(Change)
 
 pub fn Effect.node(self) -> Int {

@@ -25,7 +25,11 @@ pub type Layout = packed | loose
 // An arc is known by its slot, which is its index in these lists.
 pub type Arcs {
   offsets: List<u32>,
-  landmarks: List<u32>,  // Every 32nd offset. These are few enough to stay in the cache.
+
+  // Every 32nd offset, as it was when the rows were filled. They're few enough to stay in the
+  // cache, and only guide prefetching, so they aren't kept up as loose rows move or are added.
+  landmarks: List<u32>,
+
   arcs: List<Arc>,
   edges: List<u32>,             // These rise along each row, unless it's loose.
   long_delays: List<Int> = [],  // This is empty until some delay needs it.
@@ -376,7 +380,8 @@ pub inline fn Arcs.prefetch_row(self, position: Int) {
   @arcs.prefetch(@end(position) - 1)
 }
 
-// This doesn't wait for the row's offset, but estimates it from the landmarks.
+// This doesn't wait for the row's offset, but estimates it from the landmarks. For a loose row that
+// has moved or is new, the guess is wrong, which only wastes the prefetch.
 pub inline fn Arcs.prefetch_by_guess(self, position: Int) {
   proved require 0 <= position < @rows()
   claim never panics

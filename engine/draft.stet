@@ -4,29 +4,30 @@ import parallel
 import ./answers { Change, Effect, Times }
 import ./bundles { Job }
 
-// Each part of the report is some single changes and then a shift. The last singles follow them.
+// Each part of the report is some single changes and then a group of jobs. The last singles follow
+// the parts.
 pub type Draft {
   singles: List<Change> = [],
-  shifts: List<Shift> = [],
+  groups: List<JobGroup> = [],
   bounds: List<Int> = [0],  // Where each part begins, and then where the last one ends.
   used: Int = 0,            // How many of the singles are in parts.
   pub readonly changes: ProofOnly<List<Change>> = proof_only([]),
 }
-  claim @bounds.size == @shifts.size + 1 and @bounds[0] == 0 and 0 <= @used <= @singles.size
-  claim @used == 0 or not @shifts.is_empty()
-  claim every bound in @bounds { 0 <= bound <= @bounds[@shifts.size] }
-  claim @changes.size == @bounds[@shifts.size] + @singles.size - @used
-  claim @changes[@bounds[@shifts.size]..] == @singles[@used..]
-  claim every at, shift in @shifts {
+  claim @bounds.size == @groups.size + 1 and @bounds[0] == 0 and 0 <= @used <= @singles.size
+  claim @used == 0 or not @groups.is_empty()
+  claim every bound in @bounds { 0 <= bound <= @bounds[@groups.size] }
+  claim @changes.size == @bounds[@groups.size] + @singles.size - @used
+  claim @changes[@bounds[@groups.size]..] == @singles[@used..]
+  claim every at, group in @groups {
     @bounds[at] <= @bounds[at + 1]
-      and is_part(@changes[@bounds[at]..@bounds[at + 1]], @singles, shift)
+      and is_part(@changes[@bounds[at]..@bounds[at + 1]], @singles, group)
   }
 
 // Jobs whose span has changed, and the first of the singles in their part.
-type Shift { jobs: [Job], before: Times, after: Times, first_single: Int }
+type JobGroup { jobs: [Job], before: Times, after: Times, first_single: Int }
 
-// A shift has at most this many jobs, so that threads can share a large bundle.
-const max_shift = 4096
+// A group has at most this many jobs, so that threads can share a large bundle.
+const max_group = 4096
 
 // A shorter report than this is written by one thread.
 const min_shared = 1 << 15
@@ -54,21 +55,21 @@ pub fn Draft.add_jobs(edit self, jobs: [Job], before: Times, after: Times) {
 
   var done = 0
   while done < jobs.size {
-    end = min(done + max_shift, jobs.size)
-    @add_shift(jobs[done..end], before, after)
+    end = min(done + max_group, jobs.size)
+    @add_group(jobs[done..end], before, after)
     done = end
   }
 }
 
-fn Draft.add_shift(edit self, jobs: [Job], before: Times, after: Times) {
+fn Draft.add_group(edit self, jobs: [Job], before: Times, after: Times) {
   from jobs
   proved require @changes.size <= 3 << 61
   proved require every job in jobs { job.fits(before) and job.fits(after) }
   claim adds_jobs(old @changes, @changes, jobs, before, after)
   claim never panics
 
-  @bounds.push(@bounds[@shifts.size] + (@singles.size - @used) + jobs.size)
-  @shifts.push(Shift { jobs, before, after, first_single: @used })
+  @bounds.push(@bounds[@groups.size] + (@singles.size - @used) + jobs.size)
+  @groups.push(JobGroup { jobs, before, after, first_single: @used })
   @used = @singles.size
   @changes = proof_only(@changes + jobs.map(job => change_of(job, before, after)))
 }
@@ -78,7 +79,7 @@ pub fn Draft.write_out(take self) -> List<Change> {
   claim result == old @changes
   claim never panics
 
-  if @shifts.is_empty() { return take @singles }
+  if @groups.is_empty() { return take @singles }
   @write(blank, change => change)
 }
 
@@ -88,7 +89,7 @@ pub fn Draft.write_effects(self) -> List<Effect> {
   claim result == @changes.map(change => Effect.changed(change))
   claim never panics
 
-  if @shifts.is_empty() { return @singles.map(change => Effect.changed(change)) }
+  if @groups.is_empty() { return @singles.map(change => Effect.changed(change)) }
   @write(Effect.added(0, zero), change => Effect.changed(change))
 }
 
@@ -97,10 +98,10 @@ const blank = Change { node: 0, before: zero, after: zero }
 
 // Makes an item of each change. The filler is quickest if it's all zeros.
 inline fn Draft.write<T: Plain>(self, filler: T, item_for: pure fn(Change) -> T) -> List<T> {
-  written = @bounds[@shifts.size]
+  written = @bounds[@groups.size]
   var items = List.filled(written + @singles.size - @used, filler)
   if items.size < min_shared {
-    for at in 0..@shifts.size {
+    for at in 0..@groups.size {
       @write_part(at, edit items[@bounds[at]..@bounds[at + 1]], item_for)
     }
   } else {
@@ -112,13 +113,13 @@ inline fn Draft.write<T: Plain>(self, filler: T, item_for: pure fn(Change) -> T)
 }
 
 fn Draft.write_part<T: Plain>(self, number: Int, edit part: [T], item_for: pure fn(Change) -> T) {
-  proved require 0 <= number < @shifts.size and part.size == @bounds[number + 1] - @bounds[number]
+  proved require 0 <= number < @groups.size and part.size == @bounds[number + 1] - @bounds[number]
   spec wanted = @changes[@bounds[number]..@bounds[number + 1]]
   claim every at, change in wanted { identical(part[at], item_for(change)) }
   claim never panics
 
-  prove is_part(wanted, @singles, @shifts[number])
-  Shift { jobs, before, after, first_single } = @shifts[number]
+  prove is_part(wanted, @singles, @groups[number])
+  JobGroup { jobs, before, after, first_single } = @groups[number]
   count = part.size - jobs.size
   for at in 0..count { part[at] = item_for(@singles[first_single + at]) }
   for at, job in jobs {
@@ -130,7 +131,7 @@ fn Draft.write_part<T: Plain>(self, number: Int, edit part: [T], item_for: pure 
 // The rest of this file is for proofs, and is never compiled.
 
 spec fn change_of(job: Job, before: Times, after: Times) -> Change {
-  claim if job.fits(before) and job.fits(after) { is_shifted(result, job, before, after) }
+  claim if job.fits(before) and job.fits(after) { is_change_of(result, job, before, after) }
 
   if not (job.fits(before) and job.fits(after)) { return blank }
   Change {
@@ -140,7 +141,7 @@ spec fn change_of(job: Job, before: Times, after: Times) -> Change {
   }
 }
 
-pub spec fn is_shifted(change: Change, job: Job, before: Times, after: Times) -> Bool {
+pub spec fn is_change_of(change: Change, job: Job, before: Times, after: Times) -> Bool {
   change.node == job.node
     and job.has_times(before, change.before)
     and job.has_times(after, change.after)
@@ -156,19 +157,19 @@ pub spec fn adds_jobs(
   changes.size == earlier.size + jobs.size
     and earlier.is_prefix_of(changes)
     and every at in earlier.size..changes.size {
-      is_shifted(changes[at], jobs[at - earlier.size], before, after)
+      is_change_of(changes[at], jobs[at - earlier.size], before, after)
     }
 }
 
-spec fn is_part(part: [Change], singles: [Change], shift: Shift) -> Bool {
+spec fn is_part(part: [Change], singles: [Change], group: JobGroup) -> Bool {
   opaque
-  count = part.size - shift.jobs.size
-  0 <= shift.first_single <= shift.first_single + count <= singles.size
+  count = part.size - group.jobs.size
+  0 <= group.first_single <= group.first_single + count <= singles.size
     and every at, change in part {
       if at < count {
-        change == singles[shift.first_single + at]
+        change == singles[group.first_single + at]
       } else {
-        is_shifted(change, shift.jobs[at - count], shift.before, shift.after)
+        is_change_of(change, group.jobs[at - count], group.before, group.after)
       }
     }
 }

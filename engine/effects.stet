@@ -1,5 +1,5 @@
-// Lists the nodes that a batch of revisions added, removed or moved. Only the proofs use `was`,
-// which is the timing before the batch.
+// Lists the nodes that were added, removed or moved, by a batch of revisions or by taking an edit
+// back. Only the proofs use `was`, which is the timing before that.
 
 import ./answers { Change, Effect }
 import ./lineup { is_among }

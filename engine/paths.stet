@@ -1,7 +1,7 @@
 // Lists paths from least slack to most.
 
 import ./answers { Path, is_path }
-import ./branches { about_branch, spent_branches_have_all }
+import ./proofs/branches { about_branch, spent_branches_have_all }
 import ./network { about_position }
 import ./plan { Plan, is_node }
 import ./timing { Timing, about_end, end_is_ranked }

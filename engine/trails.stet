@@ -7,7 +7,7 @@
 part proofs/trails
 
 import ./answers { Path }
-import ./branches {
+import ./proofs/branches {
   Branch, about_child, are_partition, child_of, detour_keeps_the_partition, is_branch, is_spent,
   root_branch, root_owns_all,
 }

@@ -3,9 +3,9 @@
 // Each listed path has a branch, which owns its way, and all the ways that leave it by detours that
 // haven't been taken. Every way has just one owner. Taking a detour hands its ways to a new branch.
 
-import ./forks { Fork, best_is_best, best_item, next_is_next, outranks }
-import ./routes { is_next, is_open, loss_at }
-import ./ways {
+import ../forks { Fork, best_is_best, best_item, next_is_next, outranks }
+import ../routes { is_next, is_open, loss_at }
+import ../ways {
   Choice, Search, no_alternative, parts_add_up, route_is_a_way, way_splices, whole_way_is_bounded,
 }
 
