@@ -92,7 +92,7 @@ For another example, run `stet run demo/main.stet` in this folder. It plans the 
 - `paths_through` and `paths` list from least slack to most. They list each of the paths that they should exactly once, with its true slack, and nothing else.
 - The report of an edit or an `undo` names each node that was added, removed or changed, once, and names no other. It says which of those happened, and gives the true times. Nodes that lie on one path are in that path's order.
 - A new schedule holds the plan that it was given. A plan is accepted only if its edges join nodes that exist, its numbers are in range, and just its starts and ends have release times and deadlines.
-- An edit is accepted exactly when it keeps to the rules, and then makes just those changes to the plan. A refused one leaves the plan, the times, the paths and what there is to take back as they were. Only after a refused edit of the shape may tied paths change places.
+- An edit is accepted exactly when it keeps to the rules, and then makes just those changes to the plan. A refused one leaves the plan, the times, the paths and what there is to take back as they were. A refused edit of numbers changes nothing at all, but after one of the shape, tied paths may change places.
 - No number comes to mean another node or edge. What's removed stays removed unless that edit is taken back, and an edge joins the nodes that it always did.
 - `undo` brings back the earlier plan, with its times and its paths, though tied paths may change places. What the edit added counts as removed. `undo` returns `none` exactly when there's nothing to take back, and fails exactly when a delay that it would bring back is beyond the limit. In both cases it changes nothing.
 - Only an edit of the shape lays a schedule out again, which is described under Speed.

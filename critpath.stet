@@ -211,6 +211,8 @@ pub fn Schedule.revise(edit self, revisions: [Revision]) -> ignorable List<Effec
     @has_first_layout() == (old self).has_first_layout()
   }
 
+  claim if fails and revising.only_sets_numbers(revisions) { identical(self, old self) }
+
   if revising.as_edits(revisions) is some(edits) {
     proof revising.edits_are_revisions(@plan(), edits, revisions)
     plans.check_as_revisions(@plan(), edits)
