@@ -281,7 +281,9 @@ pub simd fn Sweep.settle(edit self, network: Network, opposite: [Int]) -> List<M
     spec before = self
     spec earlier = moves
     prove @is_stale(network.lineup.position_at(@direction, first))
-    if network.layout is :loose or @last_inputs[first >> 6] >= first {
+
+    // The rows have the network's layout. Reading theirs saves a batch from testing it at each row.
+    if network.inputs(:forward).layout is :loose or @last_inputs[first >> 6] >= first {
       @settle_alone(network, first, edit moves)
       proof step_makes_progress(old self, before, self, network, earlier, moves, reached, first + 1)
       spec reached = first + 1
